@@ -1,0 +1,43 @@
+// The first screen, where an instructor finds every plant.
+import ../../src/account
+import ../../src/plants { PlantSummary }
+import ./layout { Shell }
+
+view Home() at "/" in Shell {
+  live me = await Server.account.me()
+
+  if @me.role is not :trainee { <PlantList/> }
+}
+
+view PlantList() {
+  live listed = Server.plants.list()
+
+  <header>
+    <hgroup>
+      <h1>"Practice plants"</h1>
+      <p>"Draw a plant, give each trainee a conveyor, and watch them isolate it."</p>
+    </hgroup>
+  </header>
+  <form class="row" on.submit={_ = await Server.plants.create(form)}>
+    <div>
+      <input
+        name="name"
+        aria-label="Name of a new plant"
+        placeholder="Name of a new plant"
+        required
+      />
+    </div>
+    <button class="primary">"Add plant"</button>
+  </form>
+
+  all = @listed else return
+
+  if all.is_empty() { <p class="empty">"There are no plants yet."</p> }
+  <ul class="tiles">
+    for plant in all { <PlantTile plant={plant}/> }
+  </ul>
+}
+
+view PlantTile(plant: PlantSummary) {
+  <li class="card tile"><h3>{plant.name}</h3></li>
+}

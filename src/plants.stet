@@ -1,0 +1,16 @@
+// The instructors' list of practice plants.
+import server/backend { Staff, Tx }
+import ./access
+import ./state { Plant, PlantName, State }
+
+pub data PlantSummary { key id: Text, name: Text }
+
+export query list(staff: Staff, db: State) -> List<PlantSummary> {
+  access.all_plants(db, staff).map(((id, plant)) => PlantSummary { id, name: plant.name })
+}
+
+export mutation create(_: Staff, edit db: State, edit tx: Tx, name: PlantName) -> Text {
+  id = tx.new_id()
+  db.plants.insert(id, Plant { name })
+  id
+}
