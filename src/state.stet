@@ -3,6 +3,7 @@
 import server/members
 import server/saved_state
 import server/store
+import ../share/circuit { Circuit }
 import ./roles { Role }
 
 // A form shows the message that follows each `where`.
@@ -12,7 +13,7 @@ pub type UserName = Text
 pub type PlantName = Text
   where not it.is_blank() and it.char_count() <= 60, "Enter a name of up to 60 characters."
 
-pub data Plant { name: PlantName }
+pub data Plant { name: PlantName, circuit: Circuit = Circuit {} }
 
 pub type State {
   // By user id. Show these to others, and not email addresses.

@@ -1,0 +1,57 @@
+// A plant's wiring, switches and locks, and the rule that says when a conveyor is isolated.
+import ./layout { Layout }
+import ./paths { is_open_path }
+
+pub data Lock { switch_id: Int, owner_id: Text, since: Moment }
+
+// Anyone who stood in the plant could see all of this, so the page is sent it whole.
+pub data Circuit {
+  layout: Layout = Layout {},
+  off: Set<Int> = Set(),  // the switches that are off
+  locks: List<Lock> = [],
+}
+
+// The switches that are off and have this trainee's own lock on them.
+pub fn Circuit.locked_off_by(self, trainee_id: Str) -> List<Int> {
+  claim every id: Int {
+    result.has(id)
+      == (@layout.parts.get(id)?.kind == :switch
+        and @off.has(id)
+        and any lock in @locks { lock.switch_id == id and lock.owner_id == trainee_id })
+  }
+
+  @locks
+    .filter(lock => lock.owner_id == trainee_id)
+    .map(lock => lock.switch_id)
+    .filter(id => @layout.has_kind(id, :switch) and @off.has(id))
+}
+
+// The brief's rule, word for word. A path is live if it connects the conveyor to a source without
+// crossing a switch that this trainee has locked off. A switch that's merely off doesn't count, and
+// nor does someone else's lock, since either can change while she works.
+pub spec fn Circuit.is_live_path(self, conveyor_id: Int, trainee_id: Str, path: [Int]) -> Bool {
+  is_open_path(@layout.cables, @locked_off_by(trainee_id), path)
+    and path[0] == conveyor_id
+    and @layout.is_source(path[path.size - 1])
+}
+
+pub fn Circuit.is_isolated(self, conveyor_id: Int, trainee_id: Str) -> Bool {
+  claim result == (every path: List<Int> { not @is_live_path(conveyor_id, trainee_id, path) })
+
+  blocked = @locked_off_by(trainee_id)
+  reached = paths.search(@layout.cables, [conveyor_id], blocked)
+  for id, path in reached {
+    if @layout.is_source(id) {
+      prove @is_live_path(conveyor_id, trainee_id, path)
+      return false
+    }
+  }
+
+  prove every path: List<Int> { not @is_live_path(conveyor_id, trainee_id, path) } by {
+    if @is_live_path(conveyor_id, trainee_id, path) {
+      paths.path_stays_inside(@layout.cables, blocked, reached, path)
+    }
+  }
+
+  true
+}
