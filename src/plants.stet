@@ -1,7 +1,8 @@
 // The instructors' list of practice plants.
 import server/backend { Staff, Tx }
 import ./access
-import ./state { Plant, PlantName, State }
+import ./plant { Plant, PlantName }
+import ./state { State }
 
 pub data PlantSummary { key id: Text, name: Text }
 

@@ -3,17 +3,13 @@
 import server/members
 import server/saved_state
 import server/store
-import ../share/circuit { Circuit }
+import ./plant { Plant }
+import ./plant_rules
 import ./roles { Role }
 
 // A form shows the message that follows each `where`.
 pub type UserName = Text
   where not it.is_blank() and it.char_count() <= 100, "Enter a name of up to 100 characters."
-
-pub type PlantName = Text
-  where not it.is_blank() and it.char_count() <= 60, "Enter a name of up to 60 characters."
-
-pub data Plant { name: PlantName, circuit: Circuit = Circuit {} }
 
 pub type State {
   // By user id. Show these to others, and not email addresses.
@@ -56,5 +52,28 @@ pub State is saved_state.Stored {
       plants.all_changes(before.plants, (_, _, _) => tx.role >= Role.instructor.rank())
     kept_only_instructors = tx.keeps_rule("only an instructor sets up a plant", only_instructors)
     proved require kept_only_instructors
+
+    stay_off = all_plant_changes(before, after, plant_rules.locked_switches_stay_off)
+    kept_off = tx.keeps_rule("a switch isn't turned on while anyone's lock is on it", stay_off)
+    proved require kept_off
+
+    own_locks = all_plant_changes(
+      before,
+      after,
+      (was, now) => plant_rules.only_own_locks_change(was, now, tx.user_id),
+    )
+    kept_own_locks = tx.keeps_rule("only its owner hangs a lock or removes it", own_locks)
+    proved require kept_own_locks
+
+    stay_put = all_plant_changes(before, after, plant_rules.stuck_switches_stay_put)
+    kept_stuck = tx.keeps_rule("a stuck switch doesn't move", stay_put)
+    proved require kept_stuck
   }
+}
+
+// A plant that's being added or removed is compared with an empty one, so it can't bring locks in
+// or take them away.
+fn all_plant_changes(before: State, after: State, rule: fn(Plant, Plant) -> Bool) -> Bool {
+  empty = Plant { name: "Empty" }
+  after.plants.all_changes(before.plants, (_, was, now) => rule(was else empty, now else empty))
 }

@@ -1,23 +1,63 @@
 // These tests break each rule in `State.rules` on purpose. The mutations never do, so nothing else
 // would notice if a rule were weakened or removed.
+import ../share/circuit { Lock, lock_off }
+import ./switching { small_plant }
+
+const instructor = Role.instructor.rank()
+
+// Ann has locked off switch 1, and switch 3 is stuck on.
+fn sample_state() -> State {
+  var mill = small_plant(), sample = State {}
+  lock_off(edit mill.circuit, 1, "ann")
+  mill.stuck[3] = :hidden
+  sample.plants.put("mill", mill)
+  sample
+}
 
 // Returns whether the rules let `user_id` make this edit.
 fn is_allowed(user_id: Str, role: Int = 0, make_edit: fn(edit State)) -> Bool {
-  before = State {}
+  before = sample_state()
   var after = copy before, tx = saved_state.fake_tx(user_id, Moment.epoch(), role)
   make_edit(edit after)
   saved_state.run_rules(before, after, edit tx)
   tx.broken_rule is none  // It's an Error, whose text() is the rule's message, or else its name.
 }
 
+fn may_edit_mill(user_id: Str, role: Int = 0, make_edit: fn(edit Plant)) -> Bool {
+  is_allowed(user_id, role, current => { _ = current.plants.update("mill", make_edit) })
+}
+
 test "only an instructor can set someone else's name" {
   expect is_allowed("ann", current => current.names.put("ann", "Ann"))
   expect not is_allowed("bo", current => current.names.put("ann", "Ann"))
-  expect is_allowed("bo", Role.instructor.rank(), current => current.names.put("ann", "Ann"))
+  expect is_allowed("bo", instructor, current => current.names.put("ann", "Ann"))
 }
 
 test "only an instructor sets up a plant" {
   quarry = Plant { name: "Quarry" }
-  expect is_allowed("ida", Role.instructor.rank(), current => current.plants.put("1", quarry))
+  expect is_allowed("ida", instructor, current => current.plants.put("1", quarry))
   expect not is_allowed("ann", current => current.plants.put("1", quarry))
+}
+
+test "a locked switch is off and in the plant, even as its lock comes off" {
+  on_live_switch = Lock { switch_id: 3, owner_id: "ann", since: Moment.epoch() }
+  expect not may_edit_mill("ann", instructor, mill => mill.circuit.locks.push(on_live_switch))
+  expect not may_edit_mill("ann", instructor, mill => mill.circuit.off.clear())
+  expect not may_edit_mill("ann", instructor, mill => mill.circuit.layout.parts.clear())
+  expect not may_edit_mill("ann", instructor, mill => {
+    mill.circuit.locks.clear()
+    mill.circuit.off.clear()
+  })
+}
+
+test "only its owner hangs a lock or removes it" {
+  expect may_edit_mill("ann", instructor, mill => mill.circuit.locks.clear())
+  expect may_edit_mill("bo", instructor, mill => lock_off(edit mill.circuit, 1, "bo"))
+  expect not may_edit_mill("bo", instructor, mill => mill.circuit.locks.clear())
+  expect not may_edit_mill("bo", instructor, mill => lock_off(edit mill.circuit, 1, "cy"))
+  expect not is_allowed("ida", instructor, current => current.plants.remove("mill"))
+}
+
+test "a stuck switch doesn't move" {
+  expect not may_edit_mill("ida", instructor, mill => { mill.circuit.off.add(3) })
 }

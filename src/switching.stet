@@ -1,0 +1,61 @@
+// What people do to a plant's switches: turning them, and hanging and removing locks.
+import calls
+import ../share/circuit { Lock }
+import ./plant { Plant }
+
+pub type Turned = moved | already_there | stuck
+
+// Refuses the call unless this is one of the plant's switches.
+pub fn switch_name(plant: Plant, id: Int) -> Text {
+  if plant.circuit.layout.parts.get(id) is some(part) and part.kind is :switch { return part.name }
+  fail calls.not_found("That switch is no longer in the plant.")
+}
+
+pub fn turn(edit plant: Plant, id: Int, is_on: Bool) -> Turned {
+  spec is_locked = any lock in old plant.circuit.locks { lock.switch_id == id }
+  claim succeeds == ((old plant).circuit.layout.has_kind(id, :switch) and not (is_on and is_locked))
+  claim if succeeds and not plant.stuck.has(id) { plant.circuit.off.has(id) != is_on }
+
+  name = switch_name(plant, id)
+  if is_on and plant.circuit.is_locked(id) {
+    fail calls.invalid("{name} can't be turned on while anyone's lock is on it.")
+  }
+
+  if plant.circuit.off.has(id) != is_on { return :already_there }
+  if plant.stuck.has(id) { return :stuck }
+  if is_on { plant.circuit.off.swap_remove(id) } else { plant.circuit.off.add(id) }
+  :moved
+}
+
+pub fn hang_lock(edit plant: Plant, id: Int, owner_id: Str, now: Moment) {
+  claim if succeeds { plant.circuit.locked_off_by(owner_id).has(id) }
+
+  name = switch_name(plant, id)
+  if not plant.circuit.off.has(id) {
+    fail calls.invalid("{name} is on. Turn it off before you lock it.")
+  }
+
+  if plant.circuit.has_lock(id, owner_id) { fail calls.invalid("Your lock is already on {name}.") }
+  plant.circuit.locks.push(Lock { switch_id: id, owner_id, since: now })
+}
+
+pub fn remove_lock(edit plant: Plant, id: Int, owner_id: Str) {
+  claim if succeeds { not plant.circuit.has_lock(id, owner_id) }
+
+  name = switch_name(plant, id)
+  if not plant.circuit.has_lock(id, owner_id) {
+    fail calls.invalid("You have no lock on {name}, and you can remove only your own.")
+  }
+
+  plant.circuit.locks.retain(lock => lock.switch_id != id or lock.owner_id != owner_id)
+}
+
+// A switch sticks where it is, whether that's on or off.
+pub fn set_stuck(edit plant: Plant, id: Int, is_stuck: Bool) {
+  _ = switch_name(plant, id)
+  if not is_stuck {
+    _ = plant.stuck.swap_remove(id)
+  } else if not plant.stuck.has(id) {
+    plant.stuck[id] = :hidden
+  }
+}
