@@ -7,8 +7,16 @@ pub type PlantName = Text
 // Trainees aren't told that a switch is stuck until one of them has tried to turn it.
 pub type Fault = hidden | found
 
+pub type Repair = Text where it.char_count() <= 120, "Describe the repair in up to 120 characters."
+
+// After a refusal, or a clearance that has been withdrawn, the trainee is isolating again.
+pub type Stage = isolating | refused | cleared | withdrawn | repaired
+
+pub data Job { conveyor_id: Int, repair: Repair, stage: Stage = :isolating }
+
 pub data Plant {
   name: PlantName,
   circuit: Circuit = Circuit {},
   stuck: Map<Int, Fault> = Map(),  // by switch
+  jobs: Map<Text, Job> = Map(),    // by trainee
 }

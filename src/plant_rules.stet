@@ -1,5 +1,6 @@
-// How a plant may change. `State.rules` holds every save to these. They share no helpers with the
-// code that makes the changes, so that one slip can't be in both.
+// How a plant may change. `State.rules` holds every save to these. Apart from `is_isolated`,
+// which is proved, they share no helpers with the code that makes the changes, so that one slip
+// can't be in both.
 import ./plant { Plant }
 
 // A lock goes only on a switch that's off, and that switch then stays off, and stays in the plant.
@@ -23,4 +24,36 @@ pub fn stuck_switches_stay_put(was: Plant, now: Plant) -> Bool {
   was.stuck.all((id, _) => {
     not now.circuit.layout.parts.has(id) or now.circuit.off.has(id) == was.circuit.off.has(id)
   })
+}
+
+pub fn cleared_work_is_isolated(plant: Plant) -> Bool {
+  // This is the harm that the app exists to prevent, said without the search that looks for it.
+  claim if result {
+    every trainee_id, job in plant.jobs {
+      every path: List<Int> {
+        not (job.stage is :cleared
+          and plant.circuit.is_live_path(job.conveyor_id, trainee_id, path))
+      }
+    }
+  }
+
+  plant.jobs.all((trainee_id, job) => {
+    job.stage is not :cleared or plant.circuit.is_isolated(job.conveyor_id, trainee_id)
+  })
+}
+
+pub fn only_own_job_is_cleared(was: Plant, now: Plant, user_id: Str) -> Bool {
+  now.jobs.all((id, job) => job.stage is not :cleared or id == user_id or was.jobs.get(id) == job)
+}
+
+// A trainee needs a job in the plant. She leaves alone its drawing, which switches are stuck, what
+// she was given to repair, and everyone else's job.
+pub fn is_open_to_trainee(was: Plant, now: Plant, user_id: Str) -> Bool {
+  was.jobs.has(user_id)
+    and now.name == was.name
+    and now.circuit.layout == was.circuit.layout
+    and was.stuck.all((id, _) => now.stuck.has(id))
+    and now.stuck.all((id, _) => was.stuck.has(id))
+    and was.jobs.all((id, job) => now.jobs.get(id)?.conveyor_id == job.conveyor_id)
+    and now.jobs.all((id, job) => id == user_id or was.jobs.get(id) == job)
 }

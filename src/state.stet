@@ -40,7 +40,7 @@ pub State is saved_state.Stored {
   // This runs after every change, whichever mutation, job or sign-up made it. If a rule is broken,
   // nothing is saved.
   fn rules(before: State, after: State, edit tx: saved_state.Tx) {
-    State { names, plants } = after
+    State { names, plants: _ } = after
 
     only_own_name = names.all_changes(before.names, (member_id, _, _) => member_id == tx.user_id)
     tx.guard_rule(
@@ -48,10 +48,12 @@ pub State is saved_state.Stored {
       only_own_name or tx.role >= Role.instructor.rank(),
     )
 
-    only_instructors =
-      plants.all_changes(before.plants, (_, _, _) => tx.role >= Role.instructor.rank())
-    kept_only_instructors = tx.keeps_rule("only an instructor sets up a plant", only_instructors)
-    proved require kept_only_instructors
+    may_change = all_plant_changes(before, after, (was, now) => {
+      tx.role >= Role.instructor.rank() or plant_rules.is_open_to_trainee(was, now, tx.user_id)
+    })
+
+    kept_roles = tx.keeps_rule("a trainee does only her own job", may_change)
+    proved require kept_roles
 
     stay_off = all_plant_changes(before, after, plant_rules.locked_switches_stay_off)
     kept_off = tx.keeps_rule("a switch isn't turned on while anyone's lock is on it", stay_off)
@@ -68,6 +70,24 @@ pub State is saved_state.Stored {
     stay_put = all_plant_changes(before, after, plant_rules.stuck_switches_stay_put)
     kept_stuck = tx.keeps_rule("a stuck switch doesn't move", stay_put)
     proved require kept_stuck
+
+    has_asked = all_plant_changes(
+      before,
+      after,
+      (was, now) => plant_rules.only_own_job_is_cleared(was, now, tx.user_id),
+    )
+    kept_asking = tx.keeps_rule("nobody is cleared unless she asked herself", has_asked)
+    proved require kept_asking
+  }
+
+  // This also runs after every change, and a new release tests it on the rows that it starts with.
+  fn invariants(before: State, after: State, edit checks: saved_state.Checks) {
+    is_safe = after.plants.all_changes(before.plants, (_, _, now) => {
+      plant_rules.cleared_work_is_isolated(now else return true)
+    })
+
+    kept_safe = checks.keeps_rule("nobody is cleared while a path is live", is_safe)
+    proved require kept_safe
   }
 }
 

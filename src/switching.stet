@@ -47,6 +47,10 @@ pub fn remove_lock(edit plant: Plant, id: Int, owner_id: Str) {
     fail calls.invalid("You have no lock on {name}, and you can remove only your own.")
   }
 
+  if plant.jobs.get(owner_id)?.stage == :cleared {
+    fail calls.invalid("You're still cleared to work. Finish, or hand back your clearance first.")
+  }
+
   plant.circuit.locks.retain(lock => lock.switch_id != id or lock.owner_id != owner_id)
 }
 

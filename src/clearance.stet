@@ -1,0 +1,78 @@
+// A job's life: it's given out, cleared or refused, and finished.
+import calls
+import ../share/circuit { Circuit }
+import ./plant { Job, Plant, Repair }
+
+pub fn job_of(plant: Plant, trainee_id: Str) -> Job {
+  plant.jobs.get(trainee_id) else fail calls.not_found("That job has been taken back.")
+}
+
+// A trainee has one job in a plant at a time, so this replaces any other. Her locks stay.
+pub fn assign(edit plant: Plant, trainee_id: Str, conveyor_id: Int, repair: Repair) {
+  if not plant.circuit.layout.has_kind(conveyor_id, :conveyor) {
+    fail calls.invalid("That conveyor is no longer in the plant.")
+  }
+
+  if plant.jobs.get(trainee_id)?.stage == :cleared {
+    fail calls.invalid("They're cleared to work on a conveyor here. Wait until they've finished.")
+  }
+
+  plant.jobs[trainee_id] = Job { conveyor_id, repair }
+}
+
+// Without a job she couldn't come back for her locks, and nobody else may remove them.
+pub fn take_back(edit plant: Plant, trainee_id: Str) {
+  if plant.circuit.locks.any(lock => lock.owner_id == trainee_id) {
+    fail calls.invalid("They still have locks in this plant, which only they can remove.")
+  }
+
+  _ = plant.jobs.swap_remove(trainee_id)
+}
+
+// Answers a request for clearance, and returns whether it's granted.
+pub fn decide(edit plant: Plant, trainee_id: Str) -> Bool {
+  claim succeeds
+    == ((old plant).jobs.get(trainee_id) is some(asked)
+      and asked.stage is :isolating | :refused | :withdrawn)
+  claim if succeeds {
+    (old plant).jobs.get(trainee_id) is some(asked)
+      and result == (old plant).circuit.is_isolated(asked.conveyor_id, trainee_id)
+      and result == (plant.jobs.get(trainee_id)?.stage == :cleared)
+  }
+
+  var job = job_of(plant, trainee_id)
+  if job.stage is :cleared { fail calls.invalid("You're already cleared to work.") }
+  if job.stage is :repaired { fail calls.invalid("You've already finished this repair.") }
+
+  is_granted = plant.circuit.is_isolated(job.conveyor_id, trainee_id)
+  job.stage = if is_granted { :cleared } else { :refused }
+  plant.jobs[trainee_id] = job
+  is_granted
+}
+
+// Ends a clearance, whether or not the repair is done.
+pub fn hand_back(edit plant: Plant, trainee_id: Str, is_repaired: Bool) {
+  var job = job_of(plant, trainee_id)
+  if job.stage is not :cleared {
+    fail calls.invalid("You aren't cleared to work on this conveyor.")
+  }
+
+  job.stage = if is_repaired { :repaired } else { :isolating }
+  plant.jobs[trainee_id] = job
+}
+
+// A new cable can open a path to a conveyor that someone is working on.
+pub fn withdraw_unsafe(edit plant: Plant) {
+  claim identical(plant, Plant { ..old plant, jobs: plant.jobs })
+  claim every id: Text {
+    plant.jobs.get(id)
+      == (old plant).jobs.get(id).map(job => reviewed((old plant).circuit, id, job))
+  }
+
+  for trainee_id, edit job in plant.jobs { job = reviewed(plant.circuit, trainee_id, job) }
+}
+
+fn reviewed(circuit: Circuit, trainee_id: Str, job: Job) -> Job {
+  is_unsafe = job.stage is :cleared and not circuit.is_isolated(job.conveyor_id, trainee_id)
+  Job { ..job, stage: if is_unsafe { :withdrawn } else { job.stage } }
+}

@@ -1,0 +1,57 @@
+import ../share/circuit { lock_off }
+import ../share/paths { Cable }
+import ./switching { small_plant }
+
+// Ann has locked off both feeds of the conveyor, which is part 2.
+pub fn with_ann_cleared() -> Plant {
+  var plant = small_plant()
+  assign(edit plant, "ann", 2, "")
+  for id in [1, 3] { lock_off(edit plant.circuit, id, "ann") }
+  expect decide(edit plant, "ann")
+  plant
+}
+
+test "Bo isn't cleared behind Ann's locks, but is behind his own" {
+  var plant = with_ann_cleared()
+  assign(edit plant, "bo", 2, "")
+  for id in [1, 3] {
+    expect not decide(edit plant, "bo")
+    expect plant.jobs["bo"].stage is :refused
+    lock_off(edit plant.circuit, id, "bo")
+  }
+
+  expect decide(edit plant, "bo")
+}
+
+test "her locks stay on until she has handed back her clearance" {
+  var plant = with_ann_cleared()
+  expect switching.remove_lock(edit plant, 1, "ann") fails e and e.message.contains("cleared")
+  hand_back(edit plant, "ann", each(true, false))
+  switching.remove_lock(edit plant, 1, "ann")
+}
+
+test "a repair is finished only under a clearance, and only once" {
+  var plant = with_ann_cleared()
+  hand_back(edit plant, "ann", false)
+  expect hand_back(edit plant, "ann", true) fails _
+  expect decide(edit plant, "ann")
+  hand_back(edit plant, "ann", true)
+  expect decide(edit plant, "ann") fails e and e.message.contains("already finished")
+}
+
+test "a new cable withdraws a clearance only if it opens a path" {
+  var plant = with_ann_cleared()
+  plant.circuit.layout.cables.push(Cable { from: 0, to: 3 })
+  withdraw_unsafe(edit plant)
+  expect plant.jobs["ann"].stage is :cleared
+  plant.circuit.layout.cables.push(Cable { from: 4, to: 2 })
+  withdraw_unsafe(edit plant)
+  expect plant.jobs["ann"].stage is :withdrawn
+}
+
+test "a job isn't changed under her while she works, or taken back while her locks hang" {
+  var plant = with_ann_cleared()
+  expect assign(edit plant, "ann", 2, "") fails e and e.message.contains("Wait until")
+  expect take_back(edit plant, "ann") fails e and e.message.contains("still have locks")
+  expect assign(edit plant, "bo", each(1, 99), "") fails e and e.message.contains("conveyor")
+}
