@@ -43,6 +43,7 @@ pub fn search(cables: [Cable], starts: [Int], blocked: [Int]) -> Reached {
   claim has_real_paths(cables, starts, blocked, result)
   claim every start in starts { result.has(start) or blocked.has(start) }
   claim is_closed(cables, blocked, result)
+  claim never panics
 
   var reached = Reached()
   for start in starts {
@@ -58,6 +59,7 @@ pub fn search(cables: [Cable], starts: [Int], blocked: [Int]) -> Reached {
     for step in steps {
       invariant has_real_paths(cables, starts, blocked, reached)
       invariant every start in starts { reached.has(start) or blocked.has(start) }
+      invariant every other in steps { reached.has(other.from) }
 
       if not reached.has(step.to) { reached[step.to] = reached[step.from] + [step.to] }
     }
@@ -70,7 +72,7 @@ fn ways_out(cables: [Cable], blocked: [Int], reached: Reached) -> List<Cable> {
     any cable in cables { cable.joins(step.from, step.to) }
   }
 
-  claim every step in result { not blocked.has(step.to) }
+  claim every step in result { reached.has(step.from) and not blocked.has(step.to) }
   claim if result.is_empty() { is_closed(cables, blocked, reached) }
 
   var steps = List<Cable>()

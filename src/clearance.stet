@@ -2,6 +2,7 @@
 import calls
 import ../share/circuit { Circuit }
 import ./plant { Job, Plant, Repair }
+import ./plant_rules
 
 pub fn job_of(plant: Plant, trainee_id: Str) -> Job {
   plant.jobs.get(trainee_id) else fail calls.not_found("That job has been taken back.")
@@ -64,15 +65,20 @@ pub fn hand_back(edit plant: Plant, trainee_id: Str, is_repaired: Bool) {
 // A new cable can open a path to a conveyor that someone is working on.
 pub fn withdraw_unsafe(edit plant: Plant) {
   claim identical(plant, Plant { ..old plant, jobs: plant.jobs })
-  claim every id: Text {
-    plant.jobs.get(id)
-      == (old plant).jobs.get(id).map(job => reviewed((old plant).circuit, id, job))
+  claim plant_rules.cleared_work_is_isolated(plant)
+  claim every id: Text { plant.jobs.has(id) == (old plant).jobs.has(id) }
+  claim every id, job in plant.jobs {
+    (old plant).jobs.get(id) is some(was)
+      and job.conveyor_id == was.conveyor_id
+      and job.repair == was.repair
+      and job.stage == if is_unsafe(plant.circuit, id, was) { :withdrawn } else { was.stage }
   }
 
-  for trainee_id, edit job in plant.jobs { job = reviewed(plant.circuit, trainee_id, job) }
+  for trainee_id, edit job in plant.jobs {
+    if is_unsafe(plant.circuit, trainee_id, job) { job.stage = :withdrawn }
+  }
 }
 
-fn reviewed(circuit: Circuit, trainee_id: Str, job: Job) -> Job {
-  is_unsafe = job.stage is :cleared and not circuit.is_isolated(job.conveyor_id, trainee_id)
-  Job { ..job, stage: if is_unsafe { :withdrawn } else { job.stage } }
+fn is_unsafe(circuit: Circuit, trainee_id: Str, job: Job) -> Bool {
+  job.stage is :cleared and not circuit.is_isolated(job.conveyor_id, trainee_id)
 }

@@ -2,6 +2,7 @@
 import server/backend { Staff, Tx }
 import ./access
 import ./plant { Plant, PlantName }
+import ./sample
 import ./state { State }
 
 pub data PlantSummary { key id: Text, name: Text }
@@ -13,5 +14,11 @@ export query list(staff: Staff, db: State) -> List<PlantSummary> {
 export mutation create(_: Staff, edit db: State, edit tx: Tx, name: PlantName) -> Text {
   id = tx.new_id()
   db.plants.insert(id, Plant { name })
+  id
+}
+
+export mutation load_sample(_: Staff, edit db: State, edit tx: Tx) -> Text {
+  id = tx.new_id()
+  db.plants.insert(id, sample.quarry())
   id
 }

@@ -3,6 +3,7 @@
 import server/members
 import server/saved_state
 import server/store
+import ./clearance
 import ./plant { Plant }
 import ./plant_rules
 import ./roles { Role }
@@ -18,6 +19,12 @@ pub type State {
 }
 
 pub State is store.Tables
+
+// Every change to a plant is saved here, so that no clearance outlives its isolation.
+pub fn State.save(edit self, id: Str, take plant: Plant) {
+  clearance.withdraw_unsafe(edit plant)
+  @plants.put(id, plant)
+}
 
 pub const database = saved_state.Database<State>.new()
 

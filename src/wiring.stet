@@ -1,0 +1,74 @@
+// An instructor's changes to a plant's drawing.
+import calls
+import unicode
+import ../share/layout { Kind, Layout, Part, PartName, Spot }
+import ../share/paths { Cable }
+import ./plant { Plant }
+
+// This is more than a diagram can show, and keeps every search short.
+const max_cables = 200
+
+pub fn part_of(plant: Plant, id: Int) -> Part {
+  plant.circuit.layout.parts.get(id)
+    else fail calls.not_found("That part is no longer in the plant.")
+}
+
+pub fn add_part(edit plant: Plant, part: Part) -> Int {
+  id = plant.circuit.layout.next_id
+  put_part(edit plant, id, part)
+  plant.circuit.layout.next_id += 1
+  id
+}
+
+// Traces and records go by name, so no two parts may share one.
+pub fn put_part(edit plant: Plant, id: Int, part: Part) {
+  for other_id, other in plant.circuit.layout.parts {
+    if other_id == id { continue }
+    if other.spot == part.spot { fail calls.invalid("{other.name} is already there.") }
+    if is_named(other, part.name) { fail calls.invalid("Another part has that name.") }
+  }
+
+  plant.circuit.layout.parts[id] = part
+}
+
+fn is_named(part: Part, name: Str) -> Bool { unicode.name_key(part.name) == unicode.name_key(name) }
+
+// The first free name such as "Switch 3".
+pub fn free_name(drawing: Layout, kind: Kind) -> PartName {
+  var number = 1
+  while drawing.parts.any((_, part) => is_named(part, "{kind.label} {number}")) { number += 1 }
+  "{kind.label} {number}"
+}
+
+// Its cables go with it.
+pub fn remove_part(edit plant: Plant, id: Int) {
+  name = part_of(plant, id).name
+  if plant.circuit.is_locked(id) {
+    fail calls.invalid("{name} can't be removed while anyone's lock is on it.")
+  }
+
+  if plant.jobs.any((_, job) => job.conveyor_id == id) {
+    fail calls.invalid("Someone has a job on {name}. Take that back first.")
+  }
+
+  _ = plant.circuit.layout.parts.swap_remove(id)
+  plant.circuit.layout.cables.retain(cable => cable.from != id and cable.to != id)
+  plant.circuit.off.swap_remove(id)
+  _ = plant.stuck.swap_remove(id)
+}
+
+pub fn join(edit plant: Plant, from: Int, to: Int) {
+  _ = (part_of(plant, from), part_of(plant, to))
+  edit cables = plant.circuit.layout.cables
+  if from == to { fail calls.invalid("A cable joins two different parts.") }
+  if cables.any(cable => cable.joins(from, to)) { return }
+  if cables.size >= max_cables {
+    fail calls.invalid("A plant can have up to {max_cables} cables.")
+  }
+
+  cables.push(Cable { from, to })
+}
+
+pub fn separate(edit plant: Plant, from: Int, to: Int) {
+  plant.circuit.layout.cables.retain(cable => not cable.joins(from, to))
+}

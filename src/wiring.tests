@@ -1,0 +1,51 @@
+import ./clearance { with_ann_cleared }
+import ./switching { small_plant }
+
+fn switch_at(name: PartName, column: Int, row: Int) -> Part {
+  Part { name, kind: :switch, spot: Spot { column, row } }
+}
+
+test "no two parts share a spot or a name" {
+  var plant = small_plant()
+  _ = add_part(edit plant, switch_at("switch 1", 0, 1))
+  expect free_name(plant.circuit.layout, :switch) == "Switch 2"
+  expect add_part(edit plant, switch_at("SWITCH 1", 1, 1)) fails e
+    and e.message.contains("that name")
+  expect add_part(edit plant, switch_at("Tie", 0, 1)) fails e
+    and e.message.contains("already there")
+}
+
+test "a part takes its cables and its fault with it, and its id isn't used again" {
+  var plant = small_plant()
+  id = add_part(edit plant, switch_at("Tie", 0, 1))
+  join(edit plant, 0, id)
+  join(edit plant, id, 2)
+  plant.circuit.off.add(id)
+  plant.stuck[id] = :found
+  remove_part(edit plant, id)
+  expect plant.circuit.layout.cables == small_plant().circuit.layout.cables
+  expect plant.stuck.is_empty() and plant.circuit.off.is_empty()
+  expect add_part(edit plant, switch_at("Tie", 0, 1)) != id
+}
+
+test "a locked switch isn't removed, and nor is a conveyor that someone has been given" {
+  var plant = with_ann_cleared()
+  expect remove_part(edit plant, 1) fails e and e.message.contains("anyone's lock")
+  expect remove_part(edit plant, 2) fails e and e.message.contains("has a job")
+}
+
+test "two different parts are joined once" {
+  var plant = small_plant()
+  join(edit plant, 1, 0)
+  expect join(edit plant, 1, each(1, 99)) fails _
+  expect plant.circuit.layout.cables.size == 4
+  separate(edit plant, 1, 0)
+  expect plant.circuit.layout.cables.size == 3
+}
+
+test "the 201st cable is refused" {
+  var plant = small_plant()
+  plant.circuit.layout.cables = List.filled(199, Cable { from: 0, to: 1 })
+  join(edit plant, 0, 2)
+  expect join(edit plant, 0, 3) fails e and e.message == "A plant can have up to 200 cables."
+}
