@@ -34,3 +34,5 @@ pub fn Layout.is_source(self, id: Int) -> Bool {
 
   @parts.get(id) is some(part) and part.kind.is_source
 }
+
+pub fn Layout.name_of(self, id: Int) -> Text { @parts.get(id)?.name else "A removed part" }

@@ -1,15 +1,21 @@
 @import "stet/look";
 
-@palette { color: #c2570c; gray: cool; buttons: ink }
+@palette { color: #c2570c; gray: neutral; buttons: ink }
 
 :root {
   --radius: 8px;
   --hazard: #facc15;
+  --power: #e8960c;
+  --dead: light-dark(#a3adbb, #586274);
+  --live: light-dark(#dc2626, #f75555);
+  --own: #1d4ed8;
+  --other: #596579;
 }
 
 /* The frame */
 .shell > header { border-bottom: 4px solid; border-image: repeating-linear-gradient(-45deg, var(--hazard) 0 10px, #1c1917 10px 20px) 4 }
 .shell > main.flow { max-width: 88rem }
+@media (min-width: 60rem) { .shell > header { padding-inline: max(2.5rem, 50% - 41.5rem) } }
 .emblem { display: inline-grid; place-items: center; width: 1.9em; height: 1.9em; border-radius: .4em; background: var(--hazard); color: #1c1917 }
 .emblem svg { width: 1.15em; height: 1.15em }
 .account { --gap: .5rem; color: inherit; text-decoration: none }
@@ -21,6 +27,19 @@
 .tile:hover { border-color: var(--foreground) }
 .tile a { color: inherit; text-decoration: none }
 .tile a::after { content: ""; position: absolute; inset: 0 }
+
+/* The diagram's frame, and its key */
+.board { container-type: inline-size; min-width: 0; margin: 0; overflow: hidden; border: 1px solid var(--border); border-radius: var(--radius) }
+.board .zoomable-frame { border: 0; border-radius: 0; background: radial-gradient(var(--border) 1px, transparent 1px) 0 0 / 16px 16px }
+.board .zoomable-frame .diagram { margin-bottom: 2rem } /* This leaves room for the zoom buttons. */
+.board figcaption { --gap: .25rem 1.25rem; margin: 0; padding: .6rem 1rem; border-top: 1px solid var(--border); font-size: .8rem }
+.key::before { content: ""; display: inline-block; width: 1.4rem; margin-inline-end: .4rem; border-top: 4px solid; vertical-align: middle }
+.key-power::before { color: var(--power) }
+.key-dead::before { color: var(--dead) }
+.key-live::before { color: var(--live); border-top-style: dotted }
+.key-own::before { color: var(--own) }
+.key-other::before { color: var(--other) }
+.key-own::before, .key-other::before { width: .75rem; border-top-width: .75rem; border-radius: 3px }
 
 /* Signing in */
 .welcome { display: grid; grid-template-columns: repeat(auto-fit, minmax(min(20rem, 100%), 1fr)); gap: 3rem; align-items: center; align-content: center; max-width: 56rem; min-height: 100dvh; margin-inline: auto; padding: 1.5rem }

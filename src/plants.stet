@@ -1,5 +1,6 @@
 // The instructors' list of practice plants.
 import server/backend { Staff, Tx }
+import ../share/floor { Floor }
 import ./access
 import ./plant { Plant, PlantName }
 import ./sample
@@ -9,6 +10,13 @@ pub data PlantSummary { key id: Text, name: Text }
 
 export query list(staff: Staff, db: State) -> List<PlantSummary> {
   access.all_plants(db, staff).map(((id, plant)) => PlantSummary { id, name: plant.name })
+}
+
+pub data PlantView { id: Text, name: PlantName, floor: Floor }
+
+export query one(staff: Staff, db: State, id: Text) -> PlantView {
+  plant = access.plant_to_run(db, staff, id)
+  PlantView { id, name: plant.name, floor: access.instructors_floor(db, staff, plant) }
 }
 
 export mutation create(_: Staff, edit db: State, edit tx: Tx, name: PlantName) -> Text {

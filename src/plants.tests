@@ -23,3 +23,13 @@ test "someone who joins is a trainee, and can't add a plant" with scenarios, tes
     expect joined("bo").send(Server.plants.create("Mine")) fails e and e.kind is :forbidden
   })
 }
+
+test "the sample quarry is drawn whole, with its backups switched off" with scenarios, test_tabs {
+  play(() => {
+    tab = signed_in("admin").open_tab("/")
+    tab.click("Load the sample quarry")
+    expect tab.count(css(".part")) == 22 and tab.count(css(".cable")) == 22
+    expect tab.texts(css(".part.off .name")) == ["Changeover", "Standby breaker", "Battery switch"]
+    expect tab.texts(css(".kind-conveyor .state")) == List.filled(5, "Running")
+  })
+}

@@ -1,4 +1,5 @@
 // The first screen, where an instructor finds every plant.
+import router
 import ../../src/account
 import ../../src/plants { PlantSummary }
 import ./layout { Shell }
@@ -17,6 +18,9 @@ view PlantList() {
       <h1>"Practice plants"</h1>
       <p>"Draw a plant, give each trainee a conveyor, and watch them isolate it."</p>
     </hgroup>
+    <button on.click={router.push("/plants/{await Server.plants.load_sample()}")}>
+      "Load the sample quarry"
+    </button>
   </header>
   <form class="row" on.submit={_ = await Server.plants.create(form)}>
     <div>
@@ -39,5 +43,5 @@ view PlantList() {
 }
 
 view PlantTile(plant: PlantSummary) {
-  <li class="card tile"><h3>{plant.name}</h3></li>
+  <li class="card tile"><h3><a href="/plants/{plant.id}">{plant.name}</a></h3></li>
 }

@@ -1,0 +1,16 @@
+// A plant as one person is shown it.
+import ./circuit { Circuit }
+
+pub data Floor {
+  circuit: Circuit,
+  stuck: List<Int>,        // the stuck switches that this person knows of
+  names: Map<Text, Text>,  // of the locks' owners, by id
+}
+
+pub fn Floor.name_of(self, owner_id: Str) -> Text { @names.get(owner_id) else "Someone" }
+
+// A lock's tag has room for one word.
+pub fn Floor.first_name(self, owner_id: Str) -> Text {
+  name = @name_of(owner_id)
+  Text(name.trim().cut(' ').0)
+}

@@ -1,0 +1,41 @@
+/* A cell's font size follows the diagram's width, so whatever is sized in em scales with it. */
+.diagram { position: relative; width: 100cqw; container-type: inline-size; direction: ltr }
+.cables { display: block; width: 100%; height: auto }
+.cell { position: absolute; translate: -50% -50% }
+
+.cable { fill: none; stroke: var(--dead); stroke-width: 3; stroke-linecap: round; transition: stroke .3s }
+.cable.powered { stroke: var(--power); stroke-width: 4.5 }
+.cable.traced { stroke: var(--live); stroke-width: 6; stroke-dasharray: 7 9; animation: flow .7s linear infinite }
+.has-trace .cable:not(.traced) { opacity: .45 }
+
+.part { display: grid; gap: .2em; place-content: center; justify-items: center; width: 100%; height: 100%; min-height: 0; padding: .2em; overflow: hidden; border: .13em solid var(--dead); border-radius: .6em; background: var(--card); color: var(--foreground); font-size: 1em; line-height: 1.15; text-align: center; white-space: normal; cursor: pointer; transition: border-color .3s }
+.part.powered { border-color: var(--power) }
+.part.kind-mains, .part.kind-backup { border-radius: 2.4em; background: color-mix(in srgb, var(--power) 18%, var(--card)) }
+.part.kind-panel { border-radius: .1em; background: var(--muted) }
+.part.kind-switch { box-shadow: 0 .25em 0 color-mix(in srgb, var(--dead) 55%, transparent) }
+.part.kind-conveyor { background: #273244; color: #f8fafc }
+.part.target { background: var(--own) }
+.part.traced { border-color: var(--live); box-shadow: 0 0 0 .22em color-mix(in srgb, var(--live) 30%, transparent) }
+.part[aria-pressed=true] { outline: .2em solid var(--foreground); outline-offset: .2em }
+
+.symbol { display: flex; gap: .35em; align-items: center }
+.symbol :global(svg) { width: 1.7em; height: 1.7em }
+.state { font-size: .8em; font-weight: 700; letter-spacing: .04em; text-transform: uppercase }
+.name { font-weight: 600; overflow-wrap: anywhere }
+.kind-switch .symbol { color: var(--primary-text) }
+.kind-switch.off .symbol, .kind-panel .symbol { color: var(--muted-foreground) }
+
+.belt { fill: none; stroke: currentColor; stroke-width: 2; stroke-linecap: round }
+.powered .band { stroke-dasharray: 4 4; animation: flow 1s linear infinite reverse }
+
+.tags { position: absolute; inset: -.85em -1em auto; display: flex; gap: .2em; justify-content: center; pointer-events: none }
+.tag { display: inline-flex; gap: .25em; align-items: center; min-width: 0; padding: .1em .5em; border-radius: .4em; font-size: .85em; font-weight: 700; line-height: 1.5; white-space: nowrap }
+.tag > span { overflow: hidden; text-overflow: ellipsis }
+.tag :global(svg) { flex: none; width: 1em; height: 1em }
+.tag.own { background: var(--own); color: white }
+.tag.other { background: var(--other); color: white }
+.tag.job, .tag.stuck { background: var(--hazard); color: #1c1917 }
+.tag.stuck { position: absolute; bottom: -.9em; left: 50%; translate: -50%; pointer-events: none }
+
+@keyframes flow { to { stroke-dashoffset: -16 } }
+@media (prefers-reduced-motion) { .cable.traced, .powered .band { animation: none } }

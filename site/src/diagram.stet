@@ -1,0 +1,149 @@
+// The plant's diagram. Cables are drawn in an SVG, and each part is a button on top of it.
+import icons { Icon }
+import ../../share/floor { Floor }
+import ../../share/layout { Kind, Part, Spot }
+import ../../share/tracing { Trace }
+import ./geometry { Frame, card_height, card_width, cell_height, cell_width }
+
+// Whose job the diagram is about. Her conveyor and her locks stand out.
+pub data Focus { trainee_id: Text, conveyor_id: Int, is_traced: Bool }
+
+pub view Diagram(
+  floor: Floor,
+  frame: Frame,
+  focus: Focus? = none,
+  selected: Int? = none,
+  on.pick: Int,
+) {
+  live powered = tracing.powered_parts(floor.circuit)
+  live traced = if focus is some(job) and job.is_traced {
+    tracing.trace_live(floor.circuit, job.conveyor_id, job.trainee_id)
+  } else {
+    Trace {}
+  }
+
+  <div class="diagram" class.has-trace={not @traced.parts.is_empty()}>
+    <Cables floor={floor} frame={frame} powered={@powered} traced={@traced}/>
+    for id, part in floor.circuit.layout.parts key id {
+      <Cell spot={part.spot} frame={frame}>
+        <button
+          class="plain part kind-{part.kind.name}"
+          class.powered={@powered.has(id)}
+          class.traced={@traced.parts.has(id)}
+          class.target={focus?.conveyor_id == id}
+          class.off={floor.circuit.off.has(id)}
+          aria-pressed={selected == id}
+          on.click={on.pick(id)}
+        >
+          <PartFace part={part} is_off={floor.circuit.off.has(id)} is_powered={@powered.has(id)}/>
+        </button>
+        <Tags floor={floor} id={id} focus={focus}/>
+      </Cell>
+    }
+  </div>
+}
+
+// A box the size of a card, at a spot in the frame.
+pub view Cell(spot: Spot, frame: Frame, children: view()) {
+  live width = F64(frame.columns * cell_width)
+  live height = F64(frame.rows * cell_height)
+
+  <div
+    class="cell"
+    style.left="{100.0 * (F64(spot.column - frame.first_column) + 0.5) / F64(frame.columns)}%"
+    style.top="{100.0 * (F64(spot.row - frame.first_row) + 0.5) / F64(frame.rows)}%"
+    style.width="{100.0 * F64(card_width) / @width}%"
+    style.height="{100.0 * F64(card_height) / @height}%"
+    style.font-size="{100.0 * text_size / @width}cqw"
+  >
+    children()
+  </div>
+}
+
+const text_size = 13.0
+
+view Cables(floor: Floor, frame: Frame, powered: List<Int>, traced: Trace) {
+  live parts = floor.circuit.layout.parts
+  live taken = @parts.values().map(part => part.spot)
+  live corner = "{frame.first_column * cell_width} {frame.first_row * cell_height}"
+
+  <svg class="cables" viewBox="{@corner} {frame.columns * cell_width} {frame.rows * cell_height}">
+    for lane, cable in floor.circuit.layout.cables key (cable.from, cable.to) {
+      from = @parts.get(cable.from) else continue
+      to = @parts.get(cable.to) else continue
+      <path
+        class="cable"
+        class.powered={powered.has(cable.from) or powered.has(cable.to)}
+        class.traced={traced.cables.has(cable)}
+        d={geometry.svg_path(geometry.route(from.spot, to.spot, @taken, lane))}
+        role="img"
+        aria-label="Cable from {from.name} to {to.name}"
+      />
+    }
+  </svg>
+}
+
+view PartFace(part: Part, is_off: Bool, is_powered: Bool) {
+  <span class="symbol">
+    <KindIcon kind={part.kind} is_off={is_off}/>
+    <span class="state">{state_word(part.kind, is_off, is_powered)}</span>
+  </span>
+  <span class="name">{part.name}</span>
+}
+
+table state_word(kind: Kind, is_off: Bool, is_powered: Bool) -> Str {
+  :mains    | _     | _     => "Mains"
+  :backup   | _     | _     => "Backup"
+  :switch   | true  | _     => "Off"
+  :switch   | false | _     => "On"
+  :panel    | _     | true  => "Power"
+  :panel    | _     | false => "No power"
+  :conveyor | _     | true  => "Running"
+  :conveyor | _     | false => "Stopped"
+}
+
+pub view KindIcon(kind: Kind, is_off: Bool = false) {
+  match kind {
+    :mains => <Icon name={icons.utility_pole}/>
+    :backup => <Icon name={icons.battery_charging}/>
+    :switch => <Icon name={if is_off { icons.toggle_left } else { icons.toggle_right }}/>
+    :panel => <Icon name={icons.network}/>
+    :conveyor => <BeltIcon/>
+  }
+}
+
+view BeltIcon() {
+  <svg class="belt" viewBox="0 0 24 24" width="16" height="16" aria-hidden="true">
+    <rect x="8" y="3" width="8" height="6" rx="1"/>
+    <rect class="band" x="1" y="12" width="22" height="9" rx="4.5"/>
+    <path d="M6 16.5h.01M12 16.5h.01M18 16.5h.01"/>
+  </svg>
+}
+
+// What hangs on a part's card.
+view Tags(floor: Floor, id: Int, focus: Focus?) {
+  live locks = floor.circuit.locks.filter(lock => lock.switch_id == id)
+  live others = @locks.filter(lock => lock.owner_id != focus?.trainee_id)
+
+  <span class="tags">
+    if focus?.conveyor_id == id {
+      <span class="tag job"><Icon name={icons.wrench}/>"To repair"</span>
+    }
+    if @locks.first_where(lock => lock.owner_id == focus?.trainee_id) is some(own) {
+      <span class="tag own">
+        <Icon name={icons.lock}/><span>{floor.first_name(own.owner_id)}</span>
+      </span>
+    }
+    if @others.first() is some(first) {
+      <span class="tag other">
+        <Icon name={icons.lock}/>
+        <span>
+          if @others.size == 1 { {floor.first_name(first.owner_id)} } else { "{@others.size}" }
+        </span>
+      </span>
+    }
+  </span>
+  if floor.stuck.has(id) {
+    <span class="tag stuck"><Icon name={icons.triangle_alert}/>"Stuck"</span>
+  }
+}
