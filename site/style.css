@@ -30,7 +30,7 @@
 
 /* The diagram's frame, and its key */
 .board { container-type: inline-size; min-width: 0; margin: 0; overflow: hidden; border: 1px solid var(--border); border-radius: var(--radius) }
-.board .zoomable-frame { border: 0; border-radius: 0; background: radial-gradient(var(--border) 1px, transparent 1px) 0 0 / 16px 16px }
+.board .zoomable-frame, .canvas { border: 0; border-radius: 0; background: radial-gradient(var(--border) 1px, transparent 1px) 0 0 / 16px 16px }
 .board .zoomable-frame .diagram { margin-bottom: 2rem } /* This leaves room for the zoom buttons. */
 .board figcaption { --gap: .25rem 1.25rem; margin: 0; padding: .6rem 1rem; border-top: 1px solid var(--border); font-size: .8rem }
 .key::before { content: ""; display: inline-block; width: 1.4rem; margin-inline-end: .4rem; border-top: 4px solid; vertical-align: middle }
@@ -40,6 +40,20 @@
 .key-own::before { color: var(--own) }
 .key-other::before { color: var(--other) }
 .key-own::before, .key-other::before { width: .75rem; border-top-width: .75rem; border-radius: 3px }
+
+/* A diagram with a column of cards beside it */
+.workspace { display: grid; grid-template-columns: minmax(0, 1fr); gap: 1.25rem; align-items: start }
+@media (min-width: 60rem) { .workspace { grid-template-columns: minmax(0, 1fr) 21rem } }
+.workspace aside h2 { font-size: 1.05rem }
+.workspace aside .card { --gap: .75rem; padding: 1rem; overflow-wrap: anywhere }
+
+/* Drawing */
+.tools { --gap: .25rem }
+.tools [aria-pressed=true] { background: var(--foreground); color: var(--background) }
+.board:has(.canvas) { overflow-x: auto }
+.canvas { container-type: inline-size }
+.free-spot { display: block; width: 100%; height: 100%; min-height: 0; border: 1px dashed var(--dead); border-radius: .6em; color: transparent; font-size: 1em; text-align: center }
+.free-spot:is(:hover, :focus-visible) { background: var(--muted); color: var(--muted-foreground) }
 
 /* Signing in */
 .welcome { display: grid; grid-template-columns: repeat(auto-fit, minmax(min(20rem, 100%), 1fr)); gap: 3rem; align-items: center; align-content: center; max-width: 56rem; min-height: 100dvh; margin-inline: auto; padding: 1.5rem }

@@ -9,6 +9,7 @@ test "an instructor adds plants, and the newest comes first" with scenarios, tes
     for name in ["Quarry", "Mill"] {
       tab.type("Name of a new plant", name)
       tab.click("Add plant")
+      tab.click("Plants")
     }
 
     expect tab.texts(css(".tile h3")) == ["Mill", "Quarry"]

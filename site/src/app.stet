@@ -2,8 +2,9 @@
 // import that file here.
 import calls { CallError }
 import site
-import ./layout { Layout }
+import ./shell { Layout }
 import ./account_screen
+import ./design_screen
 import ./home_screen
 import ./people_screen
 import ./plant_screen

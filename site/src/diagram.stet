@@ -13,7 +13,9 @@ pub view Diagram(
   frame: Frame,
   focus: Focus? = none,
   selected: Int? = none,
+  is_movable: Bool = false,
   on.pick: Int,
+  children: view(),
 ) {
   live powered = tracing.powered_parts(floor.circuit)
   live traced = if focus is some(job) and job.is_traced {
@@ -33,13 +35,16 @@ pub view Diagram(
           class.target={focus?.conveyor_id == id}
           class.off={floor.circuit.off.has(id)}
           aria-pressed={selected == id}
+          draggable={is_movable}
           on.click={on.pick(id)}
+          on.dragstart={on.pick(id)}
         >
           <PartFace part={part} is_off={floor.circuit.off.has(id)} is_powered={@powered.has(id)}/>
         </button>
         <Tags floor={floor} id={id} focus={focus}/>
       </Cell>
     }
+    children()
   </div>
 }
 
@@ -60,7 +65,7 @@ pub view Cell(spot: Spot, frame: Frame, children: view()) {
   </div>
 }
 
-const text_size = 13.0
+const text_size = 14.5
 
 view Cables(floor: Floor, frame: Frame, powered: List<Int>, traced: Trace) {
   live parts = floor.circuit.layout.parts

@@ -1,5 +1,5 @@
 // Where the diagram draws each part and cable. Lengths are in the units of its SVG.
-import ../../share/layout { Layout, Spot }
+import ../../share/layout { Layout, Spot, column_count, row_count }
 
 pub const cell_width = 160
 pub const cell_height = 112
@@ -27,6 +27,24 @@ pub fn frame_around(drawing: Layout) -> Frame {
     columns: max(least_columns, (columns.max() else 0) - first_column + 1),
     rows: max(least_rows, (rows.max() else 0) - first_row + 1),
   }
+}
+
+// The frame for drawing has a spare row and column, until the grid is full.
+pub fn frame_to_draw_in(drawing: Layout) -> Frame {
+  spots = drawing.parts.values().map(part => part.spot)
+  Frame {
+    columns: (spots.map(spot => spot.column + 2).max() else 0).clamp(least_columns, column_count),
+    rows: (spots.map(spot => spot.row + 2).max() else 0).clamp(least_rows + 1, row_count),
+  }
+}
+
+pub fn free_spots(drawing: Layout, frame: Frame) -> List<Spot> {
+  spots = List.filled_by(frame.columns * frame.rows, i => Spot {
+    column: i % frame.columns,
+    row: i / frame.columns,
+  })
+
+  spots.filter(spot => not drawing.parts.any((_, part) => part.spot == spot))
 }
 
 pub fn center(spot: Spot) -> Point {

@@ -2,7 +2,7 @@
 import router
 import ../../src/account
 import ../../src/plants { PlantSummary }
-import ./layout { Shell }
+import ./shell { Shell }
 
 view Home() at "/" in Shell {
   live me = await Server.account.me()
@@ -22,7 +22,13 @@ view PlantList() {
       "Load the sample quarry"
     </button>
   </header>
-  <form class="row" on.submit={_ = await Server.plants.create(form)}>
+  <form
+    class="row"
+    on.submit={
+      id = await Server.plants.create(form)
+      router.push("/plants/{id}/design")
+    }
+  >
     <div>
       <input
         name="name"

@@ -1,7 +1,7 @@
 // One plant, as an instructor sees it.
 import ../../src/plants
 import ./board { Board }
-import ./layout { Shell }
+import ./shell { Shell }
 
 view PlantScreen(id: Text) at "/plants/{id}" in Shell {
   live plant = await Server.plants.one(id)

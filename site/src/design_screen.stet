@@ -1,0 +1,131 @@
+// Where an instructor draws a plant: pick a tool, and then click on the grid.
+import icons { Icon }
+import ../../share/layout { Kind, Spot }
+import ../../src/design
+import ../../src/plants
+import ./diagram { Cell, Diagram, KindIcon }
+import ./geometry
+import ./shell { Shell }
+import ./part_editor { PartEditor }
+
+type Tool = select | cable | place(Kind)
+
+view DesignScreen(id: Text) at "/plants/{id}/design" in Shell {
+  live plant = await Server.plants.one(id)
+  live drawing = @plant.floor.circuit.layout
+  live frame = geometry.frame_to_draw_in(@drawing)
+  var tool = Tool.select
+  var picked: Int? = none
+
+  // Another instructor may have removed the part that was picked.
+  live selected: Int? = if @picked is some(part_id) and @drawing.parts.has(part_id) {
+    part_id
+  } else {
+    none
+  }
+
+  action pick_part(part_id: Int) {
+    queue if running
+
+    if @tool is :cable and @selected is some(first) {
+      @picked = none
+      if first != part_id { await Server.design.join(id, first, part_id) }
+    } else {
+      @picked = part_id
+    }
+  }
+
+  action pick_spot(spot: Spot) {
+    queue if running
+
+    if @tool is :place(kind) {
+      @picked = await Server.design.add_part(id, kind, spot)
+    } else if @selected is some(part_id) {
+      await Server.design.move_part(id, part_id, spot)
+    }
+  }
+
+  <title>"Drawing {@plant.name}"</title>
+  <header>
+    <hgroup>
+      <h1>"Drawing {@plant.name}"</h1>
+      <p>
+        "Each change is saved at once. A cable that makes a conveyor live withdraws any clearance on it."
+      </p>
+    </hgroup>
+    <a class="button primary" href="/plants/{id}">"Done"</a>
+  </header>
+  <Toolbar tool={@tool} on.choose={(@tool, @picked) = (value, none)}/>
+  <div class="workspace">
+    <div class="board">
+      <div class="canvas" style.min-width="{@frame.columns * 6}rem">
+        <Diagram
+          floor={@plant.floor}
+          frame={@frame}
+          selected={@selected}
+          is_movable={@tool is :select}
+          on.pick={pick_part(value)}
+        >
+          if @tool is :place(_) or (@tool is :select and @selected is not none) {
+            for spot in geometry.free_spots(@drawing, @frame) key (spot.column, spot.row) {
+              <Cell spot={spot} frame={@frame}>
+                <FreeSpot
+                  spot={spot}
+                  verb={if @tool is :select { "Move" } else { "Add" }}
+                  on.pick={pick_spot(spot)}
+                />
+              </Cell>
+            }
+          }
+        </Diagram>
+      </div>
+    </div>
+    <aside class="stack">
+      <p class="alert" role="status">{hint(@tool, @selected is not none)}</p>
+      if @tool is not :cable
+          and @selected is some(part_id)
+          and @drawing.parts.get(part_id) is some(part) {
+        <PartEditor key={part_id} plant_id={id} id={part_id} part={part} drawing={@drawing}/>
+      }
+    </aside>
+  </div>
+}
+
+table hint(tool: Tool, has_selection: Bool) -> Str {
+  :select   | false => "Pick a kind of part above to add one, or click a part to change it."
+  :select   | true  => "To move this part, drag it or click a free spot."
+  :cable    | false => "Click the part where the cable starts."
+  :cable    | true  => "Now click the part where it ends."
+  :place(_) | _     => "Click a free spot to put one there."
+}
+
+view Toolbar(tool: Tool, on.choose: Tool) {
+  <div class="row tools" role="group" aria-label="Tools">
+    <button class="ghost" aria-pressed={tool is :select} on.click={on.choose(:select)}>
+      <Icon name={icons.mouse_pointer}/>
+      "Select"
+    </button>
+    for kind in Kind.all key kind {
+      <button class="ghost" aria-pressed={tool == :place(kind)} on.click={on.choose(:place(kind))}>
+        <KindIcon kind={kind}/>
+        {kind.label}
+      </button>
+    }
+    <button class="ghost" aria-pressed={tool is :cable} on.click={on.choose(:cable)}>
+      <Icon name={icons.cable}/>
+      "Cable"
+    </button>
+  </div>
+}
+
+view FreeSpot(spot: Spot, verb: Str, on.pick) {
+  <button
+    class="plain free-spot"
+    aria-label="Column {spot.column + 1}, row {spot.row + 1}"
+    on.click={on.pick()}
+    on.dragover.prevent={}
+    on.drop.prevent={on.pick()}
+  >
+    "{verb} here"
+  </button>
+}

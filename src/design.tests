@@ -1,0 +1,71 @@
+import test_tabs { BrowserTab, css, role }
+import server/scenarios { becomes_true }
+import ./account { signed_in }
+import ./main { play }
+import ./plants
+
+// Adds a plant with a supply, a switch and a conveyor in a row.
+fn draw_a_line(tab: BrowserTab) {
+  tab.type("Name of a new plant", "Mill")
+  tab.click("Add plant")
+  for column, kind in ["Mains supply", "Switch", "Conveyor"] {
+    tab.click(kind)
+    tab.click("Column {column + 1}, row 1")
+  }
+
+  tab.click("Cable")
+  for kind in ["mains", "switch", "switch", "conveyor"] { tab.click(css(".kind-{kind}")) }
+  tab.click("Select")
+}
+
+test "an instructor draws a plant, and power follows the cables" with scenarios, test_tabs {
+  play(() => {
+    tab = signed_in("admin").open_tab("/")
+    draw_a_line(tab)
+    expect tab.texts(css(".part .name")) == ["Mains supply 1", "Switch 1", "Conveyor 1"]
+
+    tab.click("Running Conveyor 1")
+    tab.click(css(".chip-remove"))
+    expect tab.is_visible("Stopped Conveyor 1")
+    tab.type("Cables to", "mains")
+    tab.click(role(:option, "Mains supply 1"))
+    expect tab.is_visible("Running Conveyor 1")
+    expect tab.is_visible(role(:img, "Cable from Conveyor 1 to Mains supply 1"))
+  })
+}
+
+test "a part is renamed, moved and removed" with scenarios, test_tabs {
+  play(() => {
+    tab = signed_in("admin").open_tab("/")
+    draw_a_line(tab)
+    tab.click("On Switch 1")
+    tab.type("Name", "conveyor 1")
+    tab.click("Rename")
+    expect tab.is_visible("Another part has that name.")
+    tab.type("Name", "Isolator")
+    tab.click("Rename")
+
+    tab.click("Column 2, row 2")
+    expect tab.is_visible("Column 2, row 1") and not tab.is_visible("Column 2, row 2")
+    tab.drag("On Isolator", "Column 2, row 3")
+    expect tab.is_visible("Column 2, row 2") and not tab.is_visible("Column 2, row 3")
+
+    tab.click("Remove this part")
+    tab.click("Remove")
+    expect tab.count(css(".part")) == 2 and tab.count(css(".cable")) == 0
+  })
+}
+
+test "of two instructors who pick one spot, the second is told what's there"
+    with scenarios, test_tabs {
+  play(() => {
+    admin = signed_in("admin")
+    id = admin.send(Server.plants.create("Mill"))
+    tab = admin.open_tab("/plants/{id}/design")
+    tab.click("Switch")
+    tab.set_network(:late_request(2s))
+    tab.click("Column 1, row 1")
+    _ = admin.send(Server.design.add_part(id, :panel, Spot { column: 0, row: 0 }))
+    expect becomes_true(10s, () => tab.is_visible("Panel 1 is already there."))
+  })
+}
