@@ -36,3 +36,8 @@ pub fn Layout.is_source(self, id: Int) -> Bool {
 }
 
 pub fn Layout.name_of(self, id: Int) -> Text { @parts.get(id)?.name else "A removed part" }
+
+// The parts of one kind, in the order of their names.
+pub fn Layout.ids_of(self, kind: Kind) -> List<Int> {
+  @parts.keys().filter(id => @has_kind(id, kind)).sorted_by(id => @name_of(id))
+}

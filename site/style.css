@@ -47,6 +47,13 @@
 .workspace aside h2 { font-size: 1.05rem }
 .workspace aside .card { --gap: .75rem; padding: 1rem; overflow-wrap: anywhere }
 
+.switch-card select { width: 100%; font-weight: 600 }
+.switch-card .row { --gap: .5rem }
+.crew-row { display: grid; grid-template-columns: 1fr auto; gap: .15rem .5rem; align-items: center; padding-top: .75rem; border-top: 1px solid var(--border) }
+.crew-row > :is(.badge, .row) { justify-self: end; font-size: .8rem }
+.crew-row > small.danger { grid-column: 1 / -1 }
+.assign { width: 30rem }
+
 /* Drawing */
 .tools { --gap: .25rem }
 .tools [aria-pressed=true] { background: var(--foreground); color: var(--background) }

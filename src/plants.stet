@@ -2,6 +2,7 @@
 import server/backend { Staff, Tx }
 import ../share/floor { Floor }
 import ./access
+import ./exercise { CrewMember }
 import ./plant { Plant, PlantName }
 import ./sample
 import ./state { State }
@@ -12,11 +13,16 @@ export query list(staff: Staff, db: State) -> List<PlantSummary> {
   access.all_plants(db, staff).map(((id, plant)) => PlantSummary { id, name: plant.name })
 }
 
-pub data PlantView { id: Text, name: PlantName, floor: Floor }
+pub data PlantView { id: Text, name: PlantName, floor: Floor, crew: List<CrewMember> }
 
 export query one(staff: Staff, db: State, id: Text) -> PlantView {
   plant = access.plant_to_run(db, staff, id)
-  PlantView { id, name: plant.name, floor: access.instructors_floor(db, staff, plant) }
+  PlantView {
+    id,
+    name: plant.name,
+    floor: access.instructors_floor(db, staff, plant),
+    crew: exercise.crew_of(db, plant),
+  }
 }
 
 export mutation create(_: Staff, edit db: State, edit tx: Tx, name: PlantName) -> Text {

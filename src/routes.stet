@@ -4,6 +4,7 @@ import server/http
 import ./account
 import ./account_mail
 import ./design
+import ./exercise
 import ./people
 import ./plants
 import ./reset
@@ -20,6 +21,7 @@ pub fn config() -> http.Config {
 pub fn add(edit router: backend.Router) {
   account.add_routes(edit router)
   design.add_routes(edit router)
+  exercise.add_routes(edit router)
   people.add_routes(edit router)
   plants.add_routes(edit router)
   reset.add_routes(edit router)

@@ -1,0 +1,11 @@
+import ../../src/plant { Stage }
+
+pub view StageBadge(stage: Stage) {
+  match stage {
+    :isolating => <span class="badge">"Isolating"</span>
+    :refused => <span class="badge danger">"Refused"</span>
+    :cleared => <span class="badge success">"Cleared"</span>
+    :withdrawn => <span class="badge warning">"Withdrawn"</span>
+    :repaired => <span class="badge hue-1">"Repaired"</span>
+  }
+}

@@ -1,0 +1,76 @@
+import test_tabs { BrowserTab, css, role }
+import server/scenarios { TestClient }
+import ./account { signed_in }
+import ./main { play }
+import ./people { invited }
+import ./plants
+import ./sample { QuarryPart }
+
+// The sample quarry, and the instructor who has loaded it.
+pub data Quarry { id: Text, instructor: TestClient }
+
+pub fn loaded_quarry() -> Quarry {
+  instructor = signed_in("admin")
+  Quarry { id: instructor.send(Server.plants.load_sample()), instructor }
+}
+
+// Adds a trainee, and gives her a job.
+pub fn Quarry.trainee(self, name: Str, conveyor: QuarryPart) -> TestClient {
+  (trainee, trainee_id) = invited(name)
+  @instructor.send(
+    Server.exercise.assign(@id, [trainee_id], conveyor.id(), "Replace the torn belt")
+  )
+  trainee
+}
+
+pub fn Quarry.watch(self) -> BrowserTab { @instructor.open_tab("/plants/{@id}") }
+
+pub fn traced_names(tab: BrowserTab) -> List<Text> { tab.texts(css(".part.traced .name")) }
+
+test "an instructor gives a conveyor to a crew, and takes one job back" with scenarios, test_tabs {
+  play(() => {
+    _ = (invited("bo"), invited("ann"))
+    tab = loaded_quarry().watch()
+    tab.click("Give a job")
+    tab.click("Give the job")
+    expect tab.has_text(css("dialog"), "Choose who is to do the job.")
+    tab.type("Conveyor", "Stacker belt")
+    for name in ["bo", "ann"] {
+      tab.type("Trainees", name)
+      tab.click(role(:option, "{name} ({name}@example.com)"))
+    }
+
+    tab.click("Give the job")
+    expect tab.texts(css(".crew-row strong")) == ["ann", "bo"]
+    expect tab.texts(css(".crew-row small")) == List.filled(2, "Stacker belt · 0 locks")
+    tab.click("Take back ann's job")
+    expect tab.texts(css(".crew-row strong")) == ["bo"]
+  })
+}
+
+test "an instructor traces a trainee's live paths" with scenarios, test_tabs {
+  play(() => {
+    quarry = loaded_quarry()
+    _ = quarry.trainee("ann", :crusher_belt)
+    tab = quarry.watch()
+    tab.click("Trace ann's live paths")
+    expect tab.texts(css(".part:not(.traced) .name"))
+      == ["Screen belt", "Return belt", "Stacker belt"]
+  })
+}
+
+test "an instructor is warned when stuck switches make a job impossible" with scenarios, test_tabs {
+  play(() => {
+    quarry = loaded_quarry()
+    _ = quarry.trainee("ann", :loadout_belt)
+    tab = quarry.watch()
+    tab.click("Off Battery switch")
+    tab.click("Mark as stuck")
+    expect tab.is_disabled("Turn on") and not tab.has_text(css(".crew-row"), "can't be isolated")
+    turning = Server.exercise.turn(quarry.id, QuarryPart.battery_switch.id(), true)
+    expect quarry.instructor.send(turning) fails e and e.message.contains("stuck")
+
+    for label in ["Free it", "Turn on", "Mark as stuck"] { tab.click(label) }
+    expect tab.has_text(css(".crew-row"), "can't be isolated")
+  })
+}
