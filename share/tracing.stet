@@ -26,7 +26,8 @@ pub fn powered_parts(plant: Circuit) -> List<Int> {
 pub fn live_routes(plant: Circuit, conveyor_id: Int, trainee_id: Str) -> List<List<Int>> {
   (locked, all_sources) = (plant.locked_off_by(trainee_id), sources(plant.layout))
   all_sources.filter_map(source => {
-    blocked = locked + all_sources.filter(other => other != source)
+    var blocked = all_sources.filter(other => other != source)
+    blocked.extend(locked)
     copy paths.search(plant.layout.cables, [source], blocked).get(conveyor_id)
   })
 }
@@ -50,10 +51,12 @@ pub fn trace_live(plant: Circuit, conveyor_id: Int, trainee_id: Str) -> Trace {
 }
 
 // A part is up a dead end if one other part cuts it off from all the ends of the paths.
-fn without_dead_ends(parts: [Int], cables: [Cable], ends: [Int], locked: List<Int>) -> List<Int> {
+fn without_dead_ends(parts: [Int], cables: [Cable], ends: [Int], locked: [Int]) -> List<Int> {
   var kept: List<Int> = parts
   for cut in parts {
-    reached = paths.search(cables, ends, locked + [cut])
+    var blocked: List<Int> = [cut]
+    blocked.extend(locked)
+    reached = paths.search(cables, ends, blocked)
     kept.retain(id => id == cut or reached.has(id))
   }
 

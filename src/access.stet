@@ -1,12 +1,14 @@
 // Who may see and do what. Queries and mutations get their rows from these functions, and don't
 // test the user themselves. Only an instructor's call has a `Staff`.
 import calls
-import server/backend { Staff }
+import server/backend { Staff, User }
 import ../share/circuit { Circuit }
 import ../share/floor { Floor }
 import ./account
 import ./plant { Plant }
 import ./state { State }
+
+// ## Instructors
 
 // Every plant with its id, newest first.
 pub fn all_plants(db: State, _instructor: Staff) -> List<(Text, Plant)> {
@@ -20,6 +22,23 @@ pub fn plant_to_run(db: State, _instructor: Staff, id: Str) -> Plant {
 
 pub fn instructors_floor(db: State, _instructor: Staff, plant: Plant) -> Floor {
   floor_of(db, plant.circuit, plant.stuck.keys())
+}
+
+// ## Trainees
+
+// The plants where she has a job, newest first.
+pub fn own_plants(db: State, user: User) -> List<(Text, Plant)> {
+  db.plants.all().reversed().to_list().filter(((_, plant)) => plant.jobs.has(user.id))
+}
+
+// A stranger gets the same answer whether or not the plant exists.
+pub fn plant_to_work_in(db: State, user_id: Str, id: Str) -> Plant {
+  if db.plants.get(id) is some(plant) and plant.jobs.has(user_id) { return plant }
+  fail calls.not_found("You have no job in that plant.")
+}
+
+pub fn trainees_floor(db: State, plant: Plant) -> Floor {
+  floor_of(db, plant.circuit, plant.stuck.filter((_, fault) => fault is :found).keys())
 }
 
 fn floor_of(db: State, circuit: Circuit, stuck: List<Int>) -> Floor {

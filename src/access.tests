@@ -1,9 +1,13 @@
 import server/access_test { Customer }
-import server/scenarios { anonymous }
+import server/scenarios { TestClient, anonymous }
 import server/two_worlds
 import ./account { joined, signed_in }
+import ./exercise { Quarry }
 import ./main { play }
-import ./people { invited }
+import ./people { id_of, invited }
+import ./plants
+import ./sample { QuarryPart }
+import ./work { lock_off }
 
 // This fails if a trainee can see or change what's another's, or use what's only for instructors.
 // It finds each export by itself.
@@ -44,6 +48,7 @@ fn set_up_users(name: Str) -> Customer {
   expect signed_out.post("/_calls/sign_out", "").status() == 204
   ((clerk, _), (leaver, leaver_id)) =
     (invited("clerk-{name}", :instructor), invited("left-{name}", :instructor))
+  set_up_job(admin, user, name)
   Customer {
     people: [user],
     staff: [copy admin, copy clerk],  // They may see every user's data.
@@ -51,4 +56,15 @@ fn set_up_users(name: Str) -> Customer {
     refused: [(signed_out, "/_calls/account/me"), (clerk, only_for_admins)],
     leavers: [(leaver, admin.new_call(Server.people.set_disabled(leaver_id, true)))],
   }
+}
+
+// Gives a trainee a job in a plant of her own, and has her start on it.
+fn set_up_job(instructor: TestClient, trainee: TestClient, name: Str) {
+  quarry = Quarry { id: instructor.send(Server.plants.load_sample()), instructor }
+  conveyor_id = QuarryPart.crusher_belt.id()
+  instructor.send(
+    Server.exercise.assign(quarry.id, [id_of(instructor, name)], conveyor_id, "For {name}")
+  )
+  lock_off(trainee, quarry, [:feeder_1, :feeder_2])
+  trainee.send(Server.work.remove_lock(quarry.id, QuarryPart.feeder_2.id()))
 }

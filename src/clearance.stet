@@ -9,16 +9,18 @@ pub fn job_of(plant: Plant, trainee_id: Str) -> Job {
 }
 
 // A trainee has one job in a plant at a time, so this replaces any other. Her locks stay.
-pub fn assign(edit plant: Plant, trainee_id: Str, conveyor_id: Int, repair: Repair) {
+pub fn assign(edit plant: Plant, trainee_ids: [Text], conveyor_id: Int, repair: Repair) {
+  claim every id, job in plant.jobs { job.stage is :isolating or (old plant).jobs.get(id) == job }
+
   if not plant.circuit.layout.has_kind(conveyor_id, :conveyor) {
     fail calls.invalid("That conveyor is no longer in the plant.")
   }
 
-  if plant.jobs.get(trainee_id)?.stage == :cleared {
-    fail calls.invalid("They're cleared to work on a conveyor here. Wait until they've finished.")
+  if trainee_ids.any(id => plant.jobs.get(id)?.stage == :cleared) {
+    fail calls.invalid("Someone you chose is at work here. Wait until they've finished.")
   }
 
-  plant.jobs[trainee_id] = Job { conveyor_id, repair }
+  for id in trainee_ids { plant.jobs[id] = Job { conveyor_id, repair } }
 }
 
 // Without a job she couldn't come back for her locks, and nobody else may remove them.

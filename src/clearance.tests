@@ -5,7 +5,7 @@ import ./switching { small_plant }
 // Ann has locked off both feeds of the conveyor, which is part 2.
 pub fn with_ann_cleared() -> Plant {
   var plant = small_plant()
-  assign(edit plant, "ann", 2, "")
+  assign(edit plant, ["ann"], 2, "")
   for id in [1, 3] { lock_off(edit plant.circuit, id, "ann") }
   expect decide(edit plant, "ann")
   plant
@@ -13,7 +13,7 @@ pub fn with_ann_cleared() -> Plant {
 
 test "Bo isn't cleared behind Ann's locks, but is behind his own" {
   var plant = with_ann_cleared()
-  assign(edit plant, "bo", 2, "")
+  assign(edit plant, ["bo"], 2, "")
   for id in [1, 3] {
     expect not decide(edit plant, "bo")
     expect plant.jobs["bo"].stage is :refused
@@ -51,7 +51,7 @@ test "a new cable withdraws a clearance only if it opens a path" {
 
 test "a job isn't changed under her while she works, or taken back while her locks hang" {
   var plant = with_ann_cleared()
-  expect assign(edit plant, "ann", 2, "") fails e and e.message.contains("Wait until")
+  expect assign(edit plant, ["ann"], 2, "") fails e and e.message.contains("Wait until")
   expect take_back(edit plant, "ann") fails e and e.message.contains("still have locks")
-  expect assign(edit plant, "bo", each(1, 99), "") fails e and e.message.contains("conveyor")
+  expect assign(edit plant, ["bo"], each(1, 99), "") fails e and e.message.contains("conveyor")
 }

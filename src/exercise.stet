@@ -45,7 +45,7 @@ export mutation assign(
     fail calls.invalid("Choose who is to do the job.", field: "trainee_ids")
   }
 
-  for id in trainee_ids { clearance.assign(edit plant, id, conveyor_id, repair) }
+  clearance.assign(edit plant, trainee_ids, conveyor_id, repair)
   db.save(plant_id, plant)
 }
 

@@ -1,7 +1,7 @@
 // How a plant may change. `State.rules` holds every save to these. Apart from `is_isolated`,
 // which is proved, they share no helpers with the code that makes the changes, so that one slip
 // can't be in both.
-import ./plant { Plant }
+import ./plant { Job, Plant }
 
 // A lock goes only on a switch that's off, and that switch then stays off, and stays in the plant.
 pub fn locked_switches_stay_off(was: Plant, now: Plant) -> Bool {
@@ -55,5 +55,28 @@ pub fn is_open_to_trainee(was: Plant, now: Plant, user_id: Str) -> Bool {
     and was.stuck.all((id, _) => now.stuck.has(id))
     and now.stuck.all((id, _) => was.stuck.has(id))
     and was.jobs.all((id, job) => now.jobs.get(id)?.conveyor_id == job.conveyor_id)
-    and now.jobs.all((id, job) => id == user_id or was.jobs.get(id) == job)
+    and now.jobs.all(
+      (id, job) => id == user_id or was.jobs.get(id) == job or is_rightly_withdrawn(now, id, job)
+    )
+}
+
+// Every save withdraws the clearances that aren't safe, whoever makes it.
+fn is_rightly_withdrawn(plant: Plant, trainee_id: Str, job: Job) -> Bool {
+  job.stage is :withdrawn and not plant.circuit.is_isolated(job.conveyor_id, trainee_id)
+}
+
+// Together, the rules mean that nothing another trainee does can make one of her paths live.
+pub proof fn others_cannot_undo_her_isolation(
+  was: Plant,
+  now: Plant,
+  other_id: Str,
+  her_id: Str,
+  conveyor_id: Int,
+  path: [Int],
+) {
+  require other_id != her_id and is_open_to_trainee(was, now, other_id)
+  require only_own_locks_change(was, now, other_id) and locked_switches_stay_off(was, now)
+  claim if now.circuit.is_live_path(conveyor_id, her_id, path) {
+    was.circuit.is_live_path(conveyor_id, her_id, path)
+  }
 }

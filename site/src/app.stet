@@ -6,6 +6,7 @@ import ./shell { Layout }
 import ./account_screen
 import ./design_screen
 import ./home_screen
+import ./job_screen
 import ./people_screen
 import ./plant_screen
 import ./reset_screens

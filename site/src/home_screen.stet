@@ -1,13 +1,48 @@
-// The first screen, where an instructor finds every plant.
+// The first screen, where a trainee finds her jobs, and an instructor every plant.
 import router
 import ../../src/account
 import ../../src/plants { PlantSummary }
+import ../../src/work { JobSummary }
+import ./badges { StageBadge }
 import ./shell { Shell }
 
 view Home() at "/" in Shell {
   live me = await Server.account.me()
+  live jobs = await Server.work.my_jobs()
 
-  if @me.role is not :trainee { <PlantList/> }
+  if @me.role is :trainee {
+    <hgroup>
+      <h1>"Your jobs"</h1>
+      <p>"Cut every source of power with your own locks, and then ask for clearance."</p>
+    </hgroup>
+    if @jobs.is_empty() {
+      <p class="empty">
+        "You have no job yet. When your instructor gives you a conveyor, it will appear here."
+      </p>
+    }
+  } else {
+    <PlantList/>
+    if not @jobs.is_empty() { <h2>"Your own jobs"</h2> }
+  }
+  <ul class="tiles">
+    for summary in @jobs { <JobTile summary={summary}/> }
+  </ul>
+}
+
+view JobTile(summary: JobSummary) {
+  <li class="card tile">
+    <h3><a href="/jobs/{summary.plant_id}">{summary.conveyor}</a></h3>
+    <p class="muted">
+      {summary.plant_name}
+      if not summary.job.repair.is_blank() { " · {summary.job.repair}" }
+    </p>
+    <div class="row">
+      <StageBadge stage={summary.job.stage}/>
+      if summary.lock_count > 0 {
+        <small>"{summary.lock_count.with_noun("lock", "locks")} of yours"</small>
+      }
+    </div>
+  </li>
 }
 
 view PlantList() {

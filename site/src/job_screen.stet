@@ -1,0 +1,90 @@
+// Where a trainee isolates her conveyor.
+import icons { Icon }
+import widgets/toasts
+import ../../src/work { Colleague, JobView }
+import ./board { Board }
+import ./diagram { Focus }
+import ./shell { Shell }
+import ./switch_card { SwitchCard }
+
+view JobScreen(plant_id: Text) at "/jobs/{plant_id}" in Shell {
+  live mine = await Server.work.my_job(plant_id)
+  live conveyor = @mine.floor.circuit.layout.name_of(@mine.job.conveyor_id)
+  var picked: Int? = none
+
+  // She works it out for herself first, and is shown the live paths once she has got it wrong.
+  live focus = Focus {
+    trainee_id: @mine.trainee_id,
+    conveyor_id: @mine.job.conveyor_id,
+    is_traced: @mine.job.stage is :refused | :withdrawn,
+  }
+
+  <title>"{@conveyor} at {@mine.plant_name}"</title>
+  <header>
+    <hgroup>
+      <h1>{@conveyor}</h1>
+      <p>
+        {@mine.plant_name}
+        if not @mine.job.repair.is_blank() { " · {@mine.job.repair}" }
+      </p>
+    </hgroup>
+  </header>
+  <div class="workspace">
+    <Board floor={@mine.floor} focus={@focus} selected={@picked} on.pick={@picked = value}/>
+    <aside class="stack">
+      <SwitchCard floor={@mine.floor} picked={edit @picked}>
+        view controls(id) { <SwitchControls mine={@mine} id={id}/> }
+      </SwitchCard>
+      if not @mine.colleagues.is_empty() { <Colleagues colleagues={@mine.colleagues}/> }
+    </aside>
+  </div>
+}
+
+// Off and on are two buttons, so that another crew's change can't flip one under her finger.
+view SwitchControls(mine: JobView, id: Int) {
+  live is_off = mine.floor.circuit.off.has(id)
+  live is_fixed = mine.floor.stuck.has(id) or mine.floor.circuit.is_locked(id)
+
+  fn turn(is_on: Bool) {
+    name = mine.floor.circuit.layout.name_of(id)
+    if await Server.work.turn(mine.plant_id, id, is_on) is :stuck {
+      toasts.show("{name} won't move. It's now tagged as stuck.", kind: :warning)
+    }
+  }
+
+  <button disabled={@is_fixed or @is_off} on.click={await turn(false)}>"Turn off"</button>
+  <button disabled={@is_fixed or not @is_off} on.click={await turn(true)}>"Turn on"</button>
+  if mine.floor.circuit.has_lock(id, mine.trainee_id) {
+    <button
+      class="lock"
+      disabled={mine.job.stage is :cleared}
+      on.click={await Server.work.remove_lock(mine.plant_id, id)}
+    >
+      <Icon name={icons.lock_open}/>
+      "Remove my lock"
+    </button>
+  } else {
+    <button
+      class="lock"
+      disabled={not @is_off}
+      on.click={await Server.work.hang_lock(mine.plant_id, id)}
+    >
+      <Icon name={icons.lock}/>
+      "Hang my lock"
+    </button>
+  }
+}
+
+view Colleagues(colleagues: List<Colleague>) {
+  <section class="card stack" aria-label="Others in this plant">
+    <h2>"Others in this plant"</h2>
+    for i, colleague in colleagues key i {
+      <div class="crew-row">
+        <span>
+          <strong>{colleague.name}</strong><small class="muted">" · {colleague.conveyor}"</small>
+        </span>
+        if colleague.is_working { <span class="badge success">"At work"</span> }
+      </div>
+    }
+  </section>
+}

@@ -1,0 +1,90 @@
+// A trainee's side of the app. A change goes by `tx.user_id`, which is who the rules judge.
+import server/backend { Tx, User }
+import ../share/floor { Floor }
+import ./access
+import ./account
+import ./clearance
+import ./plant { Job, Plant }
+import ./state { State }
+import ./switching { Turned }
+
+pub data JobSummary {
+  key plant_id: Text,
+  plant_name: Text,
+  conveyor: Text,
+  job: Job,
+  lock_count: Int,
+}
+
+// All that she's told of someone else's job. It leaves out whether they've been refused.
+pub data Colleague { name: Text, conveyor: Text, is_working: Bool }
+
+pub data JobView {
+  plant_id: Text,
+  plant_name: Text,
+  trainee_id: Text,
+  job: Job,
+  floor: Floor,
+  colleagues: List<Colleague>,
+}
+
+export query my_jobs(user: User, db: State) -> List<JobSummary> {
+  access.own_plants(db, user).map(((plant_id, plant)) => {
+    job = clearance.job_of(plant, user.id)
+    JobSummary {
+      plant_id,
+      plant_name: plant.name,
+      conveyor: plant.circuit.layout.name_of(job.conveyor_id),
+      job,
+      lock_count: plant.circuit.locked_off_by(user.id).size,
+    }
+  })
+}
+
+export query my_job(user: User, db: State, plant_id: Text) -> JobView {
+  plant = access.plant_to_work_in(db, user.id, plant_id)
+  JobView {
+    plant_id,
+    plant_name: plant.name,
+    trainee_id: user.id,
+    job: clearance.job_of(plant, user.id),
+    floor: access.trainees_floor(db, plant),
+    colleagues: colleagues_of(db, plant, user.id),
+  }
+}
+
+fn colleagues_of(db: State, plant: Plant, trainee_id: Str) -> List<Colleague> {
+  others = plant.jobs.filter((id, job) => id != trainee_id and job.stage is not :repaired)
+  others.map((id, job) => Colleague {
+    name: account.name_of(db, id),
+    conveyor: plant.circuit.layout.name_of(job.conveyor_id),
+    is_working: job.stage is :cleared,
+  })
+}
+
+// A stuck switch is an answer and not a refusal, since finding one is saved for everyone to see.
+export mutation turn(
+  edit db: State,
+  edit tx: Tx,
+  plant_id: Text,
+  switch_id: Int,
+  is_on: Bool,
+) -> Turned {
+  var plant = access.plant_to_work_in(db, tx.user_id, plant_id)
+  turned = switching.turn(edit plant, switch_id, is_on)
+  if turned is :stuck { plant.stuck[switch_id] = :found }
+  db.save(plant_id, plant)
+  turned
+}
+
+export mutation hang_lock(edit db: State, edit tx: Tx, plant_id: Text, switch_id: Int) {
+  var plant = access.plant_to_work_in(db, tx.user_id, plant_id)
+  switching.hang_lock(edit plant, switch_id, tx.user_id, tx.now)
+  db.save(plant_id, plant)
+}
+
+export mutation remove_lock(edit db: State, edit tx: Tx, plant_id: Text, switch_id: Int) {
+  var plant = access.plant_to_work_in(db, tx.user_id, plant_id)
+  switching.remove_lock(edit plant, switch_id, tx.user_id)
+  db.save(plant_id, plant)
+}
