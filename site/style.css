@@ -32,7 +32,10 @@
 .board { container-type: inline-size; min-width: 0; margin: 0; overflow: hidden; border: 1px solid var(--border); border-radius: var(--radius) }
 .board .zoomable-frame, .canvas { border: 0; border-radius: 0; background: radial-gradient(var(--border) 1px, transparent 1px) 0 0 / 16px 16px }
 .board .zoomable-frame .diagram { margin-bottom: 2rem } /* This leaves room for the zoom buttons. */
-.board figcaption { --gap: .25rem 1.25rem; margin: 0; padding: .6rem 1rem; border-top: 1px solid var(--border); font-size: .8rem }
+.legend { --gap: .25rem 1.25rem; margin: 0; padding: .6rem 1rem; border-top: 1px solid var(--border); font-size: .8rem }
+.live-routes { display: grid; gap: .6rem; padding: 1rem; border-top: 1px solid var(--border) }
+.live-routes h2 { margin: 0; font-size: 1.05rem }
+.route { display: grid; padding-inline-start: .75rem; border-inline-start: 3px solid var(--live) }
 .key::before { content: ""; display: inline-block; width: 1.4rem; margin-inline-end: .4rem; border-top: 4px solid; vertical-align: middle }
 .key-power::before { color: var(--power) }
 .key-dead::before { color: var(--dead) }
@@ -55,6 +58,16 @@
 .crew-row > :is(.badge, .row) { justify-self: end; font-size: .8rem }
 .crew-row > small.danger { grid-column: 1 / -1 }
 .assign { width: 30rem }
+
+/* The clearance card takes the color of its answer. */
+.permit { --tone: var(--dead); border-top: 6px solid var(--tone); background: color-mix(in srgb, var(--tone) 8%, var(--card)) }
+.permit.stage-refused, .permit.stage-withdrawn { --tone: var(--live) }
+.permit.stage-cleared { --tone: #16a34a }
+.permit.stage-repaired { --tone: #3b82f6 }
+.permit [role=status] { display: grid; gap: .4rem }
+.permit h2 { display: flex; gap: .5rem; align-items: center }
+.permit h2 svg { width: 1.4rem; height: 1.4rem; color: var(--tone) }
+.permit button { width: 100% }
 
 /* Drawing */
 .tools { --gap: .25rem }

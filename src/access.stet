@@ -38,7 +38,7 @@ pub fn plant_to_work_in(db: State, user_id: Str, id: Str) -> Plant {
 }
 
 pub fn trainees_floor(db: State, plant: Plant) -> Floor {
-  floor_of(db, plant.circuit, plant.stuck.filter((_, fault) => fault is :found).keys())
+  floor_of(db, plant.circuit, plant.known_stuck())
 }
 
 fn floor_of(db: State, circuit: Circuit, stuck: List<Int>) -> Floor {

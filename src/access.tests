@@ -1,3 +1,4 @@
+import calls { Seen }
 import server/access_test { Customer }
 import server/scenarios { TestClient, anonymous }
 import server/two_worlds
@@ -6,6 +7,7 @@ import ./exercise { Quarry }
 import ./main { play }
 import ./people { id_of, invited }
 import ./plants
+import ./requests { asking }
 import ./sample { QuarryPart }
 import ./work { lock_off }
 
@@ -67,4 +69,6 @@ fn set_up_job(instructor: TestClient, trainee: TestClient, name: Str) {
   )
   lock_off(trainee, quarry, [:feeder_1, :feeder_2])
   trainee.send(Server.work.remove_lock(quarry.id, QuarryPart.feeder_2.id()))
+  expect trainee.send(asking(quarry, :crusher_belt))
+  trainee.send(Server.requests.hand_back(quarry.id, Seen.of(conveyor_id), false))
 }

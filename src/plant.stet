@@ -20,3 +20,9 @@ pub data Plant {
   stuck: Map<Int, Fault> = Map(),  // by switch
   jobs: Map<Text, Job> = Map(),    // by trainee
 }
+
+// The stuck switches that trainees have found.
+pub fn Plant.known_stuck(self) -> List<Int> {
+  // They're sorted, since a Map's order would hint at the hidden ones.
+  @stuck.filter((_, fault) => fault is :found).keys().sorted()
+}

@@ -7,6 +7,7 @@ import ./design
 import ./exercise
 import ./people
 import ./plants
+import ./requests
 import ./reset
 import ./state { database }
 import ./work
@@ -25,6 +26,7 @@ pub fn add(edit router: backend.Router) {
   exercise.add_routes(edit router)
   people.add_routes(edit router)
   plants.add_routes(edit router)
+  requests.add_routes(edit router)
   reset.add_routes(edit router)
   work.add_routes(edit router)
   backend.add_sign_out(edit router, database)

@@ -1,11 +1,13 @@
 // What the server saves, and the rules that it follows. Rows are held in memory, and each change is
 // synced to a log on disk before the reply is sent.
 import server/members
+import server/private_rows { Private }
 import server/saved_state
 import server/store
 import ./clearance
 import ./plant { Plant }
 import ./plant_rules
+import ./records { Request, RequestIndexes, RequestKey }
 import ./roles { Role }
 
 // A form shows the message that follows each `where`.
@@ -16,6 +18,8 @@ pub type State {
   // By user id. Show these to others, and not email addresses.
   pub names: store.Table<Text, UserName> = store.Table(),
   pub plants: store.Table<Text, Plant> = store.Table(),  // by id
+  pub requests: store.Table<RequestKey, Private<Request>, store.InMemory, RequestIndexes> =
+    store.Table(),
 }
 
 pub State is store.Tables
@@ -47,7 +51,7 @@ pub State is saved_state.Stored {
   // This runs after every change, whichever mutation, job or sign-up made it. If a rule is broken,
   // nothing is saved.
   fn rules(before: State, after: State, edit tx: saved_state.Tx) {
-    State { names, plants: _ } = after
+    State { names, plants: _, requests } = after
 
     only_own_name = names.all_changes(before.names, (member_id, _, _) => member_id == tx.user_id)
     tx.guard_rule(
@@ -85,6 +89,10 @@ pub State is saved_state.Stored {
     )
     kept_asking = tx.keeps_rule("nobody is cleared unless she asked herself", has_asked)
     proved require kept_asking
+
+    are_fixed = requests.all_old_rows(before.requests, _ => false)
+    kept_records = tx.keeps_rule("no record is changed or removed", are_fixed)
+    proved require kept_records
   }
 
   // This also runs after every change, and a new release tests it on the rows that it starts with.

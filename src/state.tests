@@ -100,3 +100,20 @@ test "nobody is cleared unless she asked herself" {
 
   expect is_saved == (user_id == "ann")
 }
+
+test "no record is changed or removed" {
+  refused = Request {
+    at: Moment.epoch(),
+    conveyor_id: 2,
+    is_granted: false,
+    circuit: small_plant().circuit,
+    known_stuck: [],
+  }
+
+  granted = Private("ann", Request { ..refused, is_granted: true })
+  var asked = sample_state()
+  asked.requests.put(("mill", "ann", 1), Private("ann", refused))
+  expect is_allowed("ann", 0, asked, it => it.requests.put(("mill", "ann", 2), granted))
+  expect not is_allowed("ann", 0, asked, it => it.requests.put(("mill", "ann", 1), granted))
+  expect not is_allowed("ida", instructor, asked, it => it.requests.remove(("mill", "ann", 1)))
+}

@@ -16,7 +16,7 @@ pub fn open_job(trainee: TestClient, quarry: Quarry) -> BrowserTab {
   trainee.open_tab("/jobs/{quarry.id}")
 }
 
-fn click_each(tab: BrowserTab, labels: [Str]) {
+pub fn click_each(tab: BrowserTab, labels: [Str]) {
   for label in labels { tab.click(label) }
 }
 

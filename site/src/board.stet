@@ -3,9 +3,10 @@ import extra/zoomable { Zoomable }
 import ../../share/floor { Floor }
 import ./diagram { Diagram, Focus }
 import ./geometry
+import ./live_routes { LiveRoutes }
 
 pub view Board(floor: Floor, focus: Focus? = none, selected: Int? = none, on.pick: Int) {
-  <figure class="board">
+  <div class="board">
     <Zoomable label="Diagram of the plant" most={4.0}>
       <Diagram
         floor={floor}
@@ -15,7 +16,7 @@ pub view Board(floor: Floor, focus: Focus? = none, selected: Int? = none, on.pic
         on.pick={on.pick(value)}
       />
     </Zoomable>
-    <figcaption class="row">
+    <div class="row legend">
       <span class="key key-power">"Has power now"</span>
       <span class="key key-dead">"No power now"</span>
       if focus is some(job) {
@@ -23,6 +24,7 @@ pub view Board(floor: Floor, focus: Focus? = none, selected: Int? = none, on.pic
         <span class="key key-own">"Own lock"</span>
         <span class="key key-other">"Others' locks"</span>
       }
-    </figcaption>
-  </figure>
+    </div>
+    if focus is some(job) and job.is_traced { <LiveRoutes floor={floor} focus={job}/> }
+  </div>
 }

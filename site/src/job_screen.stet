@@ -3,6 +3,7 @@ import icons { Icon }
 import widgets/toasts
 import ../../src/work { Colleague, JobView }
 import ./board { Board }
+import ./clearance_card { ClearanceCard }
 import ./diagram { Focus }
 import ./shell { Shell }
 import ./switch_card { SwitchCard }
@@ -35,6 +36,7 @@ view JobScreen(plant_id: Text) at "/jobs/{plant_id}" in Shell {
       <SwitchCard floor={@mine.floor} picked={edit @picked}>
         view controls(id) { <SwitchControls mine={@mine} id={id}/> }
       </SwitchCard>
+      <ClearanceCard mine={@mine}/>
       if not @mine.colleagues.is_empty() { <Colleagues colleagues={@mine.colleagues}/> }
     </aside>
   </div>

@@ -1,0 +1,87 @@
+// Where a trainee stands with her job, and what she should do next.
+import calls
+import icons { Icon }
+import widgets/toasts
+import ../../src/requests
+import ../../src/work { JobView }
+
+pub view ClearanceCard(mine: JobView) {
+  live decision = calls.deciding_on(mine.job.conveyor_id)
+  live circuit = mine.floor.circuit
+  live locked = @circuit.locked_off_by(mine.trainee_id).map(id => @circuit.layout.name_of(id))
+
+  <section class="card stack permit stage-{mine.job.stage.name}" aria-label="Clearance">
+    <div role="status"><Standing mine={mine} has_locks={not @locked.is_empty()}/></div>
+    if not @locked.is_empty() {
+      <p class="own-locks"><strong>"Your locks: "</strong>{@locked.join(", ")}</p>
+    }
+    if mine.job.stage is :cleared {
+      <button
+        class="primary"
+        on.click={await Server.requests.hand_back(mine.plant_id, @decision.seen, true)}
+      >
+        "I've finished the repair"
+      </button>
+      <button on.click={await Server.requests.hand_back(mine.plant_id, @decision.seen, false)}>
+        "Hand back unfinished"
+      </button>
+    } else if mine.job.stage is not :repaired {
+      <button
+        class="primary"
+        on.click={
+          was_refused = mine.job.stage is :refused
+          is_granted = await Server.requests.ask(mine.plant_id, @decision.seen)
+
+          // Nothing else on the screen would change for a second refusal.
+          if was_refused and not is_granted {
+            toasts.show("Refused again. A path is still live.", kind: :error)
+          }
+        }
+      >
+        "Ask for clearance"
+      </button>
+    }
+  </section>
+}
+
+view Standing(mine: JobView, has_locks: Bool) {
+  match mine.job.stage {
+    :isolating => {
+      <h2><Icon name={icons.shield}/>"Not cleared yet"</h2>
+      <p>"Every path from a source to your conveyor needs one of your own locks on it."</p>
+    }
+    :refused => {
+      <h2><Icon name={icons.shield_x}/>"Clearance refused"</h2>
+      <WhatIsLeft mine={mine}/>
+    }
+    :withdrawn => {
+      <h2><Icon name={icons.octagon_alert}/>"Stop work"</h2>
+      <p>"The plant has been rewired, so your clearance is withdrawn."</p>
+      <WhatIsLeft mine={mine}/>
+    }
+    :cleared => {
+      <h2><Icon name={icons.shield_check}/>"Cleared to work"</h2>
+      <p>"No source can reach your conveyor. Your locks stay on until you're done."</p>
+    }
+    :repaired if has_locks => {
+      <h2><Icon name={icons.wrench}/>"Repair finished"</h2>
+      <p>"Now remove your locks, so that the power can be restored."</p>
+    }
+    :repaired => {
+      <h2><Icon name={icons.circle_check}/>"Job complete"</h2>
+      <p>
+        "All your locks are off. Turn back on what you turned off, unless another crew has locked it."
+      </p>
+    }
+  }
+}
+
+view WhatIsLeft(mine: JobView) {
+  <p>
+    if mine.floor.circuit.is_isolated(mine.job.conveyor_id, mine.trainee_id) {
+      "No path is live now. Ask again before you start."
+    } else {
+      "The paths traced in red are still live. Lock them off, and ask again."
+    }
+  </p>
+}

@@ -1,0 +1,39 @@
+// The live paths in words, with why each switch along one doesn't protect the trainee.
+import ../../share/floor { Floor }
+import ../../share/tracing
+import ./diagram { Focus }
+
+pub view LiveRoutes(floor: Floor, focus: Focus) {
+  live drawing = floor.circuit.layout
+  live routes = tracing.live_routes(floor.circuit, focus.conveyor_id, focus.trainee_id)
+  live conveyor = @drawing.name_of(focus.conveyor_id)
+
+  <section class="live-routes" aria-label="Live paths">
+    if @routes.is_empty() {
+      <h2 class="success">"No source can reach {@conveyor}"</h2>
+    } else {
+      <h2 class="danger">
+        "{@routes.size.with_noun("source", "sources")} can still reach {@conveyor}"
+      </h2>
+    }
+    for route in @routes key route[0] {
+      <div class="route">
+        <p>{tracing.describe(@drawing, route)}</p>
+        for note in route.filter_map(id => caution(floor, id)) {
+          <small class="muted">{note}</small>
+        }
+      </div>
+    }
+  </section>
+}
+
+fn caution(floor: Floor, id: Int) -> Text? {
+  name = floor.circuit.layout.name_of(id)
+  if floor.circuit.is_locked(id) {
+    return "{name} is locked only by someone else, who could unlock it at any time."
+  }
+
+  if floor.circuit.off.has(id) { return "{name} is off, but it isn't locked." }
+  if floor.stuck.has(id) { return "{name} is stuck on." }
+  none
+}

@@ -1,0 +1,89 @@
+import calls { ExportCall }
+import test_tabs { css }
+import server/scenarios { becomes_true }
+import ./design
+import ./exercise { Quarry, loaded_quarry, traced_names }
+import ./main { play }
+import ./people { id_of }
+import ./sample { QuarryPart }
+import ./work { click_each, lock_off, open_job }
+
+pub fn asking(quarry: Quarry, conveyor: QuarryPart) -> ExportCall<Bool> {
+  Server.requests.ask(quarry.id, Seen.of(conveyor.id()))
+}
+
+test "she misses the battery, is shown its path, and then finishes the job"
+    with scenarios, test_tabs {
+  play(() => {
+    quarry = loaded_quarry()
+    tab = open_job(quarry.trainee("ann", :loadout_belt), quarry)
+    click_each(tab, ["On Feeder 4", "Turn off", "Hang my lock"])
+    expect tab.is_visible("Stopped Loadout belt") and traced_names(tab).is_empty()
+
+    tab.click("Ask for clearance")
+    expect tab.is_visible("Clearance refused")
+      and tab.is_visible("1 source can still reach Loadout belt")
+    expect traced_names(tab) == ["Loadout belt", "Battery switch", "Battery bank"]
+    expect tab.count(css(".cable.traced")) == 2
+    expect tab.count(css(".cable.traced[aria-label*='Battery switch']")) == 2
+    expect tab.texts(css(".route > *")) == [
+      "Battery bank → Battery switch → Loadout belt",
+      "Battery switch is off, but it isn't locked.",
+    ]
+    tab.click("Ask for clearance")
+    expect tab.is_visible("Refused again. A path is still live.")
+
+    click_each(tab, ["Off Battery switch", "Hang my lock"])
+    expect traced_names(tab).is_empty() and not tab.is_visible("Cleared to work")
+    tab.click("Ask for clearance")
+    expect tab.is_visible("Cleared to work") and tab.is_disabled("Remove my lock")
+    expect tab.texts(css(".own-locks")) == ["Your locks: Feeder 4, Battery switch"]
+
+    click_each(tab, ["I've finished the repair", "Remove my lock"])
+    expect tab.is_visible("Repair finished")
+    click_each(tab, ["Off Feeder 4", "Remove my lock", "Turn on"])
+    expect tab.is_visible("Job complete") and tab.is_visible("Running Loadout belt")
+  })
+}
+
+test "another crew's locks stop her conveyor, but don't clear her" with scenarios, test_tabs {
+  play(() => {
+    quarry = loaded_quarry()
+    lock_off(quarry.trainee("bo", :crusher_belt), quarry, [:main_breaker])
+    ann = quarry.trainee("ann", :screen_belt)
+    lock_off(ann, quarry, [:bus_tie, :changeover])
+    tab = open_job(ann, quarry)
+    tab.click("Ask for clearance")
+    expect tab.is_visible("Stopped Screen belt") and tab.is_visible("Clearance refused")
+    expect tab.texts(css(".route > *")) == [
+      "Grid supply → Main breaker → Bus A → Feeder 2 → Screen panel → Screen belt",
+      "Main breaker is locked only by someone else, who could unlock it at any time.",
+    ]
+  })
+}
+
+test "a new feed withdraws her clearance while she watches" with scenarios, test_tabs {
+  play(() => {
+    quarry = loaded_quarry()
+    (ann, belt) = (quarry.trainee("ann", :crusher_belt), QuarryPart.crusher_belt.id())
+    lock_off(ann, quarry, [:feeder_1])
+    expect ann.send(asking(quarry, :crusher_belt))
+    tab = open_job(ann, quarry)
+    quarry.instructor.send(Server.design.join(quarry.id, QuarryPart.battery.id(), belt))
+    expect becomes_true(5s, () => tab.is_visible("Stop work"))
+    expect tab.texts(css(".route > *")) == ["Battery bank → Crusher belt"]
+    finishing = Server.requests.hand_back(quarry.id, Seen.of(belt), true)
+    expect ann.send(finishing) fails e and e.message.contains("aren't cleared")
+  })
+}
+
+test "a screen that still shows her old conveyor can't get a clearance" with scenarios {
+  play(() => {
+    quarry = loaded_quarry()
+    ann = quarry.trainee("ann", :stacker_belt)
+    lock_off(ann, quarry, [:feeder_1])
+    (ann_id, other_belt) = (id_of(quarry.instructor, "ann"), QuarryPart.crusher_belt.id())
+    quarry.instructor.send(Server.exercise.assign(quarry.id, [ann_id], other_belt, ""))
+    expect ann.send(asking(quarry, :stacker_belt)) fails e and e.message == reassigned
+  })
+}
