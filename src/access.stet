@@ -2,10 +2,13 @@
 // test the user themselves. Only an instructor's call has a `Staff`.
 import calls
 import server/backend { Staff, User }
+import server/private_rows { Private }
 import ../share/circuit { Circuit }
 import ../share/floor { Floor }
 import ./account
 import ./plant { Plant }
+import ./records { Request, RequestKey }
+import ./roles { Role }
 import ./state { State }
 
 // ## Instructors
@@ -41,7 +44,37 @@ pub fn trainees_floor(db: State, plant: Plant) -> Floor {
   floor_of(db, plant.circuit, plant.known_stuck())
 }
 
-fn floor_of(db: State, circuit: Circuit, stuck: List<Int>) -> Floor {
+pub fn floor_of(db: State, circuit: Circuit, stuck: List<Int>) -> Floor {
   names = Map.of(circuit.locks, lock => (lock.owner_id, account.name_of(db, lock.owner_id)))
   Floor { circuit, stuck, names }
+}
+
+// ## Records
+
+fn is_instructor(user: User) -> Bool { user.role >= Role.instructor.rank() }
+
+// This is the only way to look inside a record.
+pub fn read_record<T>(user: User, stored: Private<T>) -> read T? {
+  from stored
+
+  claim (result is not none) == (stored.owner == user.id or user.role > Role.trainee.rank())
+
+  stored.read(private_rows.read_as(if is_instructor(user) { stored.owner } else { user.id }))
+}
+
+pub fn requests_in(db: State, user: User, plant_id: Str) -> List<RequestKey> {
+  if is_instructor(user) { return db.requests.all().under(plant_id).keys() }
+  db.requests.all().under((plant_id, user.id)).keys()
+}
+
+pub fn request(db: State, user: User, key: RequestKey) -> Request {
+  if db.requests.get(key) is some(stored) and read_record(user, stored) is some(found) {
+    return found
+  }
+
+  fail calls.not_found("There's no such request.")
+}
+
+pub fn refusal_count(db: State, _instructor: Staff, plant_id: Str) -> Int {
+  db.requests.count_by(it => it.refused_in_plant, plant_id)
 }

@@ -13,7 +13,13 @@ export query list(staff: Staff, db: State) -> List<PlantSummary> {
   access.all_plants(db, staff).map(((id, plant)) => PlantSummary { id, name: plant.name })
 }
 
-pub data PlantView { id: Text, name: PlantName, floor: Floor, crew: List<CrewMember> }
+pub data PlantView {
+  id: Text,
+  name: PlantName,
+  floor: Floor,
+  crew: List<CrewMember>,
+  refusal_count: Int,
+}
 
 export query one(staff: Staff, db: State, id: Text) -> PlantView {
   plant = access.plant_to_run(db, staff, id)
@@ -22,6 +28,7 @@ export query one(staff: Staff, db: State, id: Text) -> PlantView {
     name: plant.name,
     floor: access.instructors_floor(db, staff, plant),
     crew: exercise.crew_of(db, plant),
+    refusal_count: access.refusal_count(db, staff, id),
   }
 }
 

@@ -8,6 +8,7 @@ pub data Request {
   at: Moment,
   conveyor_id: Int,
   is_granted: Bool,
+  live_sources: List<Int>,
   circuit: Circuit,
   known_stuck: List<Int>,
 }

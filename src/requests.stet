@@ -2,6 +2,7 @@
 import calls { Seen }
 import server/backend { Tx }
 import server/private_rows { Private }
+import ../share/tracing
 import ./access
 import ./clearance
 import ./records { Request }
@@ -21,6 +22,7 @@ export mutation ask(edit db: State, edit tx: Tx, plant_id: Text, conveyor: Seen<
     at: tx.now,
     conveyor_id,
     is_granted,
+    live_sources: tracing.live_routes(plant.circuit, conveyor_id, tx.user_id).map(it => it[0]),
     circuit: plant.circuit,
     known_stuck: plant.known_stuck(),
   }

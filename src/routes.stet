@@ -5,6 +5,7 @@ import ./account
 import ./account_mail
 import ./design
 import ./exercise
+import ./history
 import ./people
 import ./plants
 import ./requests
@@ -24,6 +25,7 @@ pub fn add(edit router: backend.Router) {
   account.add_routes(edit router)
   design.add_routes(edit router)
   exercise.add_routes(edit router)
+  history.add_routes(edit router)
   people.add_routes(edit router)
   plants.add_routes(edit router)
   requests.add_routes(edit router)

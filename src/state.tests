@@ -107,6 +107,7 @@ test "no record is changed or removed" {
     conveyor_id: 2,
     is_granted: false,
     circuit: small_plant().circuit,
+    live_sources: [0, 4],
     known_stuck: [],
   }
 

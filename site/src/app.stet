@@ -9,6 +9,7 @@ import ./home_screen
 import ./job_screen
 import ./people_screen
 import ./plant_screen
+import ./replay_screen
 import ./reset_screens
 import ./sign_in { Welcome }
 

@@ -9,3 +9,7 @@ pub view StageBadge(stage: Stage) {
     :repaired => <span class="badge hue-1">"Repaired"</span>
   }
 }
+
+pub view AnswerBadge(is_granted: Bool) {
+  <StageBadge stage={if is_granted { :cleared } else { :refused }}/>
+}

@@ -1,16 +1,20 @@
 // Where a trainee isolates her conveyor.
 import icons { Icon }
 import widgets/toasts
+import ../../src/history
 import ../../src/work { Colleague, JobView }
 import ./board { Board }
 import ./clearance_card { ClearanceCard }
 import ./diagram { Focus }
+import ./request_table { RequestTable }
 import ./shell { Shell }
 import ./switch_card { SwitchCard }
 
 view JobScreen(plant_id: Text) at "/jobs/{plant_id}" in Shell {
   live mine = await Server.work.my_job(plant_id)
   live conveyor = @mine.floor.circuit.layout.name_of(@mine.job.conveyor_id)
+  live readable = await Server.history.requests(plant_id)
+  live own_requests = @readable.filter(row => row.trainee_id == @mine.trainee_id)
   var picked: Int? = none
 
   // She works it out for herself first, and is shown the live paths once she has got it wrong.
@@ -40,6 +44,12 @@ view JobScreen(plant_id: Text) at "/jobs/{plant_id}" in Shell {
       if not @mine.colleagues.is_empty() { <Colleagues colleagues={@mine.colleagues}/> }
     </aside>
   </div>
+  if not @own_requests.is_empty() {
+    <section>
+      <h2>"Your requests"</h2>
+      <RequestTable plant_id={plant_id} rows={@own_requests} is_own={true}/>
+    </section>
+  }
 }
 
 // Off and on are two buttons, so that another crew's change can't flip one under her finger.

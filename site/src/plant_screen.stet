@@ -1,11 +1,17 @@
 // One plant, as an instructor sees it.
 import icons { Icon }
-import ../../src/plants
+import widgets/tabs
+import ../../src/history
+import ../../src/plants { PlantView }
 import ./assign_form { AssignForm }
 import ./floor_tab { FloorTab }
+import ./lock_table { LockTable }
+import ./request_table { RequestTable }
 import ./shell { Shell }
 
-view PlantScreen(id: Text) at "/plants/{id}" in Shell {
+type Tab = floor | locks | requests
+
+view PlantScreen(id: Text, edit tab: Tab = :floor) at "/plants/{id}" in Shell {
   live plant = await Server.plants.one(id)
   live has_conveyor = not @plant.floor.circuit.layout.ids_of(:conveyor).is_empty()
   var is_assigning = false
@@ -23,8 +29,45 @@ view PlantScreen(id: Text) at "/plants/{id}" in Shell {
   if not @has_conveyor {
     <p class="alert">"Draw a conveyor, and then you can give out jobs."</p>
   }
-  <FloorTab plant={@plant}/>
+  <tabs.Tabs
+    id="plant"
+    aria-label="Views of the plant"
+    items={Tab.all}
+    selected={@tab}
+    on.select={@tab = value}
+  >
+    view label(item) { <TabLabel tab={item} plant={@plant}/> }
+  </tabs.Tabs>
+  <tabs.Panel id="plant">
+    match @tab {
+      :floor => <FloorTab plant={@plant}/>
+      :locks => <LockTable shown={@plant}/>
+      :requests => <AllRequests plant_id={id}/>
+    }
+  </tabs.Panel>
   if @is_assigning {
     <AssignForm plant={@plant} on.close={@is_assigning = false}/>
   }
+}
+
+view TabLabel(tab: Tab, plant: PlantView) {
+  match tab {
+    :floor => "Floor"
+    :locks => {
+      "Locks "
+      <span class="badge">"{plant.floor.circuit.locks.size}"</span>
+    }
+    :requests => {
+      "Requests "
+      if plant.refusal_count > 0 {
+        <span class="badge danger">"{plant.refusal_count} refused"</span>
+      }
+    }
+  }
+}
+
+view AllRequests(plant_id: Text) {
+  live rows = Server.history.requests(plant_id)
+
+  <RequestTable plant_id={plant_id} rows={@rows}/>
 }

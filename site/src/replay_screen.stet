@@ -1,0 +1,40 @@
+// One request for clearance, on the plant as it stood then.
+import locale
+import ../../src/history
+import ./badges { AnswerBadge }
+import ./board { Board }
+import ./diagram { Focus }
+import ./shell { Shell }
+import ../../src/account
+
+view ReplayScreen(
+  plant_id: Text,
+  trainee_id: Text,
+  number: Int,
+) at "/requests/{plant_id}/{trainee_id}/{number}" in Shell {
+  live me = await Server.account.me()
+  live replay = await Server.history.replay(plant_id, trainee_id, number)
+  live request = @replay.request
+
+  <title>"{@request.trainee}'s request"</title>
+  <header>
+    <hgroup>
+      <h1>"{@request.trainee}'s request for {@request.conveyor}"</h1>
+      <p>
+        <AnswerBadge is_granted={@request.is_granted}/>
+        " This is the plant as it stood on {locale.date_time(@request.at)}."
+      </p>
+    </hgroup>
+    if @me.role is :trainee {
+      <a class="button" href="/jobs/{plant_id}">"Back to your job"</a>
+    } else {
+      <a class="button" href="/plants/{plant_id}?tab=requests">"Back to the requests"</a>
+    }
+  </header>
+  <div class="replay">
+    <Board
+      floor={@replay.floor}
+      focus={Focus { trainee_id, conveyor_id: @replay.conveyor_id, is_traced: true }}
+    />
+  </div>
+}

@@ -1,0 +1,70 @@
+import test_tabs { BrowserTab, css, role }
+import server/scenarios { TestClient, wait }
+import ./design
+import ./exercise { Quarry, loaded_quarry, traced_names }
+import ./main { play }
+import ./people { id_of }
+import ./requests { asking }
+import ./sample { QuarryPart }
+import ./work { lock_off, open_job }
+
+// Ann is refused and then cleared. Bo shares one of her switches, and is refused.
+pub fn run_a_class() -> (Quarry, TestClient, TestClient) {
+  quarry = loaded_quarry()
+  (ann, bo) = (quarry.trainee("ann", :loadout_belt), quarry.trainee("bo", :stacker_belt))
+  lock_off(ann, quarry, [:feeder_4])
+  expect not ann.send(asking(quarry, :loadout_belt))
+  wait(1m)
+  lock_off(bo, quarry, [:feeder_3, :feeder_4])
+  expect not bo.send(asking(quarry, :stacker_belt))
+  wait(1m)
+  lock_off(ann, quarry, [:battery_switch])
+  expect ann.send(asking(quarry, :loadout_belt))
+  (quarry, ann, bo)
+}
+
+fn column(tab: BrowserTab, number: Int) -> List<Text> {
+  tab.texts(css("tbody tr > :nth-child({number})"))
+}
+
+test "an instructor sees everyone's locks and requests" with scenarios, test_tabs {
+  play(() => {
+    tab = run_a_class().0.watch()
+    expect tab.texts(css(".crew-row .badge")) == ["Cleared", "Refused"]
+    expect tab.texts(css(".crew-row small")) == ["Loadout belt · 2 locks", "Stacker belt · 2 locks"]
+    expect tab.texts(css(".tag.other")) == ["bo", "2", "ann"]
+
+    tab.click(role(:tab, "Locks 4"))
+    expect column(tab, 1) == ["Battery switch", "Feeder 3", "Feeder 4", "Feeder 4"]
+    expect column(tab, 2) == ["ann", "bo", "ann", "bo"]
+
+    tab.click(role(:tab, "Requests 2 refused"))
+    expect column(tab, 1) == ["ann", "bo", "ann"]
+    expect column(tab, 3) == ["Cleared", "Refused", "Refused"]
+    expect column(tab, 4) == ["", "Grid supply, Generator", "Battery bank"]
+  })
+}
+
+test "an old request is traced as it was, however the plant has changed" with scenarios, test_tabs {
+  play(() => {
+    (quarry, ann, _) = run_a_class()
+    quarry.instructor.send(
+      Server.design.separate(quarry.id, QuarryPart.battery.id(), QuarryPart.battery_switch.id())
+    )
+    tab = open_job(ann, quarry)
+    expect column(tab, 2) == ["Cleared", "Refused"]
+    tab.click(css("a[href$='/1']"))
+    expect traced_names(tab) == ["Loadout belt", "Battery switch", "Battery bank"]
+    expect tab.count(css(".tag.own")) == 1 and tab.count(css(".tag.other")) == 0
+  })
+}
+
+test "a trainee can't read another's requests" with scenarios {
+  play(() => {
+    (quarry, _, bo) = run_a_class()
+    expect bo.send(Server.history.requests(quarry.id)).map(row => row.trainee) == ["bo"]
+    peeking = Server.history.replay(quarry.id, id_of(quarry.instructor, "ann"), 1)
+    expect bo.send(peeking) fails e and e.kind is :not_found
+    expect not quarry.instructor.send(peeking).request.is_granted
+  })
+}
