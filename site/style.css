@@ -31,11 +31,10 @@
 /* The diagram's frame, and its key */
 .board { container-type: inline-size; min-width: 0; margin: 0; overflow: hidden; border: 1px solid var(--border); border-radius: var(--radius) }
 .board .zoomable-frame, .canvas { border: 0; border-radius: 0; background: radial-gradient(var(--border) 1px, transparent 1px) 0 0 / 16px 16px }
-.board .zoomable-frame .diagram { margin-bottom: 2rem } /* This leaves room for the zoom buttons. */
+.board .zoomable-frame .diagram { margin-bottom: 2.75rem } /* This leaves room for the zoom buttons. */
 .legend { --gap: .25rem 1.25rem; margin: 0; padding: .6rem 1rem; border-top: 1px solid var(--border); font-size: .8rem }
-.live-routes { display: grid; gap: .6rem; padding: 1rem; border-top: 1px solid var(--border) }
-.live-routes h2 { margin: 0; font-size: 1.05rem }
 .route { display: grid; padding-inline-start: .75rem; border-inline-start: 3px solid var(--live) }
+.route p { max-width: none; margin: 0 }
 .key::before { content: ""; display: inline-block; width: 1.4rem; margin-inline-end: .4rem; border-top: 4px solid; vertical-align: middle }
 .key-power::before { color: var(--power) }
 .key-dead::before { color: var(--dead) }
@@ -46,9 +45,12 @@
 
 /* A diagram with a column of cards beside it */
 .workspace { display: grid; grid-template-columns: minmax(0, 1fr); gap: 1.25rem; align-items: start }
-@media (min-width: 60rem) { .workspace { grid-template-columns: minmax(0, 1fr) 21rem } }
-.workspace aside h2 { font-size: 1.05rem }
-.workspace aside .card { --gap: .75rem; padding: 1rem; overflow-wrap: anywhere }
+@media (min-width: 60rem) {
+  .workspace { grid-template: auto 1fr / minmax(0, 1fr) 21rem }
+  .workspace > aside { grid-area: 1 / 2 / 3 }
+}
+.workspace h2 { margin-bottom: 0; font-size: 1.05rem }
+.workspace .card { --gap: .75rem; padding: 1rem; overflow-wrap: anywhere }
 
 .switch-card select { width: 100%; font-weight: 600 }
 .switch-card .row { --gap: .5rem }

@@ -32,7 +32,7 @@ test "an instructor sees everyone's locks and requests" with scenarios, test_tab
     tab = run_a_class().0.watch()
     expect tab.texts(css(".crew-row .badge")) == ["Cleared", "Refused"]
     expect tab.texts(css(".crew-row small")) == ["Loadout belt · 2 locks", "Stacker belt · 2 locks"]
-    expect tab.texts(css(".tag.other")) == ["bo", "2", "ann"]
+    expect tab.texts(css(".tag.other")) == ["bo", "2 locks", "ann"]
 
     tab.click(role(:tab, "Locks 4"))
     expect column(tab, 1) == ["Battery switch", "Feeder 3", "Feeder 4", "Feeder 4"]

@@ -3,7 +3,6 @@ import extra/zoomable { Zoomable }
 import ../../share/floor { Floor }
 import ./diagram { Diagram, Focus }
 import ./geometry
-import ./live_routes { LiveRoutes }
 
 pub view Board(floor: Floor, focus: Focus? = none, selected: Int? = none, on.pick: Int) {
   <div class="board">
@@ -25,6 +24,5 @@ pub view Board(floor: Floor, focus: Focus? = none, selected: Int? = none, on.pic
         <span class="key key-other">"Others' locks"</span>
       }
     </div>
-    if focus is some(job) and job.is_traced { <LiveRoutes floor={floor} focus={job}/> }
   </div>
 }

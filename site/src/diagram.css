@@ -19,8 +19,8 @@
 .part[aria-pressed=true] { outline: .2em solid var(--foreground); outline-offset: .2em }
 
 .symbol { display: flex; gap: .35em; align-items: center }
-.symbol :global(svg) { width: 1.7em; height: 1.7em }
-.state { font-size: .8em; font-weight: 700; letter-spacing: .04em; text-transform: uppercase }
+.symbol :global(svg) { width: 1.55em; height: 1.55em }
+.state { font-size: .75em; font-weight: 700; white-space: nowrap; text-transform: uppercase }
 .name { font-weight: 600; overflow-wrap: anywhere }
 .kind-switch .symbol { color: var(--primary-text) }
 .kind-switch.off .symbol, .kind-panel .symbol { color: var(--muted-foreground) }

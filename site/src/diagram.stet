@@ -143,7 +143,11 @@ view Tags(floor: Floor, id: Int, focus: Focus?) {
       <span class="tag other">
         <Icon name={icons.lock}/>
         <span>
-          if @others.size == 1 { {floor.first_name(first.owner_id)} } else { "{@others.size}" }
+          if @others.size == 1 {
+            {floor.first_name(first.owner_id)}
+          } else {
+            "{@others.size} locks"
+          }
         </span>
       </span>
     }

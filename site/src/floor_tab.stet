@@ -5,6 +5,7 @@ import ../../src/plants { PlantView }
 import ./badges { StageBadge }
 import ./board { Board }
 import ./diagram { Focus }
+import ./live_routes { LiveRoutes }
 import ./switch_card { SwitchCard }
 
 pub view FloorTab(plant: PlantView) {
@@ -28,6 +29,7 @@ pub view FloorTab(plant: PlantView) {
         }
       </section>
     </aside>
+    if @focus is some(focus) { <LiveRoutes floor={plant.floor} focus={focus}/> }
   </div>
 }
 

@@ -3,9 +3,11 @@ import icons { Icon }
 import widgets/toasts
 import ../../src/history
 import ../../src/work { Colleague, JobView }
+import ./badges { StageBadge }
 import ./board { Board }
 import ./clearance_card { ClearanceCard }
 import ./diagram { Focus }
+import ./live_routes { LiveRoutes }
 import ./request_table { RequestTable }
 import ./shell { Shell }
 import ./switch_card { SwitchCard }
@@ -33,6 +35,7 @@ view JobScreen(plant_id: Text) at "/jobs/{plant_id}" in Shell {
         if not @mine.job.repair.is_blank() { " · {@mine.job.repair}" }
       </p>
     </hgroup>
+    <StageBadge stage={@mine.job.stage}/>
   </header>
   <div class="workspace">
     <Board floor={@mine.floor} focus={@focus} selected={@picked} on.pick={@picked = value}/>
@@ -43,6 +46,7 @@ view JobScreen(plant_id: Text) at "/jobs/{plant_id}" in Shell {
       <ClearanceCard mine={@mine}/>
       if not @mine.colleagues.is_empty() { <Colleagues colleagues={@mine.colleagues}/> }
     </aside>
+    if @focus.is_traced { <LiveRoutes floor={@mine.floor} focus={@focus}/> }
   </div>
   if not @own_requests.is_empty() {
     <section>

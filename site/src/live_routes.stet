@@ -8,7 +8,7 @@ pub view LiveRoutes(floor: Floor, focus: Focus) {
   live routes = tracing.live_routes(floor.circuit, focus.conveyor_id, focus.trainee_id)
   live conveyor = @drawing.name_of(focus.conveyor_id)
 
-  <section class="live-routes" aria-label="Live paths">
+  <section class="card stack" aria-label="Live paths">
     if @routes.is_empty() {
       <h2 class="success">"No source can reach {@conveyor}"</h2>
     } else {

@@ -4,6 +4,7 @@ import ../../src/history
 import ./badges { AnswerBadge }
 import ./board { Board }
 import ./diagram { Focus }
+import ./live_routes { LiveRoutes }
 import ./shell { Shell }
 import ../../src/account
 
@@ -15,6 +16,7 @@ view ReplayScreen(
   live me = await Server.account.me()
   live replay = await Server.history.replay(plant_id, trainee_id, number)
   live request = @replay.request
+  live focus = Focus { trainee_id, conveyor_id: @replay.conveyor_id, is_traced: true }
 
   <title>"{@request.trainee}'s request"</title>
   <header>
@@ -31,10 +33,8 @@ view ReplayScreen(
       <a class="button" href="/plants/{plant_id}?tab=requests">"Back to the requests"</a>
     }
   </header>
-  <div class="replay">
-    <Board
-      floor={@replay.floor}
-      focus={Focus { trainee_id, conveyor_id: @replay.conveyor_id, is_traced: true }}
-    />
+  <div class="workspace">
+    <Board floor={@replay.floor} focus={@focus}/>
+    <aside><LiveRoutes floor={@replay.floor} focus={@focus}/></aside>
   </div>
 }
