@@ -7,7 +7,7 @@ import ../share/circuit { Circuit }
 import ../share/floor { Floor }
 import ./account
 import ./plant { Plant }
-import ./records { Request, RequestKey }
+import ./records { Entry, Request, RequestKey }
 import ./roles { Role }
 import ./state { State }
 
@@ -73,6 +73,18 @@ pub fn request(db: State, user: User, key: RequestKey) -> Request {
   }
 
   fail calls.not_found("There's no such request.")
+}
+
+// The newest entries that this user may read, each with the id of the trainee it's about.
+pub fn latest_entries(db: State, user: User, plant_id: Str, limit: Int) -> List<(Text, Entry)> {
+  var entries = List<(Text, Entry)>()
+  for row in db.log.all().under(plant_id).reversed() {
+    if entries.size == limit { break }
+    stored = row.value()
+    if read_record(user, stored) is some(entry) { entries.push((stored.owner, entry)) }
+  }
+
+  entries
 }
 
 pub fn refusal_count(db: State, _instructor: Staff, plant_id: Str) -> Int {

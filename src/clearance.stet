@@ -81,6 +81,6 @@ pub fn withdraw_unsafe(edit plant: Plant) {
   }
 }
 
-fn is_unsafe(circuit: Circuit, trainee_id: Str, job: Job) -> Bool {
+pub fn is_unsafe(circuit: Circuit, trainee_id: Str, job: Job) -> Bool {
   job.stage is :cleared and not circuit.is_isolated(job.conveyor_id, trainee_id)
 }

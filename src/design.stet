@@ -1,8 +1,10 @@
 // Drawing a plant. Each call makes one small change, so that instructors can draw together.
 import calls { Edit, Seen }
-import server/backend { Staff }
+import server/backend { Staff, Tx }
 import ../share/layout { Kind, Part, PartName, Spot }
 import ./access
+import ./clearance
+import ./records { Entry }
 import ./state { State }
 import ./wiring
 
@@ -56,9 +58,21 @@ export mutation remove_part(
   db.save(plant_id, plant)
 }
 
-export mutation join(staff: Staff, edit db: State, plant_id: Text, from: Int, to: Int) {
+export mutation join(
+  staff: Staff,
+  edit db: State,
+  edit tx: Tx,
+  plant_id: Text,
+  from: Int,
+  to: Int,
+) {
   var plant = access.plant_to_run(db, staff, plant_id)
   wiring.join(edit plant, from, to)
+  for trainee_id, job in plant.jobs {
+    if not clearance.is_unsafe(plant.circuit, trainee_id, job) { continue }
+    db.add_to_log(plant_id, trainee_id, Entry(tx.now, :withdrawn, plant.circuit, job.conveyor_id))
+  }
+
   db.save(plant_id, plant)
 }
 

@@ -52,3 +52,29 @@ export query replay(
   floor = access.floor_of(db, request.circuit, request.known_stuck)
   Replay { request: row_for(db, key, request), conveyor_id: request.conveyor_id, floor }
 }
+
+// `position` counts from the newest row.
+pub data LogRow { position: Int, at: Moment, trainee: Text, deed: Text, part: Text }
+
+pub LogRow is fields.Fields
+
+pub data Activity { rows: List<LogRow>, has_older: Bool }
+
+// The page asks again after every save, so it isn't sent all of a long log.
+const shown_entries = 1_000
+
+export query activity(user: User, db: State, plant_id: Text) -> Activity {
+  var rows = List<LogRow>()
+  for position, (trainee_id, entry) in access.latest_entries(
+    db,
+    user,
+    plant_id,
+    shown_entries + 1,
+  ) {
+    if position == shown_entries { return Activity { rows, has_older: true } }
+    trainee = account.name_of(db, trainee_id)
+    rows.push(LogRow { position, at: entry.at, trainee, deed: entry.deed.label, part: entry.part })
+  }
+
+  Activity { rows, has_older: false }
+}

@@ -68,3 +68,30 @@ test "a trainee can't read another's requests" with scenarios {
     expect not quarry.instructor.send(peeking).request.is_granted
   })
 }
+
+test "the log has what each trainee did, newest first" with scenarios, test_tabs {
+  play(() => {
+    (quarry, _, bo) = run_a_class()
+    (battery, belt) = (QuarryPart.battery.id(), QuarryPart.loadout_belt.id())
+    quarry.instructor.send(Server.design.join(quarry.id, battery, belt))
+    bo.send(Server.work.remove_lock(quarry.id, QuarryPart.feeder_3.id()))
+    _ = bo.send(Server.work.turn(quarry.id, QuarryPart.feeder_3.id(), true))
+    tab = quarry.watch()
+    tab.click("Activity")
+    (who, deeds, parts) = (column(tab, 1), column(tab, 2), column(tab, 3))
+    expect List.filled_by(who.size, i => "{who[i]}: {deeds[i]} {parts[i]}") == [
+      "bo: Turned on Feeder 3",
+      "bo: Removed a lock from Feeder 3",
+      "ann: Lost the clearance for Loadout belt",
+      "ann: Was cleared for Loadout belt",
+      "ann: Hung a lock on Battery switch",
+      "bo: Was refused clearance for Stacker belt",
+      "bo: Hung a lock on Feeder 4",
+      "bo: Hung a lock on Feeder 3",
+      "bo: Turned off Feeder 3",
+      "ann: Was refused clearance for Loadout belt",
+      "ann: Hung a lock on Feeder 4",
+      "ann: Turned off Feeder 4",
+    ]
+  })
+}

@@ -23,3 +23,23 @@ pub RequestIndexes is store.Indexes<RequestKey, Private<Request>> {
     if not stored.read_for_index(@refused_in_plant).is_granted { @refused_in_plant.add(key.0) }
   }
 }
+
+pub table Deed | label: Str {
+  turned_off   | "Turned off"
+  turned_on    | "Turned on"
+  found_stuck  | "Found stuck"
+  locked       | "Hung a lock on"
+  unlocked     | "Removed a lock from"
+  refused      | "Was refused clearance for"
+  cleared      | "Was cleared for"
+  withdrawn    | "Lost the clearance for"
+  handed_back  | "Handed back"
+  repaired     | "Repaired"
+}
+
+// One line in a plant's log. It keeps the name that the part had then.
+pub data Entry { at: Moment, deed: Deed, part: Text }
+
+pub fn Entry.new(at: Moment, deed: Deed, plant: Circuit, part_id: Int) -> Entry {
+  Entry { at, deed, part: plant.layout.name_of(part_id) }
+}

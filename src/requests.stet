@@ -5,7 +5,7 @@ import server/private_rows { Private }
 import ../share/tracing
 import ./access
 import ./clearance
-import ./records { Request }
+import ./records { Deed, Entry, Request }
 import ./state { State }
 
 const reassigned = "You've been given a different conveyor. Look at it before you go on."
@@ -29,6 +29,8 @@ export mutation ask(edit db: State, edit tx: Tx, plant_id: Text, conveyor: Seen<
 
   number = db.requests.count_under((plant_id, tx.user_id)) + 1
   db.requests.insert((plant_id, tx.user_id, number), Private(tx.user_id, request))
+  deed: Deed = if is_granted { :cleared } else { :refused }
+  db.add_to_log(plant_id, tx.user_id, Entry(tx.now, deed, plant.circuit, conveyor_id))
   db.save(plant_id, plant)
   is_granted
 }
@@ -41,7 +43,10 @@ export mutation hand_back(
   is_repaired: Bool,
 ) {
   var plant = access.plant_to_work_in(db, tx.user_id, plant_id)
-  conveyor.check_unchanged(clearance.job_of(plant, tx.user_id).conveyor_id, message: reassigned)
+  conveyor_id = clearance.job_of(plant, tx.user_id).conveyor_id
+  conveyor.check_unchanged(conveyor_id, message: reassigned)
   clearance.hand_back(edit plant, tx.user_id, is_repaired)
+  deed: Deed = if is_repaired { :repaired } else { :handed_back }
+  db.add_to_log(plant_id, tx.user_id, Entry(tx.now, deed, plant.circuit, conveyor_id))
   db.save(plant_id, plant)
 }

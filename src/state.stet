@@ -7,7 +7,7 @@ import server/store
 import ./clearance
 import ./plant { Plant }
 import ./plant_rules
-import ./records { Request, RequestIndexes, RequestKey }
+import ./records { Entry, Request, RequestIndexes, RequestKey }
 import ./roles { Role }
 
 // A form shows the message that follows each `where`.
@@ -20,6 +20,7 @@ pub type State {
   pub plants: store.Table<Text, Plant> = store.Table(),  // by id
   pub requests: store.Table<RequestKey, Private<Request>, store.InMemory, RequestIndexes> =
     store.Table(),
+  pub log: store.Table<(Text, Int), Private<Entry>> = store.Table(),  // by plant, in order
 }
 
 pub State is store.Tables
@@ -28,6 +29,10 @@ pub State is store.Tables
 pub fn State.save(edit self, id: Str, take plant: Plant) {
   clearance.withdraw_unsafe(edit plant)
   @plants.put(id, plant)
+}
+
+pub fn State.add_to_log(edit self, plant_id: Str, trainee_id: Str, take entry: Entry) {
+  @log.insert((plant_id, @log.count_under(plant_id)), Private(trainee_id, entry))
 }
 
 pub const database = saved_state.Database<State>.new()
@@ -51,7 +56,7 @@ pub State is saved_state.Stored {
   // This runs after every change, whichever mutation, job or sign-up made it. If a rule is broken,
   // nothing is saved.
   fn rules(before: State, after: State, edit tx: saved_state.Tx) {
-    State { names, plants: _, requests } = after
+    State { names, plants: _, requests, log } = after
 
     only_own_name = names.all_changes(before.names, (member_id, _, _) => member_id == tx.user_id)
     tx.guard_rule(
@@ -91,6 +96,7 @@ pub State is saved_state.Stored {
     proved require kept_asking
 
     are_fixed = requests.all_old_rows(before.requests, _ => false)
+      and log.all_old_rows(before.log, _ => false)
     kept_records = tx.keeps_rule("no record is changed or removed", are_fixed)
     proved require kept_records
   }

@@ -117,4 +117,7 @@ test "no record is changed or removed" {
   expect is_allowed("ann", 0, asked, it => it.requests.put(("mill", "ann", 2), granted))
   expect not is_allowed("ann", 0, asked, it => it.requests.put(("mill", "ann", 1), granted))
   expect not is_allowed("ida", instructor, asked, it => it.requests.remove(("mill", "ann", 1)))
+
+  asked.add_to_log("mill", "ann", Entry(Moment.epoch(), :refused, refused.circuit, 2))
+  expect not is_allowed("ida", instructor, asked, it => it.log.remove(("mill", 0)))
 }

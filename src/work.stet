@@ -5,6 +5,7 @@ import ./access
 import ./account
 import ./clearance
 import ./plant { Job, Plant }
+import ./records { Deed, Entry }
 import ./state { State }
 import ./switching { Turned }
 
@@ -72,7 +73,17 @@ export mutation turn(
 ) -> Turned {
   var plant = access.plant_to_work_in(db, tx.user_id, plant_id)
   turned = switching.turn(edit plant, switch_id, is_on)
+  if turned is :already_there { return turned }
   if turned is :stuck { plant.stuck[switch_id] = :found }
+  deed: Deed = if turned is :stuck {
+    :found_stuck
+  } else if is_on {
+    :turned_on
+  } else {
+    :turned_off
+  }
+
+  db.add_to_log(plant_id, tx.user_id, Entry(tx.now, deed, plant.circuit, switch_id))
   db.save(plant_id, plant)
   turned
 }
@@ -80,11 +91,13 @@ export mutation turn(
 export mutation hang_lock(edit db: State, edit tx: Tx, plant_id: Text, switch_id: Int) {
   var plant = access.plant_to_work_in(db, tx.user_id, plant_id)
   switching.hang_lock(edit plant, switch_id, tx.user_id, tx.now)
+  db.add_to_log(plant_id, tx.user_id, Entry(tx.now, :locked, plant.circuit, switch_id))
   db.save(plant_id, plant)
 }
 
 export mutation remove_lock(edit db: State, edit tx: Tx, plant_id: Text, switch_id: Int) {
   var plant = access.plant_to_work_in(db, tx.user_id, plant_id)
   switching.remove_lock(edit plant, switch_id, tx.user_id)
+  db.add_to_log(plant_id, tx.user_id, Entry(tx.now, :unlocked, plant.circuit, switch_id))
   db.save(plant_id, plant)
 }

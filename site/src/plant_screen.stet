@@ -3,13 +3,14 @@ import icons { Icon }
 import widgets/tabs
 import ../../src/history
 import ../../src/plants { PlantView }
+import ./activity_table { ActivityTable }
 import ./assign_form { AssignForm }
 import ./floor_tab { FloorTab }
 import ./lock_table { LockTable }
 import ./request_table { RequestTable }
 import ./shell { Shell }
 
-type Tab = floor | locks | requests
+type Tab = floor | locks | requests | activity
 
 view PlantScreen(id: Text, edit tab: Tab = :floor) at "/plants/{id}" in Shell {
   live plant = await Server.plants.one(id)
@@ -43,6 +44,7 @@ view PlantScreen(id: Text, edit tab: Tab = :floor) at "/plants/{id}" in Shell {
       :floor => <FloorTab plant={@plant}/>
       :locks => <LockTable shown={@plant}/>
       :requests => <AllRequests plant_id={id}/>
+      :activity => <ActivityTable plant_id={id}/>
     }
   </tabs.Panel>
   if @is_assigning {
@@ -63,6 +65,7 @@ view TabLabel(tab: Tab, plant: PlantView) {
         <span class="badge danger">"{plant.refusal_count} refused"</span>
       }
     }
+    :activity => "Activity"
   }
 }
 
