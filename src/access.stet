@@ -29,14 +29,24 @@ pub fn instructors_floor(db: State, _instructor: Staff, plant: Plant) -> Floor {
 
 // ## Trainees
 
-// The plants where she has a job, newest first.
+// The open plants where she has a job, newest first.
 pub fn own_plants(db: State, user: User) -> List<(Text, Plant)> {
-  db.plants.all().reversed().to_list().filter(((_, plant)) => plant.jobs.has(user.id))
+  db.plants.all()
+    .reversed()
+    .to_list()
+    .filter(((_, plant)) => plant.jobs.has(user.id) and not plant.is_closed)
 }
 
 // A stranger gets the same answer whether or not the plant exists.
 pub fn plant_to_work_in(db: State, user_id: Str, id: Str) -> Plant {
-  if db.plants.get(id) is some(plant) and plant.jobs.has(user_id) { return plant }
+  if db.plants.get(id) is some(plant) and plant.jobs.has(user_id) {
+    if plant.is_closed {
+      fail calls.forbidden("Your instructor has closed that plant.")
+    }
+
+    return plant
+  }
+
   fail calls.not_found("You have no job in that plant.")
 }
 

@@ -19,6 +19,7 @@ pub data Plant {
   circuit: Circuit = Circuit {},
   stuck: Map<Int, Fault> = Map(),  // by switch
   jobs: Map<Text, Job> = Map(),    // by trainee
+  is_closed: Bool = false,         // to trainees
 }
 
 // The stuck switches that trainees have found.

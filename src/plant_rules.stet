@@ -46,10 +46,11 @@ pub fn only_own_job_is_cleared(was: Plant, now: Plant, user_id: Str) -> Bool {
   now.jobs.all((id, job) => job.stage is not :cleared or id == user_id or was.jobs.get(id) == job)
 }
 
-// A trainee needs a job in the plant. She leaves alone its drawing, which switches are stuck, what
-// she was given to repair, and everyone else's job.
+// A trainee needs a job in the plant, which has to be open. She leaves alone its drawing, which
+// switches are stuck, what she was given to repair, and everyone else's job.
 pub fn is_open_to_trainee(was: Plant, now: Plant, user_id: Str) -> Bool {
   was.jobs.has(user_id)
+    and not (was.is_closed or now.is_closed)
     and now.name == was.name
     and now.circuit.layout == was.circuit.layout
     and was.stuck.all((id, _) => now.stuck.has(id))

@@ -1,21 +1,45 @@
 // The instructors' list of practice plants.
+import calls { Edit }
 import server/backend { Staff, Tx }
+import ../share/circuit { Circuit }
 import ../share/floor { Floor }
 import ./access
 import ./exercise { CrewMember }
-import ./plant { Plant, PlantName }
+import ./plant { Fault, Plant, PlantName }
 import ./sample
 import ./state { State }
 
-pub data PlantSummary { key id: Text, name: Text }
+pub data PlantSummary {
+  key id: Text,
+  name: Text,
+  is_closed: Bool,
+  conveyor_count: Int,
+  crew_count: Int,
+  working_count: Int,
+  lock_count: Int,
+  refusal_count: Int,
+}
 
+// The closed plants come last.
 export query list(staff: Staff, db: State) -> List<PlantSummary> {
-  access.all_plants(db, staff).map(((id, plant)) => PlantSummary { id, name: plant.name })
+  summaries = access.all_plants(db, staff).map(((id, plant)) => PlantSummary {
+    id,
+    name: plant.name,
+    is_closed: plant.is_closed,
+    conveyor_count: plant.circuit.layout.ids_of(:conveyor).size,
+    crew_count: plant.jobs.size,
+    working_count: plant.jobs.count((_, job) => job.stage is :cleared),
+    lock_count: plant.circuit.locks.size,
+    refusal_count: access.refusal_count(db, staff, id),
+  })
+
+  summaries.sorted_by(summary => summary.is_closed)
 }
 
 pub data PlantView {
   id: Text,
   name: PlantName,
+  is_closed: Bool,
   floor: Floor,
   crew: List<CrewMember>,
   refusal_count: Int,
@@ -26,6 +50,7 @@ export query one(staff: Staff, db: State, id: Text) -> PlantView {
   PlantView {
     id,
     name: plant.name,
+    is_closed: plant.is_closed,
     floor: access.instructors_floor(db, staff, plant),
     crew: exercise.crew_of(db, plant),
     refusal_count: access.refusal_count(db, staff, id),
@@ -42,4 +67,31 @@ export mutation load_sample(_: Staff, edit db: State, edit tx: Tx) -> Text {
   id = tx.new_id()
   db.plants.insert(id, sample.quarry())
   id
+}
+
+export mutation rename(staff: Staff, edit db: State, id: Text, name: Edit<PlantName>) -> PlantName {
+  var plant = access.plant_to_run(db, staff, id)
+  plant.name = name.over(plant.name)
+  db.save(id, plant)
+  plant.name
+}
+
+// The copy has the switches as they stand, but no locks or jobs, and its faults are hidden again.
+export mutation make_copy(staff: Staff, edit db: State, edit tx: Tx, id: Text) -> Text {
+  original = access.plant_to_run(db, staff, id)
+  fresh = Plant {
+    name: PlantName.of("{original.name} (copy)") else original.name,
+    circuit: Circuit { ..original.circuit, locks: [] },
+    stuck: Map.of(original.stuck.keys(), switch_id => (switch_id, Fault.hidden)),
+  }
+
+  copy_id = tx.new_id()
+  db.plants.insert(copy_id, fresh)
+  copy_id
+}
+
+export mutation set_closed(staff: Staff, edit db: State, id: Text, is_closed: Bool) {
+  var plant = access.plant_to_run(db, staff, id)
+  plant.is_closed = is_closed
+  db.save(id, plant)
 }

@@ -76,6 +76,7 @@ test "a trainee does only her own job" {
   expect not may_edit_mill("cy", mill => lock_off(edit mill.circuit, 1, "cy"))
   expect not may_edit_mill("bo", mill => mill.circuit.layout.cables.clear())
   expect not may_edit_mill("bo", mill => mill.stuck.clear())
+  expect not may_edit_mill("bo", mill => mill.is_closed = true)
   expect not may_edit_mill("bo", mill => mill.stuck[1] = :found)
   expect not may_edit_mill("bo", mill => mill.jobs["bo"].conveyor_id = 99)
   expect not may_edit_mill("bo", mill => mill.jobs["ann"].stage = :repaired)

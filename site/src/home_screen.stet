@@ -84,5 +84,21 @@ view PlantList() {
 }
 
 view PlantTile(plant: PlantSummary) {
-  <li class="card tile"><h3><a href="/plants/{plant.id}">{plant.name}</a></h3></li>
+  <li class="card tile">
+    <h3><a href="/plants/{plant.id}">{plant.name}</a></h3>
+    <p class="muted">
+      "{plant.conveyor_count.with_noun("conveyor", "conveyors")} · "
+      "{plant.crew_count.with_noun("trainee", "trainees")} · "
+      {plant.lock_count.with_noun("lock", "locks")}
+    </p>
+    <div class="row">
+      if plant.is_closed { <span class="badge">"Closed"</span> }
+      if plant.working_count > 0 {
+        <span class="badge success">"{plant.working_count} at work"</span>
+      }
+      if plant.refusal_count > 0 {
+        <span class="badge danger">{plant.refusal_count.with_noun("refusal", "refusals")}</span>
+      }
+    </div>
+  </li>
 }

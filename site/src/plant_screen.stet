@@ -7,6 +7,7 @@ import ./activity_table { ActivityTable }
 import ./assign_form { AssignForm }
 import ./floor_tab { FloorTab }
 import ./lock_table { LockTable }
+import ./plant_menu { PlantMenu }
 import ./request_table { RequestTable }
 import ./shell { Shell }
 
@@ -26,7 +27,11 @@ view PlantScreen(id: Text, edit tab: Tab = :floor) at "/plants/{id}" in Shell {
     <button class="primary" disabled={not @has_conveyor} on.click={@is_assigning = true}>
       "Give a job"
     </button>
+    <PlantMenu plant={@plant}/>
   </header>
+  if @plant.is_closed {
+    <p class="alert warning">"This plant is closed, so trainees can't see it or work in it."</p>
+  }
   if not @has_conveyor {
     <p class="alert">"Draw a conveyor, and then you can give out jobs."</p>
   }
