@@ -1,9 +1,12 @@
-import calls { Seen }
+import calls { Edit, Seen }
 import server/access_test { Customer }
+import server/request_search
 import server/scenarios { TestClient, anonymous }
 import server/two_worlds
+import ../share/layout { Part, Spot }
 import ./account { joined, signed_in }
-import ./exercise { Quarry }
+import ./design
+import ./exercise { Quarry, loaded_quarry }
 import ./main { play }
 import ./people { id_of, invited }
 import ./plants
@@ -21,10 +24,14 @@ test "each route keeps users apart" with scenarios {
   ])
 }
 
-// The test above lets a `:shared` route send anything. This one plays a scene twice, changing only
-// a secret, and fails if any route then sends an outsider something different. Copy it for each
-// thing that your app hides, such as a private title or a bid.
-test "only staff can tell what a member's email address is" with scenarios {
+test "no request breaks a rule" (seed: request_search.Seed) with scenarios {
+  set_time_limit(5m)
+  request_search.run(play, seed, set_up_users, requests: 300)
+}
+
+// Each of the next tests plays a scene twice, changing only a secret, and fails if any route then
+// sends an outsider something different.
+test "only instructors can tell what a trainee's email address is" with scenarios {
   set_time_limit(5m)
   two_worlds.run(play, worlds => {
     (admin, (bo, _)) = (signed_in("admin"), invited("bo"))
@@ -34,6 +41,40 @@ test "only staff can tell what a member's email address is" with scenarios {
       () => admin.post_call(Server.people.invite("Ann", "ann@example.com", :trainee)),
       () => admin.post_call(Server.people.invite("Ann", "amy@example.com", :trainee)),
     )
+  })
+}
+
+test "a trainee can't tell that a switch is stuck without turning it" with scenarios {
+  set_time_limit(5m)
+  two_worlds.run(
+    play,
+    worlds => {
+      quarry = loaded_quarry()
+      ann = quarry.trainee("ann", :crusher_belt)
+      sticking = Server.exercise.set_stuck(quarry.id, QuarryPart.feeder_1.id(), true)
+      _ = worlds.secretly(
+        owner: quarry.instructor,
+        outsiders: [ann],
+        () => quarry.instructor.post_call(sticking),
+      )
+      _ = ann.post_call(Server.work.hang_lock(quarry.id, QuarryPart.feeder_1.id()))
+      _ = ann.send(asking(quarry, :crusher_belt))
+    },
+    except: ["POST /_calls/work/turn"],
+  )
+}
+
+test "a trainee can't tell that another has been refused" with scenarios {
+  set_time_limit(5m)
+  two_worlds.run(play, worlds => {
+    quarry = loaded_quarry()
+    (ann, bo) = (quarry.trainee("ann", :crusher_belt), quarry.trainee("bo", :crusher_belt))
+    _ = worlds.secretly(
+      owner: ann,
+      outsiders: [bo],
+      () => ann.post_call(asking(quarry, :crusher_belt)),
+    )
+    _ = bo.send(asking(quarry, :crusher_belt))
   })
 }
 
@@ -71,4 +112,16 @@ fn set_up_job(instructor: TestClient, trainee: TestClient, name: Str) {
   trainee.send(Server.work.remove_lock(quarry.id, QuarryPart.feeder_2.id()))
   expect trainee.send(asking(quarry, :crusher_belt))
   trainee.send(Server.requests.hand_back(quarry.id, Seen.of(conveyor_id), false))
+  redraw(quarry)
+}
+
+// Makes each kind of change to a drawing, so that the search has requests to vary.
+fn redraw(quarry: Quarry) {
+  Quarry { id, instructor } = quarry
+  spare = Part { name: "Spare", kind: :backup, spot: Spot { column: 6, row: 0 } }
+  part_id = instructor.send(Server.design.add_part(id, :backup, Spot { column: 0, row: 0 }))
+  _ = instructor.send(Server.design.rename_part(id, part_id, Edit.of("Backup feed 1", spare.name)))
+  instructor.send(Server.design.move_part(id, part_id, spare.spot))
+  instructor.send(Server.design.join(id, part_id, QuarryPart.crusher_belt.id()))
+  instructor.send(Server.design.remove_part(id, part_id, Seen.of(spare)))
 }

@@ -1,8 +1,18 @@
 // Scenes run the real main on a simulated network, disk and clock.
-import server/scenarios
+import tasks
+import test_tabs
+import server/scenarios { kill, start, wait }
 import ./account { joined }  // so that stet eval has it
+import ./design
+import ./exercise { loaded_quarry }
+import ./history
+import ./people { id_of }
+import ./plants
+import ./requests { asking }
+import ./sample { QuarryPart }
+import ./work { lock_off, open_job }
 
-// Starts the server and runs a scene. Put any settings that the server needs here, as in "LIMIT=5".
+// Starts the server and runs a scene.
 pub fn play(scene: fn()) {
   settings: [Str] = [
     "ADMIN_EMAIL=admin@example.com",
@@ -13,4 +23,109 @@ pub fn play(scene: fn()) {
   ]
 
   scenarios.run(main, settings: settings, scene)
+}
+
+// ## Several crews at once
+
+test "a lock and a turn that race never leave a locked switch on" with scenarios {
+  play(() => {
+    quarry = loaded_quarry()
+    (ann, bo) = (quarry.trainee("ann", :screen_belt), quarry.trainee("bo", :stacker_belt))
+    id = QuarryPart.changeover.id()
+    simulate(only: [], () => {
+      replies = tasks.map_index(2, i => {
+        if i == 0 {
+          ann.post_call(Server.work.hang_lock(quarry.id, id))
+        } else {
+          bo.post_call(Server.work.turn(quarry.id, id, true))
+        }
+      })
+
+      (is_locked, is_turned) = (replies[0].status() == 200, replies[1].status() == 200)
+      circuit = ann.send(Server.work.my_job(quarry.id)).floor.circuit
+      expect is_locked != is_turned
+      expect circuit.is_locked(id) == is_locked and circuit.off.has(id) == is_locked
+    })
+  })
+}
+
+test "four trainees who lock one switch at once all keep their locks" with scenarios {
+  play(() => {
+    quarry = loaded_quarry()
+    crew = ["ann", "bo", "cy", "di"].map(name => quarry.trainee(name, :crusher_belt))
+    simulate(only: [], () => {
+      answers = tasks.map_index(crew.size, i => {
+        lock_off(crew[i], quarry, [:crusher_isolator])
+        crew[i].send(asking(quarry, :crusher_belt))
+      })
+
+      expect answers == [true, true, true, true]
+      expect quarry.instructor.send(Server.plants.one(quarry.id)).floor.circuit.locks.size == 4
+    })
+  })
+}
+
+test "a request that races with a new feed doesn't leave her cleared" with scenarios {
+  play(() => {
+    quarry = loaded_quarry()
+    ann = quarry.trainee("ann", :crusher_belt)
+    lock_off(ann, quarry, [:feeder_1])
+    rewiring = Server.design.join(quarry.id, QuarryPart.bus_a.id(), QuarryPart.crusher_belt.id())
+    simulate(only: [], () => {
+      replies = tasks.map_index(2, i => {
+        if i == 0 {
+          ann.post_call(asking(quarry, :crusher_belt))
+        } else {
+          quarry.instructor.post_call(rewiring)
+        }
+      })
+
+      stage = ann.send(Server.work.my_job(quarry.id)).job.stage
+      expect stage == if replies[0].contains("true") { :withdrawn } else { :refused }
+    })
+  })
+}
+
+// ## When things go wrong
+
+test "a request is recorded once, whatever the network does" with scenarios, test_tabs {
+  play(() => {
+    quarry = loaded_quarry()
+    tab = open_job(quarry.trainee("ann", :crusher_belt), quarry)
+    tab.set_network(each(:lost_request(1), :lost_reply(1), :repeat(5s)), only: "requests/ask")
+    tab.click("Ask for clearance")
+    wait(45s)
+    expect tab.is_visible("Clearance refused")
+    expect quarry.instructor.send(Server.history.requests(quarry.id)).size == 1
+  })
+}
+
+test "her lock and her clearance outlast a crash or a failing disk" with scenarios {
+  set_time_limit(3m)
+  play(() => {
+    quarry = loaded_quarry()
+    ann = quarry.trainee("ann", :crusher_belt)
+    lock_off(ann, quarry, [:feeder_1])
+    same_call = ann.with_header("idempotency-key", "first-request")
+    _ = simulate(() => same_call.post_call(asking(quarry, :crusher_belt)))
+    expect same_call.send(asking(quarry, :crusher_belt))
+
+    kill()
+    start([])
+    expect ann.send(Server.work.my_job(quarry.id)).job.stage is :cleared
+    expect ann.send(Server.history.requests(quarry.id)).size == 1
+    turning = Server.exercise.turn(quarry.id, QuarryPart.feeder_1.id(), true)
+    expect quarry.instructor.send(turning) fails e and e.message.contains("anyone's lock")
+  })
+}
+
+test "a lock stays on when its owner's account is disabled, and days later" with scenarios {
+  play(() => {
+    quarry = loaded_quarry()
+    lock_off(quarry.trainee("ann", :crusher_belt), quarry, [:feeder_1])
+    quarry.instructor.send(Server.people.set_disabled(id_of(quarry.instructor, "ann"), true))
+    wait(48h)
+    turning = Server.exercise.turn(quarry.id, QuarryPart.feeder_1.id(), true)
+    expect quarry.instructor.send(turning) fails e and e.message.contains("anyone's lock")
+  })
 }

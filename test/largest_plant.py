@@ -1,0 +1,61 @@
+#!/usr/bin/env python3
+"""Draws the largest plant that's allowed on the built server, and isolates its conveyor."""
+import http.cookiejar
+import json
+import os
+import subprocess
+import urllib.request
+
+COLUMNS, ROWS, MAX_CABLES = 12, 10, 200
+EMAIL, PASSWORD = "admin@example.com", "a-long-password"
+
+browser = urllib.request.build_opener(
+    urllib.request.ProxyHandler({}), urllib.request.HTTPCookieProcessor(http.cookiejar.CookieJar())
+)
+
+
+def call(export, **arguments):
+    request = urllib.request.Request(
+        f"{os.environ['URL']}/_calls/{export}",
+        json.dumps(arguments).encode(),
+        {"content-type": "application/json"},
+    )
+    with browser.open(request, timeout=30) as reply:
+        return json.load(reply)
+
+
+def draw(plant_id):
+    """Fills the grid with one chain of switches, and lays the spare cables as bypasses."""
+    kinds = ["mains"] + ["switch"] * (COLUMNS * ROWS - 2) + ["conveyor"]
+    ids = []
+    for i, kind in enumerate(kinds):
+        spot = {"column": i % COLUMNS, "row": i // COLUMNS}
+        ids.append(call("design/add_part", plant_id=plant_id, kind=kind, spot=spot))
+
+    cables = list(zip(ids, ids[1:])) + list(zip(ids, ids[2:]))
+    for start, end in cables[:MAX_CABLES]:
+        call("design/join", plant_id=plant_id, **{"from": start, "to": end})
+    return ids
+
+
+def exercise():
+    call("account/sign_in", email=EMAIL, password=PASSWORD)
+    plant_id = call("plants/create", name="Largest")
+    ids = draw(plant_id)
+    me = call("people/list")[0]["id"]
+    call("exercise/assign", plant_id=plant_id, trainee_ids=[me], conveyor_id=ids[-1], repair="")
+
+    # The first switch is bypassed, so it takes the second too.
+    for switch_id, is_enough in [(ids[1], False), (ids[2], True)]:
+        call("work/turn", plant_id=plant_id, switch_id=switch_id, is_on=False)
+        call("work/hang_lock", plant_id=plant_id, switch_id=switch_id)
+        assert call("requests/ask", plant_id=plant_id, conveyor=ids[-1]) is is_enough
+
+
+settings = {**os.environ, "DATA": "data", "ADMIN_EMAIL": EMAIL, "ADMIN_PASSWORD": PASSWORD}
+with subprocess.Popen([os.environ["PROGRAM"]], env=settings, stdout=subprocess.PIPE) as server:
+    try:
+        assert server.stdout.readline().startswith(b"ready")
+        exercise()
+    finally:
+        server.terminate()
