@@ -2,7 +2,7 @@ import test_tabs { BrowserTab, css, role }
 import server/scenarios { TestClient }
 import ./account { signed_in }
 import ./main { play }
-import ./people { invited }
+import ./people { id_of, invited }
 import ./plants
 import ./sample { QuarryPart }
 
@@ -72,5 +72,16 @@ test "an instructor is warned when stuck switches make a job impossible" with sc
 
     for label in ["Free it", "Turn on", "Mark as stuck"] { tab.click(label) }
     expect tab.has_text(css(".crew-row"), "can't be isolated")
+  })
+}
+
+test "an invitation isn't deleted while its job would be left with no name" with scenarios {
+  play(() => {
+    Quarry { id, instructor } = loaded_quarry()
+    instructor.send(Server.people.invite("Ann", "ann@example.com", :trainee))
+    ann_id = id_of(instructor, "ann")
+    instructor.send(Server.exercise.assign(id, [ann_id], QuarryPart.screen_belt.id(), ""))
+    expect instructor.send(Server.people.withdraw(ann_id)) fails e
+      and e.message == "Take back their job in Ridgeway Quarry first."
   })
 }
