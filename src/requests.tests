@@ -39,7 +39,14 @@ test "she misses the battery, is shown its path, and then finishes the job"
     expect tab.is_visible("Cleared to work") and tab.is_disabled("Remove my lock")
     expect tab.texts(css(".own-locks")) == ["Your locks: Feeder 4, Battery switch"]
 
-    click_each(tab, ["I've finished the repair", "Remove my lock"])
+    tab.click("Hand back unfinished")
+    expect tab.is_visible("Not cleared yet")
+    click_each(tab, [
+      "Ask for clearance",
+      "I've finished the repair",
+      "All clear",
+      "Remove my lock",
+    ])
     expect tab.is_visible("Repair finished")
     click_each(tab, ["Off Feeder 4", "Remove my lock", "Turn on"])
     expect tab.is_visible("Job complete") and tab.is_visible("Running Loadout belt")

@@ -57,8 +57,6 @@ view TraineePicker() {
       on.search={@search = value}
       on.change={@chosen = value}
     />
-    <small class="muted">
-      "Each needs her own locks. This replaces any job that she has here."
-    </small>
+    <small class="muted">"Each needs their own locks. This replaces any job they have here."</small>
   </div>
 }

@@ -1,6 +1,7 @@
 // Where a trainee stands with her job, and what she should do next.
 import calls
 import icons { Icon }
+import widgets/dialog
 import widgets/toasts
 import ../../src/requests
 import ../../src/work { JobView }
@@ -18,7 +19,16 @@ pub view ClearanceCard(mine: JobView) {
     if mine.job.stage is :cleared {
       <button
         class="primary"
-        on.click={await Server.requests.hand_back(mine.plant_id, @decision.seen, true)}
+        on.click={
+          question = "Are your tools out, the guards on and everyone clear?"
+          if await dialog.confirm(
+            question,
+            detail: "This ends your clearance.",
+            accept: "All clear",
+          ) {
+            await Server.requests.hand_back(mine.plant_id, @decision.seen, true)
+          }
+        }
       >
         "I've finished the repair"
       </button>

@@ -5,7 +5,7 @@
 
 .cable { fill: none; stroke: var(--dead); stroke-width: 3; stroke-linecap: round; transition: stroke .3s }
 .cable.powered { stroke: var(--power); stroke-width: 4.5 }
-.cable.traced { stroke: var(--live); stroke-width: 6; stroke-dasharray: 7 9; animation: flow .7s linear infinite }
+.cable.traced { stroke: var(--live); stroke-width: 6; stroke-dasharray: 7 9; animation: pulse .5s 6 alternate }
 .has-trace .cable:not(.traced) { opacity: .45 }
 
 .part { display: grid; gap: .2em; place-content: center; justify-items: center; width: 100%; height: 100%; min-height: 0; padding: .2em; overflow: hidden; border: .13em solid var(--dead); border-radius: .6em; background: var(--card); color: var(--foreground); font-size: 1em; line-height: 1.15; text-align: center; white-space: normal; cursor: pointer; transition: border-color .3s }
@@ -26,7 +26,7 @@
 .kind-switch.off .symbol, .kind-panel .symbol { color: var(--muted-foreground) }
 
 .belt { fill: none; stroke: currentColor; stroke-width: 2; stroke-linecap: round }
-.powered .band { stroke-dasharray: 4 4; animation: flow 1s linear infinite reverse }
+.kind-conveyor.powered .symbol { color: var(--hazard) }
 
 .tags { position: absolute; inset: -.85em -1em auto; display: flex; gap: .2em; justify-content: center; pointer-events: none }
 .tag { display: inline-flex; gap: .25em; align-items: center; min-width: 0; padding: .1em .5em; border-radius: .4em; font-size: .85em; font-weight: 700; line-height: 1.5; white-space: nowrap }
@@ -37,5 +37,5 @@
 .tag.job, .tag.stuck { background: var(--hazard); color: #1c1917 }
 .tag.stuck { position: absolute; bottom: -.9em; left: 50%; translate: -50%; pointer-events: none }
 
-@keyframes flow { to { stroke-dashoffset: -16 } }
-@media (prefers-reduced-motion) { .cable.traced, .powered .band { animation: none } }
+@keyframes pulse { to { opacity: .4 } }
+@media (prefers-reduced-motion) { .cable.traced { animation: none } }

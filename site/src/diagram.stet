@@ -120,7 +120,7 @@ pub view KindIcon(kind: Kind, is_off: Bool = false) {
 view BeltIcon() {
   <svg class="belt" viewBox="0 0 24 24" width="16" height="16" aria-hidden="true">
     <rect x="8" y="3" width="8" height="6" rx="1"/>
-    <rect class="band" x="1" y="12" width="22" height="9" rx="4.5"/>
+    <rect x="1" y="12" width="22" height="9" rx="4.5"/>
     <path d="M6 16.5h.01M12 16.5h.01M18 16.5h.01"/>
   </svg>
 }

@@ -44,6 +44,6 @@ table summary(is_off: Bool, is_stuck: Bool, is_locked: Bool) -> Str {
   _     | _     | true => "It's locked off, and stays off until every lock is gone."
   true  | true  | _    => "It's stuck off. It can still be locked."
   true  | false | _    => "It's off, but anyone could turn it back on."
-  false | true  | _    => "It's stuck on, so it can't be locked off. Cut the power nearer its source."
+  false | true  | _    => "It's stuck on, so it can't be locked off. Cut the power at another switch."
   false | false | _    => "It's on."
 }
