@@ -24,6 +24,8 @@
 /* A grid of cards, each of which is one link. */
 .tiles { display: grid; grid-template-columns: repeat(auto-fill, minmax(min(19rem, 100%), 1fr)); gap: 1rem; padding: 0; list-style: none }
 .tile { position: relative; display: grid; gap: .5rem; align-content: start; margin: 0; overflow-wrap: anywhere }
+.tile p { margin: 0 }
+.thumbnail { container-type: size; aspect-ratio: 12 / 7; overflow: hidden; border-radius: var(--radius); background: var(--muted) }
 .tile:hover { border-color: var(--foreground) }
 .tile a { color: inherit; text-decoration: none }
 .tile a::after { content: ""; position: absolute; inset: 0 }

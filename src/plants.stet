@@ -13,10 +13,9 @@ pub data PlantSummary {
   key id: Text,
   name: Text,
   is_closed: Bool,
-  conveyor_count: Int,
+  floor: Floor,
   crew_count: Int,
   working_count: Int,
-  lock_count: Int,
   refusal_count: Int,
 }
 
@@ -26,10 +25,9 @@ export query list(staff: Staff, db: State) -> List<PlantSummary> {
     id,
     name: plant.name,
     is_closed: plant.is_closed,
-    conveyor_count: plant.circuit.layout.ids_of(:conveyor).size,
+    floor: access.instructors_floor(db, staff, plant),
     crew_count: plant.jobs.size,
     working_count: plant.jobs.count((_, job) => job.stage is :cleared),
-    lock_count: plant.circuit.locks.size,
     refusal_count: access.refusal_count(db, staff, id),
   })
 

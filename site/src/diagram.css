@@ -22,6 +22,7 @@
 .symbol :global(svg) { width: 1.55em; height: 1.55em }
 .state { font-size: .75em; font-weight: 700; white-space: nowrap; text-transform: uppercase }
 .name { font-weight: 600; overflow-wrap: anywhere }
+.name.long { font-size: .85em; line-height: 1.05 }
 .kind-switch .symbol { color: var(--primary-text) }
 .kind-switch.off .symbol, .kind-panel .symbol { color: var(--muted-foreground) }
 

@@ -93,7 +93,7 @@ view PartFace(part: Part, is_off: Bool, is_powered: Bool) {
     <KindIcon kind={part.kind} is_off={is_off}/>
     <span class="state">{state_word(part.kind, is_off, is_powered)}</span>
   </span>
-  <span class="name">{part.name}</span>
+  <span class="name" class.long={part.name.char_count() > 16}>{part.name}</span>
 }
 
 table state_word(kind: Kind, is_off: Bool, is_powered: Bool) -> Str {

@@ -4,6 +4,8 @@ import ../../src/account
 import ../../src/plants { PlantSummary }
 import ../../src/work { JobSummary }
 import ./badges { StageBadge }
+import ./diagram { Diagram }
+import ./geometry
 import ./shell { Shell }
 
 view Home() at "/" in Shell {
@@ -58,7 +60,7 @@ view PlantList() {
     </button>
   </header>
   <form
-    class="row"
+    class="row short-form"
     on.submit={
       id = await Server.plants.create(form)
       router.push("/plants/{id}/design")
@@ -84,12 +86,17 @@ view PlantList() {
 }
 
 view PlantTile(plant: PlantSummary) {
+  live circuit = plant.floor.circuit
+
   <li class="card tile">
+    <div class="thumbnail" inert>
+      <Diagram floor={plant.floor} frame={geometry.frame_around(@circuit.layout)}/>
+    </div>
     <h3><a href="/plants/{plant.id}">{plant.name}</a></h3>
     <p class="muted">
-      "{plant.conveyor_count.with_noun("conveyor", "conveyors")} · "
+      "{@circuit.layout.ids_of(:conveyor).size.with_noun("conveyor", "conveyors")} · "
       "{plant.crew_count.with_noun("trainee", "trainees")} · "
-      {plant.lock_count.with_noun("lock", "locks")}
+      {@circuit.locks.size.with_noun("lock", "locks")}
     </p>
     <div class="row">
       if plant.is_closed { <span class="badge">"Closed"</span> }
