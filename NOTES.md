@@ -21,3 +21,17 @@
 7. A trainee changes nothing in a plant where she has no job.
 8. Every request for clearance that's answered is recorded, and no record is ever changed or removed.
 9. A trainee never sees another's requests, or that a switch is stuck before someone has tried it.
+
+## Other rules
+- Power runs either way along a cable, and through panels and other conveyors. A backup feed always counts as a source.
+- A trainee is shown her live paths only after a refusal or a withdrawal. The trace then follows her changes until she's cleared, and she always has to ask again.
+- While she's cleared, none of her locks in that plant comes off. She finishes the repair or hands the clearance back first.
+- A switch sticks where it is. One that's stuck off can still be locked. Once a trainee has tried it, everyone in the plant sees that it's stuck.
+- An instructor may give a job that can't be isolated, and is warned of it.
+- A trainee has one job in a plant at a time, and several may share a conveyor. A new job replaces her old one and leaves her locks, but isn't given while she's cleared.
+- A job isn't taken back while her locks hang. A conveyor isn't removed, and nor is an invitation, while a job names it.
+- Of the others' jobs, a trainee sees only the unfinished ones: who, which conveyor, and whether they're cleared.
+- A plant has up to 12 by 10 parts, each with a name of its own, and up to 200 cables.
+- A plant is never deleted. Closing one keeps trainees out, and keeps its locks and clearances. A trainee can still open her own old requests by their addresses.
+- A copy of a plant has its drawing and its switches as they stand, but no locks, jobs or records. Its stuck switches are hidden again.
+- The Activity tab shows a plant's newest 1,000 entries. Instructors' own changes aren't logged.
