@@ -9,100 +9,124 @@ import ./switching { small_plant }
 const instructor = Role.instructor.rank()
 
 // Ann and Bo have jobs. Ann has locked off switch 1, and switch 3 is stuck on.
-fn sample_state() -> State {
-  var mill = small_plant(), sample = State {}
+fn sample_mill() -> Plant {
+  var mill = small_plant()
   lock_off(edit mill.circuit, 1, "ann")
   mill.stuck[3] = :hidden
   for name in ["ann", "bo"] { mill.jobs[name] = Job { conveyor_id: 2, repair: "" } }
+  mill
+}
+
+fn state_with(mill: Plant) -> State {
+  var sample = State {}
   sample.plants.put("mill", mill)
   sample
 }
 
-// Returns whether the rules let `user_id` make this edit.
-fn is_allowed(
+fn sample_state() -> State { state_with(sample_mill()) }
+
+const saved = "saved"
+
+// Returns `saved`, or the name of the first rule that refuses `user_id` this edit. The tests
+// compare names, so that one rule can't cover for another that has been weakened.
+fn verdict(
   user_id: Str,
   role: Int = 0,
   before: State = sample_state(),
   make_edit: fn(edit State),
-) -> Bool {
+) -> Text {
   var after = copy before, tx = saved_state.fake_tx(user_id, Moment.epoch(), role)
   make_edit(edit after)
   saved_state.run_rules(before, after, edit tx)
-  tx.broken_rule is none  // It's an Error, whose text() is the rule's message, or else its name.
+  if tx.broken_rule is some(rule) { "{rule.text()}" } else { saved }
 }
 
-fn may_edit_mill(user_id: Str, role: Int = 0, make_edit: fn(edit Plant)) -> Bool {
-  is_allowed(user_id, role, current => { _ = current.plants.update("mill", make_edit) })
+fn mill_verdict(
+  user_id: Str,
+  role: Int = 0,
+  before: State = sample_state(),
+  make_edit: fn(edit Plant),
+) -> Text {
+  verdict(user_id, role, before, current => { _ = current.plants.update("mill", make_edit) })
 }
 
 test "only an instructor can set someone else's name" {
-  expect is_allowed("ann", current => current.names.put("ann", "Ann"))
-  expect not is_allowed("bo", current => current.names.put("ann", "Ann"))
-  expect is_allowed("bo", instructor, current => current.names.put("ann", "Ann"))
+  rule = "only an instructor can set someone else's name"
+  expect verdict("ann", current => current.names.put("ann", "Ann")) == saved
+  expect verdict("bo", current => current.names.put("ann", "Ann")) == rule
+  expect verdict("bo", instructor, current => current.names.put("ann", "Ann")) == saved
 }
 
 test "only an instructor sets up a plant" {
   quarry = Plant { name: "Quarry" }
-  expect is_allowed("ida", instructor, current => current.plants.put("1", quarry))
-  expect not is_allowed("ann", current => current.plants.put("1", quarry))
+  expect verdict("ida", instructor, it => it.plants.put("1", quarry)) == saved
+  expect verdict("ann", it => it.plants.put("1", quarry)) == "a trainee does only her own job"
 }
 
 test "a locked switch is off and in the plant, even as its lock comes off" {
+  rule = "a switch isn't turned on while anyone's lock is on it"
   on_live_switch = Lock { switch_id: 3, owner_id: "ann", since: Moment.epoch() }
-  expect not may_edit_mill("ann", instructor, mill => mill.circuit.locks.push(on_live_switch))
-  expect not may_edit_mill("ann", instructor, mill => mill.circuit.off.clear())
-  expect not may_edit_mill("ann", instructor, mill => mill.circuit.layout.parts.clear())
-  expect not may_edit_mill("ann", instructor, mill => {
+  expect mill_verdict("ann", instructor, mill => mill.circuit.locks.push(on_live_switch)) == rule
+  expect mill_verdict("ann", instructor, mill => mill.circuit.off.clear()) == rule
+  expect mill_verdict("ann", instructor, mill => mill.circuit.layout.parts.clear()) == rule
+  expect verdict("ida", instructor, current => current.plants.remove("mill")) == rule
+  expect rule == mill_verdict("ann", instructor, mill => {
     mill.circuit.locks.clear()
     mill.circuit.off.clear()
   })
 }
 
 test "only its owner hangs a lock or removes it" {
-  expect may_edit_mill("ann", mill => mill.circuit.locks.clear())
-  expect may_edit_mill("bo", mill => lock_off(edit mill.circuit, 1, "bo"))
-  expect not may_edit_mill("bo", instructor, mill => mill.circuit.locks.clear())
-  expect not may_edit_mill("bo", instructor, mill => lock_off(edit mill.circuit, 1, "cy"))
-  expect not is_allowed("ida", instructor, current => current.plants.remove("mill"))
+  rule = "only its owner hangs a lock or removes it"
+  expect mill_verdict("ann", mill => mill.circuit.locks.clear()) == saved
+  expect mill_verdict("bo", mill => lock_off(edit mill.circuit, 1, "bo")) == saved
+  expect mill_verdict("bo", instructor, mill => mill.circuit.locks.clear()) == rule
+  expect mill_verdict("bo", instructor, mill => lock_off(edit mill.circuit, 1, "cy")) == rule
 }
 
 test "a stuck switch doesn't move" {
-  expect not may_edit_mill("ida", instructor, mill => { mill.circuit.off.add(3) })
+  rule = "a stuck switch doesn't move"
+  expect mill_verdict("ida", instructor, mill => { mill.circuit.off.add(3) }) == rule
 }
 
 test "a trainee does only her own job" {
-  expect may_edit_mill("bo", mill => mill.stuck[3] = :found)
-  expect may_edit_mill("bo", mill => mill.jobs["bo"].stage = :refused)
-  expect not may_edit_mill("cy", mill => lock_off(edit mill.circuit, 1, "cy"))
-  expect not may_edit_mill("bo", mill => mill.circuit.layout.cables.clear())
-  expect not may_edit_mill("bo", mill => mill.stuck.clear())
-  expect not may_edit_mill("bo", mill => mill.is_closed = true)
-  expect not may_edit_mill("bo", mill => mill.stuck[1] = :found)
-  expect not may_edit_mill("bo", mill => mill.jobs["bo"].conveyor_id = 99)
-  expect not may_edit_mill("bo", mill => mill.jobs["ann"].stage = :repaired)
+  rule = "a trainee does only her own job"
+  expect mill_verdict("bo", mill => mill.stuck[3] = :found) == saved
+  expect mill_verdict("bo", mill => mill.jobs["bo"].stage = :refused) == saved
+  expect mill_verdict("cy", mill => lock_off(edit mill.circuit, 1, "cy")) == rule
+  expect mill_verdict("bo", mill => mill.circuit.layout.cables.clear()) == rule
+  expect mill_verdict("bo", mill => mill.stuck.clear()) == rule
+  expect mill_verdict("bo", mill => mill.is_closed = true) == rule
+  expect mill_verdict("bo", mill => mill.stuck[1] = :found) == rule
+  expect mill_verdict("bo", mill => mill.jobs["bo"].conveyor_id = 99) == rule
+  expect mill_verdict("bo", mill => mill.jobs["ann"].stage = :repaired) == rule
 }
 
 test "nobody is cleared while a path is live, or stays cleared once one is" {
-  expect not may_edit_mill("ann", mill => mill.jobs["ann"].stage = :cleared)
+  rule = "nobody is cleared while a path is live"
+  expect mill_verdict("ann", mill => mill.jobs["ann"].stage = :cleared) == rule
 
-  var mill = with_ann_cleared(), working = State {}
-  working.plants.put("mill", mill)
   (to, is_harmless) = each((3, true), (2, false))
-  mill.circuit.layout.cables.push(Cable { from: 0, to })
-  expect is_allowed("ida", instructor, working, it => it.plants.put("mill", mill)) == is_harmless
+  rewired = mill_verdict("ida", instructor, state_with(with_ann_cleared()), mill => {
+    mill.circuit.layout.cables.push(Cable { from: 0, to })
+  })
+
+  expect rewired == if is_harmless { saved } else { rule }
 }
 
 test "nobody is cleared unless she asked herself" {
   user_id = each("ann", "ida")
-  is_saved = may_edit_mill(user_id, instructor, mill => {
+  cleared = mill_verdict(user_id, instructor, mill => {
     mill.circuit.layout.cables.clear()
     mill.jobs["ann"].stage = :cleared
   })
 
-  expect is_saved == (user_id == "ann")
+  expect cleared
+    == if user_id == "ann" { saved } else { "nobody is cleared unless she asked herself" }
 }
 
 test "no record is changed or removed" {
+  rule = "no record is changed or removed"
   refused = Request {
     at: Moment.epoch(),
     conveyor_id: 2,
@@ -115,10 +139,10 @@ test "no record is changed or removed" {
   granted = Private("ann", Request { ..refused, is_granted: true })
   var asked = sample_state()
   asked.requests.put(("mill", "ann", 1), Private("ann", refused))
-  expect is_allowed("ann", 0, asked, it => it.requests.put(("mill", "ann", 2), granted))
-  expect not is_allowed("ann", 0, asked, it => it.requests.put(("mill", "ann", 1), granted))
-  expect not is_allowed("ida", instructor, asked, it => it.requests.remove(("mill", "ann", 1)))
+  expect verdict("ann", 0, asked, it => it.requests.put(("mill", "ann", 2), granted)) == saved
+  expect verdict("ann", 0, asked, it => it.requests.put(("mill", "ann", 1), granted)) == rule
+  expect verdict("ida", instructor, asked, it => it.requests.remove(("mill", "ann", 1))) == rule
 
   asked.add_to_log("mill", "ann", Entry(Moment.epoch(), :refused, refused.circuit, 2))
-  expect not is_allowed("ida", instructor, asked, it => it.log.remove(("mill", 0)))
+  expect verdict("ida", instructor, asked, it => it.log.remove(("mill", 0))) == rule
 }
