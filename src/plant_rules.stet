@@ -1,19 +1,22 @@
 // How a plant may change. `State.rules` holds every save to these. Apart from `is_isolated`,
 // which is proved, they share no helpers with the code that makes the changes, so that one slip
 // can't be in both.
+import ../share/layout { Kind }
 import ./plant { Job, Plant }
 
-// A lock goes only on a switch that's off, and that switch then stays off, and stays in the plant.
+// A lock goes only on a switch that's off, and that part then stays a switch, and stays off.
 pub fn locked_switches_stay_off(was: Plant, now: Plant) -> Bool {
-  now.circuit.locks.all(lock => was.circuit.locks.has(lock) or is_off(now, lock.switch_id))
+  now.circuit.locks.all(lock => was.circuit.locks.has(lock) or is_off_switch(now, lock.switch_id))
     and was.circuit.locks.all(
-      lock => is_off(now, lock.switch_id) or not is_off(was, lock.switch_id)
+      lock => is_off_switch(now, lock.switch_id) or not is_off_switch(was, lock.switch_id)
     )
 }
 
-fn is_off(plant: Plant, id: Int) -> Bool {
-  plant.circuit.layout.parts.has(id) and plant.circuit.off.has(id)
+fn is_off_switch(plant: Plant, id: Int) -> Bool {
+  kind_of(plant, id) == :switch and plant.circuit.off.has(id)
 }
+
+fn kind_of(plant: Plant, id: Int) -> Kind? { plant.circuit.layout.parts.get(id)?.kind }
 
 pub fn only_own_locks_change(was: Plant, now: Plant, user_id: Str) -> Bool {
   (was.circuit.locks.all(lock => lock.owner_id == user_id or now.circuit.locks.has(lock)))
@@ -80,4 +83,19 @@ pub proof fn others_cannot_undo_her_isolation(
   claim if now.circuit.is_live_path(conveyor_id, her_id, path) {
     was.circuit.is_live_path(conveyor_id, her_id, path)
   }
+}
+
+// ## What's true of every saved plant
+
+pub spec fn is_sound(plant: Plant) -> Bool {
+  locks_are_on_off_switches(plant) and only_switches_are_off_or_stuck(plant)
+}
+
+pub fn locks_are_on_off_switches(plant: Plant) -> Bool {
+  plant.circuit.locks.all(lock => is_off_switch(plant, lock.switch_id))
+}
+
+pub fn only_switches_are_off_or_stuck(plant: Plant) -> Bool {
+  plant.circuit.off.all(id => kind_of(plant, id) == :switch)
+    and plant.stuck.all((id, _) => kind_of(plant, id) == :switch)
 }

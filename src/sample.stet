@@ -1,6 +1,7 @@
 // A quarry to start with. Its traps are the feeds that are off to begin with, and so look safe.
 import ../share/layout { Kind, Part, Spot }
 import ./plant { Plant }
+import ./switching
 import ./wiring
 
 pub table QuarryPart | label: Str         | kind: Kind | column: Int | row: Int {
@@ -55,6 +56,6 @@ pub fn quarry() -> Plant {
     for i in 1..chain.size { wiring.join(edit plant, chain[i - 1].id(), chain[i].id()) }
   }
 
-  for part in normally_off { plant.circuit.off.add(part.id()) }
+  for part in normally_off { _ = switching.turn(edit plant, part.id(), false) }
   plant
 }

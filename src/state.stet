@@ -99,16 +99,26 @@ pub State is saved_state.Stored {
       and log.all_old_rows(before.log, _ => false)
     kept_records = tx.keeps_rule("no record is changed or removed", are_fixed)
     proved require kept_records
+
+    if not tx.skips_proof {
+      proved require if before.is_valid() { after.is_valid() }
+    }
   }
 
   // This also runs after every change, and a new release tests it on the rows that it starts with.
   fn invariants(before: State, after: State, edit checks: saved_state.Checks) {
-    is_safe = after.plants.all_changes(before.plants, (_, _, now) => {
-      plant_rules.cleared_work_is_isolated(now else return true)
-    })
-
+    is_safe = all_changed_plants(before, after, plant_rules.cleared_work_is_isolated)
     kept_safe = checks.keeps_rule("nobody is cleared while a path is live", is_safe)
     proved require kept_safe
+
+    locks_hold = all_changed_plants(before, after, plant_rules.locks_are_on_off_switches)
+    checks.guard_rule("every lock is on a switch that's off", locks_hold)
+
+    are_switches = all_changed_plants(before, after, plant_rules.only_switches_are_off_or_stuck)
+    checks.guard_rule("only a switch is off or stuck", are_switches)
+
+    // So a release starts only on valid rows. `rules` proves that no change makes them invalid.
+    proved require if before.is_valid() and checks.have_passed() { after.is_valid() }
   }
 }
 
@@ -118,3 +128,15 @@ fn all_plant_changes(before: State, after: State, rule: fn(Plant, Plant) -> Bool
   empty = Plant { name: "Empty" }
   after.plants.all_changes(before.plants, (_, was, now) => rule(was else empty, now else empty))
 }
+
+fn all_changed_plants(before: State, after: State, fact: fn(Plant) -> Bool) -> Bool {
+  after.plants.all_changes(before.plants, (_, _, now) => fact(now else return true))
+}
+
+pub spec fn State.is_valid(self) -> Bool {
+  every id: Text {
+    if @plants.row(id) is some(plant) { plant_rules.is_sound(plant) }
+  }
+}
+
+pub proof fn new_state_is_valid() { claim State {}.is_valid() }

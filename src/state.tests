@@ -76,6 +76,25 @@ test "a locked switch is off and in the plant, even as its lock comes off" {
   })
 }
 
+test "a lock goes only on a switch, which then stays a switch" {
+  rule = "a switch isn't turned on while anyone's lock is on it"
+  expect mill_verdict("ann", mill => lock_off(edit mill.circuit, 2, "ann")) == rule
+  expect mill_verdict("ida", instructor, mill => mill.circuit.layout.parts[1].kind = :panel) == rule
+}
+
+test "a plant isn't saved with a lock on a live switch, even if it had one already" {
+  var mill = sample_mill()
+  mill.circuit.off.clear()
+  expect mill_verdict("ida", instructor, state_with(mill), it => it.name = "Old mill")
+    == "every lock is on a switch that's off"
+}
+
+test "only a switch is off or stuck" {
+  (rule, id) = ("only a switch is off or stuck", each(0, 2, 99))
+  expect mill_verdict("ann", mill => { mill.circuit.off.add(id) }) == rule
+  expect mill_verdict("ida", instructor, mill => mill.stuck[id] = :hidden) == rule
+}
+
 test "only its owner hangs a lock or removes it" {
   rule = "only its owner hangs a lock or removes it"
   expect mill_verdict("ann", mill => mill.circuit.locks.clear()) == saved

@@ -15,6 +15,7 @@ pub fn part_of(plant: Plant, id: Int) -> Part {
 
 pub fn add_part(edit plant: Plant, part: Part) -> Int {
   id = plant.circuit.layout.next_id
+  if plant.circuit.layout.parts.has(id) { panic("a new part would replace an old one") }
   put_part(edit plant, id, part)
   plant.circuit.layout.next_id += 1
   id
