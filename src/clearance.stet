@@ -2,7 +2,7 @@
 import calls
 import ../share/circuit { Circuit }
 import ./plant { Job, Plant, Repair }
-import ./plant_rules
+import ./plant_rules { is_sound }
 
 pub fn job_of(plant: Plant, trainee_id: Str) -> Job {
   plant.jobs.get(trainee_id) else fail calls.not_found("That job has been taken back.")
@@ -11,6 +11,7 @@ pub fn job_of(plant: Plant, trainee_id: Str) -> Job {
 // A trainee has one job in a plant at a time, so this replaces any other. Her locks stay.
 pub fn assign(edit plant: Plant, trainee_ids: [Text], conveyor_id: Int, repair: Repair) {
   claim every id, job in plant.jobs { job.stage is :isolating or (old plant).jobs.get(id) == job }
+  claim if is_sound(old plant) { is_sound(plant) }
 
   if not plant.circuit.layout.has_kind(conveyor_id, :conveyor) {
     fail calls.invalid("That conveyor is no longer in the plant.")
@@ -34,6 +35,7 @@ pub fn take_back(edit plant: Plant, trainee_id: Str) {
 
 // Answers a request for clearance, and returns whether it's granted.
 pub fn decide(edit plant: Plant, trainee_id: Str) -> Bool {
+  claim if is_sound(old plant) { is_sound(plant) }
   claim succeeds
     == ((old plant).jobs.get(trainee_id) is some(asked)
       and asked.stage is :isolating | :refused | :withdrawn)
@@ -68,6 +70,7 @@ pub fn hand_back(edit plant: Plant, trainee_id: Str, is_repaired: Bool) {
 pub fn withdraw_unsafe(edit plant: Plant) {
   claim identical(plant, Plant { ..old plant, jobs: plant.jobs })
   claim plant_rules.cleared_work_is_isolated(plant)
+  claim if is_sound(old plant) { is_sound(plant) }
   claim every id: Text { plant.jobs.has(id) == (old plant).jobs.has(id) }
   claim every id, job in plant.jobs {
     (old plant).jobs.get(id) is some(was)

@@ -88,7 +88,10 @@ pub proof fn others_cannot_undo_her_isolation(
 // ## What's true of every saved plant
 
 pub spec fn is_sound(plant: Plant) -> Bool {
-  locks_are_on_off_switches(plant) and only_switches_are_off_or_stuck(plant)
+  locks_are_on_off_switches(plant)
+    and only_switches_are_off_or_stuck(plant)
+    and jobs_are_on_conveyors(plant)
+    and lock_owners_have_jobs(plant)
 }
 
 pub fn locks_are_on_off_switches(plant: Plant) -> Bool {
@@ -98,4 +101,14 @@ pub fn locks_are_on_off_switches(plant: Plant) -> Bool {
 pub fn only_switches_are_off_or_stuck(plant: Plant) -> Bool {
   plant.circuit.off.all(id => kind_of(plant, id) == :switch)
     and plant.stuck.all((id, _) => kind_of(plant, id) == :switch)
+}
+
+// No path starts at a part that doesn't exist, so a job there would count as isolated.
+pub fn jobs_are_on_conveyors(plant: Plant) -> Bool {
+  plant.jobs.all((_, job) => kind_of(plant, job.conveyor_id) == :conveyor)
+}
+
+// A lock whose owner had no job could never come off.
+pub fn lock_owners_have_jobs(plant: Plant) -> Bool {
+  plant.circuit.locks.all(lock => plant.jobs.has(lock.owner_id))
 }

@@ -56,7 +56,7 @@ pub State is saved_state.Stored {
   // This runs after every change, whichever mutation, job or sign-up made it. If a rule is broken,
   // nothing is saved.
   fn rules(before: State, after: State, edit tx: saved_state.Tx) {
-    State { names, plants: _, requests, log } = after
+    State { names, plants, requests, log } = after
 
     only_own_name = names.all_changes(before.names, (member_id, _, _) => member_id == tx.user_id)
     tx.guard_rule(
@@ -95,6 +95,10 @@ pub State is saved_state.Stored {
     kept_asking = tx.keeps_rule("nobody is cleared unless she asked herself", has_asked)
     proved require kept_asking
 
+    plants_stay = plants.all_changes(before.plants, (_, _, now) => now is not none)
+    kept_plants = tx.keeps_rule("a plant is never deleted", plants_stay)
+    proved require kept_plants
+
     are_fixed = requests.all_old_rows(before.requests, _ => false)
       and log.all_old_rows(before.log, _ => false)
     kept_records = tx.keeps_rule("no record is changed or removed", are_fixed)
@@ -116,6 +120,12 @@ pub State is saved_state.Stored {
 
     are_switches = all_changed_plants(before, after, plant_rules.only_switches_are_off_or_stuck)
     checks.guard_rule("only a switch is off or stuck", are_switches)
+
+    have_conveyors = all_changed_plants(before, after, plant_rules.jobs_are_on_conveyors)
+    checks.guard_rule("every job is on a conveyor in its plant", have_conveyors)
+
+    have_jobs = all_changed_plants(before, after, plant_rules.lock_owners_have_jobs)
+    checks.guard_rule("a lock's owner has a job in its plant", have_jobs)
 
     // So a release starts only on valid rows. `rules` proves that no change makes them invalid.
     proved require if before.is_valid() and checks.have_passed() { after.is_valid() }

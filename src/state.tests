@@ -144,6 +144,36 @@ test "nobody is cleared unless she asked herself" {
     == if user_id == "ann" { saved } else { "nobody is cleared unless she asked herself" }
 }
 
+test "a job isn't removed while its trainee's locks hang" {
+  rule = "a lock's owner has a job in its plant"
+  expect mill_verdict("ida", instructor, mill => { _ = mill.jobs.swap_remove("bo") }) == saved
+  expect mill_verdict("ida", instructor, mill => { _ = mill.jobs.swap_remove("ann") }) == rule
+  expect mill_verdict("ida", instructor, mill => lock_off(edit mill.circuit, 1, "ida")) == rule
+}
+
+test "every job is on a conveyor in its plant" {
+  rule = "every job is on a conveyor in its plant"
+  expect mill_verdict("ida", instructor, mill => mill.circuit.layout.parts[2].kind = :panel) == rule
+  expect rule
+    == mill_verdict("ida", instructor, mill => { _ = mill.circuit.layout.parts.swap_remove(2) })
+
+  (conveyor_id, expected) = each((2, saved), (1, rule), (99, rule))
+  job = Job { conveyor_id, repair: "" }
+  expect mill_verdict("ida", instructor, mill => mill.jobs["cy"] = job) == expected
+}
+
+test "a cleared job on a missing part isn't saved, though no path starts there" {
+  var mill = sample_mill()
+  mill.jobs["ann"] = Job { conveyor_id: 99, repair: "", stage: :cleared }
+  expect mill_verdict("ida", instructor, state_with(mill), it => it.name = "Old mill")
+    == "every job is on a conveyor in its plant"
+}
+
+test "a plant is never deleted" {
+  expect verdict("ida", instructor, state_with(small_plant()), it => it.plants.remove("mill"))
+    == "a plant is never deleted"
+}
+
 test "no record is changed or removed" {
   rule = "no record is changed or removed"
   refused = Request {

@@ -4,6 +4,7 @@ import unicode
 import ../share/layout { Kind, Layout, Part, PartName, Spot }
 import ../share/paths { Cable }
 import ./plant { Plant }
+import ./plant_rules { is_sound }
 
 // This is more than a diagram can show, and keeps every search short.
 const max_cables = 200
@@ -43,6 +44,8 @@ pub fn free_name(drawing: Layout, kind: Kind) -> PartName {
 
 // Its cables go with it.
 pub fn remove_part(edit plant: Plant, id: Int) {
+  claim if is_sound(old plant) { is_sound(plant) }
+
   name = part_of(plant, id).name
   if plant.circuit.is_locked(id) {
     fail calls.invalid("{name} can't be removed while anyone's lock is on it.")
