@@ -11,6 +11,7 @@ pub fn job_of(plant: Plant, trainee_id: Str) -> Job {
 // A trainee has one job in a plant at a time, so this replaces any other. Her locks stay.
 pub fn assign(edit plant: Plant, trainee_ids: [Text], conveyor_id: Int, repair: Repair) {
   claim every id, job in plant.jobs { job.stage is :isolating or (old plant).jobs.get(id) == job }
+  claim every id, job in old plant.jobs { job.stage is not :cleared or plant.jobs.get(id) == job }
   claim if is_sound(old plant) { is_sound(plant) }
 
   if not plant.circuit.layout.has_kind(conveyor_id, :conveyor) {

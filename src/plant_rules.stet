@@ -2,7 +2,7 @@
 // which is proved, they share no helpers with the code that makes the changes, so that one slip
 // can't be in both.
 import ../share/layout { Kind }
-import ./plant { Job, Plant }
+import ./plant { Job, Plant, Stage }
 
 // A lock goes only on a switch that's off, and that part then stays a switch, and stays off.
 pub fn locked_switches_stay_off(was: Plant, now: Plant) -> Bool {
@@ -47,6 +47,48 @@ pub fn cleared_work_is_isolated(plant: Plant) -> Bool {
 
 pub fn only_own_job_is_cleared(was: Plant, now: Plant, user_id: Str) -> Bool {
   now.jobs.all((id, job) => job.stage is not :cleared or id == user_id or was.jobs.get(id) == job)
+}
+
+type Step = asking | handing_back | withdrawing | giving_out
+
+table step_between(was: Stage, now: Stage) -> Step? {
+  :isolating or :refused or :withdrawn | :cleared or :refused    => :asking
+  :cleared                             | :isolating or :repaired => :handing_back
+  :cleared                             | :withdrawn              => :withdrawing
+  _                                    | :isolating              => :giving_out
+  _                                    | _                       => none
+}
+
+// A job takes one step at a time, and each is taken by the person whose step it is.
+pub fn jobs_go_in_order(was: Plant, now: Plant, user_id: Str, is_instructor: Bool) -> Bool {
+  // Whatever the table says, nobody finishes a repair that she wasn't cleared for.
+  claim if result {
+    every id, job in now.jobs {
+      if job.stage is :repaired {
+        was.jobs.get(id) is some(earlier)
+          and earlier.conveyor_id == job.conveyor_id
+          and (earlier.stage is :repaired or (earlier.stage is :cleared and id == user_id))
+      }
+    }
+  }
+
+  now.jobs.all((id, job) => {
+    earlier = was.jobs.get(id) else return job.stage is :isolating
+    is_same_work = job.conveyor_id == earlier.conveyor_id and job.repair == earlier.repair
+    if is_same_work and job.stage == earlier.stage { return true }
+    step = step_between(earlier.stage, job.stage) else return false
+    match step {
+      :asking | :handing_back => is_same_work and id == user_id
+      :withdrawing => is_same_work and is_rightly_withdrawn(now, id, job)
+      :giving_out => is_instructor
+    }
+  })
+}
+
+pub fn locks_stay_while_cleared(was: Plant, now: Plant) -> Bool {
+  was.circuit.locks.all(lock => {
+    was.jobs.get(lock.owner_id)?.stage != :cleared or now.circuit.locks.has(lock)
+  })
 }
 
 // A trainee needs a job in the plant, which has to be open. She leaves alone its drawing, which

@@ -95,6 +95,17 @@ pub State is saved_state.Stored {
     kept_asking = tx.keeps_rule("nobody is cleared unless she asked herself", has_asked)
     proved require kept_asking
 
+    are_in_order = all_plant_changes(before, after, (was, now) => {
+      plant_rules.jobs_go_in_order(was, now, tx.user_id, tx.role >= Role.instructor.rank())
+    })
+
+    kept_order = tx.keeps_rule("a job goes through its stages in order", are_in_order)
+    proved require kept_order
+
+    locks_stay = all_plant_changes(before, after, plant_rules.locks_stay_while_cleared)
+    kept_locks = tx.keeps_rule("no lock comes off while its owner is cleared", locks_stay)
+    proved require kept_locks
+
     plants_stay = plants.all_changes(before.plants, (_, _, now) => now is not none)
     kept_plants = tx.keeps_rule("a plant is never deleted", plants_stay)
     proved require kept_plants

@@ -3,7 +3,7 @@
 import ../share/circuit { Lock, lock_off }
 import ../share/paths { Cable }
 import ./clearance { with_ann_cleared }
-import ./plant { Job }
+import ./plant { Job, Stage }
 import ./switching { small_plant }
 
 const instructor = Role.instructor.rank()
@@ -142,6 +142,65 @@ test "nobody is cleared unless she asked herself" {
 
   expect cleared
     == if user_id == "ann" { saved } else { "nobody is cleared unless she asked herself" }
+}
+
+const out_of_order = "a job goes through its stages in order"
+
+// The stages that this user may move Ann's job to, when her conveyor is isolated.
+fn next_stages(user_id: Str, role: Int, stage: Stage) -> List<Stage> {
+  var mill = with_ann_cleared()
+  mill.jobs["ann"].stage = stage
+  mill.jobs["bo"] = Job { conveyor_id: 2, repair: "" }
+  Stage.all.filter(next => {
+    next != stage
+      and mill_verdict(user_id, role, state_with(mill), it => it.jobs["ann"].stage = next) == saved
+  })
+}
+
+test "a trainee asks, and finishes or hands back only once she's cleared" {
+  expect mill_verdict("ann", mill => mill.jobs["ann"].stage = :repaired) == out_of_order
+  expect next_stages("ann", 0, :isolating) == [:refused, :cleared]
+  expect next_stages("ann", 0, :refused) == [:cleared]
+  expect next_stages("ann", 0, :cleared) == [:isolating, :repaired]
+  expect next_stages("ann", 0, :withdrawn) == [:refused, :cleared]
+  expect next_stages("ann", 0, :repaired) == []
+}
+
+test "only an instructor moves another's job, and only to start it again" {
+  stage = each(Stage.all)
+  expect next_stages("bo", 0, stage) == []
+  expect next_stages("ida", instructor, stage)
+    == if stage is :isolating | :cleared { List<Stage>() } else { [:isolating] }
+}
+
+test "a job begins with isolating, even if it replaces another" {
+  (trainee_id, stage) = (each("bo", "cy"), each(Stage.refused, :withdrawn, :repaired))
+  job = Job { conveyor_id: 2, repair: "A new belt", stage }
+  expect mill_verdict(trainee_id, instructor, mill => mill.jobs[trainee_id] = job) == out_of_order
+}
+
+test "a clearance isn't used for other work" {
+  other = Job { conveyor_id: 2, repair: "A new belt", stage: each(Stage.all) }
+  working = state_with(with_ann_cleared())
+  expect mill_verdict("ann", instructor, working, mill => mill.jobs["ann"] = other) == out_of_order
+}
+
+test "a clearance is withdrawn when a path opens, and nothing else is" {
+  expect mill_verdict("bo", mill => mill.jobs["ann"].stage = :withdrawn) == out_of_order
+  expect saved == mill_verdict("ida", instructor, state_with(with_ann_cleared()), mill => {
+    mill.circuit.layout.cables.push(Cable { from: 0, to: 2 })
+    mill.jobs["ann"].stage = :withdrawn
+  })
+}
+
+test "no lock comes off while its owner is cleared, even as her clearance ends" {
+  stage = each(Stage.cleared, :repaired, :withdrawn)
+  unlocked = mill_verdict("ann", 0, state_with(with_ann_cleared()), mill => {
+    mill.circuit.locks.clear()
+    mill.jobs["ann"].stage = stage
+  })
+
+  expect unlocked == "no lock comes off while its owner is cleared"
 }
 
 test "a job isn't removed while its trainee's locks hang" {
