@@ -1,7 +1,7 @@
 // Who may see and do what. Queries and mutations get their rows from these functions, and don't
 // test the user themselves. Only an instructor's call has a `Staff`.
 import calls
-import server/backend { Staff, User }
+import server/backend { Staff, Tx, User }
 import server/private_rows { Private }
 import ../share/circuit { Circuit }
 import ../share/floor { Floor }
@@ -63,13 +63,22 @@ pub fn floor_of(db: State, circuit: Circuit, stuck: List<Int>) -> Floor {
 
 fn is_instructor(user: User) -> Bool { user.role >= Role.instructor.rank() }
 
-// This is the only way to look inside a record.
+// This is the only way for a query to look inside a record.
 pub fn read_record<T>(user: User, stored: Private<T>) -> read T? {
   from stored
 
   claim (result is not none) == (stored.owner == user.id or user.role > Role.trainee.rank())
 
   stored.read(private_rows.read_as(if is_instructor(user) { stored.owner } else { user.id }))
+}
+
+// The store's rules use this to check a record as it's added.
+pub fn read_own_record<T>(tx: Tx, stored: Private<T>) -> read T? {
+  from stored
+
+  claim (result is not none) == (stored.owner == tx.user_id)
+
+  stored.read(private_rows.read_as(tx.user_id))
 }
 
 pub fn requests_in(db: State, user: User, plant_id: Str) -> List<RequestKey> {

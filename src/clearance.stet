@@ -37,13 +37,14 @@ pub fn take_back(edit plant: Plant, trainee_id: Str) {
 // Answers a request for clearance, and returns whether it's granted.
 pub fn decide(edit plant: Plant, trainee_id: Str) -> Bool {
   claim if is_sound(old plant) { is_sound(plant) }
+  claim identical(plant, Plant { ..old plant, jobs: plant.jobs })
   claim succeeds
     == ((old plant).jobs.get(trainee_id) is some(asked)
       and asked.stage is :isolating | :refused | :withdrawn)
   claim if succeeds {
     (old plant).jobs.get(trainee_id) is some(asked)
       and result == (old plant).circuit.is_isolated(asked.conveyor_id, trainee_id)
-      and result == (plant.jobs.get(trainee_id)?.stage == :cleared)
+      and plant.jobs.get(trainee_id)?.stage == if result { :cleared } else { :refused }
   }
 
   var job = job_of(plant, trainee_id)

@@ -13,12 +13,17 @@ import server/http
 import server/private_rows
 import server/saved_state
 import ./access
+import ./clearance
 import ./people
+import ./requests
 import ./routes
 import ./state { database }
 
-// Only this function can look inside a trainee's record.
-claim never uses private_rows.read_as except [access.read_record]
+// Only these functions can look inside a trainee's record.
+claim never uses private_rows.read_as except [access.read_record, access.read_own_record]
+
+// A second refusal changes no job, so the store's rules couldn't tell if one went unrecorded.
+claim never uses clearance.decide except [requests.ask]
 
 fn main() {
   system.private_file_modes()  // so that this machine's other users can't read what it saves

@@ -24,6 +24,9 @@ pub data Plant {
 
 // The stuck switches that trainees have found.
 pub fn Plant.known_stuck(self) -> List<Int> {
+  claim result.all(id => @stuck.get(id) == :found)
+  claim every id, fault in @stuck { fault is :hidden or result.has(id) }
+
   // They're sorted, since a Map's order would hint at the hidden ones.
   @stuck.filter((_, fault) => fault is :found).keys().sorted()
 }

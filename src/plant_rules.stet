@@ -3,6 +3,7 @@
 // can't be in both.
 import ../share/layout { Kind }
 import ./plant { Job, Plant, Stage }
+import ./records { Request }
 
 // A lock goes only on a switch that's off, and that part then stays a switch, and stays off.
 pub fn locked_switches_stay_off(was: Plant, now: Plant) -> Bool {
@@ -125,6 +126,24 @@ pub proof fn others_cannot_undo_her_isolation(
   claim if now.circuit.is_live_path(conveyor_id, her_id, path) {
     was.circuit.is_live_path(conveyor_id, her_id, path)
   }
+}
+
+// ## Requests for clearance
+
+// A second refusal leaves her job as it was, so only the claim on `requests.ask` covers that.
+pub fn has_new_answer(was: Plant, now: Plant, trainee_id: Str) -> Bool {
+  job = now.jobs.get(trainee_id) else return false
+  job.stage is :cleared | :refused and was.jobs.get(trainee_id) != job
+}
+
+// Whether this is what she asked, what the answer had to be, and the plant as she saw it.
+pub fn is_true_record(was: Plant, trainee_id: Str, request: Request) -> Bool {
+  asked = was.jobs.get(trainee_id) else return false
+  asked.stage is :isolating | :refused | :withdrawn
+    and request.conveyor_id == asked.conveyor_id
+    and request.circuit == was.circuit
+    and request.is_granted == was.circuit.is_isolated(asked.conveyor_id, trainee_id)
+    and request.known_stuck.all(id => was.stuck.get(id) == :found)
 }
 
 // ## What's true of every saved plant

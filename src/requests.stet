@@ -5,6 +5,8 @@ import server/private_rows { Private }
 import ../share/tracing
 import ./access
 import ./clearance
+import ./plant { Plant }
+import ./plant_rules
 import ./records { Deed, Entry, Request }
 import ./state { State }
 
@@ -13,19 +15,37 @@ const reassigned = "You've been given a different conveyor. Look at it before yo
 // Returns whether she's cleared. A refusal isn't a failure, since it has to be saved. She names the
 // conveyor that she's looking at, so that she can't take a clearance to be for the wrong one.
 export mutation ask(edit db: State, edit tx: Tx, plant_id: Text, conveyor: Seen<Int>) -> Bool {
+  spec her_id = old tx.user_id
+  spec key = (plant_id, her_id, (old db).requests.count_under((plant_id, her_id)) + 1)
+  claim succeeds
+    == ((old db).plants.row(plant_id) is some(was)
+      and not was.is_closed
+      and was.jobs.get(her_id) is some(job)
+      and job.conveyor_id == conveyor.value
+      and job.stage is :isolating | :refused | :withdrawn)
+
+  // Her reply, her job and the one new record all have the same answer, and it's the right one.
+  claim if succeeds {
+    (old db).plants.row(plant_id) is some(was)
+      and result == was.circuit.is_isolated(conveyor.value, her_id)
+      and db.plants.row(plant_id) is some(now)
+      and now.jobs.get(her_id)?.stage == if result { :cleared } else { :refused }
+  }
+
+  claim if succeeds {
+    db.requests.differs_only_at(old db.requests, key)
+      and (old db).requests.row(key) is none
+      and db.requests.row(key) is some(stored)
+      and access.read_own_record(tx, stored) is some(record)
+      and record.conveyor_id == conveyor.value
+      and record.is_granted == result
+  }
+
   var plant = access.plant_to_work_in(db, tx.user_id, plant_id)
   conveyor_id = clearance.job_of(plant, tx.user_id).conveyor_id
   conveyor.check_unchanged(conveyor_id, message: reassigned)
-  is_granted = clearance.decide(edit plant, tx.user_id)
-
-  request = Request {
-    at: tx.now,
-    conveyor_id,
-    is_granted,
-    live_sources: tracing.live_routes(plant.circuit, conveyor_id, tx.user_id).map(it => it[0]),
-    circuit: plant.circuit,
-    known_stuck: plant.known_stuck(),
-  }
+  request = answer(edit plant, tx.user_id, tx.now)
+  is_granted = request.is_granted
 
   number = db.requests.count_under((plant_id, tx.user_id)) + 1
   db.requests.insert((plant_id, tx.user_id, number), Private(tx.user_id, request))
@@ -33,6 +53,21 @@ export mutation ask(edit db: State, edit tx: Tx, plant_id: Text, conveyor: Seen<
   db.add_to_log(plant_id, tx.user_id, Entry(tx.now, deed, plant.circuit, conveyor_id))
   db.save(plant_id, plant)
   is_granted
+}
+
+fn answer(edit plant: Plant, trainee_id: Str, now: Moment) -> Request {
+  claim if succeeds { plant_rules.is_true_record(old plant, trainee_id, result) }
+
+  conveyor_id = clearance.job_of(plant, trainee_id).conveyor_id
+  is_granted = clearance.decide(edit plant, trainee_id)
+  Request {
+    at: now,
+    conveyor_id,
+    is_granted,
+    live_sources: tracing.live_routes(plant.circuit, conveyor_id, trainee_id).map(it => it[0]),
+    circuit: plant.circuit,
+    known_stuck: plant.known_stuck(),
+  }
 }
 
 export mutation hand_back(

@@ -4,6 +4,7 @@ import server/members
 import server/private_rows { Private }
 import server/saved_state
 import server/store
+import ./access
 import ./clearance
 import ./plant { Plant }
 import ./plant_rules
@@ -115,6 +116,21 @@ pub State is saved_state.Stored {
     kept_records = tx.keeps_rule("no record is changed or removed", are_fixed)
     proved require kept_records
 
+    are_recorded = plants.all_changes(before.plants, (id, was, now) => {
+      not plant_rules.has_new_answer(was else no_plant, now else no_plant, tx.user_id)
+        or requests.count_under((id, tx.user_id)) > before.requests.count_under((id, tx.user_id))
+    })
+
+    kept_recording = tx.keeps_rule("every answer is recorded", are_recorded)
+    proved require kept_recording
+
+    are_true = requests.all_changes(before.requests, (key, _, stored) => {
+      is_callers_request(before, after, tx, key, stored else return true)
+    })
+
+    kept_truth = tx.keeps_rule("a record says what was asked and decided", are_true)
+    proved require kept_truth
+
     if not tx.skips_proof {
       proved require if before.is_valid() { after.is_valid() }
     }
@@ -143,11 +159,34 @@ pub State is saved_state.Stored {
   }
 }
 
+// Whether a new record is filed as the caller's next, and is true of this change to its plant.
+fn is_callers_request(
+  before: State,
+  after: State,
+  tx: saved_state.Tx,
+  key: RequestKey,
+  stored: Private<Request>,
+) -> Bool {
+  (plant_id, trainee_id, number) = key
+  request = access.read_own_record(tx, stored) else return false
+  was = before.plants.get(plant_id) else return false
+  now = after.plants.get(plant_id) else return false
+  trainee_id == tx.user_id
+    and number == before.requests.count_under((plant_id, trainee_id)) + 1
+    and request.at == tx.now
+    and plant_rules.is_true_record(was, trainee_id, request)
+    and now.jobs.get(trainee_id)?.stage == if request.is_granted { :cleared } else { :refused }
+}
+
 // A plant that's being added or removed is compared with an empty one, so it can't bring locks in
 // or take them away.
+const no_plant = Plant { name: "Empty" }
+
 fn all_plant_changes(before: State, after: State, rule: fn(Plant, Plant) -> Bool) -> Bool {
-  empty = Plant { name: "Empty" }
-  after.plants.all_changes(before.plants, (_, was, now) => rule(was else empty, now else empty))
+  after.plants.all_changes(
+    before.plants,
+    (_, was, now) => rule(was else no_plant, now else no_plant),
+  )
 }
 
 fn all_changed_plants(before: State, after: State, fact: fn(Plant) -> Bool) -> Bool {

@@ -26,6 +26,8 @@ fn state_with(mill: Plant) -> State {
 fn sample_state() -> State { state_with(sample_mill()) }
 
 const saved = "saved"
+const unrecorded = "every answer is recorded"
+const untrue = "a record says what was asked and decided"
 
 // Returns `saved`, or the name of the first rule that refuses `user_id` this edit. The tests
 // compare names, so that one rule can't cover for another that has been weakened.
@@ -48,6 +50,31 @@ fn mill_verdict(
   make_edit: fn(edit Plant),
 ) -> Text {
   verdict(user_id, role, before, current => { _ = current.plants.update("mill", make_edit) })
+}
+
+// The record of a request for conveyor 2.
+fn request_in(mill: Plant, is_granted: Bool) -> Request {
+  Request {
+    at: Moment.epoch(),
+    conveyor_id: 2,
+    is_granted,
+    circuit: mill.circuit,
+    live_sources: [],
+    known_stuck: [],
+  }
+}
+
+// Moves a job to a stage, and records a request if that stage is an answer to one.
+fn move_job(edit current: State, trainee_id: Str, stage: Stage) {
+  var mill = current.plants.get("mill") else panic("there's no mill")
+  if stage is :cleared | :refused {
+    number = current.requests.count_under(("mill", trainee_id)) + 1
+    request = request_in(mill, stage is :cleared)
+    current.requests.put(("mill", trainee_id, number), Private(trainee_id, request))
+  }
+
+  mill.jobs[trainee_id].stage = stage
+  current.plants.put("mill", mill)
 }
 
 test "only an instructor can set someone else's name" {
@@ -111,7 +138,7 @@ test "a stuck switch doesn't move" {
 test "a trainee does only her own job" {
   rule = "a trainee does only her own job"
   expect mill_verdict("bo", mill => mill.stuck[3] = :found) == saved
-  expect mill_verdict("bo", mill => mill.jobs["bo"].stage = :refused) == saved
+  expect verdict("bo", it => move_job(edit it, "bo", :refused)) == saved
   expect mill_verdict("cy", mill => lock_off(edit mill.circuit, 1, "cy")) == rule
   expect mill_verdict("bo", mill => mill.circuit.layout.cables.clear()) == rule
   expect mill_verdict("bo", mill => mill.stuck.clear()) == rule
@@ -123,7 +150,15 @@ test "a trainee does only her own job" {
 
 test "nobody is cleared while a path is live, or stays cleared once one is" {
   rule = "nobody is cleared while a path is live"
-  expect mill_verdict("ann", mill => mill.jobs["ann"].stage = :cleared) == rule
+  expect mill_verdict("ann", mill => mill.jobs["ann"].stage = :cleared) == unrecorded
+  expect verdict("ann", it => move_job(edit it, "ann", :cleared)) == untrue
+
+  var ready = with_ann_cleared()
+  ready.jobs["ann"].stage = :isolating
+  expect rule == verdict("ann", instructor, state_with(ready), it => {
+    move_job(edit it, "ann", :cleared)
+    _ = it.plants.update("mill", mill => mill.circuit.layout.cables.push(Cable { from: 0, to: 2 }))
+  })
 
   (to, is_harmless) = each((3, true), (2, false))
   rewired = mill_verdict("ida", instructor, state_with(with_ann_cleared()), mill => {
@@ -135,11 +170,9 @@ test "nobody is cleared while a path is live, or stays cleared once one is" {
 
 test "nobody is cleared unless she asked herself" {
   user_id = each("ann", "ida")
-  cleared = mill_verdict(user_id, instructor, mill => {
-    mill.circuit.layout.cables.clear()
-    mill.jobs["ann"].stage = :cleared
-  })
-
+  var mill = sample_mill()
+  mill.circuit.layout.cables.clear()
+  cleared = verdict(user_id, instructor, state_with(mill), it => move_job(edit it, "ann", :cleared))
   expect cleared
     == if user_id == "ann" { saved } else { "nobody is cleared unless she asked herself" }
 }
@@ -153,16 +186,16 @@ fn next_stages(user_id: Str, role: Int, stage: Stage) -> List<Stage> {
   mill.jobs["bo"] = Job { conveyor_id: 2, repair: "" }
   Stage.all.filter(next => {
     next != stage
-      and mill_verdict(user_id, role, state_with(mill), it => it.jobs["ann"].stage = next) == saved
+      and verdict(user_id, role, state_with(mill), it => move_job(edit it, "ann", next)) == saved
   })
 }
 
 test "a trainee asks, and finishes or hands back only once she's cleared" {
   expect mill_verdict("ann", mill => mill.jobs["ann"].stage = :repaired) == out_of_order
-  expect next_stages("ann", 0, :isolating) == [:refused, :cleared]
+  expect next_stages("ann", 0, :isolating) == [:cleared]
   expect next_stages("ann", 0, :refused) == [:cleared]
   expect next_stages("ann", 0, :cleared) == [:isolating, :repaired]
-  expect next_stages("ann", 0, :withdrawn) == [:refused, :cleared]
+  expect next_stages("ann", 0, :withdrawn) == [:cleared]
   expect next_stages("ann", 0, :repaired) == []
 }
 
@@ -233,24 +266,68 @@ test "a plant is never deleted" {
     == "a plant is never deleted"
 }
 
+test "every answer is recorded" {
+  expect mill_verdict("bo", mill => mill.jobs["bo"].stage = :refused) == unrecorded
+
+  // An earlier request doesn't do for a new answer.
+  var asked = state_with(with_ann_cleared())
+  for stage in [Stage.cleared, :isolating] { move_job(edit asked, "ann", stage) }
+  expect mill_verdict("ann", 0, asked, mill => mill.jobs["ann"].stage = :cleared) == unrecorded
+  expect verdict("ann", 0, asked, it => move_job(edit it, "ann", :cleared)) == saved
+}
+
+// Ann and Bo have each been refused once.
+fn after_refusals() -> State {
+  var asked = sample_state()
+  for name in ["ann", "bo"] { move_job(edit asked, name, :refused) }
+  asked
+}
+
+fn filing(request: Request, key: RequestKey = ("mill", "ann", 2), owner: Str = "ann") -> Text {
+  verdict("ann", instructor, after_refusals(), it => it.requests.put(key, Private(owner, request)))
+}
+
+test "a record is filed as the next request of the trainee who asked" {
+  refused = request_in(sample_mill(), false)
+  expect filing(refused) == saved
+  expect filing(refused, owner: "bo") == untrue
+  expect filing(refused, key: ("mill", "bo", 2), owner: each("ann", "bo")) == untrue
+  expect filing(refused, key: ("mill", "ann", 3)) == untrue
+  expect filing(refused, key: ("quarry", "ann", 1)) == untrue
+}
+
+test "a record has her conveyor, the right answer and the plant as she saw it" {
+  refused = request_in(sample_mill(), false)
+  expect filing(Request { ..refused, conveyor_id: 4 }) == untrue
+  expect filing(Request { ..refused, is_granted: true }) == untrue
+  expect filing(Request { ..refused, at: Moment.epoch() + 1m }) == untrue
+  expect filing(Request { ..refused, circuit: small_plant().circuit }) == untrue
+  expect filing(Request { ..refused, known_stuck: [3] }) == untrue
+}
+
+test "a record's answer is the one that her job was given" {
+  var mill = with_ann_cleared()
+  granted = Private("ann", request_in(mill, true))
+  mill.jobs["ann"].stage = each(Stage.all)
+  expect verdict("ann", 0, state_with(mill), it => it.requests.put(("mill", "ann", 1), granted))
+    == untrue
+}
+
+test "she's refused only when a path is live" {
+  var mill = with_ann_cleared()
+  mill.jobs["ann"].stage = each(Stage.isolating, :refused, :withdrawn)
+  expect verdict("ann", 0, state_with(mill), it => move_job(edit it, "ann", :refused)) == untrue
+  mill.circuit.locks.clear()
+  expect verdict("ann", 0, state_with(mill), it => move_job(edit it, "ann", :refused)) == saved
+}
+
 test "no record is changed or removed" {
   rule = "no record is changed or removed"
-  refused = Request {
-    at: Moment.epoch(),
-    conveyor_id: 2,
-    is_granted: false,
-    circuit: small_plant().circuit,
-    live_sources: [0, 4],
-    known_stuck: [],
-  }
-
-  granted = Private("ann", Request { ..refused, is_granted: true })
-  var asked = sample_state()
-  asked.requests.put(("mill", "ann", 1), Private("ann", refused))
-  expect verdict("ann", 0, asked, it => it.requests.put(("mill", "ann", 2), granted)) == saved
+  granted = Private("ann", request_in(sample_mill(), true))
+  var asked = after_refusals()
   expect verdict("ann", 0, asked, it => it.requests.put(("mill", "ann", 1), granted)) == rule
   expect verdict("ida", instructor, asked, it => it.requests.remove(("mill", "ann", 1))) == rule
 
-  asked.add_to_log("mill", "ann", Entry(Moment.epoch(), :refused, refused.circuit, 2))
+  asked.add_to_log("mill", "ann", Entry(Moment.epoch(), :refused, sample_mill().circuit, 2))
   expect verdict("ida", instructor, asked, it => it.log.remove(("mill", 0))) == rule
 }
