@@ -16,6 +16,9 @@ pub fn Circuit.is_locked(self, switch_id: Int) -> Bool {
 }
 
 pub fn Circuit.has_lock(self, switch_id: Int, owner_id: Str) -> Bool {
+  // The code and its claims both call this, so only this claim would notice a slip in it.
+  claim result == any since: Moment { @locks.has(Lock { switch_id, owner_id, since }) }
+
   @locks.any(lock => lock.switch_id == switch_id and lock.owner_id == owner_id)
 }
 

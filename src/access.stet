@@ -37,8 +37,19 @@ pub fn own_plants(db: State, user: User) -> List<(Text, Plant)> {
     .filter(((_, plant)) => plant.jobs.has(user.id) and not plant.is_closed)
 }
 
+// The plant, if it's open and she has a job there.
+pub spec fn workplace(db: State, user_id: Str, id: Str) -> Plant? {
+  plant = try db.plants.row(id)
+  if plant.jobs.has(user_id) and not plant.is_closed { plant } else { none }
+}
+
 // A stranger gets the same answer whether or not the plant exists.
 pub fn plant_to_work_in(db: State, user_id: Str, id: Str) -> Plant {
+  claim succeeds == (workplace(db, user_id, id) is not none)
+  claim if succeeds {
+    db.plants.row(id) is some(saved) and identical(saved, result)
+  }
+
   if db.plants.get(id) is some(plant) and plant.jobs.has(user_id) {
     if plant.is_closed {
       fail calls.forbidden("Your instructor has closed that plant.")

@@ -18,8 +18,7 @@ export mutation ask(edit db: State, edit tx: Tx, plant_id: Text, conveyor: Seen<
   spec her_id = old tx.user_id
   spec key = (plant_id, her_id, (old db).requests.count_under((plant_id, her_id)) + 1)
   claim succeeds
-    == ((old db).plants.row(plant_id) is some(was)
-      and not was.is_closed
+    == (access.workplace(old db, her_id, plant_id) is some(was)
       and was.jobs.get(her_id) is some(job)
       and job.conveyor_id == conveyor.value
       and job.stage is :isolating | :refused | :withdrawn)
@@ -57,6 +56,11 @@ export mutation ask(edit db: State, edit tx: Tx, plant_id: Text, conveyor: Seen<
 
 fn answer(edit plant: Plant, trainee_id: Str, now: Moment) -> Request {
   claim if succeeds { plant_rules.is_true_record(old plant, trainee_id, result) }
+  claim if succeeds {
+    plant.jobs.get(trainee_id) is some(job)
+      and not clearance.is_unsafe(plant.circuit, trainee_id, job)
+      and job.stage == if result.is_granted { :cleared } else { :refused }
+  }
 
   conveyor_id = clearance.job_of(plant, trainee_id).conveyor_id
   is_granted = clearance.decide(edit plant, trainee_id)
@@ -77,6 +81,16 @@ export mutation hand_back(
   conveyor: Seen<Int>,
   is_repaired: Bool,
 ) {
+  claim succeeds
+    == (access.workplace(old db, tx.user_id, plant_id) is some(was)
+      and was.jobs.get(tx.user_id) is some(job)
+      and job.conveyor_id == conveyor.value
+      and job.stage is :cleared)
+  claim if succeeds {
+    db.plants.row(plant_id) is some(now)
+      and now.jobs.get(tx.user_id)?.stage == if is_repaired { :repaired } else { :isolating }
+  }
+
   var plant = access.plant_to_work_in(db, tx.user_id, plant_id)
   conveyor_id = clearance.job_of(plant, tx.user_id).conveyor_id
   conveyor.check_unchanged(conveyor_id, message: reassigned)

@@ -11,9 +11,13 @@ pub fn switch_name(plant: Plant, id: Int) -> Text {
   fail calls.not_found("That switch is no longer in the plant.")
 }
 
+pub spec fn can_try_turning(plant: Plant, id: Int, is_on: Bool) -> Bool {
+  is_locked = any lock in plant.circuit.locks { lock.switch_id == id }
+  plant.circuit.layout.has_kind(id, :switch) and not (is_on and is_locked)
+}
+
 pub fn turn(edit plant: Plant, id: Int, is_on: Bool) -> Turned {
-  spec is_locked = any lock in old plant.circuit.locks { lock.switch_id == id }
-  claim succeeds == ((old plant).circuit.layout.has_kind(id, :switch) and not (is_on and is_locked))
+  claim succeeds == can_try_turning(old plant, id, is_on)
   claim if succeeds and not plant.stuck.has(id) { plant.circuit.off.has(id) != is_on }
 
   name = switch_name(plant, id)
@@ -27,8 +31,19 @@ pub fn turn(edit plant: Plant, id: Int, is_on: Bool) -> Turned {
   :moved
 }
 
+pub spec fn can_hang_lock(plant: Plant, id: Int, owner_id: Str) -> Bool {
+  plant.circuit.layout.parts.get(id)?.kind == :switch
+    and plant.circuit.off.has(id)
+    and not plant.circuit.has_lock(id, owner_id)
+}
+
 pub fn hang_lock(edit plant: Plant, id: Int, owner_id: Str, now: Moment) {
+  spec was = old plant.circuit
+  claim succeeds == can_hang_lock(old plant, id, owner_id)
   claim if succeeds { plant.circuit.locked_off_by(owner_id).has(id) }
+  claim if succeeds {
+    plant.circuit.locks == was.locks + [Lock { switch_id: id, owner_id, since: now }]
+  }
 
   name = switch_name(plant, id)
   if not plant.circuit.off.has(id) {
@@ -39,8 +54,18 @@ pub fn hang_lock(edit plant: Plant, id: Int, owner_id: Str, now: Moment) {
   plant.circuit.locks.push(Lock { switch_id: id, owner_id, since: now })
 }
 
+pub spec fn can_remove_lock(plant: Plant, id: Int, owner_id: Str) -> Bool {
+  plant.circuit.layout.parts.get(id)?.kind == :switch
+    and plant.circuit.has_lock(id, owner_id)
+    and plant.jobs.get(owner_id)?.stage != :cleared
+}
+
 pub fn remove_lock(edit plant: Plant, id: Int, owner_id: Str) {
+  claim succeeds == can_remove_lock(old plant, id, owner_id)
   claim if succeeds { not plant.circuit.has_lock(id, owner_id) }
+  claim every lock in old plant.circuit.locks {
+    plant.circuit.locks.has(lock) or (lock.switch_id == id and lock.owner_id == owner_id)
+  }
 
   name = switch_name(plant, id)
   if not plant.circuit.has_lock(id, owner_id) {

@@ -43,6 +43,8 @@ export query my_jobs(user: User, db: State) -> List<JobSummary> {
 }
 
 export query my_job(user: User, db: State, plant_id: Text) -> JobView {
+  claim succeeds == (access.workplace(db, user.id, plant_id) is not none)
+
   plant = access.plant_to_work_in(db, user.id, plant_id)
   JobView {
     plant_id,
@@ -71,6 +73,14 @@ export mutation turn(
   switch_id: Int,
   is_on: Bool,
 ) -> Turned {
+  claim succeeds
+    == (access.workplace(old db, tx.user_id, plant_id) is some(was)
+      and switching.can_try_turning(was, switch_id, is_on))
+  claim if succeeds {
+    db.plants.row(plant_id) is some(now)
+      and (now.circuit.off.has(switch_id) == is_on) == (result is :stuck)
+  }
+
   var plant = access.plant_to_work_in(db, tx.user_id, plant_id)
   turned = switching.turn(edit plant, switch_id, is_on)
   if turned is :already_there { return turned }
@@ -89,6 +99,13 @@ export mutation turn(
 }
 
 export mutation hang_lock(edit db: State, edit tx: Tx, plant_id: Text, switch_id: Int) {
+  claim succeeds
+    == (access.workplace(old db, tx.user_id, plant_id) is some(was)
+      and switching.can_hang_lock(was, switch_id, tx.user_id))
+  claim if succeeds {
+    db.plants.row(plant_id) is some(now) and now.circuit.has_lock(switch_id, tx.user_id)
+  }
+
   var plant = access.plant_to_work_in(db, tx.user_id, plant_id)
   switching.hang_lock(edit plant, switch_id, tx.user_id, tx.now)
   db.add_to_log(plant_id, tx.user_id, Entry(tx.now, :locked, plant.circuit, switch_id))
@@ -96,6 +113,21 @@ export mutation hang_lock(edit db: State, edit tx: Tx, plant_id: Text, switch_id
 }
 
 export mutation remove_lock(edit db: State, edit tx: Tx, plant_id: Text, switch_id: Int) {
+  claim succeeds
+    == (access.workplace(old db, tx.user_id, plant_id) is some(was)
+      and switching.can_remove_lock(was, switch_id, tx.user_id))
+  claim if succeeds {
+    db.plants.row(plant_id) is some(now) and not now.circuit.has_lock(switch_id, tx.user_id)
+  }
+
+  // No lock is stranded: while its plant is open, only her own clearance keeps her from removing
+  // it.
+  claim if (old db).is_valid()
+      and (old db).plants.row(plant_id) is some(was)
+      and was.circuit.has_lock(switch_id, tx.user_id) {
+    succeeds or was.is_closed or was.jobs.get(tx.user_id)?.stage == :cleared
+  }
+
   var plant = access.plant_to_work_in(db, tx.user_id, plant_id)
   switching.remove_lock(edit plant, switch_id, tx.user_id)
   db.add_to_log(plant_id, tx.user_id, Entry(tx.now, :unlocked, plant.circuit, switch_id))
