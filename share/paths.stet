@@ -96,3 +96,22 @@ pub proof fn path_stays_inside(cables: [Cable], blocked: [Int], reached: Reached
     path_stays_inside(cables, blocked, reached, path[..path.size - 1])
   }
 }
+
+// If a stretch of a path isn't blocked, a search that reaches one end of it reaches the other.
+pub proof fn ends_are_reached_together(
+  cables: [Cable],
+  blocked: [Int],
+  reached: Reached,
+  path: [Int],
+  from: Int,
+  to: Int,
+) {
+  require is_closed(cables, blocked, reached) and is_open_path(cables, [], path)
+  require 0 <= from <= to < path.size
+  require every i in from..=to { not blocked.has(path[i]) }
+  claim reached.has(path[from]) == reached.has(path[to])
+
+  if from < to {
+    ends_are_reached_together(cables, blocked, reached, path, from, to - 1)
+  }
+}

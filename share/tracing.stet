@@ -2,7 +2,7 @@
 // None of this decides a clearance, which is `Circuit.is_isolated`'s job.
 import ./circuit { Circuit }
 import ./layout { Layout }
-import ./paths { Cable }
+import ./paths { Cable, is_open_path }
 
 pub data Trace {
   // Each part and cable that's on any live path. A path ends at the first source that it meets.
@@ -14,6 +14,8 @@ pub data Trace {
 }
 
 fn sources(drawing: Layout) -> List<Int> {
+  claim every id: Int { result.has(id) == drawing.is_source(id) }
+
   drawing.parts.keys().filter(id => drawing.is_source(id))
 }
 
@@ -23,13 +25,81 @@ pub fn powered_parts(plant: Circuit) -> List<Int> {
   paths.search(plant.layout.cables, sources(plant.layout), off).keys()
 }
 
+// A live path that ends at the first source that it meets.
+pub spec fn is_feed_path(plant: Circuit, conveyor_id: Int, trainee_id: Str, path: [Int]) -> Bool {
+  plant.is_live_path(conveyor_id, trainee_id, path)
+    and (every i in 0..path.size - 1 { not plant.layout.is_source(path[i]) })
+}
+
 pub fn live_routes(plant: Circuit, conveyor_id: Int, trainee_id: Str) -> List<List<Int>> {
+  claim every route in result {
+    plant.is_live_path(conveyor_id, trainee_id, route.reversed())
+  }
+
+  claim every path: List<Int> {
+    if is_feed_path(plant, conveyor_id, trainee_id, path) {
+      any route in result { route[0] == path[path.size - 1] }
+    }
+  }
+
   (locked, all_sources) = (plant.locked_off_by(trainee_id), sources(plant.layout))
   all_sources.filter_map(source => {
-    var blocked = all_sources.filter(other => other != source)
-    blocked.extend(locked)
-    copy paths.search(plant.layout.cables, [source], blocked).get(conveyor_id)
+    route_from(source, conveyor_id, plant.layout.cables, locked, all_sources)
   })
+}
+
+// She's shown a path exactly when she would be refused.
+pub proof fn routes_match_the_answer(plant: Circuit, conveyor_id: Int, trainee_id: Str) {
+  claim live_routes(plant, conveyor_id, trainee_id).is_empty()
+    == plant.is_isolated(conveyor_id, trainee_id)
+
+  routes = live_routes(plant, conveyor_id, trainee_id)
+  if routes.is_empty() {
+    prove every path: List<Int> { not plant.is_live_path(conveyor_id, trainee_id, path) } by {
+      if path.find_where(id => plant.layout.is_source(id)) is some(first) {
+        prove is_feed_path(plant, conveyor_id, trainee_id, path[..first + 1])
+      }
+    }
+  } else {
+    prove plant.is_live_path(conveyor_id, trainee_id, routes[0].reversed())
+  }
+}
+
+// A shortest route from a source that crosses neither a lock nor another source.
+fn route_from(
+  source: Int,
+  conveyor_id: Int,
+  cables: [Cable],
+  locked: [Int],
+  all_sources: [Int],
+) -> List<Int>? {
+  claim if result is some(route) {
+    is_open_path(cables, locked, route.reversed())
+      and route[0] == source
+      and route[route.size - 1] == conveyor_id
+  }
+
+  claim every path: List<Int> {
+    if is_open_path(cables, locked, path)
+        and path[0] == conveyor_id
+        and path[path.size - 1] == source
+        and (every i in 0..path.size - 1 { not all_sources.has(path[i]) }) {
+      result is not none
+    }
+  }
+
+  var blocked = all_sources.filter(other => other != source)
+  blocked.extend(locked)
+  reached = paths.search(cables, [source], blocked)
+  prove every path: List<Int> {
+    if is_open_path(cables, blocked, path) and path[path.size - 1] == source {
+      reached.has(path[0])
+    }
+  } by {
+    paths.ends_are_reached_together(cables, blocked, reached, path, 0, path.size - 1)
+  }
+
+  copy reached.get(conveyor_id)
 }
 
 pub fn trace_live(plant: Circuit, conveyor_id: Int, trainee_id: Str) -> Trace {
