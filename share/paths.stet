@@ -15,6 +15,12 @@ pub spec fn is_open_path(cables: [Cable], blocked: [Int], path: [Int]) -> Bool {
     })
 }
 
+pub spec fn never_doubles_back(path: [Int]) -> Bool {
+  every i in 0..path.size {
+    every j in 0..i { path[i] != path[j] }
+  }
+}
+
 // Each part that a search has reached, with a path that leads to it.
 pub type Reached = Map<Int, List<Int>>
 

@@ -2,7 +2,7 @@
 // None of this decides a clearance, which is `Circuit.is_isolated`'s job.
 import ./circuit { Circuit }
 import ./layout { Layout }
-import ./paths { Cable, is_open_path }
+import ./paths { Cable, is_open_path, never_doubles_back }
 
 pub data Trace {
   // Each part and cable that's on any live path. A path ends at the first source that it meets.
@@ -103,13 +103,31 @@ fn route_from(
 }
 
 pub fn trace_live(plant: Circuit, conveyor_id: Int, trainee_id: Str) -> Trace {
+  claim result.parts.is_empty() == plant.is_isolated(conveyor_id, trainee_id)
+  claim if result.parts.is_empty() { result.cables.is_empty() }
+
+  // No live path is left off the diagram.
+  claim every path: List<Int> {
+    if is_feed_path(plant, conveyor_id, trainee_id, path) and never_doubles_back(path) {
+      every i in 0..path.size { result.parts.has(path[i]) }
+    }
+  }
+
+  claim every cable in plant.layout.cables {
+    if result.parts.has(cable.from) and result.parts.has(cable.to) and cable.from != cable.to {
+      result.cables.has(cable)
+        or (plant.layout.is_source(cable.from) and plant.layout.is_source(cable.to))
+    }
+  }
+
   routes = live_routes(plant, conveyor_id, trainee_id)
+  proof routes_match_the_answer(plant, conveyor_id, trainee_id)
   if routes.is_empty() { return Trace {} }
 
   (all_cables, locked) = (plant.layout.cables, plant.locked_off_by(trainee_id))
   feeds = routes.map(route => route[0])
-  nearby = paths.search(all_cables, [conveyor_id], locked + feeds).keys()
-  parts = feeds + without_dead_ends(nearby, all_cables, feeds + [conveyor_id], locked)
+  prove every id in feeds { plant.layout.is_source(id) }
+  parts = parts_between(conveyor_id, feeds, all_cables, locked)
   cables = all_cables.filter(cable => {
     cable.from != cable.to
       and parts.has(cable.from)
@@ -120,17 +138,81 @@ pub fn trace_live(plant: Circuit, conveyor_id: Int, trainee_id: Str) -> Trace {
   Trace { parts, cables, routes }
 }
 
+fn parts_between(
+  conveyor_id: Int,
+  feeds: List<Int>,
+  cables: [Cable],
+  locked: List<Int>,
+) -> List<Int> {
+  claim result.size >= feeds.size
+  claim every path: List<Int> {
+    if is_open_path(cables, locked, path)
+        and never_doubles_back(path)
+        and path[0] == conveyor_id
+        and feeds.has(path[path.size - 1])
+        and (every i in 0..path.size - 1 { not feeds.has(path[i]) }) {
+      every i in 0..path.size { result.has(path[i]) }
+    }
+  }
+
+  blocked = locked + feeds
+  nearby = paths.search(cables, [conveyor_id], blocked)
+  prove every path: List<Int> {
+    every at in 0..path.size {
+      if is_open_path(cables, locked, path)
+          and path[0] == conveyor_id
+          and (every i in 0..=at { not feeds.has(path[i]) }) {
+        nearby.has(path[at])
+      }
+    }
+  } by {
+    paths.ends_are_reached_together(cables, blocked, nearby, path, 0, at)
+  }
+
+  feeds + without_dead_ends(nearby.keys(), cables, feeds + [conveyor_id], locked)
+}
+
+spec fn joins_ends(cables: [Cable], ends: [Int], locked: [Int], path: [Int]) -> Bool {
+  is_open_path(cables, locked, path)
+    and never_doubles_back(path)
+    and ends.has(path[0])
+    and ends.has(path[path.size - 1])
+}
+
 // A part is up a dead end if one other part cuts it off from all the ends of the paths.
 fn without_dead_ends(parts: [Int], cables: [Cable], ends: [Int], locked: [Int]) -> List<Int> {
+  claim every path: List<Int> {
+    every at in 0..path.size {
+      if joins_ends(cables, ends, locked, path) and parts.has(path[at]) { result.has(path[at]) }
+    }
+  }
+
   var kept: List<Int> = parts
   for cut in parts {
-    var blocked: List<Int> = [cut]
-    blocked.extend(locked)
-    reached = paths.search(cables, ends, blocked)
+    reached = reached_around(cut, cables, ends, locked)
     kept.retain(id => id == cut or reached.has(id))
   }
 
   kept
+}
+
+fn reached_around(cut: Int, cables: [Cable], ends: [Int], locked: [Int]) -> paths.Reached {
+  // The cut can only be on one side of a part, so the search comes from the other.
+  claim every path: List<Int> {
+    every at in 0..path.size {
+      if joins_ends(cables, ends, locked, path) and path[at] != cut { result.has(path[at]) }
+    }
+  } by {
+    if every i in 0..at { path[i] != cut } {
+      paths.ends_are_reached_together(cables, [cut] + locked, result, path, 0, at)
+    } else {
+      paths.ends_are_reached_together(cables, [cut] + locked, result, path, at, path.size - 1)
+    }
+  }
+
+  var blocked: List<Int> = [cut]
+  blocked.extend(locked)
+  paths.search(cables, ends, blocked)
 }
 
 // A route in words, as in "Generator → Bus B → Stacker belt".
