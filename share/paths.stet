@@ -50,6 +50,7 @@ pub fn search(cables: [Cable], starts: [Int], blocked: [Int]) -> Reached {
   claim every start in starts { result.has(start) or blocked.has(start) }
   claim is_closed(cables, blocked, result)
   claim never panics
+  claim terminates
 
   var reached = Reached()
   for start in starts {
@@ -57,19 +58,41 @@ pub fn search(cables: [Cable], starts: [Int], blocked: [Int]) -> Reached {
   }
 
   loop {
+    decreases loose_ends(cables, reached)
     invariant has_real_paths(cables, starts, blocked, reached)
     invariant every start in starts { reached.has(start) or blocked.has(start) }
 
     steps = ways_out(cables, blocked, reached)
     if steps.is_empty() { return reached }
-    for step in steps {
+    spec earlier = reached
+    for at, step in steps {
+      invariant every id, _ in earlier { reached.has(id) }
+      invariant at == 0 or reached.has(steps[0].to)
       invariant has_real_paths(cables, starts, blocked, reached)
       invariant every start in starts { reached.has(start) or blocked.has(start) }
       invariant every other in steps { reached.has(other.from) }
 
       if not reached.has(step.to) { reached[step.to] = reached[step.from] + [step.to] }
     }
+
+    proof fewer_loose_ends(cables, earlier, reached, steps[0].to)
   }
+}
+
+// How many of the cables' ends haven't been reached. Each round of a search leaves fewer.
+spec fn loose_ends(cables: [Cable], reached: Reached) -> Int {
+  cables.count(cable => not reached.has(cable.from))
+    + cables.count(cable => not reached.has(cable.to))
+}
+
+proof fn fewer_loose_ends(cables: [Cable], was: Reached, now: Reached, added: Int) {
+  require (every id, _ in was { now.has(id) }) and now.has(added) and not was.has(added)
+  claim loose_ends(cables, now) <= loose_ends(cables, was)
+  claim if any cable in cables { cable.from == added or cable.to == added } {
+    loose_ends(cables, now) < loose_ends(cables, was)
+  }
+
+  if cables.size > 0 { fewer_loose_ends(cables[..cables.size - 1], was, now, added) }
 }
 
 // The cables that lead `from` a part that has been reached `to` a new one.
@@ -78,7 +101,10 @@ fn ways_out(cables: [Cable], blocked: [Int], reached: Reached) -> List<Cable> {
     any cable in cables { cable.joins(step.from, step.to) }
   }
 
-  claim every step in result { reached.has(step.from) and not blocked.has(step.to) }
+  claim every step in result {
+    reached.has(step.from) and not reached.has(step.to) and not blocked.has(step.to)
+  }
+
   claim if result.is_empty() { is_closed(cables, blocked, reached) }
 
   var steps = List<Cable>()
