@@ -17,6 +17,7 @@ import ./clearance
 import ./people
 import ./requests
 import ./routes
+import ./secrecy  // so that its proofs are checked
 import ./state { database }
 
 // Only these functions can look inside a trainee's record.

@@ -26,6 +26,7 @@ pub data Plant {
 pub fn Plant.known_stuck(self) -> List<Int> {
   claim result.all(id => @stuck.get(id) == :found)
   claim every id, fault in @stuck { fault is :hidden or result.has(id) }
+  claim result.strictly_sorted((a, b) => a < b)
 
   // They're sorted, since a Map's order would hint at the hidden ones.
   @stuck.filter((_, fault) => fault is :found).keys().sorted()

@@ -1,0 +1,169 @@
+// Proves that what a trainee is sent doesn't depend on what's hidden from her. Each function makes
+// a call twice, changing only a secret, and compares the replies. Nothing calls this code.
+import calls { Seen }
+import server/backend { Tx, User }
+import ./history
+import ./plant { Fault, Plant }
+import ./requests
+import ./state { State }
+import ./work
+
+// A refusal could give a secret away too.
+type Outcome<T, E> = replied(T) | refused(E)
+
+fn outcome<T, E>(db: State, call: fn(edit State) -> T fails E) -> Outcome<T, E> {
+  var draft = copy db
+  // allow(lost-edit): only the reply is wanted.
+  :replied(call(edit draft) catch refusal { return :refused(refusal) })
+}
+
+fn agree<T, E>(one: State, other: State, call: fn(edit State) -> T fails E) -> ProofOnly<Bool> {
+  (first, second) = (outcome(one, call), outcome(other, call))
+  proof_only(identical(first, second))
+}
+
+// ## Stuck switches that nobody has tried
+
+pub data Faults { plant_id: Text, stuck: Map<Int, Fault> }
+
+// The same data, but with other stuck switches in one plant. Returns none unless the same ones have
+// been found. This doesn't use `known_stuck`, or a slip there would change the rule with the code.
+fn with_faults(db: State, faults: Faults) -> State? {
+  Faults { plant_id, stuck } = faults
+  plant = try db.plants.get(plant_id)
+  if not (has_all_found(stuck, plant.stuck) and has_all_found(plant.stuck, stuck)) { return none }
+  proof same_switches_are_known(plant, Plant { ..plant, stuck })
+  var other = copy db
+  other.plants.put(plant_id, Plant { ..plant, stuck })
+  other
+}
+
+fn has_all_found(stuck: Map<Int, Fault>, other: Map<Int, Fault>) -> Bool {
+  other.all((id, fault) => fault is :hidden or stuck.get(id) == :found)
+}
+
+proof fn same_switches_are_known(a: Plant, b: Plant) {
+  require has_all_found(a.stuck, b.stuck) and has_all_found(b.stuck, a.stuck)
+  claim identical(a.known_stuck(), b.known_stuck())
+
+  same_members_sorted(a.known_stuck(), b.known_stuck(), (x, y) => x < y)
+}
+
+pub fn my_job_hides_faults(db: State, faults: Faults, user: User, plant_id: Text) -> ProofOnly<Bool>
+    fails nothing {
+  claim result
+
+  other = with_faults(db, faults) else return proof_only(true)
+  agree(db, other, it => work.my_job(user, it, plant_id))
+}
+
+pub fn requests_hide_faults(
+  db: State,
+  faults: Faults,
+  user: User,
+  plant_id: Text,
+) -> ProofOnly<Bool> fails nothing {
+  claim result
+
+  other = with_faults(db, faults) else return proof_only(true)
+  agree(db, other, it => history.requests(user, it, plant_id))
+}
+
+pub fn replay_hides_faults(
+  db: State,
+  faults: Faults,
+  user: User,
+  plant_id: Text,
+  trainee_id: Text,
+  number: Int,
+) -> ProofOnly<Bool> fails nothing {
+  claim result
+
+  other = with_faults(db, faults) else return proof_only(true)
+  agree(db, other, it => history.replay(user, it, plant_id, trainee_id, number))
+}
+
+pub fn activity_hides_faults(
+  db: State,
+  faults: Faults,
+  user: User,
+  plant_id: Text,
+) -> ProofOnly<Bool> fails nothing {
+  claim result
+
+  other = with_faults(db, faults) else return proof_only(true)
+  agree(db, other, it => history.activity(user, it, plant_id))
+}
+
+pub fn hang_lock_hides_faults(
+  db: State,
+  faults: Faults,
+  edit tx: Tx,
+  plant_id: Text,
+  id: Int,
+) -> ProofOnly<Bool> fails nothing {
+  claim result
+
+  other = with_faults(db, faults) else return proof_only(true)
+  agree(db, other, it => work.hang_lock(edit it, edit tx, plant_id, id))
+}
+
+pub fn remove_lock_hides_faults(
+  db: State,
+  faults: Faults,
+  edit tx: Tx,
+  plant_id: Text,
+  id: Int,
+) -> ProofOnly<Bool> fails nothing {
+  claim result
+
+  other = with_faults(db, faults) else return proof_only(true)
+  agree(db, other, it => work.remove_lock(edit it, edit tx, plant_id, id))
+}
+
+pub fn ask_hides_faults(
+  db: State,
+  faults: Faults,
+  edit tx: Tx,
+  plant_id: Text,
+  conveyor: Seen<Int>,
+) -> ProofOnly<Bool> fails nothing {
+  claim result
+
+  other = with_faults(db, faults) else return proof_only(true)
+  agree(db, other, it => requests.ask(edit it, edit tx, plant_id, conveyor))
+}
+
+pub fn hand_back_hides_faults(
+  db: State,
+  faults: Faults,
+  edit tx: Tx,
+  plant_id: Text,
+  conveyor: Seen<Int>,
+  is_repaired: Bool,
+) -> ProofOnly<Bool> fails nothing {
+  claim result
+
+  other = with_faults(db, faults) else return proof_only(true)
+  agree(db, other, it => requests.hand_back(edit it, edit tx, plant_id, conveyor, is_repaired))
+}
+
+// Trying to move a switch tells her whether that one is stuck, and nothing about the others.
+pub fn turn_hides_other_faults(
+  db: State,
+  faults: Faults,
+  edit tx: Tx,
+  plant_id: Text,
+  id: Int,
+  is_on: Bool,
+) -> ProofOnly<Bool> fails nothing {
+  claim result
+
+  if plant_id == faults.plant_id and db.plants.get(plant_id) is some(plant) {
+    is_trying = plant.circuit.off.has(id) == is_on
+    if is_trying and plant.stuck.has(id) != faults.stuck.has(id) { return proof_only(true) }
+  }
+
+  other = with_faults(db, faults) else return proof_only(true)
+  agree(db, other, it => work.turn(edit it, edit tx, plant_id, id, is_on))
+}
