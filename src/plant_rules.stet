@@ -30,6 +30,11 @@ pub fn stuck_switches_stay_put(was: Plant, now: Plant) -> Bool {
   })
 }
 
+// Trainees are shown a stuck switch from the moment that it's marked as found.
+pub fn finds_a_fault(was: Plant, now: Plant) -> Bool {
+  now.stuck.any((id, fault) => fault is :found and was.stuck.get(id) != :found)
+}
+
 pub fn cleared_work_is_isolated(plant: Plant) -> Bool {
   // This is the harm that the app exists to prevent, said without the search that looks for it.
   claim if result {

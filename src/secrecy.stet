@@ -13,6 +13,7 @@ type Outcome<T, E> = replied(T) | refused(E)
 
 fn outcome<T, E>(db: State, call: fn(edit State) -> T fails E) -> Outcome<T, E> {
   var draft = copy db
+
   // allow(lost-edit): only the reply is wanted.
   :replied(call(edit draft) catch refusal { return :refused(refusal) })
 }

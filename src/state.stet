@@ -131,6 +131,15 @@ pub State is saved_state.Stored {
     kept_truth = tx.keeps_rule("a record says what was asked and decided", are_true)
     proved require kept_truth
 
+    were_tried = plants.all_changes(before.plants, (id, was, now) => {
+      if not plant_rules.finds_a_fault(was else no_plant, now else no_plant) { return true }
+      next_entry = log.get((id, before.log.count_under(id))) else return false
+      access.read_own_record(tx, next_entry)?.deed == :found_stuck
+    })
+
+    kept_hidden = tx.keeps_rule("a stuck switch is found only by a logged try", were_tried)
+    proved require kept_hidden
+
     if not tx.skips_proof {
       proved require if before.is_valid() { after.is_valid() }
     }

@@ -4,6 +4,7 @@ import ../share/circuit { Lock, lock_off }
 import ../share/paths { Cable }
 import ./clearance { with_ann_cleared }
 import ./plant { Job, Stage }
+import ./records { Deed }
 import ./switching { small_plant }
 
 const instructor = Role.instructor.rank()
@@ -135,9 +136,24 @@ test "a stuck switch doesn't move" {
   expect mill_verdict("ida", instructor, mill => { mill.circuit.off.add(3) }) == rule
 }
 
+// Bo marks switch 3 as found, and logs this.
+fn finding(trainee_id: Str, deed: Deed) -> Text {
+  verdict("bo", it => {
+    _ = it.plants.update("mill", mill => mill.stuck[3] = :found)
+    it.add_to_log("mill", trainee_id, Entry(Moment.epoch(), deed, sample_mill().circuit, 3))
+  })
+}
+
+test "a stuck switch is found only by a logged try" {
+  rule = "a stuck switch is found only by a logged try"
+  expect finding("bo", :locked) == rule and finding("ann", :found_stuck) == rule
+  expect mill_verdict("bo", mill => mill.stuck[3] = :found) == rule
+  expect mill_verdict("ida", instructor, mill => mill.stuck[1] = :found) == rule
+}
+
 test "a trainee does only her own job" {
   rule = "a trainee does only her own job"
-  expect mill_verdict("bo", mill => mill.stuck[3] = :found) == saved
+  expect finding("bo", :found_stuck) == saved
   expect verdict("bo", it => move_job(edit it, "bo", :refused)) == saved
   expect mill_verdict("cy", mill => lock_off(edit mill.circuit, 1, "cy")) == rule
   expect mill_verdict("bo", mill => mill.circuit.layout.cables.clear()) == rule

@@ -2,6 +2,7 @@
 import calls
 import ../share/circuit { Lock }
 import ./plant { Plant }
+import ./plant_rules { is_sound }
 
 pub type Turned = moved | already_there | stuck
 
@@ -17,6 +18,7 @@ pub spec fn can_try_turning(plant: Plant, id: Int, is_on: Bool) -> Bool {
 }
 
 pub fn turn(edit plant: Plant, id: Int, is_on: Bool) -> Turned {
+  claim if is_sound(old plant) { is_sound(plant) }
   claim succeeds == can_try_turning(old plant, id, is_on)
   claim if succeeds and not plant.stuck.has(id) { plant.circuit.off.has(id) != is_on }
 
@@ -31,6 +33,15 @@ pub fn turn(edit plant: Plant, id: Int, is_on: Bool) -> Turned {
   :moved
 }
 
+// A trainee's turn. If the switch won't move, everyone then knows that it's stuck.
+pub fn try_turning(edit plant: Plant, id: Int, is_on: Bool) -> Turned {
+  claim if is_sound(old plant) { is_sound(plant) }
+
+  turned = turn(edit plant, id, is_on)
+  if turned is :stuck { plant.stuck[id] = :found }
+  turned
+}
+
 pub spec fn can_hang_lock(plant: Plant, id: Int, owner_id: Str) -> Bool {
   plant.circuit.layout.parts.get(id)?.kind == :switch
     and plant.circuit.off.has(id)
@@ -39,6 +50,7 @@ pub spec fn can_hang_lock(plant: Plant, id: Int, owner_id: Str) -> Bool {
 
 pub fn hang_lock(edit plant: Plant, id: Int, owner_id: Str, now: Moment) {
   spec was = old plant.circuit
+  claim if is_sound(old plant) and plant.jobs.has(owner_id) { is_sound(plant) }
   claim succeeds == can_hang_lock(old plant, id, owner_id)
   claim if succeeds { plant.circuit.locked_off_by(owner_id).has(id) }
   claim if succeeds {

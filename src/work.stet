@@ -4,7 +4,7 @@ import ../share/floor { Floor }
 import ./access
 import ./account
 import ./clearance
-import ./plant { Job, Plant }
+import ./plant { Fault, Job, Plant }
 import ./records { Deed, Entry }
 import ./state { State }
 import ./switching { Turned }
@@ -81,10 +81,23 @@ export mutation turn(
       and (now.circuit.off.has(switch_id) == is_on) == (result is :stuck)
   }
 
+  // She finds only the switch that she tried.
+  claim if succeeds {
+    (old db).plants.row(plant_id) is some(was)
+      and db.plants.row(plant_id) is some(now)
+      and every id: Int {
+        now.stuck.get(id)
+          == if id == switch_id and result is :stuck {
+            some(Fault.found)
+          } else {
+            was.stuck.get(id)
+          }
+      }
+  }
+
   var plant = access.plant_to_work_in(db, tx.user_id, plant_id)
-  turned = switching.turn(edit plant, switch_id, is_on)
+  turned = switching.try_turning(edit plant, switch_id, is_on)
   if turned is :already_there { return turned }
-  if turned is :stuck { plant.stuck[switch_id] = :found }
   deed: Deed = if turned is :stuck {
     :found_stuck
   } else if is_on {
