@@ -59,6 +59,7 @@ test "a trainee can't tell that a switch is stuck without turning it" with scena
       )
       _ = ann.post_call(Server.work.hang_lock(quarry.id, QuarryPart.feeder_1.id()))
       _ = ann.send(asking(quarry, :crusher_belt))
+      work_and_hand_back(ann, quarry)
     },
     except: ["POST /_calls/work/turn"],
   )
@@ -75,7 +76,16 @@ test "a trainee can't tell that another has been refused" with scenarios {
       () => ann.post_call(asking(quarry, :crusher_belt)),
     )
     _ = bo.send(asking(quarry, :crusher_belt))
+    work_and_hand_back(bo, quarry)
   })
+}
+
+// `two_worlds` can't make up the arguments for these writes.
+fn work_and_hand_back(trainee: TestClient, quarry: Quarry) {
+  lock_off(trainee, quarry, [:crusher_isolator])
+  expect trainee.send(asking(quarry, :crusher_belt))
+  trainee.send(Server.requests.hand_back(quarry.id, Seen.of(QuarryPart.crusher_belt.id()), false))
+  trainee.send(Server.work.remove_lock(quarry.id, QuarryPart.crusher_isolator.id()))
 }
 
 // List what a lower role may use after `except`, so that a route that's added later is refused too.

@@ -3,7 +3,7 @@
 import calls { Seen }
 import server/backend { Tx, User }
 import ./history
-import ./plant { Fault, Plant }
+import ./plant { Fault, Job, Plant }
 import ./requests
 import ./state { State }
 import ./work
@@ -167,4 +167,28 @@ pub fn turn_hides_other_faults(
 
   other = with_faults(db, faults) else return proof_only(true)
   agree(db, other, it => work.turn(edit it, edit tx, plant_id, id, is_on))
+}
+
+// ## Other trainees' refusals
+
+pub fn my_job_hides_refusals(
+  db: State,
+  refused_in: Text,
+  colleague_id: Text,
+  user: User,
+  plant_id: Text,
+) -> ProofOnly<Bool> fails nothing {
+  claim result
+
+  var plant = db.plants.get(refused_in) else return proof_only(true)
+  job = plant.jobs.get(colleague_id) else return proof_only(true)
+  if colleague_id == user.id or job.stage is :cleared | :repaired { return proof_only(true) }
+  spec was = plant
+  plant.jobs[colleague_id] = Job { ..job, stage: :refused }
+  prove identical(work.told_of_jobs(db, was, user.id), work.told_of_jobs(db, plant, user.id))
+  var other = copy db
+
+  // allow(lost-edit): this is only to compare with.
+  other.plants.put(refused_in, plant)
+  agree(db, other, it => work.my_job(user, it, plant_id))
 }

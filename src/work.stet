@@ -52,16 +52,19 @@ export query my_job(user: User, db: State, plant_id: Text) -> JobView {
     trainee_id: user.id,
     job: clearance.job_of(plant, user.id),
     floor: access.trainees_floor(db, plant),
-    colleagues: colleagues_of(db, plant, user.id),
+    colleagues: told_of_jobs(db, plant, user.id).filter_map(told => told),
   }
 }
 
-fn colleagues_of(db: State, plant: Plant, trainee_id: Str) -> List<Colleague> {
-  others = plant.jobs.filter((id, job) => id != trainee_id and job.stage is not :repaired)
-  others.map((id, job) => Colleague {
-    name: account.name_of(db, id),
-    conveyor: plant.circuit.layout.name_of(job.conveyor_id),
-    is_working: job.stage is :cleared,
+// What she's told of each job, which is nothing if it's her own or it's finished.
+pub fn told_of_jobs(db: State, plant: Plant, trainee_id: Str) -> List<Colleague?> {
+  plant.jobs.map((id, job) => {
+    if id == trainee_id or job.stage is :repaired { return none }
+    some(Colleague {
+      name: account.name_of(db, id),
+      conveyor: plant.circuit.layout.name_of(job.conveyor_id),
+      is_working: job.stage is :cleared,
+    })
   })
 }
 
