@@ -1,3 +1,4 @@
+import calls { Seen }
 import test_tabs { BrowserTab, css, role }
 import server/scenarios { TestClient, wait }
 import ./design
@@ -7,6 +8,7 @@ import ./people { id_of }
 import ./requests { asking }
 import ./sample { QuarryPart }
 import ./work { lock_off, open_job }
+import ./plants
 
 // Ann is refused and then cleared. Bo shares one of her switches, and is refused.
 pub fn run_a_class() -> (Quarry, TestClient, TestClient) {
@@ -93,5 +95,47 @@ test "the log has what each trainee did, newest first" with scenarios, test_tabs
       "ann: Hung a lock on Feeder 4",
       "ann: Turned off Feeder 4",
     ]
+  })
+}
+
+test "a try at a stuck switch, a hand-back and a repair are logged for her alone" with scenarios {
+  play(() => {
+    (quarry, ann, bo) = run_a_class()
+    (tie, belt) = (QuarryPart.bus_tie.id(), Seen.of(QuarryPart.loadout_belt.id()))
+    quarry.instructor.send(Server.exercise.set_stuck(quarry.id, tie, true))
+    expect ann.send(Server.work.turn(quarry.id, tie, true)) is :already_there
+    expect ann.send(Server.work.turn(quarry.id, tie, false)) is :stuck
+    ann.send(Server.requests.hand_back(quarry.id, belt, false))
+    expect ann.send(asking(quarry, :loadout_belt))
+    ann.send(Server.requests.hand_back(quarry.id, belt, true))
+
+    rows = ann.send(Server.history.activity(quarry.id)).rows
+    expect rows[..5].map(row => "{row.deed} {row.part}") == [
+      "Repaired Loadout belt",
+      "Was cleared for Loadout belt",
+      "Handed back Loadout belt",
+      "Found stuck Bus tie",
+      "Was cleared for Loadout belt",
+    ]
+    expect bo.send(Server.history.activity(quarry.id)).rows.map(row => row.trainee)
+      == List.filled(4, "bo")
+  })
+}
+
+test "a second refusal has its own record, with the switches found stuck by then" with scenarios {
+  play(() => {
+    (quarry, _, bo) = run_a_class()
+    (tie, breaker) = (QuarryPart.bus_tie.id(), QuarryPart.main_breaker.id())
+    for id in [tie, breaker] {
+      quarry.instructor.send(Server.exercise.set_stuck(quarry.id, id, true))
+    }
+
+    _ = bo.send(Server.work.turn(quarry.id, tie, false))
+    expect not bo.send(asking(quarry, :stacker_belt))
+
+    bo_id = id_of(quarry.instructor, "bo")
+    expect bo.send(Server.history.replay(quarry.id, bo_id, 1)).floor.stuck.is_empty()
+    expect bo.send(Server.history.replay(quarry.id, bo_id, 2)).floor.stuck == [tie]
+    expect quarry.instructor.send(Server.plants.one(quarry.id)).refusal_count == 3
   })
 }

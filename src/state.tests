@@ -159,9 +159,17 @@ test "a trainee does only her own job" {
   expect mill_verdict("bo", mill => mill.circuit.layout.cables.clear()) == rule
   expect mill_verdict("bo", mill => mill.stuck.clear()) == rule
   expect mill_verdict("bo", mill => mill.is_closed = true) == rule
+  expect mill_verdict("bo", mill => mill.name = "Bo's mill") == rule
   expect mill_verdict("bo", mill => mill.stuck[1] = :found) == rule
   expect mill_verdict("bo", mill => mill.jobs["bo"].conveyor_id = 99) == rule
   expect mill_verdict("bo", mill => mill.jobs["ann"].stage = :repaired) == rule
+}
+
+test "a trainee neither works in a closed plant nor opens it" {
+  rule = "a trainee does only her own job"
+  closed = state_with(Plant { ..sample_mill(), is_closed: true })
+  expect mill_verdict("ann", 0, closed, mill => mill.circuit.locks.clear()) == rule
+  expect mill_verdict("ann", 0, closed, mill => mill.is_closed = false) == rule
 }
 
 test "nobody is cleared while a path is live, or stays cleared once one is" {
