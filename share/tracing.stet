@@ -65,6 +65,13 @@ pub proof fn routes_match_the_answer(plant: Circuit, conveyor_id: Int, trainee_i
   }
 }
 
+pub fn live_sources(plant: Circuit, conveyor_id: Int, trainee_id: Str) -> List<Int> {
+  claim result.is_empty() == plant.is_isolated(conveyor_id, trainee_id)
+
+  proof routes_match_the_answer(plant, conveyor_id, trainee_id)
+  live_routes(plant, conveyor_id, trainee_id).map(route => route[0])
+}
+
 // A shortest route from a source that crosses neither a lock nor another source.
 fn route_from(
   source: Int,

@@ -38,6 +38,7 @@ export mutation ask(edit db: State, edit tx: Tx, plant_id: Text, conveyor: Seen<
       and access.read_own_record(tx, stored) is some(record)
       and record.conveyor_id == conveyor.value
       and record.is_granted == result
+      and record.live_sources.is_empty() == result
   }
 
   var plant = access.plant_to_work_in(db, tx.user_id, plant_id)
@@ -68,7 +69,7 @@ fn answer(edit plant: Plant, trainee_id: Str, now: Moment) -> Request {
     at: now,
     conveyor_id,
     is_granted,
-    live_sources: tracing.live_routes(plant.circuit, conveyor_id, trainee_id).map(it => it[0]),
+    live_sources: tracing.live_sources(plant.circuit, conveyor_id, trainee_id),
     circuit: plant.circuit,
     known_stuck: plant.known_stuck(),
   }
