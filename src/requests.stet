@@ -46,17 +46,23 @@ export mutation ask(edit db: State, edit tx: Tx, plant_id: Text, conveyor: Seen<
   conveyor.check_unchanged(conveyor_id, message: reassigned)
   request = answer(edit plant, tx.user_id, tx.now)
   is_granted = request.is_granted
+  prove request.conveyor_id == conveyor.value
 
   number = db.requests.count_under((plant_id, tx.user_id)) + 1
   db.requests.insert((plant_id, tx.user_id, number), Private(tx.user_id, request))
   deed: Deed = if is_granted { :cleared } else { :refused }
   db.add_to_log(plant_id, tx.user_id, Entry(tx.now, deed, plant.circuit, conveyor_id))
+  spec stage = plant.jobs.get(her_id)?.stage
   db.save(plant_id, plant)
+
+  // Saving withdraws only the clearances that aren't safe, so her answer stands.
+  prove db.plants.row(plant_id) is some(now) and now.jobs.get(her_id)?.stage == stage
   is_granted
 }
 
 fn answer(edit plant: Plant, trainee_id: Str, now: Moment) -> Request {
   claim if succeeds { plant_rules.is_true_record(old plant, trainee_id, result) }
+  claim if succeeds { result.live_sources.is_empty() == result.is_granted }
   claim if succeeds {
     plant.jobs.get(trainee_id) is some(job)
       and not clearance.is_unsafe(plant.circuit, trainee_id, job)
