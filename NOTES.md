@@ -4,6 +4,7 @@
 - **May an instructor cut off a lock whose owner has gone home?** The brief only says what trainees may remove. We chose the safer reading, so nobody may. A forgotten lock doesn't keep anyone else from being cleared, and the instructor can copy the plant to start afresh.
 - **What if a plant is rewired while someone is cleared to work on it?** We let the instructor do that. If it opens a path to her conveyor, the same change withdraws her clearance.
 - **Do trainees know which switches are stuck?** We chose not, until one of them tries to turn it.
+- **May a job be taken back while its trainee is cleared?** Her locks usually prevent that. If no source is wired to her conveyor she needs none, and then it may.
 
 ## Who may see and do what
 - **A visitor** can sign in, or join as a trainee.
@@ -13,14 +14,16 @@
 
 ## Rules that always hold
 1. Nobody is cleared to work while any path connects her conveyor to a source without crossing a switch that she herself has locked off.
-2. A switch that has anyone's lock on it is off, and can't be turned on or taken out of the plant.
+2. A lock hangs only on a switch. That switch is off, and can't be turned on, taken out of the plant or made into another kind of part.
 3. Only its owner hangs a lock or removes it.
 4. A stuck switch doesn't move.
 5. Nobody is cleared unless she asked for it herself.
 6. Only an instructor draws a plant, marks a switch as stuck or gives out a job.
 7. A trainee changes nothing in a plant where she has no job.
-8. Every request for clearance that's answered is recorded, and no record is ever changed or removed.
+8. Every request for clearance that's answered is recorded, with who asked, her conveyor and the answer that she was given. No record is ever changed or removed.
 9. A trainee never sees another's requests, or that a switch is stuck before someone has tried it.
+10. A repair is finished only by its trainee, and only while she's cleared for it.
+11. Every job is on a conveyor that's in its plant, and every lock's owner has a job there.
 
 ## Other rules
 - Power runs either way along a cable, and through panels and other conveyors. A backup feed always counts as a source.
@@ -29,7 +32,7 @@
 - A switch sticks where it is. One that's stuck off can still be locked. Once a trainee has tried it, everyone in the plant sees that it's stuck.
 - An instructor may give a job that can't be isolated, and is warned of it.
 - A trainee has one job in a plant at a time, and several may share a conveyor. A new job replaces her old one and leaves her locks, but isn't given while she's cleared.
-- A job isn't taken back while her locks hang. A conveyor isn't removed, and nor is an invitation, while a job names it.
+- An invitation isn't removed while a job names it.
 - Of the others' jobs, a trainee sees only the unfinished ones: who, which conveyor, and whether they're cleared.
 - A plant has up to 12 by 10 parts, each with a name of its own, and up to 200 cables.
 - A plant is never deleted. Closing one keeps trainees out, and keeps its locks and clearances. A trainee can still open her own old requests by their addresses.

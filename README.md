@@ -11,25 +11,51 @@ An instructor draws the plant, marks switches as stuck and gives out jobs. Each 
 Open http://127.0.0.1:8081, sign in, and press "Load the sample quarry". To try it alone, give yourself a job, which then appears under the plants. Anyone can join as a trainee with a mailed code, which `stet run` prints. An admin makes instructors on the People screen, and admins can demote or disable each other. This and `stet test` need Node 22.15 or later.
 
 ## What's proved
-These hold for every change that the server can save, and are checked again as it's saved (src/state.stet, src/plant_rules.stet):
+**Every change that the server can save** follows these rules, and is checked again as it's saved (src/state.stet, src/plant_rules.stet):
 - Nobody is cleared, or stays cleared, while any path of any length connects her conveyor to a source without crossing a switch that she has locked off.
-- A lock goes only on a switch that's off, and that switch isn't turned on or taken out while the lock is there.
-- Only its owner hangs a lock or removes it.
-- A stuck switch doesn't move.
-- Only a trainee's own call can get her cleared.
-- A trainee changes only an open plant where she has a job. She can't change its drawing, which switches are stuck, or which conveyor anyone was given.
-- A recorded request or log entry is never changed or removed.
+- Every lock is on a switch that's off. That switch isn't turned on, taken out or made into another kind of part while the lock is there.
+- Only its owner hangs a lock or removes it, and she can't remove it while she's cleared.
+- Only a switch is off or stuck, and a stuck one doesn't move. It's marked as found only in a change that logs the caller's try.
+- Every job is on a conveyor that's in its plant, and every lock's owner has a job there.
+- A job goes through its stages in order. Only a trainee's own call gets her cleared or refused, and she finishes a repair only under her clearance for it.
+- A trainee changes only an open plant where she has a job. She can't change its drawing, which switches are stuck, or what anyone was given to repair.
+- A job never becomes cleared or refused without a new recorded request. Each is filed under the trainee who asked, with her conveyor, the plant as it stood, and the right answer, which is the one that her job was given.
+- A recorded request or log entry is never changed or removed, and a plant is never deleted.
 
-These are proved too:
-- The function that answers a request clears an unfinished job whenever no path is live, so it doesn't keep the first rule by refusing everyone.
-- Nothing that another trainee may do can make one of her paths live.
-- A recorded request or log entry opens only for the trainee it's filed under, or an instructor. Filing it under the right one is only tested.
+It's proved from these that nothing another trainee may do can make one of her paths live.
+
+**The server doesn't keep those rules by refusing a trainee** (src/work.stet, src/requests.stet). In an open plant where she has a job:
+- She can turn any switch that isn't stuck, except to turn on one that's locked. If it's stuck she's told so, and only that one is marked as found.
+- She can hang a lock on any switch that's off and doesn't have hers, and can remove any of her own unless she's cleared.
+- A request for her conveyor is answered unless she's already cleared or has finished. She's cleared exactly when no path is live, and the search for one always ends.
+- Each answered call adds exactly one record, even for a second refusal. Her reply, her job and that record have the same answer.
+- Once she's cleared, she can finish or hand the clearance back.
+
+**The trace agrees with the answer** (share/tracing.stet). Its list of routes and the parts that it marks are empty exactly when she would be cleared. Each listed route is a live path. Every live path that doesn't double back is marked, as far as the first source that it meets.
+
+**Secrets** (src/secrecy.stet, src/access.stet):
+- An untried stuck switch makes no difference to her job's view, her requests, a replay or the log. Nor does it change the reply to any of her five actions, or a refusal's words, unless she tries to move that very switch.
+- Her job's view is the same whether another trainee has been refused or is still isolating.
+- A recorded request or log entry opens only for the trainee it's filed under, or an instructor.
+
+### Where the proofs stop
+- They trust Stet's store, and that sign-in gives the right user and role. They don't cover a call that panics, or how long one takes.
+- They end at the values that the server returns and that the trace works out. Sending and drawing those is only tested.
+- The first two secrets are proved export by export, so a new export isn't covered until it's added to src/secrecy.stet.
+- They cover this build's changes, and not the rows that another release saved.
+
+## What's checked as it runs
+- A new release doesn't start if a saved plant has an unsafe clearance, a lock that's not on an off switch or whose owner has no job, a job that's not on a conveyor, or something other than a switch that's off or stuck.
+- Only an instructor sets someone else's name.
+- A new part never takes the id of one that's there. The proofs about locks and jobs rely on this check.
 
 ## What's only tested
-- The page, including the trace, which is compared with a slow model that lists every path in generated plants.
-- That each answered request is recorded once, and what the log says.
-- That a trainee sees only her own plants, and can't tell that a switch is stuck before it's tried, or that someone else was refused.
-- Accounts and roles, crews acting at once, lost replies, crashes, and the largest plant.
+- The page. Also that the trace marks nothing but live paths and lists the shortest routes, for which it's compared with a slow model that lists every path in generated plants.
+- That an instructor's valid changes are accepted, and that she's shown every lock and request.
+- That a request which the network repeats is recorded once, and which sources a refusal's record names.
+- What the log says, and whom its entries are filed under.
+- That a trainee's list of jobs has only her own plants and doesn't give away a stuck switch, and that no other reply shows that someone else was refused.
+- Accounts, roles and invitations, a drawing's limits, crews acting at once, lost replies, crashes, and the largest plant.
 
 ## Finding your way
 - share/ has what both sides use. circuit.stet says when a conveyor is isolated, and paths.stet has the search behind that.

@@ -48,7 +48,7 @@ pub fn live_routes(plant: Circuit, conveyor_id: Int, trainee_id: Str) -> List<Li
   })
 }
 
-// She's shown a path exactly when she would be refused.
+// There's a route to show exactly when she would be refused.
 pub proof fn routes_match_the_answer(plant: Circuit, conveyor_id: Int, trainee_id: Str) {
   claim live_routes(plant, conveyor_id, trainee_id).is_empty()
     == plant.is_isolated(conveyor_id, trainee_id)
