@@ -59,6 +59,8 @@ pub fn decide(edit plant: Plant, trainee_id: Str) -> Bool {
 
 // Ends a clearance, whether or not the repair is done.
 pub fn hand_back(edit plant: Plant, trainee_id: Str, is_repaired: Bool) {
+  claim if is_sound(old plant) { is_sound(plant) }
+
   var job = job_of(plant, trainee_id)
   if job.stage is not :cleared {
     fail calls.invalid("You aren't cleared to work on this conveyor.")

@@ -41,6 +41,19 @@ export mutation ask(edit db: State, edit tx: Tx, plant_id: Text, conveyor: Seen<
       and record.live_sources.is_empty() == result
   }
 
+  // The store's rules ask for these too. They're quicker to prove here.
+  claim if succeeds and db.requests.row(key) is some(stored) {
+    state.is_callers_request(old db, tx, key, stored)
+  }
+
+  claim if succeeds
+      and (old db).plants.row(plant_id) is some(was)
+      and db.plants.row(plant_id) is some(now) {
+    db.plants.differs_only_at(old db.plants, plant_id) and every is_instructor: Bool {
+      plant_rules.jobs_go_in_order(was, now, her_id, is_instructor)
+    }
+  }
+
   var plant = access.plant_to_work_in(db, tx.user_id, plant_id)
   conveyor_id = clearance.job_of(plant, tx.user_id).conveyor_id
   conveyor.check_unchanged(conveyor_id, message: reassigned)
@@ -60,9 +73,20 @@ export mutation ask(edit db: State, edit tx: Tx, plant_id: Text, conveyor: Seen<
   is_granted
 }
 
+// Decides her request, and returns its record.
 fn answer(edit plant: Plant, trainee_id: Str, now: Moment) -> Request {
   claim if succeeds { plant_rules.is_true_record(old plant, trainee_id, result) }
-  claim if succeeds { result.live_sources.is_empty() == result.is_granted }
+  claim every id, job in plant.jobs {
+    (old plant).jobs.get(id) is some(was)
+      and job.conveyor_id == was.conveyor_id
+      and job.repair == was.repair
+      and (id == trainee_id or job.stage == was.stage)
+  }
+
+  claim if succeeds {
+    result.at == now and result.live_sources.is_empty() == result.is_granted
+  }
+
   claim if succeeds {
     plant.jobs.get(trainee_id) is some(job)
       and not clearance.is_unsafe(plant.circuit, trainee_id, job)

@@ -125,11 +125,20 @@ pub State is saved_state.Stored {
     proved require kept_recording
 
     are_true = requests.all_changes(before.requests, (key, _, stored) => {
-      is_callers_request(before, after, tx, key, stored else return true)
+      is_callers_request(before, tx, key, stored else return true)
     })
 
     kept_truth = tx.keeps_rule("a record says what was asked and decided", are_true)
     proved require kept_truth
+
+    were_given = requests.all_changes(before.requests, ((plant_id, _, _), _, stored) => {
+      request = access.read_own_record(tx, stored else return true) else return false
+      now = plants.get(plant_id) else return false
+      now.jobs.get(tx.user_id)?.stage == if request.is_granted { :cleared } else { :refused }
+    })
+
+    kept_answers = tx.keeps_rule("a record's answer is the one that her job was given", were_given)
+    proved require kept_answers
 
     were_tried = plants.all_changes(before.plants, (id, was, now) => {
       if not plant_rules.finds_a_fault(was else no_plant, now else no_plant) { return true }
@@ -168,10 +177,9 @@ pub State is saved_state.Stored {
   }
 }
 
-// Whether a new record is filed as the caller's next, and is true of this change to its plant.
-fn is_callers_request(
+// Whether a new record is filed as the caller's next, and is true of its plant as she found it.
+pub fn is_callers_request(
   before: State,
-  after: State,
   tx: saved_state.Tx,
   key: RequestKey,
   stored: Private<Request>,
@@ -179,12 +187,10 @@ fn is_callers_request(
   (plant_id, trainee_id, number) = key
   request = access.read_own_record(tx, stored) else return false
   was = before.plants.get(plant_id) else return false
-  now = after.plants.get(plant_id) else return false
   trainee_id == tx.user_id
     and number == before.requests.count_under((plant_id, trainee_id)) + 1
     and request.at == tx.now
     and plant_rules.is_true_record(was, trainee_id, request)
-    and now.jobs.get(trainee_id)?.stage == if request.is_granted { :cleared } else { :refused }
 }
 
 // A plant that's being added or removed is compared with an empty one, so it can't bring locks in

@@ -330,11 +330,12 @@ test "a record has her conveyor, the right answer and the plant as she saw it" {
 }
 
 test "a record's answer is the one that her job was given" {
+  rule = "a record's answer is the one that her job was given"
   var mill = with_ann_cleared()
   granted = Private("ann", request_in(mill, true))
   mill.jobs["ann"].stage = each(Stage.all)
   expect verdict("ann", 0, state_with(mill), it => it.requests.put(("mill", "ann", 1), granted))
-    == untrue
+    == if mill.jobs["ann"].stage is :cleared | :repaired { untrue } else { rule }
 }
 
 test "she's refused only when a path is live" {
