@@ -1,10 +1,13 @@
 import test_tabs { BrowserTab, css, role }
 import server/scenarios { TestClient }
 import ./account { signed_in }
+import ./design
 import ./main { play }
 import ./people { id_of, invited }
 import ./plants
+import ./requests { asking }
 import ./sample { QuarryPart }
+import ./work
 
 // The sample quarry, and the instructor who has loaded it.
 pub data Quarry { id: Text, instructor: TestClient }
@@ -45,6 +48,29 @@ test "an instructor gives a conveyor to a crew, and takes one job back" with sce
     expect tab.texts(css(".crew-row small")) == List.filled(2, "Stacker belt · 0 locks")
     tab.click("Take back ann's job")
     expect tab.texts(css(".crew-row strong")) == ["bo"]
+  })
+}
+
+test "a job isn't taken back while she's cleared, even if she needed no lock"
+    with scenarios, test_tabs {
+  play(() => {
+    quarry = loaded_quarry()
+    Quarry { id, instructor } = quarry
+    (belt, isolator) = (QuarryPart.crusher_belt.id(), QuarryPart.crusher_isolator.id())
+    ann = quarry.trainee("ann", :crusher_belt)
+    instructor.send(Server.design.separate(id, isolator, belt))
+    expect ann.send(asking(quarry, :crusher_belt))
+
+    seen = Seen.of(ann.send(Server.work.my_job(id)).job)
+    expect instructor.send(Server.exercise.take_back(id, id_of(instructor, "ann"), seen)) fails e
+      and e.message.contains("cleared to work")
+    tab = quarry.watch()
+    expect not tab.is_visible("Take back ann's job")
+
+    ann.send(Server.requests.hand_back(id, Seen.of(belt), false))
+    tab.reload()
+    tab.click("Take back ann's job")
+    expect tab.is_visible("Nobody has a job here yet.")
   })
 }
 
