@@ -91,6 +91,17 @@ pub fn jobs_go_in_order(was: Plant, now: Plant, user_id: Str, is_instructor: Boo
   })
 }
 
+// Someone who has been cleared may be inside the conveyor. So the plant keeps her clearance until
+// she ends it herself, or a path opens and she's told to stop.
+pub fn clearances_are_not_dropped(was: Plant, now: Plant, user_id: Str) -> Bool {
+  was.jobs.all((id, earlier) => {
+    if earlier.stage is not :cleared { return true }
+    job = now.jobs.get(id) else return false
+    job.conveyor_id == earlier.conveyor_id
+      and (job.stage is :cleared or id == user_id or is_rightly_withdrawn(now, id, job))
+  })
+}
+
 pub fn locks_stay_while_cleared(was: Plant, now: Plant) -> Bool {
   was.circuit.locks.all(lock => {
     was.jobs.get(lock.owner_id)?.stage != :cleared or now.circuit.locks.has(lock)

@@ -96,6 +96,15 @@ pub State is saved_state.Stored {
     kept_asking = tx.keeps_rule("nobody is cleared unless she asked herself", has_asked)
     proved require kept_asking
 
+    clearances_stay = all_plant_changes(
+      before,
+      after,
+      (was, now) => plant_rules.clearances_are_not_dropped(was, now, tx.user_id),
+    )
+    kept_clearances =
+      tx.keeps_rule("a clearance lasts until it's handed back or withdrawn", clearances_stay)
+    proved require kept_clearances
+
     are_in_order = all_plant_changes(before, after, (was, now) => {
       plant_rules.jobs_go_in_order(was, now, tx.user_id, tx.role >= Role.instructor.rank())
     })

@@ -250,6 +250,20 @@ test "a clearance is withdrawn when a path opens, and nothing else is" {
   })
 }
 
+test "a clearance lasts until it's handed back or withdrawn" {
+  rule = "a clearance lasts until it's handed back or withdrawn"
+  (user_id, stage) = (each("ann", "ida"), each(Stage.all))
+  var unwired = small_plant()
+  unwired.circuit.layout.cables.clear()
+  unwired.jobs["ann"] = Job { conveyor_id: 2, repair: "", stage }
+  expect mill_verdict(user_id, instructor, state_with(unwired), mill => mill.jobs.clear())
+    == if stage is :cleared { rule } else { saved }
+
+  expect rule == mill_verdict("ida", instructor, state_with(with_ann_cleared()), mill => {
+    mill.jobs["ann"].stage = :isolating
+  })
+}
+
 test "no lock comes off while its owner is cleared, even as her clearance ends" {
   stage = each(Stage.cleared, :repaired, :withdrawn)
   unlocked = mill_verdict("ann", 0, state_with(with_ann_cleared()), mill => {
