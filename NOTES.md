@@ -4,7 +4,6 @@
 - **May an instructor cut off a lock whose owner has gone home?** The brief only says what trainees may remove. We chose the safer reading, so nobody may. A forgotten lock doesn't keep anyone else from being cleared, and the instructor can copy the plant to start afresh.
 - **What if a plant is rewired while someone is cleared to work on it?** We let the instructor do that. If it opens a path to her conveyor, the same change withdraws her clearance.
 - **Do trainees know which switches are stuck?** We chose not, until one of them tries to turn it.
-- **May a job be taken back while its trainee is cleared?** Her locks usually prevent that. If no source is wired to her conveyor she needs none, and then it may.
 
 ## Who may see and do what
 - **A visitor** can sign in, or join as a trainee.
@@ -24,6 +23,7 @@
 9. A trainee never sees another's requests, or that a switch is stuck before someone has tried it.
 10. A repair is finished only by its trainee, and only while she's cleared for it.
 11. Every job is on a conveyor that's in its plant, and every lock's owner has a job there.
+12. A clearance lasts until its trainee ends it, or a live path withdraws it. Until then her job isn't replaced or taken back.
 
 ## Other rules
 - Power runs either way along a cable, and through panels and other conveyors. A backup feed always counts as a source.

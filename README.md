@@ -18,6 +18,7 @@ Open http://127.0.0.1:8081, sign in, and press "Load the sample quarry". To try 
 - Only a switch is off or stuck, and a stuck one doesn't move. It's marked as found only in a change that logs the caller's try.
 - Every job is on a conveyor that's in its plant, and every lock's owner has a job there.
 - A job goes through its stages in order. Only a trainee's own call gets her cleared or refused, and she finishes a repair only under her clearance for it.
+- A clearance lasts until its trainee ends it, or a live path withdraws it. Until then nobody can replace her job or take it back.
 - A trainee changes only an open plant where she has a job. She can't change its drawing, which switches are stuck, or what anyone was given to repair.
 - A job never becomes cleared or refused without a new recorded request. Each is filed under the trainee who asked, with her conveyor, the plant as it stood, and the right answer, which is the one that her job was given.
 - A recorded request or log entry is never changed or removed, and a plant is never deleted.

@@ -25,10 +25,15 @@ pub fn assign(edit plant: Plant, trainee_ids: [Text], conveyor_id: Int, repair: 
   for id in trainee_ids { plant.jobs[id] = Job { conveyor_id, repair } }
 }
 
-// Without a job she couldn't come back for her locks, and nobody else may remove them.
 pub fn take_back(edit plant: Plant, trainee_id: Str) {
+  // Without a job she couldn't come back for her locks, and nobody else may remove them.
   if plant.circuit.locks.any(lock => lock.owner_id == trainee_id) {
     fail calls.invalid("They still have locks in this plant, which only they can remove.")
+  }
+
+  // If no source is wired to her conveyor, she's cleared with no lock.
+  if plant.jobs.get(trainee_id)?.stage == :cleared {
+    fail calls.invalid("They're cleared to work. Wait until they've finished.")
   }
 
   _ = plant.jobs.swap_remove(trainee_id)

@@ -59,7 +59,7 @@ view CrewRow(plant: PlantView, member: CrewMember, edit watched_id: Text) {
     <StageBadge stage={member.job.stage}/>
     <small class="muted">"{@conveyor} · {member.lock_count.with_noun("lock", "locks")}"</small>
     <div class="row">
-      if member.lock_count == 0 {
+      if member.lock_count == 0 and member.job.stage is not :cleared {
         <button
           class="link"
           aria-label="Take back {member.name}'s job"
