@@ -1,0 +1,49 @@
+import calls { Seen }
+import server/scenarios { wait }
+import ./exercise { loaded_quarry }
+import ./history
+import ./main { play }
+import ./requests { asking }
+import ./sample { QuarryPart }
+import ./work { lock_off }
+
+test "she gets 500 answers a day, and can still hand back the last" with scenarios {
+  set_time_limit(5m)
+  play(() => {
+    quarry = loaded_quarry()
+    (ann, bo) = (quarry.trainee("ann", :crusher_belt), quarry.trainee("bo", :crusher_belt))
+    for _ in 0..499 { expect not ann.send(asking(quarry, :crusher_belt)) }
+    lock_off(ann, quarry, [:feeder_1])
+    expect ann.send(asking(quarry, :crusher_belt))
+    ann.send(Server.requests.hand_back(quarry.id, Seen.of(QuarryPart.crusher_belt.id()), false))
+
+    expect ann.send(asking(quarry, :crusher_belt)) fails e and e.message.contains("500 times")
+    expect ann.send(Server.history.requests(quarry.id)).size == 500
+    expect not bo.send(asking(quarry, :crusher_belt))
+    wait(24h)
+    expect ann.send(asking(quarry, :crusher_belt))
+  })
+}
+
+test "she gets 5,000 turns and locks a day, and can still take her locks off" with scenarios {
+  set_time_limit(5m)
+  play(() => {
+    quarry = loaded_quarry()
+    (ann, bo) = (quarry.trainee("ann", :crusher_belt), quarry.trainee("bo", :crusher_belt))
+    (feeder, tie) = (QuarryPart.feeder_1.id(), QuarryPart.bus_tie.id())
+    lock_off(ann, quarry, [:feeder_1])
+    for i in 2..5_000 {
+      expect ann.send(Server.work.turn(quarry.id, tie, i % 2 == 1)) is :moved
+    }
+
+    expect ann.send(Server.work.turn(quarry.id, tie, false)) fails e and e.message.contains("5,000")
+    expect ann.send(asking(quarry, :crusher_belt))
+    ann.send(Server.requests.hand_back(quarry.id, Seen.of(QuarryPart.crusher_belt.id()), true))
+    ann.send(Server.work.remove_lock(quarry.id, feeder))
+    expect ann.send(Server.work.hang_lock(quarry.id, feeder)) fails e
+      and e.message.contains("5,000")
+    lock_off(bo, quarry, [:bus_tie])
+    wait(24h)
+    ann.send(Server.work.hang_lock(quarry.id, feeder))
+  })
+}
