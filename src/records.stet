@@ -1,7 +1,18 @@
 // What's kept for the debrief. A record is private to the trainee it's about, and the instructors.
+import time
 import server/private_rows { Private }
 import server/store
 import ../share/circuit { Circuit }
+
+// Records are never removed, so these keep one account from filling the server. Nobody who works by
+// hand comes near them.
+pub const max_daily_requests = 500
+pub const max_daily_moves = 5_000
+
+// A trainee's id, and a day in UTC.
+pub type TraineeDay = (Text, time.Date)
+
+pub fn trainee_day(trainee_id: Str, at: Moment) -> TraineeDay { (Text(trainee_id), time.date(at)) }
 
 // A request for clearance keeps the plant as it stood, so that it can be traced again later.
 pub data Request {
@@ -16,25 +27,28 @@ pub data Request {
 // The plant, the trainee, and which of her requests there it is, from 1.
 pub type RequestKey = (Text, Text, Int)
 
-pub data RequestIndexes { refused_in_plant: store.Index<Text> }
+pub data RequestIndexes { refused_in_plant: store.Index<Text>, asked: store.Index<TraineeDay> }
 
 pub RequestIndexes is store.Indexes<RequestKey, Private<Request>> {
   fn add_keys(edit self, key: RequestKey, stored: Private<Request>) {
     if not stored.read_for_index(@refused_in_plant).is_granted { @refused_in_plant.add(key.0) }
+    @asked.add(trainee_day(stored.owner, stored.read_for_index(@asked).at))
   }
 }
 
-pub table Deed | label: Str {
-  turned_off   | "Turned off"
-  turned_on    | "Turned on"
-  found_stuck  | "Found stuck"
-  locked       | "Hung a lock on"
-  unlocked     | "Removed a lock from"
-  refused      | "Was refused clearance for"
-  cleared      | "Was cleared for"
-  withdrawn    | "Lost the clearance for"
-  handed_back  | "Handed back"
-  repaired     | "Repaired"
+// A deed that isn't a move either answers a request, or ends a lock or a clearance. So there can't
+// be many more of those than of moves and requests, and letting go never has to be refused.
+pub table Deed | label: Str                  | is_move: Bool {
+  turned_off   | "Turned off"                | true
+  turned_on    | "Turned on"                 | true
+  found_stuck  | "Found stuck"               | true
+  locked       | "Hung a lock on"            | true
+  unlocked     | "Removed a lock from"       | false
+  refused      | "Was refused clearance for" | false
+  cleared      | "Was cleared for"           | false
+  withdrawn    | "Lost the clearance for"    | false
+  handed_back  | "Handed back"               | false
+  repaired     | "Repaired"                  | false
 }
 
 // One line in a plant's log. It keeps the name that the part had then.
@@ -42,4 +56,14 @@ pub data Entry { at: Moment, deed: Deed, part: Text }
 
 pub fn Entry.new(at: Moment, deed: Deed, plant: Circuit, part_id: Int) -> Entry {
   Entry { at, deed, part: plant.layout.name_of(part_id) }
+}
+
+pub data LogIndexes { moves: store.Index<TraineeDay> }
+
+pub LogIndexes is store.Indexes<(Text, Int), Private<Entry>> {
+  fn add_keys(edit self, _key: (Text, Int), stored: Private<Entry>) {
+    if stored.read_for_index(@moves).deed.is_move {
+      @moves.add(trainee_day(stored.owner, stored.read_for_index(@moves).at))
+    }
+  }
 }

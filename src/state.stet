@@ -8,7 +8,7 @@ import ./access
 import ./clearance
 import ./plant { Plant }
 import ./plant_rules
-import ./records { Entry, Request, RequestIndexes, RequestKey }
+import ./records { Entry, LogIndexes, Request, RequestIndexes, RequestKey }
 import ./roles { Role }
 
 // A form shows the message that follows each `where`.
@@ -21,7 +21,9 @@ pub type State {
   pub plants: store.Table<Text, Plant> = store.Table(),  // by id
   pub requests: store.Table<RequestKey, Private<Request>, store.InMemory, RequestIndexes> =
     store.Table(),
-  pub log: store.Table<(Text, Int), Private<Entry>> = store.Table(),  // by plant, in order
+
+  // By plant, in order.
+  pub log: store.Table<(Text, Int), Private<Entry>, store.InMemory, LogIndexes> = store.Table(),
 }
 
 pub State is store.Tables
@@ -157,6 +159,17 @@ pub State is saved_state.Stored {
 
     kept_hidden = tx.keeps_rule("a stuck switch is found only by a logged try", were_tried)
     proved require kept_hidden
+
+    // An earlier release may have saved more than these limits.
+    today = records.trainee_day(tx.user_id, tx.now)
+    few_requests = requests.count_by(it => it.asked, today)
+      <= max(records.max_daily_requests, before.requests.count_by(it => it.asked, today))
+    kept_few = tx.keeps_rule("nobody goes over her requests for the day", few_requests)
+    proved require kept_few
+
+    few_moves = log.count_by(it => it.moves, today)
+      <= max(records.max_daily_moves, before.log.count_by(it => it.moves, today))
+    tx.guard_rule("nobody goes over her moves for the day", few_moves)
 
     if not tx.skips_proof {
       proved require if before.is_valid() { after.is_valid() }

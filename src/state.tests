@@ -370,3 +370,29 @@ test "no record is changed or removed" {
   asked.add_to_log("mill", "ann", Entry(Moment.epoch(), :refused, sample_mill().circuit, 2))
   expect verdict("ida", instructor, asked, it => it.log.remove(("mill", 0))) == rule
 }
+
+test "nobody goes over her requests for the day" {
+  rule = "nobody goes over her requests for the day"
+  (count, expected) = each((499, saved), (500, rule), (501, rule))
+  var asked = sample_state()
+  for _ in 0..count { move_job(edit asked, "ann", :refused) }
+  expect verdict("ann", 0, asked, it => move_job(edit it, "ann", :refused)) == expected
+  expect verdict("ann", 0, asked, it => it.names.put("ann", "Ann")) == saved
+  expect verdict("bo", 0, asked, it => move_job(edit it, "bo", :refused)) == saved
+}
+
+test "nobody goes over her moves for the day, in whichever plants" {
+  rule = "nobody goes over her moves for the day"
+  move = Entry { at: Moment.epoch(), deed: :turned_off, part: "1" }
+  var busy = sample_state()
+  for _ in 0..4_999 { busy.add_to_log("quarry", "ann", move) }
+  expect verdict("ann", 0, busy, it => it.add_to_log("mill", "ann", move)) == saved
+  busy.add_to_log("mill", "ann", move)
+
+  refused = Deed.all.filter(deed => {
+    verdict("ann", 0, busy, it => it.add_to_log("mill", "ann", Entry { ..move, deed })) == rule
+  })
+
+  expect refused == [:turned_off, :turned_on, :found_stuck, :locked]
+  expect verdict("bo", 0, busy, it => it.add_to_log("mill", "bo", move)) == saved
+}
