@@ -37,4 +37,5 @@
 - A plant has up to 12 by 10 parts, each with a name of its own, and up to 200 cables.
 - A plant is never deleted. Closing one keeps trainees out, and keeps its locks and clearances. A trainee can still open her own old requests by their addresses.
 - A copy of a plant has its drawing and its switches as they stand, but no locks, jobs or records. Its stuck switches are hidden again.
+- In a day, by UTC, one account may ask for clearance 500 times, and turn or lock switches 5,000 times. Handing back and removing a lock are never limited.
 - The Activity tab shows a plant's newest 1,000 entries. Instructors' own changes aren't logged.

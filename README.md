@@ -22,10 +22,11 @@ Open http://127.0.0.1:8081, sign in, and press "Load the sample quarry". To try 
 - A trainee changes only an open plant where she has a job. She can't change its drawing, which switches are stuck, or what anyone was given to repair.
 - A job never becomes cleared or refused without a new recorded request. Each is filed under the trainee who asked, with her conveyor, the plant as it stood, and the right answer, which is the one that her job was given.
 - A recorded request or log entry is never changed or removed, and a plant is never deleted.
+- Nobody adds more than 500 requests to the records in a day.
 
 It's proved from these that nothing another trainee may do can make one of her paths live.
 
-**The server doesn't keep those rules by refusing a trainee** (src/work.stet, src/requests.stet). In an open plant where she has a job:
+**The server doesn't keep those rules by refusing a trainee** (src/work.stet, src/requests.stet). In an open plant where she has a job, and until she reaches a daily limit, which never stops her from unlocking or handing back:
 - She can turn any switch that isn't stuck, except to turn on one that's locked. If it's stuck she's told so, and only that one is marked as found.
 - She can hang a lock on any switch that's off and doesn't have hers, and can remove any of her own unless she's cleared.
 - A request for her conveyor is answered unless she's already cleared or has finished. She's cleared exactly when no path is live, and the search for one always ends.
@@ -48,6 +49,7 @@ It's proved from these that nothing another trainee may do can make one of her p
 ## What's checked as it runs
 - A new release doesn't start if a saved plant has an unsafe clearance, a lock that's not on an off switch or whose owner has no job, a job that's not on a conveyor, or something other than a switch that's off or stuck.
 - Only an instructor sets someone else's name.
+- Nobody logs more than 5,000 turns and locks in a day.
 - A new part never takes the id of one that's there. The proofs about locks and jobs rely on this check.
 
 ## What's only tested
@@ -55,6 +57,7 @@ It's proved from these that nothing another trainee may do can make one of her p
 - That an instructor's valid changes are accepted, and that she's shown every lock and request.
 - That a request which the network repeats is recorded once, and which sources a refusal's record names.
 - What the log says, and whom its entries are filed under.
+- That each record counts toward the right trainee's day, and that she isn't stopped before her limit.
 - That a trainee's list of jobs has only her own plants and doesn't give away a stuck switch, and that no other reply shows that someone else was refused.
 - Accounts, roles and invitations, a drawing's limits, crews acting at once, lost replies, crashes, and the largest plant.
 

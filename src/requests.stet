@@ -4,6 +4,7 @@ import server/backend { Tx }
 import server/private_rows { Private }
 import ../share/tracing
 import ./access
+import ./allowance
 import ./clearance
 import ./plant { Plant }
 import ./plant_rules
@@ -21,7 +22,8 @@ export mutation ask(edit db: State, edit tx: Tx, plant_id: Text, conveyor: Seen<
     == (access.workplace(old db, her_id, plant_id) is some(was)
       and was.jobs.get(her_id) is some(job)
       and job.conveyor_id == conveyor.value
-      and job.stage is :isolating | :refused | :withdrawn)
+      and job.stage is :isolating | :refused | :withdrawn
+      and allowance.has_request_left(old db, old tx))
 
   // Her reply, her job and the one new record all have the same answer, and it's the right one.
   claim if succeeds {
@@ -57,6 +59,7 @@ export mutation ask(edit db: State, edit tx: Tx, plant_id: Text, conveyor: Seen<
   var plant = access.plant_to_work_in(db, tx.user_id, plant_id)
   conveyor_id = clearance.job_of(plant, tx.user_id).conveyor_id
   conveyor.check_unchanged(conveyor_id, message: reassigned)
+  allowance.check_request_left(db, tx)
   request = answer(edit plant, tx.user_id, tx.now)
   is_granted = request.is_granted
   prove request.conveyor_id == conveyor.value

@@ -3,6 +3,7 @@ import server/backend { Tx, User }
 import ../share/floor { Floor }
 import ./access
 import ./account
+import ./allowance
 import ./clearance
 import ./plant { Fault, Job, Plant }
 import ./records { Deed, Entry }
@@ -78,7 +79,8 @@ export mutation turn(
 ) -> Turned {
   claim succeeds
     == (access.workplace(old db, tx.user_id, plant_id) is some(was)
-      and switching.can_try_turning(was, switch_id, is_on))
+      and switching.can_try_turning(was, switch_id, is_on)
+      and allowance.has_move_left(old db, old tx))
   claim if succeeds {
     db.plants.row(plant_id) is some(now)
       and (now.circuit.off.has(switch_id) == is_on) == (result is :stuck)
@@ -98,7 +100,14 @@ export mutation turn(
       }
   }
 
+  // The store's rules ask for this too. It's quicker to prove here.
+  claim if succeeds and result is :stuck {
+    db.log.row((plant_id, (old db).log.count_under(plant_id))) is some(stored)
+      and access.read_own_record(tx, stored)?.deed == :found_stuck
+  }
+
   var plant = access.plant_to_work_in(db, tx.user_id, plant_id)
+  allowance.check_move_left(db, tx)
   turned = switching.try_turning(edit plant, switch_id, is_on)
   if turned is :already_there { return turned }
   deed: Deed = if turned is :stuck {
@@ -117,12 +126,14 @@ export mutation turn(
 export mutation hang_lock(edit db: State, edit tx: Tx, plant_id: Text, switch_id: Int) {
   claim succeeds
     == (access.workplace(old db, tx.user_id, plant_id) is some(was)
-      and switching.can_hang_lock(was, switch_id, tx.user_id))
+      and switching.can_hang_lock(was, switch_id, tx.user_id)
+      and allowance.has_move_left(old db, old tx))
   claim if succeeds {
     db.plants.row(plant_id) is some(now) and now.circuit.has_lock(switch_id, tx.user_id)
   }
 
   var plant = access.plant_to_work_in(db, tx.user_id, plant_id)
+  allowance.check_move_left(db, tx)
   switching.hang_lock(edit plant, switch_id, tx.user_id, tx.now)
   db.add_to_log(plant_id, tx.user_id, Entry(tx.now, :locked, plant.circuit, switch_id))
   db.save(plant_id, plant)

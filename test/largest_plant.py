@@ -51,6 +51,13 @@ def exercise():
         call("work/hang_lock", plant_id=plant_id, switch_id=switch_id)
         assert call("requests/ask", plant_id=plant_id, conveyor=ids[-1]) is is_enough
 
+    # The daily limits leave room to lock off every other switch too, and ask after each.
+    for switch_id in ids[3:-1]:
+        call("requests/hand_back", plant_id=plant_id, conveyor=ids[-1], is_repaired=False)
+        call("work/turn", plant_id=plant_id, switch_id=switch_id, is_on=False)
+        call("work/hang_lock", plant_id=plant_id, switch_id=switch_id)
+        assert call("requests/ask", plant_id=plant_id, conveyor=ids[-1]) is True
+
 
 settings = {**os.environ, "DATA": "data", "ADMIN_EMAIL": EMAIL, "ADMIN_PASSWORD": PASSWORD}
 with subprocess.Popen([os.environ["PROGRAM"]], env=settings, stdout=subprocess.PIPE) as server:
