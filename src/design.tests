@@ -1,5 +1,5 @@
 import test_tabs { BrowserTab, css, role }
-import server/scenarios { becomes_true }
+import server/scenarios { becomes_true, wait }
 import ./account { signed_in }
 import ./main { play }
 import ./plants
@@ -67,5 +67,32 @@ test "of two instructors who pick one spot, the second is told what's there"
     tab.click("Column 1, row 1")
     _ = admin.send(Server.design.add_part(id, :panel, Spot { column: 0, row: 0 }))
     expect becomes_true(10s, () => tab.is_visible("Panel 1 is already there."))
+  })
+}
+
+test "a cable isn't lost if she changes tools before it's saved" with scenarios, test_tabs {
+  play(() => {
+    tab = signed_in("admin").open_tab("/")
+    draw_a_line(tab)
+    tab.click("Cable")
+    tab.set_network(:late_request(1s))
+    for kind in ["mains", "switch", "mains", "conveyor"] { tab.click(css(".kind-{kind}")) }
+    tab.click("Select")
+    wait(10s)
+    expect tab.is_visible(role(:img, "Cable from Mains supply 1 to Conveyor 1"))
+  })
+}
+
+test "a backup feed stays one if she changes tools before it's saved" with scenarios, test_tabs {
+  play(() => {
+    tab = signed_in("admin").open_tab("/")
+    draw_a_line(tab)
+    tab.click("Backup feed")
+    tab.set_network(:late_request(1s))
+    for column in [1, 2] { tab.click("Column {column}, row 2") }
+    tab.click(each("Panel", "Select", "Cable"))
+    wait(10s)
+    expect tab.texts(css(".part .name"))[3..] == ["Backup feed 1", "Backup feed 2"]
+    expect tab.count(css(".part[aria-pressed=true]")) == 0
   })
 }
