@@ -1,5 +1,6 @@
 import test_tabs { BrowserTab, css, role }
 import server/scenarios { becomes_true, wait }
+import ../share/paths { Cable }
 import ./account { signed_in }
 import ./main { play }
 import ./plants
@@ -94,5 +95,61 @@ test "a backup feed stays one if she changes tools before it's saved" with scena
     wait(10s)
     expect tab.texts(css(".part .name"))[3..] == ["Backup feed 1", "Backup feed 2"]
     expect tab.count(css(".part[aria-pressed=true]")) == 0
+  })
+}
+
+// The parts that `draw_a_line` adds, in the order of their ids.
+table Drawn | kind: Kind {
+  mains     | :mains
+  switch    | :switch
+  conveyor  | :conveyor
+}
+
+fn Drawn.id(self) -> Int { Int(self) + 1 }
+
+fn Drawn.pick(self, tab: BrowserTab) { tab.click(css(".part .name", text: "{@kind.label} 1")) }
+
+type Stroke = add(Kind) | move(Drawn) | join(Drawn, Drawn)
+
+test "each stroke does what its tool says, however slow the saves are" (
+  strokes: [Stroke; 6],
+  is_slow: Bool,
+) with scenarios, test_tabs {
+  set_time_limit(5m)
+  play(() => {
+    admin = signed_in("admin")
+    tab = admin.open_tab("/")
+    draw_a_line(tab)
+    var parts = Drawn.all.map(part => (part.kind, Spot { column: Int(part), row: 0 }))
+    var cables: List<Cable> = [Cable { from: 1, to: 2 }, Cable { from: 2, to: 3 }]
+
+    if is_slow { tab.set_network(:late_request(1s)) }
+    for column, stroke in strokes {
+      (spot, spot_label) = (Spot { column, row: 1 }, "Column {column + 1}, row 2")
+      match stroke {
+        :add(kind) => {
+          for label in [kind.label, spot_label] { tab.click(label) }
+          parts.push((kind, spot))
+        }
+        :move(part) => {
+          tab.click("Select")
+          part.pick(tab)
+          tab.click(spot_label)
+          parts[Int(part)].1 = spot
+        }
+        :join(from, to) => {
+          tab.click("Cable")
+          for part in [from, to] { part.pick(tab) }
+          if from != to and not cables.any(cable => cable.joins(from.id(), to.id())) {
+            cables.push(Cable { from: from.id(), to: to.id() })
+          }
+        }
+      }
+    }
+
+    wait(10s)
+    saved = admin.send(Server.plants.list())[0].floor.circuit.layout
+    expect saved.parts.values().map(part => (part.kind, part.spot)) == parts
+    expect saved.cables == cables
   })
 }
