@@ -98,6 +98,21 @@ test "a backup feed stays one if she changes tools before it's saved" with scena
   })
 }
 
+test "she's told of a refused stroke, even if she has drawn on since" with scenarios, test_tabs {
+  play(() => {
+    admin = signed_in("admin")
+    tab = admin.open_tab("/")
+    draw_a_line(tab)
+    tab.click(each("Switch", "On Switch 1"))  // to add a switch, or to move one
+    tab.set_network(:late_request(1s))
+    for column in [1, 2] { tab.click("Column {column}, row 2") }
+    id = admin.send(Server.plants.list())[0].id
+    _ = admin.send(Server.design.add_part(id, :panel, Spot { column: 0, row: 1 }))
+    wait(10s)
+    expect tab.is_visible("Panel 1 is already there.")
+  })
+}
+
 // The parts that `draw_a_line` adds, in the order of their ids.
 table Drawn | kind: Kind {
   mains     | :mains

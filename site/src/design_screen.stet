@@ -24,25 +24,35 @@ view DesignScreen(id: Text) at "/plants/{id}/design" in Shell {
     none
   }
 
-  action pick_part(part_id: Int) {
-    queue if running
-
+  // A click never waits for an earlier save, since the tool may have changed by then. The page
+  // sends its saves in order.
+  fn pick_part(part_id: Int) {
     if @tool is :cable and @selected is some(first) {
-      @picked = none
-      if first != part_id { await Server.design.join(id, first, part_id) }
+      select(none)
+      if first != part_id { Server.design.join(id, first, part_id) }
     } else {
-      @picked = part_id
+      select(part_id)
     }
   }
 
-  action pick_spot(spot: Spot) {
-    queue if running
-
+  fn pick_spot(spot: Spot) {
     if @tool is :place(kind) {
-      @picked = await Server.design.add_part(id, kind, spot)
+      add_and_select(kind, spot)
     } else if @selected is some(part_id) {
-      await Server.design.move_part(id, part_id, spot)
+      Server.design.move_part(id, part_id, spot)
     }
+  }
+
+  // If this is stopped, the part is still added, but doesn't take over the selection.
+  action add_and_select(kind: Kind, spot: Spot) {
+    restart if running
+
+    @picked = await Server.design.add_part(id, kind, spot)
+  }
+
+  fn select(part_id: Int?) {
+    add_and_select.stop()
+    @picked = part_id
   }
 
   <title>"Drawing {@plant.name}"</title>
@@ -55,7 +65,7 @@ view DesignScreen(id: Text) at "/plants/{id}/design" in Shell {
     </hgroup>
     <a class="button primary" href="/plants/{id}">"Done"</a>
   </header>
-  <Toolbar tool={@tool} on.choose={(@tool, @picked) = (value, none)}/>
+  <Toolbar tool={@tool} on.choose={@tool = value; select(none)}/>
   <div class="workspace">
     <div class="board">
       <div class="canvas" style.min-width="{@frame.columns * 6}rem">
