@@ -15,6 +15,13 @@ test "no two parts share a spot or a name" {
     and e.message.contains("already there")
 }
 
+test "a second space doesn't make a name a new one" {
+  var plant = small_plant()
+  _ = add_part(edit plant, switch_at("Bus tie", 0, 1))
+  expect add_part(edit plant, switch_at("Bus  tie", 1, 1)) fails e
+    and e.message.contains("that name")
+}
+
 test "a part takes its cables and its fault with it, and its id isn't used again" {
   var plant = small_plant()
   id = add_part(edit plant, switch_at("Tie", 0, 1))
