@@ -22,6 +22,30 @@ test "a second space doesn't make a name a new one" {
     and e.message.contains("that name")
 }
 
+table Filler       | text: Str  | is_space: Bool {
+  space            | " "        | true
+  no_break_space   | "\u{a0}"   | true
+  tab              | "\t"       | true
+  line_break       | "\n"       | true
+  zero_width_space | "\u{200b}" | false
+  soft_hyphen      | "\u{ad}"   | false
+}
+
+test "two names are the same just when they read the same" (
+  before: Filler,
+  between: [Filler; 3],
+  after: Filler,
+) {
+  var plant = small_plant()
+  _ = add_part(edit plant, switch_at("Bus tie", 0, 1))
+  name = "{before.text}Bus{between.map(it => it.text).join("")}tie{after.text}"
+  if between.any(it => it.is_space) {
+    expect add_part(edit plant, switch_at(name, 1, 1)) fails e and e.message.contains("that name")
+  } else {
+    expect add_part(edit plant, switch_at(name, 1, 1)) succeeds
+  }
+}
+
 test "a part takes its cables and its fault with it, and its id isn't used again" {
   var plant = small_plant()
   id = add_part(edit plant, switch_at("Tie", 0, 1))
