@@ -34,7 +34,7 @@
 - A trainee has one job in a plant at a time, and several may share a conveyor. A new job replaces her old one and leaves her locks, but isn't given while she's cleared.
 - An invitation isn't removed while a job names it.
 - Of the others' jobs, a trainee sees only the unfinished ones: who, which conveyor, and whether they're cleared.
-- A plant has up to 12 by 10 parts, each with a name of its own, and up to 200 cables.
+- A plant has up to 12 by 10 parts, each with a name of its own, and up to 200 cables. Case, extra spaces and invisible characters don't make a name different.
 - A plant is never deleted. Closing one keeps trainees out, and keeps its locks and clearances. A trainee can still open her own old requests by their addresses.
 - A copy of a plant has its drawing and its switches as they stand, but no locks, jobs or records. Its stuck switches are hidden again.
 - In a day, by UTC, one account may ask for clearance 500 times, and turn or lock switches 5,000 times. Handing back and removing a lock are never limited.

@@ -24,16 +24,26 @@ pub fn add_part(edit plant: Plant, part: Part) -> Int {
 
 // Traces and records go by name, so no two parts may share one.
 pub fn put_part(edit plant: Plant, id: Int, part: Part) {
+  // An earlier release may have saved two names that read the same, and those parts can still move.
+  is_new_name = plant.circuit.layout.parts.get(id)?.name != part.name
   for other_id, other in plant.circuit.layout.parts {
     if other_id == id { continue }
     if other.spot == part.spot { fail calls.invalid("{other.name} is already there.") }
-    if is_named(other, part.name) { fail calls.invalid("Another part has that name.") }
+    if is_new_name and is_named(other, part.name) {
+      fail calls.invalid("Another part has that name.")
+    }
   }
 
   plant.circuit.layout.parts[id] = part
 }
 
-fn is_named(part: Part, name: Str) -> Bool { unicode.name_key(part.name) == unicode.name_key(name) }
+fn is_named(part: Part, name: Str) -> Bool { as_read(part.name) == as_read(name) }
+
+// A page shows a run of spaces as one, and some characters not at all.
+fn as_read(name: Str) -> Text {
+  visible = unicode.split_where(name, unicode.is_default_ignorable).join("")
+  unicode.name_key(unicode.words(visible).join(" "))
+}
 
 // The first free name such as "Switch 3".
 pub fn free_name(drawing: Layout, kind: Kind) -> PartName {

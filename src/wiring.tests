@@ -22,6 +22,13 @@ test "a second space doesn't make a name a new one" {
     and e.message.contains("that name")
 }
 
+test "a part that was saved with a look-alike name can still be moved" {
+  var plant = small_plant()
+  plant.circuit.layout.parts[1].name = "Bus tie"
+  plant.circuit.layout.parts[3].name = "Bus  tie"
+  expect put_part(edit plant, 3, switch_at("Bus  tie", 0, 1)) succeeds
+}
+
 table Filler       | text: Str  | is_space: Bool {
   space            | " "        | true
   no_break_space   | "\u{a0}"   | true
