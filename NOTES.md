@@ -1,7 +1,11 @@
 # Notes
 
 ## Open questions
-- **May an instructor cut off a lock whose owner has gone home?** The brief only says what trainees may remove. We chose the safer reading, so nobody may. A forgotten lock doesn't keep anyone else from being cleared, and the instructor can copy the plant to start afresh.
+- **May a plant be closed while someone is cleared to work in it?** Today it may, and she stays cleared but can't see her job or hand it back. If it's then rewired, her clearance is withdrawn, but she isn't shown "Stop work" until it's opened again. Refusing to close it would be safer, but one trainee who went home cleared would then keep it open.
+- **Must a trainee see "Stop work" before her job changes?** Today an instructor may replace or take back a withdrawn job at once, which removes that warning. The alternative is to wait until she has acknowledged it.
+- **May two people have the same name?** Today they may, and an instructor's lists of crew, locks and requests show them alike. Those lists could show their email addresses too.
+- **Are 500 requests and 5,000 turns and locks a day enough for one account?** The brief has no limit, but without one a trainee can fill the server in minutes. Records are never removed, so at these limits she can still add about 10 MB a day in the largest plant, and more if it's full of locks.
+- **May an instructor cut off a lock whose owner has gone home?** The brief only says what trainees may remove. We chose the safer reading, so nobody may. The same goes for a clearance that she never handed back. Neither keeps anyone else from being cleared, and the instructor can copy the plant to start afresh.
 - **What if a plant is rewired while someone is cleared to work on it?** We let the instructor do that. If it opens a path to her conveyor, the same change withdraws her clearance.
 - **Do trainees know which switches are stuck?** We chose not, until one of them tries to turn it.
 
@@ -35,7 +39,8 @@
 - An invitation isn't removed while a job names it.
 - Of the others' jobs, a trainee sees only the unfinished ones: who, which conveyor, and whether they're cleared.
 - A plant has up to 12 by 10 parts, each with a name of its own, and up to 200 cables. Case, extra spaces and invisible characters don't make a name different.
-- A plant is never deleted. Closing one keeps trainees out, and keeps its locks and clearances. A trainee can still open her own old requests by their addresses.
+- A plant is never deleted. Closing one keeps trainees out, and keeps its locks and clearances.
+- A trainee can still read her own requests and log entries once a plant is closed or her job is taken back. A request shows the plant as it stood then.
 - A copy of a plant has its drawing and its switches as they stand, but no locks, jobs or records. Its stuck switches are hidden again.
 - In a day, by UTC, one account may ask for clearance 500 times, and turn or lock switches 5,000 times. Handing back and removing a lock are never limited.
 - The Activity tab shows a plant's newest 1,000 entries. Instructors' own changes aren't logged.

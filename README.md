@@ -59,7 +59,7 @@ It's proved from these that nothing another trainee may do can make one of her p
 - What the log says, and whom its entries are filed under.
 - That each record counts toward the right trainee's day, and that she isn't stopped before her limit.
 - That a trainee's list of jobs has only her own plants and doesn't give away a stuck switch, and that no other reply shows that someone else was refused.
-- Accounts, roles and invitations, a drawing's limits, crews acting at once, lost replies, crashes, and the largest plant.
+- Accounts, roles and invitations, a drawing's limits, drawing on a slow network, crews acting at once, lost replies, crashes, and the largest plant.
 
 ## Finding your way
 - share/ has what both sides use. circuit.stet says when a conveyor is isolated, and paths.stet has the search behind that.
