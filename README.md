@@ -44,6 +44,7 @@ It's proved from these that nothing another trainee may do can make one of her p
 - They trust Stet's store, and that sign-in gives the right user and role. They don't cover a call that panics, or how long one takes.
 - They end at the values that the server returns and that the trace works out. Sending and drawing those is only tested.
 - The first two secrets are proved export by export, so a new export isn't covered until it's added to src/secrecy.stet.
+- The store's rules would let a trainee's call also turn other unlocked switches, or hide a stuck one that has been found. They would let an instructor's save a cable to a missing part. No call does these today, but that isn't proved.
 - They cover this build's changes, and not the rows that another release saved.
 
 ## What's checked as it runs
