@@ -65,7 +65,13 @@ view DesignScreen(id: Text) at "/plants/{id}/design" in Shell {
     </hgroup>
     <a class="button primary" href="/plants/{id}">"Done"</a>
   </header>
-  <Toolbar tool={@tool} on.choose={@tool = value; select(none)}/>
+  <Toolbar
+    tool={@tool}
+    on.choose={
+      @tool = value
+      select(none)
+    }
+  />
   <div class="workspace">
     <div class="board">
       <div class="canvas" style.min-width="{@frame.columns * 6}rem">
