@@ -194,6 +194,8 @@ pub State is saved_state.Stored {
     have_jobs = all_changed_plants(before, after, plant_rules.lock_owners_have_jobs)
     checks.guard_rule("a lock's owner has a job in its plant", have_jobs)
 
+    prove if checks.have_passed() { locks_hold and are_switches and have_conveyors and have_jobs }
+
     // So a release starts only on valid rows. `rules` proves that no change makes them invalid.
     proved require if before.is_valid() and checks.have_passed() { after.is_valid() }
   }

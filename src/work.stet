@@ -6,6 +6,7 @@ import ./account
 import ./allowance
 import ./clearance
 import ./plant { Fault, Job, Plant }
+import ./plant_rules
 import ./records { Deed, Entry }
 import ./state { State }
 import ./switching { Turned }
@@ -100,7 +101,15 @@ export mutation turn(
       }
   }
 
-  // The store's rules ask for this too. It's quicker to prove here.
+  // The store's rules ask for these too. They're quicker to prove here.
+  claim if succeeds
+      and (old db).plants.row(plant_id) is some(was)
+      and db.plants.row(plant_id) is some(now) {
+    db.plants.differs_only_at(old db.plants, plant_id) and every is_instructor: Bool {
+      plant_rules.jobs_go_in_order(was, now, tx.user_id, is_instructor)
+    }
+  }
+
   claim if succeeds and result is :stuck {
     db.log.row((plant_id, (old db).log.count_under(plant_id))) is some(stored)
       and access.read_own_record(tx, stored)?.deed == :found_stuck
