@@ -3,7 +3,7 @@
 // can't be in both.
 import ../share/layout { Kind }
 import ./plant { Job, Plant, Stage }
-import ./records { Request }
+import ./records { Request, Warning }
 
 // A lock goes only on a switch that's off, and that part then stays a switch, and stays off.
 pub fn locked_switches_stay_off(was: Plant, now: Plant) -> Bool {
@@ -142,6 +142,17 @@ pub proof fn others_cannot_undo_her_isolation(
   claim if now.circuit.is_live_path(conveyor_id, her_id, path) {
     was.circuit.is_live_path(conveyor_id, her_id, path)
   }
+}
+
+// ## Warnings
+
+// The warning that this change owes her, if it ends her clearance and she didn't hand that back.
+pub fn warning_owed(was: Plant, now: Plant, trainee_id: Str, user_id: Str) -> Warning? {
+  earlier = try was.jobs.get(trainee_id)
+  stage = now.jobs.get(trainee_id)?.stage
+  is_handed_back = trainee_id == user_id and stage is some(:isolating | :repaired)
+  if earlier.stage is not :cleared or stage == :cleared or is_handed_back { return none }
+  Warning { plant: now.name, conveyor: now.circuit.layout.name_of(earlier.conveyor_id) }
 }
 
 // ## Requests for clearance

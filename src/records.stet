@@ -36,8 +36,8 @@ pub RequestIndexes is store.Indexes<RequestKey, Private<Request>> {
   }
 }
 
-// A deed that isn't a move either answers a request, or ends a lock or a clearance. So there can't
-// be many more of those than of moves and requests, and letting go never has to be refused.
+// A deed that isn't a move either answers a request, or ends a lock, a clearance or a warning. So
+// there can't be many more of those than of moves and requests, and letting go never has to be refused.
 pub table Deed | label: Str                  | is_move: Bool {
   turned_off   | "Turned off"                | true
   turned_on    | "Turned on"                 | true
@@ -49,6 +49,7 @@ pub table Deed | label: Str                  | is_move: Bool {
   withdrawn    | "Lost the clearance for"    | false
   handed_back  | "Handed back"               | false
   repaired     | "Repaired"                  | false
+  stopped_work | "Stopped work on"           | false
 }
 
 // One line in a plant's log. It keeps the name that the part had then.
@@ -66,4 +67,17 @@ pub LogIndexes is store.Indexes<(Text, Int), Private<Entry>> {
       @moves.add(trainee_day(stored.owner, stored.read_for_index(@moves).at))
     }
   }
+}
+
+// A "Stop work" that its trainee hasn't answered. It's kept apart from her job, which it outlasts,
+// and has the names that the plant and the conveyor had then.
+pub data Warning { plant: Text, conveyor: Text }
+
+// The plant and the trainee. She can't be cleared there until she has answered, so one is enough.
+pub type WarningKey = (Text, Text)
+
+pub data WarningIndexes { trainee: store.Index<Text> }
+
+pub WarningIndexes is store.Indexes<WarningKey, Private<Warning>> {
+  fn add_keys(edit self, key: WarningKey, _stored: Private<Warning>) { @trainee.add(key.1) }
 }

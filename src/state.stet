@@ -8,7 +8,9 @@ import ./access
 import ./clearance
 import ./plant { Plant }
 import ./plant_rules
-import ./records { Entry, LogIndexes, Request, RequestIndexes, RequestKey }
+import ./records {
+  Entry, LogIndexes, Request, RequestIndexes, RequestKey, Warning, WarningIndexes, WarningKey,
+}
 import ./roles { Role }
 
 // A form shows the message that follows each `where`.
@@ -24,6 +26,8 @@ pub type State {
 
   // By plant, in order.
   pub log: store.Table<(Text, Int), Private<Entry>, store.InMemory, LogIndexes> = store.Table(),
+  pub warnings: store.Table<WarningKey, Private<Warning>, store.InMemory, WarningIndexes> =
+    store.Table(),
 }
 
 pub State is store.Tables
@@ -59,7 +63,7 @@ pub State is saved_state.Stored {
   // This runs after every change, whichever mutation, job or sign-up made it. If a rule is broken,
   // nothing is saved.
   fn rules(before: State, after: State, edit tx: saved_state.Tx) {
-    State { names, plants, requests, log } = after
+    State { names, plants, requests, log, warnings } = after
 
     only_own_name = names.all_changes(before.names, (member_id, _, _) => member_id == tx.user_id)
     tx.guard_rule(
@@ -151,10 +155,42 @@ pub State is saved_state.Stored {
     kept_answers = tx.keeps_rule("a record's answer is the one that her job was given", were_given)
     proved require kept_answers
 
+    are_warned = plants.all_changes(before.plants, (id, was, now) => {
+      (was else no_plant).jobs.all((trainee_id, _) => {
+        owed = plant_rules.warning_owed(
+          was else no_plant,
+          now else no_plant,
+          trainee_id,
+          tx.user_id,
+        ) else return true
+        warnings.get((id, trainee_id)) == Private(trainee_id, owed)
+      })
+    })
+
+    kept_warned = tx.keeps_rule("whoever loses a clearance is warned", are_warned)
+    proved require kept_warned
+
+    are_owed = warnings.all_changes(before.warnings, ((plant_id, trainee_id), _, stored) => {
+      (was, now) = (before.plants.get(plant_id) else no_plant, plants.get(plant_id) else no_plant)
+      stored is none or plant_rules.warning_owed(was, now, trainee_id, tx.user_id) is not none
+    })
+
+    kept_owed = tx.keeps_rule("only a lost clearance brings a warning", are_owed)
+    proved require kept_owed
+
+    were_answered = warnings.all_changes(before.warnings, ((plant_id, trainee_id), was, now) => {
+      was is none
+        or (now is none
+          and trainee_id == tx.user_id
+          and first_logged(before, after, tx, plant_id)?.deed == :stopped_work)
+    })
+
+    kept_warnings = tx.keeps_rule("a warning stays until its trainee answers it", were_answered)
+    proved require kept_warnings
+
     were_tried = plants.all_changes(before.plants, (id, was, now) => {
       if not plant_rules.finds_a_fault(was else no_plant, now else no_plant) { return true }
-      next_entry = log.get((id, before.log.count_under(id))) else return false
-      access.read_own_record(tx, next_entry)?.deed == :found_stuck
+      first_logged(before, after, tx, id)?.deed == :found_stuck
     })
 
     kept_hidden = tx.keeps_rule("a stuck switch is found only by a logged try", were_tried)
@@ -215,6 +251,12 @@ pub fn is_callers_request(
     and number == before.requests.count_under((plant_id, trainee_id)) + 1
     and request.at == tx.now
     and plant_rules.is_true_record(was, trainee_id, request)
+}
+
+// The first entry that a change adds to a plant's log, if it's filed under the caller.
+fn first_logged(before: State, after: State, tx: saved_state.Tx, plant_id: Str) -> Entry? {
+  stored = try after.log.get((plant_id, before.log.count_under(plant_id)))
+  try access.read_own_record(tx, stored)
 }
 
 // A plant that's being added or removed is compared with an empty one, so it can't bring locks in

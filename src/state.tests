@@ -244,10 +244,64 @@ test "a clearance isn't used for other work" {
 
 test "a clearance is withdrawn when a path opens, and nothing else is" {
   expect mill_verdict("bo", mill => mill.jobs["ann"].stage = :withdrawn) == out_of_order
-  expect saved == mill_verdict("ida", instructor, state_with(with_ann_cleared()), mill => {
-    mill.circuit.layout.cables.push(Cable { from: 0, to: 2 })
-    mill.jobs["ann"].stage = :withdrawn
+  expect rewiring(it => it.warnings.put(("mill", "ann"), anns_warning())) == saved
+}
+
+fn anns_warning() -> Private<Warning> {
+  Private("ann", Warning { plant: "Mill", conveyor: small_plant().circuit.layout.name_of(2) })
+}
+
+// Ida opens a path to Ann's conveyor, withdraws her clearance, and then does this.
+fn rewiring(warn: fn(edit State)) -> Text {
+  verdict("ida", instructor, state_with(with_ann_cleared()), it => {
+    _ = it.plants.update("mill", mill => {
+      mill.circuit.layout.cables.push(Cable { from: 0, to: 2 })
+      mill.jobs["ann"].stage = :withdrawn
+    })
+
+    warn(edit it)
   })
+}
+
+test "whoever loses a clearance is warned, of the right conveyor" {
+  rule = "whoever loses a clearance is warned"
+  expect rewiring(_ => {}) == rule
+  expect rewiring(it => it.warnings.put(("mill", "bo"), anns_warning())) == rule
+
+  right = Warning { plant: "Mill", conveyor: small_plant().circuit.layout.name_of(2) }
+  wrong = each(
+    Private("bo", right),
+    Private("ann", Warning { ..right, plant: "Quarry" }),
+    Private("ann", Warning { ..right, conveyor: "Another belt" }),
+  )
+  expect rewiring(it => it.warnings.put(("mill", "ann"), wrong)) == rule
+}
+
+test "only a lost clearance brings a warning" {
+  plant_id = each("mill", "quarry")
+  expect verdict("ida", instructor, it => it.warnings.put((plant_id, "ann"), anns_warning()))
+    == "only a lost clearance brings a warning"
+}
+
+fn with_ann_warned() -> State {
+  var warned = sample_state()
+  warned.warnings.put(("mill", "ann"), anns_warning())
+  warned
+}
+
+// This user removes Ann's warning, and logs this.
+fn answering(user_id: Str, deed: Deed) -> Text {
+  verdict(user_id, instructor, with_ann_warned(), it => {
+    it.warnings.remove(("mill", "ann"))
+    it.add_to_log("mill", user_id, Entry(Moment.epoch(), deed, sample_mill().circuit, 2))
+  })
+}
+
+test "a warning stays until its trainee answers it" {
+  rule = "a warning stays until its trainee answers it"
+  expect answering("ann", :stopped_work) == saved
+  expect answering("ann", :unlocked) == rule and answering("ida", :stopped_work) == rule
+  expect verdict("ann", 0, with_ann_warned(), it => it.warnings.remove(("mill", "ann"))) == rule
 }
 
 test "a clearance lasts until it's handed back or withdrawn" {
