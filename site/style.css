@@ -73,6 +73,14 @@
 .permit h2 svg { width: 1.4rem; height: 1.4rem; color: var(--tone) }
 .permit button { width: 100% }
 
+/* Her warnings stay in sight as she scrolls, and several still leave room for the screen. */
+.stop-work { position: sticky; top: 0; z-index: 50; max-height: 50dvh; overflow-y: auto; background: #b91c1c; color: white }
+.stop-work > .row { --gap: .5rem 1rem; max-width: 88rem; margin-inline: auto; padding: .75rem 1rem }
+.stop-work > .row + .row { border-top: 1px solid #fff6 }
+.stop-work h2 { display: flex; gap: .5rem; align-items: center; margin: 0; color: inherit; font-size: 1.25rem }
+.stop-work p { flex: 1 1 18rem; max-width: none; margin: 0; overflow-wrap: anywhere }
+.stop-work button { background: white; color: #1c1917 }
+
 /* Drawing */
 .tools { --gap: .25rem }
 .tools [aria-pressed=true] { background: var(--foreground); color: var(--background) }

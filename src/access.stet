@@ -7,7 +7,7 @@ import ../share/circuit { Circuit }
 import ../share/floor { Floor }
 import ./account
 import ./plant { Plant }
-import ./records { Entry, Request, RequestKey }
+import ./records { Entry, Request, RequestKey, Warning }
 import ./roles { Role }
 import ./state { State }
 
@@ -119,4 +119,21 @@ pub fn latest_entries(db: State, user: User, plant_id: Str, limit: Int) -> List<
 
 pub fn refusal_count(db: State, _instructor: Staff, plant_id: Str) -> Int {
   db.requests.count_by(it => it.refused_in_plant, plant_id)
+}
+
+// ## Warnings
+
+// Her unanswered warnings, each with its plant's id. She needn't have a job there any more.
+pub fn own_warnings(db: State, user: User) -> List<(Text, Warning)> {
+  db.warnings
+    .all_with_key(it => it.trainee, user.id)
+    .to_list()
+    .filter_map((((plant_id, _), stored)) => {
+      some((plant_id, copy try read_record(user, stored)))
+    })
+}
+
+pub fn own_warning(db: State, tx: Tx, plant_id: Str) -> Warning? {
+  stored = try db.warnings.get((plant_id, tx.user_id))
+  try read_own_record(tx, stored)
 }

@@ -12,6 +12,7 @@ import ./people { id_of, invited }
 import ./plants
 import ./requests { asking }
 import ./sample { QuarryPart }
+import ./warnings { ann_at_work, answer_warning, join_battery }
 import ./work { lock_off }
 
 // This fails if a trainee can see or change what's another's, or use what's only for instructors.
@@ -80,6 +81,22 @@ test "a trainee can't tell that another has been refused" with scenarios {
   })
 }
 
+test "a trainee can't tell whether another has a warning" with scenarios {
+  set_time_limit(5m)
+  two_worlds.run(play, worlds => {
+    (quarry, ann) = ann_at_work()
+    bo = quarry.trainee("bo", :crusher_belt)
+    join_battery(quarry)
+    _ = worlds.secretly(
+      owner: ann,
+      outsiders: [bo, anonymous()],
+      () => ann.post_call(Server.warnings.answer(quarry.id, 1)),
+    )
+    _ = bo.send(asking(quarry, :crusher_belt))
+    bo.send(Server.warnings.answer(quarry.id, 1))
+  })
+}
+
 // `two_worlds` can't make up the arguments for these writes.
 fn work_and_hand_back(trainee: TestClient, quarry: Quarry) {
   lock_off(trainee, quarry, [:crusher_isolator])
@@ -122,7 +139,23 @@ fn set_up_job(instructor: TestClient, trainee: TestClient, name: Str) {
   trainee.send(Server.work.remove_lock(quarry.id, QuarryPart.feeder_2.id()))
   expect trainee.send(asking(quarry, :crusher_belt))
   trainee.send(Server.requests.hand_back(quarry.id, Seen.of(conveyor_id), false))
+  warn_twice(instructor, trainee, name)
   redraw(quarry)
+}
+
+// She answers one warning and is left with another. They're in a second plant, so that she can
+// still ask in the first.
+fn warn_twice(instructor: TestClient, trainee: TestClient, name: Str) {
+  id = instructor.send(Server.plants.create("Plant of {name}"))
+  belt = instructor.send(Server.design.add_part(id, :conveyor, Spot { column: 0, row: 0 }))
+  feed = instructor.send(Server.design.add_part(id, :mains, Spot { column: 1, row: 0 }))
+  instructor.send(Server.exercise.assign(id, [id_of(instructor, name)], belt, ""))
+  for is_answered in [true, false] {
+    instructor.send(Server.design.separate(id, feed, belt))
+    expect trainee.send(Server.requests.ask(id, Seen.of(belt)))
+    instructor.send(Server.design.join(id, feed, belt))
+    if is_answered { answer_warning(trainee) }
+  }
 }
 
 // Makes each kind of change to a drawing, so that the search has requests to vary.

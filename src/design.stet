@@ -1,10 +1,8 @@
 // Drawing a plant. Each call makes one small change, so that instructors can draw together.
 import calls { Edit, Seen }
-import server/backend { Staff, Tx }
+import server/backend { Now, Staff }
 import ../share/layout { Kind, Part, PartName, Spot }
 import ./access
-import ./clearance
-import ./records { Entry }
 import ./state { State }
 import ./wiring
 
@@ -12,6 +10,7 @@ import ./wiring
 export mutation add_part(
   staff: Staff,
   edit db: State,
+  now: Now,
   plant_id: Text,
   kind: Kind,
   spot: Spot,
@@ -19,13 +18,14 @@ export mutation add_part(
   var plant = access.plant_to_run(db, staff, plant_id)
   name = wiring.free_name(plant.circuit.layout, kind)
   id = wiring.add_part(edit plant, Part { name, kind, spot })
-  db.save(plant_id, plant)
+  db.save(plant_id, plant, now)
   id
 }
 
 export mutation rename_part(
   staff: Staff,
   edit db: State,
+  now: Now,
   plant_id: Text,
   id: Int,
   name: Edit<PartName>,
@@ -34,20 +34,28 @@ export mutation rename_part(
   var part = wiring.part_of(plant, id)
   part.name = name.over(part.name)
   wiring.put_part(edit plant, id, part)
-  db.save(plant_id, plant)
+  db.save(plant_id, plant, now)
   part.name
 }
 
-export mutation move_part(staff: Staff, edit db: State, plant_id: Text, id: Int, spot: Spot) {
+export mutation move_part(
+  staff: Staff,
+  edit db: State,
+  now: Now,
+  plant_id: Text,
+  id: Int,
+  spot: Spot,
+) {
   var plant = access.plant_to_run(db, staff, plant_id)
   moved = Part { ..wiring.part_of(plant, id), spot }
   wiring.put_part(edit plant, id, moved)
-  db.save(plant_id, plant)
+  db.save(plant_id, plant, now)
 }
 
 export mutation remove_part(
   staff: Staff,
   edit db: State,
+  now: Now,
   plant_id: Text,
   id: Int,
   seen: Seen<Part>,
@@ -55,29 +63,24 @@ export mutation remove_part(
   var plant = access.plant_to_run(db, staff, plant_id)
   seen.check_unchanged(wiring.part_of(plant, id))
   wiring.remove_part(edit plant, id)
-  db.save(plant_id, plant)
+  db.save(plant_id, plant, now)
 }
 
-export mutation join(
+export mutation join(staff: Staff, edit db: State, now: Now, plant_id: Text, from: Int, to: Int) {
+  var plant = access.plant_to_run(db, staff, plant_id)
+  wiring.join(edit plant, from, to)
+  db.save(plant_id, plant, now)
+}
+
+export mutation separate(
   staff: Staff,
   edit db: State,
-  edit tx: Tx,
+  now: Now,
   plant_id: Text,
   from: Int,
   to: Int,
 ) {
   var plant = access.plant_to_run(db, staff, plant_id)
-  wiring.join(edit plant, from, to)
-  for trainee_id, job in plant.jobs {
-    if not clearance.is_unsafe(plant.circuit, trainee_id, job) { continue }
-    db.add_to_log(plant_id, trainee_id, Entry(tx.now, :withdrawn, plant.circuit, job.conveyor_id))
-  }
-
-  db.save(plant_id, plant)
-}
-
-export mutation separate(staff: Staff, edit db: State, plant_id: Text, from: Int, to: Int) {
-  var plant = access.plant_to_run(db, staff, plant_id)
   wiring.separate(edit plant, from, to)
-  db.save(plant_id, plant)
+  db.save(plant_id, plant, now)
 }

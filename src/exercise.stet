@@ -1,6 +1,6 @@
 // Running an exercise: an instructor gives out jobs, and sets up the switches.
 import calls { Seen }
-import server/backend { Staff }
+import server/backend { Now, Staff }
 import ../share/paths
 import ./access
 import ./account
@@ -35,6 +35,7 @@ fn can_be_isolated(plant: Plant, conveyor_id: Int) -> Bool {
 export mutation assign(
   staff: Staff,
   edit db: State,
+  now: Now,
   plant_id: Text,
   trainee_ids: List<Text>,
   conveyor_id: Int,
@@ -46,12 +47,13 @@ export mutation assign(
   }
 
   clearance.assign(edit plant, trainee_ids, conveyor_id, repair)
-  db.save(plant_id, plant)
+  db.save(plant_id, plant, now)
 }
 
 export mutation take_back(
   staff: Staff,
   edit db: State,
+  now: Now,
   plant_id: Text,
   trainee_id: Text,
   seen: Seen<Job>,
@@ -59,26 +61,34 @@ export mutation take_back(
   var plant = access.plant_to_run(db, staff, plant_id)
   seen.check_unchanged(clearance.job_of(plant, trainee_id))
   clearance.take_back(edit plant, trainee_id)
-  db.save(plant_id, plant)
+  db.save(plant_id, plant, now)
 }
 
-export mutation turn(staff: Staff, edit db: State, plant_id: Text, switch_id: Int, is_on: Bool) {
+export mutation turn(
+  staff: Staff,
+  edit db: State,
+  now: Now,
+  plant_id: Text,
+  switch_id: Int,
+  is_on: Bool,
+) {
   var plant = access.plant_to_run(db, staff, plant_id)
   if switching.turn(edit plant, switch_id, is_on) is :stuck {
     fail calls.invalid("That switch is stuck. Free it first.")
   }
 
-  db.save(plant_id, plant)
+  db.save(plant_id, plant, now)
 }
 
 export mutation set_stuck(
   staff: Staff,
   edit db: State,
+  now: Now,
   plant_id: Text,
   switch_id: Int,
   is_stuck: Bool,
 ) {
   var plant = access.plant_to_run(db, staff, plant_id)
   switching.set_stuck(edit plant, switch_id, is_stuck)
-  db.save(plant_id, plant)
+  db.save(plant_id, plant, now)
 }

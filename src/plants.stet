@@ -1,6 +1,6 @@
 // The instructors' list of practice plants.
 import calls { Edit }
-import server/backend { Staff, Tx }
+import server/backend { Now, Staff, Tx }
 import ../share/circuit { Circuit }
 import ../share/floor { Floor }
 import ./access
@@ -67,10 +67,16 @@ export mutation load_sample(_: Staff, edit db: State, edit tx: Tx) -> Text {
   id
 }
 
-export mutation rename(staff: Staff, edit db: State, id: Text, name: Edit<PlantName>) -> PlantName {
+export mutation rename(
+  staff: Staff,
+  edit db: State,
+  now: Now,
+  id: Text,
+  name: Edit<PlantName>,
+) -> PlantName {
   var plant = access.plant_to_run(db, staff, id)
   plant.name = name.over(plant.name)
-  db.save(id, plant)
+  db.save(id, plant, now)
   plant.name
 }
 
@@ -88,8 +94,8 @@ export mutation make_copy(staff: Staff, edit db: State, edit tx: Tx, id: Text) -
   copy_id
 }
 
-export mutation set_closed(staff: Staff, edit db: State, id: Text, is_closed: Bool) {
+export mutation set_closed(staff: Staff, edit db: State, now: Now, id: Text, is_closed: Bool) {
   var plant = access.plant_to_run(db, staff, id)
   plant.is_closed = is_closed
-  db.save(id, plant)
+  db.save(id, plant, now)
 }

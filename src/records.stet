@@ -37,7 +37,8 @@ pub RequestIndexes is store.Indexes<RequestKey, Private<Request>> {
 }
 
 // A deed that isn't a move either answers a request, or ends a lock, a clearance or a warning. So
-// there can't be many more of those than of moves and requests, and letting go never has to be refused.
+// there can't be many more of those than of moves and requests, and letting go never has to be
+// refused.
 pub table Deed | label: Str                  | is_move: Bool {
   turned_off   | "Turned off"                | true
   turned_on    | "Turned on"                 | true

@@ -12,6 +12,7 @@ import ./records { Deed, Entry, Request }
 import ./state { State }
 
 const reassigned = "You've been given a different conveyor. Look at it before you go on."
+const unanswered = `You have a "Stop work" warning here. Press "I've stopped work" before you ask.`
 
 // Returns whether she's cleared. A refusal isn't a failure, since it has to be saved. She names the
 // conveyor that she's looking at, so that she can't take a clearance to be for the wrong one.
@@ -23,6 +24,7 @@ export mutation ask(edit db: State, edit tx: Tx, plant_id: Text, conveyor: Seen<
       and was.jobs.get(her_id) is some(job)
       and job.conveyor_id == conveyor.value
       and job.stage is :isolating | :refused | :withdrawn
+      and not (old db).warnings.has((plant_id, her_id))
       and allowance.has_request_left(old db, old tx))
 
   // Her reply, her job and the one new record all have the same answer, and it's the right one.
@@ -56,6 +58,7 @@ export mutation ask(edit db: State, edit tx: Tx, plant_id: Text, conveyor: Seen<
     }
   }
 
+  if db.warnings.has((plant_id, tx.user_id)) { fail calls.invalid(unanswered) }
   var plant = access.plant_to_work_in(db, tx.user_id, plant_id)
   conveyor_id = clearance.job_of(plant, tx.user_id).conveyor_id
   conveyor.check_unchanged(conveyor_id, message: reassigned)
@@ -69,7 +72,7 @@ export mutation ask(edit db: State, edit tx: Tx, plant_id: Text, conveyor: Seen<
   deed: Deed = if is_granted { :cleared } else { :refused }
   db.add_to_log(plant_id, tx.user_id, Entry(tx.now, deed, plant.circuit, conveyor_id))
   spec stage = plant.jobs.get(her_id)?.stage
-  db.save(plant_id, plant)
+  db.save(plant_id, plant, tx.now)
 
   // Saving withdraws only the clearances that aren't safe, so her answer stands.
   prove db.plants.row(plant_id) is some(now) and now.jobs.get(her_id)?.stage == stage
@@ -131,5 +134,5 @@ export mutation hand_back(
   clearance.hand_back(edit plant, tx.user_id, is_repaired)
   deed: Deed = if is_repaired { :repaired } else { :handed_back }
   db.add_to_log(plant_id, tx.user_id, Entry(tx.now, deed, plant.circuit, conveyor_id))
-  db.save(plant_id, plant)
+  db.save(plant_id, plant, tx.now)
 }

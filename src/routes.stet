@@ -11,6 +11,7 @@ import ./plants
 import ./requests
 import ./reset
 import ./state { database }
+import ./warnings
 import ./work
 
 // To keep one user from filling the server, add `calls_per_tenant` (`stet doc OVERLOAD`).
@@ -30,6 +31,7 @@ pub fn add(edit router: backend.Router) {
   plants.add_routes(edit router)
   requests.add_routes(edit router)
   reset.add_routes(edit router)
+  warnings.add_routes(edit router)
   work.add_routes(edit router)
   backend.add_sign_out(edit router, database)
   router.background(() => account_mail.send_codes(database))

@@ -32,10 +32,23 @@ pub type State {
 
 pub State is store.Tables
 
-// Every change to a plant is saved here, so that no clearance outlives its isolation.
-pub fn State.save(edit self, id: Str, take plant: Plant) {
+// Every change to a plant is saved here, so that no clearance outlives its isolation, and none is
+// withdrawn without a warning.
+pub fn State.save(edit self, id: Str, take plant: Plant, now: Moment) {
   clearance.withdraw_unsafe(edit plant)
+  if @plants.get(id) is some(saved) { @warn_of_withdrawals(id, saved, plant, now) }
   @plants.put(id, plant)
+}
+
+// Logs each clearance that has been withdrawn since the plant was saved, and warns its trainee.
+fn State.warn_of_withdrawals(edit self, plant_id: Str, saved: Plant, plant: Plant, now: Moment) {
+  for trainee_id, job in plant.jobs {
+    if job.stage is not :withdrawn or saved.jobs.get(trainee_id)?.stage != :cleared { continue }
+    entry = Entry(now, :withdrawn, plant.circuit, job.conveyor_id)
+    warning = Warning { plant: plant.name, conveyor: entry.part }
+    @warnings.insert((plant_id, trainee_id), Private(trainee_id, warning))
+    @add_to_log(plant_id, trainee_id, entry)
+  }
 }
 
 pub fn State.add_to_log(edit self, plant_id: Str, trainee_id: Str, take entry: Entry) {
@@ -187,6 +200,14 @@ pub State is saved_state.Stored {
 
     kept_warnings = tx.keeps_rule("a warning stays until its trainee answers it", were_answered)
     proved require kept_warnings
+
+    // She's cleared only by a new request, so this keeps her out until she has answered.
+    none_warned = requests.all_changes(before.requests, ((plant_id, trainee_id, _), _, _) => {
+      not before.warnings.has((plant_id, trainee_id))
+    })
+
+    kept_waiting = tx.keeps_rule("nobody asks until she has answered her warning", none_warned)
+    proved require kept_waiting
 
     were_tried = plants.all_changes(before.plants, (id, was, now) => {
       if not plant_rules.finds_a_fault(was else no_plant, now else no_plant) { return true }

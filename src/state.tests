@@ -297,6 +297,13 @@ fn answering(user_id: Str, deed: Deed) -> Text {
   })
 }
 
+test "nobody asks until she has answered her warning" {
+  (user_id, expected) =
+    each(("ann", "nobody asks until she has answered her warning"), ("bo", saved))
+  expect verdict(user_id, 0, with_ann_warned(), it => move_job(edit it, user_id, :refused))
+    == expected
+}
+
 test "a warning stays until its trainee answers it" {
   rule = "a warning stays until its trainee answers it"
   expect answering("ann", :stopped_work) == saved

@@ -1,1 +1,32 @@
-// A trainee's "Stop work" warnings.
+// A trainee's "Stop work" warnings. `State.save` gives them, and only she can answer one.
+import server/backend { Tx, User }
+import ./access
+import ./records { Entry }
+import ./state { State }
+
+// `request_number` is of the request that had cleared her, and tells this warning from a later one.
+pub data OwnWarning { key plant_id: Text, request_number: Int, plant: Text, conveyor: Text }
+
+// Every screen asks for these, so a visitor isn't refused, but gets none in place of a list.
+export query mine(user: User?, db: State) -> List<OwnWarning>? by anyone {
+  trainee = try user
+  access.own_warnings(db, trainee).map(((plant_id, warning)) => {
+    request_number = last_request(db, plant_id, trainee.id)
+    OwnWarning { plant_id, request_number, plant: warning.plant, conveyor: warning.conveyor }
+  })
+}
+
+// She has pressed "I've stopped work". If she has already answered this warning, as on another
+// device, nothing happens.
+export mutation answer(edit db: State, edit tx: Tx, plant_id: Text, request_number: Int) {
+  warning = access.own_warning(db, tx, plant_id) else return
+  if request_number != last_request(db, plant_id, tx.user_id) { return }
+  db.warnings.remove((plant_id, tx.user_id))
+  entry = Entry { at: tx.now, deed: :stopped_work, part: warning.conveyor }
+  db.add_to_log(plant_id, tx.user_id, entry)
+}
+
+// No request of hers is recorded while she has a warning, so this stays the same until she answers.
+fn last_request(db: State, plant_id: Str, trainee_id: Str) -> Int {
+  db.requests.count_under((plant_id, trainee_id))
+}

@@ -1,13 +1,15 @@
 import calls { Seen }
 import test_tabs { BrowserTab, css }
-import server/scenarios { TestClient }
+import server/scenarios { TestClient, becomes_true }
 import ./design
 import ./exercise { Quarry, loaded_quarry }
+import ./history
 import ./main { play }
 import ./people { id_of }
+import ./plants
 import ./requests { asking }
 import ./sample { QuarryPart }
-import ./work { lock_off, open_job }
+import ./work { click_each, lock_off, open_job }
 
 // Ann has locked off Feeder 1, and is cleared for Crusher belt.
 pub fn ann_at_work() -> (Quarry, TestClient) {
@@ -48,13 +50,32 @@ pub fn warnings_on(tab: BrowserTab) -> List<Text> { tab.texts(css(".stop-work p"
 pub const rewired = "Your clearance for Crusher belt at Ridgeway Quarry is withdrawn, "
   + "because the plant was rewired."
 
-test "her warning outlasts a new job" with scenarios, test_tabs {
+pub fn answer_warning(trainee: TestClient) {
+  warning = (trainee.send(Server.warnings.mine()) else [])[0]
+  trainee.send(Server.warnings.answer(warning.plant_id, warning.request_number))
+}
+
+pub fn logged(quarry: Quarry) -> List<Text> {
+  rows = quarry.instructor.send(Server.history.activity(quarry.id)).rows
+  rows.map(row => "{row.trainee}: {row.deed} {row.part}")
+}
+
+test "her warning outlasts a new job, and she can't ask until she has answered it"
+    with scenarios, test_tabs {
   play(() => {
     (quarry, ann) = ann_at_work()
     join_battery(quarry)
     give_ann(quarry, :stacker_belt)
     tab = open_job(ann, quarry)
     expect tab.is_visible("Stop work") and warnings_on(tab) == [rewired]
+
+    tab.click("Ask for clearance")
+    expect tab.screen().contains(`Press "I've stopped work" before you ask.`)
+    expect ann.send(Server.history.requests(quarry.id)).size == 1
+
+    click_each(tab, ["I've stopped work", "Ask for clearance"])
+    expect tab.is_visible("Clearance refused") and not tab.is_visible("Stop work")
+    expect ann.send(Server.history.requests(quarry.id)).size == 2
   })
 }
 
@@ -66,5 +87,49 @@ test "her warning outlasts her job being taken back" with scenarios, test_tabs {
     tab = ann.open_tab("/")
     expect tab.has_text(css(".empty"), "You have no job yet.")
     expect tab.is_visible("Stop work") and warnings_on(tab) == [rewired]
+
+    for other in [quarry.trainee("bo", :stacker_belt), quarry.instructor] {
+      for number in 0..=2 { other.send(Server.warnings.answer(quarry.id, number)) }
+      expect other.send(Server.warnings.mine()) == some([])
+    }
+
+    _ = quarry.instructor.send(Server.plants.make_copy(quarry.id))
+    tab.reload()
+    expect warnings_on(tab) == [rewired]
+    tab.click("I've stopped work")
+    expect not tab.is_visible("Stop work")
+    expect logged(quarry) == [
+      "ann: Stopped work on Crusher belt",
+      "ann: Lost the clearance for Crusher belt",
+      "ann: Was cleared for Crusher belt",
+    ]
+  })
+}
+
+test "a warning reaches whichever screen she has open" with scenarios, test_tabs {
+  play(() => {
+    (quarry, ann) = ann_at_work()
+    (job, replay) =
+      ("/jobs/{quarry.id}", "/requests/{quarry.id}/{id_of(quarry.instructor, "ann")}/1")
+    others: List<Text> = ["/", "/account", "/people", "/nowhere", "/forgot-password", "/reset"]
+    tab = ann.open_tab(([job, replay] + others)[each(0..8)])
+    join_battery(quarry)
+    expect becomes_true(5s, () => warnings_on(tab) == [rewired])
+  })
+}
+
+test "an answer to an earlier warning doesn't end a later one" with scenarios {
+  play(() => {
+    (quarry, ann) = ann_at_work()
+    (battery, belt) = (QuarryPart.battery.id(), QuarryPart.crusher_belt.id())
+    join_battery(quarry)
+    earlier = (ann.send(Server.warnings.mine()) else [])[0]
+    answer_warning(ann)
+    quarry.instructor.send(Server.design.separate(quarry.id, battery, belt))
+    expect ann.send(asking(quarry, :crusher_belt))
+
+    join_battery(quarry)
+    ann.send(Server.warnings.answer(quarry.id, earlier.request_number))
+    expect ann.send(Server.warnings.mine())?.size == 1
   })
 }

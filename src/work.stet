@@ -128,7 +128,7 @@ export mutation turn(
   }
 
   db.add_to_log(plant_id, tx.user_id, Entry(tx.now, deed, plant.circuit, switch_id))
-  db.save(plant_id, plant)
+  db.save(plant_id, plant, tx.now)
   turned
 }
 
@@ -145,7 +145,7 @@ export mutation hang_lock(edit db: State, edit tx: Tx, plant_id: Text, switch_id
   allowance.check_move_left(db, tx)
   switching.hang_lock(edit plant, switch_id, tx.user_id, tx.now)
   db.add_to_log(plant_id, tx.user_id, Entry(tx.now, :locked, plant.circuit, switch_id))
-  db.save(plant_id, plant)
+  db.save(plant_id, plant, tx.now)
 }
 
 export mutation remove_lock(edit db: State, edit tx: Tx, plant_id: Text, switch_id: Int) {
@@ -167,5 +167,5 @@ export mutation remove_lock(edit db: State, edit tx: Tx, plant_id: Text, switch_
   var plant = access.plant_to_work_in(db, tx.user_id, plant_id)
   switching.remove_lock(edit plant, switch_id, tx.user_id)
   db.add_to_log(plant_id, tx.user_id, Entry(tx.now, :unlocked, plant.circuit, switch_id))
-  db.save(plant_id, plant)
+  db.save(plant_id, plant, tx.now)
 }

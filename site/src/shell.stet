@@ -5,15 +5,30 @@ import router
 import widgets/dialog
 import widgets/toasts
 import ../../src/account
+import ../../src/warnings
 import ./sign_in { SignInAgain }
+import ./stop_work { StopWork }
 
 // Goes around every screen.
 pub view Layout(children: view()) {
+  live unanswered = await Server.warnings.mine()
+
+  // Other crews are working on the same plant, so every screen follows their changes. That includes
+  // the error page, which isn't in the Shell.
+  task live {
+    run while @unanswered is not none
+
+    await Server.follow_changes()
+  }
+
   <title>"Lockout Yard"</title>
   if Server.session_ended { <SignInAgain/> }
 
   // An invisible screen keeps its typing and its scroll position.
-  <div class.signed-out={Server.session_ended}>children()</div>
+  <div class.signed-out={Server.session_ended}>
+    <StopWork unanswered={@unanswered else []}/>
+    children()
+  </div>
 
   // The last title wins, and the screen's may be private.
   if Server.session_ended { <title>"Sign in again"</title> }
@@ -26,9 +41,6 @@ pub view Narrow(children: view()) in Layout { <main class="flow narrow">children
 pub view Shell(children: view()) in Layout {
   live me = await Server.account.me()
   live section = router.segments().first() else ""
-
-  // Other crews are working on the same plant, so every screen follows their changes.
-  task live { await Server.follow_changes() }
 
   <div class="shell">
     <header>
