@@ -80,6 +80,8 @@
 .stop-work h2 { display: flex; gap: .5rem; align-items: center; margin: 0; color: inherit; font-size: 1.25rem }
 .stop-work p { flex: 1 1 18rem; max-width: none; margin: 0; overflow-wrap: anywhere }
 .stop-work button { background: white; color: #1c1917 }
+.unanswered { display: block; overflow-wrap: anywhere }
+.unanswered ul { margin: .25rem 0 0 }
 
 /* Drawing */
 .tools { --gap: .25rem }

@@ -137,3 +137,10 @@ pub fn own_warning(db: State, tx: Tx, plant_id: Str) -> Warning? {
   stored = try db.warnings.get((plant_id, tx.user_id))
   try read_own_record(tx, stored)
 }
+
+// The unanswered warnings in a plant, each with its trainee's id.
+pub fn warnings_in(db: State, instructor: Staff, plant_id: Str) -> List<(Text, Warning)> {
+  db.warnings.all().under(plant_id).values().filter_map(stored => {
+    some((stored.owner, copy try read_record(User.of_staff(instructor), stored)))
+  })
+}

@@ -4,6 +4,7 @@ import server/backend { Now, Staff, Tx }
 import ../share/circuit { Circuit }
 import ../share/floor { Floor }
 import ./access
+import ./account
 import ./exercise { CrewMember }
 import ./plant { Fault, Plant, PlantName }
 import ./sample
@@ -34,12 +35,24 @@ export query list(staff: Staff, db: State) -> List<PlantSummary> {
   summaries.sorted_by(summary => summary.is_closed)
 }
 
+// Someone who hasn't answered her "Stop work". She may no longer be in the crew.
+pub data Warned { key id: Text, name: Text, conveyor: Text }
+
+fn warned_in(db: State, staff: Staff, plant_id: Str) -> List<Warned> {
+  warned = access.warnings_in(db, staff, plant_id).map(((id, warning)) => {
+    Warned { id, name: account.name_of(db, id), conveyor: warning.conveyor }
+  })
+
+  warned.sorted_by(trainee => trainee.name[..])
+}
+
 pub data PlantView {
   id: Text,
   name: PlantName,
   is_closed: Bool,
   floor: Floor,
   crew: List<CrewMember>,
+  warned: List<Warned>,
   refusal_count: Int,
 }
 
@@ -51,6 +64,7 @@ export query one(staff: Staff, db: State, id: Text) -> PlantView {
     is_closed: plant.is_closed,
     floor: access.instructors_floor(db, staff, plant),
     crew: exercise.crew_of(db, plant),
+    warned: warned_in(db, staff, id),
     refusal_count: access.refusal_count(db, staff, id),
   }
 }

@@ -106,6 +106,30 @@ test "her warning outlasts her job being taken back" with scenarios, test_tabs {
   })
 }
 
+pub fn unanswered_on(tab: BrowserTab) -> List<Text> { tab.texts(css(".unanswered li")) }
+
+test "the plant's page lists who hasn't answered, even once her job has gone"
+    with scenarios, test_tabs {
+  play(() => {
+    (quarry, ann) = ann_at_work_with_no_lock()
+    (bo, cy) = (quarry.trainee("bo", :crusher_belt), quarry.trainee("cy", :stacker_belt))
+    lock_off(cy, quarry, [:feeder_3, :changeover])
+    expect bo.send(asking(quarry, :crusher_belt)) and cy.send(asking(quarry, :stacker_belt))
+    tab = quarry.watch()
+    expect tab.count(css(".unanswered")) == 0
+
+    join_battery(quarry)
+    take_back_anns_job(quarry, ann)
+    expect becomes_true(5s, () => unanswered_on(tab) == ["ann · Crusher belt", "bo · Crusher belt"])
+    answer_warning(bo)
+    expect becomes_true(5s, () => unanswered_on(tab) == ["ann · Crusher belt"])
+
+    tab.click("More")
+    tab.click("Copy for a new class")
+    expect tab.is_visible("Ridgeway Quarry (copy)") and tab.count(css(".unanswered")) == 0
+  })
+}
+
 test "a warning reaches whichever screen she has open" with scenarios, test_tabs {
   play(() => {
     (quarry, ann) = ann_at_work()

@@ -2,7 +2,7 @@
 import icons { Icon }
 import widgets/tabs
 import ../../src/history
-import ../../src/plants { PlantView }
+import ../../src/plants { PlantView, Warned }
 import ./activity_table { ActivityTable }
 import ./assign_form { AssignForm }
 import ./floor_tab { FloorTab }
@@ -32,6 +32,7 @@ view PlantScreen(id: Text, edit tab: Tab = :floor) at "/plants/{id}" in Shell {
   if @plant.is_closed {
     <p class="alert warning">"This plant is closed, so trainees can't see it or work in it."</p>
   }
+  if not @plant.warned.is_empty() { <Unanswered warned={@plant.warned}/> }
   if not @has_conveyor {
     <p class="alert">"Draw a conveyor, and then you can give out jobs."</p>
   }
@@ -55,6 +56,15 @@ view PlantScreen(id: Text, edit tab: Tab = :floor) at "/plants/{id}" in Shell {
   if @is_assigning {
     <AssignForm plant={@plant} on.close={@is_assigning = false}/>
   }
+}
+
+view Unanswered(warned: List<Warned>) {
+  <div class="alert danger unanswered" role="status">
+    <strong>"Warned, and yet to say that they've stopped work"</strong>
+    <ul>
+      for trainee in warned { <li>"{trainee.name} · {trainee.conveyor}"</li> }
+    </ul>
+  </div>
 }
 
 view TabLabel(tab: Tab, plant: PlantView) {
