@@ -1,10 +1,11 @@
 import test_tabs { css, open_tab }
-import server/scenarios
+import server/scenarios { becomes_true, kill, start }
 import ./account { join_by_form, joined, signed_in }
 import ./history { run_a_class }
 import ./main { play }
 import ./requests { asking }
 import ./sample { QuarryPart }
+import ./warnings { ann_at_work, join_battery, logged, warnings_on }
 import ./work { open_job }
 
 test "an instructor adds plants, and the newest comes first" with scenarios, test_tabs {
@@ -67,5 +68,27 @@ test "a closed plant keeps trainees out, and opens as it was left" with scenario
 
     for label in ["More", "Open to trainees"] { tab.click(label) }
     expect open_job(ann, quarry).is_visible("Cleared to work")
+  })
+}
+
+const closed = "Your clearance for Crusher belt at Ridgeway Quarry is withdrawn, "
+  + "because the plant was closed."
+
+test "closing a plant tells her to stop, once, whatever happens next" with scenarios, test_tabs {
+  play(() => {
+    (quarry, ann) = ann_at_work()
+    bo = quarry.trainee("bo", :stacker_belt)
+    expect not bo.send(asking(quarry, :stacker_belt))
+    tab = open_job(ann, quarry)
+    quarry.instructor.send(Server.plants.set_closed(quarry.id, true))
+    expect becomes_true(5s, () => tab.is_visible("Stop work")) and warnings_on(tab) == [closed]
+    expect warnings_on(bo.open_tab("/")).is_empty()
+
+    join_battery(quarry)
+    kill()
+    start([])
+    expect warnings_on(ann.open_tab("/")) == [closed]
+    expect logged(quarry).filter(line => line.contains("Lost"))
+      == ["ann: Lost the clearance for Crusher belt"]
   })
 }
