@@ -102,6 +102,16 @@ pub fn clearances_are_not_dropped(was: Plant, now: Plant, user_id: Str) -> Bool 
   })
 }
 
+// Nobody can hand back a clearance in a closed plant, so closing it ends them all. An earlier
+// release didn't, and a clearance that it left may stay.
+pub fn closing_ends_clearances(was: Plant, now: Plant) -> Bool {
+  not now.is_closed
+    or (now.circuit.locks == was.circuit.locks
+      and now.jobs.all((id, job) => {
+        job.stage is not :cleared or (was.is_closed and was.jobs.get(id)?.stage == :cleared)
+      }))
+}
+
 pub fn locks_stay_while_cleared(was: Plant, now: Plant) -> Bool {
   was.circuit.locks.all(lock => {
     was.jobs.get(lock.owner_id)?.stage != :cleared or now.circuit.locks.has(lock)

@@ -135,6 +135,11 @@ pub State is saved_state.Stored {
     kept_locks = tx.keeps_rule("no lock comes off while its owner is cleared", locks_stay)
     proved require kept_locks
 
+    closes_safely = all_plant_changes(before, after, plant_rules.closing_ends_clearances)
+    kept_closing =
+      tx.keeps_rule("closing ends every clearance, and leaves every lock", closes_safely)
+    proved require kept_closing
+
     plants_stay = plants.all_changes(before.plants, (_, _, now) => now is not none)
     kept_plants = tx.keeps_rule("a plant is never deleted", plants_stay)
     proved require kept_plants

@@ -335,6 +335,25 @@ test "no lock comes off while its owner is cleared, even as her clearance ends" 
   expect unlocked == "no lock comes off while its owner is cleared"
 }
 
+test "closing ends every clearance, and leaves every lock" {
+  rule = "closing ends every clearance, and leaves every lock"
+  working = state_with(with_ann_cleared())
+  expect mill_verdict("ida", instructor, mill => mill.is_closed = true) == saved
+  expect mill_verdict("ida", instructor, working, mill => mill.is_closed = true) == rule
+  expect rule == mill_verdict("ann", instructor, mill => {
+    mill.is_closed = true
+    mill.circuit.locks.clear()
+  })
+}
+
+test "nobody is cleared in a closed plant, unless an earlier release left her so" {
+  var mill = Plant { ..with_ann_cleared(), is_closed: true }
+  expect mill_verdict("ida", instructor, state_with(mill), it => it.name = "Old mill") == saved
+  mill.jobs["ann"].stage = :isolating
+  expect verdict("ann", instructor, state_with(mill), it => move_job(edit it, "ann", :cleared))
+    == "closing ends every clearance, and leaves every lock"
+}
+
 test "a job isn't removed while its trainee's locks hang" {
   rule = "a lock's owner has a job in its plant"
   expect mill_verdict("ida", instructor, mill => { _ = mill.jobs.swap_remove("bo") }) == saved
