@@ -45,7 +45,7 @@ pub fn decide(edit plant: Plant, trainee_id: Str) -> Bool {
   claim identical(plant, Plant { ..old plant, jobs: plant.jobs })
   claim succeeds
     == ((old plant).jobs.get(trainee_id) is some(asked)
-      and asked.stage is :isolating | :refused | :withdrawn)
+      and asked.stage is :isolating | :refused | :withdrawn | :shut_out)
   claim if succeeds {
     (old plant).jobs.get(trainee_id) is some(asked)
       and result == (old plant).circuit.is_isolated(asked.conveyor_id, trainee_id)
@@ -73,6 +73,14 @@ pub fn hand_back(edit plant: Plant, trainee_id: Str, is_repaired: Bool) {
 
   job.stage = if is_repaired { :repaired } else { :isolating }
   plant.jobs[trainee_id] = job
+}
+
+// Trainees can't see a closed plant, so nobody may go on working in one. Their locks stay.
+pub fn close(edit plant: Plant) {
+  plant.is_closed = true
+  for _, edit job in plant.jobs {
+    if job.stage is :cleared { job.stage = :shut_out }
+  }
 }
 
 // A new cable can open a path to a conveyor that someone is working on.

@@ -1,5 +1,6 @@
 import ../share/circuit { lock_off }
 import ../share/paths { Cable }
+import ./state { State }
 import ./switching { small_plant }
 
 // Ann has locked off both feeds of the conveyor, which is part 2.
@@ -54,4 +55,22 @@ test "a job isn't changed under her while she works, or taken back while her loc
   expect assign(edit plant, ["ann"], 2, "") fails e and e.message.contains("Wait until")
   expect take_back(edit plant, "ann") fails e and e.message.contains("still have locks")
   expect assign(edit plant, ["bo"], each(1, 99), "") fails e and e.message.contains("conveyor")
+}
+
+test "a clearance that an earlier release left in a closed plant stays until it's withdrawn" {
+  var db = State {}, plant = Plant { ..with_ann_cleared(), is_closed: true }
+  db.plants.put("mill", plant)
+  db.save("mill", plant, Moment.epoch())
+  expect db.plants.get("mill") == plant and db.warnings.size() == 0
+
+  is_rewired = each(true, false)
+  if is_rewired {
+    plant.circuit.layout.cables.push(Cable { from: 4, to: 2 })
+  } else {
+    close(edit plant)
+  }
+
+  db.save("mill", plant, Moment.epoch())
+  expect db.plants.get("mill")?.jobs["ann"].stage == if is_rewired { :withdrawn } else { :shut_out }
+  expect db.warnings.has(("mill", "ann")) and db.log.size() == 1
 }

@@ -9,8 +9,18 @@ pub type Fault = hidden | found
 
 pub type Repair = Text where it.char_count() <= 120, "Describe the repair in up to 120 characters."
 
-// After a refusal, or a clearance that has been withdrawn, the trainee is isolating again.
-pub type Stage = isolating | refused | cleared | withdrawn | repaired
+// After a refusal, or a clearance that has been withdrawn, the trainee is isolating again. Her job
+// is `withdrawn` if a path opened, and `shut_out` if the plant was closed.
+pub type Stage = isolating | refused | cleared | withdrawn | repaired | shut_out
+
+// Why a clearance was withdrawn.
+pub type Reason = rewired | closed
+
+pub table Stage.withdrawal(self) -> Reason? {
+  :withdrawn => :rewired
+  :shut_out  => :closed
+  else       => none
+}
 
 pub data Job { conveyor_id: Int, repair: Repair, stage: Stage = :isolating }
 

@@ -58,9 +58,9 @@ pub fn only_own_job_is_cleared(was: Plant, now: Plant, user_id: Str) -> Bool {
 type Step = asking | handing_back | withdrawing | giving_out
 
 table step_between(was: Stage, now: Stage) -> Step? {
-  :isolating or :refused or :withdrawn | :cleared or :refused    => :asking
+  :isolating or :refused or :withdrawn or :shut_out | :cleared or :refused    => :asking
   :cleared                             | :isolating or :repaired => :handing_back
-  :cleared                             | :withdrawn              => :withdrawing
+  :cleared                             | :withdrawn or :shut_out => :withdrawing
   _                                    | :isolating              => :giving_out
   _                                    | _                       => none
 }
@@ -92,7 +92,7 @@ pub fn jobs_go_in_order(was: Plant, now: Plant, user_id: Str, is_instructor: Boo
 }
 
 // Someone who has been cleared may be inside the conveyor. So the plant keeps her clearance until
-// she ends it herself, or a path opens and she's told to stop.
+// she ends it herself, or it's withdrawn and she's told to stop.
 pub fn clearances_are_not_dropped(was: Plant, now: Plant, user_id: Str) -> Bool {
   was.jobs.all((id, earlier) => {
     if earlier.stage is not :cleared { return true }
@@ -133,9 +133,11 @@ pub fn is_open_to_trainee(was: Plant, now: Plant, user_id: Str) -> Bool {
     )
 }
 
-// Every save withdraws the clearances that aren't safe, whoever makes it.
+// Every save withdraws the clearances that aren't safe, whoever makes it. Her stage gives the true
+// reason.
 fn is_rightly_withdrawn(plant: Plant, trainee_id: Str, job: Job) -> Bool {
-  job.stage is :withdrawn and not plant.circuit.is_isolated(job.conveyor_id, trainee_id)
+  (job.stage is :withdrawn and not plant.circuit.is_isolated(job.conveyor_id, trainee_id))
+    or (job.stage is :shut_out and plant.is_closed)
 }
 
 // Together, the rules mean that nothing another trainee does can make one of her paths live.
@@ -162,7 +164,8 @@ pub fn warning_owed(was: Plant, now: Plant, trainee_id: Str, user_id: Str) -> Wa
   stage = now.jobs.get(trainee_id)?.stage
   is_handed_back = trainee_id == user_id and stage is some(:isolating | :repaired)
   if earlier.stage is not :cleared or stage == :cleared or is_handed_back { return none }
-  Warning { plant: now.name, conveyor: now.circuit.layout.name_of(earlier.conveyor_id) }
+  conveyor = now.circuit.layout.name_of(earlier.conveyor_id)
+  Warning { plant: now.name, conveyor, reason: if stage == :shut_out { :closed } else { :rewired } }
 }
 
 // ## Requests for clearance
@@ -176,7 +179,7 @@ pub fn has_new_answer(was: Plant, now: Plant, trainee_id: Str) -> Bool {
 // Whether this is what she asked, what the answer had to be, and the plant as she saw it.
 pub fn is_true_record(was: Plant, trainee_id: Str, request: Request) -> Bool {
   asked = was.jobs.get(trainee_id) else return false
-  asked.stage is :isolating | :refused | :withdrawn
+  asked.stage is :isolating | :refused | :withdrawn | :shut_out
     and request.conveyor_id == asked.conveyor_id
     and request.circuit == was.circuit
     and request.is_granted == was.circuit.is_isolated(asked.conveyor_id, trainee_id)

@@ -5,6 +5,7 @@ import ../share/circuit { Circuit }
 import ../share/floor { Floor }
 import ./access
 import ./account
+import ./clearance
 import ./exercise { CrewMember }
 import ./plant { Fault, Plant, PlantName }
 import ./sample
@@ -110,6 +111,6 @@ export mutation make_copy(staff: Staff, edit db: State, edit tx: Tx, id: Text) -
 
 export mutation set_closed(staff: Staff, edit db: State, now: Now, id: Text, is_closed: Bool) {
   var plant = access.plant_to_run(db, staff, id)
-  plant.is_closed = is_closed
+  if is_closed { clearance.close(edit plant) } else { plant.is_closed = false }
   db.save(id, plant, now)
 }

@@ -1,11 +1,11 @@
 import test_tabs { css, open_tab }
-import server/scenarios { becomes_true, kill, start }
+import server/scenarios { becomes_true, kill, start, wait }
 import ./account { join_by_form, joined, signed_in }
 import ./history { run_a_class }
 import ./main { play }
 import ./requests { asking }
 import ./sample { QuarryPart }
-import ./warnings { ann_at_work, join_battery, logged, warnings_on }
+import ./warnings { ann_at_work, join_battery, logged, unanswered_on, warnings_on }
 import ./work { open_job }
 
 test "an instructor adds plants, and the newest comes first" with scenarios, test_tabs {
@@ -58,7 +58,8 @@ test "a copy starts with no locks, jobs or requests" with scenarios, test_tabs {
   })
 }
 
-test "a closed plant keeps trainees out, and opens as it was left" with scenarios, test_tabs {
+test "a closed plant keeps trainees out, and opens with its locks but no clearance"
+    with scenarios, test_tabs {
   play(() => {
     (quarry, ann, bo) = run_a_class()
     tab = quarry.watch()
@@ -67,7 +68,10 @@ test "a closed plant keeps trainees out, and opens as it was left" with scenario
     expect bo.send(asking(quarry, :stacker_belt)) fails e and e.message.contains("has closed")
 
     for label in ["More", "Open to trainees"] { tab.click(label) }
-    expect open_job(ann, quarry).is_visible("Cleared to work")
+    job = open_job(ann, quarry)
+    expect job.texts(css(".own-locks")) == ["Your locks: Feeder 4, Battery switch"]
+    expect job.texts(css(".permit h2")) == ["Stop work"] and warnings_on(job).size == 1
+    expect bo.send(Server.work.my_job(quarry.id)).job.stage is :refused
   })
 }
 
@@ -84,11 +88,41 @@ test "closing a plant tells her to stop, once, whatever happens next" with scena
     expect becomes_true(5s, () => tab.is_visible("Stop work")) and warnings_on(tab) == [closed]
     expect warnings_on(bo.open_tab("/")).is_empty()
 
+    phone = ann.open_tab("/")
+    phone.resize(390, 800)
+    box = phone.bounding_box(css(".stop-work"))
+    expect warnings_on(phone) == [closed] and box.y == 0.0 and box.height <= 400.0
+    expect not phone.overflows_horizontally(css("html"))
+
     join_battery(quarry)
     kill()
     start([])
     expect warnings_on(ann.open_tab("/")) == [closed]
     expect logged(quarry).filter(line => line.contains("Lost"))
       == ["ann: Lost the clearance for Crusher belt"]
+  })
+}
+
+test "she answers while the plant is closed, and asks again once it's open"
+    with scenarios, test_tabs {
+  play(() => {
+    (quarry, ann) = ann_at_work()
+    quarry.instructor.send(Server.plants.set_closed(quarry.id, true))
+    (office, tab, earlier) = (quarry.watch(), open_job(ann, quarry), logged(quarry))
+    expect unanswered_on(office) == ["ann · Crusher belt"]
+
+    tab.set_network(each(:repeat(5s), :lost_reply(1), :lost_request(1)), only: "warnings/answer")
+    tab.click("I've stopped work")
+    wait(45s)
+    expect warnings_on(tab).is_empty() and unanswered_on(office).is_empty()
+    expect logged(quarry) == ["ann: Stopped work on Crusher belt"] + earlier
+
+    quarry.instructor.send(Server.plants.set_closed(quarry.id, false))
+    expect becomes_true(5s, () => tab.is_visible("Your locks: Feeder 1"))
+    expect tab.is_visible("The plant was closed, so your clearance is withdrawn.")
+    expect not tab.screen().contains("rewired") and not tab.is_visible("Cleared to work")
+    wait(1s)
+    tab.click("Ask for clearance")
+    expect tab.is_visible("Cleared to work")
   })
 }

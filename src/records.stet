@@ -3,6 +3,7 @@ import time
 import server/private_rows { Private }
 import server/store
 import ../share/circuit { Circuit }
+import ./plant { Reason }
 
 // Records are never removed, so these keep one account from filling the server. Nobody who works by
 // hand comes near them.
@@ -72,7 +73,7 @@ pub LogIndexes is store.Indexes<(Text, Int), Private<Entry>> {
 
 // A "Stop work" that its trainee hasn't answered. It's kept apart from her job, which it outlasts,
 // and has the names that the plant and the conveyor had then.
-pub data Warning { plant: Text, conveyor: Text }
+pub data Warning { plant: Text, conveyor: Text, reason: Reason }
 
 // The plant and the trainee. She can't be cleared there until she has answered, so one is enough.
 pub type WarningKey = (Text, Text)

@@ -23,7 +23,7 @@ export mutation ask(edit db: State, edit tx: Tx, plant_id: Text, conveyor: Seen<
     == (access.workplace(old db, her_id, plant_id) is some(was)
       and was.jobs.get(her_id) is some(job)
       and job.conveyor_id == conveyor.value
-      and job.stage is :isolating | :refused | :withdrawn
+      and job.stage is :isolating | :refused | :withdrawn | :shut_out
       and not (old db).warnings.has((plant_id, her_id))
       and allowance.has_request_left(old db, old tx))
 

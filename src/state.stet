@@ -43,9 +43,10 @@ pub fn State.save(edit self, id: Str, take plant: Plant, now: Moment) {
 // Logs each clearance that has been withdrawn since the plant was saved, and warns its trainee.
 fn State.warn_of_withdrawals(edit self, plant_id: Str, saved: Plant, plant: Plant, now: Moment) {
   for trainee_id, job in plant.jobs {
-    if job.stage is not :withdrawn or saved.jobs.get(trainee_id)?.stage != :cleared { continue }
+    reason = job.stage.withdrawal() else continue
+    if saved.jobs.get(trainee_id)?.stage != :cleared { continue }
     entry = Entry(now, :withdrawn, plant.circuit, job.conveyor_id)
-    warning = Warning { plant: plant.name, conveyor: entry.part }
+    warning = Warning { plant: plant.name, conveyor: entry.part, reason }
     @warnings.insert((plant_id, trainee_id), Private(trainee_id, warning))
     @add_to_log(plant_id, trainee_id, entry)
   }

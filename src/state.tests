@@ -3,7 +3,7 @@
 import ../share/circuit { Lock, lock_off }
 import ../share/paths { Cable }
 import ./clearance { with_ann_cleared }
-import ./plant { Job, Stage }
+import ./plant { Job, Reason, Stage }
 import ./records { Deed }
 import ./switching { small_plant }
 
@@ -220,6 +220,7 @@ test "a trainee asks, and finishes or hands back only once she's cleared" {
   expect next_stages("ann", 0, :refused) == [:cleared]
   expect next_stages("ann", 0, :cleared) == [:isolating, :repaired]
   expect next_stages("ann", 0, :withdrawn) == [:cleared]
+  expect next_stages("ann", 0, :shut_out) == [:cleared]
   expect next_stages("ann", 0, :repaired) == []
 }
 
@@ -231,7 +232,7 @@ test "only an instructor moves another's job, and only to start it again" {
 }
 
 test "a job begins with isolating, even if it replaces another" {
-  (trainee_id, stage) = (each("bo", "cy"), each(Stage.refused, :withdrawn, :repaired))
+  (trainee_id, stage) = (each("bo", "cy"), each(Stage.refused, :withdrawn, :shut_out, :repaired))
   job = Job { conveyor_id: 2, repair: "A new belt", stage }
   expect mill_verdict(trainee_id, instructor, mill => mill.jobs[trainee_id] = job) == out_of_order
 }
@@ -242,14 +243,16 @@ test "a clearance isn't used for other work" {
   expect mill_verdict("ann", instructor, working, mill => mill.jobs["ann"] = other) == out_of_order
 }
 
-test "a clearance is withdrawn when a path opens, and nothing else is" {
+test "a clearance is withdrawn when a path opens, and no other job is" {
   expect mill_verdict("bo", mill => mill.jobs["ann"].stage = :withdrawn) == out_of_order
   expect rewiring(it => it.warnings.put(("mill", "ann"), anns_warning())) == saved
 }
 
-fn anns_warning() -> Private<Warning> {
-  Private("ann", Warning { plant: "Mill", conveyor: small_plant().circuit.layout.name_of(2) })
+fn mill_warning(reason: Reason = :rewired) -> Warning {
+  Warning { plant: "Mill", conveyor: small_plant().circuit.layout.name_of(2), reason }
 }
+
+fn anns_warning() -> Private<Warning> { Private("ann", mill_warning()) }
 
 // Ida opens a path to Ann's conveyor, withdraws her clearance, and then does this.
 fn rewiring(warn: fn(edit State)) -> Text {
@@ -263,14 +266,15 @@ fn rewiring(warn: fn(edit State)) -> Text {
   })
 }
 
-test "whoever loses a clearance is warned, of the right conveyor" {
+test "whoever loses a clearance is warned, of the right conveyor and reason" {
   rule = "whoever loses a clearance is warned"
   expect rewiring(_ => {}) == rule
   expect rewiring(it => it.warnings.put(("mill", "bo"), anns_warning())) == rule
 
-  right = Warning { plant: "Mill", conveyor: small_plant().circuit.layout.name_of(2) }
+  right = mill_warning()
   wrong = each(
     Private("bo", right),
+    Private("ann", mill_warning(:closed)),
     Private("ann", Warning { ..right, plant: "Quarry" }),
     Private("ann", Warning { ..right, conveyor: "Another belt" }),
   )
@@ -343,6 +347,25 @@ test "closing ends every clearance, and leaves every lock" {
   expect rule == mill_verdict("ann", instructor, mill => {
     mill.is_closed = true
     mill.circuit.locks.clear()
+  })
+}
+
+test "her job and her warning say that the plant was closed only if it was" {
+  dropped = "a clearance lasts until it's handed back or withdrawn"
+  (is_closed, stage, reason, expected) = each(
+    (true, Stage.shut_out, Reason.closed, saved),
+    (true, Stage.shut_out, Reason.rewired, "whoever loses a clearance is warned"),
+    (true, Stage.withdrawn, Reason.rewired, dropped),
+    (false, Stage.shut_out, Reason.closed, dropped),
+  )
+
+  expect expected == verdict("ida", instructor, state_with(with_ann_cleared()), it => {
+    _ = it.plants.update("mill", mill => {
+      mill.is_closed = is_closed
+      mill.jobs["ann"].stage = stage
+    })
+
+    it.warnings.put(("mill", "ann"), Private("ann", mill_warning(reason)))
   })
 }
 
@@ -434,7 +457,7 @@ test "a record's answer is the one that her job was given" {
 
 test "she's refused only when a path is live" {
   var mill = with_ann_cleared()
-  mill.jobs["ann"].stage = each(Stage.isolating, :refused, :withdrawn)
+  mill.jobs["ann"].stage = each(Stage.isolating, :refused, :withdrawn, :shut_out)
   expect verdict("ann", 0, state_with(mill), it => move_job(edit it, "ann", :refused)) == untrue
   mill.circuit.locks.clear()
   expect verdict("ann", 0, state_with(mill), it => move_job(edit it, "ann", :refused)) == saved

@@ -1,18 +1,31 @@
 // A trainee's "Stop work" warnings. `State.save` gives them, and only she can answer one.
 import server/backend { Tx, User }
 import ./access
+import ./plant { Reason }
 import ./records { Entry }
 import ./state { State }
 
 // `request_number` is of the request that had cleared her, and tells this warning from a later one.
-pub data OwnWarning { key plant_id: Text, request_number: Int, plant: Text, conveyor: Text }
+pub data OwnWarning {
+  key plant_id: Text,
+  request_number: Int,
+  plant: Text,
+  conveyor: Text,
+  reason: Reason,
+}
 
 // Every screen asks for these, so a visitor isn't refused, but gets none in place of a list.
 export query mine(user: User?, db: State) -> List<OwnWarning>? by anyone {
   trainee = try user
   access.own_warnings(db, trainee).map(((plant_id, warning)) => {
     request_number = last_request(db, plant_id, trainee.id)
-    OwnWarning { plant_id, request_number, plant: warning.plant, conveyor: warning.conveyor }
+    OwnWarning {
+      plant_id,
+      request_number,
+      plant: warning.plant,
+      conveyor: warning.conveyor,
+      reason: warning.reason,
+    }
   })
 }
 

@@ -5,7 +5,7 @@ pub view StageBadge(stage: Stage) {
     :isolating => <span class="badge">"Isolating"</span>
     :refused => <span class="badge danger">"Refused"</span>
     :cleared => <span class="badge success">"Cleared"</span>
-    :withdrawn => <span class="badge warning">"Withdrawn"</span>
+    :withdrawn | :shut_out => <span class="badge warning">"Withdrawn"</span>
     :repaired => <span class="badge hue-1">"Repaired"</span>
   }
 }

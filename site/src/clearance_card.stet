@@ -69,6 +69,11 @@ view Standing(mine: JobView, has_locks: Bool) {
       <p>"The plant has been rewired, so your clearance is withdrawn."</p>
       <WhatIsLeft mine={mine}/>
     }
+    :shut_out => {
+      <h2><Icon name={icons.octagon_alert}/>"Stop work"</h2>
+      <p>"The plant was closed, so your clearance is withdrawn."</p>
+      <WhatIsLeft mine={mine}/>
+    }
     :cleared => {
       <h2><Icon name={icons.shield_check}/>"Cleared to work"</h2>
       <p>"No source can reach your conveyor. Your locks stay on until you're done."</p>

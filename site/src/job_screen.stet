@@ -23,7 +23,7 @@ view JobScreen(plant_id: Text) at "/jobs/{plant_id}" in Shell {
   live focus = Focus {
     trainee_id: @mine.trainee_id,
     conveyor_id: @mine.job.conveyor_id,
-    is_traced: @mine.job.stage is :refused | :withdrawn,
+    is_traced: @mine.job.stage is :refused | :withdrawn | :shut_out,
   }
 
   <title>"{@conveyor} at {@mine.plant_name}"</title>

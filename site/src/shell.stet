@@ -14,7 +14,7 @@ pub view Layout(children: view()) {
   live unanswered = await Server.warnings.mine()
 
   // Other crews are working on the same plant, so every screen follows their changes. That includes
-  // the error page, which isn't in the Shell.
+  // those that aren't in the Shell, which still have to show a new warning.
   task live {
     run while @unanswered is not none
 

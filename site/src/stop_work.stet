@@ -9,7 +9,10 @@ pub view StopWork(unanswered: List<OwnWarning>) {
         <h2><Icon name={icons.octagon_alert}/>"Stop work"</h2>
         <p>
           "Your clearance for {own.conveyor} at {own.plant} is withdrawn, "
-          "because the plant was rewired."
+          match own.reason {
+            :rewired => "because the plant was rewired."
+            :closed => "because the plant was closed."
+          }
         </p>
         <button on.click={await Server.warnings.answer(own.plant_id, own.request_number)}>
           "I've stopped work"
