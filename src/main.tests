@@ -7,9 +7,11 @@ import ./design
 import ./exercise { loaded_quarry }
 import ./history
 import ./people { id_of }
+import ./plant { Stage }
 import ./plants
 import ./requests { asking }
 import ./sample { QuarryPart }
+import ./warnings { ann_at_work, join_battery, logged }
 import ./work { lock_off, open_job }
 
 // Starts the server and runs a scene.
@@ -86,6 +88,39 @@ test "a request that races with a new feed doesn't leave her cleared" with scena
   })
 }
 
+test "a request that races with closing is turned away, or she's warned" with scenarios {
+  play(() => {
+    quarry = loaded_quarry()
+    ann = quarry.trainee("ann", :crusher_belt)
+    lock_off(ann, quarry, [:feeder_1])
+    simulate(only: [], () => {
+      replies = tasks.map_index(2, i => {
+        if i == 0 {
+          ann.post_call(asking(quarry, :crusher_belt))
+        } else {
+          quarry.instructor.post_call(Server.plants.set_closed(quarry.id, true))
+        }
+      })
+
+      closed = quarry.instructor.send(Server.plants.one(quarry.id))
+      expect (closed.crew[0].job.stage, closed.warned.size)
+        == if replies[0].status() == 200 { (Stage.shut_out, 1) } else { (Stage.isolating, 0) }
+    })
+  })
+}
+
+test "two answers to one warning at once are logged once" with scenarios {
+  play(() => {
+    (quarry, ann) = ann_at_work()
+    join_battery(quarry)
+    earlier = logged(quarry)
+    simulate(only: [], () => {
+      _ = tasks.map_index(2, _ => ann.send(Server.warnings.answer(quarry.id, 1)))
+      expect logged(quarry) == ["ann: Stopped work on Crusher belt"] + earlier
+    })
+  })
+}
+
 // ## When things go wrong
 
 test "a request is recorded once, whatever the network does" with scenarios, test_tabs {
@@ -116,6 +151,20 @@ test "her lock and her clearance outlast a crash or a failing disk" with scenari
     expect ann.send(Server.history.requests(quarry.id)).size == 1
     turning = Server.exercise.turn(quarry.id, QuarryPart.feeder_1.id(), true)
     expect quarry.instructor.send(turning) fails e and e.message.contains("anyone's lock")
+  })
+}
+
+test "a withdrawal and its warning are saved together, through a crash or a failing disk"
+    with scenarios {
+  set_time_limit(3m)
+  play(() => {
+    (quarry, ann) = ann_at_work()
+    _ = simulate(() => quarry.instructor.post_call(Server.plants.set_closed(quarry.id, true)))
+    kill()
+    start([])
+    saved = quarry.instructor.send(Server.plants.one(quarry.id))
+    expect (saved.crew[0].job.stage, ann.send(Server.warnings.mine())?.size)
+      == if saved.is_closed { (Stage.shut_out, some(1)) } else { (Stage.cleared, some(0)) }
   })
 }
 

@@ -109,8 +109,24 @@ export mutation make_copy(staff: Staff, edit db: State, edit tx: Tx, id: Text) -
   copy_id
 }
 
-export mutation set_closed(staff: Staff, edit db: State, now: Now, id: Text, is_closed: Bool) {
+// The page passes the cleared trainees whom it has named to the instructor, so that a screen that's
+// behind doesn't stop someone else's work unasked.
+export mutation set_closed(
+  staff: Staff,
+  edit db: State,
+  now: Now,
+  id: Text,
+  is_closed: Bool,
+  named_ids: List<Text>? = none,
+) {
   var plant = access.plant_to_run(db, staff, id)
+  if named_ids is some(named)
+      and plant.jobs.any((trainee_id, job) => job.stage is :cleared and not named.has(trainee_id)) {
+    fail calls.invalid(
+      "It's still open, since someone has just been cleared. Try again to see who."
+    )
+  }
+
   if is_closed { clearance.close(edit plant) } else { plant.is_closed = false }
   db.save(id, plant, now)
 }

@@ -1,12 +1,13 @@
 import test_tabs { css, open_tab }
 import server/scenarios { becomes_true, kill, start, wait }
 import ./account { join_by_form, joined, signed_in }
+import ./exercise { loaded_quarry }
 import ./history { run_a_class }
 import ./main { play }
 import ./requests { asking }
 import ./sample { QuarryPart }
 import ./warnings { ann_at_work, join_battery, logged, unanswered_on, warnings_on }
-import ./work { open_job }
+import ./work { click_each, lock_off, open_job }
 
 test "an instructor adds plants, and the newest comes first" with scenarios, test_tabs {
   play(() => {
@@ -63,7 +64,7 @@ test "a closed plant keeps trainees out, and opens with its locks but no clearan
   play(() => {
     (quarry, ann, bo) = run_a_class()
     tab = quarry.watch()
-    for label in ["More", "Close to trainees"] { tab.click(label) }
+    for label in ["More", "Close to trainees", "Close the plant"] { tab.click(label) }
     expect ann.send(Server.work.my_jobs()).is_empty()
     expect bo.send(asking(quarry, :stacker_belt)) fails e and e.message.contains("has closed")
 
@@ -83,8 +84,14 @@ test "closing a plant tells her to stop, once, whatever happens next" with scena
     (quarry, ann) = ann_at_work()
     bo = quarry.trainee("bo", :stacker_belt)
     expect not bo.send(asking(quarry, :stacker_belt))
-    tab = open_job(ann, quarry)
-    quarry.instructor.send(Server.plants.set_closed(quarry.id, true))
+    (office, tab) = (quarry.watch(), open_job(ann, quarry))
+    as_it_was = quarry.instructor.send(Server.plants.one(quarry.id))
+    click_each(office, ["More", "Close to trainees"])
+    expect office.has_text(css("dialog"), "Cleared to work now: ann.")
+    office.click("Cancel")
+    expect quarry.instructor.send(Server.plants.one(quarry.id)) == as_it_was
+
+    click_each(office, ["More", "Close to trainees", "Close the plant"])
     expect becomes_true(5s, () => tab.is_visible("Stop work")) and warnings_on(tab) == [closed]
     expect warnings_on(bo.open_tab("/")).is_empty()
 
@@ -124,5 +131,33 @@ test "she answers while the plant is closed, and asks again once it's open"
     wait(1s)
     tab.click("Ask for clearance")
     expect tab.is_visible("Cleared to work")
+  })
+}
+
+test "a plant where nobody is cleared closes with no question" with scenarios, test_tabs {
+  play(() => {
+    quarry = loaded_quarry()
+    expect not quarry.trainee("bo", :stacker_belt).send(asking(quarry, :stacker_belt))
+    office = quarry.watch()
+    click_each(office, ["More", "Close to trainees"])
+    expect office.has_text(css(".alert"), "This plant is closed")
+  })
+}
+
+test "someone who is cleared while the question is open is named too" with scenarios, test_tabs {
+  play(() => {
+    (quarry, _) = ann_at_work()
+    (bo, office) = (quarry.trainee("bo", :crusher_belt), quarry.watch())
+    click_each(office, ["More", "Close to trainees"])
+    lock_off(bo, quarry, [:feeder_1])
+    expect bo.send(asking(quarry, :crusher_belt))
+    wait(1s)
+    office.click("Close the plant")
+    expect office.screen().contains("It's still open") and unanswered_on(office).is_empty()
+
+    click_each(office, ["More", "Close to trainees"])
+    expect office.has_text(css("dialog"), "Cleared to work now: ann, bo.")
+    office.click("Close the plant")
+    expect unanswered_on(office) == ["ann · Crusher belt", "bo · Crusher belt"]
   })
 }
