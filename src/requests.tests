@@ -1,11 +1,12 @@
 import calls { ExportCall }
 import test_tabs { css }
-import server/scenarios { becomes_true }
+import server/scenarios { becomes_true, wait }
 import ./design
 import ./exercise { Quarry, loaded_quarry, traced_names }
 import ./main { play }
 import ./people { id_of }
 import ./sample { QuarryPart }
+import ./warnings { ann_at_work, join_battery }
 import ./work { click_each, lock_off, open_job }
 
 pub fn asking(quarry: Quarry, conveyor: QuarryPart) -> ExportCall<Bool> {
@@ -92,5 +93,30 @@ test "a screen that still shows her old conveyor can't get a clearance" with sce
     (ann_id, other_belt) = (id_of(quarry.instructor, "ann"), QuarryPart.crusher_belt.id())
     quarry.instructor.send(Server.exercise.assign(quarry.id, [ann_id], other_belt, ""))
     expect ann.send(asking(quarry, :stacker_belt)) fails e and e.message == reassigned
+  })
+}
+
+// ## Losing the server
+
+const unconfirmed = "Clearance can't be confirmed"
+
+test "offline, her page stops saying that she's cleared until it has caught up"
+    with scenarios, test_tabs {
+  play(() => {
+    (quarry, ann) = ann_at_work()
+    (tab, is_rewired) = (open_job(ann, quarry), each(false, true))
+    expect tab.is_visible("Cleared to work") and tab.texts(css("header .badge")) == ["Cleared"]
+    tab.set_network(:offline)
+    if is_rewired { join_battery(quarry) }
+    wait(1m)
+    tab.click("Dismiss")
+    expect tab.texts(css(".permit h2")) == [unconfirmed]
+    expect tab.texts(css("header .badge")) == [unconfirmed]
+    expect not tab.screen().contains("No source can reach")
+
+    tab.set_network(:ok)
+    answer = if is_rewired { "Stop work" } else { "Cleared to work" }
+    expect becomes_true(10s, () => tab.texts(css(".permit h2")) != [unconfirmed])
+    expect tab.texts(css(".permit h2")) == [answer]
   })
 }
