@@ -1,5 +1,6 @@
 import calls { ExportCall }
-import test_tabs { css }
+import test_server { every_time }
+import test_tabs { BrowserTab, css }
 import server/scenarios { becomes_true, wait }
 import ./design
 import ./exercise { Quarry, loaded_quarry, traced_names }
@@ -118,5 +119,61 @@ test "offline, her page stops saying that she's cleared until it has caught up"
     answer = if is_rewired { "Stop work" } else { "Cleared to work" }
     expect becomes_true(10s, () => tab.texts(css(".permit h2")) != [unconfirmed])
     expect tab.texts(css(".permit h2")) == [answer]
+  })
+}
+
+// Her table of requests is left out, since it says what she was told then.
+fn says_cleared(tab: BrowserTab) -> Bool {
+  tab.texts(css(".permit h2, header .badge, .tile .badge")).any(text => text.starts_with("Cleared"))
+}
+
+// The browser knows when it's offline, but not when its calls are lost.
+type Line = ok | offline | losing_requests | losing_replies
+
+fn set_line(tab: BrowserTab, line: Line) {
+  match line {
+    :ok => tab.set_network(:ok)
+    :offline => tab.set_network(:offline)
+    :losing_requests => tab.set_network(:lost_request(every_time), only: "/_calls/", optional: true)
+    :losing_replies => tab.set_network(:lost_reply(every_time), only: "/_calls/", optional: true)
+  }
+}
+
+type Pause = Int where 1 <= it <= 75
+type Event = nothing | rewire | switch_screen | put_away
+
+test "her page says that she's cleared only if the server could have said so in the last minute" (
+  steps: [(Line, Event, Pause); 4],
+) with scenarios, test_tabs {
+  set_time_limit(5m)
+  play(() => {
+    (quarry, ann) = ann_at_work()
+    tab = ann.open_tab("/")
+    tab.click("Crusher belt")
+    var is_cleared = true, is_on_job = true, seconds_unheard = 0
+    for (line, event, seconds) in steps {
+      set_line(tab, line)
+      if event is :rewire {
+        join_battery(quarry)
+        is_cleared = false
+      }
+
+      if event is :put_away { tab.hide() }
+      wait(Duration.from_ms(seconds * 1_000))
+      seconds_unheard = if is_cleared and line is :ok { 0 } else { seconds_unheard + seconds }
+
+      if event is :put_away { tab.show() }
+      if event is :switch_screen {
+        // Back and Forward draw a screen's last results at once.
+        if is_on_job { tab.back() } else { tab.forward() }
+        is_on_job = not is_on_job
+      }
+
+      expect seconds_unheard < 60 or not says_cleared(tab)
+    }
+
+    tab.set_network(:ok)
+    wait(15s)
+    expect says_cleared(tab) == is_cleared and not tab.screen().contains(unconfirmed)
   })
 }
