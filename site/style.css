@@ -66,7 +66,8 @@
 /* The clearance card takes the color of its answer. */
 .permit { --tone: var(--dead); border-top: 6px solid var(--tone); background: color-mix(in srgb, var(--tone) 8%, var(--card)) }
 .permit.stage-refused, .permit.stage-withdrawn, .permit.stage-shut_out { --tone: var(--live) }
-.permit.stage-cleared { --tone: #16a34a }
+.permit.stage-cleared.confirmed { --tone: #16a34a }
+.permit.unconfirmed { --tone: var(--power) }
 .permit.stage-repaired { --tone: #3b82f6 }
 .permit [role=status] { display: grid; gap: .4rem }
 .permit h2 { display: flex; gap: .5rem; align-items: center }

@@ -58,11 +58,11 @@ pub fn only_own_job_is_cleared(was: Plant, now: Plant, user_id: Str) -> Bool {
 type Step = asking | handing_back | withdrawing | giving_out
 
 table step_between(was: Stage, now: Stage) -> Step? {
-  :isolating or :refused or :withdrawn or :shut_out | :cleared or :refused    => :asking
-  :cleared                             | :isolating or :repaired => :handing_back
-  :cleared                             | :withdrawn or :shut_out => :withdrawing
-  _                                    | :isolating              => :giving_out
-  _                                    | _                       => none
+  :isolating or :refused or :withdrawn or :shut_out | :cleared or :refused => :asking
+  :cleared | :isolating or :repaired => :handing_back
+  :cleared | :withdrawn or :shut_out => :withdrawing
+  _        | :isolating              => :giving_out
+  _        | _                       => none
 }
 
 // A job takes one step at a time, and each is taken by the person whose step it is.
@@ -106,10 +106,9 @@ pub fn clearances_are_not_dropped(was: Plant, now: Plant, user_id: Str) -> Bool 
 // release didn't, and a clearance that it left may stay.
 pub fn closing_ends_clearances(was: Plant, now: Plant) -> Bool {
   not now.is_closed
-    or (now.circuit.locks == was.circuit.locks
-      and now.jobs.all((id, job) => {
-        job.stage is not :cleared or (was.is_closed and was.jobs.get(id)?.stage == :cleared)
-      }))
+    or (now.circuit.locks == was.circuit.locks and now.jobs.all((id, job) => {
+      job.stage is not :cleared or (was.is_closed and was.jobs.get(id)?.stage == :cleared)
+    }))
 }
 
 pub fn locks_stay_while_cleared(was: Plant, now: Plant) -> Bool {

@@ -1,7 +1,7 @@
 import calls { ExportCall }
 import test_server { every_time }
 import test_tabs { BrowserTab, css }
-import server/scenarios { becomes_true, wait }
+import server/scenarios { becomes_true, kill, start, wait }
 import ./design
 import ./exercise { Quarry, loaded_quarry, traced_names }
 import ./main { play }
@@ -125,6 +125,19 @@ test "offline, her page stops saying that she's cleared until it has caught up"
 // Her table of requests is left out, since it says what she was told then.
 fn says_cleared(tab: BrowserTab) -> Bool {
   tab.texts(css(".permit h2, header .badge, .tile .badge")).any(text => text.starts_with("Cleared"))
+}
+
+test "her list of jobs says that she's cleared for just as long as the server is up"
+    with scenarios, test_tabs {
+  play(() => {
+    tab = ann_at_work().1.open_tab("/")
+    expect not becomes_true(2m, () => not says_cleared(tab))
+    kill()
+    wait(1m)
+    expect tab.texts(css(".tile .badge")) == [unconfirmed]
+    start([])
+    expect becomes_true(15s, () => says_cleared(tab))
+  })
 }
 
 // The browser knows when it's offline, but not when its calls are lost.

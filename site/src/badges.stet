@@ -1,4 +1,5 @@
 import ../../src/plant { Stage }
+import ./confirmation { Certainty }
 
 pub view StageBadge(stage: Stage) {
   match stage {
@@ -7,6 +8,15 @@ pub view StageBadge(stage: Stage) {
     :cleared => <span class="badge success">"Cleared"</span>
     :withdrawn | :shut_out => <span class="badge warning">"Withdrawn"</span>
     :repaired => <span class="badge hue-1">"Repaired"</span>
+  }
+}
+
+// For her own job, which she may act on.
+pub view OwnBadge(stage: Stage, certainty: Certainty) {
+  match certainty {
+    :confirmed => <StageBadge stage={stage}/>
+    :checking => <span class="badge">"Checking"</span>
+    :unconfirmed => <span class="badge warning">"Clearance can't be confirmed"</span>
   }
 }
 

@@ -5,14 +5,20 @@ import widgets/dialog
 import widgets/toasts
 import ../../src/requests
 import ../../src/work { JobView }
+import ./confirmation { Certainty }
 
-pub view ClearanceCard(mine: JobView) {
+pub view ClearanceCard(mine: JobView, certainty: Certainty) {
   live decision = calls.deciding_on(mine.job.conveyor_id)
   live circuit = mine.floor.circuit
   live locked = @circuit.locked_off_by(mine.trainee_id).map(id => @circuit.layout.name_of(id))
 
-  <section class="card stack permit stage-{mine.job.stage.name}" aria-label="Clearance">
-    <div role="status"><Standing mine={mine} has_locks={not @locked.is_empty()}/></div>
+  <section
+    class="card stack permit stage-{mine.job.stage.name} {certainty.name}"
+    aria-label="Clearance"
+  >
+    <div role="status">
+      <Standing mine={mine} certainty={certainty} has_locks={not @locked.is_empty()}/>
+    </div>
     if not @locked.is_empty() {
       <p class="own-locks"><strong>"Your locks: "</strong>{@locked.join(", ")}</p>
     }
@@ -54,7 +60,7 @@ pub view ClearanceCard(mine: JobView) {
   </section>
 }
 
-view Standing(mine: JobView, has_locks: Bool) {
+view Standing(mine: JobView, certainty: Certainty, has_locks: Bool) {
   match mine.job.stage {
     :isolating => {
       <h2><Icon name={icons.shield}/>"Not cleared yet"</h2>
@@ -73,6 +79,16 @@ view Standing(mine: JobView, has_locks: Bool) {
       <h2><Icon name={icons.octagon_alert}/>"Stop work"</h2>
       <p>"The plant was closed, so your clearance is withdrawn."</p>
       <WhatIsLeft mine={mine}/>
+    }
+    :cleared if certainty is :checking => {
+      <h2><Icon name={icons.shield}/>"Checking your clearance"</h2>
+      <p>"This page is asking the server whether it still stands."</p>
+    }
+    :cleared if certainty is :unconfirmed => {
+      <h2><Icon name={icons.shield_alert}/>"Clearance can't be confirmed"</h2>
+      <p>
+        "This page is out of touch with the server. Keep clear of your conveyor until it has caught up."
+      </p>
     }
     :cleared => {
       <h2><Icon name={icons.shield_check}/>"Cleared to work"</h2>

@@ -3,7 +3,8 @@ import router
 import ../../src/account
 import ../../src/plants { PlantSummary }
 import ../../src/work { JobSummary }
-import ./badges { StageBadge }
+import ./badges { OwnBadge }
+import ./confirmation { confirmation }
 import ./diagram { Diagram }
 import ./geometry
 import ./shell { Shell }
@@ -32,6 +33,8 @@ view Home() at "/" in Shell {
 }
 
 view JobTile(summary: JobSummary) {
+  live clearance = confirmation(summary.plant_id, summary.job)
+
   <li class="card tile">
     <h3><a href="/jobs/{summary.plant_id}">{summary.conveyor}</a></h3>
     <p class="muted">
@@ -39,7 +42,7 @@ view JobTile(summary: JobSummary) {
       if not summary.job.repair.is_blank() { " · {summary.job.repair}" }
     </p>
     <div class="row">
-      <StageBadge stage={summary.job.stage}/>
+      <OwnBadge stage={summary.job.stage} certainty={@clearance.certainty}/>
       if summary.lock_count > 0 {
         <small>"{summary.lock_count.with_noun("lock", "locks")} of yours"</small>
       }

@@ -3,9 +3,10 @@ import icons { Icon }
 import widgets/toasts
 import ../../src/history
 import ../../src/work { Colleague, JobView }
-import ./badges { StageBadge }
+import ./badges { OwnBadge }
 import ./board { Board }
 import ./clearance_card { ClearanceCard }
+import ./confirmation { confirmation }
 import ./diagram { Focus }
 import ./live_routes { LiveRoutes }
 import ./request_table { RequestTable }
@@ -17,6 +18,7 @@ view JobScreen(plant_id: Text) at "/jobs/{plant_id}" in Shell {
   live conveyor = @mine.floor.circuit.layout.name_of(@mine.job.conveyor_id)
   live readable = await Server.history.requests(plant_id)
   live own_requests = @readable.filter(row => row.trainee_id == @mine.trainee_id)
+  live clearance = confirmation(plant_id, @mine.job)
   var picked: Int? = none
 
   // She works it out for herself first, and is shown the live paths once she has got it wrong.
@@ -35,7 +37,7 @@ view JobScreen(plant_id: Text) at "/jobs/{plant_id}" in Shell {
         if not @mine.job.repair.is_blank() { " · {@mine.job.repair}" }
       </p>
     </hgroup>
-    <StageBadge stage={@mine.job.stage}/>
+    <OwnBadge stage={@mine.job.stage} certainty={@clearance.certainty}/>
   </header>
   <div class="workspace">
     <Board floor={@mine.floor} focus={@focus} selected={@picked} on.pick={@picked = value}/>
@@ -43,7 +45,7 @@ view JobScreen(plant_id: Text) at "/jobs/{plant_id}" in Shell {
       <SwitchCard floor={@mine.floor} picked={edit @picked}>
         view controls(id) { <SwitchControls mine={@mine} id={id}/> }
       </SwitchCard>
-      <ClearanceCard mine={@mine}/>
+      <ClearanceCard mine={@mine} certainty={@clearance.certainty}/>
       if not @mine.colleagues.is_empty() { <Colleagues colleagues={@mine.colleagues}/> }
     </aside>
     if @focus.is_traced { <LiveRoutes floor={@mine.floor} focus={@focus}/> }

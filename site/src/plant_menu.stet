@@ -23,14 +23,17 @@ pub view PlantMenu(plant: PlantView) {
 
     at_work = plant.crew.filter(member => member.job.stage is :cleared)
     names = at_work.map(member => member.name).join(", ")
-    is_sure = at_work.is_empty() or await dialog.confirm(
-      "Close {plant.name} and stop their work?",
-      detail: "Cleared to work now: {names}. Closing withdraws every clearance. Their locks stay.",
-      accept: "Close the plant",
-      is_destructive: true,
-    )
+    is_sure = at_work.is_empty()
+      or await dialog.confirm(
+        "Close {plant.name} and stop their work?",
+        detail: "Cleared to work now: {names}. Closing withdraws every clearance. Their locks stay.",
+        accept: "Close the plant",
+        is_destructive: true,
+      )
 
-    if is_sure { await Server.plants.set_closed(plant.id, true, at_work.map(member => member.id)) }
+    if is_sure {
+      await Server.plants.set_closed(plant.id, true, at_work.map(member => member.id))
+    }
   }
 
   <Menu class="ghost icon" aria-label="More">
