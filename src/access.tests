@@ -45,6 +45,24 @@ test "only instructors can tell what a trainee's email address is" with scenario
   })
 }
 
+test "nor can a trainee tell the address of a colleague who shares her name" with scenarios {
+  set_time_limit(5m)
+  two_worlds.run(play, worlds => {
+    quarry = loaded_quarry()
+    (admin, bo) = (copy quarry.instructor, quarry.trainee("bo", :crusher_belt))
+    _ = worlds.secretly_either(
+      owner: admin,
+      outsiders: [bo],
+      () => admin.post_call(Server.people.invite("Bo", "ann@example.com", :trainee)),
+      () => admin.post_call(Server.people.invite("Bo", "amy@example.com", :trainee)),
+    )
+    both = admin.send(Server.people.namesakes()).keys()
+    expect both.size == 2
+    admin.send(Server.exercise.assign(quarry.id, both, QuarryPart.crusher_belt.id(), ""))
+    work_and_hand_back(bo, quarry)
+  })
+}
+
 test "a trainee can't tell that a switch is stuck without turning it" with scenarios {
   set_time_limit(5m)
   two_worlds.run(
@@ -108,7 +126,7 @@ fn work_and_hand_back(trainee: TestClient, quarry: Quarry) {
 // List what a lower role may use after `except`, so that a route that's added later is refused too.
 const only_for_admins = """
   /_calls/people/* except /_calls/people/list /_calls/people/invite /_calls/people/withdraw
-  /_calls/people/set_disabled
+  /_calls/people/set_disabled /_calls/people/namesakes
   """
 
 // This is called for each of two users, on one server. If the test can't make an export work, it

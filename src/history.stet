@@ -54,7 +54,14 @@ export query replay(
 }
 
 // `position` counts from the newest row.
-pub data LogRow { position: Int, at: Moment, trainee: Text, deed: Text, part: Text }
+pub data LogRow {
+  position: Int,
+  at: Moment,
+  trainee_id: Text,
+  trainee: Text,
+  deed: Text,
+  part: Text,
+}
 
 pub LogRow is fields.Fields
 
@@ -73,7 +80,14 @@ export query activity(user: User, db: State, plant_id: Text) -> Activity {
   ) {
     if position == shown_entries { return Activity { rows, has_older: true } }
     trainee = account.name_of(db, trainee_id)
-    rows.push(LogRow { position, at: entry.at, trainee, deed: entry.deed.label, part: entry.part })
+    rows.push(LogRow {
+      position,
+      at: entry.at,
+      trainee_id,
+      trainee,
+      deed: entry.deed.label,
+      part: entry.part,
+    })
   }
 
   Activity { rows, has_older: false }

@@ -4,10 +4,11 @@ import server/scenarios { TestClient, wait }
 import ./design
 import ./exercise { Quarry, loaded_quarry, traced_names }
 import ./main { play }
-import ./people { id_of }
+import ./people { id_of, invited }
 import ./requests { asking }
 import ./sample { QuarryPart }
-import ./work { lock_off, open_job }
+import ./warnings { unanswered_on }
+import ./work { click_each, lock_off, open_job }
 import ./plants
 
 // Ann is refused and then cleared. Bo shares one of her switches, and is refused.
@@ -137,5 +138,64 @@ test "a second refusal has its own record, with the switches found stuck by then
     expect bo.send(Server.history.replay(quarry.id, bo_id, 1)).floor.stuck.is_empty()
     expect bo.send(Server.history.replay(quarry.id, bo_id, 2)).floor.stuck == [tie]
     expect quarry.instructor.send(Server.plants.one(quarry.id)).refusal_count == 3
+  })
+}
+
+// Each has locked off Feeder 1, and is cleared for Crusher belt. Returns Bo.
+fn two_sams_and_bo() -> (Quarry, TestClient) {
+  quarry = loaded_quarry()
+  crew = [
+    invited("sam1", shown_as: "Sam Lee"),
+    invited("sam2", shown_as: "sam  lee"),
+    invited("bo"),
+  ]
+  for (trainee, id) in crew {
+    quarry.instructor.send(
+      Server.exercise.assign(quarry.id, [id], QuarryPart.crusher_belt.id(), "")
+    )
+    lock_off(trainee, quarry, [:feeder_1])
+    expect trainee.send(asking(quarry, :crusher_belt))
+  }
+
+  (quarry, crew[2].0)
+}
+
+test "an instructor sees the address beside each of two names that read the same"
+    with scenarios, test_tabs {
+  play(() => {
+    (quarry, _) = two_sams_and_bo()
+    (first, second) = ("Sam Lee (sam1@example.com)", "sam lee (sam2@example.com)")
+    tab = quarry.watch()
+    expect tab.texts(css(".crew-row strong")) == [first, "bo", second]
+    tab.type("Switch", "Feeder 1")
+    expect tab.texts(css(".lock-line strong")) == [first, second, "bo"]
+    tab.click(role(:tab, "Locks 3"))
+    expect column(tab, 2) == [first, second, "bo"]
+    tab.click("Activity")
+    expect column(tab, 1) == ["bo", "bo", second, second, first, first, first]
+
+    click_each(tab, ["More", "Close to trainees"])
+    expect tab.has_text(css("dialog"), "{first}, bo, {second}.")
+    tab.click("Close the plant")
+    expect unanswered_on(tab) == [first, "bo", second].map(name => "{name} · Crusher belt")
+
+    tab.click(role(:tab, "Requests"))
+    expect column(tab, 1) == ["bo", second, first]
+    tab.click(css("a[href*='{id_of(quarry.instructor, "sam2")}']"))
+    expect tab.texts(css("h1")) == ["{second}'s request for Crusher belt"]
+  })
+}
+
+test "a trainee is sent neither namesake's address" with scenarios, test_tabs {
+  play(() => {
+    (quarry, bo) = two_sams_and_bo()
+    tab = bo.open_tab("/")
+    tab.click("Crusher belt")
+    expect tab.texts(css(".crew-row strong")) == ["Sam Lee", "sam lee"]
+    tab.click(css("a.row-link"))
+    expect tab.texts(css("h1")) == ["bo's request for Crusher belt"]
+    tab.visit("/plants/{quarry.id}")
+    expect not (tab.received_text().contains("sam1") or tab.received_text().contains("sam2"))
+    expect bo.send(Server.people.namesakes()) fails e and e.kind is :forbidden
   })
 }

@@ -12,6 +12,7 @@ import ./access
 import ./account
 import ./account { UserName }
 import ./account_mail
+import ./naming
 import ./roles
 import ./roles { Role }
 import ./state { database, State }
@@ -49,6 +50,24 @@ export query list(staff: Staff) -> List<Person> {
     may_change: member.role < staff.role
       or (member.role == staff.role and staff.role >= Role.admin.rank() and member.id != staff.id),
   })
+}
+
+// The addresses of those whose name reads the same as another account's, by id. The page puts them
+// beside the names, so no export that a trainee can call has to handle an address.
+export query namesakes(_: Staff) -> Map<Text, Text> {
+  var by_name = Map<Text, List<Text>>(), addresses = Map<Text, Text>()
+  for (id, name) in database.state().names.all().to_list() {
+    by_name.get_or_insert(naming.as_read(name), []).push(id)
+  }
+
+  for _, ids in by_name {
+    if ids.size == 1 { continue }
+    for id in ids {
+      if database.members().get(id) is some(member) { addresses[id] = member.name }
+    }
+  }
+
+  addresses
 }
 
 // Adds a member, and mails them a link. Until they've used it, inviting them again sends a new one.

@@ -6,10 +6,11 @@ import ./people
 import ./reset
 import ./roles { Role }
 
-// Returns someone whom the admin has invited, and their account's id.
-pub fn invited(name: Str, role: Role = :trainee) -> (TestClient, Text) {
+// Returns someone whom the admin has invited, and their account's id. `name` begins their
+// address, and is their name too unless `shown_as` gives another.
+pub fn invited(name: Str, role: Role = :trainee, shown_as: Str? = none) -> (TestClient, Text) {
   (admin, since) = (signed_in("admin"), checkpoint())
-  admin.send(Server.people.invite(name, "{name}@example.com", role))
+  admin.send(Server.people.invite(shown_as else name, "{name}@example.com", role))
   anonymous().send(Server.reset.set_password(mailed_code(name, since), "a-password"))
   (signed_in(name), id_of(admin, name))
 }
@@ -56,5 +57,17 @@ test "an admin can disable another, even the first, but not themselves" with sce
     ann.send(Server.people.set_disabled(id_of(ann, "admin"), true))
     expect first.send(Server.people.list()) fails e and e.kind is :signed_out
     expect ann.send(Server.people.set_disabled(ann_id, true)) fails e and e.kind is :forbidden
+  })
+}
+
+test "names that read the same are namesakes, whatever their accounts' roles" with scenarios {
+  play(() => {
+    admin = signed_in("admin")
+    for i, name in ["Sam Lee", " SAM\u{200b} LEE", "Sam Leet", "SamLee", "admin"] {
+      admin.send(Server.people.invite(name, "person{i}@example.com", :trainee))
+    }
+
+    expect admin.send(Server.people.namesakes()).values().sorted()
+      == ["admin", "person0", "person1", "person4"].map(name => "{name}@example.com")
   })
 }

@@ -1,8 +1,8 @@
 // An instructor's changes to a plant's drawing.
 import calls
-import unicode
 import ../share/layout { Kind, Layout, Part, PartName, Spot }
 import ../share/paths { Cable }
+import ./naming { as_read }
 import ./plant { Plant }
 import ./plant_rules { is_sound }
 
@@ -38,12 +38,6 @@ pub fn put_part(edit plant: Plant, id: Int, part: Part) {
 }
 
 fn is_named(part: Part, name: Str) -> Bool { as_read(part.name) == as_read(name) }
-
-// A page shows a run of spaces as one, and some characters not at all.
-fn as_read(name: Str) -> Text {
-  visible = unicode.split_where(name, unicode.is_default_ignorable).join("")
-  unicode.name_key(unicode.words(visible).join(" "))
-}
 
 // The first free name such as "Switch 3".
 pub fn free_name(drawing: Layout, kind: Kind) -> PartName {

@@ -1,17 +1,22 @@
 // What the trainees have done in a plant, newest first.
 import locale
 import extra/data_table { DataTable }
-import ../../src/history
+import ../../src/history { LogRow }
+import ./namesakes { Addresses, told_apart }
 
-pub view ActivityTable(plant_id: Text) {
+pub view ActivityTable(plant_id: Text, addresses: Addresses) {
   live activity = Server.history.activity(plant_id)
+  live rows = @activity.map(latest => latest.rows.map(row => {
+    LogRow { ..row, trainee: told_apart(addresses, row.trainee_id, row.trainee) }
+  }))
+
   live columns = [
     data_table.column("trainee", "Trainee", filter: true),
     data_table.column("deed", "What happened", filter: true),
     data_table.column("part", "Part", filter: true),
     data_table.column("at", "When"),
   ]
-  live table = data_table.table(@activity?.rows, row => "{row.position}", @columns)
+  live table = data_table.table(@rows, row => "{row.position}", @columns)
 
   <DataTable table={@table} label="Activity" empty="Nothing has happened here yet.">
     view cell(row, field) {

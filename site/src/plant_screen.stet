@@ -1,12 +1,14 @@
 // One plant, as an instructor sees it.
 import icons { Icon }
 import widgets/tabs
-import ../../src/history
+import ../../src/history { RequestRow }
+import ../../src/people
 import ../../src/plants { PlantView, Warned }
 import ./activity_table { ActivityTable }
 import ./assign_form { AssignForm }
 import ./floor_tab { FloorTab }
 import ./lock_table { LockTable }
+import ./namesakes { Addresses, told_apart }
 import ./plant_menu { PlantMenu }
 import ./request_table { RequestTable }
 import ./shell { Shell }
@@ -14,7 +16,9 @@ import ./shell { Shell }
 type Tab = floor | locks | requests | activity
 
 view PlantScreen(id: Text, edit tab: Tab = :floor) at "/plants/{id}" in Shell {
-  live plant = await Server.plants.one(id)
+  live saved = await Server.plants.one(id)
+  live addresses = await Server.people.namesakes()
+  live plant = namesakes.with_addresses(@saved, @addresses)
   live has_conveyor = not @plant.floor.circuit.layout.ids_of(:conveyor).is_empty()
   var is_assigning = false
 
@@ -49,8 +53,8 @@ view PlantScreen(id: Text, edit tab: Tab = :floor) at "/plants/{id}" in Shell {
     match @tab {
       :floor => <FloorTab plant={@plant}/>
       :locks => <LockTable shown={@plant}/>
-      :requests => <AllRequests plant_id={id}/>
-      :activity => <ActivityTable plant_id={id}/>
+      :requests => <AllRequests plant_id={id} addresses={@addresses}/>
+      :activity => <ActivityTable plant_id={id} addresses={@addresses}/>
     }
   </tabs.Panel>
   if @is_assigning {
@@ -84,8 +88,11 @@ view TabLabel(tab: Tab, plant: PlantView) {
   }
 }
 
-view AllRequests(plant_id: Text) {
-  live rows = Server.history.requests(plant_id)
+view AllRequests(plant_id: Text, addresses: Addresses) {
+  live requests = Server.history.requests(plant_id)
+  live rows = @requests.map(all => all.map(row => {
+    RequestRow { ..row, trainee: told_apart(addresses, row.trainee_id, row.trainee) }
+  }))
 
   <RequestTable plant_id={plant_id} rows={@rows}/>
 }

@@ -1,10 +1,12 @@
 // One request for clearance, on the plant as it stood then.
 import locale
-import ../../src/history
+import ../../src/history { RequestRow }
+import ../../src/people
 import ./badges { AnswerBadge }
 import ./board { Board }
 import ./diagram { Focus }
 import ./live_routes { LiveRoutes }
+import ./namesakes
 import ./shell { Shell }
 import ../../src/account
 
@@ -18,10 +20,13 @@ view ReplayScreen(
   live request = @replay.request
   live focus = Focus { trainee_id, conveyor_id: @replay.conveyor_id, is_traced: true }
 
-  <title>"{@request.trainee}'s request"</title>
   <header>
     <hgroup>
-      <h1>"{@request.trainee}'s request for {@request.conveyor}"</h1>
+      if @me.role is :trainee {
+        <Heading trainee={@request.trainee} conveyor={@request.conveyor}/>
+      } else {
+        <InstructorsHeading request={@request}/>
+      }
       <p>
         <AnswerBadge is_granted={@request.is_granted}/>
         " This is the plant as it stood on {locale.date_time(@request.at)}."
@@ -37,4 +42,17 @@ view ReplayScreen(
     <Board floor={@replay.floor} focus={@focus}/>
     <aside><LiveRoutes floor={@replay.floor} focus={@focus}/></aside>
   </div>
+}
+
+view Heading(trainee: Text, conveyor: Text) {
+  <title>"{trainee}'s request"</title>
+  <h1>"{trainee}'s request for {conveyor}"</h1>
+}
+
+// A trainee would be refused this query.
+view InstructorsHeading(request: RequestRow) {
+  live addresses = Server.people.namesakes()
+  live trainee = namesakes.told_apart(@addresses else Map(), request.trainee_id, request.trainee)
+
+  <Heading trainee={@trainee} conveyor={request.conveyor}/>
 }
