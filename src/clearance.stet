@@ -77,6 +77,16 @@ pub fn hand_back(edit plant: Plant, trainee_id: Str, is_repaired: Bool) {
 
 // Trainees can't see a closed plant, so nobody may go on working in one. Their locks stay.
 pub fn close(edit plant: Plant) {
+  claim identical(plant, Plant { ..old plant, jobs: plant.jobs, is_closed: true })
+  claim if is_sound(old plant) { is_sound(plant) }
+  claim every id: Text { plant.jobs.has(id) == (old plant).jobs.has(id) }
+  claim every id, job in plant.jobs {
+    (old plant).jobs.get(id) is some(was)
+      and job.conveyor_id == was.conveyor_id
+      and job.repair == was.repair
+      and job.stage == if was.stage is :cleared { :shut_out } else { was.stage }
+  }
+
   plant.is_closed = true
   for _, edit job in plant.jobs {
     if job.stage is :cleared { job.stage = :shut_out }

@@ -119,6 +119,14 @@ export mutation set_closed(
   is_closed: Bool,
   named_ids: List<Text>? = none,
 ) {
+  claim if succeeds and is_closed {
+    (old db).plants.row(id) is some(was)
+      and db.plants.row(id) is some(closed)
+      and closed.is_closed
+      and identical(closed.circuit, was.circuit)
+      and every _, job in closed.jobs { job.stage is not :cleared }
+  }
+
   var plant = access.plant_to_run(db, staff, id)
   if named_ids is some(named)
       and plant.jobs.any((trainee_id, job) => job.stage is :cleared and not named.has(trainee_id)) {

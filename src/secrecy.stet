@@ -6,6 +6,7 @@ import ./history
 import ./plant { Fault, Job, Plant }
 import ./requests
 import ./state { State }
+import ./warnings
 import ./work
 
 // A refusal could give a secret away too.
@@ -147,6 +148,27 @@ pub fn hand_back_hides_faults(
 
   other = with_faults(db, faults) else return proof_only(true)
   agree(db, other, it => requests.hand_back(edit it, edit tx, plant_id, conveyor, is_repaired))
+}
+
+pub fn warnings_hide_faults(db: State, faults: Faults, user: User) -> ProofOnly<Bool>
+    fails nothing {
+  claim result
+
+  other = with_faults(db, faults) else return proof_only(true)
+  agree(db, other, it => warnings.mine(user, it))
+}
+
+pub fn answer_hides_faults(
+  db: State,
+  faults: Faults,
+  edit tx: Tx,
+  plant_id: Text,
+  request_number: Int,
+) -> ProofOnly<Bool> fails nothing {
+  claim result
+
+  other = with_faults(db, faults) else return proof_only(true)
+  agree(db, other, it => warnings.answer(edit it, edit tx, plant_id, request_number))
 }
 
 // Trying to move a switch tells her whether that one is stuck, and nothing about the others.

@@ -42,13 +42,44 @@ pub fn State.save(edit self, id: Str, take plant: Plant, now: Moment) {
 
 // Logs each clearance that has been withdrawn since the plant was saved, and warns its trainee.
 fn State.warn_of_withdrawals(edit self, plant_id: Str, saved: Plant, plant: Plant, now: Moment) {
+  claim identical(self, State { ..old self, warnings: @warnings, log: @log })
+  claim keeps_entries(old self, self)
+  claim every key: WarningKey {
+    if key.0 == plant_id and new_warning(saved, plant, key.1) is some(warning) {
+      (old @warnings).row(key) is none and @warnings.row(key) == Private(key.1, warning)
+    } else {
+      identical(@warnings.row(key), (old @warnings).row(key))
+    }
+  }
+
   for trainee_id, job in plant.jobs {
-    reason = job.stage.withdrawal() else continue
-    if saved.jobs.get(trainee_id)?.stage != :cleared { continue }
-    entry = Entry(now, :withdrawn, plant.circuit, job.conveyor_id)
-    warning = Warning { plant: plant.name, conveyor: entry.part, reason }
+    invariant keeps_entries(old self, self)
+    invariant every key: WarningKey {
+      if key.0 == plant_id
+          and not _rest.has(key.1)
+          and new_warning(saved, plant, key.1) is some(warning) {
+        (old @warnings).row(key) is none and @warnings.row(key) == Private(key.1, warning)
+      } else {
+        identical(@warnings.row(key), (old @warnings).row(key))
+      }
+    }
+
+    warning = new_warning(saved, plant, trainee_id) else continue
     @warnings.insert((plant_id, trainee_id), Private(trainee_id, warning))
-    @add_to_log(plant_id, trainee_id, entry)
+    @add_to_log(plant_id, trainee_id, Entry(now, :withdrawn, plant.circuit, job.conveyor_id))
+  }
+}
+
+fn new_warning(saved: Plant, plant: Plant, trainee_id: Str) -> Warning? {
+  job = try plant.jobs.get(trainee_id)
+  reason = try job.stage.withdrawal()
+  if saved.jobs.get(trainee_id)?.stage != :cleared { return none }
+  Warning { plant: plant.name, conveyor: plant.circuit.layout.name_of(job.conveyor_id), reason }
+}
+
+spec fn keeps_entries(before: State, after: State) -> Bool {
+  every key: (Text, Int) {
+    before.log.row(key) is none or identical(after.log.row(key), before.log.row(key))
   }
 }
 

@@ -32,6 +32,25 @@ export query mine(user: User?, db: State) -> List<OwnWarning>? by anyone {
 // She has pressed "I've stopped work". If she has already answered this warning, as on another
 // device, nothing happens.
 export mutation answer(edit db: State, edit tx: Tx, plant_id: Text, request_number: Int) {
+  spec key = (plant_id, old tx.user_id)
+  spec next_entry = (plant_id, (old db).log.count_under(plant_id))
+
+  // It's never refused, and leaves every job, lock and switch as it was.
+  claim succeeds and identical(db, State { ..old db, warnings: db.warnings, log: db.log })
+  claim db.warnings.differs_only_at(old db.warnings, key)
+  claim if (old db).warnings.row(key)?.owner == old tx.user_id {
+    db.warnings.has(key) == (request_number != last_request(old db, plant_id, tx.user_id))
+  }
+
+  // It's logged once, and only if it ends a warning.
+  claim if db.warnings.has(key) == (old db).warnings.has(key) {
+    identical(db.log, old db.log)
+  } else {
+    db.log.differs_only_at(old db.log, next_entry)
+      and db.log.row(next_entry) is some(stored)
+      and access.read_own_record(tx, stored)?.deed == :stopped_work
+  }
+
   warning = access.own_warning(db, tx, plant_id) else return
   if request_number != last_request(db, plant_id, tx.user_id) { return }
   db.warnings.remove((plant_id, tx.user_id))

@@ -1,5 +1,6 @@
 // A trainee's side of the app. A change goes by `tx.user_id`, which is who the rules judge.
 import server/backend { Tx, User }
+import server/private_rows { Private }
 import ../share/floor { Floor }
 import ./access
 import ./account
@@ -141,6 +142,15 @@ export mutation hang_lock(edit db: State, edit tx: Tx, plant_id: Text, switch_id
     db.plants.row(plant_id) is some(now) and now.circuit.has_lock(switch_id, tx.user_id)
   }
 
+  // The store's rules ask for this too. It's quicker to prove here.
+  claim if succeeds
+      and (old db).plants.row(plant_id) is some(was)
+      and db.plants.row(plant_id) is some(now) {
+    db.plants.differs_only_at(old db.plants, plant_id) and every is_instructor: Bool {
+      plant_rules.jobs_go_in_order(was, now, tx.user_id, is_instructor)
+    }
+  }
+
   var plant = access.plant_to_work_in(db, tx.user_id, plant_id)
   allowance.check_move_left(db, tx)
   switching.hang_lock(edit plant, switch_id, tx.user_id, tx.now)
@@ -162,6 +172,17 @@ export mutation remove_lock(edit db: State, edit tx: Tx, plant_id: Text, switch_
       and (old db).plants.row(plant_id) is some(was)
       and was.circuit.has_lock(switch_id, tx.user_id) {
     succeeds or was.is_closed or was.jobs.get(tx.user_id)?.stage == :cleared
+  }
+
+  // The store's rules ask for this too. It's quicker to prove here.
+  claim if succeeds
+      and (old db).plants.row(plant_id) is some(was)
+      and db.plants.row(plant_id) is some(now) {
+    db.plants.differs_only_at(old db.plants, plant_id) and every id: Text {
+      if plant_rules.warning_owed(was, now, id, tx.user_id) is some(owed) {
+        db.warnings.row((plant_id, id)) == Private(id, owed)
+      }
+    }
   }
 
   var plant = access.plant_to_work_in(db, tx.user_id, plant_id)
