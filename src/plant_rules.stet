@@ -3,7 +3,7 @@
 // can't be in both.
 import ../share/layout { Kind }
 import ./plant { Job, Plant, Stage }
-import ./records { Request, Warning }
+import ./records { Deed, Entry, Request, Warning }
 
 // A lock goes only on a switch that's off, and that part then stays a switch, and stays off.
 pub fn locked_switches_stay_off(was: Plant, now: Plant) -> Bool {
@@ -28,6 +28,24 @@ pub fn stuck_switches_stay_put(was: Plant, now: Plant) -> Bool {
   was.stuck.all((id, _) => {
     not now.circuit.layout.parts.has(id) or now.circuit.off.has(id) == was.circuit.off.has(id)
   })
+}
+
+// At most one switch moves, and `entry` says which one, and which way.
+pub fn only_logged_switch_moves(was: Plant, now: Plant, entry: Entry?) -> Bool {
+  now.circuit.off.all(
+    id => was.circuit.off.has(id) or is_sole_move(was, now, id, :turned_off, entry)
+  )
+    and was.circuit.off.all(
+      id => now.circuit.off.has(id) or is_sole_move(was, now, id, :turned_on, entry)
+    )
+}
+
+fn is_sole_move(was: Plant, now: Plant, id: Int, deed: Deed, entry: Entry?) -> Bool {
+  entry is some(logged)
+    and logged.deed == deed
+    and logged.part == now.circuit.layout.name_of(id)
+    and was.circuit.off.all(other => other == id or now.circuit.off.has(other))
+    and now.circuit.off.all(other => other == id or was.circuit.off.has(other))
 }
 
 // Trainees are shown a stuck switch from the moment that it's marked as found.

@@ -19,6 +19,7 @@ const unanswered = `You have a "Stop work" warning here. Press "I've stopped wor
 export mutation ask(edit db: State, edit tx: Tx, plant_id: Text, conveyor: Seen<Int>) -> Bool {
   spec her_id = old tx.user_id
   spec key = (plant_id, her_id, (old db).requests.count_under((plant_id, her_id)) + 1)
+  claim state.moves_no_switch(old db, db, except: none)
   claim succeeds
     == (access.workplace(old db, her_id, plant_id) is some(was)
       and was.jobs.get(her_id) is some(job)
@@ -118,6 +119,7 @@ export mutation hand_back(
   conveyor: Seen<Int>,
   is_repaired: Bool,
 ) {
+  claim state.moves_no_switch(old db, db, except: none)
   claim succeeds
     == (access.workplace(old db, tx.user_id, plant_id) is some(was)
       and was.jobs.get(tx.user_id) is some(job)

@@ -97,6 +97,22 @@ test "a screen that still shows her old conveyor can't get a clearance" with sce
   })
 }
 
+test "handing back leaves every switch where it was" with scenarios {
+  play(() => {
+    quarry = loaded_quarry()
+    ann = quarry.trainee("ann", :crusher_belt)
+    _ = ann.send(Server.work.turn(quarry.id, QuarryPart.main_breaker.id(), false))
+    lock_off(ann, quarry, [:feeder_1])
+    expect ann.send(asking(quarry, :crusher_belt))
+    belt = Seen.of(QuarryPart.crusher_belt.id())
+    ann.send(Server.requests.hand_back(quarry.id, belt, each(false, true)))
+
+    off = ann.send(Server.work.my_job(quarry.id)).floor.circuit.off
+    expect QuarryPart.all.filter(part => off.has(part.id()))
+      == [:main_breaker, :feeder_1, :changeover, :standby_breaker, :battery_switch]
+  })
+}
+
 // ## Losing the server
 
 const unconfirmed = "Clearance can't be confirmed"

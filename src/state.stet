@@ -254,6 +254,15 @@ pub State is saved_state.Stored {
     kept_hidden = tx.keeps_rule("a stuck switch is found only by a logged try", were_tried)
     proved require kept_hidden
 
+    moves_are_logged = plants.all_changes(before.plants, (id, was, now) => {
+      entry = first_logged(before, after, tx, id)
+      tx.role >= Role.instructor.rank()
+        or plant_rules.only_logged_switch_moves(was else no_plant, now else no_plant, entry)
+    })
+
+    kept_moves = tx.keeps_rule("a trainee moves a switch only by a logged turn", moves_are_logged)
+    proved require kept_moves
+
     // An earlier release may have saved more than these limits.
     today = records.trainee_day(tx.user_id, tx.now)
     few_requests = requests.count_by(it => it.asked, today)
@@ -309,6 +318,17 @@ pub fn is_callers_request(
     and number == before.requests.count_under((plant_id, trainee_id)) + 1
     and request.at == tx.now
     and plant_rules.is_true_record(was, trainee_id, request)
+}
+
+// The rules can't tell which call made a change, so each of a trainee's claims this.
+pub spec fn moves_no_switch(before: State, after: State, except: (Text, Int)?) -> Bool {
+  every plant_id: Text {
+    every id: Int {
+      except == (plant_id, id)
+        or after.plants.row(plant_id)?.circuit.off.has(id)
+          == before.plants.row(plant_id)?.circuit.off.has(id)
+    }
+  }
 }
 
 // The first entry that a change adds to a plant's log, if it's filed under the caller.

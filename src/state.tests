@@ -119,7 +119,8 @@ test "a plant isn't saved with a lock on a live switch, even if it had one alrea
 
 test "only a switch is off or stuck" {
   (rule, id) = ("only a switch is off or stuck", each(0, 2, 99))
-  expect mill_verdict("ann", mill => { mill.circuit.off.add(id) }) == rule
+  expect mill_verdict("ida", instructor, mill => { mill.circuit.off.add(id) }) == rule
+  expect turning([id], "bo", :turned_off, id) == rule
   expect mill_verdict("ida", instructor, mill => mill.stuck[id] = :hidden) == rule
 }
 
@@ -134,6 +135,36 @@ test "only its owner hangs a lock or removes it" {
 test "a stuck switch doesn't move" {
   rule = "a stuck switch doesn't move"
   expect mill_verdict("ida", instructor, mill => { mill.circuit.off.add(3) }) == rule
+}
+
+// Bo turns these switches the other way, with none locked or stuck, and logs this.
+fn turning(ids: [Int], trainee_id: Str, deed: Deed, logged_id: Int) -> Text {
+  var mill = Plant { ..sample_mill(), stuck: Map() }
+  mill.circuit.locks.clear()
+  verdict("bo", 0, state_with(mill), it => {
+    _ = it.plants.update("mill", turned => {
+      for id in ids {
+        if mill.circuit.off.has(id) {
+          turned.circuit.off.swap_remove(id)
+        } else {
+          turned.circuit.off.add(id)
+        }
+      }
+    })
+
+    it.add_to_log("mill", trainee_id, Entry(Moment.epoch(), deed, mill.circuit, logged_id))
+  })
+}
+
+test "a trainee moves a switch only by a logged turn" {
+  rule = "a trainee moves a switch only by a logged turn"
+  (id, other_id, deed, other_deed) =
+    each((1, 3, Deed.turned_on, Deed.turned_off), (3, 1, Deed.turned_off, Deed.turned_on))
+  expect turning([id], "bo", deed, id) == saved
+  expect turning([id], "bo", :handed_back, id) == rule
+    and turning([id], "bo", other_deed, id) == rule
+  expect turning([id], "bo", deed, other_id) == rule and turning([id], "ann", deed, id) == rule
+  expect turning([id, other_id], "bo", deed, id) == rule
 }
 
 // Bo marks switch 3 as found, and logs this.

@@ -88,7 +88,8 @@ export mutation turn(
       and (now.circuit.off.has(switch_id) == is_on) == (result is :stuck)
   }
 
-  // She finds only the switch that she tried.
+  // She moves and finds only the switch that she tried.
+  claim state.moves_no_switch(old db, db, except: (plant_id, switch_id))
   claim if succeeds {
     (old db).plants.row(plant_id) is some(was)
       and db.plants.row(plant_id) is some(now)
@@ -109,6 +110,16 @@ export mutation turn(
     db.plants.differs_only_at(old db.plants, plant_id) and every is_instructor: Bool {
       plant_rules.jobs_go_in_order(was, now, tx.user_id, is_instructor)
     }
+  }
+
+  claim if succeeds
+      and (old db).plants.row(plant_id) is some(was)
+      and was.circuit.off.has(switch_id) == is_on
+      and result is not :stuck {
+    db.log.row((plant_id, (old db).log.count_under(plant_id))) is some(stored)
+      and access.read_own_record(tx, stored) is some(entry)
+      and entry.deed == (if is_on { :turned_on } else { :turned_off })
+      and entry.part == was.circuit.layout.name_of(switch_id)
   }
 
   claim if succeeds and result is :stuck {
@@ -134,6 +145,7 @@ export mutation turn(
 }
 
 export mutation hang_lock(edit db: State, edit tx: Tx, plant_id: Text, switch_id: Int) {
+  claim state.moves_no_switch(old db, db, except: none)
   claim succeeds
     == (access.workplace(old db, tx.user_id, plant_id) is some(was)
       and switching.can_hang_lock(was, switch_id, tx.user_id)
@@ -159,6 +171,7 @@ export mutation hang_lock(edit db: State, edit tx: Tx, plant_id: Text, switch_id
 }
 
 export mutation remove_lock(edit db: State, edit tx: Tx, plant_id: Text, switch_id: Int) {
+  claim state.moves_no_switch(old db, db, except: none)
   claim succeeds
     == (access.workplace(old db, tx.user_id, plant_id) is some(was)
       and switching.can_remove_lock(was, switch_id, tx.user_id))
