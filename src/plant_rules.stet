@@ -53,6 +53,23 @@ pub fn finds_a_fault(was: Plant, now: Plant) -> Bool {
   now.stuck.any((id, fault) => fault is :found and was.stuck.get(id) != :found)
 }
 
+// A found switch is never hidden again. It stops being stuck only if it's taken out of the plant,
+// or by a change that's just for freeing it.
+pub fn found_faults_stay_shown(was: Plant, now: Plant) -> Bool {
+  was.stuck.all((id, fault) => {
+    if fault is :hidden or not now.circuit.layout.parts.has(id) { return true }
+    now.stuck.get(id) == :found or (not now.stuck.has(id) and changes_only_faults(was, now))
+  })
+}
+
+fn changes_only_faults(was: Plant, now: Plant) -> Bool {
+  now.name == was.name
+    and now.circuit == was.circuit
+    and now.is_closed == was.is_closed
+    and was.jobs.all((id, _) => now.jobs.has(id))
+    and now.jobs.all((id, job) => was.jobs.get(id) == job or is_rightly_withdrawn(now, id, job))
+}
+
 pub fn cleared_work_is_isolated(plant: Plant) -> Bool {
   // This is the harm that the app exists to prevent, said without the search that looks for it.
   claim if result {

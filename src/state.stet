@@ -254,6 +254,10 @@ pub State is saved_state.Stored {
     kept_hidden = tx.keeps_rule("a stuck switch is found only by a logged try", were_tried)
     proved require kept_hidden
 
+    stay_shown = all_plant_changes(before, after, plant_rules.found_faults_stay_shown)
+    kept_shown = tx.keeps_rule("a found switch stays shown until it's freed or removed", stay_shown)
+    proved require kept_shown
+
     moves_are_logged = plants.all_changes(before.plants, (id, was, now) => {
       entry = first_logged(before, after, tx, id)
       tx.role >= Role.instructor.rank()

@@ -3,9 +3,10 @@
 import ../share/circuit { Lock, lock_off }
 import ../share/paths { Cable }
 import ./clearance { with_ann_cleared }
-import ./plant { Job, Reason, Stage }
+import ./plant { Fault, Job, Reason, Stage }
 import ./records { Deed }
 import ./switching { small_plant }
+import ./wiring
 
 const instructor = Role.instructor.rank()
 
@@ -180,6 +181,27 @@ test "a stuck switch is found only by a logged try" {
   expect finding("bo", :locked) == rule and finding("ann", :found_stuck) == rule
   expect mill_verdict("bo", mill => mill.stuck[3] = :found) == rule
   expect mill_verdict("ida", instructor, mill => mill.stuck[1] = :found) == rule
+}
+
+test "a found switch stays shown until it's freed or removed" {
+  rule = "a found switch stays shown until it's freed or removed"
+  found = state_with(Plant { ..sample_mill(), stuck: Map.of([3], id => (id, Fault.found)) })
+  expect mill_verdict("bo", each(0, instructor), found, mill => mill.stuck[3] = :hidden) == rule
+  expect mill_verdict("ida", instructor, found, mill => mill.stuck.clear()) == saved
+  expect saved == mill_verdict("ida", instructor, found, mill => wiring.remove_part(edit mill, 3))
+
+  // Nor is it freed along the way by a change that's for something else.
+  other_change = each(0..5)
+  expect rule == mill_verdict("ida", instructor, found, mill => {
+    mill.stuck.clear()
+    match other_change {
+      0 => mill.name = "Old mill"
+      1 => mill.is_closed = true
+      2 => mill.circuit.layout.cables.clear()
+      3 => mill.jobs["bo"].repair = "A new belt"
+      else => _ = mill.jobs.swap_remove("bo")
+    }
+  })
 }
 
 test "a trainee does only her own job" {

@@ -47,6 +47,11 @@ export query my_jobs(user: User, db: State) -> List<JobSummary> {
 
 export query my_job(user: User, db: State, plant_id: Text) -> JobView {
   claim succeeds == (access.workplace(db, user.id, plant_id) is not none)
+  claim if succeeds and db.plants.row(plant_id) is some(saved) {
+    every id: Int {
+      result.floor.stuck.has(id) == (saved.stuck.get(id) == :found)
+    }
+  }
 
   plant = access.plant_to_work_in(db, user.id, plant_id)
   JobView {

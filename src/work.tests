@@ -85,3 +85,19 @@ test "a stuck switch looks sound until someone tries it" with scenarios, test_ta
     expect lock_off(bo, quarry, [:feeder_1]) fails e and e.message.contains("Feeder 1 is on.")
   })
 }
+
+test "a stuck switch stays shown as a lock comes and goes, until it's freed"
+    with scenarios, test_tabs {
+  play(() => {
+    (quarry, id) = (loaded_quarry(), QuarryPart.battery_switch.id())
+    quarry.instructor.send(Server.exercise.set_stuck(quarry.id, id, true))
+    (ann, bo) = (quarry.trainee("ann", :loadout_belt), quarry.trainee("bo", :stacker_belt))
+    tab = open_job(ann, quarry)
+    click_each(tab, ["Off Battery switch", "Turn on", "Hang my lock", "Remove my lock"])
+    expect tab.is_visible("It's stuck off. It can still be locked.")
+    expect tab.is_visible("Stuck") and open_job(bo, quarry).is_visible("Stuck")
+
+    quarry.instructor.send(Server.exercise.set_stuck(quarry.id, id, false))
+    expect becomes_true(5s, () => not tab.is_visible("Stuck"))
+  })
+}
