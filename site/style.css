@@ -58,6 +58,7 @@
 .switch-card .row { --gap: .5rem }
 .switch-card button { flex: 1 }
 .switch-card button.lock { flex-basis: 100%; background: var(--own); color: white }
+.lock-line strong { flex: 1; min-width: 0 }
 .crew-row { display: grid; grid-template-columns: 1fr auto; gap: .15rem .5rem; align-items: center; padding-top: .75rem; border-top: 1px solid var(--border) }
 .crew-row > :is(.badge, .row) { justify-self: end; font-size: .8rem }
 .crew-row > small.danger { grid-column: 1 / -1 }

@@ -1,6 +1,7 @@
 import calls { Seen }
 import test_tabs { BrowserTab, css }
-import server/scenarios { TestClient, becomes_true }
+import server/scenarios { TestClient, becomes_true, wait }
+import ./account { sign_in_by_form }
 import ./design
 import ./exercise { Quarry, loaded_quarry }
 import ./history
@@ -139,6 +140,57 @@ test "a warning reaches whichever screen she has open" with scenarios, test_tabs
     tab = ann.open_tab(([job, replay] + others)[each(0..8)])
     join_battery(quarry)
     expect becomes_true(5s, () => warnings_on(tab) == [rewired])
+  })
+}
+
+test "Back doesn't take her warning away, even offline" with scenarios, test_tabs {
+  play(() => {
+    (quarry, ann) = ann_at_work()
+    tab = ann.open_tab("/")
+    tab.click("Crusher belt")
+    join_battery(quarry)
+    expect becomes_true(5s, () => warnings_on(tab) == [rewired])
+    tab.set_network(:offline)
+    tab.back()
+    expect not becomes_true(1m, () => warnings_on(tab) != [rewired])
+  })
+}
+
+test "her warning is hidden when her session ends, and new ones come once she signs in again"
+    with scenarios, test_tabs {
+  play(() => {
+    (quarry, ann) = ann_at_work()
+    (tab, ann_id) = (open_job(ann, quarry), id_of(quarry.instructor, "ann"))
+    is_warned_first = each(true, false)
+    if is_warned_first { join_battery(quarry) }
+    for is_disabled in [true, false] {
+      quarry.instructor.send(Server.people.set_disabled(ann_id, is_disabled))
+    }
+
+    expect becomes_true(1m, () => tab.is_visible("Your session has ended."))
+    expect warnings_on(tab).is_empty()
+    sign_in_by_form(tab, "ann", "a-password")
+    wait(5s)
+    if not is_warned_first { join_battery(quarry) }
+    expect becomes_true(5s, () => warnings_on(tab) == [rewired])
+  })
+}
+
+test "warnings from two plants are answered one at a time" with scenarios, test_tabs {
+  play(() => {
+    (quarry, ann) = ann_at_work()
+    second = Quarry { ..quarry, id: quarry.instructor.send(Server.plants.make_copy(quarry.id)) }
+    give_ann(second, :crusher_belt)
+    join_battery(quarry)
+    lock_off(ann, second, [:feeder_1])
+    expect ann.send(asking(second, :crusher_belt))
+    join_battery(second)
+
+    tab = ann.open_tab("/")
+    in_copy = rewired.replace("Quarry", "Quarry (copy)")
+    expect warnings_on(tab) == [rewired, in_copy]
+    tab.click(css(".stop-work > :first-child button"))
+    expect warnings_on(tab) == [in_copy]
   })
 }
 
