@@ -58,6 +58,14 @@ def exercise():
         call("work/hang_lock", plant_id=plant_id, switch_id=switch_id)
         assert call("requests/ask", plant_id=plant_id, conveyor=ids[-1]) is True
 
+    # Closing it stops her work, and leaves all of those locks.
+    call("plants/set_closed", id=plant_id, is_closed=True, named_ids=[me])
+    assert len(call("plants/one", id=plant_id)["floor"]["circuit"]["locks"]) == len(ids) - 2
+    [warning] = call("warnings/mine")
+    assert warning["reason"] == "closed"
+    call("warnings/answer", plant_id=plant_id, request_number=warning["request_number"])
+    assert call("warnings/mine") == []
+
 
 settings = {**os.environ, "DATA": "data", "ADMIN_EMAIL": EMAIL, "ADMIN_PASSWORD": PASSWORD}
 with subprocess.Popen([os.environ["PROGRAM"]], env=settings, stdout=subprocess.PIPE) as server:
