@@ -125,12 +125,17 @@ pub fn refusal_count(db: State, _instructor: Staff, plant_id: Str) -> Int {
 
 // Her unanswered warnings, each with its plant's id. She needn't have a job there any more.
 pub fn own_warnings(db: State, user: User) -> List<(Text, Warning)> {
-  db.warnings
-    .all_with_key(it => it.trainee, user.id)
-    .to_list()
-    .filter_map((((plant_id, _), stored)) => {
-      some((plant_id, copy try read_record(user, stored)))
-    })
+  claim every found in result { db.warnings.has((found.0, user.id)) }
+  claim every plant_id: Text {
+    if db.warnings.row((plant_id, user.id))?.owner == user.id {
+      any found in result { found.0 == plant_id }
+    }
+  }
+
+  db.warnings.all_with_key(it => it.trainee, user.id).keys().filter_map(key => {
+    stored = try db.warnings.get(key)
+    some((key.0, copy try read_record(user, stored)))
+  })
 }
 
 pub fn own_warning(db: State, tx: Tx, plant_id: Str) -> Warning? {

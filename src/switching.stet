@@ -93,7 +93,9 @@ pub fn remove_lock(edit plant: Plant, id: Int, owner_id: Str) {
 
 // A switch sticks where it is, whether that's on or off.
 pub fn set_stuck(edit plant: Plant, id: Int, is_stuck: Bool) {
-  claim every other: Int { other == id or plant.stuck.get(other) == (old plant).stuck.get(other) }
+  claim every other: Int {
+    other == id or plant.stuck.get(other) == (old plant).stuck.get(other)
+  }
 
   _ = switch_name(plant, id)
   if not is_stuck {

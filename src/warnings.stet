@@ -16,6 +16,18 @@ pub data OwnWarning {
 
 // Every screen asks for these, so a visitor isn't refused, but gets none in place of a list.
 export query mine(user: User?, db: State) -> List<OwnWarning>? by anyone {
+  // She's sent each of her own warnings, and no other.
+  claim if user is some(her) {
+    succeeds
+      and result is some(sent)
+      and (every own in sent { db.warnings.has((own.plant_id, her.id)) })
+      and every plant_id: Text {
+        if db.warnings.row((plant_id, her.id))?.owner == her.id {
+          any own in sent { own.plant_id == plant_id }
+        }
+      }
+  }
+
   trainee = try user
   access.own_warnings(db, trainee).map(((plant_id, warning)) => {
     request_number = last_request(db, plant_id, trainee.id)
