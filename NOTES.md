@@ -36,15 +36,15 @@ None.
 - Each withdrawal is logged, and puts a "Stop work" warning at the top of her every screen. It gives the reason, and the names that the plant and the conveyor had then. Her job's screen gives the reason too.
 - A warning stays until she presses "I've stopped work", whatever becomes of the plant or her job, and it holds up no instructor. The plant's page lists who hasn't pressed it.
 - Pressing it is logged once, and changes no job, lock or switch. Until then her requests in that plant are turned away, and aren't recorded.
-- Within a minute of losing the server, her page says "Clearance can't be confirmed" in place of saying that she's cleared, until it has caught up. The clearance itself is unchanged.
+- Within a minute of losing the server, her page says "Clearance can't be confirmed" in place of saying that she's cleared, until it has caught up. The clearance itself is unchanged, and so is her table of past requests. A screen that opens on a clearance says that it's checking until the server has confirmed it.
 - A switch sticks where it is. One that's stuck off can still be locked. Once a trainee has tried it, everyone in the plant sees that it's stuck.
 - An instructor may give a job that can't be isolated, and is warned of it.
 - A trainee has one job in a plant at a time, and several may share a conveyor. A new job replaces her old one and leaves her locks, but isn't given while she's cleared.
 - An invitation isn't removed while a job names it.
 - Of the others' jobs, a trainee sees only the unfinished ones: who, which conveyor, and whether they're cleared.
 - A plant has up to 12 by 10 parts, each with a name of its own, and up to 200 cables. Case, extra spaces and invisible characters don't make a name different.
-- Two people may have one name. Where two accounts' names read the same, as parts' names do, an instructor sees each one's email address beside it.
-- A plant is never deleted. Closing one keeps trainees out and withdraws every clearance, so each has to ask again once it reopens. If anyone is cleared, the page first names them and asks the instructor to confirm.
+- Two people may have one name. Where two accounts' names read the same, as parts' names do, an instructor sees each one's email address beside it. A lock's tag on the diagram has room only for a first name.
+- A plant is never deleted. Closing one keeps trainees out and withdraws every clearance, so each has to ask again once it reopens. If anyone is cleared, the page first names them and asks the instructor to confirm. If someone else is cleared meanwhile, it stays open and he has to try again.
 - A withdrawal from before there were warnings has none. A clearance in a plant that was already closed by then stays until it's withdrawn.
 - A trainee can still read her own requests and log entries once a plant is closed or her job is taken back. A request shows the plant as it stood then.
 - A copy of a plant has its drawing and its switches as they stand, but no locks, jobs, warnings or records. Its stuck switches are hidden again.

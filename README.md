@@ -2,7 +2,7 @@
 
 A training app where maintenance crews practice cutting every source of power to a conveyor, while other crews work on the same imaginary plant.
 
-An instructor draws the plant, marks switches as stuck and gives out jobs. Each trainee turns off switches, hangs her own locks and asks for clearance. If she's refused, the diagram traces every path that's still live. The instructor follows everyone's locks as they're hung, and can replay any request on the plant as it stood then. NOTES.md has the rules, and who may do what.
+An instructor draws the plant, marks switches as stuck and gives out jobs. Each trainee turns off switches, hangs her own locks and asks for clearance. If she's refused, the diagram traces every path that's still live. The instructor follows everyone's locks as they're hung, and can replay any request on the plant as it stood then. If he rewires or closes the plant under someone who's cleared, she's told to stop work until she answers. NOTES.md has the rules, and who may do what.
 
 ## Starting it
 
@@ -15,10 +15,14 @@ Open http://127.0.0.1:8081, sign in, and press "Load the sample quarry". To try 
 - Nobody is cleared, or stays cleared, while any path of any length connects her conveyor to a source without crossing a switch that she has locked off.
 - Every lock is on a switch that's off. That switch isn't turned on, taken out or made into another kind of part while the lock is there.
 - Only its owner hangs a lock or removes it, and she can't remove it while she's cleared.
-- Only a switch is off or stuck, and a stuck one doesn't move. It's marked as found only in a change that logs the caller's try.
+- Only a switch is off or stuck, and a stuck one doesn't move. It's marked as found only in a change that logs the caller's try. It's never hidden again, and is stuck until an instructor removes it, or frees it in a change that does nothing but mark or free switches.
+- A trainee's change moves at most one switch in a plant, and logs which one and which way.
 - Every job is on a conveyor that's in its plant, and every lock's owner has a job there.
 - A job goes through its stages in order. Only a trainee's own call gets her cleared or refused, and she finishes a repair only under her clearance for it.
-- A clearance lasts until its trainee ends it, or a live path withdraws it. Until then nobody can replace her job or take it back.
+- A clearance lasts until its trainee ends it, or it's withdrawn because a path is live or the plant is closed. Until then nobody can replace her job or take it back.
+- The change that closes a plant leaves nobody cleared in it, and every lock there. Nobody becomes cleared in a closed plant.
+- A change that ends her clearance, unless it's her own handing back or finishing, saves a warning for her with the plant, the conveyor and a true reason. Nothing else adds one.
+- A warning stays as it is until its own trainee answers it, which is logged. Until then no request of hers is recorded in that plant, so she isn't cleared there.
 - A trainee changes only an open plant where she has a job. She can't change its drawing, which switches are stuck, or what anyone was given to repair.
 - A job never becomes cleared or refused without a new recorded request. Each is filed under the trainee who asked, with her conveyor, the plant as it stood, and the right answer, which is the one that her job was given.
 - A recorded request or log entry is never changed or removed, and a plant is never deleted.
@@ -29,37 +33,43 @@ It's proved from these that nothing another trainee may do can make one of her p
 **The server doesn't keep those rules by refusing a trainee** (src/work.stet, src/requests.stet). In an open plant where she has a job, and until she reaches a daily limit, which never stops her from unlocking or handing back:
 - She can turn any switch that isn't stuck, except to turn on one that's locked. If it's stuck she's told so, and only that one is marked as found.
 - She can hang a lock on any switch that's off and doesn't have hers, and can remove any of her own unless she's cleared.
-- A request for her conveyor is answered unless she's already cleared or has finished. She's cleared exactly when no path is live, and the search for one always ends.
+- A request for her conveyor is answered unless she's already cleared, has finished or has a warning there. She's cleared exactly when no path is live, and the search for one always ends.
 - Each answered call adds exactly one record, even for a second refusal. Her reply, her job and that record have the same answer.
 - Once she's cleared, she can finish or hand the clearance back.
+- She moves no switch but the one that she turns, and her job's view has exactly the stuck switches that have been found.
+
+**She can always see and answer her warnings** (src/warnings.stet), whatever has become of the plant or her job. Her list has one for each plant where she's warned, and no other. An answer is never refused, and changes no job, lock or switch. If it's for the warning that she has now, it ends that one and is logged once, and otherwise it does nothing.
 
 **The trace agrees with the answer** (share/tracing.stet). Its list of routes and the parts that it marks are empty exactly when she would be cleared. Each listed route is a live path. Every live path that doesn't double back is marked, as far as the first source that it meets.
 
 **Secrets** (src/secrecy.stet, src/access.stet):
-- An untried stuck switch makes no difference to her job's view, her requests, a replay or the log. Nor does it change the reply to any of her five actions, or a refusal's words, unless she tries to move that very switch.
+- An untried stuck switch makes no difference to her job's view, her requests, her warnings, a replay or the log. Nor does it change the reply to any of her six actions, or a refusal's words, unless she tries to move that very switch.
 - Her job's view is the same whether another trainee has been refused or is still isolating.
-- A recorded request or log entry opens only for the trainee it's filed under, or an instructor.
+- A recorded request, log entry or warning opens only for the trainee it's filed under, or an instructor.
 
 ### Where the proofs stop
 - They trust Stet's store, and that sign-in gives the right user and role. They don't cover a call that panics, or how long one takes.
 - They end at the values that the server returns and that the trace works out. Sending and drawing those is only tested.
 - The first two secrets are proved export by export, so a new export isn't covered until it's added to src/secrecy.stet.
-- The store's rules would let a trainee's call also turn other unlocked switches, or hide a stuck one that has been found. They would let an instructor's save a cable to a missing part. No call does these today, but that isn't proved.
+- The store's rules can't tell which call made a change. So they would let a new call of a trainee's turn a switch, or end her warning, if it logged that. They would also let an instructor's save a cable to a missing part. No call does that today, but it isn't proved.
 - They cover this build's changes, and not the rows that another release saved.
 
 ## What's checked as it runs
 - A new release doesn't start if a saved plant has an unsafe clearance, a lock that's not on an off switch or whose owner has no job, a job that's not on a conveyor, or something other than a switch that's off or stuck.
 - Only an instructor sets someone else's name.
 - Nobody logs more than 5,000 turns and locks in a day.
+- A new warning never takes the place of one that's there.
 - A new part never takes the id of one that's there. The proofs about locks and jobs rely on this check.
 
 ## What's only tested
-- The page. Also that the trace marks nothing but live paths and lists the shortest routes, for which it's compared with a slow model that lists every path in generated plants.
-- That an instructor's valid changes are accepted, and that she's shown every lock and request.
+- The page, including that a warning is on every screen, the question before closing, and "Clearance can't be confirmed", which is tried with generated outages. Also that the trace marks nothing but live paths and lists the shortest routes, for which it's compared with a slow model that lists every path in generated plants.
+- That an instructor's valid changes are accepted, and that she's shown every lock, request and unanswered warning, and each namesake's address.
 - That a request which the network repeats is recorded once, and which sources a refusal's record names.
-- What the log says, and whom its entries are filed under.
+- That each withdrawal is logged, what the log's other entries say, and whom they're filed under.
+- That the warning she's sent has the saved one's names and reason.
 - That each record counts toward the right trainee's day, and that she isn't stopped before her limit.
-- That a trainee's list of jobs has only her own plants and doesn't give away a stuck switch, and that no other reply shows that someone else was refused.
+- That a trainee's list of jobs has only her own plants and doesn't give away a stuck switch, and that no other reply shows that someone else was refused or warned.
+- That a trainee is never sent another's email address.
 - Accounts, roles and invitations, a drawing's limits, drawing on a slow network, crews acting at once, lost replies, crashes, and the largest plant.
 
 ## Finding your way
