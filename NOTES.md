@@ -5,20 +5,20 @@ None.
 
 ## Who may see and do what
 - **A visitor** can sign in, or join as a trainee.
-- **A trainee** sees only the plants where she has a job. There she sees the diagram, everyone's locks, and who is repairing what. She turns switches, hangs and removes her own locks, asks for her own clearance and answers her own "Stop work" warnings.
-- **An instructor** sees every plant, lock, request and warning. Instructors draw plants, turn switches, mark them as stuck and give out jobs, to themselves too.
+- **A trainee** sees only the plants where she has a job. There she sees the diagram, everyone's locks, and who is repairing what. She turns switches, hangs and removes her own locks, tests her conveyor for dead, asks for her own clearance and answers her own "Stop work" warnings.
+- **An instructor** sees every plant, lock, reading, request and warning. Instructors draw plants, turn switches, mark them as stuck or welded and give out jobs, to themselves too.
 - **An admin** is an instructor who also gives out roles.
 
 ## Rules that always hold
-1. Nobody is cleared to work while any path connects her conveyor to a source without crossing a switch that she herself has locked off.
+1. Nobody is cleared to work, or stays cleared, while any path connects her conveyor to a source without crossing an unwelded switch that she herself has locked off.
 2. A lock hangs only on a switch. That switch is off, and can't be turned on, taken out of the plant or made into another kind of part.
 3. Only its owner hangs a lock or removes it.
 4. A stuck switch doesn't move.
 5. Nobody is cleared unless she asked for it herself.
-6. Only an instructor draws a plant, marks a switch as stuck or gives out a job.
+6. Only an instructor draws a plant, marks a switch as stuck or welded, or gives out a job.
 7. A trainee changes nothing in a plant where she has no job. She can still answer her warning there.
 8. Every request for clearance that's answered is recorded, with who asked, her conveyor and the answer that she was given. No record is ever changed or removed.
-9. A trainee never sees another's requests, warnings or email address, or that a switch is stuck before someone has tried it.
+9. A trainee never sees another's requests, readings, warnings or email address, or that a switch is stuck before someone has tried it.
 10. A repair is finished only by its trainee, and only while she's cleared for it.
 11. Every job is on a conveyor that's in its plant, and every lock's owner has a job there.
 12. A clearance lasts until its trainee ends it, or it's withdrawn because a path is live or the plant is closed. Until then her job isn't replaced or taken back.
@@ -26,9 +26,16 @@ None.
 14. Once an instructor closes a plant, nobody is cleared in it, and every lock is still there.
 15. A trainee's call moves no switch but the one that she turns, and that move is logged.
 16. A stuck switch that has been found stays shown until an instructor frees or removes it.
+17. Nobody becomes cleared unless her own latest test of that conveyor read "Dead" and hasn't lapsed.
+18. A trainee is never shown a welded switch that she hasn't found herself. Only a test's reading may hint at it.
 
 ## Other rules
 - Power runs either way along a cable, and through panels and other conveyors. A backup feed always counts as a source.
+- Until her repair is finished she can test for dead, even while she's cleared or has a warning, but not in a closed plant. It reads "Live" if power really reaches her conveyor, whoever has locked what, and otherwise "Dead". It names no switch, moves nothing and is logged with its reading.
+- A test lapses when she hangs or removes a lock in that plant, a cable is added to it, her clearance ends, or her job is replaced or taken back. Nothing else makes it lapse, and lapsing withdraws no clearance.
+- Her card and the crew list show her latest reading, or that she needs to test, even while she's cleared. They show neither once her repair is finished.
+- She's cleared exactly when no path is live and she has a "Dead" that hasn't lapsed. A refusal is recorded with "A path is live", "Not tested dead" or both, which her card, the lists of requests and the replay give.
+- A request from before there were tests never says "Not tested dead", and whoever was cleared then stays cleared.
 - A trainee is shown her live paths only after a refusal or a withdrawal. The trace then follows her changes until she's cleared, and she always has to ask again.
 - While she's cleared, none of her locks in that plant comes off. She finishes the repair or hands the clearance back first.
 - Nobody cuts off another's lock or hands back her clearance, even if she has gone home.
@@ -38,15 +45,19 @@ None.
 - Pressing it is logged once, and changes no job, lock or switch. Until then her requests in that plant are turned away, and aren't recorded.
 - Within a minute of losing the server, her page says "Clearance can't be confirmed" in place of saying that she's cleared, until it has caught up. The clearance itself is unchanged, and so is her table of past requests. A screen that opens on a clearance says that it's checking until the server has confirmed it.
 - A switch sticks where it is. One that's stuck off can still be locked. Once a trainee has tried it, everyone in the plant sees that it's stuck.
-- An instructor may give a job that can't be isolated, and is warned of it.
+- A welded switch turns and takes locks as usual, but always passes power, so a lock on it cuts no path. A switch isn't marked as welded while it's locked or stuck, or as stuck while it's welded. It can be freed at any time.
+- Instructors see welded switches and the true power. A trainee's pages treat one as sound until she finds it, and so do an instructor's for a job of his own.
+- She finds a welded switch when she's refused, or withdrawn by rewiring, while it has her lock and lies on a live path that doesn't double back or pass through a source. It's then shown to her alone, until it's freed or removed, or her job is replaced or taken back.
+- An instructor may give a job that can't be isolated, and is warned of it. Once its trainee is shown her live paths, she's told so too, and to tell him, if one has no switch that she could lock off as far as she knows.
 - A trainee has one job in a plant at a time, and several may share a conveyor. A new job replaces her old one and leaves her locks, but isn't given while she's cleared.
 - An invitation isn't removed while a job names it.
 - Of the others' jobs, a trainee sees only the unfinished ones: who, which conveyor, and whether they're cleared.
 - A plant has up to 12 by 10 parts, each with a name of its own, and up to 200 cables. Case, extra spaces and invisible characters don't make a name different.
+- On the diagram, each cable has a lane of its own, and a gap between parts widens to fit its lanes. Where two cables cross, one hops over the other.
 - Two people may have one name. Where two accounts' names read the same, as parts' names do, an instructor sees each one's email address beside it. A lock's tag on the diagram has room only for a first name.
 - A plant is never deleted. Closing one keeps trainees out and withdraws every clearance, so each has to ask again once it reopens. If anyone is cleared, the page first names them and asks the instructor to confirm. If someone else is cleared meanwhile, it stays open and he has to try again.
 - A withdrawal from before there were warnings has none. A clearance in a plant that was already closed by then stays until it's withdrawn.
-- A trainee can still read her own requests and log entries once a plant is closed or her job is taken back. A request shows the plant as it stood then.
-- A copy of a plant has its drawing and its switches as they stand, but no locks, jobs, warnings or records. Its stuck switches are hidden again.
-- In a day, by UTC, one account may ask for clearance 500 times, and turn or lock switches 5,000 times. Handing back, removing a lock and answering a warning are never limited.
+- A trainee can still read her own requests and log entries once a plant is closed or her job is taken back. A request shows the plant as it stood then. Its replay has only the welded switches that she had found by that answer, even for an instructor.
+- A copy of a plant has its drawing and its switches as they stand, but no locks, jobs, warnings or records. Its stuck and welded switches are hidden again.
+- In a day, by UTC, one account may ask for clearance 500 times, and make 5,000 moves, which are turns, locks and tests. Handing back, removing a lock and answering a warning are never limited.
 - The Activity tab shows a plant's newest 1,000 entries. Instructors' own changes aren't logged.
