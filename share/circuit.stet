@@ -37,6 +37,15 @@ pub fn Circuit.locked_off_by(self, trainee_id: Str) -> List<Int> {
     .filter(id => @layout.has_kind(id, :switch) and @off.has(id))
 }
 
+// The circuit as the power finds it. A welded switch passes power whichever way it's turned, so
+// here it's on, and a lock on it cuts no path.
+pub fn Circuit.with_welds(self, welded: [Int]) -> Circuit {
+  claim identical(result, Circuit { ..self, off: result.off })
+  claim every id: Int { result.off.has(id) == (@off.has(id) and not welded.has(id)) }
+
+  Circuit { ..self, off: @off.filter(id => not welded.has(id)) }
+}
+
 // The brief's rule, word for word. A path is live if it connects the conveyor to a source without
 // crossing a switch that this trainee has locked off. A switch that's merely off doesn't count, and
 // nor does someone else's lock, since either can change while she works.

@@ -72,15 +72,19 @@ pub fn built_from(drawn: Drawn) -> Circuit {
   plant
 }
 
-// Tries every way of going on from `path` to a source, without crossing one of Ann's locks.
-pub fn every_live_path(plant: Circuit, path: List<Int>) -> List<List<Int>> {
+// Tries every way of going on from `path` to a source, without crossing an unwelded switch that
+// Ann has locked.
+pub fn every_live_path(plant: Circuit, path: List<Int>, welded: [Int] = []) -> List<List<Int>> {
   here = path[path.size - 1]
-  if plant.locks.any(lock => lock.switch_id == here and lock.owner_id == "ann") { return [] }
+  is_hers = plant.locks.any(lock => lock.switch_id == here and lock.owner_id == "ann")
+  if is_hers and not welded.has(here) { return [] }
   if plant.layout.parts[here].kind is :mains | :backup { return [path] }
   var found = List<List<Int>>()
   for cable in plant.layout.cables {
     for (near, far) in [(cable.from, cable.to), (cable.to, cable.from)] {
-      if near == here and not path.has(far) { found += every_live_path(plant, path + [far]) }
+      if near == here and not path.has(far) {
+        found += every_live_path(plant, path + [far], welded)
+      }
     }
   }
 
@@ -90,4 +94,16 @@ pub fn every_live_path(plant: Circuit, path: List<Int>) -> List<List<Int>> {
 test "a conveyor is isolated just when the model finds no live path" (drawn: Drawn) {
   plant = built_from(drawn)
   expect plant.is_isolated(0, "ann") == every_live_path(plant, [0]).is_empty()
+}
+
+// Those of the plant's switches that are marked true.
+pub fn switches_among(plant: Circuit, marks: [Bool; 7]) -> List<Int> {
+  plant.layout.ids_of(:switch).filter(id => marks[id])
+}
+
+test "the same holds with welded switches" (drawn: Drawn, welds: [Bool; 7]) {
+  plant = built_from(drawn)
+  welded = switches_among(plant, welds)
+  expect plant.with_welds(welded).is_isolated(0, "ann")
+    == every_live_path(plant, [0], welded).is_empty()
 }

@@ -4,8 +4,12 @@ import ./circuit { Circuit }
 pub data Floor {
   circuit: Circuit,
   stuck: List<Int>,        // the stuck switches that this person knows of
+  welded: List<Int>,       // and the welded ones
   names: Map<Text, Text>,  // of the locks' owners, by id
 }
+
+// Where the power can go, as far as this person knows.
+pub fn Floor.known_circuit(self) -> Circuit { @circuit.with_welds(@welded) }
 
 pub fn Floor.name_of(self, owner_id: Str) -> Text { @names.get(owner_id) else "Someone" }
 

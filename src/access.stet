@@ -24,7 +24,7 @@ pub fn plant_to_run(db: State, _instructor: Staff, id: Str) -> Plant {
 }
 
 pub fn instructors_floor(db: State, _instructor: Staff, plant: Plant) -> Floor {
-  floor_of(db, plant.circuit, plant.stuck.keys())
+  floor_of(db, plant.circuit, plant.stuck.keys(), plant.welded)
 }
 
 // ## Trainees
@@ -62,12 +62,12 @@ pub fn plant_to_work_in(db: State, user_id: Str, id: Str) -> Plant {
 }
 
 pub fn trainees_floor(db: State, plant: Plant) -> Floor {
-  floor_of(db, plant.circuit, plant.known_stuck())
+  floor_of(db, plant.circuit, plant.known_stuck(), [])
 }
 
-pub fn floor_of(db: State, circuit: Circuit, stuck: List<Int>) -> Floor {
+pub fn floor_of(db: State, circuit: Circuit, stuck: List<Int>, welded: List<Int>) -> Floor {
   names = Map.of(circuit.locks, lock => (lock.owner_id, account.name_of(db, lock.owner_id)))
-  Floor { circuit, stuck, names }
+  Floor { circuit, stuck, welded, names }
 }
 
 // ## Records

@@ -48,7 +48,7 @@ pub fn decide(edit plant: Plant, trainee_id: Str) -> Bool {
       and asked.stage is :isolating | :refused | :withdrawn | :shut_out)
   claim if succeeds {
     (old plant).jobs.get(trainee_id) is some(asked)
-      and result == (old plant).circuit.is_isolated(asked.conveyor_id, trainee_id)
+      and result == (old plant).true_circuit().is_isolated(asked.conveyor_id, trainee_id)
       and plant.jobs.get(trainee_id)?.stage == if result { :cleared } else { :refused }
   }
 
@@ -56,7 +56,7 @@ pub fn decide(edit plant: Plant, trainee_id: Str) -> Bool {
   if job.stage is :cleared { fail calls.invalid("You're already cleared to work.") }
   if job.stage is :repaired { fail calls.invalid("You've already finished this repair.") }
 
-  is_granted = plant.circuit.is_isolated(job.conveyor_id, trainee_id)
+  is_granted = plant.true_circuit().is_isolated(job.conveyor_id, trainee_id)
   job.stage = if is_granted { :cleared } else { :refused }
   plant.jobs[trainee_id] = job
   is_granted
@@ -103,11 +103,12 @@ pub fn withdraw_unsafe(edit plant: Plant) {
     (old plant).jobs.get(id) is some(was)
       and job.conveyor_id == was.conveyor_id
       and job.repair == was.repair
-      and job.stage == if is_unsafe(plant.circuit, id, was) { :withdrawn } else { was.stage }
+      and job.stage == if is_unsafe(plant.true_circuit(), id, was) { :withdrawn } else { was.stage }
   }
 
+  circuit = plant.true_circuit()
   for trainee_id, edit job in plant.jobs {
-    if is_unsafe(plant.circuit, trainee_id, job) { job.stage = :withdrawn }
+    if is_unsafe(circuit, trainee_id, job) { job.stage = :withdrawn }
   }
 }
 

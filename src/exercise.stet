@@ -24,11 +24,13 @@ pub fn crew_of(db: State, plant: Plant) -> List<CrewMember> {
   crew
 }
 
-// Whether it would do to lock off every switch that isn't stuck on.
+// Whether it would do to lock off every switch that isn't welded or stuck on.
 fn can_be_isolated(plant: Plant, conveyor_id: Int) -> Bool {
   drawing = plant.circuit.layout
-  lockable =
-    drawing.ids_of(:switch).filter(id => plant.circuit.off.has(id) or not plant.stuck.has(id))
+  lockable = drawing.ids_of(:switch).filter(id => {
+    not plant.welded.has(id) and (plant.circuit.off.has(id) or not plant.stuck.has(id))
+  })
+
   not paths.search(drawing.cables, [conveyor_id], lockable).any((id, _) => drawing.is_source(id))
 }
 
@@ -90,5 +92,18 @@ export mutation set_stuck(
 ) {
   var plant = access.plant_to_run(db, staff, plant_id)
   switching.set_stuck(edit plant, switch_id, is_stuck)
+  db.save(plant_id, plant, now)
+}
+
+export mutation set_welded(
+  staff: Staff,
+  edit db: State,
+  now: Now,
+  plant_id: Text,
+  switch_id: Int,
+  is_welded: Bool,
+) {
+  var plant = access.plant_to_run(db, staff, plant_id)
+  switching.set_welded(edit plant, switch_id, is_welded)
   db.save(plant_id, plant, now)
 }

@@ -7,7 +7,7 @@ import ./people { id_of, invited }
 import ./plants
 import ./requests { asking }
 import ./sample { QuarryPart }
-import ./work
+import ./work { click_each, lock_off, open_job }
 
 // The sample quarry, and the instructor who has loaded it.
 pub data Quarry { id: Text, instructor: TestClient }
@@ -27,6 +27,14 @@ pub fn Quarry.trainee(self, name: Str, conveyor: QuarryPart) -> TestClient {
 }
 
 pub fn Quarry.watch(self) -> BrowserTab { @instructor.open_tab("/plants/{@id}") }
+
+pub fn Quarry.weld(self, switch: QuarryPart) {
+  @instructor.send(Server.exercise.set_welded(@id, switch.id(), true))
+}
+
+pub fn welded_names(tab: BrowserTab) -> List<Text> {
+  tab.texts(css(".cell:has(.tag.welded) .name"))
+}
 
 pub fn traced_names(tab: BrowserTab) -> List<Text> { tab.texts(css(".part.traced .name")) }
 
@@ -98,6 +106,28 @@ test "an instructor is warned when stuck switches make a job impossible" with sc
 
     for label in ["Free it", "Turn on", "Mark as stuck"] { tab.click(label) }
     expect tab.has_text(css(".crew-row"), "can't be isolated")
+  })
+}
+
+test "an instructor welds a switch, sees the true power, and frees it" with scenarios, test_tabs {
+  play(() => {
+    quarry = loaded_quarry()
+    ann = quarry.trainee("ann", :loadout_belt)
+    lock_off(ann, quarry, [:feeder_4])
+    tab = quarry.watch()
+    tab.click("Off Feeder 4")
+    expect tab.is_disabled("Mark as welded") and tab.is_visible("Stopped Loadout belt")
+
+    click_each(tab, ["Off Battery switch", "Mark as welded"])
+    expect welded_names(tab) == ["Battery switch"] and tab.is_disabled("Mark as stuck")
+    expect tab.is_visible("Running Loadout belt")
+      and tab.has_text(css(".crew-row"), "can't be isolated")
+    hers = open_job(ann, quarry)
+    expect hers.is_visible("Stopped Loadout belt") and welded_names(hers).is_empty()
+
+    tab.click("Free it")
+    expect welded_names(tab).is_empty() and tab.is_visible("Stopped Loadout belt")
+    expect not tab.has_text(css(".crew-row"), "can't be isolated")
   })
 }
 

@@ -30,7 +30,11 @@ pub data Plant {
   stuck: Map<Int, Fault> = Map(),  // by switch
   jobs: Map<Text, Job> = Map(),    // by trainee
   is_closed: Bool = false,         // to trainees
+  welded: List<Int> = [],          // the switches that always pass power
 }
+
+// Where the power can really go. Clearances and withdrawals are decided on this.
+pub fn Plant.true_circuit(self) -> Circuit { @circuit.with_welds(@welded) }
 
 // The stuck switches that trainees have found.
 pub fn Plant.known_stuck(self) -> List<Int> {

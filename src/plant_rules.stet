@@ -1,6 +1,7 @@
-// How a plant may change. `State.rules` holds every save to these. Apart from `is_isolated`,
-// which is proved, they share no helpers with the code that makes the changes, so that one slip
-// can't be in both.
+// How a plant may change. `State.rules` holds every save to these. Apart from the circuit's own
+// functions, which have claims, they share no helpers with the code that makes the changes, so that
+// one slip can't be in both.
+import ../share/circuit { Circuit }
 import ../share/layout { Kind }
 import ./plant { Job, Plant, Stage }
 import ./records { Deed, Entry, Request, Warning }
@@ -18,6 +19,8 @@ fn is_off_switch(plant: Plant, id: Int) -> Bool {
 }
 
 fn kind_of(plant: Plant, id: Int) -> Kind? { plant.circuit.layout.parts.get(id)?.kind }
+
+fn as_welded(plant: Plant) -> Circuit { plant.circuit.with_welds(plant.welded) }
 
 pub fn only_own_locks_change(was: Plant, now: Plant, user_id: Str) -> Bool {
   (was.circuit.locks.all(lock => lock.owner_id == user_id or now.circuit.locks.has(lock)))
@@ -76,13 +79,14 @@ pub fn cleared_work_is_isolated(plant: Plant) -> Bool {
     every trainee_id, job in plant.jobs {
       every path: List<Int> {
         not (job.stage is :cleared
-          and plant.circuit.is_live_path(job.conveyor_id, trainee_id, path))
+          and as_welded(plant).is_live_path(job.conveyor_id, trainee_id, path))
       }
     }
   }
 
+  circuit = as_welded(plant)
   plant.jobs.all((trainee_id, job) => {
-    job.stage is not :cleared or plant.circuit.is_isolated(job.conveyor_id, trainee_id)
+    job.stage is not :cleared or circuit.is_isolated(job.conveyor_id, trainee_id)
   })
 }
 
@@ -153,7 +157,7 @@ pub fn locks_stay_while_cleared(was: Plant, now: Plant) -> Bool {
 }
 
 // A trainee needs a job in the plant, which has to be open. She leaves alone its drawing, which
-// switches are stuck, what she was given to repair, and everyone else's job.
+// switches are stuck or welded, what she was given to repair, and everyone else's job.
 pub fn is_open_to_trainee(was: Plant, now: Plant, user_id: Str) -> Bool {
   was.jobs.has(user_id)
     and not (was.is_closed or now.is_closed)
@@ -161,6 +165,7 @@ pub fn is_open_to_trainee(was: Plant, now: Plant, user_id: Str) -> Bool {
     and now.circuit.layout == was.circuit.layout
     and was.stuck.all((id, _) => now.stuck.has(id))
     and now.stuck.all((id, _) => was.stuck.has(id))
+    and now.welded == was.welded
     and was.jobs.all((id, job) => now.jobs.get(id)?.conveyor_id == job.conveyor_id)
     and now.jobs.all(
       (id, job) => id == user_id or was.jobs.get(id) == job or is_rightly_withdrawn(now, id, job)
@@ -170,7 +175,7 @@ pub fn is_open_to_trainee(was: Plant, now: Plant, user_id: Str) -> Bool {
 // Every save withdraws the clearances that aren't safe, whoever makes it. Her stage gives the true
 // reason.
 fn is_rightly_withdrawn(plant: Plant, trainee_id: Str, job: Job) -> Bool {
-  (job.stage is :withdrawn and not plant.circuit.is_isolated(job.conveyor_id, trainee_id))
+  (job.stage is :withdrawn and not as_welded(plant).is_isolated(job.conveyor_id, trainee_id))
     or (job.stage is :shut_out and plant.is_closed)
 }
 
@@ -185,8 +190,8 @@ pub proof fn others_cannot_undo_her_isolation(
 ) {
   require other_id != her_id and is_open_to_trainee(was, now, other_id)
   require only_own_locks_change(was, now, other_id) and locked_switches_stay_off(was, now)
-  claim if now.circuit.is_live_path(conveyor_id, her_id, path) {
-    was.circuit.is_live_path(conveyor_id, her_id, path)
+  claim if as_welded(now).is_live_path(conveyor_id, her_id, path) {
+    as_welded(was).is_live_path(conveyor_id, her_id, path)
   }
 }
 
@@ -216,7 +221,7 @@ pub fn is_true_record(was: Plant, trainee_id: Str, request: Request) -> Bool {
   asked.stage is :isolating | :refused | :withdrawn | :shut_out
     and request.conveyor_id == asked.conveyor_id
     and request.circuit == was.circuit
-    and request.is_granted == was.circuit.is_isolated(asked.conveyor_id, trainee_id)
+    and request.is_granted == as_welded(was).is_isolated(asked.conveyor_id, trainee_id)
     and request.known_stuck.all(id => was.stuck.get(id) == :found)
 }
 

@@ -102,6 +102,7 @@ export mutation make_copy(staff: Staff, edit db: State, edit tx: Tx, id: Text) -
     name: PlantName.of("{original.name} (copy)") else original.name,
     circuit: Circuit { ..original.circuit, locks: [] },
     stuck: Map.of(original.stuck.keys(), switch_id => (switch_id, Fault.hidden)),
+    welded: original.welded,
   }
 
   copy_id = tx.new_id()

@@ -31,7 +31,7 @@ export mutation ask(edit db: State, edit tx: Tx, plant_id: Text, conveyor: Seen<
   // Her reply, her job and the one new record all have the same answer, and it's the right one.
   claim if succeeds {
     (old db).plants.row(plant_id) is some(was)
-      and result == was.circuit.is_isolated(conveyor.value, her_id)
+      and result == was.true_circuit().is_isolated(conveyor.value, her_id)
       and db.plants.row(plant_id) is some(now)
       and now.jobs.get(her_id)?.stage == if result { :cleared } else { :refused }
   }
@@ -96,7 +96,7 @@ fn answer(edit plant: Plant, trainee_id: Str, now: Moment) -> Request {
 
   claim if succeeds {
     plant.jobs.get(trainee_id) is some(job)
-      and not clearance.is_unsafe(plant.circuit, trainee_id, job)
+      and not clearance.is_unsafe(plant.true_circuit(), trainee_id, job)
       and job.stage == if result.is_granted { :cleared } else { :refused }
   }
 
@@ -106,7 +106,7 @@ fn answer(edit plant: Plant, trainee_id: Str, now: Moment) -> Request {
     at: now,
     conveyor_id,
     is_granted,
-    live_sources: tracing.live_sources(plant.circuit, conveyor_id, trainee_id),
+    live_sources: tracing.live_sources(plant.true_circuit(), conveyor_id, trainee_id),
     circuit: plant.circuit,
     known_stuck: plant.known_stuck(),
   }

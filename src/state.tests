@@ -211,6 +211,7 @@ test "a trainee does only her own job" {
   expect mill_verdict("cy", mill => lock_off(edit mill.circuit, 1, "cy")) == rule
   expect mill_verdict("bo", mill => mill.circuit.layout.cables.clear()) == rule
   expect mill_verdict("bo", mill => mill.stuck.clear()) == rule
+  expect mill_verdict("bo", mill => mill.welded.push(1)) == rule
   expect mill_verdict("bo", mill => mill.is_closed = true) == rule
   expect mill_verdict("bo", mill => mill.name = "Bo's mill") == rule
   expect mill_verdict("bo", mill => mill.stuck[1] = :found) == rule
@@ -243,6 +244,14 @@ test "nobody is cleared while a path is live, or stays cleared once one is" {
   })
 
   expect rewired == if is_harmless { saved } else { rule }
+}
+
+test "nobody is cleared behind her lock on a welded switch" {
+  var mill = Plant { ..with_ann_cleared(), welded: [3] }
+  expect mill_verdict("ida", instructor, state_with(mill), it => it.name = "Old mill")
+    == "nobody is cleared while a path is live"
+  mill.jobs["ann"].stage = :isolating
+  expect verdict("ann", 0, state_with(mill), it => move_job(edit it, "ann", :cleared)) == untrue
 }
 
 test "nobody is cleared unless she asked herself" {

@@ -97,10 +97,28 @@ pub fn set_stuck(edit plant: Plant, id: Int, is_stuck: Bool) {
     other == id or plant.stuck.get(other) == (old plant).stuck.get(other)
   }
 
-  _ = switch_name(plant, id)
+  name = switch_name(plant, id)
   if not is_stuck {
     _ = plant.stuck.swap_remove(id)
+  } else if plant.welded.has(id) {
+    fail calls.invalid("{name} is welded. Free it first.")
   } else if not plant.stuck.has(id) {
     plant.stuck[id] = :hidden
   }
 }
+
+// Someone may be relying on a locked switch, so that isn't welded under her.
+pub fn set_welded(edit plant: Plant, id: Int, is_welded: Bool) {
+  name = switch_name(plant, id)
+  if not is_welded {
+    free_weld(edit plant, id)
+  } else if plant.circuit.is_locked(id) {
+    fail calls.invalid("{name} can't be marked as welded while anyone's lock is on it.")
+  } else if plant.stuck.has(id) {
+    fail calls.invalid("{name} is stuck. Free it first.")
+  } else if not plant.welded.has(id) {
+    plant.welded.push(id)
+  }
+}
+
+pub fn free_weld(edit plant: Plant, id: Int) { plant.welded.retain(other => other != id) }

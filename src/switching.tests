@@ -36,3 +36,31 @@ test "a switch sticks on or off, until it's freed" {
   set_stuck(edit plant, 1, false)
   expect turn(edit plant, 1, not is_on) is :moved
 }
+
+test "a welded switch turns and takes locks as usual, but cuts no path until it's freed" {
+  var plant = small_plant()
+  set_welded(edit plant, 1, true)
+  for id in [1, 3] {
+    expect turn(edit plant, id, false) is :moved
+    hang_lock(edit plant, id, "ann", Moment.epoch())
+  }
+
+  expect not plant.true_circuit().is_isolated(2, "ann")
+  set_welded(edit plant, 1, false)
+  expect plant.true_circuit().is_isolated(2, "ann")
+}
+
+test "only a switch is welded, and not while it's locked or stuck" {
+  var plant = small_plant()
+  expect set_welded(edit plant, each(0, 2, 99), true) fails e and e.kind is :not_found
+  _ = turn(edit plant, 1, false)
+  hang_lock(edit plant, 1, "ann", Moment.epoch())
+  expect set_welded(edit plant, 1, true) fails e and e.message.contains("anyone's lock")
+  set_stuck(edit plant, 3, true)
+  expect set_welded(edit plant, 3, true) fails e and e.message.contains("is stuck")
+
+  set_stuck(edit plant, 3, false)
+  for _ in 0..2 { set_welded(edit plant, 3, true) }
+  expect set_stuck(edit plant, 3, true) fails e and e.message.contains("is welded")
+  expect plant.welded == [3] and plant.stuck.is_empty()
+}

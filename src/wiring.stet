@@ -5,6 +5,7 @@ import ../share/paths { Cable }
 import ./naming { as_read }
 import ./plant { Plant }
 import ./plant_rules { is_sound }
+import ./switching
 
 // This is more than a diagram can show, and keeps every search short.
 const max_cables = 200
@@ -63,6 +64,7 @@ pub fn remove_part(edit plant: Plant, id: Int) {
   plant.circuit.layout.cables.retain(cable => cable.from != id and cable.to != id)
   plant.circuit.off.swap_remove(id)
   _ = plant.stuck.swap_remove(id)
+  switching.free_weld(edit plant, id)
 }
 
 pub fn join(edit plant: Plant, from: Int, to: Int) {

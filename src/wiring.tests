@@ -66,6 +66,12 @@ test "a part takes its cables and its fault with it, and its id isn't used again
   expect add_part(edit plant, switch_at("Tie", 0, 1)) != id
 }
 
+test "a removed switch is no longer welded" {
+  var plant = Plant { ..small_plant(), welded: [1, 3] }
+  remove_part(edit plant, 1)
+  expect plant.welded == [3]
+}
+
 test "a locked switch isn't removed, and nor is a conveyor that someone has been given" {
   var plant = with_ann_cleared()
   expect remove_part(edit plant, 1) fails e and e.message.contains("anyone's lock")

@@ -109,7 +109,7 @@ view Standing(mine: JobView, certainty: Certainty, has_locks: Bool) {
 
 view WhatIsLeft(mine: JobView) {
   <p>
-    if mine.floor.circuit.is_isolated(mine.job.conveyor_id, mine.trainee_id) {
+    if mine.floor.known_circuit().is_isolated(mine.job.conveyor_id, mine.trainee_id) {
       "No path is live now. Ask again before you start."
     } else {
       "The paths traced in red are still live. Lock them off, and ask again."

@@ -35,8 +35,8 @@
 .tag :global(svg) { flex: none; width: 1em; height: 1em }
 .tag.own { background: var(--own); color: white }
 .tag.other { background: var(--other); color: white }
-.tag.job, .tag.stuck { background: var(--hazard); color: #1c1917 }
-.tag.stuck { position: absolute; bottom: -.9em; left: 50%; translate: -50%; pointer-events: none }
+.tag.job, .tag.stuck, .tag.welded { background: var(--hazard); color: #1c1917 }
+.tag.stuck, .tag.welded { position: absolute; bottom: -.9em; left: 50%; translate: -50%; pointer-events: none }
 
 @keyframes pulse { to { opacity: .4 } }
 @media (prefers-reduced-motion) { .cable.traced { animation: none } }

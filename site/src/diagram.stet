@@ -17,9 +17,9 @@ pub view Diagram(
   on.pick: Int,
   children: view(),
 ) {
-  live powered = tracing.powered_parts(floor.circuit)
+  live powered = tracing.powered_parts(floor.known_circuit())
   live traced = if focus is some(job) and job.is_traced {
-    tracing.trace_live(floor.circuit, job.conveyor_id, job.trainee_id)
+    tracing.trace_live(floor.known_circuit(), job.conveyor_id, job.trainee_id)
   } else {
     Trace {}
   }
@@ -155,4 +155,5 @@ view Tags(floor: Floor, id: Int, focus: Focus?) {
   if floor.stuck.has(id) {
     <span class="tag stuck"><Icon name={icons.triangle_alert}/>"Stuck"</span>
   }
+  if floor.welded.has(id) { <span class="tag welded"><Icon name={icons.zap}/>"Welded"</span> }
 }

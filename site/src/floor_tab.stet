@@ -36,17 +36,28 @@ pub view FloorTab(plant: PlantView) {
 view SwitchControls(plant: PlantView, id: Int) {
   live is_off = plant.floor.circuit.off.has(id)
   live is_stuck = plant.floor.stuck.has(id)
+  live is_welded = plant.floor.welded.has(id)
+  live is_fixed = @is_stuck or plant.floor.circuit.is_locked(id)
 
   <button
-    disabled={@is_stuck or plant.floor.circuit.is_locked(id)}
+    disabled={@is_fixed}
     on.click={await Server.exercise.turn(plant.id, id, @is_off)}
   >
     if @is_off { "Turn on" } else { "Turn off" }
   </button>
-  <button on.click={await Server.exercise.set_stuck(plant.id, id, not @is_stuck)}>
+  <button disabled={@is_welded} on.click={await Server.exercise.set_stuck(plant.id, id, not @is_stuck)}>
     if @is_stuck { "Free it" } else { "Mark as stuck" }
   </button>
-  <small class="muted">"Trainees learn that a switch is stuck when one of them tries it."</small>
+  <button
+    disabled={@is_fixed and not @is_welded}
+    on.click={await Server.exercise.set_welded(plant.id, id, not @is_welded)}
+  >
+    if @is_welded { "Free it" } else { "Mark as welded" }
+  </button>
+  <small class="muted">
+    "Trainees learn that a switch is stuck when one of them tries it. "
+    "Each finds a weld for herself, when her lock on it doesn't get her cleared."
+  </small>
 }
 
 view CrewRow(plant: PlantView, member: CrewMember, edit watched_id: Text) {
@@ -79,7 +90,7 @@ view CrewRow(plant: PlantView, member: CrewMember, edit watched_id: Text) {
     </div>
     if not member.can_be_isolated {
       <small class="danger">
-        "This can't be isolated, since a feed has no switch that turns off."
+        "This can't be isolated, since a feed has no switch that cuts it off."
       </small>
     }
   </div>

@@ -5,7 +5,7 @@ import ./diagram { Focus }
 
 pub view LiveRoutes(floor: Floor, focus: Focus) {
   live drawing = floor.circuit.layout
-  live routes = tracing.live_routes(floor.circuit, focus.conveyor_id, focus.trainee_id)
+  live routes = tracing.live_routes(floor.known_circuit(), focus.conveyor_id, focus.trainee_id)
   live conveyor = @drawing.name_of(focus.conveyor_id)
 
   <section class="card stack" aria-label="Live paths">
@@ -29,6 +29,7 @@ pub view LiveRoutes(floor: Floor, focus: Focus) {
 
 fn caution(floor: Floor, id: Int) -> Text? {
   name = floor.circuit.layout.name_of(id)
+  if floor.welded.has(id) { return "{name} is welded, so it passes power even when it's locked off." }
   if floor.circuit.is_locked(id) {
     return "{name} is locked only by someone else, who could unlock it at any time."
   }

@@ -29,7 +29,11 @@ view SwitchState(floor: Floor, id: Int) {
   live locks = floor.circuit.locks.filter(lock => lock.switch_id == id)
 
   <p role="status">
-    {summary(floor.circuit.off.has(id), floor.stuck.has(id), not @locks.is_empty())}
+    if floor.welded.has(id) {
+      "It's welded, so it passes power even when it's locked off."
+    } else {
+      {summary(floor.circuit.off.has(id), floor.stuck.has(id), not @locks.is_empty())}
+    }
   </p>
   for lock in @locks key lock.owner_id {
     <div class="row lock-line">
