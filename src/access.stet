@@ -6,7 +6,7 @@ import server/private_rows { Private }
 import ../share/circuit { Circuit }
 import ../share/floor { Floor }
 import ./account
-import ./plant { Plant }
+import ./plant { Job, Plant }
 import ./records { Entry, Request, RequestKey, Warning }
 import ./roles { Role }
 import ./state { State }
@@ -61,8 +61,8 @@ pub fn plant_to_work_in(db: State, user_id: Str, id: Str) -> Plant {
   fail calls.not_found("You have no job in that plant.")
 }
 
-pub fn trainees_floor(db: State, plant: Plant) -> Floor {
-  floor_of(db, plant.circuit, plant.known_stuck(), [])
+pub fn trainees_floor(db: State, plant: Plant, own_job: Job) -> Floor {
+  floor_of(db, plant.circuit, plant.known_stuck(), own_job.found_welds)
 }
 
 pub fn floor_of(db: State, circuit: Circuit, stuck: List<Int>, welded: List<Int>) -> Floor {

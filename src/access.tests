@@ -84,6 +84,27 @@ test "a trainee can't tell that a switch is stuck without turning it" with scena
   )
 }
 
+test "a trainee can't tell that a switch is welded, though she locks it and a colleague finds it"
+    with scenarios {
+  set_time_limit(5m)
+  two_worlds.run(play, worlds => {
+    quarry = loaded_quarry()
+    (ann, bo) = (quarry.trainee("ann", :crusher_belt), quarry.trainee("bo", :crusher_belt))
+    welding = Server.exercise.set_welded(quarry.id, QuarryPart.feeder_2.id(), true)
+    _ = worlds.secretly(
+      owner: quarry.instructor,
+      outsiders: [ann],
+      () => quarry.instructor.post_call(welding),
+    )
+
+    // For Bo it's on a path through Changeover. Ann locks that too, so for her it's a dead end.
+    lock_off(bo, quarry, [:feeder_2])
+    lock_off(ann, quarry, [:feeder_2, :changeover])
+    expect not bo.send(asking(quarry, :crusher_belt)) and not ann.send(asking(quarry, :crusher_belt))
+    work_and_hand_back(ann, quarry)
+  })
+}
+
 test "a trainee can't tell that another has been refused" with scenarios {
   set_time_limit(5m)
   two_worlds.run(play, worlds => {

@@ -1,6 +1,7 @@
 // A job's life: it's given out, cleared or refused, and finished.
 import calls
 import ../share/circuit { Circuit }
+import ../share/tracing
 import ./plant { Job, Plant, Repair }
 import ./plant_rules { is_sound }
 
@@ -58,6 +59,10 @@ pub fn decide(edit plant: Plant, trainee_id: Str) -> Bool {
 
   is_granted = plant.true_circuit().is_isolated(job.conveyor_id, trainee_id)
   job.stage = if is_granted { :cleared } else { :refused }
+  if not is_granted {
+    job.found_welds += new_finds(plant.circuit, plant.welded, trainee_id, job)
+  }
+
   plant.jobs[trainee_id] = job
   is_granted
 }
@@ -108,10 +113,23 @@ pub fn withdraw_unsafe(edit plant: Plant) {
 
   circuit = plant.true_circuit()
   for trainee_id, edit job in plant.jobs {
-    if is_unsafe(circuit, trainee_id, job) { job.stage = :withdrawn }
+    if is_unsafe(circuit, trainee_id, job) {
+      job.stage = :withdrawn
+      job.found_welds += new_finds(plant.circuit, plant.welded, trainee_id, job)
+    }
   }
 }
 
 pub fn is_unsafe(circuit: Circuit, trainee_id: Str, job: Job) -> Bool {
   job.stage is :cleared and not circuit.is_isolated(job.conveyor_id, trainee_id)
+}
+
+// The welded switches that a refusal or a withdrawal gives away to her. Each has her lock and is on
+// a live path, which her diagram couldn't trace if it took the switch to be sound.
+fn new_finds(circuit: Circuit, welded: [Int], trainee_id: Str, job: Job) -> List<Int> {
+  unfound =
+    circuit.locked_off_by(trainee_id).filter(id => welded.has(id) and not job.found_welds.has(id))
+  if unfound.is_empty() { return [] }
+  traced = tracing.trace_live(circuit.with_welds(welded), job.conveyor_id, trainee_id)
+  unfound.filter(id => traced.parts.has(id))
 }

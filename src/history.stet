@@ -49,7 +49,7 @@ export query replay(
 ) -> Replay {
   key = (plant_id, trainee_id, number)
   request = access.request(db, user, key)
-  floor = access.floor_of(db, request.circuit, request.known_stuck, [])
+  floor = access.floor_of(db, request.circuit, request.known_stuck, request.found_welds)
   Replay { request: row_for(db, key, request), conveyor_id: request.conveyor_id, floor }
 }
 

@@ -22,7 +22,13 @@ pub table Stage.withdrawal(self) -> Reason? {
   else       => none
 }
 
-pub data Job { conveyor_id: Int, repair: Repair, stage: Stage = :isolating }
+// This is sent whole to its own trainee, and to no other.
+pub data Job {
+  conveyor_id: Int,
+  repair: Repair,
+  stage: Stage = :isolating,
+  found_welds: List<Int> = [],  // the welded switches that she has found on this job
+}
 
 pub data Plant {
   name: PlantName,

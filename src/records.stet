@@ -23,6 +23,7 @@ pub data Request {
   live_sources: List<Int>,
   circuit: Circuit,
   known_stuck: List<Int>,
+  found_welds: List<Int> = [],
 }
 
 // The plant, the trainee, and which of her requests there it is, from 1.

@@ -6,7 +6,7 @@ import ../share/tracing
 import ./access
 import ./allowance
 import ./clearance
-import ./plant { Plant }
+import ./plant { Job, Plant }
 import ./plant_rules
 import ./records { Deed, Entry, Request }
 import ./state { State }
@@ -100,8 +100,8 @@ fn answer(edit plant: Plant, trainee_id: Str, now: Moment) -> Request {
       and job.stage == if result.is_granted { :cleared } else { :refused }
   }
 
-  conveyor_id = clearance.job_of(plant, trainee_id).conveyor_id
   is_granted = clearance.decide(edit plant, trainee_id)
+  Job { conveyor_id, found_welds, .. } = clearance.job_of(plant, trainee_id)
   Request {
     at: now,
     conveyor_id,
@@ -109,6 +109,7 @@ fn answer(edit plant: Plant, trainee_id: Str, now: Moment) -> Request {
     live_sources: tracing.live_sources(plant.true_circuit(), conveyor_id, trainee_id),
     circuit: plant.circuit,
     known_stuck: plant.known_stuck(),
+    found_welds,
   }
 }
 

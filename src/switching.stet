@@ -121,4 +121,8 @@ pub fn set_welded(edit plant: Plant, id: Int, is_welded: Bool) {
   }
 }
 
-pub fn free_weld(edit plant: Plant, id: Int) { plant.welded.retain(other => other != id) }
+// If it's welded again, everyone has to find it again.
+pub fn free_weld(edit plant: Plant, id: Int) {
+  plant.welded.retain(other => other != id)
+  for _, edit job in plant.jobs { job.found_welds.retain(other => other != id) }
+}

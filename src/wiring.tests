@@ -1,4 +1,5 @@
 import ./clearance { with_ann_cleared }
+import ./plant { Job }
 import ./switching { small_plant }
 
 fn switch_at(name: PartName, column: Int, row: Int) -> Part {
@@ -66,10 +67,11 @@ test "a part takes its cables and its fault with it, and its id isn't used again
   expect add_part(edit plant, switch_at("Tie", 0, 1)) != id
 }
 
-test "a removed switch is no longer welded" {
+test "a removed switch is no longer welded, or known to be" {
   var plant = Plant { ..small_plant(), welded: [1, 3] }
+  plant.jobs["ann"] = Job { conveyor_id: 2, repair: "", found_welds: [1, 3] }
   remove_part(edit plant, 1)
-  expect plant.welded == [3]
+  expect plant.welded == [3] and plant.jobs["ann"].found_welds == [3]
 }
 
 test "a locked switch isn't removed, and nor is a conveyor that someone has been given" {

@@ -54,12 +54,13 @@ export query my_job(user: User, db: State, plant_id: Text) -> JobView {
   }
 
   plant = access.plant_to_work_in(db, user.id, plant_id)
+  job = clearance.job_of(plant, user.id)
   JobView {
     plant_id,
     plant_name: plant.name,
     trainee_id: user.id,
-    job: clearance.job_of(plant, user.id),
-    floor: access.trainees_floor(db, plant),
+    job,
+    floor: access.trainees_floor(db, plant, job),
     colleagues: told_of_jobs(db, plant, user.id).filter_map(told => told),
   }
 }
