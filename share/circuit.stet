@@ -58,20 +58,38 @@ pub spec fn Circuit.is_live_path(self, conveyor_id: Int, trainee_id: Str, path: 
 pub fn Circuit.is_isolated(self, conveyor_id: Int, trainee_id: Str) -> Bool {
   claim result == (every path: List<Int> { not @is_live_path(conveyor_id, trainee_id, path) })
 
-  blocked = @locked_off_by(trainee_id)
-  reached = paths.search(@layout.cables, [conveyor_id], blocked)
+  not @reaches_source(conveyor_id, @locked_off_by(trainee_id))
+}
+
+// Whether power reaches a part as the switches stand, whoever has locked what.
+pub fn Circuit.has_power(self, part_id: Int) -> Bool {
+  claim result == any path: List<Int> { @leads_to_source(part_id, @off.keys(), path) }
+
+  @reaches_source(part_id, @off.keys())
+}
+
+pub spec fn Circuit.leads_to_source(self, from: Int, blocked: [Int], path: [Int]) -> Bool {
+  is_open_path(@layout.cables, blocked, path)
+    and path[0] == from
+    and @layout.is_source(path[path.size - 1])
+}
+
+pub fn Circuit.reaches_source(self, from: Int, blocked: [Int]) -> Bool {
+  claim result == any path: List<Int> { @leads_to_source(from, blocked, path) }
+
+  reached = paths.search(@layout.cables, [from], blocked)
   for id, path in reached {
     if @layout.is_source(id) {
-      prove @is_live_path(conveyor_id, trainee_id, path)
-      return false
+      prove @leads_to_source(from, blocked, path)
+      return true
     }
   }
 
-  prove every path: List<Int> { not @is_live_path(conveyor_id, trainee_id, path) } by {
-    if @is_live_path(conveyor_id, trainee_id, path) {
+  prove every path: List<Int> { not @leads_to_source(from, blocked, path) } by {
+    if @leads_to_source(from, blocked, path) {
       paths.path_stays_inside(@layout.cables, blocked, reached, path)
     }
   }
 
-  true
+  false
 }

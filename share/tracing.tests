@@ -32,3 +32,8 @@ test "a trace has just the parts and cables of the model's live paths" (drawn: D
     expect traced.routes.any(route => route.first() == path.last() and route.size <= path.size)
   }
 }
+
+test "the diagram and a test agree on where the power is" (drawn: Drawn) {
+  plant = built_from(drawn)
+  for id, _ in plant.layout.parts { expect powered_parts(plant).has(id) == plant.has_power(id) }
+}

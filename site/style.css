@@ -61,7 +61,8 @@
 .lock-line strong { flex: 1; min-width: 0 }
 .crew-row { display: grid; grid-template-columns: 1fr auto; gap: .15rem .5rem; align-items: center; padding-top: .75rem; border-top: 1px solid var(--border) }
 .crew-row > :is(.badge, .row) { justify-self: end; font-size: .8rem }
-.crew-row > small.danger { grid-column: 1 / -1 }
+.crew-row > :is(small.danger, .latest-test) { grid-column: 1 / -1 }
+.crew-row > .latest-test { font-size: .85em }
 .assign { width: 30rem }
 
 /* The clearance card takes the color of its answer. */
@@ -73,7 +74,9 @@
 .permit [role=status] { display: grid; gap: .4rem }
 .permit h2 { display: flex; gap: .5rem; align-items: center }
 .permit h2 svg { width: 1.4rem; height: 1.4rem; color: var(--tone) }
-.permit button { width: 100% }
+.permit > button { width: 100% }
+.tester { --gap: .5rem; flex-wrap: nowrap; justify-content: space-between; font-weight: 600 }
+.tester button { flex: none }
 
 /* Her warnings stay in sight as she scrolls, and several still leave room for the screen. */
 .stop-work { position: sticky; top: 0; z-index: 50; max-height: 50dvh; overflow-y: auto; background: #b91c1c; color: white }

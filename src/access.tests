@@ -10,7 +10,7 @@ import ./exercise { Quarry, loaded_quarry }
 import ./main { play }
 import ./people { id_of, invited }
 import ./plants
-import ./requests { asking }
+import ./requests { asking, testing }
 import ./sample { QuarryPart }
 import ./warnings { ann_at_work, answer_warning, join_battery }
 import ./work { lock_off }
@@ -100,7 +100,8 @@ test "a trainee can't tell that a switch is welded, though she locks it and a co
     // For Bo it's on a path through Changeover. Ann locks that too, so for her it's a dead end.
     lock_off(bo, quarry, [:feeder_2])
     lock_off(ann, quarry, [:feeder_2, :changeover])
-    expect not bo.send(asking(quarry, :crusher_belt)) and not ann.send(asking(quarry, :crusher_belt))
+    expect not bo.send(asking(quarry, :crusher_belt))
+      and not ann.send(asking(quarry, :crusher_belt))
     work_and_hand_back(ann, quarry)
   })
 }
@@ -139,6 +140,7 @@ test "a trainee can't tell whether another has a warning" with scenarios {
 // `two_worlds` can't make up the arguments for these writes.
 fn work_and_hand_back(trainee: TestClient, quarry: Quarry) {
   lock_off(trainee, quarry, [:crusher_isolator])
+  expect trainee.send(testing(quarry, :crusher_belt)) is :dead
   expect trainee.send(asking(quarry, :crusher_belt))
   trainee.send(Server.requests.hand_back(quarry.id, Seen.of(QuarryPart.crusher_belt.id()), false))
   trainee.send(Server.work.remove_lock(quarry.id, QuarryPart.crusher_isolator.id()))
@@ -176,6 +178,7 @@ fn set_up_job(instructor: TestClient, trainee: TestClient, name: Str) {
   )
   lock_off(trainee, quarry, [:feeder_1, :feeder_2])
   trainee.send(Server.work.remove_lock(quarry.id, QuarryPart.feeder_2.id()))
+  expect trainee.send(testing(quarry, :crusher_belt)) is :dead
   expect trainee.send(asking(quarry, :crusher_belt))
   trainee.send(Server.requests.hand_back(quarry.id, Seen.of(conveyor_id), false))
   warn_twice(instructor, trainee, name)

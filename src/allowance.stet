@@ -21,6 +21,6 @@ pub fn has_move_left(db: State, tx: Tx) -> Bool {
 pub fn check_move_left(db: State, tx: Tx) {
   if not has_move_left(db, tx) {
     limit = max_daily_moves.with_commas()
-    fail calls.invalid("You've turned or locked switches {limit} times today. Try again tomorrow.")
+    fail calls.invalid("You've made {limit} turns, locks and tests today. Try again tomorrow.")
   }
 }

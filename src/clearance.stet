@@ -1,8 +1,8 @@
-// A job's life: it's given out, cleared or refused, and finished.
+// A job's life: it's given out, tested, cleared or refused, and finished.
 import calls
 import ../share/circuit { Circuit }
 import ../share/tracing
-import ./plant { Job, Plant, Repair }
+import ./plant { Job, Plant, Reading, Repair }
 import ./plant_rules { is_sound }
 
 pub fn job_of(plant: Plant, trainee_id: Str) -> Job {
@@ -38,6 +38,17 @@ pub fn take_back(edit plant: Plant, trainee_id: Str) {
   }
 
   _ = plant.jobs.swap_remove(trainee_id)
+}
+
+// The reading is of the true power, so it's the one thing that can hint at a weld.
+pub fn test_for_dead(edit plant: Plant, trainee_id: Str) -> Reading {
+  var job = job_of(plant, trainee_id)
+  if job.stage is :repaired { fail calls.invalid("You've already finished this repair.") }
+
+  reading: Reading = if plant.true_circuit().has_power(job.conveyor_id) { :live } else { :dead }
+  job.reading = reading
+  plant.jobs[trainee_id] = job
+  reading
 }
 
 // Answers a request for clearance, and returns whether it's granted.
@@ -77,6 +88,7 @@ pub fn hand_back(edit plant: Plant, trainee_id: Str, is_repaired: Bool) {
   }
 
   job.stage = if is_repaired { :repaired } else { :isolating }
+  job.reading = none
   plant.jobs[trainee_id] = job
 }
 
@@ -94,7 +106,10 @@ pub fn close(edit plant: Plant) {
 
   plant.is_closed = true
   for _, edit job in plant.jobs {
-    if job.stage is :cleared { job.stage = :shut_out }
+    if job.stage is :cleared {
+      job.stage = :shut_out
+      job.reading = none
+    }
   }
 }
 
@@ -115,6 +130,7 @@ pub fn withdraw_unsafe(edit plant: Plant) {
   for trainee_id, edit job in plant.jobs {
     if is_unsafe(circuit, trainee_id, job) {
       job.stage = :withdrawn
+      job.reading = none
       job.found_welds += new_finds(plant.circuit, plant.welded, trainee_id, job)
     }
   }

@@ -2,6 +2,7 @@ import ../share/circuit { Drawn, built_from, every_live_path, lock_off, switches
 import ../share/paths { Cable }
 import ./state { State }
 import ./switching { small_plant }
+import ./wiring
 
 // Ann has locked off both feeds of the conveyor, which is part 2.
 pub fn with_ann_cleared() -> Plant {
@@ -73,6 +74,73 @@ test "a clearance that an earlier release left in a closed plant stays until it'
   db.save("mill", plant, Moment.epoch())
   expect db.plants.get("mill")?.jobs["ann"].stage == if is_rewired { :withdrawn } else { :shut_out }
   expect db.warnings.has(("mill", "ann")) and db.log.size() == 1
+}
+
+// ## When a test lapses
+
+table Change             | lapses_her_test: Bool {
+  she_locks              | true
+  she_unlocks            | true
+  cable_is_added         | true
+  same_job_is_given      | true
+  she_turns              | false
+  she_asks               | false
+  bo_locks_and_unlocks   | false
+  bo_gets_a_job          | false
+  cable_is_there_already | false
+  cable_is_removed       | false
+  part_is_removed        | false
+  switch_is_stuck        | false
+  switch_is_welded       | false
+  plant_is_closed        | false
+}
+
+fn make(edit plant: Plant, change: Change) {
+  match change {
+    :she_locks => switching.hang_lock(edit plant, 3, "ann", Moment.epoch())
+    :she_unlocks => switching.remove_lock(edit plant, 1, "ann")
+    :cable_is_added => wiring.join(edit plant, 0, 4)
+    :same_job_is_given => assign(edit plant, ["ann"], 2, "")
+    :she_turns => _ = switching.try_turning(edit plant, 3, true)
+    :she_asks => _ = decide(edit plant, "ann")
+    :bo_locks_and_unlocks => {
+      switching.hang_lock(edit plant, 1, "bo", Moment.epoch())
+      switching.remove_lock(edit plant, 1, "bo")
+    }
+    :bo_gets_a_job => assign(edit plant, ["bo"], 2, "")
+    :cable_is_there_already => wiring.join(edit plant, 1, 0)
+    :cable_is_removed => wiring.separate(edit plant, 3, 4)
+    :part_is_removed => wiring.remove_part(edit plant, 3)
+    :switch_is_stuck => switching.set_stuck(edit plant, 3, true)
+    :switch_is_welded => switching.set_welded(edit plant, 3, true)
+    :plant_is_closed => close(edit plant)
+  }
+
+  withdraw_unsafe(edit plant)
+}
+
+test "only her own locks, a new cable or a new job make her test lapse before she's cleared" {
+  var plant = small_plant()
+  (change, reading) = (each(Change.all), each(Reading.all))
+  lock_off(edit plant.circuit, 1, "ann")
+  plant.circuit.off.add(3)
+  assign(edit plant, ["ann", "bo"], 2, "")
+  plant.jobs["ann"].reading = reading
+  make(edit plant, change)
+  expect plant.jobs["ann"].reading == if change.lapses_her_test { none } else { some(reading) }
+}
+
+test "her test lapses however her clearance ends" {
+  var plant = with_ann_cleared()
+  expect test_for_dead(edit plant, "ann") is :dead
+  match each(0..3) {
+    0 => hand_back(edit plant, "ann", each(true, false))
+    1 => close(edit plant)
+    else => plant.circuit.layout.cables.push(Cable { from: 4, to: 2 })
+  }
+
+  withdraw_unsafe(edit plant)
+  expect plant.jobs["ann"].stage is not :cleared and plant.jobs["ann"].reading is none
 }
 
 // ## Finding welded switches

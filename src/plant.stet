@@ -22,11 +22,18 @@ pub table Stage.withdrawal(self) -> Reason? {
   else       => none
 }
 
+// What a test for dead says of her conveyor.
+pub table Reading | label: Str {
+  live            | "Live"
+  dead            | "Dead"
+}
+
 // This is sent whole to its own trainee, and to no other.
 pub data Job {
   conveyor_id: Int,
   repair: Repair,
   stage: Stage = :isolating,
+  reading: Reading? = none,     // of her latest test, until that lapses
   found_welds: List<Int> = [],  // the welded switches that she has found on this job
 }
 

@@ -91,7 +91,20 @@ pub fn cleared_work_is_isolated(plant: Plant) -> Bool {
 }
 
 pub fn only_own_job_is_cleared(was: Plant, now: Plant, user_id: Str) -> Bool {
-  now.jobs.all((id, job) => job.stage is not :cleared or id == user_id or was.jobs.get(id) == job)
+  now.jobs.all(
+    (id, job) => job.stage is not :cleared or id == user_id or stands_as_it_did(was, id, job)
+  )
+}
+
+// Her reading and the welds that she has found can change with no step in her job.
+fn stands_as_it_did(was: Plant, trainee_id: Str, job: Job) -> Bool {
+  was.jobs.get(trainee_id) is some(earlier)
+    and is_same_work(earlier, job)
+    and job.stage == earlier.stage
+}
+
+fn is_same_work(earlier: Job, job: Job) -> Bool {
+  job.conveyor_id == earlier.conveyor_id and job.repair == earlier.repair
 }
 
 type Step = asking | handing_back | withdrawing | giving_out
@@ -119,12 +132,11 @@ pub fn jobs_go_in_order(was: Plant, now: Plant, user_id: Str, is_instructor: Boo
 
   now.jobs.all((id, job) => {
     earlier = was.jobs.get(id) else return job.stage is :isolating
-    is_same_work = job.conveyor_id == earlier.conveyor_id and job.repair == earlier.repair
-    if is_same_work and job.stage == earlier.stage { return true }
+    if stands_as_it_did(was, id, job) { return true }
     step = step_between(earlier.stage, job.stage) else return false
     match step {
-      :asking | :handing_back => is_same_work and id == user_id
-      :withdrawing => is_same_work and is_rightly_withdrawn(now, id, job)
+      :asking | :handing_back => is_same_work(earlier, job) and id == user_id
+      :withdrawing => is_same_work(earlier, job) and is_rightly_withdrawn(now, id, job)
       :giving_out => is_instructor
     }
   })
@@ -212,7 +224,7 @@ pub fn warning_owed(was: Plant, now: Plant, trainee_id: Str, user_id: Str) -> Wa
 // A second refusal leaves her job as it was, so only the claim on `requests.ask` covers that.
 pub fn has_new_answer(was: Plant, now: Plant, trainee_id: Str) -> Bool {
   job = now.jobs.get(trainee_id) else return false
-  job.stage is :cleared | :refused and was.jobs.get(trainee_id) != job
+  job.stage is :cleared | :refused and not stands_as_it_did(was, trainee_id, job)
 }
 
 // Whether this is what she asked, what the answer had to be, and the plant as she saw it.

@@ -53,6 +53,8 @@ pub table Deed | label: Str                  | is_move: Bool {
   handed_back  | "Handed back"               | false
   repaired     | "Repaired"                  | false
   stopped_work | "Stopped work on"           | false
+  tested_live  | `Test read "Live" on`       | true
+  tested_dead  | `Test read "Dead" on`       | true
 }
 
 // One line in a plant's log. It keeps the name that the part had then.

@@ -3,7 +3,7 @@ import server/scenarios { wait }
 import ./exercise { loaded_quarry }
 import ./history
 import ./main { play }
-import ./requests { asking }
+import ./requests { asking, testing }
 import ./sample { QuarryPart }
 import ./work { lock_off }
 
@@ -25,18 +25,21 @@ test "she gets 500 answers a day, and can still hand back the last" with scenari
   })
 }
 
-test "she gets 5,000 turns and locks a day, and can still take her locks off" with scenarios {
+test "she gets 5,000 turns, locks and tests a day, and can still take her locks off"
+    with scenarios {
   set_time_limit(5m)
   play(() => {
     quarry = loaded_quarry()
     (ann, bo) = (quarry.trainee("ann", :crusher_belt), quarry.trainee("bo", :crusher_belt))
     (feeder, tie) = (QuarryPart.feeder_1.id(), QuarryPart.bus_tie.id())
     lock_off(ann, quarry, [:feeder_1])
-    for i in 2..5_000 {
+    for i in 2..4_999 {
       expect ann.send(Server.work.turn(quarry.id, tie, i % 2 == 1)) is :moved
     }
 
-    expect ann.send(Server.work.turn(quarry.id, tie, false)) fails e and e.message.contains("5,000")
+    expect ann.send(testing(quarry, :crusher_belt)) is :dead
+    expect ann.send(testing(quarry, :crusher_belt)) fails e and e.message.contains("5,000")
+    expect ann.send(Server.work.turn(quarry.id, tie, true)) fails e and e.message.contains("5,000")
     expect ann.send(asking(quarry, :crusher_belt))
     ann.send(Server.requests.hand_back(quarry.id, Seen.of(QuarryPart.crusher_belt.id()), true))
     ann.send(Server.work.remove_lock(quarry.id, feeder))

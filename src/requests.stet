@@ -1,4 +1,4 @@
-// Asking for clearance, handing it back, and looking back at what was asked.
+// Testing for dead, asking for clearance, and handing it back.
 import calls { Seen }
 import server/backend { Tx }
 import server/private_rows { Private }
@@ -6,13 +6,32 @@ import ../share/tracing
 import ./access
 import ./allowance
 import ./clearance
-import ./plant { Job, Plant }
+import ./plant { Job, Plant, Reading }
 import ./plant_rules
 import ./records { Deed, Entry, Request }
 import ./state { State }
 
 const reassigned = "You've been given a different conveyor. Look at it before you go on."
 const unanswered = `You have a "Stop work" warning here. Press "I've stopped work" before you ask.`
+
+// She names the conveyor that she's looking at, so that she can't take a reading to be of the wrong
+// one. A warning doesn't stop her.
+export mutation test_for_dead(
+  edit db: State,
+  edit tx: Tx,
+  plant_id: Text,
+  conveyor: Seen<Int>,
+) -> Reading {
+  var plant = access.plant_to_work_in(db, tx.user_id, plant_id)
+  conveyor_id = clearance.job_of(plant, tx.user_id).conveyor_id
+  conveyor.check_unchanged(conveyor_id, message: reassigned)
+  allowance.check_move_left(db, tx)
+  reading = clearance.test_for_dead(edit plant, tx.user_id)
+  deed: Deed = if reading is :dead { :tested_dead } else { :tested_live }
+  db.add_to_log(plant_id, tx.user_id, Entry(tx.now, deed, plant.circuit, conveyor_id))
+  db.save(plant_id, plant, tx.now)
+  reading
+}
 
 // Returns whether she's cleared. A refusal isn't a failure, since it has to be saved. She names the
 // conveyor that she's looking at, so that she can't take a clearance to be for the wrong one.

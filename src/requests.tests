@@ -5,13 +5,18 @@ import server/scenarios { becomes_true, kill, start, wait }
 import ./design
 import ./exercise { Quarry, loaded_quarry, traced_names }
 import ./main { play }
+import ./plants
 import ./people { id_of }
 import ./sample { QuarryPart }
-import ./warnings { ann_at_work, join_battery }
+import ./warnings { ann_at_work, join_battery, logged }
 import ./work { click_each, lock_off, open_job }
 
 pub fn asking(quarry: Quarry, conveyor: QuarryPart) -> ExportCall<Bool> {
   Server.requests.ask(quarry.id, Seen.of(conveyor.id()))
+}
+
+pub fn testing(quarry: Quarry, conveyor: QuarryPart) -> ExportCall<Reading> {
+  Server.requests.test_for_dead(quarry.id, Seen.of(conveyor.id()))
 }
 
 test "she misses the battery, is shown its path, and then finishes the job"
@@ -86,13 +91,15 @@ test "a new feed withdraws her clearance while she watches" with scenarios, test
   })
 }
 
-test "a screen that still shows her old conveyor can't get a clearance" with scenarios {
+test "a screen that still shows her old conveyor can't get a reading or a clearance"
+    with scenarios {
   play(() => {
     quarry = loaded_quarry()
     ann = quarry.trainee("ann", :stacker_belt)
     lock_off(ann, quarry, [:feeder_1])
     (ann_id, other_belt) = (id_of(quarry.instructor, "ann"), QuarryPart.crusher_belt.id())
     quarry.instructor.send(Server.exercise.assign(quarry.id, [ann_id], other_belt, ""))
+    expect ann.send(testing(quarry, :stacker_belt)) fails e and e.message == reassigned
     expect ann.send(asking(quarry, :stacker_belt)) fails e and e.message == reassigned
   })
 }
@@ -110,6 +117,74 @@ test "handing back leaves every switch where it was" with scenarios {
     off = ann.send(Server.work.my_job(quarry.id)).floor.circuit.off
     expect QuarryPart.all.filter(part => off.has(part.id()))
       == [:main_breaker, :feeder_1, :changeover, :standby_breaker, :battery_switch]
+  })
+}
+
+// ## Testing for dead
+
+pub const needs_test = "Needs to test for dead"
+
+pub fn readings_on(tab: BrowserTab) -> List<Text> { tab.texts(css(".latest-test")) }
+
+test "her card and the crew list show her latest reading, whoever has cut the power"
+    with scenarios, test_tabs {
+  play(() => {
+    quarry = loaded_quarry()
+    (ann, bo) = (quarry.trainee("ann", :crusher_belt), quarry.trainee("bo", :stacker_belt))
+    tab = open_job(ann, quarry)
+    expect readings_on(tab) == [needs_test]
+    tab.click("Test for dead")
+    expect readings_on(tab) == ["Latest test: Live"]
+    wait(1s)
+    tab.click("Test for dead")
+    expect tab.is_visible(`It still reads "Live".`)
+
+    _ = bo.send(Server.work.turn(quarry.id, QuarryPart.main_breaker.id(), false))
+    wait(5s)
+    tab.click("Test for dead")
+    expect readings_on(tab) == ["Latest test: Dead"]
+    expect readings_on(quarry.watch()) == ["Latest test: Dead", needs_test]
+    expect logged(quarry) == [
+      `ann: Test read "Dead" on Crusher belt`,
+      "bo: Turned off Main breaker",
+      `ann: Test read "Live" on Crusher belt`,
+      `ann: Test read "Live" on Crusher belt`,
+    ]
+  })
+}
+
+test "she can test while she's cleared, but not in a closed plant or once she has finished"
+    with scenarios, test_tabs {
+  play(() => {
+    (quarry, ann) = ann_at_work()
+    expect ann.send(testing(quarry, :crusher_belt)) is :dead
+    expect ann.send(Server.work.my_job(quarry.id)).job.stage is :cleared
+    if each(true, false) {
+      quarry.instructor.send(Server.plants.set_closed(quarry.id, true))
+      expect ann.send(testing(quarry, :crusher_belt)) fails e and e.message.contains("has closed")
+    } else {
+      ann.send(Server.requests.hand_back(quarry.id, Seen.of(QuarryPart.crusher_belt.id()), true))
+      expect ann.send(testing(quarry, :crusher_belt)) fails e and e.message.contains("finished")
+      tab = open_job(ann, quarry)
+      expect not tab.is_visible("Test for dead") and readings_on(tab).is_empty()
+      expect readings_on(quarry.watch()).is_empty()
+    }
+  })
+}
+
+test "a test that lapses under her casts no doubt on her clearance" with scenarios, test_tabs {
+  play(() => {
+    (quarry, ann) = ann_at_work()
+    _ = ann.send(testing(quarry, :crusher_belt))
+    tab = open_job(ann, quarry)
+
+    // Her page next asks about her clearance before it has heard of the cable.
+    wait(each(8500ms, 9s, 9500ms, 9900ms))
+    quarry.instructor.send(
+      Server.design.join(quarry.id, QuarryPart.bus_a.id(), QuarryPart.yard_panel.id())
+    )
+    expect not becomes_true(15s, () => not tab.is_visible("Cleared to work"))
+    expect readings_on(tab) == [needs_test]
   })
 }
 

@@ -206,7 +206,7 @@ pub fn my_job_hides_refusals(
   job = plant.jobs.get(colleague_id) else return proof_only(true)
   if colleague_id == user.id or job.stage is :cleared | :repaired { return proof_only(true) }
   spec was = plant
-  plant.jobs[colleague_id] = Job { ..job, stage: :refused }
+  plant.jobs[colleague_id] = Job { ..copy job, stage: :refused }
   prove identical(work.told_of_jobs(db, was, user.id), work.told_of_jobs(db, plant, user.id))
   var other = copy db
 

@@ -558,6 +558,6 @@ test "nobody goes over her moves for the day, in whichever plants" {
     verdict("ann", 0, busy, it => it.add_to_log("mill", "ann", Entry { ..move, deed })) == rule
   })
 
-  expect refused == [:turned_off, :turned_on, :found_stuck, :locked]
+  expect refused == [:turned_off, :turned_on, :found_stuck, :locked, :tested_live, :tested_dead]
   expect verdict("bo", 0, busy, it => it.add_to_log("mill", "bo", move)) == saved
 }

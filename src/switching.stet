@@ -64,6 +64,12 @@ pub fn hang_lock(edit plant: Plant, id: Int, owner_id: Str, now: Moment) {
 
   if plant.circuit.has_lock(id, owner_id) { fail calls.invalid("Your lock is already on {name}.") }
   plant.circuit.locks.push(Lock { switch_id: id, owner_id, since: now })
+  lapse_test(edit plant, owner_id)
+}
+
+// A test was of the locks that she had then.
+fn lapse_test(edit plant: Plant, trainee_id: Str) {
+  if edit plant.jobs.get(trainee_id) is some(job) { job.reading = none }
 }
 
 pub spec fn can_remove_lock(plant: Plant, id: Int, owner_id: Str) -> Bool {
@@ -89,6 +95,7 @@ pub fn remove_lock(edit plant: Plant, id: Int, owner_id: Str) {
   }
 
   plant.circuit.locks.retain(lock => lock.switch_id != id or lock.owner_id != owner_id)
+  lapse_test(edit plant, owner_id)
 }
 
 // A switch sticks where it is, whether that's on or off.

@@ -77,6 +77,9 @@ pub fn join(edit plant: Plant, from: Int, to: Int) {
   }
 
   cables.push(Cable { from, to })
+
+  // Every test was of the old wiring.
+  for _, edit job in plant.jobs { job.reading = none }
 }
 
 pub fn separate(edit plant: Plant, from: Int, to: Int) {

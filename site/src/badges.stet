@@ -1,4 +1,4 @@
-import ../../src/plant { Stage }
+import ../../src/plant { Reading, Stage }
 import ./confirmation { Certainty }
 
 pub view StageBadge(stage: Stage) {
@@ -22,4 +22,16 @@ pub view OwnBadge(stage: Stage, certainty: Certainty) {
 
 pub view AnswerBadge(is_granted: Bool) {
   <StageBadge stage={if is_granted { :cleared } else { :refused }}/>
+}
+
+// "Dead" isn't green, since it isn't a clearance.
+pub view LatestTest(reading: Reading?) {
+  <div class="latest-test">
+    if reading is some(latest) {
+      "Latest test: "
+      <span class="badge" class.danger={latest is :live}>{latest.label}</span>
+    } else {
+      "Needs to test for dead"
+    }
+  </div>
 }

@@ -5,6 +5,7 @@ import widgets/dialog
 import widgets/toasts
 import ../../src/requests
 import ../../src/work { JobView }
+import ./badges { LatestTest }
 import ./confirmation { Certainty }
 
 pub view ClearanceCard(mine: JobView, certainty: Certainty) {
@@ -22,6 +23,7 @@ pub view ClearanceCard(mine: JobView, certainty: Certainty) {
     if not @locked.is_empty() {
       <p class="own-locks"><strong>"Your locks: "</strong>{@locked.join(", ")}</p>
     }
+    if mine.job.stage is not :repaired { <Tester mine={mine}/> }
     if mine.job.stage is :cleared {
       <button
         class="primary"
@@ -58,6 +60,25 @@ pub view ClearanceCard(mine: JobView, certainty: Certainty) {
       </button>
     }
   </section>
+}
+
+view Tester(mine: JobView) {
+  live decision = calls.deciding_on(mine.job.conveyor_id)
+
+  <div class="row tester">
+    <div role="status"><LatestTest reading={mine.job.reading}/></div>
+    <button
+      on.click={
+        earlier = mine.job.reading
+        reading = await Server.requests.test_for_dead(mine.plant_id, @decision.seen)
+
+        // Nothing else on the screen would change.
+        if earlier == reading { toasts.show("It still reads \"{reading.label}\".") }
+      }
+    >
+      "Test for dead"
+    </button>
+  </div>
 }
 
 view Standing(mine: JobView, certainty: Certainty, has_locks: Bool) {

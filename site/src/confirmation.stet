@@ -48,7 +48,9 @@ fn is_still_hers(plant_id: Str, job: Job) -> Bool {
   await race(
     () => {
       latest = await Server.work.my_job(plant_id) catch _ { return false }
-      latest.job == job
+
+      // Her test may lapse under her, which withdraws nothing.
+      Job { ..latest.job, reading: job.reading, found_welds: job.found_welds } == job
     },
     () => {
       await sleep(patience)

@@ -155,5 +155,7 @@ view Tags(floor: Floor, id: Int, focus: Focus?) {
   if floor.stuck.has(id) {
     <span class="tag stuck"><Icon name={icons.triangle_alert}/>"Stuck"</span>
   }
-  if floor.welded.has(id) { <span class="tag welded"><Icon name={icons.zap}/>"Welded"</span> }
+  if floor.welded.has(id) {
+    <span class="tag welded"><Icon name={icons.zap}/>"Welded"</span>
+  }
 }

@@ -2,7 +2,7 @@
 import calls
 import ../../src/exercise { CrewMember }
 import ../../src/plants { PlantView }
-import ./badges { StageBadge }
+import ./badges { LatestTest, StageBadge }
 import ./board { Board }
 import ./diagram { Focus }
 import ./live_routes { LiveRoutes }
@@ -39,13 +39,13 @@ view SwitchControls(plant: PlantView, id: Int) {
   live is_welded = plant.floor.welded.has(id)
   live is_fixed = @is_stuck or plant.floor.circuit.is_locked(id)
 
-  <button
-    disabled={@is_fixed}
-    on.click={await Server.exercise.turn(plant.id, id, @is_off)}
-  >
+  <button disabled={@is_fixed} on.click={await Server.exercise.turn(plant.id, id, @is_off)}>
     if @is_off { "Turn on" } else { "Turn off" }
   </button>
-  <button disabled={@is_welded} on.click={await Server.exercise.set_stuck(plant.id, id, not @is_stuck)}>
+  <button
+    disabled={@is_welded}
+    on.click={await Server.exercise.set_stuck(plant.id, id, not @is_stuck)}
+  >
     if @is_stuck { "Free it" } else { "Mark as stuck" }
   </button>
   <button
@@ -88,6 +88,7 @@ view CrewRow(plant: PlantView, member: CrewMember, edit watched_id: Text) {
         if @is_watched { "Hide trace" } else { "Trace" }
       </button>
     </div>
+    if member.job.stage is not :repaired { <LatestTest reading={member.job.reading}/> }
     if not member.can_be_isolated {
       <small class="danger">
         "This can't be isolated, since a feed has no switch that cuts it off."

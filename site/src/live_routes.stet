@@ -29,7 +29,10 @@ pub view LiveRoutes(floor: Floor, focus: Focus) {
 
 fn caution(floor: Floor, id: Int) -> Text? {
   name = floor.circuit.layout.name_of(id)
-  if floor.welded.has(id) { return "{name} is welded, so it passes power even when it's locked off." }
+  if floor.welded.has(id) {
+    return "{name} is welded, so it passes power even when it's locked off."
+  }
+
   if floor.circuit.is_locked(id) {
     return "{name} is locked only by someone else, who could unlock it at any time."
   }
