@@ -75,8 +75,11 @@
 .permit h2 { display: flex; gap: .5rem; align-items: center }
 .permit h2 svg { width: 1.4rem; height: 1.4rem; color: var(--tone) }
 .permit > button { width: 100% }
-.tester { --gap: .5rem; flex-wrap: nowrap; justify-content: space-between; font-weight: 600 }
+.tester { --gap: .5rem; flex-wrap: nowrap; justify-content: space-between }
 .tester button { flex: none }
+
+.reasons { display: inline-flex; flex-wrap: wrap; gap: .25rem }
+.reasons strong { padding-inline: .4rem; border: 1px solid var(--live); border-radius: 4px; font-weight: 600; white-space: nowrap }
 
 /* Her warnings stay in sight as she scrolls, and several still leave room for the screen. */
 .stop-work { position: sticky; top: 0; z-index: 50; max-height: 50dvh; overflow-y: auto; background: #b91c1c; color: white }

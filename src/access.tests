@@ -10,7 +10,7 @@ import ./exercise { Quarry, loaded_quarry }
 import ./main { play }
 import ./people { id_of, invited }
 import ./plants
-import ./requests { asking, testing }
+import ./requests { asking, test_and_ask, testing }
 import ./sample { QuarryPart }
 import ./warnings { ann_at_work, answer_warning, join_battery }
 import ./work { lock_off }
@@ -77,7 +77,7 @@ test "a trainee can't tell that a switch is stuck without turning it" with scena
         () => quarry.instructor.post_call(sticking),
       )
       _ = ann.post_call(Server.work.hang_lock(quarry.id, QuarryPart.feeder_1.id()))
-      _ = ann.send(asking(quarry, :crusher_belt))
+      _ = test_and_ask(ann, quarry, :crusher_belt)
       work_and_hand_back(ann, quarry)
     },
     except: ["POST /_calls/work/turn"],
@@ -100,8 +100,8 @@ test "a trainee can't tell that a switch is welded, though she locks it and a co
     // For Bo it's on a path through Changeover. Ann locks that too, so for her it's a dead end.
     lock_off(bo, quarry, [:feeder_2])
     lock_off(ann, quarry, [:feeder_2, :changeover])
-    expect not bo.send(asking(quarry, :crusher_belt))
-      and not ann.send(asking(quarry, :crusher_belt))
+    expect not test_and_ask(bo, quarry, :crusher_belt)
+      and not test_and_ask(ann, quarry, :crusher_belt)
     work_and_hand_back(ann, quarry)
   })
 }
@@ -116,7 +116,7 @@ test "a trainee can't tell that another has been refused" with scenarios {
       outsiders: [bo],
       () => ann.post_call(asking(quarry, :crusher_belt)),
     )
-    _ = bo.send(asking(quarry, :crusher_belt))
+    _ = test_and_ask(bo, quarry, :crusher_belt)
     work_and_hand_back(bo, quarry)
   })
 }
@@ -132,7 +132,7 @@ test "a trainee can't tell whether another has a warning" with scenarios {
       outsiders: [bo, anonymous()],
       () => ann.post_call(Server.warnings.answer(quarry.id, 1)),
     )
-    _ = bo.send(asking(quarry, :crusher_belt))
+    _ = test_and_ask(bo, quarry, :crusher_belt)
     bo.send(Server.warnings.answer(quarry.id, 1))
   })
 }
@@ -140,8 +140,7 @@ test "a trainee can't tell whether another has a warning" with scenarios {
 // `two_worlds` can't make up the arguments for these writes.
 fn work_and_hand_back(trainee: TestClient, quarry: Quarry) {
   lock_off(trainee, quarry, [:crusher_isolator])
-  expect trainee.send(testing(quarry, :crusher_belt)) is :dead
-  expect trainee.send(asking(quarry, :crusher_belt))
+  expect test_and_ask(trainee, quarry, :crusher_belt)
   trainee.send(Server.requests.hand_back(quarry.id, Seen.of(QuarryPart.crusher_belt.id()), false))
   trainee.send(Server.work.remove_lock(quarry.id, QuarryPart.crusher_isolator.id()))
 }
@@ -178,8 +177,7 @@ fn set_up_job(instructor: TestClient, trainee: TestClient, name: Str) {
   )
   lock_off(trainee, quarry, [:feeder_1, :feeder_2])
   trainee.send(Server.work.remove_lock(quarry.id, QuarryPart.feeder_2.id()))
-  expect trainee.send(testing(quarry, :crusher_belt)) is :dead
-  expect trainee.send(asking(quarry, :crusher_belt))
+  expect test_and_ask(trainee, quarry, :crusher_belt)
   trainee.send(Server.requests.hand_back(quarry.id, Seen.of(conveyor_id), false))
   warn_twice(instructor, trainee, name)
   redraw(quarry)
@@ -194,6 +192,7 @@ fn warn_twice(instructor: TestClient, trainee: TestClient, name: Str) {
   instructor.send(Server.exercise.assign(id, [id_of(instructor, name)], belt, ""))
   for is_answered in [true, false] {
     instructor.send(Server.design.separate(id, feed, belt))
+    _ = trainee.send(Server.requests.test_for_dead(id, Seen.of(belt)))
     expect trainee.send(Server.requests.ask(id, Seen.of(belt)))
     instructor.send(Server.design.join(id, feed, belt))
     if is_answered { answer_warning(trainee) }

@@ -60,7 +60,9 @@ pub fn decide(edit plant: Plant, trainee_id: Str) -> Bool {
       and asked.stage is :isolating | :refused | :withdrawn | :shut_out)
   claim if succeeds {
     (old plant).jobs.get(trainee_id) is some(asked)
-      and result == (old plant).true_circuit().is_isolated(asked.conveyor_id, trainee_id)
+      and result
+        == (asked.reading == :dead
+          and (old plant).true_circuit().is_isolated(asked.conveyor_id, trainee_id))
       and plant.jobs.get(trainee_id)?.stage == if result { :cleared } else { :refused }
   }
 
@@ -68,7 +70,9 @@ pub fn decide(edit plant: Plant, trainee_id: Str) -> Bool {
   if job.stage is :cleared { fail calls.invalid("You're already cleared to work.") }
   if job.stage is :repaired { fail calls.invalid("You've already finished this repair.") }
 
-  is_granted = plant.true_circuit().is_isolated(job.conveyor_id, trainee_id)
+  // "Dead" alone isn't enough, since another crew may be holding the power off.
+  is_granted =
+    job.reading == :dead and plant.true_circuit().is_isolated(job.conveyor_id, trainee_id)
   job.stage = if is_granted { :cleared } else { :refused }
   if not is_granted {
     job.found_welds += new_finds(plant.circuit, plant.welded, trainee_id, job)

@@ -4,12 +4,17 @@ import ./state { State }
 import ./switching { small_plant }
 import ./wiring
 
+fn test_and_decide(edit plant: Plant, trainee_id: Str) -> Bool {
+  _ = test_for_dead(edit plant, trainee_id)
+  decide(edit plant, trainee_id)
+}
+
 // Ann has locked off both feeds of the conveyor, which is part 2.
 pub fn with_ann_cleared() -> Plant {
   var plant = small_plant()
   assign(edit plant, ["ann"], 2, "")
   for id in [1, 3] { lock_off(edit plant.circuit, id, "ann") }
-  expect decide(edit plant, "ann")
+  expect test_and_decide(edit plant, "ann")
   plant
 }
 
@@ -17,12 +22,20 @@ test "Bo isn't cleared behind Ann's locks, but is behind his own" {
   var plant = with_ann_cleared()
   assign(edit plant, ["bo"], 2, "")
   for id in [1, 3] {
-    expect not decide(edit plant, "bo")
+    expect not test_and_decide(edit plant, "bo")
     expect plant.jobs["bo"].stage is :refused
     lock_off(edit plant.circuit, id, "bo")
   }
 
-  expect decide(edit plant, "bo")
+  expect test_and_decide(edit plant, "bo")
+}
+
+test "she's cleared exactly when no path is live and her test read dead" {
+  var plant = with_ann_cleared()
+  (reading, is_locked) = (each(none, some(Reading.live), some(Reading.dead)), each(true, false))
+  plant.jobs["ann"] = Job { conveyor_id: 2, repair: "", reading }
+  if not is_locked { plant.circuit.locks.clear() }
+  expect decide(edit plant, "ann") == (is_locked and reading == :dead)
 }
 
 test "her locks stay on until she has handed back her clearance" {
@@ -36,7 +49,7 @@ test "a repair is finished only under a clearance, and only once" {
   var plant = with_ann_cleared()
   hand_back(edit plant, "ann", false)
   expect hand_back(edit plant, "ann", true) fails _
-  expect decide(edit plant, "ann")
+  expect test_and_decide(edit plant, "ann")
   hand_back(edit plant, "ann", true)
   expect decide(edit plant, "ann") fails e and e.message.contains("already finished")
 }
@@ -172,7 +185,7 @@ test "she finds just the welds that have her lock and are on one of the model's 
     withdraw_unsafe(edit plant)
   } else {
     for _ in 0..2 {
-      if decide(edit plant, "ann") { break }
+      if test_and_decide(edit plant, "ann") { break }
     }
   }
 

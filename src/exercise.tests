@@ -5,7 +5,7 @@ import ./design
 import ./main { play }
 import ./people { id_of, invited }
 import ./plants
-import ./requests { asking }
+import ./requests { asking, test_and_ask, testing }
 import ./sample { QuarryPart }
 import ./work { click_each, lock_off, open_job }
 
@@ -67,7 +67,7 @@ test "a job isn't taken back while she's cleared, even if she needed no lock"
     (belt, isolator) = (QuarryPart.crusher_belt.id(), QuarryPart.crusher_isolator.id())
     ann = quarry.trainee("ann", :crusher_belt)
     instructor.send(Server.design.separate(id, isolator, belt))
-    expect ann.send(asking(quarry, :crusher_belt))
+    expect test_and_ask(ann, quarry, :crusher_belt)
 
     seen = Seen.of(ann.send(Server.work.my_job(id)).job)
     expect instructor.send(Server.exercise.take_back(id, id_of(instructor, "ann"), seen)) fails e

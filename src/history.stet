@@ -14,6 +14,7 @@ pub data RequestRow {
   at: Moment,
   conveyor: Text,
   is_granted: Bool,
+  reasons: List<Text>,
   live_sources: Text,
 }
 
@@ -29,6 +30,7 @@ fn row_for(db: State, key: RequestKey, request: Request) -> RequestRow {
     at: request.at,
     conveyor: drawing.name_of(request.conveyor_id),
     is_granted: request.is_granted,
+    reasons: request.reasons(),
     live_sources: request.live_sources.map(id => drawing.name_of(id)).join(", "),
   }
 }

@@ -5,7 +5,7 @@ import ./design
 import ./exercise { Quarry, loaded_quarry, traced_names }
 import ./main { play }
 import ./people { id_of, invited }
-import ./requests { asking }
+import ./requests { asking, test_and_ask, testing }
 import ./sample { QuarryPart }
 import ./warnings { unanswered_on }
 import ./work { click_each, lock_off, open_job }
@@ -16,13 +16,13 @@ pub fn run_a_class() -> (Quarry, TestClient, TestClient) {
   quarry = loaded_quarry()
   (ann, bo) = (quarry.trainee("ann", :loadout_belt), quarry.trainee("bo", :stacker_belt))
   lock_off(ann, quarry, [:feeder_4])
-  expect not ann.send(asking(quarry, :loadout_belt))
+  expect not test_and_ask(ann, quarry, :loadout_belt)
   wait(1m)
   lock_off(bo, quarry, [:feeder_3, :feeder_4])
-  expect not bo.send(asking(quarry, :stacker_belt))
+  expect not test_and_ask(bo, quarry, :stacker_belt)
   wait(1m)
   lock_off(ann, quarry, [:battery_switch])
-  expect ann.send(asking(quarry, :loadout_belt))
+  expect test_and_ask(ann, quarry, :loadout_belt)
   (quarry, ann, bo)
 }
 
@@ -45,6 +45,7 @@ test "an instructor sees everyone's locks and requests" with scenarios, test_tab
     expect column(tab, 1) == ["ann", "bo", "ann"]
     expect column(tab, 3) == ["Cleared", "Refused", "Refused"]
     expect column(tab, 4) == ["", "Grid supply, Generator", "Battery bank"]
+    expect column(tab, 5) == ["", "A path is live", "A path is live"]
   })
 }
 
@@ -87,12 +88,15 @@ test "the log has what each trainee did, newest first" with scenarios, test_tabs
       "bo: Removed a lock from Feeder 3",
       "ann: Lost the clearance for Loadout belt",
       "ann: Was cleared for Loadout belt",
+      `ann: Test read "Dead" on Loadout belt`,
       "ann: Hung a lock on Battery switch",
       "bo: Was refused clearance for Stacker belt",
+      `bo: Test read "Dead" on Stacker belt`,
       "bo: Hung a lock on Feeder 4",
       "bo: Hung a lock on Feeder 3",
       "bo: Turned off Feeder 3",
       "ann: Was refused clearance for Loadout belt",
+      `ann: Test read "Dead" on Loadout belt`,
       "ann: Hung a lock on Feeder 4",
       "ann: Turned off Feeder 4",
     ]
@@ -107,19 +111,20 @@ test "a try at a stuck switch, a hand-back and a repair are logged for her alone
     expect ann.send(Server.work.turn(quarry.id, tie, true)) is :already_there
     expect ann.send(Server.work.turn(quarry.id, tie, false)) is :stuck
     ann.send(Server.requests.hand_back(quarry.id, belt, false))
-    expect ann.send(asking(quarry, :loadout_belt))
+    expect test_and_ask(ann, quarry, :loadout_belt)
     ann.send(Server.requests.hand_back(quarry.id, belt, true))
 
     rows = ann.send(Server.history.activity(quarry.id)).rows
-    expect rows[..5].map(row => "{row.deed} {row.part}") == [
+    expect rows[..6].map(row => "{row.deed} {row.part}") == [
       "Repaired Loadout belt",
       "Was cleared for Loadout belt",
+      `Test read "Dead" on Loadout belt`,
       "Handed back Loadout belt",
       "Found stuck Bus tie",
       "Was cleared for Loadout belt",
     ]
     expect bo.send(Server.history.activity(quarry.id)).rows.map(row => row.trainee)
-      == List.filled(4, "bo")
+      == List.filled(5, "bo")
   })
 }
 
@@ -132,7 +137,7 @@ test "a second refusal has its own record, with the switches found stuck by then
     }
 
     _ = bo.send(Server.work.turn(quarry.id, tie, false))
-    expect not bo.send(asking(quarry, :stacker_belt))
+    expect not test_and_ask(bo, quarry, :stacker_belt)
 
     bo_id = id_of(quarry.instructor, "bo")
     expect bo.send(Server.history.replay(quarry.id, bo_id, 1)).floor.stuck.is_empty()
@@ -154,7 +159,7 @@ fn two_sams_and_bo() -> (Quarry, TestClient) {
       Server.exercise.assign(quarry.id, [id], QuarryPart.crusher_belt.id(), "")
     )
     lock_off(trainee, quarry, [:feeder_1])
-    expect trainee.send(asking(quarry, :crusher_belt))
+    expect test_and_ask(trainee, quarry, :crusher_belt)
   }
 
   (quarry, crew[2].0)
@@ -172,7 +177,7 @@ test "an instructor sees the address beside each of two names that read the same
     tab.click(role(:tab, "Locks 3"))
     expect column(tab, 2) == [first, second, "bo"]
     tab.click("Activity")
-    expect column(tab, 1) == ["bo", "bo", second, second, first, first, first]
+    expect column(tab, 1) == ["bo", "bo", "bo", second, second, second, first, first, first, first]
 
     click_each(tab, ["More", "Close to trainees"])
     expect tab.has_text(css("dialog"), "{first}, bo, {second}.")

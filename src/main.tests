@@ -7,9 +7,9 @@ import ./design
 import ./exercise { loaded_quarry }
 import ./history
 import ./people { id_of }
-import ./plant { Stage }
+import ./plant { Reading, Stage }
 import ./plants
-import ./requests { asking }
+import ./requests { asking, test_and_ask, testing }
 import ./sample { QuarryPart }
 import ./warnings { ann_at_work, join_battery, logged }
 import ./work { lock_off, open_job }
@@ -58,7 +58,7 @@ test "four trainees who lock one switch at once all keep their locks" with scena
     simulate(only: [], () => {
       answers = tasks.map_index(crew.size, i => {
         lock_off(crew[i], quarry, [:crusher_isolator])
-        crew[i].send(asking(quarry, :crusher_belt))
+        test_and_ask(crew[i], quarry, :crusher_belt)
       })
 
       expect answers == [true, true, true, true]
@@ -72,6 +72,7 @@ test "a request that races with a new feed doesn't leave her cleared" with scena
     quarry = loaded_quarry()
     ann = quarry.trainee("ann", :crusher_belt)
     lock_off(ann, quarry, [:feeder_1])
+    expect ann.send(testing(quarry, :crusher_belt)) is :dead
     rewiring = Server.design.join(quarry.id, QuarryPart.bus_a.id(), QuarryPart.crusher_belt.id())
     simulate(only: [], () => {
       replies = tasks.map_index(2, i => {
@@ -88,11 +89,33 @@ test "a request that races with a new feed doesn't leave her cleared" with scena
   })
 }
 
+test "a test that races with a new feed doesn't leave her with a Dead" with scenarios {
+  play(() => {
+    quarry = loaded_quarry()
+    ann = quarry.trainee("ann", :crusher_belt)
+    lock_off(ann, quarry, [:feeder_1])
+    rewiring = Server.design.join(quarry.id, QuarryPart.bus_a.id(), QuarryPart.crusher_belt.id())
+    simulate(only: [], () => {
+      replies = tasks.map_index(2, i => {
+        if i == 0 {
+          ann.post_call(testing(quarry, :crusher_belt))
+        } else {
+          quarry.instructor.post_call(rewiring)
+        }
+      })
+
+      reading = ann.send(Server.work.my_job(quarry.id)).job.reading
+      expect reading == if replies[0].contains("dead") { none } else { some(Reading.live) }
+    })
+  })
+}
+
 test "a request that races with closing is turned away, or she's warned" with scenarios {
   play(() => {
     quarry = loaded_quarry()
     ann = quarry.trainee("ann", :crusher_belt)
     lock_off(ann, quarry, [:feeder_1])
+    expect ann.send(testing(quarry, :crusher_belt)) is :dead
     simulate(only: [], () => {
       replies = tasks.map_index(2, i => {
         if i == 0 {
@@ -141,6 +164,7 @@ test "her lock and her clearance outlast a crash or a failing disk" with scenari
     quarry = loaded_quarry()
     ann = quarry.trainee("ann", :crusher_belt)
     lock_off(ann, quarry, [:feeder_1])
+    expect ann.send(testing(quarry, :crusher_belt)) is :dead
     same_call = ann.with_header("idempotency-key", "first-request")
     _ = simulate(() => same_call.post_call(asking(quarry, :crusher_belt)))
     expect same_call.send(asking(quarry, :crusher_belt))

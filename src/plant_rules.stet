@@ -233,7 +233,9 @@ pub fn is_true_record(was: Plant, trainee_id: Str, request: Request) -> Bool {
   asked.stage is :isolating | :refused | :withdrawn | :shut_out
     and request.conveyor_id == asked.conveyor_id
     and request.circuit == was.circuit
-    and request.is_granted == as_welded(was).is_isolated(asked.conveyor_id, trainee_id)
+    and request.is_untested == (asked.reading != :dead)
+    and request.live_sources.is_empty() == as_welded(was).is_isolated(asked.conveyor_id, trainee_id)
+    and request.is_granted == (request.live_sources.is_empty() and not request.is_untested)
     and request.known_stuck.all(id => was.stuck.get(id) == :found)
 }
 

@@ -4,7 +4,7 @@ import ./account { join_by_form, joined, signed_in }
 import ./exercise { loaded_quarry }
 import ./history { run_a_class }
 import ./main { play }
-import ./requests { asking }
+import ./requests { asking, test_and_ask, testing }
 import ./sample { QuarryPart }
 import ./warnings { ann_at_work, join_battery, logged, unanswered_on, warnings_on }
 import ./work { click_each, lock_off, open_job }
@@ -83,7 +83,7 @@ test "closing a plant tells her to stop, once, whatever happens next" with scena
   play(() => {
     (quarry, ann) = ann_at_work()
     bo = quarry.trainee("bo", :stacker_belt)
-    expect not bo.send(asking(quarry, :stacker_belt))
+    expect not test_and_ask(bo, quarry, :stacker_belt)
     (office, tab) = (quarry.watch(), open_job(ann, quarry))
     as_it_was = quarry.instructor.send(Server.plants.one(quarry.id))
     click_each(office, ["More", "Close to trainees"])
@@ -129,7 +129,7 @@ test "she answers while the plant is closed, and asks again once it's open"
     expect tab.is_visible("The plant was closed, so your clearance is withdrawn.")
     expect not tab.screen().contains("rewired") and not tab.is_visible("Cleared to work")
     wait(1s)
-    tab.click("Ask for clearance")
+    click_each(tab, ["Test for dead", "Ask for clearance"])
     expect tab.is_visible("Cleared to work")
   })
 }
@@ -137,7 +137,7 @@ test "she answers while the plant is closed, and asks again once it's open"
 test "a plant where nobody is cleared closes with no question" with scenarios, test_tabs {
   play(() => {
     quarry = loaded_quarry()
-    expect not quarry.trainee("bo", :stacker_belt).send(asking(quarry, :stacker_belt))
+    expect not test_and_ask(quarry.trainee("bo", :stacker_belt), quarry, :stacker_belt)
     office = quarry.watch()
     click_each(office, ["More", "Close to trainees"])
     expect office.has_text(css(".alert"), "This plant is closed")
@@ -150,7 +150,7 @@ test "someone who is cleared while the question is open is named too" with scena
     (bo, office) = (quarry.trainee("bo", :crusher_belt), quarry.watch())
     click_each(office, ["More", "Close to trainees"])
     lock_off(bo, quarry, [:feeder_1])
-    expect bo.send(asking(quarry, :crusher_belt))
+    expect test_and_ask(bo, quarry, :crusher_belt)
     wait(1s)
     office.click("Close the plant")
     expect office.screen().contains("It's still open") and unanswered_on(office).is_empty()

@@ -24,6 +24,17 @@ pub data Request {
   circuit: Circuit,
   known_stuck: List<Int>,
   found_welds: List<Int> = [],
+
+  // Whether she lacked a "Dead" that hadn't lapsed. Nobody did before there were tests.
+  is_untested: Bool = false,
+}
+
+// Why she was refused, which is nothing if she was cleared.
+pub fn Request.reasons(self) -> List<Text> {
+  var reasons = List<Text>()
+  if not @live_sources.is_empty() { reasons.push("A path is live") }
+  if @is_untested { reasons.push("Not tested dead") }
+  reasons
 }
 
 // The plant, the trainee, and which of her requests there it is, from 1.

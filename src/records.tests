@@ -3,7 +3,7 @@ import server/scenarios { wait }
 import ./exercise { loaded_quarry }
 import ./history
 import ./main { play }
-import ./requests { asking, testing }
+import ./requests { asking, test_and_ask, testing }
 import ./sample { QuarryPart }
 import ./work { lock_off }
 
@@ -14,14 +14,14 @@ test "she gets 500 answers a day, and can still hand back the last" with scenari
     (ann, bo) = (quarry.trainee("ann", :crusher_belt), quarry.trainee("bo", :crusher_belt))
     for _ in 0..499 { expect not ann.send(asking(quarry, :crusher_belt)) }
     lock_off(ann, quarry, [:feeder_1])
-    expect ann.send(asking(quarry, :crusher_belt))
+    expect test_and_ask(ann, quarry, :crusher_belt)
     ann.send(Server.requests.hand_back(quarry.id, Seen.of(QuarryPart.crusher_belt.id()), false))
 
     expect ann.send(asking(quarry, :crusher_belt)) fails e and e.message.contains("500 times")
     expect ann.send(Server.history.requests(quarry.id)).size == 500
-    expect not bo.send(asking(quarry, :crusher_belt))
+    expect not test_and_ask(bo, quarry, :crusher_belt)
     wait(24h)
-    expect ann.send(asking(quarry, :crusher_belt))
+    expect test_and_ask(ann, quarry, :crusher_belt)
   })
 }
 

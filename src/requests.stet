@@ -50,7 +50,9 @@ export mutation ask(edit db: State, edit tx: Tx, plant_id: Text, conveyor: Seen<
   // Her reply, her job and the one new record all have the same answer, and it's the right one.
   claim if succeeds {
     (old db).plants.row(plant_id) is some(was)
-      and result == was.true_circuit().is_isolated(conveyor.value, her_id)
+      and result
+        == (was.jobs.get(her_id)?.reading == :dead
+          and was.true_circuit().is_isolated(conveyor.value, her_id))
       and db.plants.row(plant_id) is some(now)
       and now.jobs.get(her_id)?.stage == if result { :cleared } else { :refused }
   }
@@ -62,7 +64,7 @@ export mutation ask(edit db: State, edit tx: Tx, plant_id: Text, conveyor: Seen<
       and access.read_own_record(tx, stored) is some(record)
       and record.conveyor_id == conveyor.value
       and record.is_granted == result
-      and record.live_sources.is_empty() == result
+      and record.reasons().is_empty() == result
   }
 
   // The store's rules ask for these too. They're quicker to prove here.
@@ -110,7 +112,7 @@ fn answer(edit plant: Plant, trainee_id: Str, now: Moment) -> Request {
   }
 
   claim if succeeds {
-    result.at == now and result.live_sources.is_empty() == result.is_granted
+    result.at == now and result.reasons().is_empty() == result.is_granted
   }
 
   claim if succeeds {
@@ -120,7 +122,7 @@ fn answer(edit plant: Plant, trainee_id: Str, now: Moment) -> Request {
   }
 
   is_granted = clearance.decide(edit plant, trainee_id)
-  Job { conveyor_id, found_welds, .. } = clearance.job_of(plant, trainee_id)
+  Job { conveyor_id, reading, found_welds, .. } = clearance.job_of(plant, trainee_id)
   Request {
     at: now,
     conveyor_id,
@@ -129,6 +131,7 @@ fn answer(edit plant: Plant, trainee_id: Str, now: Moment) -> Request {
     circuit: plant.circuit,
     known_stuck: plant.known_stuck(),
     found_welds,
+    is_untested: reading != :dead,
   }
 }
 

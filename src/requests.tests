@@ -1,10 +1,11 @@
 import calls { ExportCall }
 import test_server { every_time }
 import test_tabs { BrowserTab, css }
-import server/scenarios { becomes_true, kill, start, wait }
+import server/scenarios { TestClient, becomes_true, kill, start, wait }
 import ./design
 import ./exercise { Quarry, loaded_quarry, traced_names }
 import ./main { play }
+import ./history
 import ./plants
 import ./people { id_of }
 import ./sample { QuarryPart }
@@ -19,6 +20,12 @@ pub fn testing(quarry: Quarry, conveyor: QuarryPart) -> ExportCall<Reading> {
   Server.requests.test_for_dead(quarry.id, Seen.of(conveyor.id()))
 }
 
+// Returns whether she's cleared.
+pub fn test_and_ask(trainee: TestClient, quarry: Quarry, conveyor: QuarryPart) -> Bool {
+  _ = trainee.send(testing(quarry, conveyor))
+  trainee.send(asking(quarry, conveyor))
+}
+
 test "she misses the battery, is shown its path, and then finishes the job"
     with scenarios, test_tabs {
   play(() => {
@@ -27,7 +34,7 @@ test "she misses the battery, is shown its path, and then finishes the job"
     click_each(tab, ["On Feeder 4", "Turn off", "Hang my lock"])
     expect tab.is_visible("Stopped Loadout belt") and traced_names(tab).is_empty()
 
-    tab.click("Ask for clearance")
+    click_each(tab, ["Test for dead", "Ask for clearance"])
     expect tab.is_visible("Clearance refused")
       and tab.is_visible("1 source can still reach Loadout belt")
     expect traced_names(tab) == ["Loadout belt", "Battery switch", "Battery bank"]
@@ -42,13 +49,14 @@ test "she misses the battery, is shown its path, and then finishes the job"
 
     click_each(tab, ["Off Battery switch", "Hang my lock"])
     expect traced_names(tab).is_empty() and not tab.is_visible("Cleared to work")
-    tab.click("Ask for clearance")
+    click_each(tab, ["Test for dead", "Ask for clearance"])
     expect tab.is_visible("Cleared to work") and tab.is_disabled("Remove my lock")
     expect tab.texts(css(".own-locks")) == ["Your locks: Feeder 4, Battery switch"]
 
     tab.click("Hand back unfinished")
     expect tab.is_visible("Not cleared yet")
     click_each(tab, [
+      "Test for dead",
       "Ask for clearance",
       "I've finished the repair",
       "All clear",
@@ -67,7 +75,7 @@ test "another crew's locks stop her conveyor, but don't clear her" with scenario
     ann = quarry.trainee("ann", :screen_belt)
     lock_off(ann, quarry, [:bus_tie, :changeover])
     tab = open_job(ann, quarry)
-    tab.click("Ask for clearance")
+    click_each(tab, ["Test for dead", "Ask for clearance"])
     expect tab.is_visible("Stopped Screen belt") and tab.is_visible("Clearance refused")
     expect tab.texts(css(".route > *")) == [
       "Grid supply → Main breaker → Bus A → Feeder 2 → Screen panel → Screen belt",
@@ -81,7 +89,7 @@ test "a new feed withdraws her clearance while she watches" with scenarios, test
     quarry = loaded_quarry()
     (ann, belt) = (quarry.trainee("ann", :crusher_belt), QuarryPart.crusher_belt.id())
     lock_off(ann, quarry, [:feeder_1])
-    expect ann.send(asking(quarry, :crusher_belt))
+    expect test_and_ask(ann, quarry, :crusher_belt)
     tab = open_job(ann, quarry)
     quarry.instructor.send(Server.design.join(quarry.id, QuarryPart.battery.id(), belt))
     expect becomes_true(5s, () => tab.is_visible("Stop work"))
@@ -110,7 +118,7 @@ test "handing back leaves every switch where it was" with scenarios {
     ann = quarry.trainee("ann", :crusher_belt)
     _ = ann.send(Server.work.turn(quarry.id, QuarryPart.main_breaker.id(), false))
     lock_off(ann, quarry, [:feeder_1])
-    expect ann.send(asking(quarry, :crusher_belt))
+    expect test_and_ask(ann, quarry, :crusher_belt)
     belt = Seen.of(QuarryPart.crusher_belt.id())
     ann.send(Server.requests.hand_back(quarry.id, belt, each(false, true)))
 
@@ -175,7 +183,6 @@ test "she can test while she's cleared, but not in a closed plant or once she ha
 test "a test that lapses under her casts no doubt on her clearance" with scenarios, test_tabs {
   play(() => {
     (quarry, ann) = ann_at_work()
-    _ = ann.send(testing(quarry, :crusher_belt))
     tab = open_job(ann, quarry)
 
     // Her page next asks about her clearance before it has heard of the cable.
@@ -185,6 +192,100 @@ test "a test that lapses under her casts no doubt on her clearance" with scenari
     )
     expect not becomes_true(15s, () => not tab.is_visible("Cleared to work"))
     expect readings_on(tab) == [needs_test]
+  })
+}
+
+pub fn reasons_on(tab: BrowserTab) -> List<Text> { tab.texts(css(".permit .reasons > *")) }
+
+pub const path_is_live = "A path is live"
+pub const not_tested = "Not tested dead"
+
+test "she's refused until she has tested, and has to test again after handing back"
+    with scenarios, test_tabs {
+  play(() => {
+    quarry = loaded_quarry()
+    ann = quarry.trainee("ann", :crusher_belt)
+    lock_off(ann, quarry, [:feeder_1])
+    tab = open_job(ann, quarry)
+    tab.click("Ask for clearance")
+    expect reasons_on(tab) == [not_tested] and traced_names(tab).is_empty()
+    expect tab.texts(css("tbody .reasons")) == [not_tested]
+    office = quarry.instructor.open_tab("/plants/{quarry.id}?tab=requests")
+    expect office.texts(css("tbody .reasons")) == [not_tested]
+    office.click(css("a.row-link"))
+    expect office.texts(css("header .reasons")) == [not_tested] and traced_names(office).is_empty()
+
+    earlier = logged(quarry)
+    tab.set_network(each(:repeat(5s), :lost_reply(1), :lost_request(1)), only: "test_for_dead")
+    tab.click("Test for dead")
+    wait(45s)
+    expect readings_on(tab) == ["Latest test: Dead"]
+    expect logged(quarry) == [`ann: Test read "Dead" on Crusher belt`] + earlier
+
+    tab.click("Ask for clearance")
+    expect tab.is_visible("Cleared to work")
+    click_each(tab, ["Hand back unfinished", "Ask for clearance"])
+    expect reasons_on(tab) == [not_tested]
+    expect ann.send(Server.history.requests(quarry.id)).size == 3
+  })
+}
+
+test "a second refusal gives its own reasons" with scenarios, test_tabs {
+  play(() => {
+    quarry = loaded_quarry()
+    tab = open_job(quarry.trainee("ann", :crusher_belt), quarry)
+    tab.click("Ask for clearance")
+    expect reasons_on(tab) == [path_is_live, not_tested]
+    click_each(tab, ["On Feeder 1", "Turn off", "Hang my lock", "Ask for clearance"])
+    expect reasons_on(tab) == [not_tested] and tab.is_visible("Refused again. Test for dead first.")
+  })
+}
+
+test "a test is her own, and of her own locks" with scenarios, test_tabs {
+  play(() => {
+    quarry = loaded_quarry()
+    (ann, bo) = (quarry.trainee("ann", :screen_belt), quarry.trainee("bo", :screen_belt))
+    lock_off(ann, quarry, [:feeder_2])
+    tab = open_job(ann, quarry)
+    click_each(tab, ["Test for dead", "Ask for clearance"])
+    expect readings_on(tab) == ["Latest test: Dead"] and reasons_on(tab) == [path_is_live]
+    routes = tab.texts(css(".route > p"))
+    expect routes.size == 3 and routes.all(route => route.contains("Changeover"))
+
+    click_each(tab, ["Off Changeover", "Hang my lock", "Ask for clearance"])
+    expect reasons_on(tab) == [not_tested]
+    tab.click("Test for dead")
+    lock_off(bo, quarry, [:feeder_2, :changeover])
+    expect ann.send(asking(quarry, :screen_belt)) and not bo.send(asking(quarry, :screen_belt))
+    expect reasons_on(open_job(bo, quarry)) == [not_tested]
+  })
+}
+
+test "her test outlasts a weld elsewhere and a restart, but not a new cable"
+    with scenarios, test_tabs {
+  play(() => {
+    quarry = loaded_quarry()
+    Quarry { id, instructor } = quarry
+    ann = quarry.trainee("ann", :crusher_belt)
+    lock_off(ann, quarry, [:feeder_1])
+    expect ann.send(testing(quarry, :crusher_belt)) is :dead
+    expect quarry.weld(:feeder_1) fails e and e.message.contains("anyone's lock")
+    quarry.weld(:feeder_3)
+    sticking = Server.exercise.set_stuck(id, QuarryPart.feeder_3.id(), true)
+    expect instructor.send(sticking) fails e and e.message.contains("is welded")
+    kill()
+    start([])
+
+    joining = Server.design.join(id, QuarryPart.bus_a.id(), QuarryPart.yard_panel.id())
+    if each(true, false) {
+      instructor.send(joining)
+      expect not ann.send(asking(quarry, :crusher_belt))
+      expect reasons_on(open_job(ann, quarry)) == [not_tested]
+    } else {
+      expect ann.send(asking(quarry, :crusher_belt))
+      instructor.send(joining)
+      expect open_job(ann, quarry).is_visible("Cleared to work")
+    }
   })
 }
 

@@ -2,6 +2,7 @@
 // would notice if a rule were weakened or removed.
 import ../share/circuit { Lock, lock_off }
 import ../share/paths { Cable }
+import ../share/tracing
 import ./clearance { with_ann_cleared }
 import ./plant { Fault, Job, Reason, Stage }
 import ./records { Deed }
@@ -54,15 +55,16 @@ fn mill_verdict(
   verdict(user_id, role, before, current => { _ = current.plants.update("mill", make_edit) })
 }
 
-// The record of a request for conveyor 2.
-fn request_in(mill: Plant, is_granted: Bool) -> Request {
+// The record of a request for conveyor 2. It has the true reasons, whatever its answer.
+fn request_in(mill: Plant, is_granted: Bool, trainee_id: Str = "ann") -> Request {
   Request {
     at: Moment.epoch(),
     conveyor_id: 2,
     is_granted,
     circuit: mill.circuit,
-    live_sources: [],
+    live_sources: tracing.live_sources(mill.true_circuit(), 2, trainee_id),
     known_stuck: [],
+    is_untested: mill.jobs[trainee_id].reading != :dead,
   }
 }
 
@@ -71,7 +73,7 @@ fn move_job(edit current: State, trainee_id: Str, stage: Stage) {
   var mill = current.plants.get("mill") else panic("there's no mill")
   if stage is :cleared | :refused {
     number = current.requests.count_under(("mill", trainee_id)) + 1
-    request = request_in(mill, stage is :cleared)
+    request = request_in(mill, stage is :cleared, trainee_id)
     current.requests.put(("mill", trainee_id, number), Private(trainee_id, request))
   }
 
@@ -258,6 +260,7 @@ test "nobody is cleared unless she asked herself" {
   user_id = each("ann", "ida")
   var mill = sample_mill()
   mill.circuit.layout.cables.clear()
+  mill.jobs["ann"].reading = :dead
   cleared = verdict(user_id, instructor, state_with(mill), it => move_job(edit it, "ann", :cleared))
   expect cleared
     == if user_id == "ann" { saved } else { "nobody is cleared unless she asked herself" }
@@ -506,6 +509,8 @@ test "a record has her conveyor, the right answer and the plant as she saw it" {
   expect filing(Request { ..refused, at: Moment.epoch() + 1m }) == untrue
   expect filing(Request { ..refused, circuit: small_plant().circuit }) == untrue
   expect filing(Request { ..refused, known_stuck: [3] }) == untrue
+  expect filing(Request { ..refused, live_sources: [] }) == untrue
+  expect filing(Request { ..refused, is_untested: false }) == untrue
 }
 
 test "a record's answer is the one that her job was given" {
@@ -517,12 +522,18 @@ test "a record's answer is the one that her job was given" {
     == if mill.jobs["ann"].stage is :cleared | :repaired { untrue } else { rule }
 }
 
-test "she's refused only when a path is live" {
+test "she's refused only when a path is live, or she hasn't tested dead" {
   var mill = with_ann_cleared()
   mill.jobs["ann"].stage = each(Stage.isolating, :refused, :withdrawn, :shut_out)
   expect verdict("ann", 0, state_with(mill), it => move_job(edit it, "ann", :refused)) == untrue
-  mill.circuit.locks.clear()
+  match each(0..3) {
+    0 => mill.circuit.locks.clear()
+    1 => mill.jobs["ann"].reading = none
+    else => mill.jobs["ann"].reading = :live
+  }
+
   expect verdict("ann", 0, state_with(mill), it => move_job(edit it, "ann", :refused)) == saved
+  expect verdict("ann", 0, state_with(mill), it => move_job(edit it, "ann", :cleared)) == untrue
 }
 
 test "no record is changed or removed" {

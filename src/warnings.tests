@@ -8,7 +8,7 @@ import ./history
 import ./main { play }
 import ./people { id_of }
 import ./plants
-import ./requests { asking }
+import ./requests { asking, test_and_ask, testing }
 import ./sample { QuarryPart }
 import ./work { click_each, lock_off, open_job }
 
@@ -17,7 +17,7 @@ pub fn ann_at_work() -> (Quarry, TestClient) {
   quarry = loaded_quarry()
   ann = quarry.trainee("ann", :crusher_belt)
   lock_off(ann, quarry, [:feeder_1])
-  expect ann.send(asking(quarry, :crusher_belt))
+  expect test_and_ask(ann, quarry, :crusher_belt)
   (quarry, ann)
 }
 
@@ -27,7 +27,7 @@ fn ann_at_work_with_no_lock() -> (Quarry, TestClient) {
   ann = quarry.trainee("ann", :crusher_belt)
   (isolator, belt) = (QuarryPart.crusher_isolator.id(), QuarryPart.crusher_belt.id())
   quarry.instructor.send(Server.design.separate(quarry.id, isolator, belt))
-  expect ann.send(asking(quarry, :crusher_belt))
+  expect test_and_ask(ann, quarry, :crusher_belt)
   (quarry, ann)
 }
 
@@ -103,6 +103,7 @@ test "her warning outlasts her job being taken back" with scenarios, test_tabs {
       "ann: Stopped work on Crusher belt",
       "ann: Lost the clearance for Crusher belt",
       "ann: Was cleared for Crusher belt",
+      `ann: Test read "Dead" on Crusher belt`,
     ]
   })
 }
@@ -115,7 +116,7 @@ test "the plant's page lists who hasn't answered, even once her job has gone"
     (quarry, ann) = ann_at_work_with_no_lock()
     (bo, cy) = (quarry.trainee("bo", :crusher_belt), quarry.trainee("cy", :stacker_belt))
     lock_off(cy, quarry, [:feeder_3, :changeover])
-    expect bo.send(asking(quarry, :crusher_belt)) and cy.send(asking(quarry, :stacker_belt))
+    expect test_and_ask(bo, quarry, :crusher_belt) and test_and_ask(cy, quarry, :stacker_belt)
     tab = quarry.watch()
     expect tab.count(css(".unanswered")) == 0
 
@@ -183,7 +184,7 @@ test "warnings from two plants are answered one at a time" with scenarios, test_
     give_ann(second, :crusher_belt)
     join_battery(quarry)
     lock_off(ann, second, [:feeder_1])
-    expect ann.send(asking(second, :crusher_belt))
+    expect test_and_ask(ann, second, :crusher_belt)
     join_battery(second)
 
     tab = ann.open_tab("/")
@@ -202,7 +203,7 @@ test "an answer to an earlier warning doesn't end a later one" with scenarios {
     earlier = (ann.send(Server.warnings.mine()) else [])[0]
     answer_warning(ann)
     quarry.instructor.send(Server.design.separate(quarry.id, battery, belt))
-    expect ann.send(asking(quarry, :crusher_belt))
+    expect test_and_ask(ann, quarry, :crusher_belt)
 
     join_battery(quarry)
     ann.send(Server.warnings.answer(quarry.id, earlier.request_number))

@@ -29,9 +29,16 @@ pub view LatestTest(reading: Reading?) {
   <div class="latest-test">
     if reading is some(latest) {
       "Latest test: "
-      <span class="badge" class.danger={latest is :live}>{latest.label}</span>
+      <b class.danger={latest is :live}>{latest.label}</b>
     } else {
       "Needs to test for dead"
     }
   </div>
+}
+
+// Why a request was refused.
+pub view Reasons(reasons: List<Text>) {
+  <span class="reasons">
+    for reason in reasons { <strong>{reason}</strong> }
+  </span>
 }

@@ -5,10 +5,11 @@ import widgets/dialog
 import widgets/toasts
 import ../../src/requests
 import ../../src/work { JobView }
-import ./badges { LatestTest }
+import ./badges { LatestTest, Reasons }
 import ./confirmation { Certainty }
 
-pub view ClearanceCard(mine: JobView, certainty: Certainty) {
+// `reasons` are why her latest request was refused.
+pub view ClearanceCard(mine: JobView, certainty: Certainty, reasons: List<Text>, on.refused_again) {
   live decision = calls.deciding_on(mine.job.conveyor_id)
   live circuit = mine.floor.circuit
   live locked = @circuit.locked_off_by(mine.trainee_id).map(id => @circuit.layout.name_of(id))
@@ -18,7 +19,7 @@ pub view ClearanceCard(mine: JobView, certainty: Certainty) {
     aria-label="Clearance"
   >
     <div role="status">
-      <Standing mine={mine} certainty={certainty} has_locks={not @locked.is_empty()}/>
+      <Standing mine={mine} certainty={certainty} reasons={reasons} has_locks={not @locked.is_empty()}/>
     </div>
     if not @locked.is_empty() {
       <p class="own-locks"><strong>"Your locks: "</strong>{@locked.join(", ")}</p>
@@ -49,11 +50,7 @@ pub view ClearanceCard(mine: JobView, certainty: Certainty) {
         on.click={
           was_refused = mine.job.stage is :refused
           is_granted = await Server.requests.ask(mine.plant_id, @decision.seen)
-
-          // Nothing else on the screen would change for a second refusal.
-          if was_refused and not is_granted {
-            toasts.show("Refused again. A path is still live.", kind: :error)
-          }
+          if was_refused and not is_granted { await on.refused_again() }
         }
       >
         "Ask for clearance"
@@ -81,14 +78,15 @@ view Tester(mine: JobView) {
   </div>
 }
 
-view Standing(mine: JobView, certainty: Certainty, has_locks: Bool) {
+view Standing(mine: JobView, certainty: Certainty, reasons: List<Text>, has_locks: Bool) {
   match mine.job.stage {
     :isolating => {
       <h2><Icon name={icons.shield}/>"Not cleared yet"</h2>
-      <p>"Every path from a source to your conveyor needs one of your own locks on it."</p>
+      <p>"Every path from a source to your conveyor needs one of your own locks on it. Then test for dead."</p>
     }
     :refused => {
       <h2><Icon name={icons.shield_x}/>"Clearance refused"</h2>
+      <Reasons reasons={reasons}/>
       <WhatIsLeft mine={mine}/>
     }
     :withdrawn => {
@@ -131,9 +129,13 @@ view Standing(mine: JobView, certainty: Certainty, has_locks: Bool) {
 view WhatIsLeft(mine: JobView) {
   <p>
     if mine.floor.known_circuit().is_isolated(mine.job.conveyor_id, mine.trainee_id) {
-      "No path is live now. Ask again before you start."
+      match mine.job.reading {
+        none => "No path is live now. Test for dead, and ask again before you start."
+        some(:dead) => "No path is live now. Ask again before you start."
+        some(:live) => "No path looks live now, but your test found power. Test again once it's cut."
+      }
     } else {
-      "The paths traced in red are still live. Lock them off, and ask again."
+      "The paths traced in red are still live. Lock them off, test, and ask again."
     }
   </p>
 }

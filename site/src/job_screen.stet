@@ -28,6 +28,13 @@ view JobScreen(plant_id: Text) at "/jobs/{plant_id}" in Shell {
     is_traced: @mine.job.stage is :refused | :withdrawn | :shut_out,
   }
 
+  // Little else on the screen would change for a second refusal.
+  fn say_refused_again() {
+    is_live = @own_requests.last() is some(request) and not request.live_sources.is_empty()
+    why = if is_live { "A path is still live." } else { "Test for dead first." }
+    toasts.show("Refused again. {why}", kind: :error)
+  }
+
   <title>"{@conveyor} at {@mine.plant_name}"</title>
   <header>
     <hgroup>
@@ -45,7 +52,7 @@ view JobScreen(plant_id: Text) at "/jobs/{plant_id}" in Shell {
       <SwitchCard floor={@mine.floor} picked={edit @picked}>
         view controls(id) { <SwitchControls mine={@mine} id={id}/> }
       </SwitchCard>
-      <ClearanceCard mine={@mine} certainty={@clearance.certainty}/>
+      <ClearanceCard mine={@mine} certainty={@clearance.certainty} reasons={@own_requests.last()?.reasons else []} on.refused_again={say_refused_again()}/>
       if not @mine.colleagues.is_empty() { <Colleagues colleagues={@mine.colleagues}/> }
     </aside>
     if @focus.is_traced { <LiveRoutes floor={@mine.floor} focus={@focus}/> }

@@ -2,7 +2,7 @@
 import locale
 import ../../src/history { RequestRow }
 import ../../src/people
-import ./badges { AnswerBadge }
+import ./badges { AnswerBadge, Reasons }
 import ./board { Board }
 import ./diagram { Focus }
 import ./live_routes { LiveRoutes }
@@ -29,6 +29,8 @@ view ReplayScreen(
       }
       <p>
         <AnswerBadge is_granted={@request.is_granted}/>
+        " "
+        <Reasons reasons={@request.reasons}/>
         " This is the plant as it stood on {locale.date_time(@request.at)}."
       </p>
     </hgroup>

@@ -2,7 +2,7 @@
 import extra/data_table { FilterOption }
 import widgets/relative_time { RelativeTime }
 import ../../src/history { RequestRow }
-import ./badges { AnswerBadge }
+import ./badges { AnswerBadge, Reasons }
 
 // `is_own` is for one trainee's requests, which need no names and no search.
 pub view RequestTable(plant_id: Text, rows: List<RequestRow>?, is_own: Bool = false) {
@@ -15,6 +15,7 @@ pub view RequestTable(plant_id: Text, rows: List<RequestRow>?, is_own: Bool = fa
     data_table.column("conveyor", "Conveyor"),
     data_table.column("is_granted", "Answer", options: @answers),
     data_table.column("live_sources", "Still live from", cell_class: "wrap"),
+    data_table.column("reasons", "Why refused"),
     data_table.column("at", "Asked"),
   ].filter(column => not is_own or column.field != "trainee")
   live table =
@@ -32,6 +33,7 @@ pub view RequestTable(plant_id: Text, rows: List<RequestRow>?, is_own: Bool = fa
             {row.conveyor}
           </a>
           "is_granted" => <AnswerBadge is_granted={row.is_granted}/>
+          "reasons" => <Reasons reasons={row.reasons}/>
           "at" => <RelativeTime at={row.at} is_past={true}/>
           else => "{@table.cell_text(row, field)}"
         }
