@@ -1,7 +1,7 @@
 // Running an exercise: an instructor gives out jobs, and sets up the switches.
 import calls { Seen }
 import server/backend { Now, Staff }
-import ../share/paths
+import ../share/floor { Floor }
 import ./access
 import ./account
 import ./clearance
@@ -11,27 +11,17 @@ import ./switching
 
 pub data CrewMember { key id: Text, name: Text, job: Job, lock_count: Int, can_be_isolated: Bool }
 
-pub fn crew_of(db: State, plant: Plant) -> List<CrewMember> {
+pub fn crew_of(db: State, plant: Plant, floor: Floor) -> List<CrewMember> {
   var crew = plant.jobs.map((id, job) => CrewMember {
     id,
     name: account.name_of(db, id),
     job,
     lock_count: plant.circuit.locks.count(lock => lock.owner_id == id),
-    can_be_isolated: can_be_isolated(plant, job.conveyor_id),
+    can_be_isolated: floor.can_be_isolated(job.conveyor_id),
   })
 
   crew.sort_by(member => member.name[..])
   crew
-}
-
-// Whether it would do to lock off every switch that isn't welded or stuck on.
-fn can_be_isolated(plant: Plant, conveyor_id: Int) -> Bool {
-  drawing = plant.circuit.layout
-  lockable = drawing.ids_of(:switch).filter(id => {
-    not plant.welded.has(id) and (plant.circuit.off.has(id) or not plant.stuck.has(id))
-  })
-
-  not paths.search(drawing.cables, [conveyor_id], lockable).any((id, _) => drawing.is_source(id))
 }
 
 export mutation assign(

@@ -59,12 +59,13 @@ pub data PlantView {
 
 export query one(staff: Staff, db: State, id: Text) -> PlantView {
   plant = access.plant_to_run(db, staff, id)
+  floor = access.instructors_floor(db, staff, plant)
   PlantView {
     id,
     name: plant.name,
     is_closed: plant.is_closed,
-    floor: access.instructors_floor(db, staff, plant),
-    crew: exercise.crew_of(db, plant),
+    crew: exercise.crew_of(db, plant, floor),
+    floor,
     warned: warned_in(db, staff, id),
     refusal_count: access.refusal_count(db, staff, id),
   }

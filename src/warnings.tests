@@ -36,7 +36,7 @@ pub fn join_battery(quarry: Quarry) {
   quarry.instructor.send(Server.design.join(quarry.id, battery, belt))
 }
 
-fn give_ann(quarry: Quarry, conveyor: QuarryPart) {
+pub fn give_ann(quarry: Quarry, conveyor: QuarryPart) {
   ann_id = id_of(quarry.instructor, "ann")
   quarry.instructor.send(Server.exercise.assign(quarry.id, [ann_id], conveyor.id(), ""))
 }

@@ -1,9 +1,17 @@
 import test_tabs { BrowserTab, css }
-import server/scenarios { TestClient, becomes_true }
+import server/scenarios { TestClient, becomes_true, wait }
 import ./account { joined }
-import ./exercise { Quarry, loaded_quarry }
+import ./design
+import ./exercise { Quarry, loaded_quarry, traced_names, welded_names }
+import ./history
 import ./main { play }
+import ./people { id_of }
+import ./plants
+import ./requests {
+  asking, needs_test, not_tested, path_is_live, readings_on, reasons_on, test_and_ask,
+}
 import ./sample { QuarryPart }
+import ./warnings { give_ann, rewired, warnings_on }
 
 pub fn lock_off(trainee: TestClient, quarry: Quarry, switches: [QuarryPart]) {
   for switch in switches {
@@ -99,5 +107,149 @@ test "a stuck switch stays shown as a lock comes and goes, until it's freed"
 
     quarry.instructor.send(Server.exercise.set_stuck(quarry.id, id, false))
     expect becomes_true(5s, () => not tab.is_visible("Stuck"))
+  })
+}
+
+const cannot_isolate = "can't be isolated"
+
+test "she's told that her conveyor can't be isolated only once she knows why"
+    with scenarios, test_tabs {
+  play(() => {
+    (quarry, id) = (loaded_quarry(), QuarryPart.battery_switch.id())
+    quarry.instructor.send(Server.exercise.turn(quarry.id, id, true))
+    quarry.instructor.send(Server.exercise.set_stuck(quarry.id, id, true))
+    tab = open_job(quarry.trainee("ann", :loadout_belt), quarry)
+    tab.click("Ask for clearance")
+    expect tab.has_text(css(".permit"), "Lock them off")
+      and not tab.screen().contains(cannot_isolate)
+    click_each(tab, ["On Battery switch", "Turn off"])
+    expect tab.has_text(css(".permit"), cannot_isolate)
+      and not tab.screen().contains("Lock them off")
+    expect tab.has_text(css(".permit"), "Tell your instructor.")
+  })
+}
+
+// ## Welded switches
+
+const all_three: List<Text> = ["Grid supply", "Generator", "Battery bank"]
+
+fn live_sources_on(tab: BrowserTab) -> List<Text> {
+  tab.texts(css(".route > p")).map(route => Text(route.cut_text(" → ").0))
+}
+
+fn open_first_replay(ann: TestClient, quarry: Quarry) -> BrowserTab {
+  ann.open_tab("/requests/{quarry.id}/{id_of(quarry.instructor, "ann")}/1")
+}
+
+test "her test catches a weld that her diagram hides, and another lock gets her cleared"
+    with scenarios, test_tabs {
+  play(() => {
+    quarry = loaded_quarry()
+    ann = quarry.trainee("ann", :crusher_belt)
+    quarry.weld(:feeder_1)
+    lock_off(ann, quarry, [:feeder_1])
+    tab = open_job(ann, quarry)
+    expect tab.is_visible("Stopped Crusher belt")
+      and quarry.watch().is_visible("Running Crusher belt")
+    tab.click("Test for dead")
+    expect readings_on(tab) == ["Latest test: Live"]
+
+    click_each(tab, ["On Crusher isolator", "Turn off", "Hang my lock"])
+    expect readings_on(tab) == [needs_test]
+    click_each(tab, ["Test for dead", "Ask for clearance", "Off Feeder 1"])
+    expect readings_on(tab) == ["Latest test: Dead"] and tab.is_visible("Cleared to work")
+    for shown in [tab, open_first_replay(ann, quarry)] {
+      expect shown.is_visible("Off Feeder 1") and not shown.screen().lower_ascii().contains("weld")
+    }
+  })
+}
+
+test "a refusal shows her the weld, and only her, until she has a new job"
+    with scenarios, test_tabs {
+  play(() => {
+    quarry = loaded_quarry()
+    (ann, bo) = (quarry.trainee("ann", :crusher_belt), quarry.trainee("bo", :stacker_belt))
+    quarry.weld(:feeder_1)
+    lock_off(ann, quarry, [:feeder_1])
+    lock_off(bo, quarry, [:main_breaker])
+    (tab, bos_view) = (open_job(ann, quarry), bo.send(Server.work.my_job(quarry.id)))
+    click_each(tab, ["Test for dead", "Ask for clearance"])
+    expect readings_on(tab) == ["Latest test: Dead"] and reasons_on(tab) == [path_is_live]
+    for shown in [copy tab, open_first_replay(ann, quarry)] {
+      expect live_sources_on(shown) == all_three and welded_names(shown) == ["Feeder 1"]
+      expect traced_names(shown).has("Feeder 1")
+      expect shown.screen().contains("Feeder 1 is welded")
+        and not shown.screen().contains("Feeder 1 is locked")
+    }
+
+    expect bo.send(Server.work.my_job(quarry.id)) == bos_view
+    give_ann(quarry, :crusher_belt)
+    expect becomes_true(5s, () => welded_names(tab).is_empty())
+    expect welded_names(open_first_replay(ann, quarry)) == ["Feeder 1"]
+    expect tab.is_visible("Your locks: Feeder 1")
+    feeder = QuarryPart.feeder_1.id()
+    for trainee in [ann, bo] {
+      expect trainee.send(Server.work.turn(quarry.id, feeder, true)) fails e
+        and e.message.contains("anyone's lock")
+    }
+
+    expect quarry.instructor.send(Server.exercise.turn(quarry.id, feeder, true)) fails e
+      and e.message.contains("anyone's lock")
+  })
+}
+
+test "a cable that leaves her only a welded switch stops her work, and shows her why"
+    with scenarios, test_tabs {
+  play(() => {
+    quarry = loaded_quarry()
+    ann = quarry.trainee("ann", :crusher_belt)
+    quarry.weld(:crusher_isolator)
+    lock_off(ann, quarry, [:crusher_isolator, :feeder_1])
+    expect test_and_ask(ann, quarry, :crusher_belt)
+    quarry.instructor.send(
+      Server.design.join(quarry.id, QuarryPart.bus_a.id(), QuarryPart.crusher_isolator.id())
+    )
+    tab = open_job(ann, quarry)
+    expect warnings_on(tab) == [rewired] and readings_on(tab) == [needs_test]
+    expect welded_names(tab) == ["Crusher isolator"] and live_sources_on(tab) == all_three
+    expect welded_names(open_first_replay(ann, quarry)).is_empty()
+
+    tab.click("Test for dead")
+    expect readings_on(tab) == ["Latest test: Live"]
+    expect ann.send(asking(quarry, :crusher_belt)) fails e and e.message.contains("Stop work")
+    expect ann.send(Server.history.requests(quarry.id)).size == 1
+    tab.click("I've stopped work")
+    expect warnings_on(tab).is_empty() and readings_on(tab) == ["Latest test: Live"]
+  })
+}
+
+test "a weld makes her job impossible until it's freed, and a copy keeps it hidden"
+    with scenarios, test_tabs {
+  play(() => {
+    (quarry, id) = (loaded_quarry(), QuarryPart.battery_switch.id())
+    ann = quarry.trainee("ann", :loadout_belt)
+    quarry.weld(:battery_switch)
+    lock_off(ann, quarry, [:feeder_4, :battery_switch])
+    tab = open_job(ann, quarry)
+    tab.click("Test for dead")
+    expect quarry.watch().screen().contains(cannot_isolate)
+      and not tab.screen().contains(cannot_isolate)
+    expect readings_on(tab) == ["Latest test: Live"]
+    tab.click("Ask for clearance")
+    expect reasons_on(tab) == [path_is_live, not_tested]
+      and live_sources_on(tab) == ["Battery bank"]
+    expect tab.has_text(css(".permit"), cannot_isolate)
+
+    second = Quarry { ..quarry, id: quarry.instructor.send(Server.plants.make_copy(quarry.id)) }
+    give_ann(second, :loadout_belt)
+    expect welded_names(second.watch()) == ["Battery switch"]
+    expect open_job(ann, second).is_visible("Stopped Loadout belt")
+      and welded_names(open_job(ann, second)).is_empty()
+
+    quarry.instructor.send(Server.exercise.set_welded(quarry.id, id, false))
+    expect becomes_true(5s, () => welded_names(tab).is_empty())
+    wait(1s)
+    click_each(tab, ["Test for dead", "Ask for clearance"])
+    expect readings_on(tab) == ["Latest test: Dead"] and tab.is_visible("Cleared to work")
   })
 }

@@ -132,10 +132,13 @@ view WhatIsLeft(mine: JobView) {
       match mine.job.reading {
         none => "No path is live now. Test for dead, and ask again before you start."
         some(:dead) => "No path is live now. Ask again before you start."
-        some(:live) => "No path looks live now, but your test found power. Test again once it's cut."
+        some(:live) => "No path looks live now, but your test found power. Find out why, and test again."
       }
-    } else {
+    } else if mine.floor.can_be_isolated(mine.job.conveyor_id) {
       "The paths traced in red are still live. Lock them off, test, and ask again."
+    } else {
+      "This conveyor can't be isolated, since a live path has no switch that you can lock off. "
+      "Tell your instructor."
     }
   </p>
 }
