@@ -40,7 +40,7 @@
 .key::before { content: ""; display: inline-block; width: 1.4rem; margin-inline-end: .4rem; border-top: 4px solid; vertical-align: middle }
 .key-power::before { color: var(--power) }
 .key-dead::before { color: var(--dead) }
-.key-live::before { color: var(--live); border-top-style: dotted }
+.key-live::before { height: 6px; border: 0; background: radial-gradient(white 1px, transparent 1.5px) 0 0 / 7px 6px var(--live) }
 .key-own::before { color: var(--own) }
 .key-other::before { color: var(--other) }
 .key-own::before, .key-other::before { width: .75rem; border-top-width: .75rem; border-radius: 3px }

@@ -3,9 +3,12 @@
 .cables { display: block; width: 100%; height: auto }
 .cell { position: absolute; translate: -50% -50% }
 
-.cable { fill: none; stroke: var(--dead); stroke-width: 3; stroke-linecap: round; transition: stroke .3s }
+.cable { fill: none; stroke: var(--dead); stroke-width: 3; stroke-linecap: round; stroke-linejoin: round; transition: stroke .3s }
 .cable.powered { stroke: var(--power); stroke-width: 4.5 }
-.cable.traced { stroke: var(--live); stroke-width: 6; stroke-dasharray: 7 9; animation: pulse .5s 6 alternate }
+.cable.traced { stroke: var(--live); stroke-width: 5.5; animation: pulse .5s 6 alternate }
+
+/* A live path's dots are inside a solid line, since dashes would hide where it crosses another. */
+.stripe { fill: none; stroke: white; stroke-width: 2.2; stroke-linecap: round; stroke-dasharray: 1 7 }
 .has-trace .cable:not(.traced) { opacity: .45 }
 
 .part { display: grid; gap: .2em; place-content: center; justify-items: center; width: 100%; height: 100%; min-height: 0; padding: .2em; overflow: hidden; border: .13em solid var(--dead); border-radius: .6em; background: var(--card); color: var(--foreground); font-size: 1em; line-height: 1.15; text-align: center; white-space: normal; cursor: pointer; transition: border-color .3s }

@@ -1,9 +1,10 @@
 // The plant's diagram. Cables are drawn in an SVG, and each part is a button on top of it.
 import icons { Icon }
 import ../../share/floor { Floor }
-import ../../share/layout { Kind, Part, Spot }
+import ../../share/layout { Kind, Layout, Part, Spot }
 import ../../share/tracing { Trace }
-import ./geometry { Frame, card_height, card_width, cell_height, cell_width }
+import ./geometry { Frame, card_height, card_width }
+import ./lanes { Course }
 
 // Whose job the diagram is about. Her conveyor and her locks stand out.
 pub data Focus { trainee_id: Text, conveyor_id: Int, is_traced: Bool }
@@ -25,7 +26,7 @@ pub view Diagram(
   }
 
   <div class="diagram" class.has-trace={not @traced.parts.is_empty()}>
-    <Cables floor={floor} frame={frame} powered={@powered} traced={@traced}/>
+    <Cables drawing={floor.circuit.layout} frame={frame} powered={@powered} traced={@traced}/>
     for id, part in floor.circuit.layout.parts key id {
       <Cell spot={part.spot} frame={frame}>
         <button
@@ -50,16 +51,16 @@ pub view Diagram(
 
 // A box the size of a card, at a spot in the frame.
 pub view Cell(spot: Spot, frame: Frame, children: view()) {
-  live width = F64(frame.columns * cell_width)
-  live height = F64(frame.rows * cell_height)
+  live bounds = frame.bounds()
+  live center = frame.center(spot)
 
   <div
     class="cell"
-    style.left="{100.0 * (F64(spot.column - frame.first_column) + 0.5) / F64(frame.columns)}%"
-    style.top="{100.0 * (F64(spot.row - frame.first_row) + 0.5) / F64(frame.rows)}%"
-    style.width="{100.0 * F64(card_width) / @width}%"
-    style.height="{100.0 * F64(card_height) / @height}%"
-    style.font-size="{100.0 * text_size / @width}cqw"
+    style.left="{100.0 * (@center.x - @bounds.x) / @bounds.width}%"
+    style.top="{100.0 * (@center.y - @bounds.y) / @bounds.height}%"
+    style.width="{100.0 * card_width / @bounds.width}%"
+    style.height="{100.0 * card_height / @bounds.height}%"
+    style.font-size="{100.0 * text_size / @bounds.width}cqw"
   >
     children()
   </div>
@@ -67,23 +68,24 @@ pub view Cell(spot: Spot, frame: Frame, children: view()) {
 
 const text_size = 14.5
 
-view Cables(floor: Floor, frame: Frame, powered: List<Int>, traced: Trace) {
-  live parts = floor.circuit.layout.parts
-  live taken = @parts.values().map(part => part.spot)
-  live corner = "{frame.first_column * cell_width} {frame.first_row * cell_height}"
+view Cables(drawing: Layout, frame: Frame, powered: List<Int>, traced: Trace) {
+  live bounds = frame.bounds()
+  live courses = lanes.courses(drawing)
+  live routes = @courses.map(course => frame.route(course))
+  live stretches = @routes.flat_map(points => geometry.stretches(points))
+  live outlines = @routes.map(points => geometry.svg_path(points, @stretches))
 
-  <svg class="cables" viewBox="{@corner} {frame.columns * cell_width} {frame.rows * cell_height}">
-    for lane, cable in floor.circuit.layout.cables key (cable.from, cable.to) {
-      from = @parts.get(cable.from) else continue
-      to = @parts.get(cable.to) else continue
+  <svg class="cables" viewBox="{@bounds.x} {@bounds.y} {@bounds.width} {@bounds.height}">
+    for i, Course { cable, .. } in @courses key (cable.from, cable.to) {
       <path
         class="cable"
         class.powered={powered.has(cable.from) or powered.has(cable.to)}
         class.traced={traced.cables.has(cable)}
-        d={geometry.svg_path(geometry.route(from.spot, to.spot, @taken, lane))}
+        d={@outlines[i]}
         role="img"
-        aria-label="Cable from {from.name} to {to.name}"
+        aria-label="Cable from {drawing.name_of(cable.from)} to {drawing.name_of(cable.to)}"
       />
+      if traced.cables.has(cable) { <path class="stripe" d={@outlines[i]}/> }
     }
   </svg>
 }
