@@ -65,18 +65,34 @@
 .crew-row > .latest-test { font-size: .85em }
 .assign { width: 30rem }
 
+/* A job's screen is tight at the top, so that its card and the sample's diagram fit on a laptop. */
+.shell > main.flow:has(.permit) { padding-top: .75rem }
+main:has(.permit) > header { margin-bottom: 0 }
+main:has(.permit) > header hgroup { display: flex; flex-wrap: wrap; gap: 0 1rem; align-items: baseline }
+main:has(.permit) > .workspace { margin-top: .75rem; row-gap: .75rem }
+
 /* The clearance card takes the color of its answer. */
 .permit { --tone: var(--dead); border-top: 6px solid var(--tone); background: color-mix(in srgb, var(--tone) 8%, var(--card)) }
 .permit.stage-refused, .permit.stage-withdrawn, .permit.stage-shut_out { --tone: var(--live) }
 .permit.stage-cleared.confirmed { --tone: #16a34a }
 .permit.unconfirmed { --tone: var(--power) }
 .permit.stage-repaired { --tone: #3b82f6 }
-.permit [role=status] { display: grid; gap: .4rem }
+.permit { display: grid; gap: .35rem 1.5rem; align-items: start }
+.workspace .permit { padding-block: .5rem }
+.permit > div { margin: 0 }
+.permit p { flex-basis: 100%; max-width: none; margin: 0 }
+.permit .standing { display: flex; flex-wrap: wrap; gap: .25rem .75rem; align-items: center }
 .permit h2 { display: flex; gap: .5rem; align-items: center }
 .permit h2 svg { width: 1.4rem; height: 1.4rem; color: var(--tone) }
-.permit > button { width: 100% }
-.tester { --gap: .5rem; flex-wrap: nowrap; justify-content: space-between }
-.tester button { flex: none }
+.permit .actions { --gap: .5rem }
+.permit .actions > button { flex: auto }
+.tester { --gap: .5rem; flex-basis: 100%; flex-wrap: nowrap; justify-content: space-between }
+.tester button { flex: none; border: 1px solid var(--dead); background: var(--card) }
+@media (min-width: 44rem) {
+  .permit { grid-template: auto 1fr / minmax(0, 1fr) 20rem }
+  .permit .actions { grid-area: 1 / 2 / 3 }
+  .permit .own-locks { grid-area: 2 / 1 }
+}
 
 .reasons { display: inline-flex; flex-wrap: wrap; gap: .25rem }
 .reasons strong { padding-inline: .4rem; border: 1px solid var(--live); border-radius: 4px; font-weight: 600; white-space: nowrap }

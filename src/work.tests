@@ -129,6 +129,53 @@ test "she's told that her conveyor can't be isolated only once she knows why"
   })
 }
 
+// Whether all of it is above this height.
+fn is_above(tab: BrowserTab, target: Str, limit: F64) -> Bool {
+  box = tab.bounding_boxes(target)[0]
+  box.y >= 0.0 and box.y + box.height <= limit
+}
+
+test "her test, her request and the first live path are in the first screenful"
+    with scenarios, test_tabs {
+  play(() => {
+    quarry = loaded_quarry()
+    for (from, to) in [(QuarryPart.generator, QuarryPart.screen_belt), (:bus_a, :screen_panel)] {
+      quarry.instructor.send(Server.design.join(quarry.id, from.id(), to.id()))
+    }
+
+    crew = [
+      ("christopher", QuarryPart.screen_belt),
+      ("ann", :crusher_belt),
+      ("bo", :stacker_belt),
+    ].map(((name, conveyor)) => quarry.trainee(name, conveyor))
+    for trainee in crew { lock_off(trainee, quarry, [:feeder_2]) }
+    tab = open_job(crew[0], quarry)
+    tab.resize(1280, 800)
+    click_each(tab, ["Off Feeder 2", "Ask for clearance"])
+    expect tab.texts(css(".route > p"))[0]
+      == "Grid supply → Main breaker → Bus A → Screen panel → Screen belt"
+    for target in [
+      css(".route"), css(".cables"), "Test for dead", "Ask for clearance", "Remove my lock",
+    ] {
+      expect is_above(tab, target, 800.0)
+    }
+
+    count = css(".tag.other > span")
+    expect tab.texts(count) == ["2 locks"] and not tab.overflows_horizontally(count)
+
+    office = quarry.watch()
+    office.resize(1280, 800)
+    office.click("Trace christopher's live paths")
+    expect is_above(office, css(".route"), 800.0)
+
+    // A phone has its links along the bottom.
+    tab.resize(390, 800)
+    links = tab.bounding_box(css("nav")).y
+    expect is_above(tab, "Test for dead", links) and is_above(tab, "Ask for clearance", links)
+    expect not tab.overflows_horizontally(css("html"))
+  })
+}
+
 // ## Welded switches
 
 const all_three: List<Text> = ["Grid supply", "Generator", "Battery bank"]

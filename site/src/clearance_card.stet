@@ -10,21 +10,28 @@ import ./confirmation { Certainty }
 
 // `reasons` are why her latest request was refused.
 pub view ClearanceCard(mine: JobView, certainty: Certainty, reasons: List<Text>, on.refused_again) {
-  live decision = calls.deciding_on(mine.job.conveyor_id)
   live circuit = mine.floor.circuit
   live locked = @circuit.locked_off_by(mine.trainee_id).map(id => @circuit.layout.name_of(id))
 
   <section
-    class="card stack permit stage-{mine.job.stage.name} {certainty.name}"
+    class="card permit stage-{mine.job.stage.name} {certainty.name}"
     aria-label="Clearance"
   >
-    <div role="status">
+    <div class="standing" role="status">
       <Standing mine={mine} certainty={certainty} reasons={reasons} has_locks={not @locked.is_empty()}/>
     </div>
+    if mine.job.stage is not :repaired { <Actions mine={mine} on.refused_again={await on.refused_again()}/> }
     if not @locked.is_empty() {
       <p class="own-locks"><strong>"Your locks: "</strong>{@locked.join(", ")}</p>
     }
-    if mine.job.stage is not :repaired { <Tester mine={mine}/> }
+  </section>
+}
+
+view Actions(mine: JobView, on.refused_again) {
+  live decision = calls.deciding_on(mine.job.conveyor_id)
+
+  <div class="row actions">
+    <Tester mine={mine}/>
     if mine.job.stage is :cleared {
       <button
         class="primary"
@@ -44,7 +51,7 @@ pub view ClearanceCard(mine: JobView, certainty: Certainty, reasons: List<Text>,
       <button on.click={await Server.requests.hand_back(mine.plant_id, @decision.seen, false)}>
         "Hand back unfinished"
       </button>
-    } else if mine.job.stage is not :repaired {
+    } else {
       <button
         class="primary"
         on.click={
@@ -56,7 +63,7 @@ pub view ClearanceCard(mine: JobView, certainty: Certainty, reasons: List<Text>,
         "Ask for clearance"
       </button>
     }
-  </section>
+  </div>
 }
 
 view Tester(mine: JobView) {

@@ -38,6 +38,7 @@
 .tag :global(svg) { flex: none; width: 1em; height: 1em }
 .tag.own { background: var(--own); color: white }
 .tag.other { background: var(--other); color: white }
+.tag.own + .tag.other { flex: none; max-width: 65% } /* Her own name gives way first. */
 .tag.job, .tag.stuck, .tag.welded { background: var(--hazard); color: #1c1917 }
 .tag.stuck, .tag.welded { position: absolute; bottom: -.9em; left: 50%; translate: -50%; pointer-events: none }
 

@@ -16,6 +16,7 @@ pub view FloorTab(plant: PlantView) {
   })
 
   <div class="workspace">
+    if @focus is some(focus) { <LiveRoutes floor={plant.floor} focus={focus}/> }
     <Board floor={plant.floor} focus={@focus} selected={@picked} on.pick={@picked = value}/>
     <aside class="stack">
       <SwitchCard floor={plant.floor} picked={edit @picked}>
@@ -29,7 +30,6 @@ pub view FloorTab(plant: PlantView) {
         }
       </section>
     </aside>
-    if @focus is some(focus) { <LiveRoutes floor={plant.floor} focus={focus}/> }
   </div>
 }
 

@@ -47,15 +47,16 @@ view JobScreen(plant_id: Text) at "/jobs/{plant_id}" in Shell {
     <OwnBadge stage={@mine.job.stage} certainty={@clearance.certainty}/>
   </header>
   <div class="workspace">
+    // This comes first, so that it's in view however tall the plant is.
+    <ClearanceCard mine={@mine} certainty={@clearance.certainty} reasons={@own_requests.last()?.reasons else []} on.refused_again={say_refused_again()}/>
     <Board floor={@mine.floor} focus={@focus} selected={@picked} on.pick={@picked = value}/>
     <aside class="stack">
       <SwitchCard floor={@mine.floor} picked={edit @picked}>
         view controls(id) { <SwitchControls mine={@mine} id={id}/> }
       </SwitchCard>
-      <ClearanceCard mine={@mine} certainty={@clearance.certainty} reasons={@own_requests.last()?.reasons else []} on.refused_again={say_refused_again()}/>
+      if @focus.is_traced { <LiveRoutes floor={@mine.floor} focus={@focus}/> }
       if not @mine.colleagues.is_empty() { <Colleagues colleagues={@mine.colleagues}/> }
     </aside>
-    if @focus.is_traced { <LiveRoutes floor={@mine.floor} focus={@focus}/> }
   </div>
   if not @own_requests.is_empty() {
     <section>
