@@ -10,13 +10,14 @@ pub const card_width = 116.0
 pub const card_height = 76.0
 
 // A gap has room for one lane, and widens by this much for each further one.
-const lane_width = 16
+const lane_width = 22
 
 // How far from the middle of a card's side a cable may meet it.
 const port_range = 36.0
 
-// Of a corner, and of a hop over another cable. One of each fits between two lanes.
-const radius = 8.0
+// A corner, a hop and the space above it all fit between two lanes.
+const corner_radius = 4.0
+const hop_radius = 9.0
 
 pub data Point { x: F64, y: F64 }
 
@@ -139,8 +140,11 @@ pub fn stretches(points: [Point]) -> List<Stretch> {
   List.filled_by(points.size - 1, i => Stretch(points[i], points[i + 1]))
 }
 
-fn crosses(level: Stretch, upright: Stretch) -> Bool {
-  level.left < upright.left < level.right and upright.top < level.top < upright.bottom
+// The tip of the hop, if these two cross. It points up, unless it would touch a corner there.
+fn hop_at(level: Stretch, upright: Stretch) -> Point? {
+  (x, y) = (upright.left, level.top)
+  if not (level.left < x < level.right and upright.top < y < upright.bottom) { return none }
+  Point { x, y: if y - upright.top < F64(lane_width) { y + hop_radius } else { y - hop_radius } }
 }
 
 // Joins the points with round corners. Where it crosses one of `others`, the level cable hops and
@@ -151,9 +155,9 @@ pub fn svg_path(points: [Point], others: [Stretch]) -> Text {
     (from, to, next) = (points[i - 1], points[i], points.get(i + 1))
     (stretch, end) = (Stretch(from, to), if next is none { to } else { toward(to, from) })
     if from.y == to.y {
-      path.add(hops(start, end, others.filter(it => crosses(stretch, it)).map(it => it.left)))
+      path.add(hops(start, end, others.filter_map(it => hop_at(stretch, it))))
     } else {
-      path.add(spaces(start, end, others.filter(it => crosses(it, stretch)).map(it => it.top)))
+      path.add(spaces(start, end, others.filter_map(it => hop_at(it, stretch))))
     }
 
     path.add(" L {end.x} {end.y}")
@@ -167,28 +171,28 @@ pub fn svg_path(points: [Point], others: [Stretch]) -> Text {
 // Where a corner's curve ends.
 fn toward(corner: Point, other: Point) -> Point {
   Point {
-    x: corner.x + (other.x - corner.x).clamp(-radius, radius),
-    y: corner.y + (other.y - corner.y).clamp(-radius, radius),
+    x: corner.x + (other.x - corner.x).clamp(-corner_radius, corner_radius),
+    y: corner.y + (other.y - corner.y).clamp(-corner_radius, corner_radius),
   }
 }
 
-fn hops(start: Point, end: Point, crossings: [F64]) -> Text {
-  (step, sweep) = if end.x < start.x { (-radius, 0) } else { (radius, 1) }
-  crossings
-    .sorted_by(x => x * step)
-    .map(x => " H {x - step} A {radius} {radius} 0 0 {sweep} {x + step} {start.y}")
-    .join("")
+fn hops(start: Point, end: Point, tips: [Point]) -> Text {
+  step = if end.x < start.x { -hop_radius } else { hop_radius }
+  arcs = tips.sorted_by(tip => tip.x * step).map(tip => {
+    sweep = if (tip.y < start.y) == (step > 0.0) { 1 } else { 0 }
+    " H {tip.x - step} A {hop_radius} {hop_radius} 0 0 {sweep} {tip.x + step} {start.y}"
+  })
+
+  arcs.join("")
 }
 
-// Each is around the top of a hop, and stops short of the corners.
-fn spaces(start: Point, end: Point, crossings: [F64]) -> Text {
-  (step, top, bottom) =
-    (if end.y < start.y { -radius } else { radius }, min(start.y, end.y), max(start.y, end.y))
-  crossings
-    .sorted_by(y => y * step)
-    .map(y => {
-      (before, after) = (y - radius - step, y - radius + step)
-      " V {before.clamp(top, bottom)} M {start.x} {after.clamp(top, bottom)}"
-    })
-    .join("")
+// Each is around the tip of a hop, and stops short of the corners.
+fn spaces(start: Point, end: Point, tips: [Point]) -> Text {
+  step = if end.y < start.y { -hop_radius } else { hop_radius }
+  (top, bottom) = (min(start.y, end.y), max(start.y, end.y))
+  breaks = tips.sorted_by(tip => tip.y * step).map(tip => {
+    " V {(tip.y - step).clamp(top, bottom)} M {start.x} {(tip.y + step).clamp(top, bottom)}"
+  })
+
+  breaks.join("")
 }

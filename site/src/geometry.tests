@@ -96,6 +96,10 @@ test "two cables meet only under a card or at a crossing, where one hops" (drawn
         is_point = shared.left == shared.right and shared.top == shared.bottom
         if a.left < b.left < a.right and b.top < a.top < b.bottom {
           over += 1
+
+          // The hop doesn't touch either end of the cable beneath it.
+          tip = hop_at(a, b) else panic("there's no hop")
+          expect b.top + hop_radius < tip.y < b.bottom - hop_radius
         } else if b.left < a.left < b.right and a.top < b.top < a.bottom {
           under += 1
         } else {
@@ -114,6 +118,6 @@ test "a gap widens to keep six long cables apart" {
   drawing = drawing_of(List.filled_by(12, column => Spot { column, row: 0 }), [
     (0, 6), (1, 7), (2, 8), (3, 9), (4, 10), (5, 11),
   ])
-  expect routes_in(drawing).map(points => points[2].y) == [112.0, 128.0, 144.0, 160.0, 176.0, 192.0]
-  expect frame_around(drawing).center(Spot { column: 0, row: 1 }).y == 248.0
+  expect routes_in(drawing).map(points => points[2].y) == [112.0, 134.0, 156.0, 178.0, 200.0, 222.0]
+  expect frame_around(drawing).center(Spot { column: 0, row: 1 }).y == 278.0
 }
