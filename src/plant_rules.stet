@@ -207,6 +207,73 @@ pub proof fn others_cannot_undo_her_isolation(
   }
 }
 
+// ## Tests for dead
+
+pub fn only_tested_work_is_cleared(was: Plant, now: Plant) -> Bool {
+  now.jobs.all((id, job) => {
+    if job.stage is not :cleared { return true }
+    earlier = was.jobs.get(id) else return false
+    earlier.conveyor_id == job.conveyor_id
+      and (earlier.stage is :cleared or (earlier.reading == :dead and job.reading == :dead))
+  })
+}
+
+// A job has a reading only from its trainee's own test, which `entry` logs, and only until that
+// lapses.
+pub fn readings_are_true(was: Plant, now: Plant, user_id: Str, entry: Entry?) -> Bool {
+  has_new_cable = adds_a_cable(was, now)
+  now.jobs.all((id, job) => {
+    reading = job.reading else return true
+    earlier = was.jobs.get(id) else return false
+    if has_new_cable or moves_her_locks(was, now, id, user_id) or starts_over(earlier, job) { return false }
+    earlier.reading == reading
+      or (id == user_id
+        and entry?.deed == (if reading is :live { Deed.tested_live } else { Deed.tested_dead })
+        and (reading is :live) == as_welded(now).has_power(job.conveyor_id))
+  })
+}
+
+pub fn tests_last_until_they_lapse(was: Plant, now: Plant, user_id: Str, is_instructor: Bool) -> Bool {
+  has_new_cable = adds_a_cable(was, now)
+  now.jobs.all((id, job) => {
+    earlier = was.jobs.get(id) else return true
+    earlier.reading is none
+      or job.reading is not none
+      or has_new_cable
+      or moves_her_locks(was, now, id, user_id)
+      or (earlier.stage is :cleared and job.stage is not :cleared)
+      or (is_instructor and may_be_given_out(was, now, job))
+  })
+}
+
+fn adds_a_cable(was: Plant, now: Plant) -> Bool {
+  now.circuit.layout.cables.any(cable => not was.circuit.layout.cables.has(cable))
+}
+
+// By `only_own_locks_change`, any lock that comes or goes is the caller's.
+fn moves_her_locks(was: Plant, now: Plant, trainee_id: Str, user_id: Str) -> Bool {
+  trainee_id == user_id and now.circuit.locks != was.circuit.locks
+}
+
+// Whether her clearance has ended, or this is plainly another job.
+fn starts_over(earlier: Job, job: Job) -> Bool {
+  not is_same_work(earlier, job)
+    or (job.stage != earlier.stage and (earlier.stage is :cleared or job.stage is :isolating))
+}
+
+// She may be given the same work again, so a new job is known by being blank, in a change that's
+// only to jobs.
+fn may_be_given_out(was: Plant, now: Plant, job: Job) -> Bool {
+  job.stage is :isolating
+    and job.reading is none
+    and job.found_welds.is_empty()
+    and now.name == was.name
+    and now.circuit == was.circuit
+    and now.stuck == was.stuck
+    and now.welded == was.welded
+    and now.is_closed == was.is_closed
+}
+
 // ## Warnings
 
 // The warning that this change owes her, if it ends her clearance and she didn't hand that back.

@@ -267,6 +267,31 @@ pub State is saved_state.Stored {
     kept_moves = tx.keeps_rule("a trainee moves a switch only by a logged turn", moves_are_logged)
     proved require kept_moves
 
+    were_tested = all_plant_changes(before, after, plant_rules.only_tested_work_is_cleared)
+    kept_testing = tx.keeps_rule("nobody is cleared unless she has tested dead", were_tested)
+    proved require kept_testing
+
+    read_true = plants.all_changes(before.plants, (id, was, now) => {
+      entry = first_logged(before, after, tx, id)
+      plant_rules.readings_are_true(was else no_plant, now else no_plant, tx.user_id, entry)
+    })
+
+    kept_readings =
+      tx.keeps_rule("a reading is of her own test, and goes when that lapses", read_true)
+    proved require kept_readings
+
+    tests_last = all_plant_changes(before, after, (was, now) => {
+      plant_rules.tests_last_until_they_lapse(
+        was,
+        now,
+        tx.user_id,
+        tx.role >= Role.instructor.rank(),
+      )
+    })
+
+    kept_tests = tx.keeps_rule("nothing else makes a test lapse", tests_last)
+    proved require kept_tests
+
     // An earlier release may have saved more than these limits.
     today = records.trainee_day(tx.user_id, tx.now)
     few_requests = requests.count_by(it => it.asked, today)

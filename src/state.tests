@@ -1,10 +1,11 @@
 // These tests break each rule in `State.rules` on purpose. The mutations never do, so nothing else
 // would notice if a rule were weakened or removed.
 import ../share/circuit { Lock, lock_off }
+import ../share/layout { Part, Spot }
 import ../share/paths { Cable }
 import ../share/tracing
 import ./clearance { with_ann_cleared }
-import ./plant { Fault, Job, Reason, Stage }
+import ./plant { Fault, Job, Reading, Reason, Stage }
 import ./records { Deed }
 import ./switching { small_plant }
 import ./wiring
@@ -68,7 +69,8 @@ fn request_in(mill: Plant, is_granted: Bool, trainee_id: Str = "ann") -> Request
   }
 }
 
-// Moves a job to a stage, and records a request if that stage is an answer to one.
+// Moves a job to a stage, and records a request if that stage is an answer to one. Otherwise her
+// test lapses.
 fn move_job(edit current: State, trainee_id: Str, stage: Stage) {
   var mill = current.plants.get("mill") else panic("there's no mill")
   if stage is :cleared | :refused {
@@ -77,6 +79,7 @@ fn move_job(edit current: State, trainee_id: Str, stage: Stage) {
     current.requests.put(("mill", trainee_id, number), Private(trainee_id, request))
   }
 
+  if stage is not (:cleared | :refused) { mill.jobs[trainee_id].reading = none }
   mill.jobs[trainee_id].stage = stage
   current.plants.put("mill", mill)
 }
@@ -235,14 +238,22 @@ test "nobody is cleared while a path is live, or stays cleared once one is" {
 
   var ready = with_ann_cleared()
   ready.jobs["ann"].stage = :isolating
+  spare = wiring.add_part(edit ready, Part {
+    name: "Spare",
+    kind: :panel,
+    spot: Spot { column: 5, row: 0 },
+  })
+
+  ready.circuit.layout.cables.push(Cable { from: spare, to: 2 })
   expect rule == verdict("ann", instructor, state_with(ready), it => {
     move_job(edit it, "ann", :cleared)
-    _ = it.plants.update("mill", mill => mill.circuit.layout.cables.push(Cable { from: 0, to: 2 }))
+    _ = it.plants.update("mill", mill => mill.circuit.layout.parts[spare].kind = :mains)
   })
 
   (to, is_harmless) = each((3, true), (2, false))
   rewired = mill_verdict("ida", instructor, state_with(with_ann_cleared()), mill => {
     mill.circuit.layout.cables.push(Cable { from: 0, to })
+    mill.jobs["ann"].reading = none
   })
 
   expect rewired == if is_harmless { saved } else { rule }
@@ -324,7 +335,7 @@ fn rewiring(warn: fn(edit State)) -> Text {
   verdict("ida", instructor, state_with(with_ann_cleared()), it => {
     _ = it.plants.update("mill", mill => {
       mill.circuit.layout.cables.push(Cable { from: 0, to: 2 })
-      mill.jobs["ann"].stage = :withdrawn
+      mill.jobs["ann"] = Job { conveyor_id: 2, repair: "", stage: :withdrawn }
     })
 
     warn(edit it)
@@ -427,7 +438,7 @@ test "her job and her warning say that the plant was closed only if it was" {
   expect expected == verdict("ida", instructor, state_with(with_ann_cleared()), it => {
     _ = it.plants.update("mill", mill => {
       mill.is_closed = is_closed
-      mill.jobs["ann"].stage = stage
+      mill.jobs["ann"] = Job { conveyor_id: 2, repair: "", stage }
     })
 
     it.warnings.put(("mill", "ann"), Private("ann", mill_warning(reason)))
@@ -478,6 +489,7 @@ test "every answer is recorded" {
   // An earlier request doesn't do for a new answer.
   var asked = state_with(with_ann_cleared())
   for stage in [Stage.cleared, :isolating] { move_job(edit asked, "ann", stage) }
+  _ = asked.plants.update("mill", mill => mill.jobs["ann"].reading = :dead)
   expect mill_verdict("ann", 0, asked, mill => mill.jobs["ann"].stage = :cleared) == unrecorded
   expect verdict("ann", 0, asked, it => move_job(edit it, "ann", :cleared)) == saved
 }
@@ -571,4 +583,79 @@ test "nobody goes over her moves for the day, in whichever plants" {
 
   expect refused == [:turned_off, :turned_on, :found_stuck, :locked, :tested_live, :tested_dead]
   expect verdict("bo", 0, busy, it => it.add_to_log("mill", "bo", move)) == saved
+}
+
+// ## Tests for dead
+
+const stale = "a reading is of her own test, and goes when that lapses"
+
+// Ann has locked off both feeds and tested dead, but hasn't asked.
+fn tested_mill() -> Plant {
+  var mill = with_ann_cleared()
+  mill.jobs["ann"].stage = :isolating
+  mill
+}
+
+test "nobody is cleared unless she has tested dead, but an earlier release's clearance stays" {
+  expect verdict("ann", 0, state_with(tested_mill()), it => {
+    move_job(edit it, "ann", :cleared)
+    _ = it.plants.update("mill", mill => mill.jobs["ann"].reading = none)
+  }) == "nobody is cleared unless she has tested dead"
+
+  var untested = tested_mill()
+  untested.jobs["ann"].reading = each(none, some(Reading.live))
+  var cleared = copy untested
+  cleared.jobs["ann"].stage = :cleared
+  expect not plant_rules.only_tested_work_is_cleared(untested, cleared)
+  expect mill_verdict("ida", instructor, state_with(cleared), it => it.name = "Old mill") == saved
+}
+
+// This user gives Ann's job a reading, and logs this. Her conveyor has power through switch 3.
+fn testing(user_id: Str, reading: Reading, deed: Deed) -> Text {
+  verdict(user_id, instructor, it => {
+    _ = it.plants.update("mill", mill => mill.jobs["ann"].reading = reading)
+    it.add_to_log("mill", user_id, Entry(Moment.epoch(), deed, sample_mill().circuit, 2))
+  })
+}
+
+test "a reading is true, and comes from her own logged test" {
+  expect testing("ann", :live, :tested_live) == saved
+  expect testing("ann", :dead, :tested_dead) == stale
+    and testing("ida", :live, :tested_live) == stale
+  expect testing("ann", :live, each(Deed.tested_dead, :locked)) == stale
+}
+
+test "her reading goes with her locks, a new cable, her clearance or her job" {
+  (change, lapses) = (each(0..5), each(true, false))
+  var before = tested_mill()
+  if change == 1 { before.circuit.locks.clear() }
+  if change == 3 { before.jobs["ann"].stage = :cleared }
+  expect (if lapses { saved } else { stale })
+    == mill_verdict("ann", instructor, state_with(before), mill => {
+      match change {
+        0 => mill.circuit.locks.clear()
+        1 => lock_off(edit mill.circuit, 1, "ann")
+        2 => mill.circuit.layout.cables.push(Cable { from: 0, to: 4 })
+        3 => mill.jobs["ann"].stage = :isolating
+        else => mill.jobs["ann"].repair = "A new belt"
+      }
+
+      if lapses { mill.jobs["ann"].reading = none }
+    })
+}
+
+test "nothing else makes a test lapse" {
+  rule = "nothing else makes a test lapse"
+  tested = state_with(tested_mill())
+  expect mill_verdict("ann", 0, tested, mill => mill.jobs["ann"].reading = none) == rule
+  change = each(0..4)
+  expect rule == mill_verdict("ida", instructor, tested, mill => {
+    mill.jobs["ann"].reading = none
+    match change {
+      0 => mill.circuit.layout.cables.clear()
+      1 => mill.is_closed = true
+      2 => mill.stuck[1] = :hidden
+      else => lock_off(edit mill.circuit, 1, "ida")
+    }
+  })
 }

@@ -39,6 +39,9 @@ pub view LatestTest(reading: Reading?) {
 // Why a request was refused.
 pub view Reasons(reasons: List<Text>) {
   <span class="reasons">
-    for reason in reasons { <strong>{reason}</strong> }
+    for reason in reasons {
+      <strong>{reason}</strong>
+      " "
+    }
   </span>
 }
