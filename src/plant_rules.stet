@@ -1,8 +1,9 @@
-// How a plant may change. `State.rules` holds every save to these. Apart from the circuit's own
-// functions, which have claims, they share no helpers with the code that makes the changes, so that
+// How a plant may change. `State.rules` holds every save to these. Apart from the functions in
+// share/, which have claims, they share no helpers with the code that makes the changes, so that
 // one slip can't be in both.
 import ../share/circuit { Circuit }
 import ../share/layout { Kind }
+import ../share/tracing
 import ./plant { Job, Plant, Stage }
 import ./records { Deed, Entry, Request, Warning }
 
@@ -274,6 +275,34 @@ fn may_be_given_out(was: Plant, now: Plant, job: Job) -> Bool {
     and now.is_closed == was.is_closed
 }
 
+// ## Welded switches
+
+pub fn locked_switches_are_not_welded(was: Plant, now: Plant) -> Bool {
+  now.welded.all(id => was.welded.has(id) or was.circuit.locks.all(lock => lock.switch_id != id))
+}
+
+// She's shown just the welds that her job has. One is added only as she's refused, which `entry`
+// logs, or withdrawn by rewiring, and only if it has her lock and is on her true trace.
+pub fn welds_are_found_fairly(was: Plant, now: Plant, user_id: Str, entry: Entry?) -> Bool {
+  now.jobs.all((id, job) => {
+    earlier = was.jobs.get(id) else return job.found_welds.is_empty()
+    added = job.found_welds.filter(weld => not earlier.found_welds.has(weld))
+    if added.is_empty() { return true }
+    is_refused = job.stage is :refused and id == user_id and entry?.deed == :refused
+    traced = tracing.trace_live(as_welded(now), job.conveyor_id, id)
+    (is_refused or (earlier.stage is :cleared and job.stage is :withdrawn))
+      and added.all(weld => now.circuit.has_lock(weld, id) and traced.parts.has(weld))
+  })
+}
+
+pub fn found_welds_stay_shown(was: Plant, now: Plant, is_instructor: Bool) -> Bool {
+  now.jobs.all((id, job) => {
+    earlier = was.jobs.get(id) else return true
+    earlier.found_welds.all(weld => job.found_welds.has(weld) or not now.welded.has(weld))
+      or (is_instructor and may_be_given_out(was, now, job))
+  })
+}
+
 // ## Warnings
 
 // The warning that this change owes her, if it ends her clearance and she didn't hand that back.
@@ -313,6 +342,7 @@ pub spec fn is_sound(plant: Plant) -> Bool {
     and only_switches_are_off_or_stuck(plant)
     and jobs_are_on_conveyors(plant)
     and lock_owners_have_jobs(plant)
+    and welds_are_real(plant)
 }
 
 pub fn locks_are_on_off_switches(plant: Plant) -> Bool {
@@ -332,4 +362,10 @@ pub fn jobs_are_on_conveyors(plant: Plant) -> Bool {
 // A lock whose owner had no job could never come off.
 pub fn lock_owners_have_jobs(plant: Plant) -> Bool {
   plant.circuit.locks.all(lock => plant.jobs.has(lock.owner_id))
+}
+
+// Only a switch that isn't stuck is welded, and nobody is shown a weld that isn't there.
+pub fn welds_are_real(plant: Plant) -> Bool {
+  plant.welded.all(id => kind_of(plant, id) == :switch and not plant.stuck.has(id))
+    and plant.jobs.all((_, job) => job.found_welds.all(id => plant.welded.has(id)))
 }

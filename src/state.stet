@@ -199,7 +199,9 @@ pub State is saved_state.Stored {
     were_given = requests.all_changes(before.requests, ((plant_id, _, _), _, stored) => {
       request = access.read_own_record(tx, stored else return true) else return false
       now = plants.get(plant_id) else return false
-      now.jobs.get(tx.user_id)?.stage == if request.is_granted { :cleared } else { :refused }
+      job = now.jobs.get(tx.user_id) else return false
+      request.found_welds == job.found_welds
+        and job.stage == if request.is_granted { :cleared } else { :refused }
     })
 
     kept_answers = tx.keeps_rule("a record's answer is the one that her job was given", were_given)
@@ -292,6 +294,25 @@ pub State is saved_state.Stored {
     kept_tests = tx.keeps_rule("nothing else makes a test lapse", tests_last)
     proved require kept_tests
 
+    weld_safely = all_plant_changes(before, after, plant_rules.locked_switches_are_not_welded)
+    kept_welding = tx.keeps_rule("a locked switch isn't marked as welded", weld_safely)
+    proved require kept_welding
+
+    were_found = plants.all_changes(before.plants, (id, was, now) => {
+      entry = first_logged(before, after, tx, id)
+      plant_rules.welds_are_found_fairly(was else no_plant, now else no_plant, tx.user_id, entry)
+    })
+
+    kept_finding = tx.keeps_rule("a weld is shown only to someone who has found it", were_found)
+    proved require kept_finding
+
+    welds_stay = all_plant_changes(before, after, (was, now) => {
+      plant_rules.found_welds_stay_shown(was, now, tx.role >= Role.instructor.rank())
+    })
+
+    kept_welds = tx.keeps_rule("a found weld stays shown for the rest of her job", welds_stay)
+    proved require kept_welds
+
     // An earlier release may have saved more than these limits.
     today = records.trainee_day(tx.user_id, tx.now)
     few_requests = requests.count_by(it => it.asked, today)
@@ -326,7 +347,15 @@ pub State is saved_state.Stored {
     have_jobs = all_changed_plants(before, after, plant_rules.lock_owners_have_jobs)
     checks.guard_rule("a lock's owner has a job in its plant", have_jobs)
 
-    prove if checks.have_passed() { locks_hold and are_switches and have_conveyors and have_jobs }
+    are_real = all_changed_plants(before, after, plant_rules.welds_are_real)
+    checks.guard_rule(
+      "a weld is on a switch that isn't stuck, and only a real one is found",
+      are_real,
+    )
+
+    prove if checks.have_passed() {
+      locks_hold and are_switches and have_conveyors and have_jobs and are_real
+    }
 
     // So a release starts only on valid rows. `rules` proves that no change makes them invalid.
     proved require if before.is_valid() and checks.have_passed() { after.is_valid() }

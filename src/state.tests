@@ -65,6 +65,7 @@ fn request_in(mill: Plant, is_granted: Bool, trainee_id: Str = "ann") -> Request
     circuit: mill.circuit,
     live_sources: tracing.live_sources(mill.true_circuit(), 2, trainee_id),
     known_stuck: [],
+    found_welds: mill.jobs[trainee_id].found_welds,
     is_untested: mill.jobs[trainee_id].reading != :dead,
   }
 }
@@ -657,5 +658,89 @@ test "nothing else makes a test lapse" {
       2 => mill.stuck[1] = :hidden
       else => lock_off(edit mill.circuit, 1, "ida")
     }
+  })
+}
+
+// ## Welded switches
+
+test "a weld is on a switch that's neither locked nor stuck" {
+  unreal = "a weld is on a switch that isn't stuck, and only a real one is found"
+  expect mill_verdict("ida", instructor, mill => mill.welded = [1])
+    == "a locked switch isn't marked as welded"
+  expect mill_verdict("ida", instructor, mill => mill.welded = [each(0, 2, 3, 99)]) == unreal
+  expect saved == mill_verdict("ida", instructor, mill => {
+    mill.stuck.clear()
+    mill.welded = [3]
+  })
+
+  expect mill_verdict("ida", instructor, state_with(with_weld_found()), mill => mill.welded.clear())
+    == unreal
+}
+
+// Ann has locked off switch 1, which is welded.
+fn welded_mill() -> Plant { Plant { ..sample_mill(), welded: [1] } }
+
+fn with_weld_found() -> Plant {
+  var mill = welded_mill()
+  mill.jobs["ann"].found_welds = [1]
+  mill
+}
+
+// This trainee is refused and logs `deed`, and the finder's job is given the weld.
+fn refusing(
+  trainee_id: Str,
+  finder_id: Str,
+  deed: Deed = :refused,
+  mill: Plant = welded_mill(),
+) -> Text {
+  verdict(trainee_id, instructor, state_with(mill), it => {
+    _ = it.plants.update("mill", found => found.jobs[finder_id].found_welds = [1])
+    move_job(edit it, trainee_id, :refused)
+    it.add_to_log("mill", trainee_id, Entry(Moment.epoch(), deed, mill.circuit, 2))
+  })
+}
+
+test "a weld is shown only to someone who has found it" {
+  rule = "a weld is shown only to someone who has found it"
+  expect refusing("ann", "ann") == saved and refusing("ann", "ann", deed: :locked) == rule
+  expect refusing("bo", "bo") == rule
+    and refusing("ann", "bo") == rule
+    and refusing("bo", "ann") == rule
+
+  var dead_end = welded_mill()
+  wiring.separate(edit dead_end, 0, 1)
+  expect refusing("ann", "ann", mill: dead_end) == rule
+
+  job = Job { conveyor_id: 2, repair: "", found_welds: [1] }
+  expect mill_verdict(
+    "ida",
+    instructor,
+    state_with(welded_mill()),
+    mill => mill.jobs[each("ann", "cy")] = job,
+  ) == rule
+}
+
+test "a record has just the welds that she has found" {
+  request = Request { ..request_in(welded_mill(), false), found_welds: [1] }
+  expect verdict("ann", 0, state_with(welded_mill()), it => {
+    move_job(edit it, "ann", :refused)
+    it.requests.put(("mill", "ann", 1), Private("ann", request))
+  }) == "a record's answer is the one that her job was given"
+}
+
+test "a found weld stays shown until it's freed, or she has a new job" {
+  (rule, found) =
+    ("a found weld stays shown for the rest of her job", state_with(with_weld_found()))
+  expect mill_verdict("ann", 0, found, mill => mill.jobs["ann"].found_welds.clear()) == rule
+  expect mill_verdict("ida", instructor, found, mill => clearance.assign(edit mill, ["ann"], 2, ""))
+    == saved
+  expect rule == mill_verdict("ida", instructor, found, mill => {
+    mill.jobs["ann"].found_welds.clear()
+    mill.is_closed = true
+  })
+
+  expect saved == mill_verdict("ida", instructor, found, mill => {
+    mill.jobs["ann"].found_welds.clear()
+    mill.welded.clear()
   })
 }
