@@ -13,14 +13,18 @@ pub view ClearanceCard(mine: JobView, certainty: Certainty, reasons: List<Text>,
   live circuit = mine.floor.circuit
   live locked = @circuit.locked_off_by(mine.trainee_id).map(id => @circuit.layout.name_of(id))
 
-  <section
-    class="card permit stage-{mine.job.stage.name} {certainty.name}"
-    aria-label="Clearance"
-  >
+  <section class="card permit stage-{mine.job.stage.name} {certainty.name}" aria-label="Clearance">
     <div class="standing" role="status">
-      <Standing mine={mine} certainty={certainty} reasons={reasons} has_locks={not @locked.is_empty()}/>
+      <Standing
+        mine={mine}
+        certainty={certainty}
+        reasons={reasons}
+        has_locks={not @locked.is_empty()}
+      />
     </div>
-    if mine.job.stage is not :repaired { <Actions mine={mine} on.refused_again={await on.refused_again()}/> }
+    if mine.job.stage is not :repaired {
+      <Actions mine={mine} on.refused_again={await on.refused_again()}/>
+    }
     if not @locked.is_empty() {
       <p class="own-locks"><strong>"Your locks: "</strong>{@locked.join(", ")}</p>
     }
@@ -89,7 +93,9 @@ view Standing(mine: JobView, certainty: Certainty, reasons: List<Text>, has_lock
   match mine.job.stage {
     :isolating => {
       <h2><Icon name={icons.shield}/>"Not cleared yet"</h2>
-      <p>"Every path from a source to your conveyor needs one of your own locks on it. Then test for dead."</p>
+      <p>
+        "Every path from a source to your conveyor needs one of your own locks on it. Then test for dead."
+      </p>
     }
     :refused => {
       <h2><Icon name={icons.shield_x}/>"Clearance refused"</h2>
@@ -139,7 +145,9 @@ view WhatIsLeft(mine: JobView) {
       match mine.job.reading {
         none => "No path is live now. Test for dead, and ask again before you start."
         some(:dead) => "No path is live now. Ask again before you start."
-        some(:live) => "No path looks live now, but your test found power. Find out why, and test again."
+        some(
+          :live
+        ) => "No path looks live now, but your test found power. Find out why, and test again."
       }
     } else if mine.floor.can_be_isolated(mine.job.conveyor_id) {
       "The paths traced in red are still live. Lock them off, test, and ask again."

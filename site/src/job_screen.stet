@@ -48,7 +48,12 @@ view JobScreen(plant_id: Text) at "/jobs/{plant_id}" in Shell {
   </header>
   <div class="workspace">
     // This comes first, so that it's in view however tall the plant is.
-    <ClearanceCard mine={@mine} certainty={@clearance.certainty} reasons={@own_requests.last()?.reasons else []} on.refused_again={say_refused_again()}/>
+    <ClearanceCard
+      mine={@mine}
+      certainty={@clearance.certainty}
+      reasons={@own_requests.last()?.reasons else []}
+      on.refused_again={say_refused_again()}
+    />
     <Board floor={@mine.floor} focus={@focus} selected={@picked} on.pick={@picked = value}/>
     <aside class="stack">
       <SwitchCard floor={@mine.floor} picked={edit @picked}>

@@ -30,7 +30,10 @@ pub fn courses(drawing: Layout) -> List<Course> {
   }
 
   numbers = share_out(legs.map(leg => leg.1))
-  for i, (at, run) in legs { all[at].lanes.push(Lane { gap: run.place, number: numbers[i].0 }) }
+  for i, (at, run) in legs {
+    all[at].lanes.push(Lane { gap: run.place, number: numbers[i].0 })
+  }
+
   spread_ports(edit all)
   all
 }
@@ -45,7 +48,8 @@ fn share_out<Place: Key + Copy>(runs: [Run<Place>]) -> List<(Int, Int)> {
   for i in List.filled_by(runs.size, n => n).sorted_by(n => runs[n].order) {
     (low, high) = (min(runs[i].from, runs[i].to), max(runs[i].from, runs[i].to))
     edit lanes = used.get_or_insert(runs[i].place, [])
-    number = lanes.find_where(lane => lane.all(((from, to)) => to < low or high < from)) else lanes.size
+    number =
+      lanes.find_where(lane => lane.all(((from, to)) => to < low or high < from)) else lanes.size
     if number == lanes.size { lanes.push([]) }
     lanes[number].push((low, high))
     numbers[i] = number
@@ -106,7 +110,12 @@ fn spread_ports(edit all: List<Course>) {
     Course { left, right, lanes, .. } = all[i]
     [
       stub(lanes[0], left.row, right.row >= left.row, -1),
-      stub(lanes[lanes.size - 1], right.row, right.row <= left.row, if left.column == right.column { -1 } else { far_side }),
+      stub(
+        lanes[lanes.size - 1],
+        right.row,
+        right.row <= left.row,
+        if left.column == right.column { -1 } else { far_side },
+      ),
     ]
   })
 
