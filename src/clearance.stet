@@ -4,6 +4,7 @@ import ../share/circuit { Circuit }
 import ../share/tracing
 import ./plant { Job, Plant, Reading, Repair }
 import ./plant_rules { is_sound }
+import ./saving
 
 pub fn job_of(plant: Plant, trainee_id: Str) -> Job {
   plant.jobs.get(trainee_id) else fail calls.not_found("That job has been taken back.")
@@ -11,7 +12,14 @@ pub fn job_of(plant: Plant, trainee_id: Str) -> Job {
 
 // A trainee has one job in a plant at a time, so this replaces any other. Her locks stay.
 pub fn assign(edit plant: Plant, trainee_ids: [Text], conveyor_id: Int, repair: Repair) {
-  claim every id, job in plant.jobs { job.stage is :isolating or (old plant).jobs.get(id) == job }
+  claim every id, job in plant.jobs {
+    if succeeds and trainee_ids.has(id) {
+      identical(job, Job { conveyor_id, repair })
+    } else {
+      (old plant).jobs.get(id) is some(was) and identical(job, was)
+    }
+  }
+
   claim every id, job in old plant.jobs { job.stage is not :cleared or plant.jobs.get(id) == job }
   claim if is_sound(old plant) { is_sound(plant) }
 
@@ -27,6 +35,8 @@ pub fn assign(edit plant: Plant, trainee_ids: [Text], conveyor_id: Int, repair: 
 }
 
 pub fn take_back(edit plant: Plant, trainee_id: Str) {
+  claim if is_sound(old plant) { is_sound(plant) }
+
   // Without a job she couldn't come back for her locks, and nobody else may remove them.
   if plant.circuit.locks.any(lock => lock.owner_id == trainee_id) {
     fail calls.invalid("They still have locks in this plant, which only they can remove.")
@@ -42,6 +52,16 @@ pub fn take_back(edit plant: Plant, trainee_id: Str) {
 
 // The reading is of the true power, so it's the one thing that can hint at a weld.
 pub fn test_for_dead(edit plant: Plant, trainee_id: Str) -> Reading {
+  claim if is_sound(old plant) { is_sound(plant) }
+  claim if succeeds {
+    saving.is_own_deed(
+      old plant,
+      plant,
+      trainee_id,
+      if result is :dead { :tested_dead } else { :tested_live },
+    )
+  }
+
   var job = job_of(plant, trainee_id)
   if job.stage is :repaired { fail calls.invalid("You've already finished this repair.") }
 
@@ -66,6 +86,21 @@ pub fn decide(edit plant: Plant, trainee_id: Str) -> Bool {
       and plant.jobs.get(trainee_id)?.stage == if result { :cleared } else { :refused }
   }
 
+  // Only a refusal finds a weld, and only for her.
+  claim every id: Text { plant.jobs.has(id) == (old plant).jobs.has(id) }
+  claim every id, job in plant.jobs {
+    (old plant).jobs.get(id) is some(was)
+      and job.conveyor_id == was.conveyor_id
+      and job.repair == was.repair
+      and job.reading == was.reading
+      and (id == trainee_id or identical(job, was))
+      and if succeeds and id == trainee_id and not result {
+        adds_locked_welds(plant.circuit, id, was.found_welds, job.found_welds)
+      } else {
+        identical(job.found_welds, was.found_welds)
+      }
+  }
+
   var job = job_of(plant, trainee_id)
   if job.stage is :cleared { fail calls.invalid("You're already cleared to work.") }
   if job.stage is :repaired { fail calls.invalid("You've already finished this repair.") }
@@ -75,7 +110,7 @@ pub fn decide(edit plant: Plant, trainee_id: Str) -> Bool {
     job.reading == :dead and plant.true_circuit().is_isolated(job.conveyor_id, trainee_id)
   job.stage = if is_granted { :cleared } else { :refused }
   if not is_granted {
-    job.found_welds += new_finds(plant.circuit, plant.welded, trainee_id, job)
+    job.found_welds = welds_found(plant.circuit, plant.welded, trainee_id, job)
   }
 
   plant.jobs[trainee_id] = job
@@ -85,6 +120,14 @@ pub fn decide(edit plant: Plant, trainee_id: Str) -> Bool {
 // Ends a clearance, whether or not the repair is done.
 pub fn hand_back(edit plant: Plant, trainee_id: Str, is_repaired: Bool) {
   claim if is_sound(old plant) { is_sound(plant) }
+  claim if succeeds {
+    saving.is_own_deed(
+      old plant,
+      plant,
+      trainee_id,
+      if is_repaired { :repaired } else { :handed_back },
+    )
+  }
 
   var job = job_of(plant, trainee_id)
   if job.stage is not :cleared {
@@ -105,7 +148,9 @@ pub fn close(edit plant: Plant) {
     (old plant).jobs.get(id) is some(was)
       and job.conveyor_id == was.conveyor_id
       and job.repair == was.repair
-      and job.stage == if was.stage is :cleared { :shut_out } else { was.stage }
+      and job.stage == (if was.stage is :cleared { :shut_out } else { was.stage })
+      and job.reading == (if was.stage is :cleared { none } else { was.reading })
+      and identical(job.found_welds, was.found_welds)
   }
 
   plant.is_closed = true
@@ -123,20 +168,30 @@ pub fn withdraw_unsafe(edit plant: Plant) {
   claim plant_rules.cleared_work_is_isolated(plant)
   claim if is_sound(old plant) { is_sound(plant) }
   claim every id: Text { plant.jobs.has(id) == (old plant).jobs.has(id) }
-  claim every id, job in plant.jobs {
-    (old plant).jobs.get(id) is some(was)
-      and job.conveyor_id == was.conveyor_id
-      and job.repair == was.repair
-      and job.stage == if is_unsafe(plant.true_circuit(), id, was) { :withdrawn } else { was.stage }
-  }
+  claim only_withdraws(old plant, plant)
 
   circuit = plant.true_circuit()
   for trainee_id, edit job in plant.jobs {
     if is_unsafe(circuit, trainee_id, job) {
+      job.found_welds = welds_found(plant.circuit, plant.welded, trainee_id, job)
       job.stage = :withdrawn
       job.reading = none
-      job.found_welds += new_finds(plant.circuit, plant.welded, trainee_id, job)
     }
+  }
+}
+
+pub spec fn only_withdraws(before: Plant, after: Plant) -> Bool {
+  identical(after, Plant { ..before, jobs: after.jobs }) and every id, job in after.jobs {
+    before.jobs.get(id) is some(was)
+      and job.conveyor_id == was.conveyor_id
+      and job.repair == was.repair
+      and if is_unsafe(after.true_circuit(), id, was) {
+        job.stage is :withdrawn
+          and job.reading is none
+          and adds_locked_welds(after.circuit, id, was.found_welds, job.found_welds)
+      } else {
+        identical(job, was)
+      }
   }
 }
 
@@ -144,12 +199,47 @@ pub fn is_unsafe(circuit: Circuit, trainee_id: Str, job: Job) -> Bool {
   job.stage is :cleared and not circuit.is_isolated(job.conveyor_id, trainee_id)
 }
 
-// The welded switches that a refusal or a withdrawal gives away to her. Each has her lock and is on
-// a live path, which her diagram couldn't trace if it took the switch to be sound.
-fn new_finds(circuit: Circuit, welded: [Int], trainee_id: Str, job: Job) -> List<Int> {
+pub spec fn adds_locked_welds(
+  circuit: Circuit,
+  trainee_id: Str,
+  known: [Int],
+  found: [Int],
+) -> Bool {
+  known.all(id => found.has(id))
+    and found.all(id => known.has(id) or circuit.has_lock(id, trainee_id))
+}
+
+// Whether `found` has the welds that she knew of, and just those others that have her lock and are
+// on her true trace.
+spec fn has_all_finds(
+  circuit: Circuit,
+  welded: [Int],
+  trainee_id: Str,
+  job: Job,
+  found: [Int],
+) -> Bool {
+  opaque
+
+  every id: Int {
+    found.has(id)
+      == (job.found_welds.has(id)
+        or (welded.has(id)
+          and circuit.locked_off_by(trainee_id).has(id)
+          and tracing.trace_live(circuit.with_welds(welded), job.conveyor_id, trainee_id).parts
+            .has(id)))
+  }
+}
+
+// The welded switches that she knows of after a refusal or a withdrawal. Her diagram couldn't trace
+// her live paths if it took these to be sound.
+fn welds_found(circuit: Circuit, welded: [Int], trainee_id: Str, job: Job) -> List<Int> {
+  claim has_all_finds(circuit, welded, trainee_id, job, result)
+  claim adds_locked_welds(circuit, trainee_id, job.found_welds, result)
+  claim every id in result { job.found_welds.has(id) or welded.has(id) }
+
   unfound =
     circuit.locked_off_by(trainee_id).filter(id => welded.has(id) and not job.found_welds.has(id))
-  if unfound.is_empty() { return [] }
+  if unfound.is_empty() { return job.found_welds }
   traced = tracing.trace_live(circuit.with_welds(welded), job.conveyor_id, trainee_id)
-  unfound.filter(id => traced.parts.has(id))
+  job.found_welds + unfound.filter(id => traced.parts.has(id))
 }

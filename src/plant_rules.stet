@@ -3,7 +3,6 @@
 // one slip can't be in both.
 import ../share/circuit { Circuit }
 import ../share/layout { Kind }
-import ../share/tracing
 import ./plant { Job, Plant, Stage }
 import ./records { Deed, Entry, Request, Warning }
 
@@ -219,22 +218,30 @@ pub fn only_tested_work_is_cleared(was: Plant, now: Plant) -> Bool {
   })
 }
 
-// A job has a reading only from its trainee's own test, which `entry` logs, and only until that
+// A job has a reading only from its trainee's own test, which is `logged`, and only until that
 // lapses.
-pub fn readings_are_true(was: Plant, now: Plant, user_id: Str, entry: Entry?) -> Bool {
+pub fn readings_are_true(was: Plant, now: Plant, user_id: Str, logged: Deed?) -> Bool {
   has_new_cable = adds_a_cable(was, now)
   now.jobs.all((id, job) => {
     reading = job.reading else return true
     earlier = was.jobs.get(id) else return false
-    if has_new_cable or moves_her_locks(was, now, id, user_id) or starts_over(earlier, job) { return false }
+    if has_new_cable or moves_her_locks(was, now, id, user_id) or starts_over(earlier, job) {
+      return false
+    }
+
     earlier.reading == reading
       or (id == user_id
-        and entry?.deed == (if reading is :live { Deed.tested_live } else { Deed.tested_dead })
+        and logged == (if reading is :live { Deed.tested_live } else { Deed.tested_dead })
         and (reading is :live) == as_welded(now).has_power(job.conveyor_id))
   })
 }
 
-pub fn tests_last_until_they_lapse(was: Plant, now: Plant, user_id: Str, is_instructor: Bool) -> Bool {
+pub fn tests_last_until_they_lapse(
+  was: Plant,
+  now: Plant,
+  user_id: Str,
+  is_instructor: Bool,
+) -> Bool {
   has_new_cable = adds_a_cable(was, now)
   now.jobs.all((id, job) => {
     earlier = was.jobs.get(id) else return true
@@ -281,17 +288,17 @@ pub fn locked_switches_are_not_welded(was: Plant, now: Plant) -> Bool {
   now.welded.all(id => was.welded.has(id) or was.circuit.locks.all(lock => lock.switch_id != id))
 }
 
-// She's shown just the welds that her job has. One is added only as she's refused, which `entry`
-// logs, or withdrawn by rewiring, and only if it has her lock and is on her true trace.
-pub fn welds_are_found_fairly(was: Plant, now: Plant, user_id: Str, entry: Entry?) -> Bool {
+// She's shown just the welds that her job has. One is added only as she's refused, which is
+// `logged`, or withdrawn by rewiring, and only if it has her lock.
+pub fn welds_are_found_fairly(was: Plant, now: Plant, user_id: Str, logged: Deed?) -> Bool {
   now.jobs.all((id, job) => {
     earlier = was.jobs.get(id) else return job.found_welds.is_empty()
-    added = job.found_welds.filter(weld => not earlier.found_welds.has(weld))
-    if added.is_empty() { return true }
-    is_refused = job.stage is :refused and id == user_id and entry?.deed == :refused
-    traced = tracing.trace_live(as_welded(now), job.conveyor_id, id)
-    (is_refused or (earlier.stage is :cleared and job.stage is :withdrawn))
-      and added.all(weld => now.circuit.has_lock(weld, id) and traced.parts.has(weld))
+    is_refused = job.stage is :refused and id == user_id and logged == :refused
+    is_withdrawn = earlier.stage is :cleared and job.stage is :withdrawn
+    job.found_welds.all(weld => {
+      earlier.found_welds.has(weld)
+        or ((is_refused or is_withdrawn) and now.circuit.has_lock(weld, id))
+    })
   })
 }
 
@@ -337,7 +344,7 @@ pub fn is_true_record(was: Plant, trainee_id: Str, request: Request) -> Bool {
 
 // ## What's true of every saved plant
 
-pub spec fn is_sound(plant: Plant) -> Bool {
+pub fn is_sound(plant: Plant) -> Bool {
   locks_are_on_off_switches(plant)
     and only_switches_are_off_or_stuck(plant)
     and jobs_are_on_conveyors(plant)

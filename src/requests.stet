@@ -9,6 +9,7 @@ import ./clearance
 import ./plant { Job, Plant, Reading }
 import ./plant_rules
 import ./records { Deed, Entry, Request }
+import ./saving
 import ./state { State }
 
 const reassigned = "You've been given a different conveyor. Look at it before you go on."
@@ -22,14 +23,38 @@ export mutation test_for_dead(
   plant_id: Text,
   conveyor: Seen<Int>,
 ) -> Reading {
+  spec her_id = old tx.user_id
+  claim state.moves_no_switch(old db, db, except: none)
+  claim succeeds
+    == (access.workplace(old db, her_id, plant_id) is some(was)
+      and was.jobs.get(her_id) is some(job)
+      and job.conveyor_id == conveyor.value
+      and job.stage is not :repaired
+      and allowance.has_move_left(old db, old tx))
+
+  // Her reply and the log have the true reading.
+  claim if succeeds {
+    (old db).plants.row(plant_id) is some(was)
+      and (result is :live) == was.true_circuit().has_power(conveyor.value)
+      and db.log.row((plant_id, (old db).log.count_under(plant_id))) is some(stored)
+      and access.read_own_record(tx, stored)?.deed
+        == if result is :live { :tested_live } else { :tested_dead }
+  }
+
+  // It takes the place of her earlier one, unless this save withdraws her clearance.
+  claim if succeeds {
+    db.plants.row(plant_id) is some(now)
+      and now.jobs.get(her_id) is some(job)
+      and (job.reading == result or (job.reading is none and job.stage is :withdrawn))
+  }
+
   var plant = access.plant_to_work_in(db, tx.user_id, plant_id)
   conveyor_id = clearance.job_of(plant, tx.user_id).conveyor_id
   conveyor.check_unchanged(conveyor_id, message: reassigned)
   allowance.check_move_left(db, tx)
   reading = clearance.test_for_dead(edit plant, tx.user_id)
   deed: Deed = if reading is :dead { :tested_dead } else { :tested_live }
-  db.add_to_log(plant_id, tx.user_id, Entry(tx.now, deed, plant.circuit, conveyor_id))
-  db.save(plant_id, plant, tx.now)
+  db.save_deed(tx, plant_id, plant, deed, conveyor_id)
   reading
 }
 
@@ -65,19 +90,14 @@ export mutation ask(edit db: State, edit tx: Tx, plant_id: Text, conveyor: Seen<
       and record.conveyor_id == conveyor.value
       and record.is_granted == result
       and record.reasons().is_empty() == result
+      and db.plants.row(plant_id) is some(now)
+      and now.jobs.get(her_id) is some(job)
+      and identical(record.found_welds, job.found_welds)
   }
 
   // The store's rules ask for these too. They're quicker to prove here.
   claim if succeeds and db.requests.row(key) is some(stored) {
     state.is_callers_request(old db, tx, key, stored)
-  }
-
-  claim if succeeds
-      and (old db).plants.row(plant_id) is some(was)
-      and db.plants.row(plant_id) is some(now) {
-    db.plants.differs_only_at(old db.plants, plant_id) and every is_instructor: Bool {
-      plant_rules.jobs_go_in_order(was, now, her_id, is_instructor)
-    }
   }
 
   if db.warnings.has((plant_id, tx.user_id)) { fail calls.invalid(unanswered) }
@@ -92,23 +112,28 @@ export mutation ask(edit db: State, edit tx: Tx, plant_id: Text, conveyor: Seen<
   number = db.requests.count_under((plant_id, tx.user_id)) + 1
   db.requests.insert((plant_id, tx.user_id, number), Private(tx.user_id, request))
   deed: Deed = if is_granted { :cleared } else { :refused }
-  db.add_to_log(plant_id, tx.user_id, Entry(tx.now, deed, plant.circuit, conveyor_id))
-  spec stage = plant.jobs.get(her_id)?.stage
-  db.save(plant_id, plant, tx.now)
+  spec answered = plant.jobs.get(her_id)
+  db.save_deed(tx, plant_id, plant, deed, conveyor_id)
 
   // Saving withdraws only the clearances that aren't safe, so her answer stands.
-  prove db.plants.row(plant_id) is some(now) and now.jobs.get(her_id)?.stage == stage
+  prove db.plants.row(plant_id) is some(now) and identical(now.jobs.get(her_id), answered)
   is_granted
 }
 
 // Decides her request, and returns its record.
 fn answer(edit plant: Plant, trainee_id: Str, now: Moment) -> Request {
   claim if succeeds { plant_rules.is_true_record(old plant, trainee_id, result) }
-  claim every id, job in plant.jobs {
-    (old plant).jobs.get(id) is some(was)
-      and job.conveyor_id == was.conveyor_id
-      and job.repair == was.repair
-      and (id == trainee_id or job.stage == was.stage)
+  claim if succeeds {
+    saving.is_own_deed(
+      old plant,
+      plant,
+      trainee_id,
+      if result.is_granted { :cleared } else { :refused },
+    )
+  }
+
+  claim if succeeds {
+    plant.jobs.get(trainee_id) is some(job) and identical(result.found_welds, job.found_welds)
   }
 
   claim if succeeds {
@@ -158,6 +183,5 @@ export mutation hand_back(
   conveyor.check_unchanged(conveyor_id, message: reassigned)
   clearance.hand_back(edit plant, tx.user_id, is_repaired)
   deed: Deed = if is_repaired { :repaired } else { :handed_back }
-  db.add_to_log(plant_id, tx.user_id, Entry(tx.now, deed, plant.circuit, conveyor_id))
-  db.save(plant_id, plant, tx.now)
+  db.save_deed(tx, plant_id, plant, deed, conveyor_id)
 }

@@ -9,9 +9,10 @@ import ./clearance
 import ./plant { Plant }
 import ./plant_rules
 import ./records {
-  Entry, LogIndexes, Request, RequestIndexes, RequestKey, Warning, WarningIndexes, WarningKey,
+  Deed, Entry, LogIndexes, Request, RequestIndexes, RequestKey, Warning, WarningIndexes, WarningKey,
 }
 import ./roles { Role }
+import ./saving
 
 // A form shows the message that follows each `where`.
 pub type UserName = Text
@@ -38,6 +39,74 @@ pub fn State.save(edit self, id: Str, take plant: Plant, now: Moment) {
   clearance.withdraw_unsafe(edit plant)
   if @plants.get(id) is some(saved) { @warn_of_withdrawals(id, saved, plant, now) }
   @plants.put(id, plant)
+}
+
+// Logs what a trainee has done to a part, and saves her plant.
+pub fn State.save_deed(
+  edit self,
+  tx: saved_state.Tx,
+  id: Text,
+  take plant: Plant,
+  deed: Deed,
+  part_id: Int,
+) {
+  spec was = (old @plants).row(id) else no_plant
+  spec is_instructor = tx.role >= Role.instructor.rank()
+  proved require @plants.row(id) is some(saved)
+    and saving.is_own_deed(saved, plant, tx.user_id, deed)
+
+  // The store's rules ask for all of these. They're quicker to prove here.
+  claim @plants.differs_only_at(old @plants, id) and @plants.row(id) is not none
+  claim first_logged(old self, self, tx, id)?.deed == deed
+  claim if @plants.row(id) is some(now) {
+    plant_rules.only_own_job_is_cleared(was, now, tx.user_id)
+  }
+
+  claim if @plants.row(id) is some(now) {
+    plant_rules.clearances_are_not_dropped(was, now, tx.user_id)
+  }
+
+  claim if @plants.row(id) is some(now) {
+    plant_rules.jobs_go_in_order(was, now, tx.user_id, is_instructor)
+  }
+
+  claim if @plants.row(id) is some(now) { plant_rules.only_tested_work_is_cleared(was, now) }
+  claim if @plants.row(id) is some(now) {
+    plant_rules.readings_are_true(was, now, tx.user_id, deed)
+  }
+
+  claim if @plants.row(id) is some(now) {
+    plant_rules.tests_last_until_they_lapse(was, now, tx.user_id, is_instructor)
+  }
+
+  claim if @plants.row(id) is some(now) {
+    plant_rules.welds_are_found_fairly(was, now, tx.user_id, deed)
+  }
+
+  claim if @plants.row(id) is some(now) {
+    plant_rules.found_welds_stay_shown(was, now, is_instructor)
+  }
+
+  claim if @plants.row(id) is some(now) and plant_rules.has_new_answer(was, now, tx.user_id) {
+    deed is :cleared | :refused
+  }
+
+  claim every trainee_id: Text {
+    if @plants.row(id) is some(now)
+        and plant_rules.warning_owed(was, now, trainee_id, tx.user_id) is some(owed) {
+      @warnings.row((id, trainee_id)) == Private(trainee_id, owed)
+    }
+  }
+
+  spec changed = plant
+  spec next_entry = (id, @log.count_under(id))
+  @add_to_log(id, tx.user_id, Entry(tx.now, deed, plant.circuit, part_id))
+  spec logged = @log.row(next_entry)
+  @save(id, plant, tx.now)
+  prove identical(@log.row(next_entry), logged)
+  proof if @plants.row(id) is some(now) {
+    saving.own_deed_keeps_job_rules(was, changed, now, tx.user_id, is_instructor, deed)
+  }
 }
 
 // Logs each clearance that has been withdrawn since the plant was saved, and warns its trainee.
@@ -274,8 +343,8 @@ pub State is saved_state.Stored {
     proved require kept_testing
 
     read_true = plants.all_changes(before.plants, (id, was, now) => {
-      entry = first_logged(before, after, tx, id)
-      plant_rules.readings_are_true(was else no_plant, now else no_plant, tx.user_id, entry)
+      deed = first_logged(before, after, tx, id)?.deed
+      plant_rules.readings_are_true(was else no_plant, now else no_plant, tx.user_id, deed)
     })
 
     kept_readings =
@@ -299,8 +368,8 @@ pub State is saved_state.Stored {
     proved require kept_welding
 
     were_found = plants.all_changes(before.plants, (id, was, now) => {
-      entry = first_logged(before, after, tx, id)
-      plant_rules.welds_are_found_fairly(was else no_plant, now else no_plant, tx.user_id, entry)
+      deed = first_logged(before, after, tx, id)?.deed
+      plant_rules.welds_are_found_fairly(was else no_plant, now else no_plant, tx.user_id, deed)
     })
 
     kept_finding = tx.keeps_rule("a weld is shown only to someone who has found it", were_found)
@@ -353,9 +422,9 @@ pub State is saved_state.Stored {
       are_real,
     )
 
-    prove if checks.have_passed() {
-      locks_hold and are_switches and have_conveyors and have_jobs and are_real
-    }
+    // This adds nothing to those, but says it of a release's first rows in a way that a proof
+    // follows.
+    checks.guard_rule("every plant is sound", before.plants.size() > 0 or after.has_sound_plants())
 
     // So a release starts only on valid rows. `rules` proves that no change makes them invalid.
     proved require if before.is_valid() and checks.have_passed() { after.is_valid() }
@@ -414,6 +483,12 @@ pub spec fn State.is_valid(self) -> Bool {
   every id: Text {
     if @plants.row(id) is some(plant) { plant_rules.is_sound(plant) }
   }
+}
+
+fn State.has_sound_plants(self) -> Bool {
+  claim if result { @is_valid() }
+
+  @plants.all().values().all(plant => plant_rules.is_sound(plant))
 }
 
 pub proof fn new_state_is_valid() { claim State {}.is_valid() }

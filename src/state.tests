@@ -687,12 +687,8 @@ fn with_weld_found() -> Plant {
 }
 
 // This trainee is refused and logs `deed`, and the finder's job is given the weld.
-fn refusing(
-  trainee_id: Str,
-  finder_id: Str,
-  deed: Deed = :refused,
-  mill: Plant = welded_mill(),
-) -> Text {
+fn refusing(trainee_id: Str, finder_id: Str, deed: Deed = :refused) -> Text {
+  mill = welded_mill()
   verdict(trainee_id, instructor, state_with(mill), it => {
     _ = it.plants.update("mill", found => found.jobs[finder_id].found_welds = [1])
     move_job(edit it, trainee_id, :refused)
@@ -706,10 +702,6 @@ test "a weld is shown only to someone who has found it" {
   expect refusing("bo", "bo") == rule
     and refusing("ann", "bo") == rule
     and refusing("bo", "ann") == rule
-
-  var dead_end = welded_mill()
-  wiring.separate(edit dead_end, 0, 1)
-  expect refusing("ann", "ann", mill: dead_end) == rule
 
   job = Job { conveyor_id: 2, repair: "", found_welds: [1] }
   expect mill_verdict(

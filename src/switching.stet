@@ -1,8 +1,10 @@
 // What people do to a plant's switches: turning them, and hanging and removing locks.
 import calls
 import ../share/circuit { Lock }
-import ./plant { Plant }
+import ./plant { Job, Plant }
 import ./plant_rules { is_sound }
+import ./records { Deed }
+import ./saving
 
 pub type Turned = moved | already_there | stuck
 
@@ -36,6 +38,13 @@ pub fn turn(edit plant: Plant, id: Int, is_on: Bool) -> Turned {
 // A trainee's turn. If the switch won't move, everyone then knows that it's stuck.
 pub fn try_turning(edit plant: Plant, id: Int, is_on: Bool) -> Turned {
   claim if is_sound(old plant) { is_sound(plant) }
+  claim every trainee_id: Text {
+    every deed: Deed {
+      if deed is :turned_on | :turned_off | :found_stuck {
+        saving.is_own_deed(old plant, plant, trainee_id, deed)
+      }
+    }
+  }
 
   turned = turn(edit plant, id, is_on)
   if turned is :stuck { plant.stuck[id] = :found }
@@ -51,6 +60,7 @@ pub spec fn can_hang_lock(plant: Plant, id: Int, owner_id: Str) -> Bool {
 pub fn hang_lock(edit plant: Plant, id: Int, owner_id: Str, now: Moment) {
   spec was = old plant.circuit
   claim if is_sound(old plant) and plant.jobs.has(owner_id) { is_sound(plant) }
+  claim if succeeds { saving.is_own_deed(old plant, plant, owner_id, :locked) }
   claim succeeds == can_hang_lock(old plant, id, owner_id)
   claim if succeeds { plant.circuit.locked_off_by(owner_id).has(id) }
   claim if succeeds {
@@ -69,6 +79,13 @@ pub fn hang_lock(edit plant: Plant, id: Int, owner_id: Str, now: Moment) {
 
 // A test was of the locks that she had then.
 fn lapse_test(edit plant: Plant, trainee_id: Str) {
+  claim identical(plant, Plant { ..old plant, jobs: plant.jobs })
+  claim every id: Text { plant.jobs.has(id) == (old plant).jobs.has(id) }
+  claim every id, job in plant.jobs {
+    (old plant).jobs.get(id) is some(was)
+      and identical(job, if id == trainee_id { Job { ..was, reading: none } } else { was })
+  }
+
   if edit plant.jobs.get(trainee_id) is some(job) { job.reading = none }
 }
 
@@ -79,6 +96,8 @@ pub spec fn can_remove_lock(plant: Plant, id: Int, owner_id: Str) -> Bool {
 }
 
 pub fn remove_lock(edit plant: Plant, id: Int, owner_id: Str) {
+  claim if is_sound(old plant) { is_sound(plant) }
+  claim if succeeds { saving.is_own_deed(old plant, plant, owner_id, :unlocked) }
   claim succeeds == can_remove_lock(old plant, id, owner_id)
   claim if succeeds { not plant.circuit.has_lock(id, owner_id) }
   claim every lock in old plant.circuit.locks {
@@ -100,6 +119,7 @@ pub fn remove_lock(edit plant: Plant, id: Int, owner_id: Str) {
 
 // A switch sticks where it is, whether that's on or off.
 pub fn set_stuck(edit plant: Plant, id: Int, is_stuck: Bool) {
+  claim if is_sound(old plant) { is_sound(plant) }
   claim every other: Int {
     other == id or plant.stuck.get(other) == (old plant).stuck.get(other)
   }
@@ -116,6 +136,8 @@ pub fn set_stuck(edit plant: Plant, id: Int, is_stuck: Bool) {
 
 // Someone may be relying on a locked switch, so that isn't welded under her.
 pub fn set_welded(edit plant: Plant, id: Int, is_welded: Bool) {
+  claim if is_sound(old plant) { is_sound(plant) }
+
   name = switch_name(plant, id)
   if not is_welded {
     free_weld(edit plant, id)
@@ -130,6 +152,23 @@ pub fn set_welded(edit plant: Plant, id: Int, is_welded: Bool) {
 
 // If it's welded again, everyone has to find it again.
 pub fn free_weld(edit plant: Plant, id: Int) {
+  claim identical(plant, Plant { ..old plant, welded: plant.welded, jobs: plant.jobs })
+  claim every other: Int {
+    plant.welded.has(other) == (other != id and (old plant).welded.has(other))
+  }
+
+  claim every trainee_id: Text {
+    plant.jobs.has(trainee_id) == (old plant).jobs.has(trainee_id)
+  }
+
+  claim every trainee_id, job in plant.jobs {
+    (old plant).jobs.get(trainee_id) is some(was)
+      and identical(job, Job { ..was, found_welds: job.found_welds })
+      and every other: Int {
+        job.found_welds.has(other) == (other != id and was.found_welds.has(other))
+      }
+  }
+
   plant.welded.retain(other => other != id)
   for _, edit job in plant.jobs { job.found_welds.retain(other => other != id) }
 }

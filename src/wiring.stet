@@ -3,7 +3,7 @@ import calls
 import ../share/layout { Kind, Layout, Part, PartName, Spot }
 import ../share/paths { Cable }
 import ./naming { as_read }
-import ./plant { Plant }
+import ./plant { Job, Plant }
 import ./plant_rules { is_sound }
 import ./switching
 
@@ -25,6 +25,9 @@ pub fn add_part(edit plant: Plant, part: Part) -> Int {
 
 // Traces and records go by name, so no two parts may share one.
 pub fn put_part(edit plant: Plant, id: Int, part: Part) {
+  spec kind = (old plant).circuit.layout.parts.get(id)?.kind
+  claim if is_sound(old plant) and (kind is none or kind == part.kind) { is_sound(plant) }
+
   // An earlier release may have saved two names that read the same, and those parts can still move.
   is_new_name = plant.circuit.layout.parts.get(id)?.name != part.name
   for other_id, other in plant.circuit.layout.parts {
@@ -68,6 +71,8 @@ pub fn remove_part(edit plant: Plant, id: Int) {
 }
 
 pub fn join(edit plant: Plant, from: Int, to: Int) {
+  claim if is_sound(old plant) { is_sound(plant) }
+
   _ = (part_of(plant, from), part_of(plant, to))
   edit cables = plant.circuit.layout.cables
   if from == to { fail calls.invalid("A cable joins two different parts.") }
@@ -77,8 +82,17 @@ pub fn join(edit plant: Plant, from: Int, to: Int) {
   }
 
   cables.push(Cable { from, to })
+  lapse_tests(edit plant)
+}
 
-  // Every test was of the old wiring.
+// Every test was of the old wiring.
+fn lapse_tests(edit plant: Plant) {
+  claim identical(plant, Plant { ..old plant, jobs: plant.jobs })
+  claim every id: Text { plant.jobs.has(id) == (old plant).jobs.has(id) }
+  claim every id, job in plant.jobs {
+    (old plant).jobs.get(id) is some(was) and identical(job, Job { ..was, reading: none })
+  }
+
   for _, edit job in plant.jobs { job.reading = none }
 }
 

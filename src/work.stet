@@ -1,6 +1,5 @@
 // A trainee's side of the app. A change goes by `tx.user_id`, which is who the rules judge.
 import server/backend { Tx, User }
-import server/private_rows { Private }
 import ../share/floor { Floor }
 import ./access
 import ./account
@@ -51,6 +50,10 @@ export query my_job(user: User, db: State, plant_id: Text) -> JobView {
     every id: Int {
       result.floor.stuck.has(id) == (saved.stuck.get(id) == :found)
     }
+  }
+
+  claim if succeeds and db.plants.row(plant_id) is some(saved) {
+    saved.jobs.get(user.id) is some(own) and result.floor.welded == own.found_welds
   }
 
   plant = access.plant_to_work_in(db, user.id, plant_id)
@@ -112,14 +115,6 @@ export mutation turn(
   // The store's rules ask for these too. They're quicker to prove here.
   claim if succeeds
       and (old db).plants.row(plant_id) is some(was)
-      and db.plants.row(plant_id) is some(now) {
-    db.plants.differs_only_at(old db.plants, plant_id) and every is_instructor: Bool {
-      plant_rules.jobs_go_in_order(was, now, tx.user_id, is_instructor)
-    }
-  }
-
-  claim if succeeds
-      and (old db).plants.row(plant_id) is some(was)
       and was.circuit.off.has(switch_id) == is_on
       and result is not :stuck {
     db.log.row((plant_id, (old db).log.count_under(plant_id))) is some(stored)
@@ -145,8 +140,7 @@ export mutation turn(
     :turned_off
   }
 
-  db.add_to_log(plant_id, tx.user_id, Entry(tx.now, deed, plant.circuit, switch_id))
-  db.save(plant_id, plant, tx.now)
+  db.save_deed(tx, plant_id, plant, deed, switch_id)
   turned
 }
 
@@ -160,20 +154,10 @@ export mutation hang_lock(edit db: State, edit tx: Tx, plant_id: Text, switch_id
     db.plants.row(plant_id) is some(now) and now.circuit.has_lock(switch_id, tx.user_id)
   }
 
-  // The store's rules ask for this too. It's quicker to prove here.
-  claim if succeeds
-      and (old db).plants.row(plant_id) is some(was)
-      and db.plants.row(plant_id) is some(now) {
-    db.plants.differs_only_at(old db.plants, plant_id) and every is_instructor: Bool {
-      plant_rules.jobs_go_in_order(was, now, tx.user_id, is_instructor)
-    }
-  }
-
   var plant = access.plant_to_work_in(db, tx.user_id, plant_id)
   allowance.check_move_left(db, tx)
   switching.hang_lock(edit plant, switch_id, tx.user_id, tx.now)
-  db.add_to_log(plant_id, tx.user_id, Entry(tx.now, :locked, plant.circuit, switch_id))
-  db.save(plant_id, plant, tx.now)
+  db.save_deed(tx, plant_id, plant, :locked, switch_id)
 }
 
 export mutation remove_lock(edit db: State, edit tx: Tx, plant_id: Text, switch_id: Int) {
@@ -193,19 +177,7 @@ export mutation remove_lock(edit db: State, edit tx: Tx, plant_id: Text, switch_
     succeeds or was.is_closed or was.jobs.get(tx.user_id)?.stage == :cleared
   }
 
-  // The store's rules ask for this too. It's quicker to prove here.
-  claim if succeeds
-      and (old db).plants.row(plant_id) is some(was)
-      and db.plants.row(plant_id) is some(now) {
-    db.plants.differs_only_at(old db.plants, plant_id) and every id: Text {
-      if plant_rules.warning_owed(was, now, id, tx.user_id) is some(owed) {
-        db.warnings.row((plant_id, id)) == Private(id, owed)
-      }
-    }
-  }
-
   var plant = access.plant_to_work_in(db, tx.user_id, plant_id)
   switching.remove_lock(edit plant, switch_id, tx.user_id)
-  db.add_to_log(plant_id, tx.user_id, Entry(tx.now, :unlocked, plant.circuit, switch_id))
-  db.save(plant_id, plant, tx.now)
+  db.save_deed(tx, plant_id, plant, :unlocked, switch_id)
 }
