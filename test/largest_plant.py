@@ -38,6 +38,12 @@ def draw(plant_id):
     return ids
 
 
+def test_and_ask(plant_id, conveyor_id):
+    """Returns the test's reading, and whether she's then cleared."""
+    reading = call("requests/test_for_dead", plant_id=plant_id, conveyor=conveyor_id)
+    return reading, call("requests/ask", plant_id=plant_id, conveyor=conveyor_id)
+
+
 def exercise():
     call("account/sign_in", email=EMAIL, password=PASSWORD)
     plant_id = call("plants/create", name="Largest")
@@ -46,17 +52,17 @@ def exercise():
     call("exercise/assign", plant_id=plant_id, trainee_ids=[me], conveyor_id=ids[-1], repair="")
 
     # The first switch is bypassed, so it takes the second too.
-    for switch_id, is_enough in [(ids[1], False), (ids[2], True)]:
+    for switch_id, expected in [(ids[1], ("live", False)), (ids[2], ("dead", True))]:
         call("work/turn", plant_id=plant_id, switch_id=switch_id, is_on=False)
         call("work/hang_lock", plant_id=plant_id, switch_id=switch_id)
-        assert call("requests/ask", plant_id=plant_id, conveyor=ids[-1]) is is_enough
+        assert test_and_ask(plant_id, ids[-1]) == expected
 
     # The daily limits leave room to lock off every other switch too, and ask after each.
     for switch_id in ids[3:-1]:
         call("requests/hand_back", plant_id=plant_id, conveyor=ids[-1], is_repaired=False)
         call("work/turn", plant_id=plant_id, switch_id=switch_id, is_on=False)
         call("work/hang_lock", plant_id=plant_id, switch_id=switch_id)
-        assert call("requests/ask", plant_id=plant_id, conveyor=ids[-1]) is True
+        assert test_and_ask(plant_id, ids[-1]) == ("dead", True)
 
     # Closing it stops her work, and leaves all of those locks.
     call("plants/set_closed", id=plant_id, is_closed=True, named_ids=[me])
@@ -65,6 +71,16 @@ def exercise():
     assert warning["reason"] == "closed"
     call("warnings/answer", plant_id=plant_id, request_number=warning["request_number"])
     assert call("warnings/mine") == []
+
+    # In a copy with every switch welded, one refusal finds them all.
+    plant_id = call("plants/make_copy", id=plant_id)
+    call("exercise/assign", plant_id=plant_id, trainee_ids=[me], conveyor_id=ids[-1], repair="")
+    for switch_id in ids[1:-1]:
+        call("exercise/set_welded", plant_id=plant_id, switch_id=switch_id, is_welded=True)
+        call("work/hang_lock", plant_id=plant_id, switch_id=switch_id)
+    assert call("work/my_job", plant_id=plant_id)["floor"]["welded"] == []
+    assert test_and_ask(plant_id, ids[-1]) == ("live", False)
+    assert call("work/my_job", plant_id=plant_id)["floor"]["welded"] == ids[1:-1]
 
 
 settings = {**os.environ, "DATA": "data", "ADMIN_EMAIL": EMAIL, "ADMIN_PASSWORD": PASSWORD}
