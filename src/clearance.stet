@@ -211,7 +211,7 @@ pub spec fn adds_locked_welds(
 
 // Whether `found` has the welds that she knew of, and just those others that have her lock and are
 // on her true trace.
-spec fn has_all_finds(
+pub spec fn has_all_finds(
   circuit: Circuit,
   welded: [Int],
   trainee_id: Str,

@@ -2,8 +2,12 @@
 // a call twice, changing only a secret, and compares the replies. Nothing calls this code.
 import calls { Seen }
 import server/backend { Tx, User }
+import ../share/circuit { Circuit }
+import ../share/paths
+import ../share/tracing
+import ./clearance
 import ./history
-import ./plant { Fault, Job, Plant }
+import ./plant { Fault, Job, Plant, Reading, Stage }
 import ./requests
 import ./state { State }
 import ./warnings
@@ -24,20 +28,27 @@ fn agree<T, E>(one: State, other: State, call: fn(edit State) -> T fails E) -> P
   proof_only(identical(first, second))
 }
 
-// ## Stuck switches that nobody has tried
+// ## Stuck switches that nobody has tried, and welded ones that she hasn't found
 
-pub data Faults { plant_id: Text, stuck: Map<Int, Fault> }
+pub data Faults { plant_id: Text, stuck: Map<Int, Fault>, welded: List<Int> }
 
-// The same data, but with other stuck switches in one plant. Returns none unless the same ones have
-// been found. This doesn't use `known_stuck`, or a slip there would change the rule with the code.
+// The same data, but with other faults in one plant. Each job keeps the welds that it has found.
+// Returns none unless the same stuck switches have been found. This doesn't use `known_stuck`, or
+// a slip there would change the rule with the code.
 fn with_faults(db: State, faults: Faults) -> State? {
-  Faults { plant_id, stuck } = faults
+  Faults { plant_id, stuck, welded } = faults
   plant = try db.plants.get(plant_id)
   if not (has_all_found(stuck, plant.stuck) and has_all_found(plant.stuck, stuck)) { return none }
-  proof same_switches_are_known(plant, Plant { ..plant, stuck })
+  proof same_switches_are_known(plant, Plant { ..plant, stuck, welded })
   var other = copy db
-  other.plants.put(plant_id, Plant { ..plant, stuck })
+  other.plants.put(plant_id, Plant { ..plant, stuck, welded })
   other
+}
+
+// A test and a request go by the true power, so only the stuck switches are hidden from those.
+fn with_stuck_only(db: State, faults: Faults) -> State? {
+  plant = try db.plants.get(faults.plant_id)
+  with_faults(db, Faults { ..faults, welded: plant.welded })
 }
 
 fn has_all_found(stuck: Map<Int, Fault>, other: Map<Int, Fault>) -> Bool {
@@ -123,7 +134,7 @@ pub fn remove_lock_hides_faults(
   agree(db, other, it => work.remove_lock(edit it, edit tx, plant_id, id))
 }
 
-pub fn ask_hides_faults(
+pub fn ask_hides_stuck_switches(
   db: State,
   faults: Faults,
   edit tx: Tx,
@@ -132,8 +143,27 @@ pub fn ask_hides_faults(
 ) -> ProofOnly<Bool> fails nothing {
   claim result
 
-  other = with_faults(db, faults) else return proof_only(true)
+  other = with_stuck_only(db, faults) else return proof_only(true)
+  prove if db.plants.row(plant_id) is some(plant) {
+    other.plants.row(plant_id) is some(twin)
+      and identical(twin, Plant { ..plant, stuck: twin.stuck })
+      and identical(twin.true_circuit(), plant.true_circuit())
+  }
+
   agree(db, other, it => requests.ask(edit it, edit tx, plant_id, conveyor))
+}
+
+pub fn test_hides_stuck_switches(
+  db: State,
+  faults: Faults,
+  edit tx: Tx,
+  plant_id: Text,
+  conveyor: Seen<Int>,
+) -> ProofOnly<Bool> fails nothing {
+  claim result
+
+  other = with_stuck_only(db, faults) else return proof_only(true)
+  agree(db, other, it => requests.test_for_dead(edit it, edit tx, plant_id, conveyor))
 }
 
 pub fn hand_back_hides_faults(
@@ -191,12 +221,42 @@ pub fn turn_hides_other_faults(
   agree(db, other, it => work.turn(edit it, edit tx, plant_id, id, is_on))
 }
 
-// ## Other trainees' refusals
+// Nor does a refusal or a withdrawal hint at a weld without showing it. With the welds that she has
+// then found, her diagram has just the paths that are really live.
+pub proof fn finds_explain_the_answer(
+  circuit: Circuit,
+  welded: [Int],
+  her_id: Str,
+  job: Job,
+  found: [Int],
+  path: List<Int>,
+) {
+  require job.found_welds.all(id => welded.has(id))
+  require clearance.has_all_finds(circuit, welded, her_id, job, found)
+  require paths.never_doubles_back(path)
+  require tracing.trace_live(circuit.with_welds(welded), job.conveyor_id, her_id) returns _
+  claim tracing.is_feed_path(circuit.with_welds(found), job.conveyor_id, her_id, path)
+    == tracing.is_feed_path(circuit.with_welds(welded), job.conveyor_id, her_id, path)
+
+  unfold clearance.has_all_finds(circuit, welded, her_id, job, found)
+  (known, real) = (circuit.with_welds(found), circuit.with_welds(welded))
+  if tracing.is_feed_path(real, job.conveyor_id, her_id, path) {
+    prove every i in 0..path.size {
+      tracing.trace_live(real, job.conveyor_id, her_id).parts.has(path[i])
+    }
+
+    prove every i in 0..path.size { not known.locked_off_by(her_id).has(path[i]) }
+  }
+}
+
+// ## Other trainees' refusals, readings and finds
 
 pub fn my_job_hides_refusals(
   db: State,
   refused_in: Text,
   colleague_id: Text,
+  reading: Reading?,
+  found_welds: List<Int>,
   user: User,
   plant_id: Text,
 ) -> ProofOnly<Bool> fails nothing {
@@ -204,9 +264,10 @@ pub fn my_job_hides_refusals(
 
   var plant = db.plants.get(refused_in) else return proof_only(true)
   job = plant.jobs.get(colleague_id) else return proof_only(true)
-  if colleague_id == user.id or job.stage is :cleared | :repaired { return proof_only(true) }
+  if colleague_id == user.id { return proof_only(true) }
+  stage: Stage = if job.stage is :cleared | :repaired { job.stage } else { :refused }
   spec was = plant
-  plant.jobs[colleague_id] = Job { ..copy job, stage: :refused }
+  plant.jobs[colleague_id] = Job { ..copy job, stage, reading, found_welds }
   prove identical(work.told_of_jobs(db, was, user.id), work.told_of_jobs(db, plant, user.id))
   var other = copy db
 
