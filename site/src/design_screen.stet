@@ -10,6 +10,9 @@ import ./part_editor { PartEditor }
 
 type Tool = select | cable | place(Kind)
 
+// The canvas scrolls before a cell gets narrower than 6rem, however wide the gaps have grown.
+const rem_per_unit = 0.0375
+
 view DesignScreen(id: Text) at "/plants/{id}/design" in Shell {
   live plant = await Server.plants.one(id)
   live drawing = @plant.floor.circuit.layout
@@ -74,7 +77,7 @@ view DesignScreen(id: Text) at "/plants/{id}/design" in Shell {
   />
   <div class="workspace">
     <div class="board">
-      <div class="canvas" style.min-width="{@frame.columns * 6}rem">
+      <div class="canvas" style.min-width="{@frame.bounds().width * rem_per_unit}rem">
         <Diagram
           floor={@plant.floor}
           frame={@frame}
