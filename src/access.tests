@@ -10,7 +10,7 @@ import ./exercise { Quarry, loaded_quarry }
 import ./main { play }
 import ./people { id_of, invited }
 import ./plants
-import ./requests { asking, test_and_ask, testing }
+import ./requests { asking, test_and_ask }
 import ./sample { QuarryPart }
 import ./warnings { ann_at_work, answer_warning, join_battery }
 import ./work { lock_off }

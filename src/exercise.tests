@@ -5,7 +5,7 @@ import ./design
 import ./main { play }
 import ./people { id_of, invited }
 import ./plants
-import ./requests { asking, test_and_ask, testing }
+import ./requests { test_and_ask }
 import ./sample { QuarryPart }
 import ./work { click_each, lock_off, open_job }
 

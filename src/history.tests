@@ -5,7 +5,7 @@ import ./design
 import ./exercise { Quarry, loaded_quarry, traced_names }
 import ./main { play }
 import ./people { id_of, invited }
-import ./requests { asking, test_and_ask, testing }
+import ./requests { asking, test_and_ask }
 import ./sample { QuarryPart }
 import ./warnings { unanswered_on }
 import ./work { click_each, lock_off, open_job }
@@ -46,6 +46,18 @@ test "an instructor sees everyone's locks and requests" with scenarios, test_tab
     expect column(tab, 3) == ["Cleared", "Refused", "Refused"]
     expect column(tab, 4) == ["", "Grid supply, Generator", "Battery bank"]
     expect column(tab, 5) == ["", "A path is live", "A path is live"]
+  })
+}
+
+test "an instructor searches the requests for who skips the test" with scenarios, test_tabs {
+  play(() => {
+    (quarry, _, _) = run_a_class()
+    expect not quarry.trainee("cy", :crusher_belt).send(asking(quarry, :crusher_belt))
+    tab = quarry.instructor.open_tab("/plants/{quarry.id}?tab=requests")
+    tab.click("Why refused")
+    tab.type(css("input[type=search]"), "not tested")
+    wait(1s)
+    expect column(tab, 1) == ["cy"] and column(tab, 5) == ["A path is live Not tested dead"]
   })
 }
 

@@ -4,7 +4,7 @@ import ./account { join_by_form, joined, signed_in }
 import ./exercise { loaded_quarry }
 import ./history { run_a_class }
 import ./main { play }
-import ./requests { asking, test_and_ask, testing }
+import ./requests { asking, test_and_ask }
 import ./sample { QuarryPart }
 import ./warnings { ann_at_work, join_battery, logged, unanswered_on, warnings_on }
 import ./work { click_each, lock_off, open_job }

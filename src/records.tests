@@ -50,3 +50,18 @@ test "she gets 5,000 turns, locks and tests a day, and can still take her locks 
     ann.send(Server.work.hang_lock(quarry.id, feeder))
   })
 }
+
+test "a request from before there were tests isn't said to have skipped one" {
+  (live_sources, reasons) = each((List<Int>(), List<Text>()), ([1], ["A path is live"]))
+  is_granted = live_sources.is_empty()
+  earlier = Request {
+    at: Moment.epoch(),
+    conveyor_id: 2,
+    is_granted,
+    live_sources,
+    circuit: Circuit {},
+    known_stuck: [],
+  }
+
+  expect earlier.reasons() == reasons
+}

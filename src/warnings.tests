@@ -8,7 +8,7 @@ import ./history
 import ./main { play }
 import ./people { id_of }
 import ./plants
-import ./requests { asking, test_and_ask, testing }
+import ./requests { test_and_ask }
 import ./sample { QuarryPart }
 import ./work { click_each, lock_off, open_job }
 
