@@ -53,6 +53,7 @@ None.
 - An invitation isn't removed while a job names it.
 - Of the others' jobs, a trainee sees only the unfinished ones: who, which conveyor, and whether they're cleared.
 - A plant has up to 12 by 10 parts, each with a name of its own, and up to 200 cables. Case, extra spaces and invisible characters don't make a name different.
+- The lists of requests and a replay give the reasons for a refusal as they were at that answer, and so does her card until she asks again.
 - On the diagram, each cable has a lane of its own, and a gap between parts widens to fit its lanes. Where two cables cross, one hops over the other.
 - Two people may have one name. Where two accounts' names read the same, as parts' names do, an instructor sees each one's email address beside it. A lock's tag on the diagram has room only for a first name.
 - A plant is never deleted. Closing one keeps trainees out and withdraws every clearance, so each has to ask again once it reopens. If anyone is cleared, the page first names them and asks the instructor to confirm. If someone else is cleared meanwhile, it stays open and he has to try again.

@@ -2,7 +2,7 @@
 
 A training app where maintenance crews practice cutting every source of power to a conveyor, while other crews work on the same imaginary plant.
 
-An instructor draws the plant, marks switches as stuck and gives out jobs. Each trainee turns off switches, hangs her own locks and asks for clearance. If she's refused, the diagram traces every path that's still live. The instructor follows everyone's locks as they're hung, and can replay any request on the plant as it stood then. If he rewires or closes the plant under someone who's cleared, she's told to stop work until she answers. NOTES.md has the rules, and who may do what.
+An instructor draws the plant, marks switches as stuck or welded and gives out jobs. Each trainee turns off switches, hangs her own locks, tests for dead and asks for clearance. If she's refused, she's told why, and the diagram traces every path that's still live. The instructor follows everyone's locks as they're hung, and can replay any request on the plant as it stood then. If he rewires or closes the plant under someone who's cleared, she's told to stop work until she answers. NOTES.md has the rules, and who may do what.
 
 ## Starting it
 
@@ -12,7 +12,11 @@ Open http://127.0.0.1:8081, sign in, and press "Load the sample quarry". To try 
 
 ## What's proved
 **Every change that the server can save** follows these rules, and is checked again as it's saved (src/state.stet, src/plant_rules.stet):
-- Nobody is cleared, or stays cleared, while any path of any length connects her conveyor to a source without crossing a switch that she has locked off.
+- Nobody is cleared, or stays cleared, while any path of any length connects her conveyor to a source without crossing an unwelded switch that she has locked off.
+- Nobody becomes cleared unless her job has a reading of "Dead". A job gets a reading only from its trainee's own logged test, and it's "Live" exactly when power really reaches her conveyor.
+- Her reading goes when she hangs or removes a lock, a cable is added, her clearance ends or she's given other work. Nothing else takes it away, except an instructor's change that leaves her a blank job and alters only jobs.
+- Only a switch is welded. It isn't marked while it's locked, and is never both welded and stuck.
+- A weld is added to those that she's shown only by her own logged refusal or her withdrawal for a live path, and only if it's real and has her lock. It stays until it's freed or removed, or her job is replaced or taken back.
 - Every lock is on a switch that's off. That switch isn't turned on, taken out or made into another kind of part while the lock is there.
 - Only its owner hangs a lock or removes it, and she can't remove it while she's cleared.
 - Only a switch is off or stuck, and a stuck one doesn't move. It's marked as found only in a change that logs the caller's try. It's never hidden again, and is stuck until an instructor removes it, or frees it in a change that does nothing but mark or free switches.
@@ -23,8 +27,8 @@ Open http://127.0.0.1:8081, sign in, and press "Load the sample quarry". To try 
 - The change that closes a plant leaves nobody cleared in it, and every lock there. Nobody becomes cleared in a closed plant.
 - A change that ends her clearance, unless it's her own handing back or finishing, saves a warning for her with the plant, the conveyor and a true reason. Nothing else adds one.
 - A warning stays as it is until its own trainee answers it, which is logged. Until then no request of hers is recorded in that plant, so she isn't cleared there.
-- A trainee changes only an open plant where she has a job. She can't change its drawing, which switches are stuck, or what anyone was given to repair.
-- A job never becomes cleared or refused without a new recorded request. Each is filed under the trainee who asked, with her conveyor, the plant as it stood, and the right answer, which is the one that her job was given.
+- A trainee changes only an open plant where she has a job. She can't change its drawing, which switches are stuck or welded, or what anyone was given to repair.
+- A job never becomes cleared or refused without a new recorded request. Each is filed under the trainee who asked, with her conveyor, the plant as it stood, the welds that she had found, and the right answer and reasons. That answer is the one that her job was given.
 - A recorded request or log entry is never changed or removed, and a plant is never deleted.
 - Nobody adds more than 500 requests to the records in a day.
 
@@ -33,49 +37,55 @@ It's proved from these that nothing another trainee may do can make one of her p
 **The server doesn't keep those rules by refusing a trainee** (src/work.stet, src/requests.stet). In an open plant where she has a job, and until she reaches a daily limit, which never stops her from unlocking or handing back:
 - She can turn any switch that isn't stuck, except to turn on one that's locked. If it's stuck she's told so, and only that one is marked as found.
 - She can hang a lock on any switch that's off and doesn't have hers, and can remove any of her own unless she's cleared.
-- A request for her conveyor is answered unless she's already cleared, has finished or has a warning there. She's cleared exactly when no path is live, and the search for one always ends.
+- She can test until her repair is finished, even with a warning. Her reply and the log have the true reading, which takes the place of her earlier one.
+- A request for her conveyor is answered unless she's already cleared, has finished or has a warning there. She's cleared exactly when no path is live and her reading is "Dead". The search for a path always ends.
 - Each answered call adds exactly one record, even for a second refusal. Her reply, her job and that record have the same answer.
 - Once she's cleared, she can finish or hand the clearance back.
-- She moves no switch but the one that she turns, and her job's view has exactly the stuck switches that have been found.
+- She moves no switch but the one that she turns, and her job's view has exactly the stuck switches that have been found, and the welds that she has found on this job.
 
 **She can always see and answer her warnings** (src/warnings.stet), whatever has become of the plant or her job. Her list has one for each plant where she's warned, and no other. An answer is never refused, and changes no job, lock or switch. If it's for the warning that she has now, it ends that one and is logged once, and otherwise it does nothing.
 
-**The trace agrees with the answer** (share/tracing.stet). Its list of routes and the parts that it marks are empty exactly when she would be cleared. Each listed route is a live path. Every live path that doesn't double back is marked, as far as the first source that it meets.
+**The trace agrees with the answer** (share/tracing.stet). Its list of routes and the parts that it marks are empty exactly when no path is live. Each listed route is a live path. Every live path that doesn't double back is marked, as far as the first source that it meets.
+
+**A refusal or a withdrawal shows her the welds that explain it** (src/clearance.stet, src/secrecy.stet). The function that finds them adds exactly those that have her lock and are marked on the true trace. With them, her diagram has just the live paths that the real plant has. Giving out a job, even the same one again, leaves it with no reading and no welds.
 
 **Secrets** (src/secrecy.stet, src/access.stet):
-- An untried stuck switch makes no difference to her job's view, her requests, her warnings, a replay or the log. Nor does it change the reply to any of her six actions, or a refusal's words, unless she tries to move that very switch.
-- Her job's view is the same whether another trainee has been refused or is still isolating.
+- An untried stuck switch makes no difference to her job's view, her requests, her warnings, a replay or the log. Nor does it change the reply to any of her seven actions, or the words that turn one away, unless she tries to move that very switch.
+- A weld that she hasn't found makes no difference to those screens either, or to her reply for any action but testing and asking.
+- Her job's view is the same whether another trainee has been refused or is still isolating, and whatever that trainee's reading and found welds are.
 - A recorded request, log entry or warning opens only for the trainee it's filed under, or an instructor.
 
 ### Where the proofs stop
 - They trust Stet's store, and that sign-in gives the right user and role. They don't cover a call that panics, or how long one takes.
 - They end at the values that the server returns and that the trace works out. Sending and drawing those is only tested.
-- The first two secrets are proved export by export, so a new export isn't covered until it's added to src/secrecy.stet.
-- The store's rules can't tell which call made a change. So they would let a new call of a trainee's turn a switch, or end her warning, if it logged that. They would also let an instructor's save a cable to a missing part. No call does that today, but it isn't proved.
+- The first three secrets are proved export by export, so a new export isn't covered until it's added to src/secrecy.stet.
+- The store's rules can't tell which call made a change. So they would let a new call of a trainee's turn a switch, give her a true reading or end her warning, if it logged that, or show her a weld under her lock that's on no live path. They would also let an instructor's save a cable to a missing part. No call does that today, but it isn't proved.
 - They cover this build's changes, and not the rows that another release saved.
 
 ## What's checked as it runs
-- A new release doesn't start if a saved plant has an unsafe clearance, a lock that's not on an off switch or whose owner has no job, a job that's not on a conveyor, or something other than a switch that's off or stuck.
+- A new release doesn't start if a saved plant has an unsafe clearance, a lock that's not on an off switch or whose owner has no job, a job that's not on a conveyor, something other than a switch that's off, stuck or welded, a switch that's both stuck and welded, or a found weld that isn't there.
 - Only an instructor sets someone else's name.
-- Nobody logs more than 5,000 turns and locks in a day.
+- Nobody logs more than 5,000 turns, locks and tests in a day.
 - A new warning never takes the place of one that's there.
 - A new part never takes the id of one that's there. The proofs about locks and jobs rely on this check.
 
 ## What's only tested
-- The page, including that a warning is on every screen, the question before closing, and "Clearance can't be confirmed", which is tried with generated outages. Also that the trace marks nothing but live paths and lists the shortest routes, for which it's compared with a slow model that lists every path in generated plants.
-- That an instructor's valid changes are accepted, and that she's shown every lock, request and unanswered warning, and each namesake's address.
-- That a request which the network repeats is recorded once, and which sources a refusal's record names.
+- The page, including that a warning is on every screen, the question before closing, and "Clearance can't be confirmed", which is tried with generated outages. Also that the trace marks nothing but live paths and lists the shortest routes, for which it's compared with a slow model that lists every path in generated plants. That she finds no weld off a live path rests on that comparison.
+- The power that the diagram shows, the warnings that a job can't be isolated, and that a replay and a copy have the right welds.
+- That cables have lanes of their own and hop where they cross, which is tried on generated drawings, and what's in the first screenful.
+- That an instructor's valid changes are accepted, and that she's shown every lock, weld, reading, request and unanswered warning, and each namesake's address.
+- That a request or a test which the network repeats is recorded once, which sources a refusal's record names, and the words for its reasons.
 - That each withdrawal is logged, what the log's other entries say, and whom they're filed under.
 - That the warning she's sent has the saved one's names and reason.
 - That each record counts toward the right trainee's day, and that she isn't stopped before her limit.
-- That a trainee's list of jobs has only her own plants and doesn't give away a stuck switch, and that no other reply shows that someone else was refused or warned.
+- That a trainee's list of jobs has only her own plants and doesn't give away a stuck or welded switch, and that no other reply shows that someone else was refused or warned, or what she read or found.
 - That a trainee is never sent another's email address.
 - Accounts, roles and invitations, a drawing's limits, drawing on a slow network, crews acting at once, lost replies, crashes, and the largest plant.
 
 ## Finding your way
 - share/ has what both sides use. circuit.stet says when a conveyor is isolated, and paths.stet has the search behind that.
 - src/ is the server. Start at plant.stet, state.stet and access.stet.
-- site/src/ is the page, which starts at app.stet.
+- site/src/ is the page, which starts at app.stet. lanes.stet and geometry.stet lay out the cables.
 
 The page uses Stet's look, data tables, zoomable frame, tabs, menus, dialogs, toasts and MultiSelect. It leaves out extra/sortable, which reorders lists, since a part is dragged to a free spot on a grid. The drawing screen scrolls and doesn't use extra/zoomable, where a drag would pan. It also leaves out extra/panes, since the side column has to drop below the diagram on a phone.
 
