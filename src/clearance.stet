@@ -146,11 +146,10 @@ pub fn close(edit plant: Plant) {
   claim every id: Text { plant.jobs.has(id) == (old plant).jobs.has(id) }
   claim every id, job in plant.jobs {
     (old plant).jobs.get(id) is some(was)
-      and job.conveyor_id == was.conveyor_id
-      and job.repair == was.repair
-      and job.stage == (if was.stage is :cleared { :shut_out } else { was.stage })
-      and job.reading == (if was.stage is :cleared { none } else { was.reading })
-      and identical(job.found_welds, was.found_welds)
+      and identical(
+        job,
+        if was.stage is :cleared { Job { ..was, stage: :shut_out, reading: none } } else { was },
+      )
   }
 
   plant.is_closed = true

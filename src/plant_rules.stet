@@ -344,7 +344,7 @@ pub fn is_true_record(was: Plant, trainee_id: Str, request: Request) -> Bool {
 
 // ## What's true of every saved plant
 
-pub fn is_sound(plant: Plant) -> Bool {
+pub spec fn is_sound(plant: Plant) -> Bool {
   locks_are_on_off_switches(plant)
     and only_switches_are_off_or_stuck(plant)
     and jobs_are_on_conveyors(plant)

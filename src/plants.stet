@@ -8,6 +8,7 @@ import ./account
 import ./clearance
 import ./exercise { CrewMember }
 import ./plant { Fault, Plant, PlantName }
+import ./plant_rules
 import ./sample
 import ./state { State }
 
@@ -127,6 +128,17 @@ export mutation set_closed(
       and closed.is_closed
       and identical(closed.circuit, was.circuit)
       and every _, job in closed.jobs { job.stage is not :cleared }
+  }
+
+  // The store's rules ask for this too. It's quicker to prove here.
+  claim if succeeds
+      and (old db).plants.row(id) is some(before)
+      and db.plants.row(id) is some(after) {
+    db.plants.differs_only_at(old db.plants, id) and every user_id: Text {
+      every is_instructor: Bool {
+        plant_rules.jobs_go_in_order(before, after, user_id, is_instructor)
+      }
+    }
   }
 
   var plant = access.plant_to_run(db, staff, id)

@@ -422,9 +422,10 @@ pub State is saved_state.Stored {
       are_real,
     )
 
-    // This adds nothing to those, but says it of a release's first rows in a way that a proof
-    // follows.
-    checks.guard_rule("every plant is sound", before.plants.size() > 0 or after.has_sound_plants())
+    // Only a start needs this step, and that's from an empty State.
+    prove if before.plants.size() == 0 and checks.have_passed() {
+      locks_hold and are_switches and have_conveyors and have_jobs and are_real
+    }
 
     // So a release starts only on valid rows. `rules` proves that no change makes them invalid.
     proved require if before.is_valid() and checks.have_passed() { after.is_valid() }
@@ -483,12 +484,6 @@ pub spec fn State.is_valid(self) -> Bool {
   every id: Text {
     if @plants.row(id) is some(plant) { plant_rules.is_sound(plant) }
   }
-}
-
-fn State.has_sound_plants(self) -> Bool {
-  claim if result { @is_valid() }
-
-  @plants.all().values().all(plant => plant_rules.is_sound(plant))
 }
 
 pub proof fn new_state_is_valid() { claim State {}.is_valid() }
