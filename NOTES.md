@@ -1,7 +1,7 @@
 # Notes
 
 ## Open questions
-None.
+- Should advice pass over a stuck or welded switch that she doesn't know of? The ticket says to pass over any, but that would give it away, against rules 9 and 18. So her advice takes it to be sound, and may say that locking it off would have done. The crew list goes by the real faults, so it can then name other conveyors than her card does.
 
 ## Who may see and do what
 - **A visitor** can sign in, or join as a trainee.
@@ -28,6 +28,8 @@ None.
 16. A stuck switch that has been found stays shown until an instructor frees or removes it.
 17. Nobody becomes cleared unless her own latest test of that conveyor read "Dead" and hasn't lapsed.
 18. A trainee is never shown a welded switch that she hasn't found herself. Only a test's reading may hint at it.
+19. Advice changes no answer, clearance, lock, switch or record.
+20. A trainee is given advice only on a clearance that she has been granted.
 
 ## Other rules
 - Power runs either way along a cable, and through panels and other conveyors. A backup feed always counts as a source.
@@ -44,6 +46,13 @@ None.
 - A warning stays until she presses "I've stopped work", whatever becomes of the plant or her job, and it holds up no instructor. The plant's page lists who hasn't pressed it.
 - Pressing it is logged once, and changes no job, lock or switch. Until then her requests in that plant are turned away, and aren't recorded.
 - Within a minute of losing the server, her page says "Clearance can't be confirmed" in place of saying that she's cleared, until it has caught up. The clearance itself is unchanged, and so is her table of past requests. A screen that opens on a clearance says that it's checking until the server has confirmed it.
+- While her card says that she's cleared, it has a line of advice that follows the plant: "Stopped needlessly: Loadout belt, Stacker belt. Locking off Crusher isolator would have done." If there's no switch to name, the second sentence is "No lock was needed." If there's no conveyor to name, the whole line is "Nothing is stopped needlessly."
+- The switches that would have done are the nearest ones. They're the first in each direction from her conveyor that isn't welded or stuck on, less each that the others make unnecessary.
+- Another conveyor is stopped needlessly if it has no power now, but would have with the nearest switches off and her other locked switches on, whoever else has locked those. A stuck switch, and every other switch, stays as it is.
+- While she's cleared, the crew list names the conveyors that she has stopped needlessly, if there are any. The replay of a granted request, however old, has the whole line for the plant as it stood. A refused one's has none.
+- Advice goes by the stuck and welded switches that its screen shows. So her card and a replay go by those that she knew of, and the crew list by them all.
+- Advice lists names in the reader's alphabetical order, whatever their case, and Feeder 2 comes before Feeder 10.
+- Where a switch's controls are below the diagram, as on a phone, her job's screen scrolls to them when she picks a switch on the diagram.
 - A switch sticks where it is. One that's stuck off can still be locked. Once a trainee has tried it, everyone in the plant sees that it's stuck.
 - A welded switch turns and takes locks as usual, but always passes power, so a lock on it cuts no path. A switch isn't marked as welded while it's locked or stuck, or as stuck while it's welded. It can be freed at any time.
 - Instructors see welded switches and the true power. A trainee's pages treat one as sound until she finds it, and so do an instructor's for a job of his own.
