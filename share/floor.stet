@@ -11,13 +11,16 @@ pub data Floor {
 // Where the power can go, as far as this person knows.
 pub fn Floor.known_circuit(self) -> Circuit { @circuit.with_welds(@welded) }
 
-// Whether it would do to lock off every switch that isn't known to be welded or stuck on.
-pub fn Floor.can_be_isolated(self, conveyor_id: Int) -> Bool {
-  lockable = @circuit.layout.ids_of(:switch).filter(id => {
+// The switches that aren't known to be welded or stuck on.
+pub fn Floor.lockable(self) -> List<Int> {
+  @circuit.layout.ids_of(:switch).filter(id => {
     not @welded.has(id) and (@circuit.off.has(id) or not @stuck.has(id))
   })
+}
 
-  not @circuit.reaches_source(conveyor_id, lockable)
+// Whether it would do to lock off all of those.
+pub fn Floor.can_be_isolated(self, conveyor_id: Int) -> Bool {
+  not @circuit.reaches_source(conveyor_id, @lockable())
 }
 
 pub fn Floor.name_of(self, owner_id: Str) -> Text { @names.get(owner_id) else "Someone" }

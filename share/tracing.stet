@@ -13,7 +13,7 @@ pub data Trace {
   routes: List<List<Int>> = [],
 }
 
-fn sources(drawing: Layout) -> List<Int> {
+pub fn sources(drawing: Layout) -> List<Int> {
   claim every id: Int { result.has(id) == drawing.is_source(id) }
 
   drawing.parts.keys().filter(id => drawing.is_source(id))
