@@ -5,6 +5,7 @@ import widgets/dialog
 import widgets/toasts
 import ../../src/requests
 import ../../src/work { JobView }
+import ./advice_line { AdviceLine }
 import ./badges { LatestTest, Reasons }
 import ./confirmation { Certainty }
 
@@ -125,6 +126,7 @@ view Standing(mine: JobView, certainty: Certainty, reasons: List<Text>, has_lock
     :cleared => {
       <h2><Icon name={icons.shield_check}/>"Cleared to work"</h2>
       <p>"No source can reach your conveyor. Your locks stay on until you're done."</p>
+      <AdviceLine floor={mine.floor} conveyor_id={mine.job.conveyor_id} trainee_id={mine.trainee_id}/>
     }
     :repaired if has_locks => {
       <h2><Icon name={icons.wrench}/>"Repair finished"</h2>

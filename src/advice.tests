@@ -1,0 +1,195 @@
+// Scenes for the advice on a clearance, which the page works out with share/advice.stet.
+import calls { Edit }
+import test_tabs { BrowserTab, css }
+import server/scenarios { TestClient, becomes_true, wait }
+import ../share/layout { PartName }
+import ./design
+import ./exercise { Quarry, loaded_quarry }
+import ./history
+import ./main { play }
+import ./plants
+import ./requests { test_and_ask }
+import ./sample { QuarryPart }
+import ./warnings { join_battery }
+import ./work { click_each, lock_off, open_job }
+
+const blackout: List<QuarryPart> = [:main_breaker, :standby_breaker, :battery_switch]
+const all_four = "Loadout belt, Return belt, Screen belt, Stacker belt"
+const nothing_needless = "Nothing is stopped needlessly."
+
+fn line(conveyors: Str, switches: Str) -> Text {
+  "Stopped needlessly: {conveyors}. Locking off {switches} would have done."
+}
+
+fn advice_on(tab: BrowserTab) -> List<Text> { tab.texts(css(".advice")) }
+
+fn comes_to_say(tab: BrowserTab, words: Text) -> Bool {
+  becomes_true(5s, () => advice_on(tab) == [words])
+}
+
+// Gives a new trainee a job, and has her cleared for it with these switches locked off.
+fn cleared(quarry: Quarry, name: Str, conveyor: QuarryPart, switches: [QuarryPart]) -> TestClient {
+  trainee = quarry.trainee(name, conveyor)
+  lock_off(trainee, quarry, switches)
+  expect test_and_ask(trainee, quarry, conveyor)
+  trainee
+}
+
+test "a blackout gets her advice, from when she's cleared until she has finished"
+    with scenarios, test_tabs {
+  play(() => {
+    quarry = loaded_quarry()
+    ann = quarry.trainee("ann", :crusher_belt)
+    lock_off(ann, quarry, blackout)
+    tab = open_job(ann, quarry)
+    tab.click("Test for dead")
+    expect advice_on(tab).is_empty()
+
+    tab.click("Ask for clearance")
+    expect advice_on(tab) == [
+      "Stopped needlessly: Loadout belt, Return belt, Screen belt, Stacker belt. "
+        + "Locking off Crusher isolator would have done.",
+    ]
+
+    click_each(tab, ["I've finished the repair", "All clear"])
+    expect tab.is_visible("Repair finished") and advice_on(tab).is_empty()
+    for switch in blackout { ann.send(Server.work.remove_lock(quarry.id, switch.id())) }
+    expect becomes_true(5s, () => tab.is_visible("Job complete")) and advice_on(tab).is_empty()
+  })
+}
+
+test "a refusal brings no advice, and a lock that she hangs while she's cleared changes it"
+    with scenarios, test_tabs {
+  play(() => {
+    quarry = loaded_quarry()
+    ann = quarry.trainee("ann", :crusher_belt)
+    expect not test_and_ask(ann, quarry, :crusher_belt)
+    tab = open_job(ann, quarry)
+    expect tab.is_visible("Clearance refused") and advice_on(tab).is_empty()
+
+    click_each(tab, ["On Feeder 1", "Turn off", "Hang my lock", "Test for dead"])
+    expect advice_on(tab).is_empty()
+    tab.click("Ask for clearance")
+    expect advice_on(tab) == [nothing_needless]
+    click_each(tab, ["On Feeder 4", "Turn off", "Hang my lock"])
+    expect advice_on(tab) == [line("Loadout belt", "Crusher isolator")]
+  })
+}
+
+test "a conveyor that has to stop with hers isn't stopped needlessly" with scenarios, test_tabs {
+  play(() => {
+    quarry = loaded_quarry()
+    tab = open_job(cleared(quarry, "ann", :screen_belt, [:feeder_2, :changeover]), quarry)
+    expect advice_on(tab) == [nothing_needless] and tab.is_visible("Stopped Return belt")
+
+    wider = loaded_quarry()
+    bo = cleared(wider, "bo", :screen_belt, [:main_breaker, :bus_tie, :changeover])
+    expect advice_on(open_job(bo, wider))
+      == [line("Crusher belt, Loadout belt, Stacker belt", "Changeover, Feeder 2")]
+  })
+}
+
+test "her advice follows what another trainee does" with scenarios, test_tabs {
+  play(() => {
+    quarry = loaded_quarry()
+    ann = cleared(quarry, "ann", :crusher_belt, [:crusher_isolator, :main_breaker])
+    (tab, bo) = (open_job(ann, quarry), quarry.trainee("bo", :stacker_belt))
+    expect advice_on(tab) == [line(all_four, "Crusher isolator")]
+    lock_off(bo, quarry, [:feeder_3])
+    expect comes_to_say(tab, line("Loadout belt, Return belt, Screen belt", "Crusher isolator"))
+    _ = bo.send(Server.work.turn(quarry.id, QuarryPart.standby_breaker.id(), true))
+    expect comes_to_say(tab, nothing_needless)
+  })
+}
+
+test "her advice passes over a switch that she has found to be stuck on or welded"
+    with scenarios, test_tabs {
+  play(() => {
+    (quarry, isolator) = (loaded_quarry(), QuarryPart.crusher_isolator.id())
+    ann = quarry.trainee("ann", :crusher_belt)
+    if each(true, false) {
+      quarry.instructor.send(Server.exercise.set_stuck(quarry.id, isolator, true))
+      expect ann.send(Server.work.turn(quarry.id, isolator, false)) is :stuck
+    } else {
+      quarry.weld(:crusher_isolator)
+      lock_off(ann, quarry, [:crusher_isolator])
+      expect not test_and_ask(ann, quarry, :crusher_belt)
+    }
+
+    lock_off(ann, quarry, blackout)
+    expect test_and_ask(ann, quarry, :crusher_belt)
+    expect advice_on(open_job(ann, quarry)) == [line(all_four, "Feeder 1")]
+  })
+}
+
+test "her advice doesn't give away a fault that she hasn't found" with scenarios, test_tabs {
+  play(() => {
+    quarry = loaded_quarry()
+    if each(true, false) {
+      quarry.instructor.send(Server.exercise.set_stuck(quarry.id, QuarryPart.feeder_2.id(), true))
+    } else {
+      quarry.weld(:feeder_2)
+    }
+
+    ann = cleared(quarry, "ann", :screen_belt, [:main_breaker, :bus_tie, :changeover])
+    hers = line("Crusher belt, Loadout belt, Stacker belt", "Changeover, Feeder 2")
+    expect advice_on(open_job(ann, quarry)) == [hers]
+  })
+}
+
+test "two trainees who share a blackout each get their own advice" with scenarios, test_tabs {
+  play(() => {
+    quarry = loaded_quarry()
+    ann = cleared(quarry, "ann", :crusher_belt, blackout)
+    bo = cleared(quarry, "bo", :stacker_belt, blackout)
+    bos_four = "Crusher belt, Loadout belt, Return belt, Screen belt"
+    expect advice_on(open_job(ann, quarry)) == [line(all_four, "Crusher isolator")]
+    expect advice_on(open_job(bo, quarry)) == [line(bos_four, "Changeover, Feeder 3")]
+  })
+}
+
+test "a conveyor that no source can reach needed no lock" with scenarios, test_tabs {
+  play(() => {
+    quarry = loaded_quarry()
+    quarry.instructor.send(
+      Server.design.separate(quarry.id, QuarryPart.bus_a.id(), QuarryPart.feeder_1.id())
+    )
+    expect advice_on(open_job(cleared(quarry, "ann", :crusher_belt, [:feeder_3]), quarry))
+      == ["Stopped needlessly: Stacker belt. No lock was needed."]
+  })
+}
+
+test "names are in alphabetical order, whatever their case or accents" with scenarios, test_tabs {
+  play(() => {
+    quarry = loaded_quarry()
+    tab = open_job(cleared(quarry, "ann", :crusher_belt, blackout), quarry)
+    for (part, name) in [
+      (QuarryPart.stacker_belt, "belt 2"),
+      (:return_belt, "Belt 10"),
+      (:screen_belt, "Élévateur"),
+    ] {
+      renaming = Edit.of(PartName(part.label), PartName(name))
+      _ = quarry.instructor.send(Server.design.rename_part(quarry.id, part.id(), renaming))
+    }
+
+    expect comes_to_say(tab, line("belt 2, Belt 10, Élévateur, Loadout belt", "Crusher isolator"))
+  })
+}
+
+type Ending = handing_back | rewiring | losing_the_server
+
+test "her advice goes whenever her card stops saying that she's cleared" with scenarios, test_tabs {
+  play(() => {
+    quarry = loaded_quarry()
+    tab = open_job(cleared(quarry, "ann", :crusher_belt, blackout), quarry)
+    expect advice_on(tab).size == 1
+    match each(Ending.handing_back, :rewiring, :losing_the_server) {
+      :handing_back => tab.click("Hand back unfinished")
+      :rewiring => join_battery(quarry)
+      :losing_the_server => tab.set_network(:offline)
+    }
+
+    wait(1m)
+    expect not tab.is_visible("Cleared to work") and advice_on(tab).is_empty()
+  })
+}
