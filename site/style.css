@@ -61,7 +61,7 @@
 .lock-line strong { flex: 1; min-width: 0 }
 .crew-row { display: grid; grid-template-columns: 1fr auto; gap: .15rem .5rem; align-items: center; padding-top: .75rem; border-top: 1px solid var(--border) }
 .crew-row > :is(.badge, .row) { justify-self: end; font-size: .8rem }
-.crew-row > :is(small.danger, .latest-test) { grid-column: 1 / -1 }
+.crew-row > :is(small.danger, .latest-test, .advice) { grid-column: 1 / -1 }
 .crew-row > .latest-test { font-size: .85em }
 .assign { width: 30rem }
 
@@ -94,6 +94,7 @@ main:has(.permit) > .workspace { margin-top: .75rem; row-gap: .75rem }
   .permit .own-locks { grid-area: 2 / 1 }
 }
 
+.advice { color: var(--foreground); overflow-wrap: anywhere }
 .reasons { display: inline-flex; flex-wrap: wrap; gap: .25rem }
 .reasons strong { padding-inline: .4rem; border: 1px solid var(--live); border-radius: 4px; font-weight: 600; white-space: nowrap }
 

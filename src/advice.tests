@@ -7,6 +7,7 @@ import ./design
 import ./exercise { Quarry, loaded_quarry }
 import ./history
 import ./main { play }
+import ./people { id_of }
 import ./plants
 import ./requests { test_and_ask }
 import ./sample { QuarryPart }
@@ -27,6 +28,14 @@ fn comes_to_say(tab: BrowserTab, words: Text) -> Bool {
   becomes_true(5s, () => advice_on(tab) == [words])
 }
 
+// The advice in the replay of one of Ann's requests, which is the same for the instructor.
+fn replayed(ann: TestClient, quarry: Quarry, number: Int) -> List<Text> {
+  address = "/requests/{quarry.id}/{id_of(quarry.instructor, "ann")}/{number}"
+  (hers, his) = (ann.open_tab(address), quarry.instructor.open_tab(address))
+  expect hers.has_text(css("h1"), "ann's request") and advice_on(his) == advice_on(hers)
+  advice_on(hers)
+}
+
 // Gives a new trainee a job, and has her cleared for it with these switches locked off.
 fn cleared(quarry: Quarry, name: Str, conveyor: QuarryPart, switches: [QuarryPart]) -> TestClient {
   trainee = quarry.trainee(name, conveyor)
@@ -41,20 +50,24 @@ test "a blackout gets her advice, from when she's cleared until she has finished
     quarry = loaded_quarry()
     ann = quarry.trainee("ann", :crusher_belt)
     lock_off(ann, quarry, blackout)
-    tab = open_job(ann, quarry)
+    (tab, office) = (open_job(ann, quarry), quarry.watch())
     tab.click("Test for dead")
-    expect advice_on(tab).is_empty()
+    expect advice_on(tab).is_empty() and advice_on(office).is_empty()
 
     tab.click("Ask for clearance")
     expect advice_on(tab) == [
       "Stopped needlessly: Loadout belt, Return belt, Screen belt, Stacker belt. "
         + "Locking off Crusher isolator would have done.",
     ]
+    expect comes_to_say(office, "Stopped needlessly: {all_four}.")
 
     click_each(tab, ["I've finished the repair", "All clear"])
     expect tab.is_visible("Repair finished") and advice_on(tab).is_empty()
+    expect becomes_true(5s, () => advice_on(office).is_empty())
     for switch in blackout { ann.send(Server.work.remove_lock(quarry.id, switch.id())) }
     expect becomes_true(5s, () => tab.is_visible("Job complete")) and advice_on(tab).is_empty()
+    expect advice_on(office).is_empty()
+    expect replayed(ann, quarry, 1) == [line(all_four, "Crusher isolator")]
   })
 }
 
@@ -70,9 +83,10 @@ test "a refusal brings no advice, and a lock that she hangs while she's cleared 
     click_each(tab, ["On Feeder 1", "Turn off", "Hang my lock", "Test for dead"])
     expect advice_on(tab).is_empty()
     tab.click("Ask for clearance")
-    expect advice_on(tab) == [nothing_needless]
+    expect advice_on(tab) == [nothing_needless] and advice_on(quarry.watch()).is_empty()
     click_each(tab, ["On Feeder 4", "Turn off", "Hang my lock"])
     expect advice_on(tab) == [line("Loadout belt", "Crusher isolator")]
+    expect replayed(ann, quarry, 1).is_empty() and replayed(ann, quarry, 2) == [nothing_needless]
   })
 }
 
@@ -99,6 +113,7 @@ test "her advice follows what another trainee does" with scenarios, test_tabs {
     expect comes_to_say(tab, line("Loadout belt, Return belt, Screen belt", "Crusher isolator"))
     _ = bo.send(Server.work.turn(quarry.id, QuarryPart.standby_breaker.id(), true))
     expect comes_to_say(tab, nothing_needless)
+    expect replayed(ann, quarry, 1) == [line(all_four, "Crusher isolator")]
   })
 }
 
@@ -106,8 +121,8 @@ test "her advice passes over a switch that she has found to be stuck on or welde
     with scenarios, test_tabs {
   play(() => {
     (quarry, isolator) = (loaded_quarry(), QuarryPart.crusher_isolator.id())
-    ann = quarry.trainee("ann", :crusher_belt)
-    if each(true, false) {
+    (ann, is_stuck) = (quarry.trainee("ann", :crusher_belt), each(true, false))
+    if is_stuck {
       quarry.instructor.send(Server.exercise.set_stuck(quarry.id, isolator, true))
       expect ann.send(Server.work.turn(quarry.id, isolator, false)) is :stuck
     } else {
@@ -119,6 +134,11 @@ test "her advice passes over a switch that she has found to be stuck on or welde
     lock_off(ann, quarry, blackout)
     expect test_and_ask(ann, quarry, :crusher_belt)
     expect advice_on(open_job(ann, quarry)) == [line(all_four, "Feeder 1")]
+
+    quarry.instructor.send(Server.exercise.set_stuck(quarry.id, isolator, false))
+    quarry.instructor.send(Server.exercise.set_welded(quarry.id, isolator, false))
+    expect advice_on(open_job(ann, quarry)) == [line(all_four, "Crusher isolator")]
+    expect replayed(ann, quarry, if is_stuck { 1 } else { 2 }) == [line(all_four, "Feeder 1")]
   })
 }
 
@@ -133,7 +153,11 @@ test "her advice doesn't give away a fault that she hasn't found" with scenarios
 
     ann = cleared(quarry, "ann", :screen_belt, [:main_breaker, :bus_tie, :changeover])
     hers = line("Crusher belt, Loadout belt, Stacker belt", "Changeover, Feeder 2")
-    expect advice_on(open_job(ann, quarry)) == [hers]
+    expect advice_on(open_job(ann, quarry)) == [hers] and replayed(ann, quarry, 1) == [hers]
+
+    // The instructor knows that she could have done no better.
+    office = quarry.watch()
+    expect office.texts(css(".crew-row .badge")) == ["Cleared"] and advice_on(office).is_empty()
   })
 }
 
@@ -145,6 +169,8 @@ test "two trainees who share a blackout each get their own advice" with scenario
     bos_four = "Crusher belt, Loadout belt, Return belt, Screen belt"
     expect advice_on(open_job(ann, quarry)) == [line(all_four, "Crusher isolator")]
     expect advice_on(open_job(bo, quarry)) == [line(bos_four, "Changeover, Feeder 3")]
+    expect advice_on(quarry.watch())
+      == ["Stopped needlessly: {all_four}.", "Stopped needlessly: {bos_four}."]
   })
 }
 
@@ -191,5 +217,22 @@ test "her advice goes whenever her card stops saying that she's cleared" with sc
 
     wait(1m)
     expect not tab.is_visible("Cleared to work") and advice_on(tab).is_empty()
+  })
+}
+
+test "reading the advice changes neither the plant nor its records" with scenarios, test_tabs {
+  play(() => {
+    quarry = loaded_quarry()
+    Quarry { id, instructor } = quarry
+    ann = cleared(quarry, "ann", :crusher_belt, blackout)
+    plant = instructor.send(Server.plants.one(id))
+    asked = instructor.send(Server.history.requests(id))
+    log = instructor.send(Server.history.activity(id))
+
+    shown = advice_on(open_job(ann, quarry)) + advice_on(quarry.watch()) + replayed(ann, quarry, 1)
+    wait(1m)
+    expect shown.size == 3 and instructor.send(Server.plants.one(id)) == plant
+    expect instructor.send(Server.history.requests(id)) == asked
+    expect instructor.send(Server.history.activity(id)) == log
   })
 }

@@ -21,6 +21,15 @@ pub view AdviceLine(floor: Floor, conveyor_id: Int, trainee_id: Text) {
   </p>
 }
 
+// The crew list has only the conveyors, and nothing if there are none.
+pub view NeedlessStops(floor: Floor, conveyor_id: Int, trainee_id: Text) {
+  live stopped = advice.stopped_needlessly(floor, conveyor_id, trainee_id)
+
+  if not @stopped.is_empty() {
+    <small class="advice">"Stopped needlessly: {listed(floor, @stopped)}."</small>
+  }
+}
+
 fn listed(floor: Floor, ids: [Int]) -> Text {
   var names = ids.map(id => floor.circuit.layout.name_of(id))
   locale.sort_by(edit names, name => name)

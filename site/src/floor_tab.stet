@@ -2,6 +2,7 @@
 import calls
 import ../../src/exercise { CrewMember }
 import ../../src/plants { PlantView }
+import ./advice_line { NeedlessStops }
 import ./badges { LatestTest, StageBadge }
 import ./board { Board }
 import ./diagram { Focus }
@@ -89,6 +90,9 @@ view CrewRow(plant: PlantView, member: CrewMember, edit watched_id: Text) {
       </button>
     </div>
     if member.job.stage is not :repaired { <LatestTest reading={member.job.reading}/> }
+    if member.job.stage is :cleared {
+      <NeedlessStops floor={plant.floor} conveyor_id={member.job.conveyor_id} trainee_id={member.id}/>
+    }
     if not member.can_be_isolated {
       <small class="danger">
         "This can't be isolated, since a feed has no switch that cuts it off."

@@ -2,6 +2,7 @@
 import locale
 import ../../src/history { RequestRow }
 import ../../src/people
+import ./advice_line { AdviceLine }
 import ./badges { AnswerBadge, Reasons }
 import ./board { Board }
 import ./diagram { Focus }
@@ -33,6 +34,9 @@ view ReplayScreen(
         <Reasons reasons={@request.reasons}/>
         " This is the plant as it stood on {locale.date_time(@request.at)}."
       </p>
+      if @request.is_granted {
+        <AdviceLine floor={@replay.floor} conveyor_id={@replay.conveyor_id} trainee_id={trainee_id}/>
+      }
     </hgroup>
     if @me.role is :trainee {
       <a class="button" href="/jobs/{plant_id}">"Back to your job"</a>
