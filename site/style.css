@@ -56,6 +56,7 @@
 
 .switch-card select { width: 100%; font-weight: 600 }
 .switch-card .row { --gap: .5rem }
+#switch-buttons { scroll-margin-bottom: 8rem } /* This clears a phone's links, even once her lock adds a line. */
 .switch-card button { flex: 1 }
 .switch-card button.lock { flex-basis: 100%; background: var(--own); color: white }
 .lock-line strong { flex: 1; min-width: 0 }

@@ -12,7 +12,7 @@ import ./plants
 import ./requests { test_and_ask }
 import ./sample { QuarryPart }
 import ./warnings { join_battery }
-import ./work { click_each, lock_off, open_job }
+import ./work { click_each, is_above, lock_off, open_job }
 
 const blackout: List<QuarryPart> = [:main_breaker, :standby_breaker, :battery_switch]
 const all_four = "Loadout belt, Return belt, Screen belt, Stacker belt"
@@ -234,5 +234,19 @@ test "reading the advice changes neither the plant nor its records" with scenari
     expect shown.size == 3 and instructor.send(Server.plants.one(id)) == plant
     expect instructor.send(Server.history.requests(id)) == asked
     expect instructor.send(Server.history.activity(id)) == log
+  })
+}
+
+test "on a phone, her job opens with all of the advice and her next step in view"
+    with scenarios, test_tabs {
+  play(() => {
+    quarry = loaded_quarry()
+    tab = cleared(quarry, "ann", :crusher_belt, blackout).open_tab("/")
+    tab.resize(390, 800)
+    tab.click("Crusher belt")
+    links = tab.bounding_box(css("nav")).y
+    expect advice_on(tab) == [line(all_four, "Crusher isolator")]
+    expect is_above(tab, css(".advice"), links) and is_above(tab, "I've finished the repair", links)
+    expect not tab.overflows_horizontally(css("html"))
   })
 }

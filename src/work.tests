@@ -130,7 +130,7 @@ test "she's told that her conveyor can't be isolated only once she knows why"
 }
 
 // Whether all of it is above this height.
-fn is_above(tab: BrowserTab, target: Str, limit: F64) -> Bool {
+pub fn is_above(tab: BrowserTab, target: Str, limit: F64) -> Bool {
   box = tab.bounding_boxes(target)[0]
   box.y >= 0.0 and box.y + box.height <= limit
 }
@@ -173,6 +173,41 @@ test "her test, her request and the first live path are in the first screenful"
     links = tab.bounding_box(css("nav")).y
     expect is_above(tab, "Test for dead", links) and is_above(tab, "Ask for clearance", links)
     expect not tab.overflows_horizontally(css("html"))
+  })
+}
+
+test "on a phone, picking a switch on the diagram brings its controls into view"
+    with scenarios, test_tabs {
+  play(() => {
+    quarry = loaded_quarry()
+    tab = open_job(quarry.trainee("ann", :crusher_belt), quarry)
+    tab.resize(390, 800)
+    links = tab.bounding_box(css("nav")).y
+    tab.click("Power Bus A")
+    expect is_above(tab, css("h1"), links)
+
+    // The second time, it's already picked.
+    for _ in 0..2 {
+      tab.click("On Main breaker")
+      for target in ["Switch", "Turn off", "Hang my lock"] { expect is_above(tab, target, links) }
+      tab.scroll_by(css("h1"), 0.0, -2000.0)
+      expect not is_above(tab, "Turn off", links)
+    }
+
+    click_each(tab, ["On Main breaker", "Turn off", "Hang my lock"])
+    expect is_above(tab, "Remove my lock", links)
+  })
+}
+
+test "beside the diagram, the controls aren't scrolled to" with scenarios, test_tabs {
+  play(() => {
+    quarry = loaded_quarry()
+    tab = open_job(quarry.trainee("ann", :crusher_belt), quarry)
+    tab.resize(1280, 400)
+    tab.scroll_by(css("h1"), 0.0, 2000.0)
+    top = tab.bounding_box(css(".cables")).y
+    tab.click("On Feeder 4")
+    expect tab.bounding_box(css(".cables")).y == top and not is_above(tab, "Turn off", 400.0)
   })
 }
 

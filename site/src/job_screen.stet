@@ -28,6 +28,11 @@ view JobScreen(plant_id: Text) at "/jobs/{plant_id}" in Shell {
     is_traced: @mine.job.stage is :refused | :withdrawn | :shut_out,
   }
 
+  fn pick(id: Int) {
+    @picked = id
+    if @mine.floor.circuit.layout.has_kind(id, :switch) { await switch_card.bring_into_view() }
+  }
+
   // Little else on the screen would change for a second refusal.
   fn say_refused_again() {
     is_live = @own_requests.last() is some(request) and not request.live_sources.is_empty()
@@ -54,7 +59,7 @@ view JobScreen(plant_id: Text) at "/jobs/{plant_id}" in Shell {
       reasons={@own_requests.last()?.reasons else []}
       on.refused_again={say_refused_again()}
     />
-    <Board floor={@mine.floor} focus={@focus} selected={@picked} on.pick={@picked = value}/>
+    <Board floor={@mine.floor} focus={@focus} selected={@picked} on.pick={await pick(value)}/>
     <aside class="stack">
       <SwitchCard floor={@mine.floor} picked={edit @picked}>
         view controls(id) { <SwitchControls mine={@mine} id={id}/> }

@@ -18,11 +18,19 @@ pub view SwitchCard(floor: Floor, edit picked: Int?, controls: view(Int)) {
     </select>
     if @chosen is some(id) {
       <SwitchState floor={floor} id={id}/>
-      <div class="row">controls(id)</div>
+      <div class="row" id="switch-buttons">controls(id)</div>
     } else {
       <p class="muted">"Or click one on the diagram."</p>
     }
   </section>
+}
+
+// On a narrow screen style.css puts the card below the diagram. Its buttons come last, so scrolling
+// to them shows as much of it as fits.
+pub fn bring_into_view() {
+  if Window.matches_media("(min-width: 60rem)") { return }
+  await next_draw()
+  Window.scroll_into_view("switch-buttons")
 }
 
 view SwitchState(floor: Floor, id: Int) {
