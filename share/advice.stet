@@ -2,19 +2,67 @@
 // stuck and welded switches that its reader knows of, and can't give away any other.
 import ./circuit { Circuit }
 import ./floor { Floor }
-import ./paths { Cable, Reached }
-import ./tracing
+import ./paths { Cable, Reached, is_closed, is_open_path }
+import ./tracing { fed_parts }
 
 // The first switch that's of use in each direction from the conveyor, less those that the others
 // make unnecessary.
 pub fn nearest_switches(floor: Floor, conveyor_id: Int) -> List<Int> {
+  spec plant = floor.circuit
+  claim every id in result {
+    floor.lockable().has(id) and is_first(floor, conveyor_id, id)
+  }
+
+  // None is unnecessary, since a source can get to each without crossing another.
+  claim every id in result { is_first_from_a_source(plant, result, id) }
+
+  // Locking them off would isolate the conveyor, if anything would.
+  claim if plant.layout.has_kind(conveyor_id, :conveyor)
+      and not plant.is_fed(conveyor_id, floor.lockable()) {
+    not plant.is_fed(conveyor_id, result)
+  }
+
   (cables, lockable) = (floor.circuit.layout.cables, floor.lockable())
   around = paths.search(cables, [conveyor_id], lockable)
-  first = lockable.filter(id => is_beside(cables, around, id))
+  first = bordering(cables, around, lockable)
+  fed = fed_parts(floor.circuit, first)
+  nearest = bordering(cables, fed, first)
 
-  // One is needed just when a source can get to it without crossing another.
-  fed = paths.search(cables, tracing.sources(floor.circuit.layout), first)
-  first.filter(id => is_beside(cables, fed, id))
+  proof if plant.layout.has_kind(conveyor_id, :conveyor)
+      and not floor.circuit.is_fed(conveyor_id, floor.lockable()) {
+    first_are_enough(plant, conveyor_id, lockable, first, around)
+    nearest_are_enough(plant, conveyor_id, first, nearest, fed)
+  }
+
+  prove every id, _ in fed { plant.is_fed(id, nearest) } by {
+    blocking_more(plant, plant, id, nearest, first)
+  }
+
+  nearest
+}
+
+// Whether a path from the conveyor gets to this part before any switch that could be locked off.
+spec fn is_first(floor: Floor, conveyor_id: Int, id: Int) -> Bool {
+  any path: List<Int> {
+    is_open_path(floor.circuit.layout.cables, floor.lockable(), path)
+      and path[0] == conveyor_id
+      and any cable in floor.circuit.layout.cables { cable.joins(path[path.size - 1], id) }
+  }
+}
+
+spec fn is_first_from_a_source(plant: Circuit, switches: [Int], id: Int) -> Bool {
+  any cable in plant.layout.cables {
+    (cable.from == id and plant.is_fed(cable.to, switches))
+      or (cable.to == id and plant.is_fed(cable.from, switches))
+  }
+}
+
+// The blocked parts that a search ran into.
+fn bordering(cables: [Cable], reached: Reached, blocked: [Int]) -> List<Int> {
+  claim every id in result { blocked.has(id) and is_beside(cables, reached, id) }
+  claim if is_closed(cables, blocked, reached) { is_closed(cables, result, reached) }
+
+  blocked.filter(id => is_beside(cables, reached, id))
 }
 
 fn is_beside(cables: [Cable], reached: Reached, id: Int) -> Bool {
@@ -25,16 +73,123 @@ fn is_beside(cables: [Cable], reached: Reached, id: Int) -> Bool {
 
 // The conveyors that have no power, but would have if she had locked off only the nearest switches.
 pub fn stopped_needlessly(floor: Floor, conveyor_id: Int, trainee_id: Str) -> List<Int> {
-  powered = tracing.powered_parts(floor.known_circuit())
-  could_run = tracing.powered_parts(with_only_nearest_off(floor, conveyor_id, trainee_id))
+  spec needed = nearest_switches(floor, conveyor_id)
+  spec now = floor.known_circuit()
+  spec then = with_only(floor, trainee_id, needed)
+  claim every id: Int {
+    result.has(id)
+      == (floor.circuit.layout.has_kind(id, :conveyor)
+        and not now.is_fed(id, now.off.keys())
+        and then.is_fed(id, then.off.keys()))
+  }
+
+  // She's never blamed for her own conveyor, or for anything if she has locked only what it took.
+  claim if now.is_isolated(conveyor_id, trainee_id) { not result.has(conveyor_id) }
+  claim if floor.circuit.locked_off_by(trainee_id).all(id => needed.has(id)) { result.is_empty() }
+
+  nearest = nearest_switches(floor, conveyor_id)
+  (actual, imagined) = (floor.known_circuit(), with_only(floor, trainee_id, nearest))
+  (powered, could_run) = (tracing.powered_parts(actual), tracing.powered_parts(imagined))
+
+  prove every id in nearest { imagined.off.has(id) }
+  proof if actual.is_isolated(conveyor_id, trainee_id) {
+    cleared_can_be_isolated(floor, conveyor_id, trainee_id)
+    blocking_more(floor.circuit, imagined, conveyor_id, nearest, imagined.off.keys())
+  }
+
+  proof if floor.circuit.locked_off_by(trainee_id).all(id => nearest.has(id)) {
+    prove every id: Int {
+      if actual.off.has(id) { imagined.off.has(id) }
+    }
+
+    prove every id in could_run { powered.has(id) } by {
+      blocking_more(actual, imagined, id, actual.off.keys(), imagined.off.keys())
+    }
+  }
+
   could_run.filter(id => floor.circuit.layout.has_kind(id, :conveyor) and not powered.has(id))
 }
 
-// Her other switches go back on, whoever else has locked them, unless they're stuck.
-fn with_only_nearest_off(floor: Floor, conveyor_id: Int, trainee_id: Str) -> Circuit {
+// The circuit with these switches off in place of hers. Those go back on whoever else has locked
+// them, unless they're stuck.
+fn with_only(floor: Floor, trainee_id: Str, switches: [Int]) -> Circuit {
+  proved require switches.all(id => floor.lockable().has(id))
+  claim identical(result, Circuit { ..floor.circuit, off: result.off })
+  claim every id: Int {
+    result.off.has(id)
+      == if floor.welded.has(id) {
+        false
+      } else if floor.stuck.has(id) {
+        floor.circuit.off.has(id)
+      } else {
+        switches.has(id)
+          or (floor.circuit.off.has(id) and not floor.circuit.locked_off_by(trainee_id).has(id))
+      }
+  }
+
   hers = floor.circuit.locked_off_by(trainee_id)
-  var imagined = floor.known_circuit()
-  imagined.off = imagined.off.filter(id => floor.stuck.has(id) or not hers.has(id))
-  for id in nearest_switches(floor, conveyor_id) { imagined.off.add(id) }
-  imagined
+  var off = floor.known_circuit().off.filter(id => floor.stuck.has(id) or not hers.has(id))
+  for id in switches { off.add(id) }
+  Circuit { ..floor.circuit, off }
+}
+
+// ## Proofs
+
+// Her own locks are among those that could be hung, so `nearest_switches` covers every clearance.
+proof fn cleared_can_be_isolated(floor: Floor, conveyor_id: Int, trainee_id: Str) {
+  require floor.known_circuit().is_isolated(conveyor_id, trainee_id)
+  claim not floor.circuit.is_fed(conveyor_id, floor.lockable())
+
+  prove every path: List<Int> {
+    if floor.circuit.leads_to_source(conveyor_id, floor.lockable(), path) {
+      floor.known_circuit().is_live_path(conveyor_id, trainee_id, path)
+    }
+  }
+}
+
+proof fn blocking_more(plant: Circuit, twin: Circuit, from: Int, fewer: [Int], more: [Int]) {
+  require identical(plant.layout, twin.layout)
+    and every id: Int { more.has(id) or not fewer.has(id) }
+  claim if twin.is_fed(from, more) { plant.is_fed(from, fewer) }
+
+  prove every path: List<Int> {
+    if twin.leads_to_source(from, more, path) { plant.leads_to_source(from, fewer, path) }
+  }
+}
+
+// A path from the conveyor can't get past the first switches without crossing one.
+proof fn first_are_enough(
+  plant: Circuit,
+  from: Int,
+  lockable: [Int],
+  first: [Int],
+  around: Reached,
+) {
+  require paths.has_real_paths(plant.layout.cables, [from], lockable, around) and around.has(from)
+  require is_closed(plant.layout.cables, first, around)
+  require not plant.is_fed(from, lockable)
+  claim not plant.is_fed(from, first)
+
+  prove every path: List<Int> { not plant.leads_to_source(from, first, path) } by {
+    if plant.leads_to_source(from, first, path) {
+      paths.path_stays_inside(plant.layout.cables, first, around, path)
+      prove plant.leads_to_source(from, lockable, around[path[path.size - 1]])
+    }
+  }
+}
+
+// Nor can the power leave the parts that it reaches without crossing a switch that borders them.
+proof fn nearest_are_enough(plant: Circuit, from: Int, first: [Int], nearest: [Int], fed: Reached) {
+  require every id: Int { fed.has(id) == plant.is_fed(id, first) }
+  require is_closed(plant.layout.cables, nearest, fed)
+  require not plant.is_fed(from, first) and not first.any(id => plant.layout.is_source(id))
+  claim not plant.is_fed(from, nearest)
+
+  prove every path: List<Int> { not plant.leads_to_source(from, nearest, path) } by {
+    if plant.leads_to_source(from, nearest, path) {
+      source = path[path.size - 1]
+      prove plant.leads_to_source(source, first, [source])
+      paths.ends_are_reached_together(plant.layout.cables, nearest, fed, path, 0, path.size - 1)
+    }
+  }
 }

@@ -74,6 +74,10 @@ pub spec fn Circuit.leads_to_source(self, from: Int, blocked: [Int], path: [Int]
     and @layout.is_source(path[path.size - 1])
 }
 
+pub spec fn Circuit.is_fed(self, id: Int, blocked: [Int]) -> Bool {
+  any path: List<Int> { @leads_to_source(id, blocked, path) }
+}
+
 pub fn Circuit.reaches_source(self, from: Int, blocked: [Int]) -> Bool {
   claim result == any path: List<Int> { @leads_to_source(from, blocked, path) }
 

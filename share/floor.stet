@@ -13,6 +13,13 @@ pub fn Floor.known_circuit(self) -> Circuit { @circuit.with_welds(@welded) }
 
 // The switches that aren't known to be welded or stuck on.
 pub fn Floor.lockable(self) -> List<Int> {
+  claim every id: Int {
+    result.has(id)
+      == (@circuit.layout.parts.get(id)?.kind == :switch
+        and not @welded.has(id)
+        and not (@stuck.has(id) and not @circuit.off.has(id)))
+  }
+
   @circuit.layout.ids_of(:switch).filter(id => {
     not @welded.has(id) and (@circuit.off.has(id) or not @stuck.has(id))
   })

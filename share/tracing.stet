@@ -13,7 +13,7 @@ pub data Trace {
   routes: List<List<Int>> = [],
 }
 
-pub fn sources(drawing: Layout) -> List<Int> {
+fn sources(drawing: Layout) -> List<Int> {
   claim every id: Int { result.has(id) == drawing.is_source(id) }
 
   drawing.parts.keys().filter(id => drawing.is_source(id))
@@ -21,8 +21,27 @@ pub fn sources(drawing: Layout) -> List<Int> {
 
 // The parts that power reaches as the switches stand.
 pub fn powered_parts(plant: Circuit) -> List<Int> {
-  off = plant.layout.parts.keys().filter(id => plant.off.has(id))
-  paths.search(plant.layout.cables, sources(plant.layout), off).keys()
+  claim every id: Int { result.has(id) == plant.is_fed(id, plant.off.keys()) }
+
+  fed_parts(plant, plant.off.keys()).keys()
+}
+
+// The parts that a source can reach without touching one that's blocked.
+pub fn fed_parts(plant: Circuit, blocked: [Int]) -> paths.Reached {
+  claim every id: Int { result.has(id) == plant.is_fed(id, blocked) }
+  claim paths.is_closed(plant.layout.cables, blocked, result)
+
+  fed = paths.search(plant.layout.cables, sources(plant.layout), blocked)
+  prove every id, path in fed { plant.leads_to_source(id, blocked, path.reversed()) }
+  prove every id: Int {
+    every path: List<Int> {
+      if plant.leads_to_source(id, blocked, path) { fed.has(id) }
+    }
+  } by {
+    paths.ends_are_reached_together(plant.layout.cables, blocked, fed, path, 0, path.size - 1)
+  }
+
+  fed
 }
 
 // A live path that ends at the first source that it meets.
