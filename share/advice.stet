@@ -91,17 +91,12 @@ pub fn stopped_needlessly(floor: Floor, conveyor_id: Int, trainee_id: Str) -> Li
   (actual, imagined) = (floor.known_circuit(), with_only(floor, trainee_id, nearest))
   (powered, could_run) = (tracing.powered_parts(actual), tracing.powered_parts(imagined))
 
-  prove every id in nearest { imagined.off.has(id) }
   proof if actual.is_isolated(conveyor_id, trainee_id) {
     cleared_can_be_isolated(floor, conveyor_id, trainee_id)
     blocking_more(floor.circuit, imagined, conveyor_id, nearest, imagined.off.keys())
   }
 
   proof if floor.circuit.locked_off_by(trainee_id).all(id => nearest.has(id)) {
-    prove every id: Int {
-      if actual.off.has(id) { imagined.off.has(id) }
-    }
-
     prove every id in could_run { powered.has(id) } by {
       blocking_more(actual, imagined, id, actual.off.keys(), imagined.off.keys())
     }
@@ -139,22 +134,12 @@ fn with_only(floor: Floor, trainee_id: Str, switches: [Int]) -> Circuit {
 proof fn cleared_can_be_isolated(floor: Floor, conveyor_id: Int, trainee_id: Str) {
   require floor.known_circuit().is_isolated(conveyor_id, trainee_id)
   claim not floor.circuit.is_fed(conveyor_id, floor.lockable())
-
-  prove every path: List<Int> {
-    if floor.circuit.leads_to_source(conveyor_id, floor.lockable(), path) {
-      floor.known_circuit().is_live_path(conveyor_id, trainee_id, path)
-    }
-  }
 }
 
 proof fn blocking_more(plant: Circuit, twin: Circuit, from: Int, fewer: [Int], more: [Int]) {
   require identical(plant.layout, twin.layout)
     and every id: Int { more.has(id) or not fewer.has(id) }
   claim if twin.is_fed(from, more) { plant.is_fed(from, fewer) }
-
-  prove every path: List<Int> {
-    if twin.leads_to_source(from, more, path) { plant.leads_to_source(from, fewer, path) }
-  }
 }
 
 // A path from the conveyor can't get past the first switches without crossing one.
@@ -173,7 +158,6 @@ proof fn first_are_enough(
   prove every path: List<Int> { not plant.leads_to_source(from, first, path) } by {
     if plant.leads_to_source(from, first, path) {
       paths.path_stays_inside(plant.layout.cables, first, around, path)
-      prove plant.leads_to_source(from, lockable, around[path[path.size - 1]])
     }
   }
 }

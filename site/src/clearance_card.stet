@@ -126,7 +126,11 @@ view Standing(mine: JobView, certainty: Certainty, reasons: List<Text>, has_lock
     :cleared => {
       <h2><Icon name={icons.shield_check}/>"Cleared to work"</h2>
       <p>"No source can reach your conveyor. Your locks stay on until you're done."</p>
-      <AdviceLine floor={mine.floor} conveyor_id={mine.job.conveyor_id} trainee_id={mine.trainee_id}/>
+      <AdviceLine
+        floor={mine.floor}
+        conveyor_id={mine.job.conveyor_id}
+        trainee_id={mine.trainee_id}
+      />
     }
     :repaired if has_locks => {
       <h2><Icon name={icons.wrench}/>"Repair finished"</h2>

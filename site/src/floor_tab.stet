@@ -91,7 +91,11 @@ view CrewRow(plant: PlantView, member: CrewMember, edit watched_id: Text) {
     </div>
     if member.job.stage is not :repaired { <LatestTest reading={member.job.reading}/> }
     if member.job.stage is :cleared {
-      <NeedlessStops floor={plant.floor} conveyor_id={member.job.conveyor_id} trainee_id={member.id}/>
+      <NeedlessStops
+        floor={plant.floor}
+        conveyor_id={member.job.conveyor_id}
+        trainee_id={member.id}
+      />
     }
     if not member.can_be_isolated {
       <small class="danger">

@@ -35,7 +35,11 @@ view ReplayScreen(
         " This is the plant as it stood on {locale.date_time(@request.at)}."
       </p>
       if @request.is_granted {
-        <AdviceLine floor={@replay.floor} conveyor_id={@replay.conveyor_id} trainee_id={trainee_id}/>
+        <AdviceLine
+          floor={@replay.floor}
+          conveyor_id={@replay.conveyor_id}
+          trainee_id={trainee_id}
+        />
       }
     </hgroup>
     if @me.role is :trainee {
