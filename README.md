@@ -2,7 +2,7 @@
 
 A training app where maintenance crews practice cutting every source of power to a conveyor, while other crews work on the same imaginary plant.
 
-An instructor draws the plant, marks switches as stuck or welded and gives out jobs. Each trainee turns off switches, hangs her own locks, tests for dead and asks for clearance. If she's refused, she's told why, and the diagram traces every path that's still live. The instructor follows everyone's locks as they're hung, and can replay any request on the plant as it stood then. If he rewires or closes the plant under someone who's cleared, she's told to stop work until she answers. NOTES.md has the rules, and who may do what.
+An instructor draws the plant, marks switches as stuck or welded and gives out jobs. Each trainee turns off switches, hangs her own locks, tests for dead and asks for clearance. If she's refused, she's told why, and the diagram traces every path that's still live. Once she's cleared, she's told which conveyors she has stopped needlessly, and which switches would have done. The instructor follows everyone's locks as they're hung, and can replay any request on the plant as it stood then. If he rewires or closes the plant under someone who's cleared, she's told to stop work until she answers. NOTES.md has the rules, and who may do what.
 
 ## Starting it
 
@@ -45,7 +45,13 @@ It's proved from these that nothing another trainee may do can make one of her p
 
 **She can always see and answer her warnings** (src/warnings.stet), whatever has become of the plant or her job. Her list has one for each plant where she's warned, and no other. An answer is never refused, and changes no job, lock or switch. If it's for the warning that she has now, it ends that one and is logged once, and otherwise it does nothing.
 
-**The trace agrees with the answer** (share/tracing.stet). Its list of routes and the parts that it marks are empty exactly when no path is live. Each listed route is a live path. Every live path that doesn't double back is marked, as far as the first source that it meets.
+**The trace agrees with the answer** (share/tracing.stet). Its list of routes and the parts that it marks are empty exactly when no path is live. Each listed route is a live path. Every live path that doesn't double back is marked, as far as the first source that it meets. The parts that it finds to have power are just those that a source reaches without crossing a switch that's off.
+
+**The advice would have done** (share/advice.stet), going by the stuck and welded switches that its screen shows. A fault that she hasn't found can make it wrong, as NOTES.md explains.
+- If her own locks isolate her conveyor, so would locking off just the switches that it names.
+- None of those is welded or stuck on. Each is the first usable switch on some path from her conveyor, and a source can get to each without crossing another of them.
+- It names just the conveyors that have no power, but would have with those switches off and her others on, while stuck switches stay put.
+- So it never names her own conveyor while that's isolated, and names none if she has locked off only those switches.
 
 **A refusal or a withdrawal shows her the welds that explain it** (src/clearance.stet, src/secrecy.stet). The function that finds them adds exactly those that have her lock and are marked on the true trace. With them, her diagram has just the live paths that the real plant has. Giving out a job, even the same one again, leaves it with no reading and no welds.
 
@@ -71,8 +77,9 @@ It's proved from these that nothing another trainee may do can make one of her p
 
 ## What's only tested
 - The page, including that a warning is on every screen, the question before closing, and "Clearance can't be confirmed", which is tried with generated outages. Also that the trace marks nothing but live paths and lists the shortest routes, for which it's compared with a slow model that lists every path in generated plants. That she finds no weld off a live path rests on that comparison.
-- The power that the diagram shows, the warnings that a job can't be isolated, and that a replay and a copy have the right welds.
-- That cables have lanes of their own and hop where they cross, which is tried on generated drawings, and what's in the first screenful.
+- When advice is shown, which plant and faults each screen gives it, its words and their order. The page works it out from what it has already been sent, and makes no call for it. It's also compared with a slow model.
+- The warnings that a job can't be isolated, and that a replay and a copy have the right welds.
+- That cables have lanes of their own and hop where they cross, which is tried on generated drawings, what's in the first screenful, and that a phone scrolls to a picked switch's controls.
 - That an instructor's valid changes are accepted, and that she's shown every lock, weld, reading, request and unanswered warning, and each namesake's address.
 - That a request or a test which the network repeats is recorded once, which sources a refusal's record names, and the words for its reasons.
 - That each withdrawal is logged, what the log's other entries say, and whom they're filed under.
@@ -83,7 +90,7 @@ It's proved from these that nothing another trainee may do can make one of her p
 - Accounts, roles and invitations, a drawing's limits, drawing on a slow network, crews acting at once, lost replies, crashes, and the largest plant.
 
 ## Finding your way
-- share/ has what both sides use. circuit.stet says when a conveyor is isolated, and paths.stet has the search behind that.
+- share/ has what both sides use. circuit.stet says when a conveyor is isolated, and paths.stet has the search behind that. advice.stet says what she has stopped needlessly.
 - src/ is the server. Start at plant.stet, state.stet and access.stet.
 - site/src/ is the page, which starts at app.stet. lanes.stet and geometry.stet lay out the cables.
 
