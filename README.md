@@ -13,13 +13,13 @@ Open http://127.0.0.1:8081, sign in, and press "Load the sample quarry". To try 
 ## What's proved
 **Every change that the server can save** follows these rules, and is checked again as it's saved (src/state.stet, src/plant_rules.stet):
 - Nobody is cleared, or stays cleared, while any path of any length connects her conveyor to a source without crossing an unwelded switch that she has locked off.
-- Nobody becomes cleared unless her job has a reading of "Dead". A job gets a reading only from its trainee's own logged test, and it's "Live" exactly when power really reaches her conveyor.
-- Her reading goes when she hangs or removes a lock, a cable is added, her clearance ends or she's given other work. Nothing else takes it away, except an instructor's change that leaves her a blank job and alters only jobs.
-- Only a switch is welded. It isn't marked while it's locked, and is never both welded and stuck.
-- A weld is added to those that she's shown only by her own logged refusal or her withdrawal for a live path, and only if it's real and has her lock. It stays until it's freed or removed, or her job is replaced or taken back.
+- Nobody becomes cleared unless her job has a reading of "Dead". A job gets a reading only from its trainee's own logged test, and it's "Live" exactly when power really reaches her conveyor at that moment. A "Dead" stays even if someone then turns the power back on.
+- Her reading goes when she hangs or removes a lock, a cable is added, her clearance ends or she's given other work. Nothing else takes it away, except an instructor who starts her job afresh while giving out jobs or taking them back.
+- Only a switch is welded. It isn't marked as welded while it's locked, and is never both welded and stuck.
+- She finds a weld only when she's refused, or her clearance is withdrawn for a live path, and only if it's real and has her lock. It stays found until it's freed or removed, or her job is replaced or taken back.
 - Every lock is on a switch that's off. That switch isn't turned on, taken out or made into another kind of part while the lock is there.
 - Only its owner hangs a lock or removes it, and she can't remove it while she's cleared.
-- Only a switch is off or stuck, and a stuck one doesn't move. It's marked as found only in a change that logs the caller's try. It's never hidden again, and is stuck until an instructor removes it, or frees it in a change that does nothing but mark or free switches.
+- Only a switch is off or stuck, and a stuck one doesn't move. It's found only when someone's try at a stuck switch is logged, and then stays found until an instructor frees or removes it.
 - A trainee's change moves at most one switch in a plant, and logs which one and which way.
 - Every job is on a conveyor that's in its plant, and every lock's owner has a job there.
 - A job goes through its stages in order. Only a trainee's own call gets her cleared or refused, and she finishes a repair only under her clearance for it.
@@ -28,32 +28,39 @@ Open http://127.0.0.1:8081, sign in, and press "Load the sample quarry". To try 
 - A change that ends her clearance, unless it's her own handing back or finishing, saves a warning for her with the plant, the conveyor and a true reason. Nothing else adds one.
 - A warning stays as it is until its own trainee answers it, which is logged. Until then no request of hers is recorded in that plant, so she isn't cleared there.
 - A trainee changes only an open plant where she has a job. She can't change its drawing, which switches are stuck or welded, or what anyone was given to repair.
-- A job never becomes cleared or refused without a new recorded request. Each is filed under the trainee who asked, with her conveyor, the plant as it stood, the welds that she had found, and the right answer and reasons. That answer is the one that her job was given.
+- A job never becomes cleared or refused without a new recorded request. Each is filed under the trainee who asked, with her conveyor, the drawing, switches and locks as they stood, the welds that she had found, and the right answer and reasons. That answer is the one that her job was given.
 - A recorded request or log entry is never changed or removed, and a plant is never deleted.
 - Nobody adds more than 500 requests to the records in a day.
 
 It's proved from these that nothing another trainee may do can make one of her paths live.
 
-**The server doesn't keep those rules by refusing a trainee** (src/work.stet, src/requests.stet). In an open plant where she has a job, and until she reaches a daily limit, which never stops her from unlocking or handing back:
+**The server lets a trainee do her job** (src/work.stet, src/requests.stet), in any open plant where she has one. A daily limit can stop her turning, locking, testing or asking, but never unlocking or handing back. Apart from that:
 - She can turn any switch that isn't stuck, except to turn on one that's locked. If it's stuck she's told so, and only that one is marked as found.
 - She can hang a lock on any switch that's off and doesn't have hers, and can remove any of her own unless she's cleared.
 - She can test until her repair is finished, even with a warning. Her reply and the log have the true reading, which takes the place of her earlier one.
 - A request for her conveyor is answered unless she's already cleared, has finished or has a warning there. She's cleared exactly when no path is live and her reading is "Dead". The search for a path always ends.
-- Each answered call adds exactly one record, even for a second refusal. Her reply, her job and that record have the same answer.
+- Each answered request adds exactly one record, even for a second refusal. Her reply, her job and that record have the same answer.
 - Once she's cleared, she can finish or hand the clearance back.
 - She moves no switch but the one that she turns, and her job's view has exactly the stuck switches that have been found, and the welds that she has found on this job.
 
 **She can always see and answer her warnings** (src/warnings.stet), whatever has become of the plant or her job. Her list has one for each plant where she's warned, and no other. An answer is never refused, and changes no job, lock or switch. If it's for the warning that she has now, it ends that one and is logged once, and otherwise it does nothing.
 
-**The trace agrees with the answer** (share/tracing.stet). Its list of routes and the parts that it marks are empty exactly when no path is live. Each listed route is a live path. Every live path that doesn't double back is marked, as far as the first source that it meets. The parts that it finds to have power are just those that a source reaches without crossing a switch that's off.
+**The trace and the advice go by the faults that their screen shows,** so the next two rules hold only as far as that screen knows. A weld that she hasn't found can make her trace say that no source reaches a conveyor that's running. It can also make her advice name a switch that wouldn't have done, and so can a stuck switch that nobody has tried. Her test and her clearance always go by the real welds.
 
-**The advice would have done** (share/advice.stet), going by the stuck and welded switches that its screen shows. A fault that she hasn't found can make it wrong, as NOTES.md explains.
+**The trace misses no live path** (share/tracing.stet).
+- It lists no route and marks no part exactly when no path is live. Each route that it lists is live.
+- It marks every live path that doesn't double back, as far as the first source that it meets.
+- A part has power just when a source reaches it without crossing a switch that's off.
+
+**The advice would have done** (share/advice.stet).
 - If her own locks isolate her conveyor, so would locking off just the switches that it names.
-- None of those is welded or stuck on. Each is the first usable switch on some path from her conveyor, and a source can get to each without crossing another of them.
-- It names just the conveyors that have no power, but would have with those switches off and her others on, while stuck switches stay put.
+- None of those is welded or stuck on, and none could be left out. Each is the first usable switch on some path from her conveyor.
+- It names just the conveyors that have no power, but would have with those switches off and her other locked switches on, while stuck switches stay put.
 - So it never names her own conveyor while that's isolated, and names none if she has locked off only those switches.
 
-**A refusal or a withdrawal shows her the welds that explain it** (src/clearance.stet, src/secrecy.stet). The function that finds them adds exactly those that have her lock and are marked on the true trace. With them, her diagram has just the live paths that the real plant has. Giving out a job, even the same one again, leaves it with no reading and no welds.
+**The search for welds finds those that explain a refusal or a withdrawal** (src/clearance.stet, src/secrecy.stet). It finds exactly the ones that have her lock and are on the real plant's trace. With those shown, her diagram has just the paths that are really live at that moment. That every refusal, and every withdrawal by rewiring, makes this search is only tested.
+
+**A new job starts with no reading and no found welds** (src/clearance.stet), even if it's the same job again.
 
 **Secrets** (src/secrecy.stet, src/access.stet):
 - An untried stuck switch makes no difference to her job's view, her requests, her warnings, a replay or the log. Nor does it change the reply to any of her seven actions, or the words that turn one away, unless she tries to move that very switch.
@@ -64,7 +71,7 @@ It's proved from these that nothing another trainee may do can make one of her p
 ### Where the proofs stop
 - They trust Stet's store, and that sign-in gives the right user and role. They don't cover a call that panics, or how long one takes.
 - They end at the values that the server returns and that the trace works out. Sending and drawing those is only tested.
-- The first three secrets are proved export by export, so a new export isn't covered until it's added to src/secrecy.stet.
+- The first three secrets are proved of one reply at a time, and not of what a call saves for later. A new export isn't covered until it's added to src/secrecy.stet.
 - The store's rules can't tell which call made a change. So they would let a new call of a trainee's turn a switch, give her a true reading or end her warning, if it logged that, or show her a weld under her lock that's on no live path. They would also let an instructor's save a cable to a missing part. No call does that today, but it isn't proved.
 - They cover this build's changes, and not the rows that another release saved.
 
@@ -78,7 +85,7 @@ It's proved from these that nothing another trainee may do can make one of her p
 ## What's only tested
 - The page, including that a warning is on every screen, the question before closing, and "Clearance can't be confirmed", which is tried with generated outages. Also that the trace marks nothing but live paths and lists the shortest routes, for which it's compared with a slow model that lists every path in generated plants. That she finds no weld off a live path rests on that comparison.
 - When advice is shown, which plant and faults each screen gives it, its words and their order. The page works it out from what it has already been sent, and makes no call for it. It's also compared with a slow model.
-- The warnings that a job can't be isolated, and that a replay and a copy have the right welds.
+- The warnings that a job can't be isolated, that a replay and a copy have the right welds, and that a replay has every stuck switch that had been found.
 - That cables have lanes of their own and hop where they cross, which is tried on generated drawings, what's in the first screenful, and that a phone scrolls to a picked switch's controls.
 - That an instructor's valid changes are accepted, and that she's shown every lock, weld, reading, request and unanswered warning, and each namesake's address.
 - That a request or a test which the network repeats is recorded once, which sources a refusal's record names, and the words for its reasons.
