@@ -30,6 +30,7 @@
 18. A trainee is never shown a welded switch that she hasn't found herself. Only a test's reading may hint at it.
 19. Advice changes no answer, clearance, lock, switch or record.
 20. A trainee is given advice only on a clearance that she has been granted.
+21. A trainee whose clearance is withdrawn sees "Stop work" without scrolling, whatever anyone has typed.
 
 ## Other rules
 - Power runs either way along a cable, and through panels and other conveyors. A backup feed always counts as a source.
@@ -43,6 +44,8 @@
 - Nobody cuts off another's lock or hands back her clearance, even if she has gone home.
 - An instructor may rewire a plant while someone is cleared. If that opens a path to her conveyor, the same change withdraws her clearance.
 - Each withdrawal is logged, and puts a "Stop work" warning at the top of her every screen. It gives the reason, and the names that the plant and the conveyor had then. Her job's screen gives the reason too.
+- A warning stays in view as she scrolls. A new one is brought into view if others fill their box, or she has zoomed in.
+- No text that anyone enters widens a screen, from 320 px up. A long word breaks, and a long name in the header is cut short.
 - A warning stays until she presses "I've stopped work", whatever becomes of the plant or her job, and it holds up no instructor. The plant's page lists who hasn't pressed it.
 - Pressing it is logged once, and changes no job, lock or switch. Until then her requests in that plant are turned away, and aren't recorded.
 - Within a minute of losing the server, her page says "Clearance can't be confirmed" in place of saying that she's cleared, until it has caught up. The clearance itself is unchanged, and so is her table of past requests. A screen that opens on a clearance says that it's checking until the server has confirmed it.

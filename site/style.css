@@ -12,6 +12,12 @@
   --other: #596579;
 }
 
+/* A page that's wider than a phone can be scrolled away from "Stop work". So any word may break,
+   except in a table, which scrolls by itself, and whatever still doesn't fit is cut off. */
+body { overflow-wrap: anywhere }
+table { overflow-wrap: normal }
+.shell { overflow-x: clip }
+
 /* The frame */
 .shell > header { border-bottom: 4px solid; border-image: repeating-linear-gradient(-45deg, var(--hazard) 0 10px, #1c1917 10px 20px) 4 }
 .shell > main.flow { max-width: 88rem }
@@ -19,11 +25,12 @@
 .emblem { display: inline-grid; place-items: center; width: 1.9em; height: 1.9em; border-radius: .4em; background: var(--hazard); color: #1c1917 }
 .emblem svg { width: 1.15em; height: 1.15em }
 .account { --gap: .5rem; color: inherit; text-decoration: none }
+.account .wide-only { max-width: 20rem; overflow: hidden; text-overflow: ellipsis; white-space: nowrap }
 .short-form { max-width: 28rem }
 
 /* A grid of cards, each of which is one link. */
 .tiles { display: grid; grid-template-columns: repeat(auto-fill, minmax(min(19rem, 100%), 1fr)); gap: 1rem; padding: 0; list-style: none }
-.tile { position: relative; display: grid; gap: .5rem; align-content: start; margin: 0; overflow-wrap: anywhere }
+.tile { position: relative; display: grid; gap: .5rem; align-content: start; margin: 0 }
 .tile p { margin: 0 }
 .thumbnail { container-type: size; aspect-ratio: 12 / 7; overflow: hidden; border-radius: var(--radius); background: var(--muted) }
 .tile:hover { border-color: var(--foreground) }
@@ -52,7 +59,7 @@
   .workspace > aside { grid-area: 1 / 2 / 3 }
 }
 .workspace h2 { margin-bottom: 0; font-size: 1.05rem }
-.workspace .card { --gap: .75rem; padding: 1rem; overflow-wrap: anywhere }
+.workspace .card { --gap: .75rem; padding: 1rem }
 
 .switch-card select { width: 100%; font-weight: 600 }
 .switch-card .row { --gap: .5rem }
@@ -95,18 +102,19 @@ main:has(.permit) > .workspace { margin-top: .75rem; row-gap: .75rem }
   .permit .own-locks { grid-area: 2 / 1 }
 }
 
-.advice { color: var(--foreground); overflow-wrap: anywhere }
+.advice { color: var(--foreground) }
 .reasons { display: inline-flex; flex-wrap: wrap; gap: .25rem }
 .reasons strong { padding-inline: .4rem; border: 1px solid var(--live); border-radius: 4px; font-weight: 600; white-space: nowrap }
 
-/* Her warnings stay in sight as she scrolls, and several still leave room for the screen. */
+/* Her warnings stay in sight as she scrolls, and several still leave room for the screen. Long names
+   scroll by themselves, so that they can't push a heading or a button out of sight. */
 .stop-work { position: sticky; top: 0; z-index: 50; max-height: 50dvh; overflow-y: auto; background: #b91c1c; color: white }
 .stop-work > .row { --gap: .5rem 1rem; max-width: 88rem; margin-inline: auto; padding: .75rem 1rem }
 .stop-work > .row + .row { border-top: 1px solid #fff6 }
-.stop-work h2 { display: flex; gap: .5rem; align-items: center; margin: 0; color: inherit; font-size: 1.25rem }
-.stop-work p { flex: 1 1 18rem; max-width: none; margin: 0; overflow-wrap: anywhere }
+.stop-work h2 { display: flex; gap: .5rem; align-items: center; margin: 0; color: inherit; font-size: 1.25rem; scroll-margin-top: 1rem }
+.stop-work p { flex: 1 1 18rem; max-width: none; max-height: 25dvh; margin: 0; overflow: hidden auto }
 .stop-work button { background: white; color: #1c1917 }
-.unanswered { display: block; overflow-wrap: anywhere }
+.unanswered { display: block }
 .unanswered ul { margin: .25rem 0 0 }
 
 /* Drawing */

@@ -142,6 +142,14 @@ test "no text that anyone enters widens a screen" with scenarios, test_tabs {
       (instructor, plant, ["More", "Rename"]),
       (instructor, plant, ["More", "Close to trainees"]),
       (instructor, "{plant}?tab=locks", []),
+      (
+        instructor,
+        "{plant}?tab=locks",
+        [
+          css("button", text: "Whose lock"),
+          css("[popover] label, [role^=menuitem]", showing: "www"),
+        ],
+      ),
       (instructor, "{plant}?tab=requests", []),
       (instructor, "{plant}?tab=activity", []),
       (instructor, "{plant}/design", [card(:bus_a), "Remove this part"]),
