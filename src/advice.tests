@@ -9,7 +9,7 @@ import ./history
 import ./main { play }
 import ./people { id_of }
 import ./plants
-import ./requests { test_and_ask }
+import ./requests { test_and_ask, testing }
 import ./sample { QuarryPart }
 import ./warnings { join_battery }
 import ./work { click_each, is_above, lock_off, open_job }
@@ -158,6 +158,22 @@ test "her advice doesn't give away a fault that she hasn't found" with scenarios
     // The instructor knows that she could have done no better.
     office = quarry.watch()
     expect office.texts(css(".crew-row .badge")) == ["Cleared"] and advice_on(office).is_empty()
+  })
+}
+
+test "her advice doesn't vouch for a switch that she has just seen fail" with scenarios, test_tabs {
+  play(() => {
+    (quarry, is_welded) = (loaded_quarry(), each(true, false))
+    ann = quarry.trainee("ann", :crusher_belt)
+    if is_welded { quarry.weld(:crusher_isolator) }
+    lock_off(ann, quarry, [:crusher_isolator])
+    expect ann.send(testing(quarry, :crusher_belt)) == if is_welded { :live } else { :dead }
+    lock_off(ann, quarry, blackout)
+    expect test_and_ask(ann, quarry, :crusher_belt)
+
+    hers = "Stopped needlessly: {all_four}. "
+      + "Locking off Crusher isolator would have done, barring a hidden fault."
+    expect advice_on(open_job(ann, quarry)) == [hers] and replayed(ann, quarry, 1) == [hers]
   })
 }
 

@@ -246,6 +246,34 @@ test "her test catches a weld that her diagram hides, and another lock gets her 
   })
 }
 
+test "her trace says only that no path looks live, whether or not her switch is welded"
+    with scenarios, test_tabs {
+  play(() => {
+    (quarry, is_welded) = (loaded_quarry(), each(true, false))
+    ann = quarry.trainee("ann", :crusher_belt)
+    if is_welded { quarry.weld(:feeder_1) }
+    expect not test_and_ask(ann, quarry, :crusher_belt)
+    lock_off(ann, quarry, [:feeder_1])
+    tab = open_job(ann, quarry)
+    expect tab.is_visible("No path to Crusher belt looks live")
+    expect tab.is_visible("No path looks live now. Test for dead, and ask again before you start.")
+
+    office = quarry.watch()
+    office.click("Trace ann's live paths")
+    expect office.is_visible("No source can reach Crusher belt") == not is_welded
+    if is_welded { return }
+
+    tab.click("Test for dead")
+    expect tab.is_visible("No path looks live now. Ask again before you start.")
+    tab.click("Ask for clearance")
+    expect tab.is_visible(
+      "No source can reach your conveyor. Your locks stay on until you're done."
+    )
+    tab.click(css("a[href$='/2']"))
+    expect tab.is_visible("No source can reach Crusher belt")
+  })
+}
+
 test "a refusal shows her the weld, and only her, until she has a new job"
     with scenarios, test_tabs {
   play(() => {
