@@ -28,9 +28,13 @@ fn comes_to_say(tab: BrowserTab, words: Text) -> Bool {
   becomes_true(5s, () => advice_on(tab) == [words])
 }
 
+fn replay_address(quarry: Quarry, name: Str, number: Int) -> Text {
+  "/requests/{quarry.id}/{id_of(quarry.instructor, name)}/{number}"
+}
+
 // The advice in the replay of one of Ann's requests, which is the same for the instructor.
 fn replayed(ann: TestClient, quarry: Quarry, number: Int) -> List<Text> {
-  address = "/requests/{quarry.id}/{id_of(quarry.instructor, "ann")}/{number}"
+  address = replay_address(quarry, "ann", number)
   (hers, his) = (ann.open_tab(address), quarry.instructor.open_tab(address))
   expect hers.has_text(css("h1"), "ann's request") and advice_on(his) == advice_on(hers)
   advice_on(hers)
@@ -264,5 +268,47 @@ test "on a phone, her job opens with all of the advice and her next step in view
     expect advice_on(tab) == [line(all_four, "Crusher isolator")]
     expect is_above(tab, css(".advice"), links) and is_above(tab, "I've finished the repair", links)
     expect not tab.overflows_horizontally(css("html"))
+  })
+}
+
+// ## What her screen vouches for
+
+// Whether the instructor's plant, with all its faults, has a path to her conveyor around these.
+fn is_really_fed(quarry: Quarry, conveyor: QuarryPart, switches: [QuarryPart]) -> Bool {
+  floor = quarry.instructor.send(Server.plants.one(quarry.id)).floor
+  sound = switches.map(switch => switch.id()).filter(id => floor.lockable().has(id))
+  floor.circuit.reaches_source(conveyor.id(), sound)
+}
+
+// The sentences on the screen that have these words, and don't own to a doubt.
+fn flat_statements(tab: BrowserTab, words: [Str]) -> List<Text> {
+  tab.texts(css("main h2, main p"))
+    .flat_map(text => text.split('.').list().map(sentence => Text(sentence)))
+    .filter(sentence => words.any(word => sentence.contains(word)))
+    .filter(sentence => not (sentence.contains("looks") or sentence.contains("barring")))
+}
+
+test "whichever switch is welded, what her screen says flatly is true of the real plant"
+    with scenarios, test_tabs {
+  set_time_limit(5m)
+  play(() => {
+    (conveyor, nearest) = each(
+      (QuarryPart.crusher_belt, List<QuarryPart>() + [:crusher_isolator]),
+      (:screen_belt, [:feeder_2, :changeover]),
+      (:loadout_belt, [:feeder_4, :battery_switch]),
+    )
+    (quarry, faulty) = (loaded_quarry(), each(QuarryPart.all.filter(it => it.kind is :switch)))
+    quarry.weld(faulty)
+    ann = quarry.trainee("ann", conveyor)
+    expect not test_and_ask(ann, quarry, conveyor)
+    lock_off(ann, quarry, nearest)
+    is_fed = is_really_fed(quarry, conveyor, nearest)
+    expect not is_fed or flat_statements(open_job(ann, quarry), ["No source", "No path"]).is_empty()
+
+    lock_off(ann, quarry, blackout.filter(it => not nearest.has(it)))
+    if not test_and_ask(ann, quarry, conveyor) { return }
+    for tab in [open_job(ann, quarry), ann.open_tab(replay_address(quarry, "ann", 2))] {
+      expect not is_fed or flat_statements(tab, ["would have done"]).is_empty()
+    }
   })
 }
