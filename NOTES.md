@@ -1,8 +1,5 @@
 # Notes
 
-## Open questions
-- Should advice pass over a stuck or welded switch that she doesn't know of? The ticket says to pass over any, but that would give it away, against rules 9 and 18. So her advice takes it to be sound, and may say that locking it off would have done. The crew list goes by the real faults, so it can then name other conveyors than her card does.
-
 ## Who may see and do what
 - **A visitor** can sign in, or join as a trainee.
 - **A trainee** sees only the plants where she has a job. There she sees the diagram, everyone's locks, and who is repairing what. She turns switches, hangs and removes her own locks, tests her conveyor for dead, asks for her own clearance and answers her own "Stop work" warnings.
@@ -40,6 +37,7 @@
 - She's cleared exactly when no path is live and she has a "Dead" that hasn't lapsed. A refusal is recorded with "A path is live", "Not tested dead" or both, which her card, the lists of requests and the replay give.
 - A request from before there were tests never says "Not tested dead", and whoever was cleared then stays cleared.
 - A trainee is shown her live paths only after a refusal or a withdrawal. The trace then follows her changes until she's cleared, and she always has to ask again.
+- A weld may be hidden from her, so with no live path her job's screen says only "No path to Crusher belt looks live" and "No path looks live now.", fault or no fault. A clearance, the instructor's trace and a replay say that no source can reach it.
 - While she's cleared, none of her locks in that plant comes off. She finishes the repair or hands the clearance back first.
 - Nobody cuts off another's lock or hands back her clearance, even if she has gone home.
 - An instructor may rewire a plant while someone is cleared. If that opens a path to her conveyor, the same change withdraws her clearance.
@@ -49,11 +47,11 @@
 - A warning stays until she presses "I've stopped work", whatever becomes of the plant or her job, and it holds up no instructor. The plant's page lists who hasn't pressed it.
 - Pressing it is logged once, and changes no job, lock or switch. Until then her requests in that plant are turned away, and aren't recorded.
 - Within a minute of losing the server, her page says "Clearance can't be confirmed" in place of saying that she's cleared, until it has caught up. The clearance itself is unchanged, and so is her table of past requests. A screen that opens on a clearance says that it's checking until the server has confirmed it.
-- While her card says that she's cleared, it has a line of advice that follows the plant: "Stopped needlessly: Loadout belt, Stacker belt. Locking off Crusher isolator would have done." If there's no switch to name, the second sentence is "No lock was needed." If there's no conveyor to name, the whole line is "Nothing is stopped needlessly."
+- While her card says that she's cleared, it has a line of advice that follows the plant: "Stopped needlessly: Loadout belt, Stacker belt. Locking off Crusher isolator would have done, barring a hidden fault." If there's no switch to name, the second sentence is "No lock was needed." If there's no conveyor to name, the whole line is "Nothing is stopped needlessly."
 - The switches that would have done are the nearest ones. They're the first in each direction from her conveyor that isn't welded or stuck on, less each that the others make unnecessary.
 - Another conveyor is stopped needlessly if it has no power now, but would have with the nearest switches off and her other locked switches on, whoever else has locked those. A stuck switch, and every other switch, stays as it is.
 - While she's cleared, the crew list names the conveyors that she has stopped needlessly, if there are any. The replay of a granted request, however old, has the whole line for the plant as it stood. A refused one's has none.
-- Advice goes by the stuck and welded switches that its screen shows. So her card and a replay go by those that she knew of, and the crew list by them all.
+- Advice goes by the stuck and welded switches that its screen shows. So her card and a replay go by those that she knew of, and the crew list by them all. The two can then name different conveyors.
 - Advice lists names in the reader's alphabetical order, whatever their case, and Feeder 2 comes before Feeder 10.
 - Where a switch's controls are below the diagram, as on a phone, her job's screen scrolls to them when she picks a switch on the diagram.
 - A switch sticks where it is. One that's stuck off can still be locked. Once a trainee has tried it, everyone in the plant sees that it's stuck.

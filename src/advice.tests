@@ -19,7 +19,7 @@ const all_four = "Loadout belt, Return belt, Screen belt, Stacker belt"
 const nothing_needless = "Nothing is stopped needlessly."
 
 fn line(conveyors: Str, switches: Str) -> Text {
-  "Stopped needlessly: {conveyors}. Locking off {switches} would have done."
+  "Stopped needlessly: {conveyors}. Locking off {switches} would have done, barring a hidden fault."
 }
 
 fn advice_on(tab: BrowserTab) -> List<Text> { tab.texts(css(".advice")) }
@@ -61,7 +61,7 @@ test "a blackout gets her advice, from when she's cleared until she has finished
     tab.click("Ask for clearance")
     expect advice_on(tab) == [
       "Stopped needlessly: Loadout belt, Return belt, Screen belt, Stacker belt. "
-        + "Locking off Crusher isolator would have done.",
+        + "Locking off Crusher isolator would have done, barring a hidden fault.",
     ]
     expect comes_to_say(office, "Stopped needlessly: {all_four}.")
 

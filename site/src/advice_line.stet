@@ -15,7 +15,7 @@ pub view AdviceLine(floor: Floor, conveyor_id: Int, trainee_id: Text) {
       if @nearest.is_empty() {
         "No lock was needed."
       } else {
-        "Locking off {listed(floor, @nearest)} would have done."
+        "Locking off {listed(floor, @nearest)} would have done, barring a hidden fault."
       }
     }
   </p>

@@ -149,8 +149,8 @@ view WhatIsLeft(mine: JobView) {
   <p>
     if mine.floor.known_circuit().is_isolated(mine.job.conveyor_id, mine.trainee_id) {
       match mine.job.reading {
-        none => "No path is live now. Test for dead, and ask again before you start."
-        some(:dead) => "No path is live now. Ask again before you start."
+        none => "No path looks live now. Test for dead, and ask again before you start."
+        some(:dead) => "No path looks live now. Ask again before you start."
         some(
           :live
         ) => "No path looks live now, but your test found power. Find out why, and test again."

@@ -3,13 +3,16 @@ import ../../share/floor { Floor }
 import ../../share/tracing
 import ./diagram { Focus }
 
-pub view LiveRoutes(floor: Floor, focus: Focus) {
+// `is_hedged` is for a trainee who may act on this, and whose floor may be hiding a weld.
+pub view LiveRoutes(floor: Floor, focus: Focus, is_hedged: Bool = false) {
   live drawing = floor.circuit.layout
   live routes = tracing.live_routes(floor.known_circuit(), focus.conveyor_id, focus.trainee_id)
   live conveyor = @drawing.name_of(focus.conveyor_id)
 
   <section class="card stack" aria-label="Live paths">
-    if @routes.is_empty() {
+    if @routes.is_empty() and is_hedged {
+      <h2 class="success">"No path to {@conveyor} looks live"</h2>
+    } else if @routes.is_empty() {
       <h2 class="success">"No source can reach {@conveyor}"</h2>
     } else {
       <h2 class="danger">
