@@ -2,6 +2,7 @@ import test_tabs { BrowserTab, css, role }
 import server/scenarios { becomes_true, wait }
 import ../share/paths { Cable }
 import ./account { signed_in }
+import ./exercise { Quarry, loaded_quarry }
 import ./main { play }
 import ./plants
 
@@ -166,5 +167,37 @@ test "each stroke does what its tool says, however slow the saves are" (
     saved = admin.send(Server.plants.list())[0].floor.circuit.layout
     expect saved.parts.values().map(part => (part.kind, part.spot)) == parts
     expect saved.cables == cables
+  })
+}
+
+// ## The search in "Cables to"
+
+fn cables_in(quarry: Quarry) -> List<Cable> {
+  quarry.instructor.send(Server.plants.one(quarry.id)).floor.circuit.layout.cables
+}
+
+// He has picked Loadout belt, and typed this in its search.
+fn searching(quarry: Quarry, text: Str) -> BrowserTab {
+  tab = quarry.instructor.open_tab("/plants/{quarry.id}/design")
+  tab.click("Running Loadout belt")
+  tab.type("Cables to", text)
+  tab
+}
+
+const question = "dialog[open]"
+
+test "Backspace in the search removes no cable, but its button does" with scenarios, test_tabs {
+  play(() => {
+    quarry = loaded_quarry()
+    tab = searching(quarry, "bus")
+    for _ in 0..6 {
+      tab.press_in("Cables to", "backspace")
+      if tab.is_visible(css(question)) { tab.click("Cancel") }
+    }
+
+    expect cables_in(quarry).size == 22
+    tab.click("Remove Battery switch")
+    expect cables_in(quarry).size == 21
+    expect not tab.is_visible(role(:img, "Cable from Loadout belt to Battery switch"))
   })
 }
