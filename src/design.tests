@@ -5,6 +5,7 @@ import ./account { signed_in }
 import ./exercise { Quarry, loaded_quarry }
 import ./main { play }
 import ./plants
+import ./sample { QuarryPart }
 
 // Adds a plant with a supply, a switch and a conveyor in a row.
 fn draw_a_line(tab: BrowserTab) {
@@ -199,5 +200,52 @@ test "Backspace in the search removes no cable, but its button does" with scenar
     tab.click("Remove Battery switch")
     expect cables_in(quarry).size == 21
     expect not tab.is_visible(role(:img, "Cable from Loadout belt to Battery switch"))
+  })
+}
+
+table Key    | pressed: Str {
+  backspace  | "backspace"
+  delete     | "delete"
+  word_back  | "ctrl+backspace"
+  left       | "left"
+  right      | "right"
+  home       | "home"
+  select_all | "ctrl+a"
+  escape     | "escape"
+  letter     | "b"
+  space      | "space"
+}
+
+type Presses = Int where 1 <= it <= 4
+
+test "whatever he presses in the search, only a cable that he has confirmed by name is removed" (
+  steps: [(Key, Presses, Bool); 6],
+  is_slow: Bool,
+) with scenarios, test_tabs {
+  set_time_limit(5m)
+  play(() => {
+    quarry = loaded_quarry()
+    (tab, belt) = (searching(quarry, "bu"), QuarryPart.loadout_belt)
+    var cables = cables_in(quarry)
+    if is_slow { tab.set_network(:late_request(1s), optional: true) }
+    for (key, count, is_confirming) in steps {
+      tab.focus("Cables to")
+      for _ in 0..count { tab.press(key.pressed) }
+
+      // He may be one Backspace too many from wherever that has left him.
+      tab.press("backspace")
+      if not tab.is_visible(css(question)) { continue }
+      [named] = [QuarryPart.feeder_4, :battery_switch].filter(part => {
+        tab.has_text(css(question), "{belt.label} and {part.label}")
+      }) else panic("the question names no cable")
+
+      tab.click(if is_confirming { "Remove" } else { "Cancel" })
+      if is_confirming {
+        cables.retain(cable => not cable.joins(belt.id(), named.id()))
+      }
+    }
+
+    wait(10s)
+    expect cables_in(quarry) == cables
   })
 }
