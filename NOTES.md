@@ -62,6 +62,7 @@
 - A trainee has one job in a plant at a time, and several may share a conveyor. A new job replaces her old one and leaves her locks, but isn't given while she's cleared.
 - An invitation isn't removed while a job names it.
 - Of the others' jobs, a trainee sees only the unfinished ones: who, which conveyor, and whether they're cleared.
+- In "Cables to", a click on a cable's × removes it at once. A key removes one only after a question that names both of its ends.
 - A plant has up to 12 by 10 parts, each with a name of its own, and up to 200 cables. Case, extra spaces and invisible characters don't make a name different.
 - The lists of requests and a replay give the reasons for a refusal as they were at that answer, and so does her card until she asks again.
 - On the diagram, each cable has a lane of its own, and a gap between parts widens to fit its lanes. Where two cables cross, one hops over the other.

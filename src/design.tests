@@ -197,55 +197,54 @@ test "Backspace in the search removes no cable, but its button does" with scenar
     }
 
     expect cables_in(quarry).size == 22
-    tab.click("Remove Battery switch")
+    tab.click("Remove: Battery switch")
     expect cables_in(quarry).size == 21
     expect not tab.is_visible(role(:img, "Cable from Loadout belt to Battery switch"))
   })
 }
 
-table Key    | pressed: Str {
-  backspace  | "backspace"
-  delete     | "delete"
-  word_back  | "ctrl+backspace"
-  left       | "left"
-  right      | "right"
-  home       | "home"
-  select_all | "ctrl+a"
-  escape     | "escape"
-  letter     | "b"
-  space      | "space"
-}
-
-type Presses = Int where 1 <= it <= 4
-
-test "whatever he presses in the search, only a cable that he has confirmed by name is removed" (
-  steps: [(Key, Presses, Bool); 6],
-  is_slow: Bool,
-) with scenarios, test_tabs {
-  set_time_limit(5m)
+test "a key removes no cable unasked, even once Left has strayed onto a chip"
+    with scenarios, test_tabs {
   play(() => {
     quarry = loaded_quarry()
-    (tab, belt) = (searching(quarry, "bu"), QuarryPart.loadout_belt)
+    tab = searching(quarry, "")
+    for key in ["left", each("space", "enter", "delete")] { tab.press(key) }
+    expect becomes_true(1s, () => tab.has_text(css(question), "Loadout belt and Battery switch"))
+    expect tab.is_focused("Cancel") and cables_in(quarry).size == 22
+    tab.click("Remove")
+    expect cables_in(quarry).size == 21
+  })
+}
+
+const editing_keys: List<Text> = [
+  "backspace", "delete", "ctrl+backspace", "left", "right", "home", "ctrl+a", "escape", "b",
+]
+
+test "whatever he presses in the search, only a cable that he has confirmed by name is removed"
+    with scenarios, test_tabs {
+  set_time_limit(5m)
+  play(() => {
+    (quarry, belt) = (loaded_quarry(), QuarryPart.loadout_belt)
+    (tab, first) = (searching(quarry, ""), each(editing_keys))
     var cables = cables_in(quarry)
-    if is_slow { tab.set_network(:late_request(1s), optional: true) }
-    for (key, count, is_confirming) in steps {
-      tab.focus("Cables to")
-      for _ in 0..count { tab.press(key.pressed) }
+    if each(false, true) { tab.set_network(:late_request(1s), optional: true) }
+    for is_confirming in [false, true] {
+      for second in editing_keys {
+        tab.type("Cables to", "b")
+        for key in [first, first, second, "backspace"] { tab.press(key) }
+        if not becomes_true(100ms, () => tab.is_visible(css(question))) { continue }
+        [named] = [QuarryPart.feeder_4, :battery_switch].filter(part => {
+          tab.has_text(css(question), "{belt.label} and {part.label}")
+        }) else panic("the question names no cable")
 
-      // He may be one Backspace too many from wherever that has left him.
-      tab.press("backspace")
-      if not tab.is_visible(css(question)) { continue }
-      [named] = [QuarryPart.feeder_4, :battery_switch].filter(part => {
-        tab.has_text(css(question), "{belt.label} and {part.label}")
-      }) else panic("the question names no cable")
-
-      tab.click(if is_confirming { "Remove" } else { "Cancel" })
-      if is_confirming {
-        cables.retain(cable => not cable.joins(belt.id(), named.id()))
+        tab.click(if is_confirming { "Remove" } else { "Cancel" })
+        if is_confirming {
+          cables.retain(cable => not cable.joins(belt.id(), named.id()))
+        }
       }
-    }
 
-    wait(10s)
-    expect cables_in(quarry) == cables
+      wait(20s)
+      expect cables_in(quarry) == cables
+    }
   })
 }

@@ -46,21 +46,35 @@ pub view PartEditor(plant_id: Text, id: Int, part: Part, drawing: Layout) {
 
 view JoinedParts(plant_id: Text, id: Int, drawing: Layout) {
   var search = ""
+  var was_clicked = false
   live others = drawing.parts.keys().filter(other => other != id)
   live joined = @others.filter(other => drawing.cables.any(cable => cable.joins(id, other)))
   live found = @others.filter(other => text_search.contains(drawing.name_of(other), @search))
 
+  // A click or a tap on a chip's × is plainly meant. A key may only have been for the search, where
+  // one Backspace too many drops a chip.
+  fn is_removal_meant(other: Int) -> Bool {
+    @was_clicked = false
+    await next_draw()  // A click has then bubbled up from the chip.
+    @was_clicked or await dialog.confirm(
+      "Remove the cable between {drawing.name_of(id)} and {drawing.name_of(other)}?",
+      accept: "Remove",
+      is_destructive: true,
+    )
+  }
+
+  // The page sends its saves in order, so a question needn't wait for one.
   action rewire(was: List<Int>, chosen: List<Option>) {
-    queue if running
+    overlap if running
 
     now = chosen.filter_map(option => option.value.to_int())
     for other in now.filter(it => not was.has(it)) { await Server.design.join(plant_id, id, other) }
     for other in was.filter(it => not now.has(it)) {
-      await Server.design.separate(plant_id, id, other)
+      if await is_removal_meant(other) { await Server.design.separate(plant_id, id, other) }
     }
   }
 
-  <div>
+  <div on.click={@was_clicked = event.click_count > 0}>
     <label for="joined">"Cables to"</label>
     <MultiSelect
       id="joined"
