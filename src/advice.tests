@@ -1,7 +1,7 @@
 // Scenes for the advice on a clearance, which the page works out with share/advice.stet.
-import calls { Edit }
+import calls { Edit, Seen }
 import test_tabs { BrowserTab, css }
-import server/scenarios { TestClient, becomes_true, wait }
+import server/scenarios { TestClient, becomes_true, kill, start, wait }
 import ../share/layout { PartName }
 import ./design
 import ./exercise { Quarry, loaded_quarry }
@@ -181,16 +181,65 @@ test "her advice doesn't vouch for a switch that she has just seen fail" with sc
   })
 }
 
-test "two trainees who share a blackout each get their own advice" with scenarios, test_tabs {
+test "two trainees who share a blackout aren't blamed for each other's conveyors"
+    with scenarios, test_tabs {
   play(() => {
     quarry = loaded_quarry()
     ann = cleared(quarry, "ann", :crusher_belt, blackout)
     bo = cleared(quarry, "bo", :stacker_belt, blackout)
-    bos_four = "Crusher belt, Loadout belt, Return belt, Screen belt"
-    expect advice_on(open_job(ann, quarry)) == [line(all_four, "Crusher isolator")]
-    expect advice_on(open_job(bo, quarry)) == [line(bos_four, "Changeover, Feeder 3")]
-    expect advice_on(quarry.watch())
-      == ["Stopped needlessly: {all_four}.", "Stopped needlessly: {bos_four}."]
+    three = "Loadout belt, Return belt, Screen belt"
+    expect advice_on(open_job(ann, quarry)) == [line(three, "Crusher isolator")]
+    for tab in [open_job(bo, quarry), bo.open_tab(replay_address(quarry, "bo", 1))] {
+      expect advice_on(tab) == [line(three, "Changeover, Feeder 3")]
+    }
+
+    expect advice_on(quarry.watch()) == List.filled(2, "Stopped needlessly: {three}.")
+    expect replayed(ann, quarry, 1) == [line(all_four, "Crusher isolator")]
+  })
+}
+
+fn hand_back(trainee: TestClient, quarry: Quarry, conveyor: QuarryPart) {
+  trainee.send(Server.requests.hand_back(quarry.id, Seen.of(conveyor.id()), false))
+}
+
+test "she's blamed for Bo's conveyor only once he has handed it back" with scenarios, test_tabs {
+  play(() => {
+    quarry = loaded_quarry()
+    bo = cleared(quarry, "bo", :stacker_belt, [:feeder_3, :changeover])
+    ann = cleared(quarry, "ann", :crusher_belt, [:crusher_isolator, :changeover])
+    (tab, office) = (open_job(ann, quarry), quarry.watch())
+    expect advice_on(tab) == [nothing_needless] and advice_on(office).is_empty()
+
+    hand_back(bo, quarry, :stacker_belt)
+    expect comes_to_say(tab, line("Stacker belt", "Crusher isolator"))
+    expect comes_to_say(office, "Stopped needlessly: Stacker belt.")
+    expect replayed(ann, quarry, 1) == [nothing_needless]
+  })
+}
+
+test "a switch that she turned off counts against her, until someone moves it"
+    with scenarios, test_tabs {
+  play(() => {
+    (quarry, breaker) = (loaded_quarry(), QuarryPart.main_breaker.id())
+    (ann, bo) = (quarry.trainee("ann", :crusher_belt), quarry.trainee("bo", :stacker_belt))
+    lock_off(ann, quarry, [:crusher_isolator])
+    click_each(open_job(ann, quarry), ["On Main breaker", "Turn off"])
+    expect test_and_ask(ann, quarry, :crusher_belt)
+    for _ in 0..2 {
+      expect advice_on(open_job(ann, quarry)) == [line(all_four, "Crusher isolator")]
+      expect advice_on(quarry.watch()) == ["Stopped needlessly: {all_four}."]
+      kill()
+      start([])
+    }
+
+    for is_on in [true, false] {
+      expect bo.send(Server.work.turn(quarry.id, breaker, is_on)) is :moved
+    }
+
+    expect advice_on(open_job(ann, quarry)) == [nothing_needless]
+    expect ann.send(Server.work.turn(quarry.id, breaker, false)) is :already_there
+    expect advice_on(open_job(ann, quarry)) == [nothing_needless]
+    expect replayed(ann, quarry, 1) == [line(all_four, "Crusher isolator")]
   })
 }
 
