@@ -66,26 +66,35 @@ fn is_fed(plant: Circuit, id: Int, cut: [Int]) -> Bool {
   joined_to(plant, id, cut).any(other => plant.layout.parts[other].kind is :mains | :backup)
 }
 
-// The ticket's words, for Ann on conveyor 0. Returns the nearest switches and the conveyors.
-fn model_advice(floor: Floor) -> (List<Int>, List<Int>) {
+// The tickets' words. `turned` are the switches that she turned off and nobody has moved since, and
+// others are cleared on `at_work`. Returns the nearest switches and the conveyors.
+pub fn model_advice(
+  floor: Floor,
+  belt: Int,
+  trainee_id: Str,
+  turned: [Int],
+  at_work: [Int],
+) -> (List<Int>, List<Int>) {
   Floor { circuit: plant, stuck, welded, .. } = floor
   switches = plant.layout.parts.filter((_, part) => part.kind is :switch).keys()
   of_use = switches.filter(id => not (welded.has(id) or (stuck.has(id) and not plant.off.has(id))))
-  var nearest = of_use.filter(id => joined_to(plant, 0, of_use.filter(it => it != id)).has(id))
+  var nearest = of_use.filter(id => joined_to(plant, belt, of_use.filter(it => it != id)).has(id))
   for id in copy nearest {
     others = nearest.filter(it => it != id)
-    if not is_fed(plant, 0, others) { nearest = others }
+    if not is_fed(plant, belt, others) { nearest = others }
   }
 
   off_now = switches.filter(id => plant.off.has(id) and not welded.has(id))
   off_then = switches.filter(id => {
-    is_hers = plant.locks.any(lock => lock.switch_id == id and lock.owner_id == "ann")
+    is_hers = turned.has(id)
+      or plant.locks.any(lock => lock.switch_id == id and lock.owner_id == trainee_id)
     nearest.has(id) or (off_now.has(id) and (stuck.has(id) or not is_hers))
   })
 
   stopped = plant.layout.parts.filter((id, part) => {
     part.kind is :conveyor
-      and id != 0
+      and id != belt
+      and not at_work.has(id)
       and not is_fed(plant, id, off_now)
       and is_fed(plant, id, off_then)
   })
@@ -124,7 +133,7 @@ fn expect_models_advice(floor: Floor) {
   // Only then could she be cleared.
   if not floor.can_be_isolated(0) { return }
   expect (nearest_switches(floor, 0).sorted(), stopped_needlessly(floor, 0, "ann").sorted())
-    == model_advice(floor)
+    == model_advice(floor, 0, "ann", [], [])
 }
 
 test "the advice is the model's, however the switches are set" (links: [Link; 7]) {

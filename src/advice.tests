@@ -16,19 +16,19 @@ import ./work { click_each, is_above, lock_off, open_job }
 
 const blackout: List<QuarryPart> = [:main_breaker, :standby_breaker, :battery_switch]
 const all_four = "Loadout belt, Return belt, Screen belt, Stacker belt"
-const nothing_needless = "Nothing is stopped needlessly."
+pub const nothing_needless = "Nothing is stopped needlessly."
 
-fn line(conveyors: Str, switches: Str) -> Text {
+pub fn line(conveyors: Str, switches: Str) -> Text {
   "Stopped needlessly: {conveyors}. Locking off {switches} would have done, barring a hidden fault."
 }
 
-fn advice_on(tab: BrowserTab) -> List<Text> { tab.texts(css(".advice")) }
+pub fn advice_on(tab: BrowserTab) -> List<Text> { tab.texts(css(".advice")) }
 
 fn comes_to_say(tab: BrowserTab, words: Text) -> Bool {
   becomes_true(5s, () => advice_on(tab) == [words])
 }
 
-fn replay_address(quarry: Quarry, name: Str, number: Int) -> Text {
+pub fn replay_address(quarry: Quarry, name: Str, number: Int) -> Text {
   "/requests/{quarry.id}/{id_of(quarry.instructor, name)}/{number}"
 }
 
@@ -41,7 +41,7 @@ fn replayed(ann: TestClient, quarry: Quarry, number: Int) -> List<Text> {
 }
 
 // Gives a new trainee a job, and has her cleared for it with these switches locked off.
-fn cleared(quarry: Quarry, name: Str, conveyor: QuarryPart, switches: [QuarryPart]) -> TestClient {
+pub fn cleared(quarry: Quarry, name: Str, conveyor: QuarryPart, switches: [QuarryPart]) -> TestClient {
   trainee = quarry.trainee(name, conveyor)
   lock_off(trainee, quarry, switches)
   expect test_and_ask(trainee, quarry, conveyor)
@@ -198,7 +198,7 @@ test "two trainees who share a blackout aren't blamed for each other's conveyors
   })
 }
 
-fn hand_back(trainee: TestClient, quarry: Quarry, conveyor: QuarryPart) {
+pub fn hand_back(trainee: TestClient, quarry: Quarry, conveyor: QuarryPart) {
   trainee.send(Server.requests.hand_back(quarry.id, Seen.of(conveyor.id()), false))
 }
 
