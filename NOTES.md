@@ -49,8 +49,9 @@
 - Within a minute of losing the server, her page says "Clearance can't be confirmed" in place of saying that she's cleared, until it has caught up. The clearance itself is unchanged, and so is her table of past requests. A screen that opens on a clearance says that it's checking until the server has confirmed it.
 - While her card says that she's cleared, it has a line of advice that follows the plant: "Stopped needlessly: Loadout belt, Stacker belt. Locking off Crusher isolator would have done, barring a hidden fault." If there's no switch to name, the second sentence is "No lock was needed." If there's no conveyor to name, the whole line is "Nothing is stopped needlessly."
 - The switches that would have done are the nearest ones. They're the first in each direction from her conveyor that isn't welded or stuck on, less each that the others make unnecessary.
-- Another conveyor is stopped needlessly if it has no power now, but would have with the nearest switches off and her other locked switches on, whoever else has locked those. A stuck switch, and every other switch, stays as it is.
-- While she's cleared, the crew list names the conveyors that she has stopped needlessly, if there are any. The replay of a granted request, however old, has the whole line for the plant as it stood. A refused one's has none.
+- Another conveyor is stopped needlessly if nobody is cleared on it and it has no power now, but would have with the nearest switches off and her other switches on, whoever else has locked those. A stuck switch, and every other switch, stays as it is.
+- Her switches are those that she has locked, and those that she turned off from her job's screen and that nobody has moved since, even on an earlier job in that plant. Turning off one that's already off doesn't count. Nor does a turn in the plant that this one was copied from, or one from before turns were kept. No other trainee is told who turned a switch.
+- While she's cleared, the crew list names the conveyors that she has stopped needlessly, if there are any. The replay of a granted request, however old, has the whole line for the plant, her turns and the others' clearances as they stood. One from before those were kept goes by her locks alone. A refused one's has none.
 - Advice goes by the stuck and welded switches that its screen shows. So her card and a replay go by those that she knew of, and the crew list by them all. The two can then name different conveyors.
 - Advice lists names in the reader's alphabetical order, whatever their case, and Feeder 2 comes before Feeder 10.
 - Where a switch's controls are below the diagram, as on a phone, her job's screen scrolls to them when she picks a switch on the diagram.

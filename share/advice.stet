@@ -71,7 +71,8 @@ fn is_beside(cables: [Cable], reached: Reached, id: Int) -> Bool {
   })
 }
 
-// The conveyors that have no power, but would have if she had locked off only the nearest switches.
+// The conveyors that have no power and that nobody is cleared on, but that would have power if she
+// had turned off only the nearest switches.
 pub fn stopped_needlessly(floor: Floor, conveyor_id: Int, trainee_id: Str) -> List<Int> {
   spec needed = nearest_switches(floor, conveyor_id)
   spec now = floor.known_circuit()
@@ -79,13 +80,16 @@ pub fn stopped_needlessly(floor: Floor, conveyor_id: Int, trainee_id: Str) -> Li
   claim every id: Int {
     result.has(id)
       == (floor.circuit.layout.has_kind(id, :conveyor)
+        and not floor.under_repair.has(id)
         and not now.is_fed(id, now.off.keys())
         and then.is_fed(id, then.off.keys()))
   }
 
-  // She's never blamed for her own conveyor, or for anything if she has locked only what it took.
+  // She's never blamed for her own conveyor, or for anything if she has cut only what it took.
   claim if now.is_isolated(conveyor_id, trainee_id) { not result.has(conveyor_id) }
-  claim if floor.circuit.locked_off_by(trainee_id).all(id => needed.has(id)) { result.is_empty() }
+  claim if floor.circuit.off.all(id => needed.has(id) or not is_hers(floor, trainee_id, id)) {
+    result.is_empty()
+  }
 
   nearest = nearest_switches(floor, conveyor_id)
   (actual, imagined) = (floor.known_circuit(), with_only(floor, trainee_id, nearest))
@@ -96,17 +100,24 @@ pub fn stopped_needlessly(floor: Floor, conveyor_id: Int, trainee_id: Str) -> Li
     blocking_more(floor.circuit, imagined, conveyor_id, nearest, imagined.off.keys())
   }
 
-  proof if floor.circuit.locked_off_by(trainee_id).all(id => nearest.has(id)) {
+  proof if floor.circuit.off.all(id => nearest.has(id) or not is_hers(floor, trainee_id, id)) {
     prove every id in could_run { powered.has(id) } by {
       blocking_more(actual, imagined, id, actual.off.keys(), imagined.off.keys())
     }
   }
 
-  could_run.filter(id => floor.circuit.layout.has_kind(id, :conveyor) and not powered.has(id))
+  could_run.filter(id => {
+    floor.circuit.layout.has_kind(id, :conveyor)
+      and not (powered.has(id) or floor.under_repair.has(id))
+  })
 }
 
-// The circuit with these switches off in place of hers. Those go back on whoever else has locked
-// them, unless they're stuck.
+spec fn is_hers(floor: Floor, trainee_id: Str, id: Int) -> Bool {
+  floor.circuit.locked_off_by(trainee_id).has(id) or floor.turned_off_by.get(id) == trainee_id
+}
+
+// The circuit with these switches off in place of those that she has locked or turned off. Hers go
+// back on whoever else has locked them, unless they're stuck.
 fn with_only(floor: Floor, trainee_id: Str, switches: [Int]) -> Circuit {
   proved require switches.all(id => floor.lockable().has(id))
   claim identical(result, Circuit { ..floor.circuit, off: result.off })
@@ -117,13 +128,15 @@ fn with_only(floor: Floor, trainee_id: Str, switches: [Int]) -> Circuit {
       } else if floor.stuck.has(id) {
         floor.circuit.off.has(id)
       } else {
-        switches.has(id)
-          or (floor.circuit.off.has(id) and not floor.circuit.locked_off_by(trainee_id).has(id))
+        switches.has(id) or (floor.circuit.off.has(id) and not is_hers(floor, trainee_id, id))
       }
   }
 
-  hers = floor.circuit.locked_off_by(trainee_id)
-  var off = floor.known_circuit().off.filter(id => floor.stuck.has(id) or not hers.has(id))
+  locked = floor.circuit.locked_off_by(trainee_id)
+  var off = floor.known_circuit().off.filter(id => {
+    floor.stuck.has(id) or not (locked.has(id) or floor.turned_off_by.get(id) == trainee_id)
+  })
+
   for id in switches { off.add(id) }
   Circuit { ..floor.circuit, off }
 }

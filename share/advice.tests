@@ -2,7 +2,7 @@ import ./circuit { Setting, lock_off, wired }
 import ./layout { Kind }
 
 fn floor_of(plant: Circuit, stuck: List<Int> = [], welded: List<Int> = []) -> Floor {
-  Floor { circuit: plant, stuck, welded, names: Map() }
+  Floor { circuit: plant, stuck, welded, names: Map(), turned_off_by: Map(), under_repair: [] }
 }
 
 // Ann's conveyor is part 0. Switch 1 is its own, and switch 3 is shared with conveyor 5.
@@ -27,7 +27,7 @@ test "a switch is passed over if it's welded or stuck on, but not if it's stuck 
   expect nearest_switches(floor_of(plant, welded: [1]), 0) == [3]
 }
 
-test "she isn't blamed for a switch that's stuck off, or that doesn't have her lock" {
+test "she isn't blamed for a switch that's stuck off, or that only someone else has locked" {
   var plant = with_shared_feed()
   lock_off(edit plant, 1, "ann")
   lock_off(edit plant, 3, "bo")
@@ -104,7 +104,8 @@ pub fn model_advice(
 
 type Fault = sound | stuck | welded
 type Junction = Int where 0 <= it <= 4
-data Link { from: Junction, to: Junction, setting: Setting, fault: Fault }
+type Turner = nobody | ann | bo
+data Link { from: Junction, to: Junction, setting: Setting, fault: Fault, turner: Turner }
 
 // Three conveyors, a panel and a source, with a switch on each link between them. Parts that are
 // joined at random seldom have anything to stop.
@@ -122,6 +123,10 @@ fn linked(links: [Link]) -> Floor {
     if link.setting is not :on { floor.circuit.off.add(id) }
     if link.setting is :hers | :both { lock_off(edit floor.circuit, id, "ann") }
     if link.setting is :his | :both { lock_off(edit floor.circuit, id, "bo") }
+    if link.setting is not :on and link.turner is not :nobody {
+      floor.turned_off_by[id] = link.turner.name
+    }
+
     if link.fault is :stuck { floor.stuck.push(id) }
     if link.fault is :welded { floor.welded.push(id) }
   }
@@ -132,12 +137,15 @@ fn linked(links: [Link]) -> Floor {
 fn expect_models_advice(floor: Floor) {
   // Only then could she be cleared.
   if not floor.can_be_isolated(0) { return }
+  turned = floor.turned_off_by.filter((_, name) => name == "ann").keys()
   expect (nearest_switches(floor, 0).sorted(), stopped_needlessly(floor, 0, "ann").sorted())
-    == model_advice(floor, 0, "ann", [], [])
+    == model_advice(floor, 0, "ann", turned, floor.under_repair)
 }
 
 test "the advice is the model's, however the switches are set" (links: [Link; 7]) {
-  expect_models_advice(linked(links))
+  floor = linked(links)
+  expect_models_advice(floor)
+  expect_models_advice(Floor { ..floor, under_repair: [0, 1] })
 }
 
 test "the advice is the model's, however the parts are joined" (

@@ -6,6 +6,10 @@ pub data Floor {
   stuck: List<Int>,        // the stuck switches that this person knows of
   welded: List<Int>,       // and the welded ones
   names: Map<Text, Text>,  // of the locks' owners, by id
+
+  // Who turned each switch off, until it next moves. A trainee is sent only her own turns.
+  turned_off_by: Map<Int, Text>,
+  under_repair: List<Int>,  // the conveyors on which someone is cleared
 }
 
 // Where the power can go, as far as this person knows.

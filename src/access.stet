@@ -24,7 +24,14 @@ pub fn plant_to_run(db: State, _instructor: Staff, id: Str) -> Plant {
 }
 
 pub fn instructors_floor(db: State, _instructor: Staff, plant: Plant) -> Floor {
-  floor_of(db, plant.circuit, plant.stuck.keys(), plant.welded)
+  Floor {
+    circuit: plant.circuit,
+    stuck: plant.stuck.keys(),
+    welded: plant.welded,
+    names: owners_names(db, plant.circuit),
+    turned_off_by: plant.turned_off_by,
+    under_repair: plant.under_repair(),
+  }
 }
 
 // ## Trainees
@@ -61,13 +68,31 @@ pub fn plant_to_work_in(db: State, user_id: Str, id: Str) -> Plant {
   fail calls.not_found("You have no job in that plant.")
 }
 
-pub fn trainees_floor(db: State, plant: Plant, own_job: Job) -> Floor {
-  floor_of(db, plant.circuit, plant.known_stuck(), own_job.found_welds)
+pub fn trainees_floor(db: State, plant: Plant, trainee_id: Str, own_job: Job) -> Floor {
+  Floor {
+    circuit: plant.circuit,
+    stuck: plant.known_stuck(),
+    welded: own_job.found_welds,
+    names: owners_names(db, plant.circuit),
+    turned_off_by: plant.turns_of(trainee_id),
+    under_repair: plant.under_repair(),
+  }
 }
 
-pub fn floor_of(db: State, circuit: Circuit, stuck: List<Int>, welded: List<Int>) -> Floor {
-  names = Map.of(circuit.locks, lock => (lock.owner_id, account.name_of(db, lock.owner_id)))
-  Floor { circuit, stuck, welded, names }
+// The plant as she knew it at that answer.
+pub fn recorded_floor(db: State, record: Request) -> Floor {
+  Floor {
+    circuit: record.circuit,
+    stuck: record.known_stuck,
+    welded: record.found_welds,
+    names: owners_names(db, record.circuit),
+    turned_off_by: record.turned_off_by,
+    under_repair: record.under_repair,
+  }
+}
+
+fn owners_names(db: State, circuit: Circuit) -> Map<Text, Text> {
+  Map.of(circuit.locks, lock => (lock.owner_id, account.name_of(db, lock.owner_id)))
 }
 
 // ## Records

@@ -16,19 +16,19 @@ import ./work { click_each, is_above, lock_off, open_job }
 
 const blackout: List<QuarryPart> = [:main_breaker, :standby_breaker, :battery_switch]
 const all_four = "Loadout belt, Return belt, Screen belt, Stacker belt"
-pub const nothing_needless = "Nothing is stopped needlessly."
+const nothing_needless = "Nothing is stopped needlessly."
 
-pub fn line(conveyors: Str, switches: Str) -> Text {
+fn line(conveyors: Str, switches: Str) -> Text {
   "Stopped needlessly: {conveyors}. Locking off {switches} would have done, barring a hidden fault."
 }
 
-pub fn advice_on(tab: BrowserTab) -> List<Text> { tab.texts(css(".advice")) }
+fn advice_on(tab: BrowserTab) -> List<Text> { tab.texts(css(".advice")) }
 
 fn comes_to_say(tab: BrowserTab, words: Text) -> Bool {
   becomes_true(5s, () => advice_on(tab) == [words])
 }
 
-pub fn replay_address(quarry: Quarry, name: Str, number: Int) -> Text {
+fn replay_address(quarry: Quarry, name: Str, number: Int) -> Text {
   "/requests/{quarry.id}/{id_of(quarry.instructor, name)}/{number}"
 }
 
@@ -41,7 +41,12 @@ fn replayed(ann: TestClient, quarry: Quarry, number: Int) -> List<Text> {
 }
 
 // Gives a new trainee a job, and has her cleared for it with these switches locked off.
-pub fn cleared(quarry: Quarry, name: Str, conveyor: QuarryPart, switches: [QuarryPart]) -> TestClient {
+pub fn cleared(
+  quarry: Quarry,
+  name: Str,
+  conveyor: QuarryPart,
+  switches: [QuarryPart],
+) -> TestClient {
   trainee = quarry.trainee(name, conveyor)
   lock_off(trainee, quarry, switches)
   expect test_and_ask(trainee, quarry, conveyor)
@@ -240,6 +245,42 @@ test "a switch that she turned off counts against her, until someone moves it"
     expect ann.send(Server.work.turn(quarry.id, breaker, false)) is :already_there
     expect advice_on(open_job(ann, quarry)) == [nothing_needless]
     expect replayed(ann, quarry, 1) == [line(all_four, "Crusher isolator")]
+  })
+}
+
+test "a turn doesn't count if it was made from the plant's page, or in the plant that was copied"
+    with scenarios, test_tabs {
+  play(() => {
+    (original, breaker) = (loaded_quarry(), QuarryPart.main_breaker.id())
+    (ida, is_copied) = (copy original.instructor, each(true, false))
+    (ida_id, belt) = (id_of(ida, "admin"), QuarryPart.crusher_belt.id())
+    ida.send(Server.exercise.assign(original.id, [ida_id], belt, ""))
+    var quarry = copy original
+    if is_copied {
+      expect ida.send(Server.work.turn(original.id, breaker, false)) is :moved
+      quarry.id = ida.send(Server.plants.make_copy(original.id))
+      ida.send(Server.exercise.assign(quarry.id, [ida_id], belt, ""))
+    } else {
+      ida.send(Server.exercise.turn(quarry.id, breaker, false))
+    }
+
+    lock_off(ida, quarry, [:crusher_isolator])
+    expect test_and_ask(ida, quarry, :crusher_belt)
+    tab = open_job(ida, quarry)
+    expect tab.is_visible("Stopped Screen belt") and advice_on(tab) == [nothing_needless]
+  })
+}
+
+test "she isn't sent who else has turned a switch off" with scenarios {
+  play(() => {
+    quarry = loaded_quarry()
+    lock_off(quarry.trainee("bo", :stacker_belt), quarry, [:feeder_3])
+    ann = cleared(quarry, "ann", :crusher_belt, [:feeder_1])
+    mine = ann.send(Server.work.my_job(quarry.id))
+    replay = ann.send(Server.history.replay(quarry.id, mine.trainee_id, 1))
+    for floor in [mine.floor, replay.floor] {
+      expect floor.turned_off_by.keys() == [QuarryPart.feeder_1.id()]
+    }
   })
 }
 

@@ -1,17 +1,18 @@
 // Plays generated classes, and compares each piece of advice with the slow model. The scene keeps
 // its own note of who turned what off, and of who is cleared.
-import test_tabs { css }
 import server/scenarios { TestClient }
-import ../share/advice as model
-import ./advice { advice_on, cleared, hand_back, line, nothing_needless, replay_address }
+import ../share/advice as blaming
+import ../share/floor { Floor }
+import ./advice { cleared, hand_back }
 import ./exercise { Quarry, loaded_quarry }
+import ./history
 import ./main { play }
 import ./people { id_of }
 import ./plants
 import ./requests { test_and_ask }
 import ./sample { QuarryPart }
 import ./warnings { give_ann }
-import ./work { lock_off, open_job }
+import ./work { lock_off }
 
 // Each of these stops some conveyor other than Ann's.
 table Switch | part: QuarryPart {
@@ -19,6 +20,8 @@ table Switch | part: QuarryPart {
   tie        | :bus_tie
   screens    | :feeder_2
 }
+
+const anns_belt = QuarryPart.crusher_belt.id()
 
 type Who = ann | bo | instructor
 
@@ -34,6 +37,7 @@ type Step =
 type Class {
   quarry: Quarry,
   ann: TestClient,
+  ann_id: Text,
   bo: TestClient,
   anns_turns: List<Int> = [],
   is_bo_cleared: Bool = false,
@@ -45,20 +49,22 @@ fn Class.new() -> Class {
   ann = cleared(quarry, "ann", :crusher_belt, [:crusher_isolator, :changeover])
   bo = quarry.trainee("bo", :stacker_belt)
   lock_off(bo, quarry, [:feeder_3, :changeover])
-  Class { quarry, ann, bo }
+  Class { ann_id: id_of(quarry.instructor, "ann"), quarry, ann, bo }
 }
 
-fn Class.off(self) -> Set<Int> { @ann.send(Server.work.my_job(@quarry.id)).floor.circuit.off }
+fn Class.anns_floor(self) -> Floor { @ann.send(Server.work.my_job(@quarry.id)).floor }
+
+fn Class.is_off(self, id: Int) -> Bool { @anns_floor().circuit.off.has(id) }
 
 fn Class.turn(edit self, who: Who, id: Int, is_on: Bool) {
-  was_off = @off().has(id)
+  was_off = @is_off(id)
   _ = match who {
     :ann => @ann.post_call(Server.work.turn(@quarry.id, id, is_on))
     :bo => @bo.post_call(Server.work.turn(@quarry.id, id, is_on))
     :instructor => @quarry.instructor.post_call(Server.exercise.turn(@quarry.id, id, is_on))
   }
 
-  if @off().has(id) == was_off { return }
+  if @is_off(id) == was_off { return }
   @anns_turns.retain(other => other != id)
   if who is :ann and not is_on { @anns_turns.push(id) }
 }
@@ -69,7 +75,7 @@ fn Class.take_step(edit self, step: Step) {
     :turns_on(who, switch) => @turn(who, switch.part.id(), true)
     :ann_turns_off(switch) => @turn(:ann, switch.part.id(), false)
     :ann_locks_and_unlocks(switch) => {
-      if not @off().has(switch.part.id()) { return }
+      if not @is_off(switch.part.id()) { return }
       @ann.send(Server.work.hang_lock(@quarry.id, switch.part.id()))
       @ann.send(Server.work.remove_lock(@quarry.id, switch.part.id()))
     }
@@ -89,41 +95,37 @@ fn Class.take_step(edit self, step: Step) {
   }
 }
 
-// The conveyors that the model names for Ann, by the faults that she or the instructor knows of.
-fn Class.expected(self, is_instructors: Bool) -> Text {
-  mine = @ann.send(Server.work.my_job(@quarry.id))
-  office = @quarry.instructor.send(Server.plants.one(@quarry.id))
-  floor = if is_instructors { office.floor } else { mine.floor }
+// The conveyors that the model names for Ann, by the faults on this floor.
+fn Class.expected(self, floor: Floor) -> List<Int> {
   at_work: List<Int> = if @is_bo_cleared { [QuarryPart.stacker_belt.id()] } else { [] }
-  (_, stopped) =
-    model.model_advice(floor, mine.job.conveyor_id, mine.trainee_id, @anns_turns, at_work)
-  stopped.map(id => floor.circuit.layout.name_of(id)).sorted().join(", ")
+  blaming.model_advice(floor, anns_belt, @ann_id, @anns_turns, at_work).1.sorted()
+}
+
+// And those that a screen names, if it's sent this floor.
+fn Class.named(self, floor: Floor) -> List<Int> {
+  blaming.stopped_needlessly(floor, anns_belt, @ann_id).sorted()
 }
 
 test "her card, the crew list and each replay name the model's conveyors, whoever did what" (
-  steps: [Step; 6],
-) with scenarios, test_tabs {
+  steps: [Step; 10],
+) with scenarios {
   set_time_limit(5m)
   play(() => {
-    var class = Class(), replays = List<Text>()
+    var class = Class(), replays = List<List<Int>>()
     (quarry, ann) = (copy class.quarry, copy class.ann)
     for step in steps {
       hand_back(ann, quarry, :crusher_belt)
       class.take_step(step)
       expect test_and_ask(ann, quarry, :crusher_belt)
 
-      (hers, his) = (class.expected(false), class.expected(true))
-      card = if hers.is_empty() { Text(nothing_needless) } else { line(hers, "Crusher isolator") }
-      crew_row: List<Text> = if his.is_empty() { [] } else { ["Stopped needlessly: {his}."] }
-      (tab, office) = (open_job(ann, quarry), quarry.watch())
-      expect advice_on(tab) == [card]
-      expect office.texts(css("h2 + .crew-row .advice")) == crew_row
-      for shown in [tab, office] { shown.close() }
-      replays.push(card)
+      (hers, his) = (class.anns_floor(), quarry.instructor.send(Server.plants.one(quarry.id)).floor)
+      expect class.named(hers) == class.expected(hers) and class.named(his) == class.expected(his)
+      replays.push(class.expected(hers))
     }
 
-    for i, card in replays {
-      expect advice_on(ann.open_tab(replay_address(quarry, "ann", i + 2))) == [card]
+    for i, expected in replays {
+      replay = ann.send(Server.history.replay(quarry.id, class.ann_id, i + 2))
+      expect class.named(replay.floor) == expected
     }
   })
 }

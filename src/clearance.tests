@@ -114,7 +114,7 @@ fn make(edit plant: Plant, change: Change) {
     :she_unlocks => switching.remove_lock(edit plant, 1, "ann")
     :cable_is_added => wiring.join(edit plant, 0, 4)
     :same_job_is_given => assign(edit plant, ["ann"], 2, "")
-    :she_turns => _ = switching.try_turning(edit plant, 3, true)
+    :she_turns => _ = switching.try_turning(edit plant, 3, true, "ann")
     :she_asks => _ = decide(edit plant, "ann")
     :bo_locks_and_unlocks => {
       switching.hang_lock(edit plant, 1, "bo", Moment.epoch())

@@ -51,7 +51,7 @@ export query replay(
 ) -> Replay {
   key = (plant_id, trainee_id, number)
   request = access.request(db, user, key)
-  floor = access.floor_of(db, request.circuit, request.known_stuck, request.found_welds)
+  floor = access.recorded_floor(db, request)
   Replay { request: row_for(db, key, request), conveyor_id: request.conveyor_id, floor }
 }
 

@@ -44,6 +44,9 @@ pub data Plant {
   jobs: Map<Text, Job> = Map(),    // by trainee
   is_closed: Bool = false,         // to trainees
   welded: List<Int> = [],          // the switches that always pass power
+
+  // By switch, the trainee who turned it off from her job's screen, until it next moves.
+  turned_off_by: Map<Int, Text> = Map(),
 }
 
 // Where the power can really go. Clearances and withdrawals are decided on this.
@@ -57,4 +60,14 @@ pub fn Plant.known_stuck(self) -> List<Int> {
 
   // They're sorted, since a Map's order would hint at the hidden ones.
   @stuck.filter((_, fault) => fault is :found).keys().sorted()
+}
+
+// What another trainee has turned is as private as her log, so each is told only of her own turns.
+pub fn Plant.turns_of(self, trainee_id: Str) -> Map<Int, Text> {
+  @turned_off_by.filter((_, turner_id) => turner_id == trainee_id)
+}
+
+// The conveyors on which someone is cleared.
+pub fn Plant.under_repair(self) -> List<Int> {
+  @jobs.filter((_, job) => job.stage is :cleared).map((_, job) => job.conveyor_id)
 }

@@ -97,7 +97,8 @@ export mutation rename(
   plant.name
 }
 
-// The copy has the switches as they stand, but no locks or jobs, and its faults are hidden again.
+// The copy has the switches as they stand, though nobody has turned them there. It has no locks or
+// jobs, and its faults are hidden again.
 export mutation make_copy(staff: Staff, edit db: State, edit tx: Tx, id: Text) -> Text {
   original = access.plant_to_run(db, staff, id)
   fresh = Plant {
@@ -105,6 +106,7 @@ export mutation make_copy(staff: Staff, edit db: State, edit tx: Tx, id: Text) -
     circuit: Circuit { ..original.circuit, locks: [] },
     stuck: Map.of(original.stuck.keys(), switch_id => (switch_id, Fault.hidden)),
     welded: original.welded,
+    turned_off_by: Map(),
   }
 
   copy_id = tx.new_id()

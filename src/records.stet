@@ -27,6 +27,11 @@ pub data Request {
 
   // Whether she lacked a "Dead" that hadn't lapsed. Nobody did before there were tests.
   is_untested: Bool = false,
+
+  // For its advice: her own turns, and the conveyors on which someone was cleared. An older request
+  // has neither, so its advice is what it always was.
+  turned_off_by: Map<Int, Text> = Map(),
+  under_repair: List<Int> = [],
 }
 
 // Why she was refused, which is nothing if she was cleared.

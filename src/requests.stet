@@ -157,6 +157,8 @@ fn answer(edit plant: Plant, trainee_id: Str, now: Moment) -> Request {
     known_stuck: plant.known_stuck(),
     found_welds,
     is_untested: reading != :dead,
+    turned_off_by: plant.turns_of(trainee_id),
+    under_repair: plant.under_repair(),
   }
 }
 

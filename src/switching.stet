@@ -32,22 +32,22 @@ pub fn turn(edit plant: Plant, id: Int, is_on: Bool) -> Turned {
   if plant.circuit.off.has(id) != is_on { return :already_there }
   if plant.stuck.has(id) { return :stuck }
   if is_on { plant.circuit.off.swap_remove(id) } else { plant.circuit.off.add(id) }
+  plant.turned_off_by.retain((other, _) => other != id)
   :moved
 }
 
 // A trainee's turn. If the switch won't move, everyone then knows that it's stuck.
-pub fn try_turning(edit plant: Plant, id: Int, is_on: Bool) -> Turned {
+pub fn try_turning(edit plant: Plant, id: Int, is_on: Bool, trainee_id: Str) -> Turned {
   claim if is_sound(old plant) { is_sound(plant) }
-  claim every trainee_id: Text {
-    every deed: Deed {
-      if deed is :turned_on | :turned_off | :found_stuck {
-        saving.is_own_deed(old plant, plant, trainee_id, deed)
-      }
+  claim every deed: Deed {
+    if deed is :turned_on | :turned_off | :found_stuck {
+      saving.is_own_deed(old plant, plant, trainee_id, deed)
     }
   }
 
   turned = turn(edit plant, id, is_on)
   if turned is :stuck { plant.stuck[id] = :found }
+  if turned is :moved and not is_on { plant.turned_off_by[id] = trainee_id }
   turned
 }
 

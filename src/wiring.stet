@@ -67,6 +67,7 @@ pub fn remove_part(edit plant: Plant, id: Int) {
   plant.circuit.layout.cables.retain(cable => cable.from != id and cable.to != id)
   plant.circuit.off.swap_remove(id)
   _ = plant.stuck.swap_remove(id)
+  plant.turned_off_by.retain((other, _) => other != id)
   switching.free_weld(edit plant, id)
 }
 

@@ -63,7 +63,7 @@ export query my_job(user: User, db: State, plant_id: Text) -> JobView {
     plant_name: plant.name,
     trainee_id: user.id,
     job,
-    floor: access.trainees_floor(db, plant, job),
+    floor: access.trainees_floor(db, plant, user.id, job),
     colleagues: told_of_jobs(db, plant, user.id).filter_map(told => told),
   }
 }
@@ -130,7 +130,7 @@ export mutation turn(
 
   var plant = access.plant_to_work_in(db, tx.user_id, plant_id)
   allowance.check_move_left(db, tx)
-  turned = switching.try_turning(edit plant, switch_id, is_on)
+  turned = switching.try_turning(edit plant, switch_id, is_on, tx.user_id)
   if turned is :already_there { return turned }
   deed: Deed = if turned is :stuck {
     :found_stuck
