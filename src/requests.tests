@@ -9,7 +9,7 @@ import ./history
 import ./plants
 import ./people { id_of }
 import ./sample { QuarryPart }
-import ./warnings { ann_at_work, join_battery, logged }
+import ./warnings { ann_at_work, give_ann, join_battery, logged }
 import ./work { click_each, lock_off, open_job }
 
 pub fn asking(quarry: Quarry, conveyor: QuarryPart) -> ExportCall<Bool> {
@@ -109,6 +109,30 @@ test "a screen that still shows her old conveyor can't get a reading or a cleara
     quarry.instructor.send(Server.exercise.assign(quarry.id, [ann_id], other_belt, ""))
     expect ann.send(testing(quarry, :stacker_belt)) fails e and e.message == reassigned
     expect ann.send(asking(quarry, :stacker_belt)) fails e and e.message == reassigned
+  })
+}
+
+// She has her job's screen open, and watches it change to Stacker belt.
+fn watching_a_new_job(quarry: Quarry, ann: TestClient) -> BrowserTab {
+  tab = open_job(ann, quarry)
+  give_ann(quarry, :stacker_belt)
+  expect becomes_true(5s, () => tab.texts(css("h1")) == ["Stacker belt"])
+  tab
+}
+
+test "once she has tested her new conveyor, one request clears her" with scenarios, test_tabs {
+  play(() => {
+    quarry = loaded_quarry()
+    ann = quarry.trainee("ann", :crusher_belt)
+    tab = watching_a_new_job(quarry, ann)
+    click_each(tab, ["On Feeder 3", "Turn off", "Hang my lock", "Off Changeover", "Hang my lock"])
+    tab.click("Test for dead")
+    if readings_on(tab) == [needs_test] { tab.click("Test for dead") }
+    expect readings_on(tab) == ["Latest test: Dead"]
+
+    tab.click("Ask for clearance")
+    expect tab.is_visible("Cleared to work")
+    expect ann.send(Server.history.requests(quarry.id)).size == 1
   })
 }
 
