@@ -9,7 +9,7 @@ import ./history
 import ./plants
 import ./people { id_of }
 import ./sample { QuarryPart }
-import ./warnings { ann_at_work, give_ann, join_battery, logged }
+import ./warnings { ann_at_work, answer_warning, give_ann, join_battery, logged }
 import ./work { click_each, lock_off, open_job }
 
 pub fn asking(quarry: Quarry, conveyor: QuarryPart) -> ExportCall<Bool> {
@@ -133,6 +133,65 @@ test "once she has tested her new conveyor, one request clears her" with scenari
     tab.click("Ask for clearance")
     expect tab.is_visible("Cleared to work")
     expect ann.send(Server.history.requests(quarry.id)).size == 1
+  })
+}
+
+table Press | label: Str {
+  testing   | "Test for dead"
+  asking    | "Ask for clearance"
+}
+
+// Returns whether the press was answered, and so logged.
+fn is_answered(tab: BrowserTab, quarry: Quarry, press: Press) -> Bool {
+  earlier = logged(quarry).size
+  tab.click(press.label)
+  wait(2s)
+  logged(quarry).size == earlier + 1
+}
+
+// Where she stood with her old job when its screen opened.
+type Start = isolating | refused | cleared | repaired
+
+test "whatever she presses after a new job, only the first press can be stopped"
+    with scenarios, test_tabs {
+  set_time_limit(3m)
+  play(() => {
+    (quarry, start) = (loaded_quarry(), each(Start.all))
+    (ann, belt) = (quarry.trainee("ann", :crusher_belt), Seen.of(QuarryPart.crusher_belt.id()))
+    if start is :cleared | :repaired { lock_off(ann, quarry, [:feeder_1]) }
+    if start is not :isolating { _ = test_and_ask(ann, quarry, :crusher_belt) }
+    if start is :repaired { ann.send(Server.requests.hand_back(quarry.id, belt, true)) }
+    tab = open_job(ann, quarry)
+
+    // Her page hears of all this at once.
+    tab.set_network(:offline)
+    if start is :cleared {
+      join_battery(quarry)
+      answer_warning(ann)
+    }
+
+    give_ann(quarry, :stacker_belt)
+    tab.set_network(:ok)
+    expect becomes_true(1m, () => tab.texts(css("h1")) == ["Stacker belt"])
+
+    _ = is_answered(tab, quarry, each(Press.all))
+    for press in [each(Press.all), Press.testing, :asking] {
+      expect is_answered(tab, quarry, press)
+    }
+  })
+}
+
+test "a press that was made while she still saw her old conveyor is turned away"
+    with scenarios, test_tabs {
+  play(() => {
+    quarry = loaded_quarry()
+    tab = open_job(quarry.trainee("ann", :crusher_belt), quarry)
+    tab.set_network(:late_request(5s))
+    tab.click(each(Press.all).label)
+    give_ann(quarry, :stacker_belt)
+    expect becomes_true(20s, () => tab.screen().contains(reassigned))
+    wait(10s)
+    expect logged(quarry).is_empty()
   })
 }
 
