@@ -61,6 +61,7 @@
 - She finds a welded switch when she's refused, or withdrawn by rewiring, while it has her lock and lies on a live path that doesn't double back or pass through a source. It's then shown to her alone, until it's freed or removed, or her job is replaced or taken back.
 - An instructor may give a job that can't be isolated, and is warned of it. Once its trainee is shown her live paths, she's told so too, and to tell him, if one has no switch that she could lock off as far as she knows.
 - A trainee has one job in a plant at a time, and several may share a conveyor. A new job replaces her old one and leaves her locks, but isn't given while she's cleared.
+- If her conveyor changes while her job's screen is open, her first test or request may be stopped to make her look, and no later one. One that she pressed while it still showed the old conveyor is turned away.
 - An invitation isn't removed while a job names it.
 - Of the others' jobs, a trainee sees only the unfinished ones: who, which conveyor, and whether they're cleared.
 - In "Cables to", a click on a cable's × removes it at once. A key removes one only after a question that names both of its ends.

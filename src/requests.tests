@@ -9,7 +9,7 @@ import ./history
 import ./plants
 import ./people { id_of }
 import ./sample { QuarryPart }
-import ./warnings { ann_at_work, answer_warning, give_ann, join_battery, logged }
+import ./warnings { ann_at_work, give_ann, join_battery, logged }
 import ./work { click_each, lock_off, open_job }
 
 pub fn asking(quarry: Quarry, conveyor: QuarryPart) -> ExportCall<Bool> {
@@ -165,16 +165,13 @@ test "whatever she presses after a new job, only the first press can be stopped"
 
     // Her page hears of all this at once.
     tab.set_network(:offline)
-    if start is :cleared {
-      join_battery(quarry)
-      answer_warning(ann)
-    }
-
+    if start is :cleared { join_battery(quarry) }
     give_ann(quarry, :stacker_belt)
     tab.set_network(:ok)
     expect becomes_true(1m, () => tab.texts(css("h1")) == ["Stacker belt"])
 
     _ = is_answered(tab, quarry, each(Press.all))
+    if start is :cleared { tab.click("I've stopped work") }
     for press in [each(Press.all), Press.testing, :asking] {
       expect is_answered(tab, quarry, press)
     }

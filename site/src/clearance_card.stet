@@ -1,5 +1,5 @@
 // Where a trainee stands with her job, and what she should do next.
-import calls
+import calls { Seen }
 import icons { Icon }
 import widgets/dialog
 import widgets/toasts
@@ -33,10 +33,11 @@ pub view ClearanceCard(mine: JobView, certainty: Certainty, reasons: List<Text>,
 }
 
 view Actions(mine: JobView, on.refused_again) {
+  // All of her buttons share this, so that a new conveyor stops only one press.
   live decision = calls.deciding_on(mine.job.conveyor_id)
 
   <div class="row actions">
-    <Tester mine={mine}/>
+    <Tester mine={mine} conveyor={@decision.seen}/>
     if mine.job.stage is :cleared {
       <button
         class="primary"
@@ -71,15 +72,13 @@ view Actions(mine: JobView, on.refused_again) {
   </div>
 }
 
-view Tester(mine: JobView) {
-  live decision = calls.deciding_on(mine.job.conveyor_id)
-
+view Tester(mine: JobView, conveyor: Seen<Int>) {
   <div class="row tester">
     <div role="status"><LatestTest reading={mine.job.reading}/></div>
     <button
       on.click={
         earlier = mine.job.reading
-        reading = await Server.requests.test_for_dead(mine.plant_id, @decision.seen)
+        reading = await Server.requests.test_for_dead(mine.plant_id, conveyor)
 
         // Nothing else on the screen would change.
         if earlier == reading { toasts.show("It still reads \"{reading.label}\".") }
