@@ -74,7 +74,7 @@ view JoinedParts(plant_id: Text, id: Int, drawing: Layout) {
     }
   }
 
-  <div on.click={@was_clicked = event.click_count > 0}>
+  <div role="presentation" on.click={@was_clicked = event.click_count > 0}>
     <label for="joined">"Cables to"</label>
     <MultiSelect
       id="joined"
