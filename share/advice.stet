@@ -91,6 +91,9 @@ pub fn stopped_needlessly(floor: Floor, conveyor_id: Int, trainee_id: Str) -> Li
     result.is_empty()
   }
 
+  // Nor is she blamed for a conveyor that someone may be inside.
+  claim every id in floor.under_repair { not result.has(id) }
+
   nearest = nearest_switches(floor, conveyor_id)
   (actual, imagined) = (floor.known_circuit(), with_only(floor, trainee_id, nearest))
   (powered, could_run) = (tracing.powered_parts(actual), tracing.powered_parts(imagined))

@@ -64,10 +64,25 @@ pub fn Plant.known_stuck(self) -> List<Int> {
 
 // What another trainee has turned is as private as her log, so each is told only of her own turns.
 pub fn Plant.turns_of(self, trainee_id: Str) -> Map<Int, Text> {
+  claim every id: Int {
+    result.get(id)
+      == if @turned_off_by.get(id) == trainee_id { @turned_off_by.get(id) } else { none }
+  }
+
   @turned_off_by.filter((_, turner_id) => turner_id == trainee_id)
 }
 
 // The conveyors on which someone is cleared.
 pub fn Plant.under_repair(self) -> List<Int> {
-  @jobs.filter((_, job) => job.stage is :cleared).map((_, job) => job.conveyor_id)
+  claim every _, job in @jobs { job.stage is not :cleared or result.has(job.conveyor_id) }
+  claim every id in result {
+    any _, job in @jobs { job.stage is :cleared and job.conveyor_id == id }
+  }
+
+  @cleared_conveyors().filter_map(id => id)
+}
+
+// For each job, its conveyor if it's cleared.
+pub fn Plant.cleared_conveyors(self) -> List<Int?> {
+  @jobs.map((_, job) => if job.stage is :cleared { some(job.conveyor_id) } else { none })
 }

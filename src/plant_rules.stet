@@ -51,6 +51,21 @@ fn is_sole_move(was: Plant, now: Plant, id: Int, deed: Deed, entry: Entry?) -> B
     and now.circuit.off.all(other => other == id or was.circuit.off.has(other))
 }
 
+// Advice blames her for a switch from her own turn, which is `logged`, until it next moves.
+pub fn turns_are_kept_truly(was: Plant, now: Plant, user_id: Str, logged: Deed?) -> Bool {
+  now.turned_off_by.all((id, turner_id) => {
+    if not has_moved(was, now, id) { return was.turned_off_by.get(id) == turner_id }
+    now.circuit.off.has(id) and turner_id == user_id and logged == :turned_off
+  })
+    and was.turned_off_by.all((id, _) => {
+      now.turned_off_by.has(id) or has_moved(was, now, id) or not now.circuit.layout.parts.has(id)
+    })
+}
+
+fn has_moved(was: Plant, now: Plant, id: Int) -> Bool {
+  now.circuit.off.has(id) != was.circuit.off.has(id)
+}
+
 // Trainees are shown a stuck switch from the moment that it's marked as found.
 pub fn finds_a_fault(was: Plant, now: Plant) -> Bool {
   now.stuck.any((id, fault) => fault is :found and was.stuck.get(id) != :found)
@@ -340,6 +355,26 @@ pub fn is_true_record(was: Plant, trainee_id: Str, request: Request) -> Bool {
     and request.live_sources.is_empty() == as_welded(was).is_isolated(asked.conveyor_id, trainee_id)
     and request.is_granted == (request.live_sources.is_empty() and not request.is_untested)
     and request.known_stuck.all(id => was.stuck.get(id) == :found)
+    and has_just_her_turns(was, trainee_id, request)
+    and has_just_the_work_under_way(was, request)
+}
+
+fn has_just_her_turns(was: Plant, trainee_id: Str, request: Request) -> Bool {
+  request.turned_off_by.all((id, turner_id) => {
+    turner_id == trainee_id and was.turned_off_by.get(id) == trainee_id
+  })
+    and was.turned_off_by.all(
+      (id, turner_id) => turner_id != trainee_id or request.turned_off_by.has(id)
+    )
+}
+
+fn has_just_the_work_under_way(was: Plant, request: Request) -> Bool {
+  request.under_repair.all(
+    id => was.jobs.any((_, job) => job.stage is :cleared and job.conveyor_id == id)
+  )
+    and was.jobs.all(
+      (_, job) => job.stage is not :cleared or request.under_repair.has(job.conveyor_id)
+    )
 }
 
 // ## What's true of every saved plant

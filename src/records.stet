@@ -28,7 +28,7 @@ pub data Request {
   // Whether she lacked a "Dead" that hadn't lapsed. Nobody did before there were tests.
   is_untested: Bool = false,
 
-  // For its advice: her own turns, and the conveyors on which someone was cleared. An older request
+  // For its advice: her own turns, and the conveyors on which others were cleared. An older request
   // has neither, so its advice is what it always was.
   turned_off_by: Map<Int, Text> = Map(),
   under_repair: List<Int> = [],

@@ -100,6 +100,18 @@ export mutation ask(edit db: State, edit tx: Tx, plant_id: Text, conveyor: Seen<
     state.is_callers_request(old db, tx, key, stored)
   }
 
+  claim if succeeds {
+    db.plants.differs_only_at(old db.plants, plant_id)
+      and db.requests.count_under((plant_id, her_id))
+        > (old db).requests.count_under((plant_id, her_id))
+  }
+
+  claim if succeeds
+      and (old db).plants.row(plant_id) is some(was)
+      and db.plants.row(plant_id) is some(now) {
+    plant_rules.is_open_to_trainee(was, now, her_id)
+  }
+
   if db.warnings.has((plant_id, tx.user_id)) { fail calls.invalid(unanswered) }
   var plant = access.plant_to_work_in(db, tx.user_id, plant_id)
   conveyor_id = clearance.job_of(plant, tx.user_id).conveyor_id
@@ -123,6 +135,10 @@ export mutation ask(edit db: State, edit tx: Tx, plant_id: Text, conveyor: Seen<
 // Decides her request, and returns its record.
 fn answer(edit plant: Plant, trainee_id: Str, now: Moment) -> Request {
   claim if succeeds { plant_rules.is_true_record(old plant, trainee_id, result) }
+  claim if succeeds and not plant.is_closed {
+    plant_rules.is_open_to_trainee(old plant, plant, trainee_id)
+  }
+
   claim if succeeds {
     saving.is_own_deed(
       old plant,
@@ -146,6 +162,7 @@ fn answer(edit plant: Plant, trainee_id: Str, now: Moment) -> Request {
       and job.stage == if result.is_granted { :cleared } else { :refused }
   }
 
+  under_repair = plant.under_repair()
   is_granted = clearance.decide(edit plant, trainee_id)
   Job { conveyor_id, reading, found_welds, .. } = clearance.job_of(plant, trainee_id)
   Request {
@@ -158,7 +175,7 @@ fn answer(edit plant: Plant, trainee_id: Str, now: Moment) -> Request {
     found_welds,
     is_untested: reading != :dead,
     turned_off_by: plant.turns_of(trainee_id),
-    under_repair: plant.under_repair(),
+    under_repair,
   }
 }
 

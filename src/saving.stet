@@ -61,6 +61,10 @@ pub proof fn own_deed_keeps_job_rules(
 ) {
   require is_own_deed(was, changed, user_id, deed) and clearance.only_withdraws(changed, now)
   require every id: Text { now.jobs.has(id) == changed.jobs.has(id) }
+  claim if plant_rules.is_open_to_trainee(was, changed, user_id) {
+    plant_rules.is_open_to_trainee(was, now, user_id)
+  }
+
   claim plant_rules.only_own_job_is_cleared(was, now, user_id)
   claim plant_rules.clearances_are_not_dropped(was, now, user_id)
   claim plant_rules.jobs_go_in_order(was, now, user_id, is_instructor)

@@ -269,6 +269,7 @@ pub fn my_job_hides_refusals(
   spec was = plant
   plant.jobs[colleague_id] = Job { ..copy job, stage, reading, found_welds }
   prove identical(work.told_of_jobs(db, was, user.id), work.told_of_jobs(db, plant, user.id))
+  prove identical(was.cleared_conveyors(), plant.cleared_conveyors())
   var other = copy db
 
   // allow(lost-edit): this is only to compare with.

@@ -58,6 +58,11 @@ pub fn State.save_deed(
   // The store's rules ask for all of these. They're quicker to prove here.
   claim @plants.differs_only_at(old @plants, id) and @plants.row(id) is not none
   claim first_logged(old self, self, tx, id)?.deed == deed
+  claim if @plants.row(id) is some(now)
+      and plant_rules.is_open_to_trainee(was, old plant, tx.user_id) {
+    plant_rules.is_open_to_trainee(was, now, tx.user_id)
+  }
+
   claim if @plants.row(id) is some(now) {
     plant_rules.only_own_job_is_cleared(was, now, tx.user_id)
   }
@@ -337,6 +342,15 @@ pub State is saved_state.Stored {
 
     kept_moves = tx.keeps_rule("a trainee moves a switch only by a logged turn", moves_are_logged)
     proved require kept_moves
+
+    turns_are_true = plants.all_changes(before.plants, (id, was, now) => {
+      deed = first_logged(before, after, tx, id)?.deed
+      plant_rules.turns_are_kept_truly(was else no_plant, now else no_plant, tx.user_id, deed)
+    })
+
+    kept_turns =
+      tx.keeps_rule("a turn is kept as hers until that switch next moves", turns_are_true)
+    proved require kept_turns
 
     were_tested = all_plant_changes(before, after, plant_rules.only_tested_work_is_cleared)
     kept_testing = tx.keeps_rule("nobody is cleared unless she has tested dead", were_tested)

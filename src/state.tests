@@ -174,6 +174,38 @@ test "a trainee moves a switch only by a logged turn" {
   expect turning([id, other_id], "bo", deed, id) == rule
 }
 
+// Bo's change leaves switch 1 like this and logs this deed. Ann had turned it off, if it was off.
+fn noting(was_off: Bool, is_off: Bool, turner_id: Text?, deed: Deed) -> Text {
+  var mill = Plant { ..sample_mill(), circuit: small_plant().circuit }
+  if was_off {
+    mill.circuit.off.add(1)
+    mill.turned_off_by[1] = "ann"
+  }
+
+  verdict("bo", instructor, state_with(mill), it => {
+    _ = it.plants.update("mill", turned => {
+      if is_off { turned.circuit.off.add(1) } else { turned.circuit.off.swap_remove(1) }
+      turned.turned_off_by.clear()
+      if turner_id is some(id) { turned.turned_off_by[1] = id }
+    })
+
+    it.add_to_log("mill", "bo", Entry(Moment.epoch(), deed, mill.circuit, 1))
+  })
+}
+
+test "a turn is kept as hers until that switch next moves" {
+  rule = "a turn is kept as hers until that switch next moves"
+  expect noting(false, true, "bo", :turned_off) == saved
+  expect noting(false, true, "ann", :turned_off) == rule
+    and noting(false, true, "bo", :locked) == rule
+  expect noting(false, false, "bo", :turned_off) == rule
+  expect noting(true, true, "ann", :locked) == saved
+    and noting(true, false, none, :turned_on) == saved
+  expect noting(true, true, "bo", :turned_off) == rule and noting(true, true, none, :locked) == rule
+  expect noting(true, false, "ann", :turned_on) == rule
+    and noting(true, false, "bo", :turned_off) == rule
+}
+
 // Bo marks switch 3 as found, and logs this.
 fn finding(trainee_id: Str, deed: Deed) -> Text {
   verdict("bo", it => {
@@ -524,6 +556,31 @@ test "a record has her conveyor, the right answer and the plant as she saw it" {
   expect filing(Request { ..refused, known_stuck: [3] }) == untrue
   expect filing(Request { ..refused, live_sources: [] }) == untrue
   expect filing(Request { ..refused, is_untested: false }) == untrue
+}
+
+test "a record has just her own turns, and the conveyors that others are cleared on" {
+  var mill = with_ann_cleared()
+  mill.jobs["bo"] = Job { conveyor_id: 2, repair: "" }
+  mill.turned_off_by = Map.of([(1, "ann"), (3, "bo")], ((id, name)) => (id, Text(name)))
+  right = Request {
+    ..request_in(mill, false, "bo"),
+    turned_off_by: mill.turns_of("bo"),
+    under_repair: [2],
+  }
+
+  request = each(
+    right,
+    Request { ..right, turned_off_by: Map() },
+    Request { ..right, turned_off_by: mill.turned_off_by },
+    Request { ..right, turned_off_by: Map.of([1, 3], id => (id, Text("bo"))) },
+    Request { ..right, under_repair: [] },
+    Request { ..right, under_repair: [2, 4] },
+  )
+
+  expect verdict("bo", 0, state_with(mill), it => {
+    move_job(edit it, "bo", :refused)
+    it.requests.put(("mill", "bo", 1), Private("bo", request))
+  }) == if request == right { saved } else { untrue }
 }
 
 test "a record's answer is the one that her job was given" {

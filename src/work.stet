@@ -56,6 +56,13 @@ export query my_job(user: User, db: State, plant_id: Text) -> JobView {
     saved.jobs.get(user.id) is some(own) and result.floor.welded == own.found_welds
   }
 
+  // For her advice, she's sent just her own turns, and just the conveyors that someone is cleared
+  // on.
+  claim if succeeds and db.plants.row(plant_id) is some(saved) {
+    identical(result.floor.turned_off_by, saved.turns_of(user.id))
+      and identical(result.floor.under_repair, saved.under_repair())
+  }
+
   plant = access.plant_to_work_in(db, user.id, plant_id)
   job = clearance.job_of(plant, user.id)
   JobView {
@@ -95,6 +102,10 @@ export mutation turn(
   claim if succeeds {
     db.plants.row(plant_id) is some(now)
       and (now.circuit.off.has(switch_id) == is_on) == (result is :stuck)
+  }
+
+  claim if succeeds and result is :moved and not is_on {
+    db.plants.row(plant_id) is some(now) and now.turned_off_by.get(switch_id) == old tx.user_id
   }
 
   // She moves and finds only the switch that she tried.

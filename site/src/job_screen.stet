@@ -64,7 +64,9 @@ view JobScreen(plant_id: Text) at "/jobs/{plant_id}" in Shell {
       <SwitchCard floor={@mine.floor} picked={edit @picked}>
         view controls(id) { <SwitchControls mine={@mine} id={id}/> }
       </SwitchCard>
-      if @focus.is_traced { <LiveRoutes floor={@mine.floor} focus={@focus} is_hedged={true}/> }
+      if @focus.is_traced {
+        <LiveRoutes floor={@mine.floor} focus={@focus} is_hedged={true}/>
+      }
       if not @mine.colleagues.is_empty() { <Colleagues colleagues={@mine.colleagues}/> }
     </aside>
   </div>

@@ -56,11 +56,12 @@ view JoinedParts(plant_id: Text, id: Int, drawing: Layout) {
   fn is_removal_meant(other: Int) -> Bool {
     @was_clicked = false
     await next_draw()  // A click has then bubbled up from the chip.
-    @was_clicked or await dialog.confirm(
-      "Remove the cable between {drawing.name_of(id)} and {drawing.name_of(other)}?",
-      accept: "Remove",
-      is_destructive: true,
-    )
+    @was_clicked
+      or await dialog.confirm(
+        "Remove the cable between {drawing.name_of(id)} and {drawing.name_of(other)}?",
+        accept: "Remove",
+        is_destructive: true,
+      )
   }
 
   // The page sends its saves in order, so a question needn't wait for one.
