@@ -21,6 +21,7 @@ Open http://127.0.0.1:8081, sign in, and press "Load the sample quarry". To try 
 - Only its owner hangs a lock or removes it, and she can't remove it while she's cleared.
 - Only a switch is off or stuck, and a stuck one doesn't move. It's found only when someone's try at a stuck switch is logged, and then stays found until an instructor frees or removes it.
 - A trainee's change moves at most one switch in a plant, and logs which one and which way.
+- A switch is kept as one that she turned off only by her own logged turn, which moved it. It stays hers until it next moves or is removed, and no longer.
 - Every job is on a conveyor that's in its plant, and every lock's owner has a job there.
 - A job goes through its stages in order. Only a trainee's own call gets her cleared or refused, and she finishes a repair only under her clearance for it.
 - A clearance lasts until its trainee ends it, or it's withdrawn because a path is live or the plant is closed. Until then nobody can replace her job or take it back.
@@ -28,7 +29,7 @@ Open http://127.0.0.1:8081, sign in, and press "Load the sample quarry". To try 
 - A change that ends her clearance, unless it's her own handing back or finishing, saves a warning for her with the plant, the conveyor and a true reason. Nothing else adds one.
 - A warning stays as it is until its own trainee answers it, which is logged. Until then no request of hers is recorded in that plant, so she isn't cleared there.
 - A trainee changes only an open plant where she has a job. She can't change its drawing, which switches are stuck or welded, or what anyone was given to repair.
-- A job never becomes cleared or refused without a new recorded request. Each is filed under the trainee who asked, with her conveyor, the drawing, switches and locks as they stood, the welds that she had found, and the right answer and reasons. That answer is the one that her job was given.
+- A job never becomes cleared or refused without a new recorded request. Each is filed under the trainee who asked, with her conveyor, the drawing, switches and locks as they stood, the welds that she had found, her own turns, the conveyors that others were cleared on, and the right answer and reasons. That answer is the one that her job was given.
 - A recorded request or log entry is never changed or removed, and a plant is never deleted.
 - Nobody adds more than 500 requests to the records in a day.
 
@@ -42,10 +43,11 @@ It's proved from these that nothing another trainee may do can make one of her p
 - Each answered request adds exactly one record, even for a second refusal. Her reply, her job and that record have the same answer.
 - Once she's cleared, she can finish or hand the clearance back.
 - She moves no switch but the one that she turns, and her job's view has exactly the stuck switches that have been found, and the welds that she has found on this job.
+- Each switch that she turns off is kept as hers. Her job's view has exactly her own turns, and the conveyors on which someone is cleared.
 
 **She can always see and answer her warnings** (src/warnings.stet), whatever has become of the plant or her job. Her list has one for each plant where she's warned, and no other. An answer is never refused, and changes no job, lock or switch. If it's for the warning that she has now, it ends that one and is logged once, and otherwise it does nothing.
 
-**The trace and the advice go by the faults that their screen shows,** so the next two rules hold only as far as that screen knows. A weld that she hasn't found can make her trace say that no source reaches a conveyor that's running. It can also make her advice name a switch that wouldn't have done, and so can a stuck switch that nobody has tried. Her test and her clearance always go by the real welds.
+**The trace and the advice go by the faults that their screen shows,** so the next two rules hold only as far as that screen knows. Her card and replays go by the faults that she knew of, and the crew list by them all, so they can name different conveyors. A weld that she hasn't found can leave her trace with no path to a conveyor that's running, so her job's screen says only that none "looks live". It can also make her advice name a switch that wouldn't have done, and so can a stuck switch that nobody has tried, so advice ends "barring a hidden fault". Her test and her clearance always go by the real welds.
 
 **The trace misses no live path** (share/tracing.stet).
 - It lists no route and marks no part exactly when no path is live. Each route that it lists is live.
@@ -55,8 +57,8 @@ It's proved from these that nothing another trainee may do can make one of her p
 **The advice would have done** (share/advice.stet).
 - If her own locks isolate her conveyor, so would locking off just the switches that it names.
 - None of those is welded or stuck on, and none could be left out. Each is the first usable switch on some path from her conveyor.
-- It names just the conveyors that have no power, but would have with those switches off and her other locked switches on, while stuck switches stay put.
-- So it never names her own conveyor while that's isolated, and names none if she has locked off only those switches.
+- It names just the conveyors that nobody is cleared on and that have no power, but would have with those switches off and the others that she has locked or turned off back on, while stuck switches stay put.
+- So it never names one that someone is cleared on, or her own while that's isolated. It names none if she has locked and turned off only those switches.
 
 **The search for welds finds those that explain a refusal or a withdrawal** (src/clearance.stet, src/secrecy.stet). It finds exactly the ones that have her lock and are on the real plant's trace. With those shown, her diagram has just the paths that are really live at that moment. That every refusal, and every withdrawal by rewiring, makes this search is only tested.
 
@@ -84,8 +86,11 @@ It's proved from these that nothing another trainee may do can make one of her p
 
 ## What's only tested
 - The page, including that a warning is on every screen, the question before closing, and "Clearance can't be confirmed", which is tried with generated outages. Also that the trace marks nothing but live paths and lists the shortest routes, for which it's compared with a slow model that lists every path in generated plants. That she finds no weld off a live path rests on that comparison.
-- When advice is shown, which plant and faults each screen gives it, its words and their order. The page works it out from what it has already been sent, and makes no call for it. It's also compared with a slow model.
-- The warnings that a job can't be isolated, that a replay and a copy have the right welds, and that a replay has every stuck switch that had been found.
+- When advice is shown, which plant and faults each screen gives it, which turns and clearances the crew list and a replay give it, its words and their order. The page works it out from what it has already been sent, and makes no call for it. It's also compared with a slow model, in generated plants and generated classes.
+- That her job's screen says "looks live" and her advice "barring a hidden fault", whichever switch is welded.
+- That no text widens a screen, which is tried with the longest names at five widths from 320 px, and that a warning is in view wherever she has scrolled. These ran in Chromium, and not on a real phone.
+- That no key in "Cables to" removes a cable without a question, and that a new job stops at most her first test or request.
+- The warnings that a job can't be isolated, that a replay and a copy have the right welds, that a copy has nobody's turns, and that a replay has every stuck switch that had been found.
 - That cables have lanes of their own and hop where they cross, which is tried on generated drawings, what's in the first screenful, and that a phone scrolls to a picked switch's controls.
 - That an instructor's valid changes are accepted, and that she's shown every lock, weld, reading, request and unanswered warning, and each namesake's address.
 - That a request or a test which the network repeats is recorded once, which sources a refusal's record names, and the words for its reasons.

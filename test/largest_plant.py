@@ -64,6 +64,11 @@ def exercise():
         call("work/hang_lock", plant_id=plant_id, switch_id=switch_id)
         assert test_and_ask(plant_id, ids[-1]) == ("dead", True)
 
+    # Her last request has every one of those turns.
+    number = len(call("history/requests", plant_id=plant_id))
+    replay = call("history/replay", plant_id=plant_id, trainee_id=me, number=number)
+    assert len(replay["floor"]["turned_off_by"]) == len(ids) - 2
+
     # Closing it stops her work, and leaves all of those locks.
     call("plants/set_closed", id=plant_id, is_closed=True, named_ids=[me])
     assert len(call("plants/one", id=plant_id)["floor"]["circuit"]["locks"]) == len(ids) - 2
