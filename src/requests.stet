@@ -135,10 +135,6 @@ export mutation ask(edit db: State, edit tx: Tx, plant_id: Text, conveyor: Seen<
 // Decides her request, and returns its record.
 fn answer(edit plant: Plant, trainee_id: Str, now: Moment) -> Request {
   claim if succeeds { plant_rules.is_true_record(old plant, trainee_id, result) }
-  claim if succeeds and not plant.is_closed {
-    plant_rules.is_open_to_trainee(old plant, plant, trainee_id)
-  }
-
   claim if succeeds {
     saving.is_own_deed(
       old plant,

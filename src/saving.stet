@@ -5,12 +5,16 @@ import ./plant { Job, Plant }
 import ./plant_rules
 import ./records { Deed }
 
-// What a trainee's deed does to the jobs in a plant, before it's saved.
+// What a trainee's deed does to a plant and its jobs, before it's saved.
 pub spec fn is_own_deed(was: Plant, changed: Plant, user_id: Str, deed: Deed) -> Bool {
   opaque
 
   identical(changed.circuit.layout, was.circuit.layout)
+    and identical(changed.name, was.name)
+    and changed.is_closed == was.is_closed
+    and (every id: Int { changed.stuck.has(id) == was.stuck.has(id) })
     and identical(changed.welded, was.welded)
+    and plant_rules.turns_are_kept_truly(was, changed, user_id, deed)
     and (every id: Text { changed.jobs.has(id) == was.jobs.has(id) })
     and (if deed is :locked | :unlocked {
       changed.circuit.locks != was.circuit.locks
@@ -61,10 +65,11 @@ pub proof fn own_deed_keeps_job_rules(
 ) {
   require is_own_deed(was, changed, user_id, deed) and clearance.only_withdraws(changed, now)
   require every id: Text { now.jobs.has(id) == changed.jobs.has(id) }
-  claim if plant_rules.is_open_to_trainee(was, changed, user_id) {
+  claim if was.jobs.has(user_id) and not was.is_closed {
     plant_rules.is_open_to_trainee(was, now, user_id)
   }
 
+  claim plant_rules.turns_are_kept_truly(was, now, user_id, deed)
   claim plant_rules.only_own_job_is_cleared(was, now, user_id)
   claim plant_rules.clearances_are_not_dropped(was, now, user_id)
   claim plant_rules.jobs_go_in_order(was, now, user_id, is_instructor)

@@ -57,10 +57,16 @@ pub fn State.save_deed(
 
   // The store's rules ask for all of these. They're quicker to prove here.
   claim @plants.differs_only_at(old @plants, id) and @plants.row(id) is not none
-  claim first_logged(old self, self, tx, id)?.deed == deed
-  claim if @plants.row(id) is some(now)
-      and plant_rules.is_open_to_trainee(was, old plant, tx.user_id) {
+  claim first_logged(old self, self, tx, id) is some(entry)
+    and entry.deed == deed
+    and entry.part == (old plant).circuit.layout.name_of(part_id)
+  claim identical(@requests, old @requests) and keeps_entries(old self, self)
+  claim if @plants.row(id) is some(now) and was.jobs.has(tx.user_id) and not was.is_closed {
     plant_rules.is_open_to_trainee(was, now, tx.user_id)
+  }
+
+  claim if @plants.row(id) is some(now) {
+    plant_rules.turns_are_kept_truly(was, now, tx.user_id, deed)
   }
 
   claim if @plants.row(id) is some(now) {

@@ -3,7 +3,6 @@ import calls
 import ../share/circuit { Lock }
 import ./plant { Job, Plant }
 import ./plant_rules { is_sound }
-import ./records { Deed }
 import ./saving
 
 pub type Turned = moved | already_there | stuck
@@ -39,10 +38,13 @@ pub fn turn(edit plant: Plant, id: Int, is_on: Bool) -> Turned {
 // A trainee's turn. If the switch won't move, everyone then knows that it's stuck.
 pub fn try_turning(edit plant: Plant, id: Int, is_on: Bool, trainee_id: Str) -> Turned {
   claim if is_sound(old plant) { is_sound(plant) }
-  claim every deed: Deed {
-    if deed is :turned_on | :turned_off | :found_stuck {
-      saving.is_own_deed(old plant, plant, trainee_id, deed)
-    }
+  claim if succeeds {
+    saving.is_own_deed(
+      old plant,
+      plant,
+      trainee_id,
+      if result is :stuck { :found_stuck } else if is_on { :turned_on } else { :turned_off },
+    )
   }
 
   turned = turn(edit plant, id, is_on)
