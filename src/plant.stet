@@ -82,7 +82,7 @@ pub fn Plant.under_repair(self) -> List<Int> {
   @cleared_conveyors().filter_map(id => id)
 }
 
-// For each job, its conveyor if it's cleared.
+// For each job, its conveyor if it's cleared. A proof in secrecy.stet compares these job by job.
 pub fn Plant.cleared_conveyors(self) -> List<Int?> {
   @jobs.map((_, job) => if job.stage is :cleared { some(job.conveyor_id) } else { none })
 }
