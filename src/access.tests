@@ -6,14 +6,18 @@ import server/two_worlds
 import ../share/layout { Part, Spot }
 import ./account { joined, signed_in }
 import ./design
-import ./exercise { Quarry, loaded_quarry }
+import ./exercise
 import ./main { play }
 import ./people { id_of, invited }
 import ./plants
-import ./requests { asking, test_and_ask }
+import ./requests
 import ./sample { QuarryPart }
-import ./warnings { ann_at_work, answer_warning, join_battery }
-import ./work { lock_off }
+import ./scenes {
+  Quarry, ann_at_work, answer_warning, asking, get_cleared, handing_back, loaded_quarry, lock_off,
+  test_and_ask,
+}
+import ./warnings
+import ./work
 
 // This fails if a trainee can see or change what's another's, or use what's only for instructors.
 // It finds each export by itself.
@@ -126,7 +130,7 @@ test "a trainee can't tell whether another has a warning" with scenarios {
   two_worlds.run(play, worlds => {
     (quarry, ann) = ann_at_work()
     bo = quarry.trainee("bo", :crusher_belt)
-    join_battery(quarry)
+    quarry.join(:battery, :crusher_belt)
     _ = worlds.secretly(
       owner: ann,
       outsiders: [bo, anonymous()],
@@ -139,9 +143,8 @@ test "a trainee can't tell whether another has a warning" with scenarios {
 
 // `two_worlds` can't make up the arguments for these writes.
 fn work_and_hand_back(trainee: TestClient, quarry: Quarry) {
-  lock_off(trainee, quarry, [:crusher_isolator])
-  expect test_and_ask(trainee, quarry, :crusher_belt)
-  trainee.send(Server.requests.hand_back(quarry.id, Seen.of(QuarryPart.crusher_belt.id()), false))
+  get_cleared(trainee, quarry, :crusher_belt, [:crusher_isolator])
+  trainee.send(handing_back(quarry, :crusher_belt))
   trainee.send(Server.work.remove_lock(quarry.id, QuarryPart.crusher_isolator.id()))
 }
 
@@ -171,14 +174,11 @@ fn set_up_users(name: Str) -> Customer {
 // Gives a trainee a job in a plant of her own, and has her start on it.
 fn set_up_job(instructor: TestClient, trainee: TestClient, name: Str) {
   quarry = Quarry { id: instructor.send(Server.plants.load_sample()), instructor }
-  conveyor_id = QuarryPart.crusher_belt.id()
-  instructor.send(
-    Server.exercise.assign(quarry.id, [id_of(instructor, name)], conveyor_id, "For {name}")
-  )
+  quarry.give_job(name, :crusher_belt, repair: "For {name}")
   lock_off(trainee, quarry, [:feeder_1, :feeder_2])
   trainee.send(Server.work.remove_lock(quarry.id, QuarryPart.feeder_2.id()))
   expect test_and_ask(trainee, quarry, :crusher_belt)
-  trainee.send(Server.requests.hand_back(quarry.id, Seen.of(conveyor_id), false))
+  trainee.send(handing_back(quarry, :crusher_belt))
   warn_twice(instructor, trainee, name)
   redraw(quarry)
 }

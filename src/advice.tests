@@ -1,18 +1,20 @@
 // Scenes for the advice on a clearance, which the page works out with share/advice.stet.
-import calls { Edit, Seen }
+import calls { Edit }
 import test_tabs { BrowserTab, css }
 import server/scenarios { TestClient, becomes_true, kill, start, wait }
 import ../share/layout { PartName }
 import ./design
-import ./exercise { Quarry, loaded_quarry }
+import ./exercise
 import ./history
 import ./main { play }
 import ./people { id_of }
 import ./plants
-import ./requests { test_and_ask, testing }
 import ./sample { QuarryPart }
-import ./warnings { join_battery }
-import ./work { click_each, is_above, lock_off, open_job }
+import ./scenes {
+  Quarry, click_each, get_cleared, handing_back, is_above, loaded_quarry, lock_off, open_job,
+  test_and_ask, testing,
+}
+import ./work
 
 const blackout: List<QuarryPart> = [:main_breaker, :standby_breaker, :battery_switch]
 const all_four = "Loadout belt, Return belt, Screen belt, Stacker belt"
@@ -28,29 +30,12 @@ fn comes_to_say(tab: BrowserTab, words: Text) -> Bool {
   becomes_true(5s, () => advice_on(tab) == [words])
 }
 
-fn replay_address(quarry: Quarry, name: Str, number: Int) -> Text {
-  "/requests/{quarry.id}/{id_of(quarry.instructor, name)}/{number}"
-}
-
 // The advice in the replay of one of Ann's requests, which is the same for the instructor.
 fn replayed(ann: TestClient, quarry: Quarry, number: Int) -> List<Text> {
-  address = replay_address(quarry, "ann", number)
+  address = quarry.replay_address("ann", number)
   (hers, his) = (ann.open_tab(address), quarry.instructor.open_tab(address))
   expect hers.has_text(css("h1"), "ann's request") and advice_on(his) == advice_on(hers)
   advice_on(hers)
-}
-
-// Gives a new trainee a job, and has her cleared for it with these switches locked off.
-pub fn cleared(
-  quarry: Quarry,
-  name: Str,
-  conveyor: QuarryPart,
-  switches: [QuarryPart],
-) -> TestClient {
-  trainee = quarry.trainee(name, conveyor)
-  lock_off(trainee, quarry, switches)
-  expect test_and_ask(trainee, quarry, conveyor)
-  trainee
 }
 
 test "a blackout gets her advice, from when she's cleared until she has finished"
@@ -102,11 +87,11 @@ test "a refusal brings no advice, and a lock that she hangs while she's cleared 
 test "a conveyor that has to stop with hers isn't stopped needlessly" with scenarios, test_tabs {
   play(() => {
     quarry = loaded_quarry()
-    tab = open_job(cleared(quarry, "ann", :screen_belt, [:feeder_2, :changeover]), quarry)
+    tab = open_job(quarry.cleared_trainee("ann", :screen_belt, [:feeder_2, :changeover]), quarry)
     expect advice_on(tab) == [nothing_needless] and tab.is_visible("Stopped Return belt")
 
     wider = loaded_quarry()
-    bo = cleared(wider, "bo", :screen_belt, [:main_breaker, :bus_tie, :changeover])
+    bo = wider.cleared_trainee("bo", :screen_belt, [:main_breaker, :bus_tie, :changeover])
     expect advice_on(open_job(bo, wider))
       == [line("Crusher belt, Loadout belt, Stacker belt", "Changeover, Feeder 2")]
   })
@@ -115,7 +100,7 @@ test "a conveyor that has to stop with hers isn't stopped needlessly" with scena
 test "her advice follows what another trainee does" with scenarios, test_tabs {
   play(() => {
     quarry = loaded_quarry()
-    ann = cleared(quarry, "ann", :crusher_belt, [:crusher_isolator, :main_breaker])
+    ann = quarry.cleared_trainee("ann", :crusher_belt, [:crusher_isolator, :main_breaker])
     (tab, bo) = (open_job(ann, quarry), quarry.trainee("bo", :stacker_belt))
     expect advice_on(tab) == [line(all_four, "Crusher isolator")]
     lock_off(bo, quarry, [:feeder_3])
@@ -132,7 +117,7 @@ test "her advice passes over a switch that she has found to be stuck on or welde
     (quarry, isolator) = (loaded_quarry(), QuarryPart.crusher_isolator.id())
     (ann, is_stuck) = (quarry.trainee("ann", :crusher_belt), each(true, false))
     if is_stuck {
-      quarry.instructor.send(Server.exercise.set_stuck(quarry.id, isolator, true))
+      quarry.stick(:crusher_isolator)
       expect ann.send(Server.work.turn(quarry.id, isolator, false)) is :stuck
     } else {
       quarry.weld(:crusher_isolator)
@@ -140,8 +125,7 @@ test "her advice passes over a switch that she has found to be stuck on or welde
       expect not test_and_ask(ann, quarry, :crusher_belt)
     }
 
-    lock_off(ann, quarry, blackout)
-    expect test_and_ask(ann, quarry, :crusher_belt)
+    get_cleared(ann, quarry, :crusher_belt, blackout)
     expect advice_on(open_job(ann, quarry)) == [line(all_four, "Feeder 1")]
 
     quarry.instructor.send(Server.exercise.set_stuck(quarry.id, isolator, false))
@@ -154,13 +138,9 @@ test "her advice passes over a switch that she has found to be stuck on or welde
 test "her advice doesn't give away a fault that she hasn't found" with scenarios, test_tabs {
   play(() => {
     quarry = loaded_quarry()
-    if each(true, false) {
-      quarry.instructor.send(Server.exercise.set_stuck(quarry.id, QuarryPart.feeder_2.id(), true))
-    } else {
-      quarry.weld(:feeder_2)
-    }
+    if each(true, false) { quarry.stick(:feeder_2) } else { quarry.weld(:feeder_2) }
 
-    ann = cleared(quarry, "ann", :screen_belt, [:main_breaker, :bus_tie, :changeover])
+    ann = quarry.cleared_trainee("ann", :screen_belt, [:main_breaker, :bus_tie, :changeover])
     hers = line("Crusher belt, Loadout belt, Stacker belt", "Changeover, Feeder 2")
     expect advice_on(open_job(ann, quarry)) == [hers] and replayed(ann, quarry, 1) == [hers]
 
@@ -177,8 +157,7 @@ test "her advice doesn't vouch for a switch that she has just seen fail" with sc
     if is_welded { quarry.weld(:crusher_isolator) }
     lock_off(ann, quarry, [:crusher_isolator])
     expect ann.send(testing(quarry, :crusher_belt)) == if is_welded { :live } else { :dead }
-    lock_off(ann, quarry, blackout)
-    expect test_and_ask(ann, quarry, :crusher_belt)
+    get_cleared(ann, quarry, :crusher_belt, blackout)
 
     hers = "Stopped needlessly: {all_four}. "
       + "Locking off Crusher isolator would have done, barring a hidden fault."
@@ -190,11 +169,11 @@ test "two trainees who share a blackout aren't blamed for each other's conveyors
     with scenarios, test_tabs {
   play(() => {
     quarry = loaded_quarry()
-    ann = cleared(quarry, "ann", :crusher_belt, blackout)
-    bo = cleared(quarry, "bo", :stacker_belt, blackout)
+    ann = quarry.cleared_trainee("ann", :crusher_belt, blackout)
+    bo = quarry.cleared_trainee("bo", :stacker_belt, blackout)
     three = "Loadout belt, Return belt, Screen belt"
     expect advice_on(open_job(ann, quarry)) == [line(three, "Crusher isolator")]
-    for tab in [open_job(bo, quarry), bo.open_tab(replay_address(quarry, "bo", 1))] {
+    for tab in [open_job(bo, quarry), bo.open_tab(quarry.replay_address("bo", 1))] {
       expect advice_on(tab) == [line(three, "Changeover, Feeder 3")]
     }
 
@@ -203,19 +182,15 @@ test "two trainees who share a blackout aren't blamed for each other's conveyors
   })
 }
 
-pub fn hand_back(trainee: TestClient, quarry: Quarry, conveyor: QuarryPart) {
-  trainee.send(Server.requests.hand_back(quarry.id, Seen.of(conveyor.id()), false))
-}
-
 test "she's blamed for Bo's conveyor only once he has handed it back" with scenarios, test_tabs {
   play(() => {
     quarry = loaded_quarry()
-    bo = cleared(quarry, "bo", :stacker_belt, [:feeder_3, :changeover])
-    ann = cleared(quarry, "ann", :crusher_belt, [:crusher_isolator, :changeover])
+    bo = quarry.cleared_trainee("bo", :stacker_belt, [:feeder_3, :changeover])
+    ann = quarry.cleared_trainee("ann", :crusher_belt, [:crusher_isolator, :changeover])
     (tab, office) = (open_job(ann, quarry), quarry.watch())
     expect advice_on(tab) == [nothing_needless] and advice_on(office).is_empty()
 
-    hand_back(bo, quarry, :stacker_belt)
+    bo.send(handing_back(quarry, :stacker_belt))
     expect comes_to_say(tab, line("Stacker belt", "Crusher isolator"))
     expect comes_to_say(office, "Stopped needlessly: Stacker belt.")
     expect replayed(ann, quarry, 1) == [nothing_needless]
@@ -264,8 +239,7 @@ test "a turn doesn't count if it was made from the plant's page, or in the plant
       ida.send(Server.exercise.turn(quarry.id, breaker, false))
     }
 
-    lock_off(ida, quarry, [:crusher_isolator])
-    expect test_and_ask(ida, quarry, :crusher_belt)
+    get_cleared(ida, quarry, :crusher_belt, [:crusher_isolator])
     tab = open_job(ida, quarry)
     expect tab.is_visible("Stopped Screen belt") and advice_on(tab) == [nothing_needless]
   })
@@ -275,7 +249,7 @@ test "she isn't sent who else has turned a switch off" with scenarios {
   play(() => {
     quarry = loaded_quarry()
     lock_off(quarry.trainee("bo", :stacker_belt), quarry, [:feeder_3])
-    ann = cleared(quarry, "ann", :crusher_belt, [:feeder_1])
+    ann = quarry.cleared_trainee("ann", :crusher_belt, [:feeder_1])
     mine = ann.send(Server.work.my_job(quarry.id))
     replay = ann.send(Server.history.replay(quarry.id, mine.trainee_id, 1))
     for floor in [mine.floor, replay.floor] {
@@ -287,10 +261,8 @@ test "she isn't sent who else has turned a switch off" with scenarios {
 test "a conveyor that no source can reach needed no lock" with scenarios, test_tabs {
   play(() => {
     quarry = loaded_quarry()
-    quarry.instructor.send(
-      Server.design.separate(quarry.id, QuarryPart.bus_a.id(), QuarryPart.feeder_1.id())
-    )
-    expect advice_on(open_job(cleared(quarry, "ann", :crusher_belt, [:feeder_3]), quarry))
+    quarry.separate(:bus_a, :feeder_1)
+    expect advice_on(open_job(quarry.cleared_trainee("ann", :crusher_belt, [:feeder_3]), quarry))
       == ["Stopped needlessly: Stacker belt. No lock was needed."]
   })
 }
@@ -298,7 +270,7 @@ test "a conveyor that no source can reach needed no lock" with scenarios, test_t
 test "names are in alphabetical order, whatever their case or accents" with scenarios, test_tabs {
   play(() => {
     quarry = loaded_quarry()
-    tab = open_job(cleared(quarry, "ann", :crusher_belt, blackout), quarry)
+    tab = open_job(quarry.cleared_trainee("ann", :crusher_belt, blackout), quarry)
     for (part, name) in [
       (QuarryPart.stacker_belt, "belt 2"),
       (:return_belt, "Belt 10"),
@@ -317,11 +289,11 @@ type Ending = handing_back | rewiring | losing_the_server
 test "her advice goes whenever her card stops saying that she's cleared" with scenarios, test_tabs {
   play(() => {
     quarry = loaded_quarry()
-    tab = open_job(cleared(quarry, "ann", :crusher_belt, blackout), quarry)
+    tab = open_job(quarry.cleared_trainee("ann", :crusher_belt, blackout), quarry)
     expect advice_on(tab).size == 1
     match each(Ending.handing_back, :rewiring, :losing_the_server) {
       :handing_back => tab.click("Hand back unfinished")
-      :rewiring => join_battery(quarry)
+      :rewiring => quarry.join(:battery, :crusher_belt)
       :losing_the_server => tab.set_network(:offline)
     }
 
@@ -334,7 +306,7 @@ test "reading the advice changes neither the plant nor its records" with scenari
   play(() => {
     quarry = loaded_quarry()
     Quarry { id, instructor } = quarry
-    ann = cleared(quarry, "ann", :crusher_belt, blackout)
+    ann = quarry.cleared_trainee("ann", :crusher_belt, blackout)
     plant = instructor.send(Server.plants.one(id))
     asked = instructor.send(Server.history.requests(id))
     log = instructor.send(Server.history.activity(id))
@@ -351,7 +323,7 @@ test "on a phone, her job opens with all of the advice and her next step in view
     with scenarios, test_tabs {
   play(() => {
     quarry = loaded_quarry()
-    tab = cleared(quarry, "ann", :crusher_belt, blackout).open_tab("/")
+    tab = quarry.cleared_trainee("ann", :crusher_belt, blackout).open_tab("/")
     tab.resize(390, 800)
     tab.click("Crusher belt")
     links = tab.bounding_box(css("nav")).y
@@ -397,7 +369,7 @@ test "whichever switch is welded, what her screen says flatly is true of the rea
 
     lock_off(ann, quarry, blackout.filter(it => not nearest.has(it)))
     if not test_and_ask(ann, quarry, conveyor) { return }
-    for tab in [open_job(ann, quarry), ann.open_tab(replay_address(quarry, "ann", 2))] {
+    for tab in [open_job(ann, quarry), ann.open_tab(quarry.replay_address("ann", 2))] {
       expect not is_fed or flat_statements(tab, ["would have done"]).is_empty()
     }
   })

@@ -3,16 +3,14 @@
 import server/scenarios { TestClient }
 import ../share/advice as blaming
 import ../share/floor { Floor }
-import ./advice { cleared, hand_back }
-import ./exercise { Quarry, loaded_quarry }
+import ./exercise
 import ./history
 import ./main { play }
 import ./people { id_of }
 import ./plants
-import ./requests { test_and_ask }
 import ./sample { QuarryPart }
-import ./warnings { give_ann }
-import ./work { lock_off }
+import ./scenes { Quarry, handing_back, loaded_quarry, lock_off, test_and_ask }
+import ./work
 
 // Each of these stops some conveyor other than Ann's.
 table Switch | part: QuarryPart {
@@ -46,7 +44,7 @@ type Class {
 // Ann is cleared. She shares Changeover with Bo, so his conveyor can be laid at her door.
 fn Class.new() -> Class {
   quarry = loaded_quarry()
-  ann = cleared(quarry, "ann", :crusher_belt, [:crusher_isolator, :changeover])
+  ann = quarry.cleared_trainee("ann", :crusher_belt, [:crusher_isolator, :changeover])
   bo = quarry.trainee("bo", :stacker_belt)
   lock_off(bo, quarry, [:feeder_3, :changeover])
   Class { ann_id: id_of(quarry.instructor, "ann"), quarry, ann, bo }
@@ -79,19 +77,17 @@ fn Class.take_step(edit self, step: Step) {
       @ann.send(Server.work.hang_lock(@quarry.id, switch.part.id()))
       @ann.send(Server.work.remove_lock(@quarry.id, switch.part.id()))
     }
-    :sticks(switch) => {
-      @quarry.instructor.send(Server.exercise.set_stuck(@quarry.id, switch.part.id(), true))
-    }
+    :sticks(switch) => @quarry.stick(switch.part)
     :bo_starts_or_stops => {
       if @is_bo_cleared {
-        hand_back(@bo, @quarry, :stacker_belt)
+        @bo.send(handing_back(@quarry, :stacker_belt))
       } else {
         expect test_and_ask(@bo, @quarry, :stacker_belt)
       }
 
       @is_bo_cleared = not @is_bo_cleared
     }
-    :ann_gets_the_job_again => give_ann(@quarry, :crusher_belt)
+    :ann_gets_the_job_again => @quarry.give_job("ann", :crusher_belt)
   }
 }
 
@@ -114,7 +110,7 @@ test "her card, the crew list and each replay name the model's conveyors, whoeve
     var class = Class(), replays = List<List<Int>>()
     (quarry, ann) = (copy class.quarry, copy class.ann)
     for step in steps {
-      hand_back(ann, quarry, :crusher_belt)
+      ann.send(handing_back(quarry, :crusher_belt))
       class.take_step(step)
       expect test_and_ask(ann, quarry, :crusher_belt)
 

@@ -2,10 +2,10 @@ import test_tabs { BrowserTab, css, role }
 import server/scenarios { becomes_true, wait }
 import ../share/paths { Cable }
 import ./account { signed_in }
-import ./exercise { Quarry, loaded_quarry }
 import ./main { play }
 import ./plants
 import ./sample { QuarryPart }
+import ./scenes { Quarry, loaded_quarry }
 
 // Adds a plant with a supply, a switch and a conveyor in a row.
 fn draw_a_line(tab: BrowserTab) {

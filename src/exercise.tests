@@ -1,42 +1,12 @@
-import test_tabs { BrowserTab, css, role }
-import server/scenarios { TestClient }
-import ./account { signed_in }
-import ./design
+import test_tabs { css, role }
+import server/scenarios
 import ./main { play }
 import ./people { id_of, invited }
-import ./plants
-import ./requests { test_and_ask }
 import ./sample { QuarryPart }
-import ./work { click_each, lock_off, open_job }
-
-// The sample quarry, and the instructor who has loaded it.
-pub data Quarry { id: Text, instructor: TestClient }
-
-pub fn loaded_quarry() -> Quarry {
-  instructor = signed_in("admin")
-  Quarry { id: instructor.send(Server.plants.load_sample()), instructor }
+import ./scenes {
+  Quarry, click_each, handing_back, loaded_quarry, lock_off, open_job, test_and_ask, welded_names,
 }
-
-// Adds a trainee, and gives her a job.
-pub fn Quarry.trainee(self, name: Str, conveyor: QuarryPart) -> TestClient {
-  (trainee, trainee_id) = invited(name)
-  @instructor.send(
-    Server.exercise.assign(@id, [trainee_id], conveyor.id(), "Replace the torn belt")
-  )
-  trainee
-}
-
-pub fn Quarry.watch(self) -> BrowserTab { @instructor.open_tab("/plants/{@id}") }
-
-pub fn Quarry.weld(self, switch: QuarryPart) {
-  @instructor.send(Server.exercise.set_welded(@id, switch.id(), true))
-}
-
-pub fn welded_names(tab: BrowserTab) -> List<Text> {
-  tab.texts(css(".cell:has(.tag.welded) .name"))
-}
-
-pub fn traced_names(tab: BrowserTab) -> List<Text> { tab.texts(css(".part.traced .name")) }
+import ./work
 
 test "an instructor gives a conveyor to a crew, and takes one job back" with scenarios, test_tabs {
   play(() => {
@@ -64,9 +34,8 @@ test "a job isn't taken back while she's cleared, even if she needed no lock"
   play(() => {
     quarry = loaded_quarry()
     Quarry { id, instructor } = quarry
-    (belt, isolator) = (QuarryPart.crusher_belt.id(), QuarryPart.crusher_isolator.id())
     ann = quarry.trainee("ann", :crusher_belt)
-    instructor.send(Server.design.separate(id, isolator, belt))
+    quarry.separate(:crusher_isolator, :crusher_belt)
     expect test_and_ask(ann, quarry, :crusher_belt)
 
     seen = Seen.of(ann.send(Server.work.my_job(id)).job)
@@ -75,7 +44,7 @@ test "a job isn't taken back while she's cleared, even if she needed no lock"
     tab = quarry.watch()
     expect not tab.is_visible("Take back ann's job")
 
-    ann.send(Server.requests.hand_back(id, Seen.of(belt), false))
+    ann.send(handing_back(quarry, :crusher_belt))
     tab.reload()
     tab.click("Take back ann's job")
     expect tab.is_visible("Nobody has a job here yet.")

@@ -1,30 +1,15 @@
-import calls { Seen }
+import calls
 import test_tabs { BrowserTab, css, role }
 import server/scenarios { TestClient, wait }
-import ./design
-import ./exercise { Quarry, loaded_quarry, traced_names }
 import ./main { play }
 import ./people { id_of, invited }
-import ./requests { asking, test_and_ask }
 import ./sample { QuarryPart }
-import ./warnings { unanswered_on }
-import ./work { click_each, lock_off, open_job }
-import ./plants
-
-// Ann is refused and then cleared. Bo shares one of her switches, and is refused.
-pub fn run_a_class() -> (Quarry, TestClient, TestClient) {
-  quarry = loaded_quarry()
-  (ann, bo) = (quarry.trainee("ann", :loadout_belt), quarry.trainee("bo", :stacker_belt))
-  lock_off(ann, quarry, [:feeder_4])
-  expect not test_and_ask(ann, quarry, :loadout_belt)
-  wait(1m)
-  lock_off(bo, quarry, [:feeder_3, :feeder_4])
-  expect not test_and_ask(bo, quarry, :stacker_belt)
-  wait(1m)
-  lock_off(ann, quarry, [:battery_switch])
-  expect test_and_ask(ann, quarry, :loadout_belt)
-  (quarry, ann, bo)
+import ./scenes {
+  Quarry, asking, click_each, get_cleared, handing_back, loaded_quarry, open_job, run_a_class,
+  test_and_ask, traced_names, unanswered_on,
 }
+import ./work
+import ./plants
 
 fn column(tab: BrowserTab, number: Int) -> List<Text> {
   tab.texts(css("tbody tr > :nth-child({number})"))
@@ -64,9 +49,7 @@ test "an instructor searches the requests for who skips the test" with scenarios
 test "an old request is traced as it was, however the plant has changed" with scenarios, test_tabs {
   play(() => {
     (quarry, ann, _) = run_a_class()
-    quarry.instructor.send(
-      Server.design.separate(quarry.id, QuarryPart.battery.id(), QuarryPart.battery_switch.id())
-    )
+    quarry.separate(:battery, :battery_switch)
     tab = open_job(ann, quarry)
     expect column(tab, 2) == ["Cleared", "Refused"]
     tab.click(css("a[href$='/1']"))
@@ -88,8 +71,7 @@ test "a trainee can't read another's requests" with scenarios {
 test "the log has what each trainee did, newest first" with scenarios, test_tabs {
   play(() => {
     (quarry, _, bo) = run_a_class()
-    (battery, belt) = (QuarryPart.battery.id(), QuarryPart.loadout_belt.id())
-    quarry.instructor.send(Server.design.join(quarry.id, battery, belt))
+    quarry.join(:battery, :loadout_belt)
     bo.send(Server.work.remove_lock(quarry.id, QuarryPart.feeder_3.id()))
     _ = bo.send(Server.work.turn(quarry.id, QuarryPart.feeder_3.id(), true))
     tab = quarry.watch()
@@ -118,13 +100,13 @@ test "the log has what each trainee did, newest first" with scenarios, test_tabs
 test "a try at a stuck switch, a hand-back and a repair are logged for her alone" with scenarios {
   play(() => {
     (quarry, ann, bo) = run_a_class()
-    (tie, belt) = (QuarryPart.bus_tie.id(), Seen.of(QuarryPart.loadout_belt.id()))
-    quarry.instructor.send(Server.exercise.set_stuck(quarry.id, tie, true))
+    tie = QuarryPart.bus_tie.id()
+    quarry.stick(:bus_tie)
     expect ann.send(Server.work.turn(quarry.id, tie, true)) is :already_there
     expect ann.send(Server.work.turn(quarry.id, tie, false)) is :stuck
-    ann.send(Server.requests.hand_back(quarry.id, belt, false))
+    ann.send(handing_back(quarry, :loadout_belt))
     expect test_and_ask(ann, quarry, :loadout_belt)
-    ann.send(Server.requests.hand_back(quarry.id, belt, true))
+    ann.send(handing_back(quarry, :loadout_belt, is_repaired: true))
 
     rows = ann.send(Server.history.activity(quarry.id)).rows
     expect rows[..6].map(row => "{row.deed} {row.part}") == [
@@ -143,11 +125,8 @@ test "a try at a stuck switch, a hand-back and a repair are logged for her alone
 test "a second refusal has its own record, with the switches found stuck by then" with scenarios {
   play(() => {
     (quarry, _, bo) = run_a_class()
-    (tie, breaker) = (QuarryPart.bus_tie.id(), QuarryPart.main_breaker.id())
-    for id in [tie, breaker] {
-      quarry.instructor.send(Server.exercise.set_stuck(quarry.id, id, true))
-    }
-
+    tie = QuarryPart.bus_tie.id()
+    for switch in [QuarryPart.bus_tie, :main_breaker] { quarry.stick(switch) }
     _ = bo.send(Server.work.turn(quarry.id, tie, false))
     expect not test_and_ask(bo, quarry, :stacker_belt)
 
@@ -161,20 +140,14 @@ test "a second refusal has its own record, with the switches found stuck by then
 // Each has locked off Feeder 1, and is cleared for Crusher belt. Returns Bo.
 fn two_sams_and_bo() -> (Quarry, TestClient) {
   quarry = loaded_quarry()
-  crew = [
-    invited("sam1", shown_as: "Sam Lee"),
-    invited("sam2", shown_as: "sam  lee"),
-    invited("bo"),
-  ]
-  for (trainee, id) in crew {
-    quarry.instructor.send(
-      Server.exercise.assign(quarry.id, [id], QuarryPart.crusher_belt.id(), "")
-    )
-    lock_off(trainee, quarry, [:feeder_1])
-    expect test_and_ask(trainee, quarry, :crusher_belt)
-  }
+  crew = [("sam1", "Sam Lee"), ("sam2", "sam  lee"), ("bo", "bo")].map(((name, shown_as)) => {
+    (trainee, _) = invited(name, shown_as: shown_as)
+    quarry.give_job(name, :crusher_belt)
+    get_cleared(trainee, quarry, :crusher_belt, [:feeder_1])
+    trainee
+  })
 
-  (quarry, crew[2].0)
+  (quarry, crew[2])
 }
 
 test "an instructor sees the address beside each of two names that read the same"

@@ -4,15 +4,17 @@ import test_tabs
 import server/scenarios { kill, start, wait }
 import ./account { joined }  // so that stet eval has it
 import ./design
-import ./exercise { loaded_quarry }
+import ./exercise
 import ./history
 import ./people { id_of }
 import ./plant { Reading, Stage }
 import ./plants
-import ./requests { asking, test_and_ask, testing }
 import ./sample { QuarryPart }
-import ./warnings { ann_at_work, join_battery, logged }
-import ./work { lock_off, open_job }
+import ./scenes {
+  ann_at_work, asking, loaded_quarry, lock_off, logged, open_job, test_and_ask, testing,
+}
+import ./warnings
+import ./work
 
 // Starts the server and runs a scene.
 pub fn play(scene: fn()) {
@@ -135,7 +137,7 @@ test "a request that races with closing is turned away, or she's warned" with sc
 test "two answers to one warning at once are logged once" with scenarios {
   play(() => {
     (quarry, ann) = ann_at_work()
-    join_battery(quarry)
+    quarry.join(:battery, :crusher_belt)
     earlier = logged(quarry)
     simulate(only: [], () => {
       _ = tasks.map_index(2, _ => ann.send(Server.warnings.answer(quarry.id, 1)))

@@ -4,14 +4,12 @@ import test_tabs { BrowserTab, css }
 import server/scenarios { TestClient, becomes_true }
 import ../share/layout { PartName }
 import ./design
-import ./exercise { Quarry, loaded_quarry }
 import ./main { play }
-import ./people { id_of, invited }
-import ./plant { PlantName, Repair }
+import ./people { invited }
+import ./plant { PlantName }
 import ./plants
-import ./requests { test_and_ask }
 import ./sample { QuarryPart }
-import ./work { lock_off }
+import ./scenes { Quarry, get_cleared, loaded_quarry, lock_off, test_and_ask }
 
 data Screen { width: Int, height: Int }
 
@@ -37,19 +35,6 @@ fn rename_plant(quarry: Quarry, name: PlantName) {
   _ = quarry.instructor.send(Server.plants.rename(quarry.id, renaming))
 }
 
-// Has her cleared for Crusher belt, with Crusher isolator locked off.
-fn set_to_work(quarry: Quarry, trainee: TestClient, trainee_id: Text, repair: Repair) {
-  belt = QuarryPart.crusher_belt.id()
-  quarry.instructor.send(Server.exercise.assign(quarry.id, [trainee_id], belt, repair))
-  lock_off(trainee, quarry, [:crusher_isolator])
-  expect test_and_ask(trainee, quarry, :crusher_belt)
-}
-
-fn join_bus_a(quarry: Quarry) {
-  (bus, belt) = (QuarryPart.bus_a.id(), QuarryPart.crusher_belt.id())
-  quarry.instructor.send(Server.design.join(quarry.id, bus, belt))
-}
-
 const link = "See https://intranet.example.com/manuals/conveyors/crusher_belt_splice_procedure.pdf"
 const long_name = "Ridgeway_Quarry_Maintenance_Crew_B_2027_01_08_morning"
 
@@ -59,8 +44,9 @@ test "a long link or name doesn't widen her phone's page, or hide her warning"
   play(() => {
     (quarry, screen) = (loaded_quarry(), each(phone, small_phone))
     if each(false, true) { rename_plant(quarry, long_name) }
-    (ann, ann_id) = invited("ann")
-    set_to_work(quarry, ann, ann_id, link)
+    (ann, _) = invited("ann")
+    quarry.give_job("ann", :crusher_belt, repair: link)
+    get_cleared(ann, quarry, :crusher_belt, [:crusher_isolator])
     tab = screen.open(ann, "/jobs/{quarry.id}")
     expect not is_widened(tab) and screen.shows(tab, "My jobs")
     tab.click("I've finished the repair")
@@ -68,7 +54,7 @@ test "a long link or name doesn't widen her phone's page, or hide her warning"
     tab.click("Cancel")
 
     tab.click("On Main breaker")
-    join_bus_a(quarry)
+    quarry.join(:bus_a, :crusher_belt)
     expect becomes_true(5s, () => tab.is_visible("I've stopped work"))
     expect screen.shows(tab, css(".stop-work > *")) and screen.shows(tab, "I've stopped work")
     expect not is_widened(tab)
@@ -95,11 +81,12 @@ fn wordy_class(filler: Str) -> (Quarry, TestClient, TestClient) {
   }
 
   (name, repair) = (filled(filler, 100), filled(filler, 120))
-  (ann, ann_id) = invited("ann", shown_as: name)
-  (bo, bo_id) = invited("w".repeat(64), shown_as: name)
-  set_to_work(quarry, ann, ann_id, repair)
-  belt = QuarryPart.screen_belt.id()
-  quarry.instructor.send(Server.exercise.assign(quarry.id, [bo_id], belt, repair))
+  (ann, _) = invited("ann", shown_as: name)
+  bos_login = "w".repeat(64)
+  (bo, _) = invited(bos_login, shown_as: name)
+  quarry.give_job("ann", :crusher_belt, repair: repair)
+  get_cleared(ann, quarry, :crusher_belt, [:crusher_isolator])
+  quarry.give_job(bos_login, :screen_belt, repair: repair)
   lock_off(bo, quarry, [:crusher_isolator, :main_breaker])
   expect not test_and_ask(bo, quarry, :screen_belt)
   lock_off(ann, quarry, [:feeder_4])
@@ -126,7 +113,7 @@ test "no text that anyone enters widens a screen" with scenarios, test_tabs {
     (quarry, ann, bo) = wordy_class(each(fillers))
     Quarry { id, instructor } = quarry
     (job, plant) = ("/jobs/{id}", "/plants/{id}")
-    replay = "/requests/{id}/{id_of(instructor, "ann")}/1"
+    replay = quarry.replay_address("ann", 1)
 
     // Who opens which address, and what they then click.
     visits: List<(TestClient, Text, List<Text>)> = [
@@ -194,7 +181,7 @@ test "her warning is in view, whatever anyone has typed and wherever she has scr
       :the_question => tab.click("I've finished the repair")
     }
 
-    join_bus_a(quarry)
+    quarry.join(:bus_a, :crusher_belt)
     expect becomes_true(5s, () => tab.is_visible("I've stopped work"))
     expect screen.shows_warning(tab, "*") and tab.count(css("dialog[open]")) == 0
   })
@@ -203,16 +190,17 @@ test "her warning is in view, whatever anyone has typed and wherever she has scr
 test "a new warning isn't hidden by those from other plants" with scenarios, test_tabs {
   set_time_limit(3m)
   play(() => {
-    (ann, ann_id) = invited("ann")
+    (ann, _) = invited("ann")
     quarries = List.filled_by(4, _ => loaded_quarry())
     for i, quarry in quarries {
       rename_plant(quarry, "Quarry {i}")
-      set_to_work(quarry, ann, ann_id, "")
+      quarry.give_job("ann", :crusher_belt)
+      get_cleared(ann, quarry, :crusher_belt, [:crusher_isolator])
     }
 
     tab = small_phone.open(ann, "/")
     for (i, position) in [(1, 1), (2, 2), (3, 3), (0, 1)] {
-      join_bus_a(quarries[i])
+      quarries[i].join(:bus_a, :crusher_belt)
       expect becomes_true(5s, () => tab.has_text(css(".stop-work"), "Quarry {i}"))
       expect small_phone.shows_warning(tab, ":nth-child({position})")
     }

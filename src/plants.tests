@@ -1,13 +1,12 @@
 import test_tabs { css, open_tab }
 import server/scenarios { becomes_true, kill, start, wait }
 import ./account { join_by_form, joined, signed_in }
-import ./exercise { loaded_quarry }
-import ./history { run_a_class }
 import ./main { play }
-import ./requests { asking, test_and_ask }
-import ./sample { QuarryPart }
-import ./warnings { ann_at_work, join_battery, logged, unanswered_on, warnings_on }
-import ./work { click_each, lock_off, open_job }
+import ./scenes {
+  ann_at_work, asking, click_each, get_cleared, loaded_quarry, logged, open_job, run_a_class,
+  test_and_ask, unanswered_on, warnings_on,
+}
+import ./work
 
 test "an instructor adds plants, and the newest comes first" with scenarios, test_tabs {
   play(() => {
@@ -44,7 +43,7 @@ test "the sample quarry is drawn whole, with its backups switched off" with scen
 test "a copy starts with no locks, jobs or requests" with scenarios, test_tabs {
   play(() => {
     (quarry, _, _) = run_a_class()
-    quarry.instructor.send(Server.exercise.set_stuck(quarry.id, QuarryPart.bus_tie.id(), true))
+    quarry.stick(:bus_tie)
     tab = quarry.watch()
     for label in ["More", "Copy for a new class", "More", "Rename"] { tab.click(label) }
     tab.type("Name", "Night shift")
@@ -101,7 +100,7 @@ test "closing a plant tells her to stop, once, whatever happens next" with scena
     expect warnings_on(phone) == [closed] and box.y == 0.0 and box.height <= 400.0
     expect not phone.overflows_horizontally(css("html"))
 
-    join_battery(quarry)
+    quarry.join(:battery, :crusher_belt)
     kill()
     start([])
     expect warnings_on(ann.open_tab("/")) == [closed]
@@ -149,8 +148,7 @@ test "someone who is cleared while the question is open is named too" with scena
     (quarry, _) = ann_at_work()
     (bo, office) = (quarry.trainee("bo", :crusher_belt), quarry.watch())
     click_each(office, ["More", "Close to trainees"])
-    lock_off(bo, quarry, [:feeder_1])
-    expect test_and_ask(bo, quarry, :crusher_belt)
+    get_cleared(bo, quarry, :crusher_belt, [:feeder_1])
     wait(1s)
     office.click("Close the plant")
     expect office.screen().contains("It's still open") and unanswered_on(office).is_empty()

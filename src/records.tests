@@ -1,11 +1,12 @@
-import calls { Seen }
+import calls
 import server/scenarios { wait }
-import ./exercise { loaded_quarry }
 import ./history
 import ./main { play }
-import ./requests { asking, test_and_ask, testing }
 import ./sample { QuarryPart }
-import ./work { lock_off }
+import ./scenes {
+  asking, get_cleared, handing_back, loaded_quarry, lock_off, test_and_ask, testing,
+}
+import ./work
 
 test "she gets 500 answers a day, and can still hand back the last" with scenarios {
   set_time_limit(5m)
@@ -13,9 +14,8 @@ test "she gets 500 answers a day, and can still hand back the last" with scenari
     quarry = loaded_quarry()
     (ann, bo) = (quarry.trainee("ann", :crusher_belt), quarry.trainee("bo", :crusher_belt))
     for _ in 0..499 { expect not ann.send(asking(quarry, :crusher_belt)) }
-    lock_off(ann, quarry, [:feeder_1])
-    expect test_and_ask(ann, quarry, :crusher_belt)
-    ann.send(Server.requests.hand_back(quarry.id, Seen.of(QuarryPart.crusher_belt.id()), false))
+    get_cleared(ann, quarry, :crusher_belt, [:feeder_1])
+    ann.send(handing_back(quarry, :crusher_belt))
 
     expect ann.send(asking(quarry, :crusher_belt)) fails e and e.message.contains("500 times")
     expect ann.send(Server.history.requests(quarry.id)).size == 500
@@ -41,7 +41,7 @@ test "she gets 5,000 turns, locks and tests a day, and can still take her locks 
     expect ann.send(testing(quarry, :crusher_belt)) fails e and e.message.contains("5,000")
     expect ann.send(Server.work.turn(quarry.id, tie, true)) fails e and e.message.contains("5,000")
     expect ann.send(asking(quarry, :crusher_belt))
-    ann.send(Server.requests.hand_back(quarry.id, Seen.of(QuarryPart.crusher_belt.id()), true))
+    ann.send(handing_back(quarry, :crusher_belt, is_repaired: true))
     ann.send(Server.work.remove_lock(quarry.id, feeder))
     expect ann.send(Server.work.hang_lock(quarry.id, feeder)) fails e
       and e.message.contains("5,000")

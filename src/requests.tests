@@ -1,30 +1,19 @@
-import calls { ExportCall }
+import calls
 import test_server { every_time }
 import test_tabs { BrowserTab, css }
 import server/scenarios { TestClient, becomes_true, kill, start, wait }
 import ./design
-import ./exercise { Quarry, loaded_quarry, traced_names }
+import ./exercise
 import ./main { play }
 import ./history
 import ./plants
-import ./people { id_of }
 import ./sample { QuarryPart }
-import ./warnings { ann_at_work, give_ann, join_battery, logged }
-import ./work { click_each, lock_off, open_job }
-
-pub fn asking(quarry: Quarry, conveyor: QuarryPart) -> ExportCall<Bool> {
-  Server.requests.ask(quarry.id, Seen.of(conveyor.id()))
+import ./scenes {
+  Quarry, ann_at_work, asking, click_each, get_cleared, handing_back, loaded_quarry, lock_off,
+  logged, needs_test, not_tested, open_job, path_is_live, readings_on, reasons_on, test_and_ask,
+  testing, traced_names,
 }
-
-pub fn testing(quarry: Quarry, conveyor: QuarryPart) -> ExportCall<Reading> {
-  Server.requests.test_for_dead(quarry.id, Seen.of(conveyor.id()))
-}
-
-// Returns whether she's cleared.
-pub fn test_and_ask(trainee: TestClient, quarry: Quarry, conveyor: QuarryPart) -> Bool {
-  _ = trainee.send(testing(quarry, conveyor))
-  trainee.send(asking(quarry, conveyor))
-}
+import ./work
 
 test "she misses the battery, is shown its path, and then finishes the job"
     with scenarios, test_tabs {
@@ -86,15 +75,12 @@ test "another crew's locks stop her conveyor, but don't clear her" with scenario
 
 test "a new feed withdraws her clearance while she watches" with scenarios, test_tabs {
   play(() => {
-    quarry = loaded_quarry()
-    (ann, belt) = (quarry.trainee("ann", :crusher_belt), QuarryPart.crusher_belt.id())
-    lock_off(ann, quarry, [:feeder_1])
-    expect test_and_ask(ann, quarry, :crusher_belt)
+    (quarry, ann) = ann_at_work()
     tab = open_job(ann, quarry)
-    quarry.instructor.send(Server.design.join(quarry.id, QuarryPart.battery.id(), belt))
+    quarry.join(:battery, :crusher_belt)
     expect becomes_true(5s, () => tab.is_visible("Stop work"))
     expect tab.texts(css(".route > *")) == ["Battery bank → Crusher belt"]
-    finishing = Server.requests.hand_back(quarry.id, Seen.of(belt), true)
+    finishing = handing_back(quarry, :crusher_belt, is_repaired: true)
     expect ann.send(finishing) fails e and e.message.contains("aren't cleared")
   })
 }
@@ -105,8 +91,7 @@ test "a screen that still shows her old conveyor can't get a reading or a cleara
     quarry = loaded_quarry()
     ann = quarry.trainee("ann", :stacker_belt)
     lock_off(ann, quarry, [:feeder_1])
-    (ann_id, other_belt) = (id_of(quarry.instructor, "ann"), QuarryPart.crusher_belt.id())
-    quarry.instructor.send(Server.exercise.assign(quarry.id, [ann_id], other_belt, ""))
+    quarry.give_job("ann", :crusher_belt)
     expect ann.send(testing(quarry, :stacker_belt)) fails e and e.message == reassigned
     expect ann.send(asking(quarry, :stacker_belt)) fails e and e.message == reassigned
   })
@@ -115,7 +100,7 @@ test "a screen that still shows her old conveyor can't get a reading or a cleara
 // She has her job's screen open, and watches it change to Stacker belt.
 fn watching_a_new_job(quarry: Quarry, ann: TestClient) -> BrowserTab {
   tab = open_job(ann, quarry)
-  give_ann(quarry, :stacker_belt)
+  quarry.give_job("ann", :stacker_belt)
   expect becomes_true(5s, () => tab.texts(css("h1")) == ["Stacker belt"])
   tab
 }
@@ -157,16 +142,19 @@ test "whatever she presses after a new job, only the first press can be stopped"
   set_time_limit(3m)
   play(() => {
     (quarry, start) = (loaded_quarry(), each(Start.all))
-    (ann, belt) = (quarry.trainee("ann", :crusher_belt), Seen.of(QuarryPart.crusher_belt.id()))
+    ann = quarry.trainee("ann", :crusher_belt)
     if start is :cleared | :repaired { lock_off(ann, quarry, [:feeder_1]) }
     if start is not :isolating { _ = test_and_ask(ann, quarry, :crusher_belt) }
-    if start is :repaired { ann.send(Server.requests.hand_back(quarry.id, belt, true)) }
+    if start is :repaired {
+      ann.send(handing_back(quarry, :crusher_belt, is_repaired: true))
+    }
+
     tab = open_job(ann, quarry)
 
     // Her page hears of all this at once.
     tab.set_network(:offline)
-    if start is :cleared { join_battery(quarry) }
-    give_ann(quarry, :stacker_belt)
+    if start is :cleared { quarry.join(:battery, :crusher_belt) }
+    quarry.give_job("ann", :stacker_belt)
     tab.set_network(:ok)
     expect becomes_true(1m, () => tab.texts(css("h1")) == ["Stacker belt"])
 
@@ -185,7 +173,7 @@ test "a press that was made while she still saw her old conveyor is turned away"
     tab = open_job(quarry.trainee("ann", :crusher_belt), quarry)
     tab.set_network(:late_request(5s))
     tab.click(each(Press.all).label)
-    give_ann(quarry, :stacker_belt)
+    quarry.give_job("ann", :stacker_belt)
     expect becomes_true(20s, () => tab.screen().contains(reassigned))
     wait(10s)
     expect logged(quarry).is_empty()
@@ -197,10 +185,8 @@ test "handing back leaves every switch where it was" with scenarios {
     quarry = loaded_quarry()
     ann = quarry.trainee("ann", :crusher_belt)
     _ = ann.send(Server.work.turn(quarry.id, QuarryPart.main_breaker.id(), false))
-    lock_off(ann, quarry, [:feeder_1])
-    expect test_and_ask(ann, quarry, :crusher_belt)
-    belt = Seen.of(QuarryPart.crusher_belt.id())
-    ann.send(Server.requests.hand_back(quarry.id, belt, each(false, true)))
+    get_cleared(ann, quarry, :crusher_belt, [:feeder_1])
+    ann.send(handing_back(quarry, :crusher_belt, is_repaired: each(false, true)))
 
     off = ann.send(Server.work.my_job(quarry.id)).floor.circuit.off
     expect QuarryPart.all.filter(part => off.has(part.id()))
@@ -209,10 +195,6 @@ test "handing back leaves every switch where it was" with scenarios {
 }
 
 // ## Testing for dead
-
-pub const needs_test = "Needs to test for dead"
-
-pub fn readings_on(tab: BrowserTab) -> List<Text> { tab.texts(css(".latest-test")) }
 
 test "her card and the crew list show her latest reading, whoever has cut the power"
     with scenarios, test_tabs {
@@ -251,7 +233,7 @@ test "she can test while she's cleared, but not in a closed plant or once she ha
       quarry.instructor.send(Server.plants.set_closed(quarry.id, true))
       expect ann.send(testing(quarry, :crusher_belt)) fails e and e.message.contains("has closed")
     } else {
-      ann.send(Server.requests.hand_back(quarry.id, Seen.of(QuarryPart.crusher_belt.id()), true))
+      ann.send(handing_back(quarry, :crusher_belt, is_repaired: true))
       expect ann.send(testing(quarry, :crusher_belt)) fails e and e.message.contains("finished")
       tab = open_job(ann, quarry)
       expect not tab.is_visible("Test for dead") and readings_on(tab).is_empty()
@@ -267,18 +249,11 @@ test "a test that lapses under her casts no doubt on her clearance" with scenari
 
     // Her page next asks about her clearance before it has heard of the cable.
     wait(each(8500ms, 9s, 9500ms, 9900ms))
-    quarry.instructor.send(
-      Server.design.join(quarry.id, QuarryPart.bus_a.id(), QuarryPart.yard_panel.id())
-    )
+    quarry.join(:bus_a, :yard_panel)
     expect not becomes_true(15s, () => not tab.is_visible("Cleared to work"))
     expect readings_on(tab) == [needs_test]
   })
 }
-
-pub fn reasons_on(tab: BrowserTab) -> List<Text> { tab.texts(css(".permit .reasons > *")) }
-
-pub const path_is_live = "A path is live"
-pub const not_tested = "Not tested dead"
 
 test "she's refused until she has tested, and has to test again after handing back"
     with scenarios, test_tabs {
@@ -380,7 +355,7 @@ test "offline, her page stops saying that she's cleared until it has caught up"
     (tab, is_rewired) = (open_job(ann, quarry), each(false, true))
     expect tab.is_visible("Cleared to work") and tab.texts(css("header .badge")) == ["Cleared"]
     tab.set_network(:offline)
-    if is_rewired { join_battery(quarry) }
+    if is_rewired { quarry.join(:battery, :crusher_belt) }
     wait(1m)
     tab.click("Dismiss")
     expect tab.texts(css(".permit h2")) == [unconfirmed]
@@ -439,7 +414,7 @@ test "her page says that she's cleared only if the server could have said so in 
     for (line, event, seconds) in steps {
       set_line(tab, line)
       if event is :rewire {
-        join_battery(quarry)
+        quarry.join(:battery, :crusher_belt)
         is_cleared = false
       }
 

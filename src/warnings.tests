@@ -1,44 +1,23 @@
 import calls { Seen }
-import test_tabs { BrowserTab, css }
+import test_tabs { css }
 import server/scenarios { TestClient, becomes_true, wait }
 import ./account { sign_in_by_form }
-import ./design
-import ./exercise { Quarry, loaded_quarry }
+import ./exercise
 import ./history
 import ./main { play }
 import ./people { id_of }
-import ./plants
-import ./requests { test_and_ask }
-import ./sample { QuarryPart }
-import ./work { click_each, lock_off, open_job }
-
-// Ann has locked off Feeder 1, and is cleared for Crusher belt.
-pub fn ann_at_work() -> (Quarry, TestClient) {
-  quarry = loaded_quarry()
-  ann = quarry.trainee("ann", :crusher_belt)
-  lock_off(ann, quarry, [:feeder_1])
-  expect test_and_ask(ann, quarry, :crusher_belt)
-  (quarry, ann)
+import ./scenes {
+  Quarry, ann_at_work, answer_warning, click_each, get_cleared, loaded_quarry, lock_off, logged,
+  open_job, rewired, test_and_ask, unanswered_on, warnings_on,
 }
+import ./work
 
-// The same, but her conveyor has no cable, so she has needed no lock.
+// Her conveyor has no cable, so she has needed no lock.
 fn ann_at_work_with_no_lock() -> (Quarry, TestClient) {
   quarry = loaded_quarry()
-  ann = quarry.trainee("ann", :crusher_belt)
-  (isolator, belt) = (QuarryPart.crusher_isolator.id(), QuarryPart.crusher_belt.id())
-  quarry.instructor.send(Server.design.separate(quarry.id, isolator, belt))
-  expect test_and_ask(ann, quarry, :crusher_belt)
+  quarry.separate(:crusher_isolator, :crusher_belt)
+  ann = quarry.cleared_trainee("ann", :crusher_belt, [])
   (quarry, ann)
-}
-
-pub fn join_battery(quarry: Quarry) {
-  (battery, belt) = (QuarryPart.battery.id(), QuarryPart.crusher_belt.id())
-  quarry.instructor.send(Server.design.join(quarry.id, battery, belt))
-}
-
-pub fn give_ann(quarry: Quarry, conveyor: QuarryPart) {
-  ann_id = id_of(quarry.instructor, "ann")
-  quarry.instructor.send(Server.exercise.assign(quarry.id, [ann_id], conveyor.id(), ""))
 }
 
 fn take_back_anns_job(quarry: Quarry, ann: TestClient) {
@@ -46,27 +25,12 @@ fn take_back_anns_job(quarry: Quarry, ann: TestClient) {
   quarry.instructor.send(Server.exercise.take_back(quarry.id, mine.trainee_id, Seen.of(mine.job)))
 }
 
-pub fn warnings_on(tab: BrowserTab) -> List<Text> { tab.texts(css(".stop-work p")) }
-
-pub const rewired = "Your clearance for Crusher belt at Ridgeway Quarry is withdrawn, "
-  + "because the plant was rewired."
-
-pub fn answer_warning(trainee: TestClient) {
-  warning = (trainee.send(Server.warnings.mine()) else [])[0]
-  trainee.send(Server.warnings.answer(warning.plant_id, warning.request_number))
-}
-
-pub fn logged(quarry: Quarry) -> List<Text> {
-  rows = quarry.instructor.send(Server.history.activity(quarry.id)).rows
-  rows.map(row => "{row.trainee}: {row.deed} {row.part}")
-}
-
 test "her warning outlasts a new job, and she can't ask until she has answered it"
     with scenarios, test_tabs {
   play(() => {
     (quarry, ann) = ann_at_work()
-    join_battery(quarry)
-    give_ann(quarry, :stacker_belt)
+    quarry.join(:battery, :crusher_belt)
+    quarry.give_job("ann", :stacker_belt)
     tab = open_job(ann, quarry)
     expect tab.is_visible("Stop work") and warnings_on(tab) == [rewired]
 
@@ -83,7 +47,7 @@ test "her warning outlasts a new job, and she can't ask until she has answered i
 test "her warning outlasts her job being taken back" with scenarios, test_tabs {
   play(() => {
     (quarry, ann) = ann_at_work_with_no_lock()
-    join_battery(quarry)
+    quarry.join(:battery, :crusher_belt)
     take_back_anns_job(quarry, ann)
     tab = ann.open_tab("/")
     expect tab.has_text(css(".empty"), "You have no job yet.")
@@ -94,7 +58,7 @@ test "her warning outlasts her job being taken back" with scenarios, test_tabs {
       expect other.send(Server.warnings.mine()) == some([])
     }
 
-    _ = quarry.instructor.send(Server.plants.make_copy(quarry.id))
+    _ = quarry.copied()
     tab.reload()
     expect warnings_on(tab) == [rewired]
     tab.click("I've stopped work")
@@ -108,8 +72,6 @@ test "her warning outlasts her job being taken back" with scenarios, test_tabs {
   })
 }
 
-pub fn unanswered_on(tab: BrowserTab) -> List<Text> { tab.texts(css(".unanswered li")) }
-
 test "the plant's page lists who hasn't answered, even once her job has gone"
     with scenarios, test_tabs {
   play(() => {
@@ -120,7 +82,7 @@ test "the plant's page lists who hasn't answered, even once her job has gone"
     tab = quarry.watch()
     expect tab.count(css(".unanswered")) == 0
 
-    join_battery(quarry)
+    quarry.join(:battery, :crusher_belt)
     take_back_anns_job(quarry, ann)
     expect becomes_true(5s, () => unanswered_on(tab) == ["ann · Crusher belt", "bo · Crusher belt"])
     answer_warning(bo)
@@ -135,11 +97,10 @@ test "the plant's page lists who hasn't answered, even once her job has gone"
 test "a warning reaches whichever screen she has open" with scenarios, test_tabs {
   play(() => {
     (quarry, ann) = ann_at_work()
-    (job, replay) =
-      ("/jobs/{quarry.id}", "/requests/{quarry.id}/{id_of(quarry.instructor, "ann")}/1")
+    (job, replay) = ("/jobs/{quarry.id}", quarry.replay_address("ann", 1))
     others: List<Text> = ["/", "/account", "/people", "/nowhere", "/forgot-password", "/reset"]
     tab = ann.open_tab(([job, replay] + others)[each(0..8)])
-    join_battery(quarry)
+    quarry.join(:battery, :crusher_belt)
     expect becomes_true(5s, () => warnings_on(tab) == [rewired])
   })
 }
@@ -149,7 +110,7 @@ test "Back doesn't take her warning away, even offline" with scenarios, test_tab
     (quarry, ann) = ann_at_work()
     tab = ann.open_tab("/")
     tab.click("Crusher belt")
-    join_battery(quarry)
+    quarry.join(:battery, :crusher_belt)
     expect becomes_true(5s, () => warnings_on(tab) == [rewired])
     tab.set_network(:offline)
     tab.back()
@@ -163,7 +124,7 @@ test "her warning is hidden when her session ends, and new ones come once she si
     (quarry, ann) = ann_at_work()
     (tab, ann_id) = (open_job(ann, quarry), id_of(quarry.instructor, "ann"))
     is_warned_first = each(true, false)
-    if is_warned_first { join_battery(quarry) }
+    if is_warned_first { quarry.join(:battery, :crusher_belt) }
     for is_disabled in [true, false] {
       quarry.instructor.send(Server.people.set_disabled(ann_id, is_disabled))
     }
@@ -172,7 +133,7 @@ test "her warning is hidden when her session ends, and new ones come once she si
     expect warnings_on(tab).is_empty()
     sign_in_by_form(tab, "ann", "a-password")
     wait(5s)
-    if not is_warned_first { join_battery(quarry) }
+    if not is_warned_first { quarry.join(:battery, :crusher_belt) }
     expect becomes_true(5s, () => warnings_on(tab) == [rewired])
   })
 }
@@ -180,12 +141,11 @@ test "her warning is hidden when her session ends, and new ones come once she si
 test "warnings from two plants are answered one at a time" with scenarios, test_tabs {
   play(() => {
     (quarry, ann) = ann_at_work()
-    second = Quarry { ..quarry, id: quarry.instructor.send(Server.plants.make_copy(quarry.id)) }
-    give_ann(second, :crusher_belt)
-    join_battery(quarry)
-    lock_off(ann, second, [:feeder_1])
-    expect test_and_ask(ann, second, :crusher_belt)
-    join_battery(second)
+    second = quarry.copied()
+    second.give_job("ann", :crusher_belt)
+    quarry.join(:battery, :crusher_belt)
+    get_cleared(ann, second, :crusher_belt, [:feeder_1])
+    second.join(:battery, :crusher_belt)
 
     tab = ann.open_tab("/")
     in_copy = rewired.replace("Quarry", "Quarry (copy)")
@@ -198,14 +158,13 @@ test "warnings from two plants are answered one at a time" with scenarios, test_
 test "an answer to an earlier warning doesn't end a later one" with scenarios {
   play(() => {
     (quarry, ann) = ann_at_work()
-    (battery, belt) = (QuarryPart.battery.id(), QuarryPart.crusher_belt.id())
-    join_battery(quarry)
+    quarry.join(:battery, :crusher_belt)
     earlier = (ann.send(Server.warnings.mine()) else [])[0]
     answer_warning(ann)
-    quarry.instructor.send(Server.design.separate(quarry.id, battery, belt))
+    quarry.separate(:battery, :crusher_belt)
     expect test_and_ask(ann, quarry, :crusher_belt)
 
-    join_battery(quarry)
+    quarry.join(:battery, :crusher_belt)
     ann.send(Server.warnings.answer(quarry.id, earlier.request_number))
     expect ann.send(Server.warnings.mine())?.size == 1
   })

@@ -1,31 +1,14 @@
 import test_tabs { BrowserTab, css }
-import server/scenarios { TestClient, becomes_true, wait }
+import server/scenarios { becomes_true, wait }
 import ./account { joined }
-import ./design
-import ./exercise { Quarry, loaded_quarry, traced_names, welded_names }
+import ./exercise
 import ./history
 import ./main { play }
-import ./people { id_of }
-import ./plants
-import ./requests {
-  asking, needs_test, not_tested, path_is_live, readings_on, reasons_on, test_and_ask,
-}
 import ./sample { QuarryPart }
-import ./warnings { give_ann, rewired, warnings_on }
-
-pub fn lock_off(trainee: TestClient, quarry: Quarry, switches: [QuarryPart]) {
-  for switch in switches {
-    _ = trainee.send(Server.work.turn(quarry.id, switch.id(), false))
-    trainee.send(Server.work.hang_lock(quarry.id, switch.id()))
-  }
-}
-
-pub fn open_job(trainee: TestClient, quarry: Quarry) -> BrowserTab {
-  trainee.open_tab("/jobs/{quarry.id}")
-}
-
-pub fn click_each(tab: BrowserTab, labels: [Str]) {
-  for label in labels { tab.click(label) }
+import ./scenes {
+  asking, click_each, get_cleared, is_above, loaded_quarry, lock_off, needs_test, not_tested,
+  open_job, path_is_live, readings_on, reasons_on, rewired, test_and_ask, traced_names, warnings_on,
+  welded_names,
 }
 
 test "a trainee finds her job, and locks off a switch" with scenarios, test_tabs {
@@ -82,7 +65,7 @@ test "a shared switch comes back on only when both locks are gone" with scenario
 test "a stuck switch looks sound until someone tries it" with scenarios, test_tabs {
   play(() => {
     quarry = loaded_quarry()
-    quarry.instructor.send(Server.exercise.set_stuck(quarry.id, QuarryPart.feeder_1.id(), true))
+    quarry.stick(:feeder_1)
     (ann, bo) = (quarry.trainee("ann", :crusher_belt), quarry.trainee("bo", :return_belt))
     (tab, other_tab) = (open_job(ann, quarry), open_job(bo, quarry))
     expect not tab.is_visible("Stuck")
@@ -98,7 +81,7 @@ test "a stuck switch stays shown as a lock comes and goes, until it's freed"
     with scenarios, test_tabs {
   play(() => {
     (quarry, id) = (loaded_quarry(), QuarryPart.battery_switch.id())
-    quarry.instructor.send(Server.exercise.set_stuck(quarry.id, id, true))
+    quarry.stick(:battery_switch)
     (ann, bo) = (quarry.trainee("ann", :loadout_belt), quarry.trainee("bo", :stacker_belt))
     tab = open_job(ann, quarry)
     click_each(tab, ["Off Battery switch", "Turn on", "Hang my lock", "Remove my lock"])
@@ -117,7 +100,7 @@ test "she's told that her conveyor can't be isolated only once she knows why"
   play(() => {
     (quarry, id) = (loaded_quarry(), QuarryPart.battery_switch.id())
     quarry.instructor.send(Server.exercise.turn(quarry.id, id, true))
-    quarry.instructor.send(Server.exercise.set_stuck(quarry.id, id, true))
+    quarry.stick(:battery_switch)
     tab = open_job(quarry.trainee("ann", :loadout_belt), quarry)
     tab.click("Ask for clearance")
     expect tab.has_text(css(".permit"), "Lock them off")
@@ -129,18 +112,12 @@ test "she's told that her conveyor can't be isolated only once she knows why"
   })
 }
 
-// Whether all of it is above this height.
-pub fn is_above(tab: BrowserTab, target: Str, limit: F64) -> Bool {
-  box = tab.bounding_boxes(target)[0]
-  box.y >= 0.0 and box.y + box.height <= limit
-}
-
 test "her test, her request and the first live path are in the first screenful"
     with scenarios, test_tabs {
   play(() => {
     quarry = loaded_quarry()
     for (from, to) in [(QuarryPart.generator, QuarryPart.screen_belt), (:bus_a, :screen_panel)] {
-      quarry.instructor.send(Server.design.join(quarry.id, from.id(), to.id()))
+      quarry.join(from, to)
     }
 
     crew = [
@@ -219,10 +196,6 @@ fn live_sources_on(tab: BrowserTab) -> List<Text> {
   tab.texts(css(".route > p")).map(route => Text(route.cut_text(" → ").0))
 }
 
-fn open_first_replay(ann: TestClient, quarry: Quarry) -> BrowserTab {
-  ann.open_tab("/requests/{quarry.id}/{id_of(quarry.instructor, "ann")}/1")
-}
-
 test "her test catches a weld that her diagram hides, and another lock gets her cleared"
     with scenarios, test_tabs {
   play(() => {
@@ -240,7 +213,7 @@ test "her test catches a weld that her diagram hides, and another lock gets her 
     expect readings_on(tab) == [needs_test]
     click_each(tab, ["Test for dead", "Ask for clearance", "Off Feeder 1"])
     expect readings_on(tab) == ["Latest test: Dead"] and tab.is_visible("Cleared to work")
-    for shown in [tab, open_first_replay(ann, quarry)] {
+    for shown in [tab, ann.open_tab(quarry.replay_address("ann", 1))] {
       expect shown.is_visible("Off Feeder 1") and not shown.screen().lower_ascii().contains("weld")
     }
   })
@@ -285,7 +258,7 @@ test "a refusal shows her the weld, and only her, until she has a new job"
     (tab, bos_view) = (open_job(ann, quarry), bo.send(Server.work.my_job(quarry.id)))
     click_each(tab, ["Test for dead", "Ask for clearance"])
     expect readings_on(tab) == ["Latest test: Dead"] and reasons_on(tab) == [path_is_live]
-    for shown in [copy tab, open_first_replay(ann, quarry)] {
+    for shown in [copy tab, ann.open_tab(quarry.replay_address("ann", 1))] {
       expect live_sources_on(shown) == all_three and welded_names(shown) == ["Feeder 1"]
       expect traced_names(shown).has("Feeder 1")
       expect shown.screen().contains("Feeder 1 is welded")
@@ -293,9 +266,9 @@ test "a refusal shows her the weld, and only her, until she has a new job"
     }
 
     expect bo.send(Server.work.my_job(quarry.id)) == bos_view
-    give_ann(quarry, :crusher_belt)
+    quarry.give_job("ann", :crusher_belt)
     expect becomes_true(5s, () => welded_names(tab).is_empty())
-    expect welded_names(open_first_replay(ann, quarry)) == ["Feeder 1"]
+    expect welded_names(ann.open_tab(quarry.replay_address("ann", 1))) == ["Feeder 1"]
     expect tab.is_visible("Your locks: Feeder 1")
     feeder = QuarryPart.feeder_1.id()
     for trainee in [ann, bo] {
@@ -314,15 +287,12 @@ test "a cable that leaves her only a welded switch stops her work, and shows her
     quarry = loaded_quarry()
     ann = quarry.trainee("ann", :crusher_belt)
     quarry.weld(:crusher_isolator)
-    lock_off(ann, quarry, [:crusher_isolator, :feeder_1])
-    expect test_and_ask(ann, quarry, :crusher_belt)
-    quarry.instructor.send(
-      Server.design.join(quarry.id, QuarryPart.bus_a.id(), QuarryPart.crusher_isolator.id())
-    )
+    get_cleared(ann, quarry, :crusher_belt, [:crusher_isolator, :feeder_1])
+    quarry.join(:bus_a, :crusher_isolator)
     tab = open_job(ann, quarry)
     expect warnings_on(tab) == [rewired] and readings_on(tab) == [needs_test]
     expect welded_names(tab) == ["Crusher isolator"] and live_sources_on(tab) == all_three
-    expect welded_names(open_first_replay(ann, quarry)).is_empty()
+    expect welded_names(ann.open_tab(quarry.replay_address("ann", 1))).is_empty()
 
     tab.click("Test for dead")
     expect readings_on(tab) == ["Latest test: Live"]
@@ -350,8 +320,8 @@ test "a weld makes her job impossible until it's freed, and a copy keeps it hidd
       and live_sources_on(tab) == ["Battery bank"]
     expect tab.has_text(css(".permit"), cannot_isolate)
 
-    second = Quarry { ..quarry, id: quarry.instructor.send(Server.plants.make_copy(quarry.id)) }
-    give_ann(second, :loadout_belt)
+    second = quarry.copied()
+    second.give_job("ann", :loadout_belt)
     expect welded_names(second.watch()) == ["Battery switch"]
     expect open_job(ann, second).is_visible("Stopped Loadout belt")
       and welded_names(open_job(ann, second)).is_empty()
