@@ -199,6 +199,28 @@ test "she's blamed for Bo's conveyor only once he has handed it back" with scena
   })
 }
 
+test "she's blamed for a shared conveyor only once all of its crew have finished"
+    with scenarios, test_tabs {
+  play(() => {
+    quarry = loaded_quarry()
+    bo = quarry.cleared_trainee("bo", :stacker_belt, [:feeder_3, :changeover])
+    cy = quarry.cleared_trainee("cy", :stacker_belt, [:feeder_3, :changeover])
+    ann = quarry.cleared_trainee("ann", :crusher_belt, [:crusher_isolator, :changeover])
+    tab = open_job(ann, quarry)
+    expect tab.texts(css(".crew-row strong")) == ["bo", "cy"]
+    expect tab.texts(css(".crew-row .badge")) == ["At work", "At work"]
+    expect advice_on(tab) == [nothing_needless]
+
+    bo.send(handing_back(quarry, :stacker_belt, is_repaired: true))
+    expect becomes_true(5s, () => tab.texts(css(".crew-row strong")) == ["cy"])
+    expect advice_on(tab) == [nothing_needless]
+
+    cy.send(handing_back(quarry, :stacker_belt, is_repaired: true))
+    expect becomes_true(5s, () => tab.count(css(".crew-row")) == 0)
+    expect advice_on(tab) == [line("Stacker belt", "Crusher isolator")]
+  })
+}
+
 test "a switch that she turned off counts against her, until someone moves it"
     with scenarios, test_tabs {
   play(() => {
@@ -222,6 +244,17 @@ test "a switch that she turned off counts against her, until someone moves it"
     expect ann.send(Server.work.turn(quarry.id, breaker, false)) is :already_there
     expect advice_on(open_job(ann, quarry)) == [nothing_needless]
     expect replayed(ann, quarry, 1) == [line(all_four, "Crusher isolator")]
+  })
+}
+
+test "a switch that she turned off on an earlier job still counts" with scenarios, test_tabs {
+  play(() => {
+    quarry = loaded_quarry()
+    ann = quarry.trainee("ann", :crusher_belt)
+    expect ann.send(Server.work.turn(quarry.id, QuarryPart.feeder_4.id(), false)) is :moved
+    quarry.give_job("ann", :stacker_belt)
+    get_cleared(ann, quarry, :stacker_belt, [:feeder_3, :changeover])
+    expect advice_on(open_job(ann, quarry)) == [line("Loadout belt", "Changeover, Feeder 3")]
   })
 }
 

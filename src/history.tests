@@ -1,6 +1,7 @@
-import calls
+import calls { Seen }
 import test_tabs { BrowserTab, css, role }
 import server/scenarios { TestClient, wait }
+import ./design
 import ./main { play }
 import ./people { id_of, invited }
 import ./sample { QuarryPart }
@@ -55,6 +56,39 @@ test "an old request is traced as it was, however the plant has changed" with sc
     tab.click(css("a[href$='/1']"))
     expect traced_names(tab) == ["Loadout belt", "Battery switch", "Battery bank"]
     expect tab.count(css(".tag.own")) == 1 and tab.count(css(".tag.other")) == 0
+  })
+}
+
+test "an old request still names and traces a source that has been removed"
+    with scenarios, test_tabs {
+  play(() => {
+    quarry = loaded_quarry()
+    Quarry { id, instructor } = quarry
+    (ann, generator) = (quarry.trainee("ann", :crusher_belt), QuarryPart.generator.id())
+    expect not test_and_ask(ann, quarry, :crusher_belt)
+    wait(1m)
+    drawing = instructor.send(Server.plants.one(id)).floor.circuit.layout
+    instructor.send(Server.design.remove_part(id, generator, Seen.of(drawing.parts[generator])))
+    expect not test_and_ask(ann, quarry, :crusher_belt)
+
+    tab = instructor.open_tab("/plants/{id}?tab=requests")
+    expect column(tab, 4) == ["Grid supply, Battery bank", "Grid supply, Generator, Battery bank"]
+    tab.click(css("a[href$='/1']"))
+    expect traced_names(tab).has("Generator")
+  })
+}
+
+test "her replay still opens once the plant is closed, but only for her" with scenarios, test_tabs {
+  play(() => {
+    quarry = loaded_quarry()
+    (ann, bo) = (quarry.trainee("ann", :crusher_belt), quarry.trainee("bo", :stacker_belt))
+    expect not test_and_ask(ann, quarry, :crusher_belt)
+    quarry.instructor.send(Server.plants.set_closed(quarry.id, true))
+    expect open_job(ann, quarry).is_visible("Your instructor has closed that plant.")
+
+    replay = quarry.replay_address("ann", 1)
+    expect ann.open_tab(replay).texts(css("h1")) == ["ann's request for Crusher belt"]
+    expect bo.open_tab(replay).is_visible("There's no such request.")
   })
 }
 

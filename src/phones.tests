@@ -6,8 +6,6 @@ import ../share/layout { PartName }
 import ./design
 import ./main { play }
 import ./people { invited }
-import ./plant { PlantName }
-import ./plants
 import ./sample { QuarryPart }
 import ./scenes { Quarry, get_cleared, loaded_quarry, lock_off, test_and_ask }
 
@@ -30,11 +28,6 @@ fn Screen.shows(self, tab: BrowserTab, target: Str) -> Bool {
 
 fn is_widened(tab: BrowserTab) -> Bool { tab.overflows_horizontally(css("html")) }
 
-fn rename_plant(quarry: Quarry, name: PlantName) {
-  renaming = Edit.of(PlantName("Ridgeway Quarry"), name)
-  _ = quarry.instructor.send(Server.plants.rename(quarry.id, renaming))
-}
-
 const link = "See https://intranet.example.com/manuals/conveyors/crusher_belt_splice_procedure.pdf"
 const long_name = "Ridgeway_Quarry_Maintenance_Crew_B_2027_01_08_morning"
 
@@ -43,7 +36,7 @@ test "a long link or name doesn't widen her phone's page, or hide her warning"
   set_time_limit(3m)
   play(() => {
     (quarry, screen) = (loaded_quarry(), each(phone, small_phone))
-    if each(false, true) { rename_plant(quarry, long_name) }
+    if each(false, true) { quarry.rename(long_name) }
     (ann, _) = invited("ann")
     quarry.give_job("ann", :crusher_belt, repair: link)
     get_cleared(ann, quarry, :crusher_belt, [:crusher_isolator])
@@ -74,7 +67,7 @@ fn filled(filler: Str, length: Int, ending: Str = "") -> Text {
 // refused.
 fn wordy_class(filler: Str) -> (Quarry, TestClient, TestClient) {
   quarry = loaded_quarry()
-  rename_plant(quarry, filled(filler, 60))
+  quarry.rename(filled(filler, 60))
   for part in QuarryPart.all {
     renaming = Edit.of(PartName(part.label), PartName(filled(filler, 24, "{part.id()}")))
     _ = quarry.instructor.send(Server.design.rename_part(quarry.id, part.id(), renaming))
@@ -193,7 +186,7 @@ test "a new warning isn't hidden by those from other plants" with scenarios, tes
     (ann, _) = invited("ann")
     quarries = List.filled_by(4, _ => loaded_quarry())
     for i, quarry in quarries {
-      rename_plant(quarry, "Quarry {i}")
+      quarry.rename("Quarry {i}")
       quarry.give_job("ann", :crusher_belt)
       get_cleared(ann, quarry, :crusher_belt, [:crusher_isolator])
     }

@@ -58,6 +58,15 @@ test "a copy starts with no locks, jobs or requests" with scenarios, test_tabs {
   })
 }
 
+test "a copy's name says that it's one, if there's room" with scenarios {
+  play(() => {
+    (quarry, (length, ending)) = (loaded_quarry(), each((53, " (copy)"), (54, "")))
+    name = "Q".repeat(length)
+    quarry.rename(name)
+    expect quarry.instructor.send(Server.plants.one(quarry.copied().id)).name == "{name}{ending}"
+  })
+}
+
 test "a closed plant keeps trainees out, and opens with its locks but no clearance"
     with scenarios, test_tabs {
   play(() => {

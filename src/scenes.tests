@@ -1,7 +1,7 @@
 // The helpers that scenes share, most of which play out in the sample quarry. One that only a
 // single file needs stays in that file. `play` is in main.tests, and accounts come from
 // account.tests and people.tests.
-import calls { ExportCall, Seen }
+import calls { Edit, ExportCall, Seen }
 import test_tabs { BrowserTab, css }
 import server/scenarios { TestClient, wait }
 import ./account { signed_in }
@@ -9,7 +9,7 @@ import ./design
 import ./exercise
 import ./history
 import ./people { id_of, invited }
-import ./plant { Reading, Repair }
+import ./plant { PlantName, Reading, Repair }
 import ./plants
 import ./requests
 import ./sample { QuarryPart }
@@ -28,6 +28,10 @@ pub fn loaded_quarry() -> Quarry {
 
 pub fn Quarry.copied(self) -> Quarry {
   Quarry { ..self, id: @instructor.send(Server.plants.make_copy(@id)) }
+}
+
+pub fn Quarry.rename(self, name: PlantName) {
+  _ = @instructor.send(Server.plants.rename(@id, Edit.of(PlantName("Ridgeway Quarry"), name)))
 }
 
 // Adds a trainee, and gives her a job.

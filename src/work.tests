@@ -77,6 +77,23 @@ test "a stuck switch looks sound until someone tries it" with scenarios, test_ta
   })
 }
 
+test "her live paths name a stuck switch only once she has tried it" with scenarios, test_tabs {
+  play(() => {
+    quarry = loaded_quarry()
+    ann = quarry.trainee("ann", :crusher_belt)
+    quarry.stick(:feeder_1)
+    expect not test_and_ask(ann, quarry, :crusher_belt)
+    tab = open_job(ann, quarry)
+    expect tab.texts(css(".route")).map(route => route.contains("stuck")) == [false, false, false]
+
+    click_each(tab, ["On Feeder 1", "Turn off"])
+    expect tab.texts(css(".route")).map(route => route.contains("Feeder 1 is stuck on."))
+      == [true, true, true]
+    expect tab.texts(css(".switch-card [role=status]"))
+      == ["It's stuck on, so it can't be locked off. Cut the power at another switch."]
+  })
+}
+
 test "a stuck switch stays shown as a lock comes and goes, until it's freed"
     with scenarios, test_tabs {
   play(() => {
@@ -244,6 +261,21 @@ test "her trace says only that no path looks live, whether or not her switch is 
     )
     tab.click(css("a[href$='/2']"))
     expect tab.is_visible("No source can reach Crusher belt")
+  })
+}
+
+test "her card owns to a Live that her diagram can't explain, and names no weld"
+    with scenarios, test_tabs {
+  play(() => {
+    quarry = loaded_quarry()
+    ann = quarry.trainee("ann", :crusher_belt)
+    quarry.weld(:feeder_1)
+    expect not test_and_ask(ann, quarry, :crusher_belt)
+    tab = open_job(ann, quarry)
+    click_each(tab, ["On Feeder 1", "Turn off", "Hang my lock", "Test for dead"])
+    expect tab.texts(css(".standing p"))
+      == ["No path looks live now, but your test found power. Find out why, and test again."]
+    expect welded_names(tab).is_empty()
   })
 }
 
