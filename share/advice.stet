@@ -2,7 +2,7 @@
 // stuck and welded switches that its reader knows of, and can't give away any other.
 import ./circuit { Circuit }
 import ./floor { Floor }
-import ./paths { Cable, Reached, is_closed, is_open_path }
+import ./paths { Cable, Reached, has_no_way_out, is_open_path }
 import ./tracing { fed_parts }
 
 // The first switch that's of use in each direction from the conveyor, less those that the others
@@ -60,7 +60,7 @@ spec fn is_first_from_a_source(plant: Circuit, switches: [Int], id: Int) -> Bool
 // The blocked parts that a search ran into.
 fn bordering(cables: [Cable], reached: Reached, blocked: [Int]) -> List<Int> {
   claim every id in result { blocked.has(id) and is_beside(cables, reached, id) }
-  claim if is_closed(cables, blocked, reached) { is_closed(cables, result, reached) }
+  claim if has_no_way_out(cables, blocked, reached) { has_no_way_out(cables, result, reached) }
 
   blocked.filter(id => is_beside(cables, reached, id))
 }
@@ -167,7 +167,7 @@ proof fn first_are_enough(
   around: Reached,
 ) {
   require paths.has_real_paths(plant.layout.cables, [from], lockable, around) and around.has(from)
-  require is_closed(plant.layout.cables, first, around)
+  require has_no_way_out(plant.layout.cables, first, around)
   require not plant.is_fed(from, lockable)
   claim not plant.is_fed(from, first)
 
@@ -181,7 +181,7 @@ proof fn first_are_enough(
 // Nor can the power leave the parts that it reaches without crossing a switch that borders them.
 proof fn nearest_are_enough(plant: Circuit, from: Int, first: [Int], nearest: [Int], fed: Reached) {
   require every id: Int { fed.has(id) == plant.is_fed(id, first) }
-  require is_closed(plant.layout.cables, nearest, fed)
+  require has_no_way_out(plant.layout.cables, nearest, fed)
   require not plant.is_fed(from, first) and not first.any(id => plant.layout.is_source(id))
   claim not plant.is_fed(from, nearest)
 

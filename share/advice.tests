@@ -66,8 +66,9 @@ fn is_fed(plant: Circuit, id: Int, cut: [Int]) -> Bool {
   joined_to(plant, id, cut).any(other => plant.layout.parts[other].kind is :mains | :backup)
 }
 
-// The tickets' words. `turned` are the switches that she turned off and nobody has moved since, and
-// others are cleared on `at_work`. Returns the nearest switches and the conveyors.
+// The rules under "Advice" in NOTES.md, worked out the slow way. `turned` are the switches that she
+// turned off and nobody has moved since, and others are cleared on `at_work`. Returns the nearest
+// switches and the conveyors.
 pub fn model_advice(
   floor: Floor,
   belt: Int,

@@ -36,7 +36,7 @@ pub spec fn has_real_paths(
 }
 
 // Whether every cable that leaves the reached parts ends at one that's blocked.
-pub spec fn is_closed(cables: [Cable], blocked: [Int], reached: Reached) -> Bool {
+pub spec fn has_no_way_out(cables: [Cable], blocked: [Int], reached: Reached) -> Bool {
   every cable in cables {
     (if reached.has(cable.from) { reached.has(cable.to) or blocked.has(cable.to) })
       and (if reached.has(cable.to) { reached.has(cable.from) or blocked.has(cable.from) })
@@ -48,7 +48,7 @@ pub spec fn is_closed(cables: [Cable], blocked: [Int], reached: Reached) -> Bool
 pub fn search(cables: [Cable], starts: [Int], blocked: [Int]) -> Reached {
   claim has_real_paths(cables, starts, blocked, result)
   claim every start in starts { result.has(start) or blocked.has(start) }
-  claim is_closed(cables, blocked, result)
+  claim has_no_way_out(cables, blocked, result)
   claim never panics
   claim terminates
 
@@ -105,7 +105,7 @@ fn ways_out(cables: [Cable], blocked: [Int], reached: Reached) -> List<Cable> {
     reached.has(step.from) and not reached.has(step.to) and not blocked.has(step.to)
   }
 
-  claim if result.is_empty() { is_closed(cables, blocked, reached) }
+  claim if result.is_empty() { has_no_way_out(cables, blocked, reached) }
 
   var steps = List<Cable>()
   for cable in cables {
@@ -120,7 +120,7 @@ fn ways_out(cables: [Cable], blocked: [Int], reached: Reached) -> List<Cable> {
 
 // A search misses nothing: an open path that begins among its parts also ends among them.
 pub proof fn path_stays_inside(cables: [Cable], blocked: [Int], reached: Reached, path: [Int]) {
-  require is_closed(cables, blocked, reached)
+  require has_no_way_out(cables, blocked, reached)
   require is_open_path(cables, blocked, path) and reached.has(path[0])
   claim reached.has(path[path.size - 1])
 
@@ -138,7 +138,7 @@ pub proof fn ends_are_reached_together(
   from: Int,
   to: Int,
 ) {
-  require is_closed(cables, blocked, reached) and is_open_path(cables, [], path)
+  require has_no_way_out(cables, blocked, reached) and is_open_path(cables, [], path)
   require 0 <= from <= to < path.size
   require every i in from..=to { not blocked.has(path[i]) }
   claim reached.has(path[from]) == reached.has(path[to])

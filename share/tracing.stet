@@ -29,7 +29,7 @@ pub fn powered_parts(plant: Circuit) -> List<Int> {
 // The parts that a source can reach without touching one that's blocked.
 pub fn fed_parts(plant: Circuit, blocked: [Int]) -> paths.Reached {
   claim every id: Int { result.has(id) == plant.is_fed(id, blocked) }
-  claim paths.is_closed(plant.layout.cables, blocked, result)
+  claim paths.has_no_way_out(plant.layout.cables, blocked, result)
 
   fed = paths.search(plant.layout.cables, sources(plant.layout), blocked)
   prove every id, path in fed { plant.leads_to_source(id, blocked, path.reversed()) }

@@ -5,7 +5,7 @@ pub type PlantName = Text
   where not it.is_blank() and it.char_count() <= 60, "Enter a name of up to 60 characters."
 
 // Trainees aren't told that a switch is stuck until one of them has tried to turn it.
-pub type Fault = hidden | found
+pub type Discovery = hidden | found
 
 pub type Repair = Text where it.char_count() <= 120, "Describe the repair in up to 120 characters."
 
@@ -40,10 +40,10 @@ pub data Job {
 pub data Plant {
   name: PlantName,
   circuit: Circuit = Circuit {},
-  stuck: Map<Int, Fault> = Map(),  // by switch
-  jobs: Map<Text, Job> = Map(),    // by trainee
-  is_closed: Bool = false,         // to trainees
-  welded: List<Int> = [],          // the switches that always pass power
+  stuck: Map<Int, Discovery> = Map(),  // by switch
+  jobs: Map<Text, Job> = Map(),        // by trainee
+  is_closed: Bool = false,             // to trainees
+  welded: List<Int> = [],              // the switches that always pass power
 
   // By switch, the trainee who turned it off from her job's screen, until it next moves.
   turned_off_by: Map<Int, Text> = Map(),
@@ -55,11 +55,11 @@ pub fn Plant.true_circuit(self) -> Circuit { @circuit.with_welds(@welded) }
 // The stuck switches that trainees have found.
 pub fn Plant.known_stuck(self) -> List<Int> {
   claim result.all(id => @stuck.get(id) == :found)
-  claim every id, fault in @stuck { fault is :hidden or result.has(id) }
+  claim every id, discovery in @stuck { discovery is :hidden or result.has(id) }
   claim result.strictly_sorted((a, b) => a < b)
 
   // They're sorted, since a Map's order would hint at the hidden ones.
-  @stuck.filter((_, fault) => fault is :found).keys().sorted()
+  @stuck.filter((_, discovery) => discovery is :found).keys().sorted()
 }
 
 // What another trainee has turned is as private as her log, so each is told only of her own turns.

@@ -67,15 +67,15 @@ fn has_moved(was: Plant, now: Plant, id: Int) -> Bool {
 }
 
 // Trainees are shown a stuck switch from the moment that it's marked as found.
-pub fn finds_a_fault(was: Plant, now: Plant) -> Bool {
-  now.stuck.any((id, fault) => fault is :found and was.stuck.get(id) != :found)
+pub fn finds_a_stuck_switch(was: Plant, now: Plant) -> Bool {
+  now.stuck.any((id, discovery) => discovery is :found and was.stuck.get(id) != :found)
 }
 
 // A found switch is never hidden again. It stops being stuck only if it's taken out of the plant,
 // or by a change that's just for freeing it.
-pub fn found_faults_stay_shown(was: Plant, now: Plant) -> Bool {
-  was.stuck.all((id, fault) => {
-    if fault is :hidden or not now.circuit.layout.parts.has(id) { return true }
+pub fn found_stuck_switches_stay_shown(was: Plant, now: Plant) -> Bool {
+  was.stuck.all((id, discovery) => {
+    if discovery is :hidden or not now.circuit.layout.parts.has(id) { return true }
     now.stuck.get(id) == :found or (not now.stuck.has(id) and changes_only_faults(was, now))
   })
 }

@@ -7,7 +7,7 @@ import ./access
 import ./account
 import ./clearance
 import ./exercise { CrewMember }
-import ./plant { Fault, Plant, PlantName }
+import ./plant { Discovery, Plant, PlantName }
 import ./plant_rules
 import ./sample
 import ./state { State }
@@ -104,7 +104,7 @@ export mutation make_copy(staff: Staff, edit db: State, edit tx: Tx, id: Text) -
   fresh = Plant {
     name: PlantName.of("{original.name} (copy)") else original.name,
     circuit: Circuit { ..original.circuit, locks: [] },
-    stuck: Map.of(original.stuck.keys(), switch_id => (switch_id, Fault.hidden)),
+    stuck: Map.of(original.stuck.keys(), switch_id => (switch_id, Discovery.hidden)),
     welded: original.welded,
     turned_off_by: Map(),
   }

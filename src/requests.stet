@@ -8,7 +8,7 @@ import ./allowance
 import ./clearance
 import ./plant { Job, Plant, Reading }
 import ./plant_rules
-import ./records { Deed, Entry, Request }
+import ./records { Deed, Request }
 import ./saving
 import ./state { State }
 

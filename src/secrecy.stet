@@ -7,7 +7,7 @@ import ../share/paths
 import ../share/tracing
 import ./clearance
 import ./history
-import ./plant { Fault, Job, Plant, Reading, Stage }
+import ./plant { Discovery, Job, Plant, Reading, Stage }
 import ./requests
 import ./state { State }
 import ./warnings
@@ -30,7 +30,7 @@ fn agree<T, E>(one: State, other: State, call: fn(edit State) -> T fails E) -> P
 
 // ## Stuck switches that nobody has tried, and welded ones that she hasn't found
 
-pub data Faults { plant_id: Text, stuck: Map<Int, Fault>, welded: List<Int> }
+pub data Faults { plant_id: Text, stuck: Map<Int, Discovery>, welded: List<Int> }
 
 // The same data, but with other faults in one plant. Each job keeps the welds that it has found.
 // Returns none unless the same stuck switches have been found. This doesn't use `known_stuck`, or
@@ -51,8 +51,8 @@ fn with_stuck_only(db: State, faults: Faults) -> State? {
   with_faults(db, Faults { ..faults, welded: plant.welded })
 }
 
-fn has_all_found(stuck: Map<Int, Fault>, other: Map<Int, Fault>) -> Bool {
-  other.all((id, fault) => fault is :hidden or stuck.get(id) == :found)
+fn has_all_found(stuck: Map<Int, Discovery>, other: Map<Int, Discovery>) -> Bool {
+  other.all((id, discovery) => discovery is :hidden or stuck.get(id) == :found)
 }
 
 proof fn same_switches_are_known(a: Plant, b: Plant) {
@@ -268,7 +268,10 @@ pub fn my_job_hides_refusals(
   stage: Stage = if job.stage is :cleared | :repaired { job.stage } else { :refused }
   spec was = plant
   plant.jobs[colleague_id] = Job { ..copy job, stage, reading, found_welds }
-  prove identical(work.told_of_jobs(db, was, user.id), work.told_of_jobs(db, plant, user.id))
+  prove identical(
+    work.colleague_for_each_job(db, was, user.id),
+    work.colleague_for_each_job(db, plant, user.id),
+  )
   prove identical(was.cleared_conveyors(), plant.cleared_conveyors())
   var other = copy db
 

@@ -329,14 +329,14 @@ pub State is saved_state.Stored {
     proved require kept_waiting
 
     were_tried = plants.all_changes(before.plants, (id, was, now) => {
-      if not plant_rules.finds_a_fault(was else no_plant, now else no_plant) { return true }
+      if not plant_rules.finds_a_stuck_switch(was else no_plant, now else no_plant) { return true }
       first_logged(before, after, tx, id)?.deed == :found_stuck
     })
 
     kept_hidden = tx.keeps_rule("a stuck switch is found only by a logged try", were_tried)
     proved require kept_hidden
 
-    stay_shown = all_plant_changes(before, after, plant_rules.found_faults_stay_shown)
+    stay_shown = all_plant_changes(before, after, plant_rules.found_stuck_switches_stay_shown)
     kept_shown = tx.keeps_rule("a found switch stays shown until it's freed or removed", stay_shown)
     proved require kept_shown
 

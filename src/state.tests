@@ -5,7 +5,7 @@ import ../share/layout { Part, Spot }
 import ../share/paths { Cable }
 import ../share/tracing
 import ./clearance { with_ann_cleared }
-import ./plant { Fault, Job, Reading, Reason, Stage }
+import ./plant { Discovery, Job, Reading, Reason, Stage }
 import ./records { Deed }
 import ./switching { small_plant }
 import ./wiring
@@ -223,7 +223,7 @@ test "a stuck switch is found only by a logged try" {
 
 test "a found switch stays shown until it's freed or removed" {
   rule = "a found switch stays shown until it's freed or removed"
-  found = state_with(Plant { ..sample_mill(), stuck: Map.of([3], id => (id, Fault.found)) })
+  found = state_with(Plant { ..sample_mill(), stuck: Map.of([3], id => (id, Discovery.found)) })
   expect mill_verdict("bo", each(0, instructor), found, mill => mill.stuck[3] = :hidden) == rule
   expect mill_verdict("ida", instructor, found, mill => mill.stuck.clear()) == saved
   expect saved == mill_verdict("ida", instructor, found, mill => wiring.remove_part(edit mill, 3))

@@ -1,6 +1,6 @@
 // An instructor's changes to a plant's drawing.
 import calls
-import ../share/layout { Kind, Layout, Part, PartName, Spot }
+import ../share/layout { Kind, Layout, Part, PartName }
 import ../share/paths { Cable }
 import ./naming { as_read }
 import ./plant { Job, Plant }

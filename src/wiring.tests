@@ -1,3 +1,4 @@
+import ../share/layout { Spot }
 import ./clearance { with_ann_cleared }
 import ./switching { small_plant }
 

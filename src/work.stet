@@ -5,9 +5,9 @@ import ./access
 import ./account
 import ./allowance
 import ./clearance
-import ./plant { Fault, Job, Plant }
+import ./plant { Discovery, Job, Plant }
 import ./plant_rules
-import ./records { Deed, Entry }
+import ./records { Deed }
 import ./state { State }
 import ./switching { Turned }
 
@@ -71,12 +71,13 @@ export query my_job(user: User, db: State, plant_id: Text) -> JobView {
     trainee_id: user.id,
     job,
     floor: access.trainees_floor(db, plant, user.id, job),
-    colleagues: told_of_jobs(db, plant, user.id).filter_map(told => told),
+    colleagues: colleague_for_each_job(db, plant, user.id).filter_map(colleague => colleague),
   }
 }
 
-// What she's told of each job, which is nothing if it's her own or it's finished.
-pub fn told_of_jobs(db: State, plant: Plant, trainee_id: Str) -> List<Colleague?> {
+// This has none for her own job, and for one that's finished. Those holes keep it in step with
+// `plant.jobs`, so that a proof in secrecy.stet can compare two of these job by job.
+pub fn colleague_for_each_job(db: State, plant: Plant, trainee_id: Str) -> List<Colleague?> {
   plant.jobs.map((id, job) => {
     if id == trainee_id or job.stage is :repaired { return none }
     some(Colleague {
@@ -116,7 +117,7 @@ export mutation turn(
       and every id: Int {
         now.stuck.get(id)
           == if id == switch_id and result is :stuck {
-            some(Fault.found)
+            some(Discovery.found)
           } else {
             was.stuck.get(id)
           }
