@@ -2,7 +2,7 @@
 import calls
 import ../share/circuit { Circuit }
 import ../share/tracing
-import ./plant { Job, Plant, Reading, Repair }
+import ./plant { Job, Plant, Reading, Repair, Stage }
 import ./plant_rules { is_sound }
 import ./saving
 
@@ -117,7 +117,13 @@ pub fn decide(edit plant: Plant, trainee_id: Str) -> Bool {
   is_granted
 }
 
-// Ends a clearance, whether or not the repair is done.
+// However a clearance ends, she has to test again before the next.
+fn end_clearance(edit job: Job, stage: Stage) {
+  job.stage = stage
+  job.lapse_test()
+}
+
+// She ends her own clearance, whether or not the repair is done.
 pub fn hand_back(edit plant: Plant, trainee_id: Str, is_repaired: Bool) {
   claim if is_sound(old plant) { is_sound(plant) }
   claim if succeeds {
@@ -134,8 +140,7 @@ pub fn hand_back(edit plant: Plant, trainee_id: Str, is_repaired: Bool) {
     fail calls.invalid("You aren't cleared to work on this conveyor.")
   }
 
-  job.stage = if is_repaired { :repaired } else { :isolating }
-  job.reading = none
+  end_clearance(edit job, if is_repaired { :repaired } else { :isolating })
   plant.jobs[trainee_id] = job
 }
 
@@ -154,10 +159,7 @@ pub fn close(edit plant: Plant) {
 
   plant.is_closed = true
   for _, edit job in plant.jobs {
-    if job.stage is :cleared {
-      job.stage = :shut_out
-      job.reading = none
-    }
+    if job.stage is :cleared { end_clearance(edit job, :shut_out) }
   }
 }
 
@@ -173,8 +175,7 @@ pub fn withdraw_unsafe(edit plant: Plant) {
   for trainee_id, edit job in plant.jobs {
     if is_unsafe(circuit, trainee_id, job) {
       job.found_welds = welds_found(plant.circuit, plant.welded, trainee_id, job)
-      job.stage = :withdrawn
-      job.reading = none
+      end_clearance(edit job, :withdrawn)
     }
   }
 }

@@ -37,6 +37,9 @@ pub data Job {
   found_welds: List<Int> = [],  // the welded switches that she has found on this job
 }
 
+// A test holds only for the locks and the cables that there were then, and for one clearance.
+pub fn Job.lapse_test(edit self) { @reading = none }
+
 pub data Plant {
   name: PlantName,
   circuit: Circuit = Circuit {},

@@ -76,19 +76,7 @@ pub fn hang_lock(edit plant: Plant, id: Int, owner_id: Str, now: Moment) {
 
   if plant.circuit.has_lock(id, owner_id) { fail calls.invalid("Your lock is already on {name}.") }
   plant.circuit.locks.push(Lock { switch_id: id, owner_id, since: now })
-  lapse_test(edit plant, owner_id)
-}
-
-// A test was of the locks that she had then.
-fn lapse_test(edit plant: Plant, trainee_id: Str) {
-  claim identical(plant, Plant { ..old plant, jobs: plant.jobs })
-  claim every id: Text { plant.jobs.has(id) == (old plant).jobs.has(id) }
-  claim every id, job in plant.jobs {
-    (old plant).jobs.get(id) is some(was)
-      and identical(job, if id == trainee_id { Job { ..was, reading: none } } else { was })
-  }
-
-  if edit plant.jobs.get(trainee_id) is some(job) { job.reading = none }
+  if edit plant.jobs.get(owner_id) is some(job) { job.lapse_test() }
 }
 
 pub spec fn can_remove_lock(plant: Plant, id: Int, owner_id: Str) -> Bool {
@@ -116,7 +104,7 @@ pub fn remove_lock(edit plant: Plant, id: Int, owner_id: Str) {
   }
 
   plant.circuit.locks.retain(lock => lock.switch_id != id or lock.owner_id != owner_id)
-  lapse_test(edit plant, owner_id)
+  if edit plant.jobs.get(owner_id) is some(job) { job.lapse_test() }
 }
 
 // A switch sticks where it is, whether that's on or off.

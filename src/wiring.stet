@@ -3,7 +3,7 @@ import calls
 import ../share/layout { Kind, Layout, Part, PartName }
 import ../share/paths { Cable }
 import ./naming { as_read }
-import ./plant { Job, Plant }
+import ./plant { Plant }
 import ./plant_rules { is_sound }
 import ./switching
 
@@ -83,18 +83,7 @@ pub fn join(edit plant: Plant, from: Int, to: Int) {
   }
 
   cables.push(Cable { from, to })
-  lapse_tests(edit plant)
-}
-
-// Every test was of the old wiring.
-fn lapse_tests(edit plant: Plant) {
-  claim identical(plant, Plant { ..old plant, jobs: plant.jobs })
-  claim every id: Text { plant.jobs.has(id) == (old plant).jobs.has(id) }
-  claim every id, job in plant.jobs {
-    (old plant).jobs.get(id) is some(was) and identical(job, Job { ..was, reading: none })
-  }
-
-  for _, edit job in plant.jobs { job.reading = none }
+  for _, edit job in plant.jobs { job.lapse_test() }
 }
 
 pub fn separate(edit plant: Plant, from: Int, to: Int) {

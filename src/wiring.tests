@@ -1,5 +1,6 @@
 import ../share/layout { Spot }
 import ./clearance { with_ann_cleared }
+import ./plant { Job }
 import ./switching { small_plant }
 
 fn switch_at(name: PartName, column: Int, row: Int) -> Part {
