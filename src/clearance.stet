@@ -5,6 +5,7 @@ import ../share/tracing
 import ./plant { Job, Plant, Reading, Repair, Stage }
 import ./plant_rules { is_sound }
 import ./saving
+import ./welds
 
 pub fn job_of(plant: Plant, trainee_id: Str) -> Job {
   plant.jobs.get(trainee_id) else fail calls.not_found("That job has been taken back.")
@@ -95,7 +96,7 @@ pub fn decide(edit plant: Plant, trainee_id: Str) -> Bool {
       and job.reading == was.reading
       and (id == trainee_id or identical(job, was))
       and if succeeds and id == trainee_id and not result {
-        adds_locked_welds(plant.circuit, id, was.found_welds, job.found_welds)
+        welds.adds_locked_welds(plant.circuit, id, was.found_welds, job.found_welds)
       } else {
         identical(job.found_welds, was.found_welds)
       }
@@ -110,7 +111,7 @@ pub fn decide(edit plant: Plant, trainee_id: Str) -> Bool {
     job.reading == :dead and plant.true_circuit().is_isolated(job.conveyor_id, trainee_id)
   job.stage = if is_granted { :cleared } else { :refused }
   if not is_granted {
-    job.found_welds = welds_found(plant.circuit, plant.welded, trainee_id, job)
+    job.found_welds = welds.found_by(plant.circuit, plant.welded, trainee_id, job)
   }
 
   plant.jobs[trainee_id] = job
@@ -174,7 +175,7 @@ pub fn withdraw_unsafe(edit plant: Plant) {
   circuit = plant.true_circuit()
   for trainee_id, edit job in plant.jobs {
     if is_unsafe(circuit, trainee_id, job) {
-      job.found_welds = welds_found(plant.circuit, plant.welded, trainee_id, job)
+      job.found_welds = welds.found_by(plant.circuit, plant.welded, trainee_id, job)
       end_clearance(edit job, :withdrawn)
     }
   }
@@ -188,7 +189,7 @@ pub spec fn only_withdraws(before: Plant, after: Plant) -> Bool {
       and if is_unsafe(after.true_circuit(), id, was) {
         job.stage is :withdrawn
           and job.reading is none
-          and adds_locked_welds(after.circuit, id, was.found_welds, job.found_welds)
+          and welds.adds_locked_welds(after.circuit, id, was.found_welds, job.found_welds)
       } else {
         identical(job, was)
       }
@@ -197,49 +198,4 @@ pub spec fn only_withdraws(before: Plant, after: Plant) -> Bool {
 
 pub fn is_unsafe(circuit: Circuit, trainee_id: Str, job: Job) -> Bool {
   job.stage is :cleared and not circuit.is_isolated(job.conveyor_id, trainee_id)
-}
-
-pub spec fn adds_locked_welds(
-  circuit: Circuit,
-  trainee_id: Str,
-  known: [Int],
-  found: [Int],
-) -> Bool {
-  known.all(id => found.has(id))
-    and found.all(id => known.has(id) or circuit.has_lock(id, trainee_id))
-}
-
-// Whether `found` has the welds that she knew of, and just those others that have her lock and are
-// on her true trace.
-pub spec fn has_all_finds(
-  circuit: Circuit,
-  welded: [Int],
-  trainee_id: Str,
-  job: Job,
-  found: [Int],
-) -> Bool {
-  opaque
-
-  every id: Int {
-    found.has(id)
-      == (job.found_welds.has(id)
-        or (welded.has(id)
-          and circuit.locked_off_by(trainee_id).has(id)
-          and tracing.trace_live(circuit.with_welds(welded), job.conveyor_id, trainee_id).parts
-            .has(id)))
-  }
-}
-
-// The welded switches that she knows of after a refusal or a withdrawal. Her diagram couldn't trace
-// her live paths if it took these to be sound.
-fn welds_found(circuit: Circuit, welded: [Int], trainee_id: Str, job: Job) -> List<Int> {
-  claim has_all_finds(circuit, welded, trainee_id, job, result)
-  claim adds_locked_welds(circuit, trainee_id, job.found_welds, result)
-  claim every id in result { job.found_welds.has(id) or welded.has(id) }
-
-  unfound =
-    circuit.locked_off_by(trainee_id).filter(id => welded.has(id) and not job.found_welds.has(id))
-  if unfound.is_empty() { return job.found_welds }
-  traced = tracing.trace_live(circuit.with_welds(welded), job.conveyor_id, trainee_id)
-  job.found_welds + unfound.filter(id => traced.parts.has(id))
 }

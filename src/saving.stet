@@ -4,6 +4,7 @@ import ./clearance
 import ./plant { Job, Plant }
 import ./plant_rules
 import ./records { Deed }
+import ./welds
 
 // What a trainee's deed does to a plant and its jobs, before it's saved.
 pub spec fn is_own_deed(was: Plant, changed: Plant, user_id: Str, deed: Deed) -> Bool {
@@ -41,7 +42,7 @@ spec fn is_own_step(changed: Plant, id: Str, earlier: Job, job: Job, deed: Deed)
     }) and (deed is :tested_live) == changed.true_circuit().has_power(job.conveyor_id)
     :refused => may_ask
       and identical(job, Job { ..earlier, stage: :refused, found_welds: job.found_welds })
-      and clearance.adds_locked_welds(changed.circuit, id, earlier.found_welds, job.found_welds)
+      and welds.adds_locked_welds(changed.circuit, id, earlier.found_welds, job.found_welds)
     :cleared => may_ask
       and earlier.reading == :dead
       and identical(job, Job { ..earlier, stage: :cleared })

@@ -12,6 +12,7 @@ import ./requests
 import ./state { State }
 import ./warnings
 import ./work
+import ./welds
 
 // A refusal could give a secret away too.
 type Outcome<T, E> = replied(T) | refused(E)
@@ -232,13 +233,13 @@ pub proof fn finds_explain_the_answer(
   path: List<Int>,
 ) {
   require job.found_welds.all(id => welded.has(id))
-  require clearance.has_all_finds(circuit, welded, her_id, job, found)
+  require welds.has_all_finds(circuit, welded, her_id, job, found)
   require paths.never_doubles_back(path)
   require tracing.trace_live(circuit.with_welds(welded), job.conveyor_id, her_id) returns _
   claim tracing.is_feed_path(circuit.with_welds(found), job.conveyor_id, her_id, path)
     == tracing.is_feed_path(circuit.with_welds(welded), job.conveyor_id, her_id, path)
 
-  unfold clearance.has_all_finds(circuit, welded, her_id, job, found)
+  unfold welds.has_all_finds(circuit, welded, her_id, job, found)
   (known, real) = (circuit.with_welds(found), circuit.with_welds(welded))
   if tracing.is_feed_path(real, job.conveyor_id, her_id, path) {
     prove every i in 0..path.size {

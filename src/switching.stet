@@ -1,9 +1,10 @@
 // What people do to a plant's switches: turning them, and hanging and removing locks.
 import calls
 import ../share/circuit { Lock }
-import ./plant { Job, Plant }
+import ./plant { Plant }
 import ./plant_rules { is_sound }
 import ./saving
+import ./welds
 
 pub type Turned = moved | already_there | stuck
 
@@ -130,7 +131,7 @@ pub fn set_welded(edit plant: Plant, id: Int, is_welded: Bool) {
 
   name = switch_name(plant, id)
   if not is_welded {
-    free_weld(edit plant, id)
+    welds.free(edit plant, id)
   } else if plant.circuit.is_locked(id) {
     fail calls.invalid("{name} can't be marked as welded while anyone's lock is on it.")
   } else if plant.stuck.has(id) {
@@ -138,27 +139,4 @@ pub fn set_welded(edit plant: Plant, id: Int, is_welded: Bool) {
   } else if not plant.welded.has(id) {
     plant.welded.push(id)
   }
-}
-
-// If it's welded again, everyone has to find it again.
-pub fn free_weld(edit plant: Plant, id: Int) {
-  claim identical(plant, Plant { ..old plant, welded: plant.welded, jobs: plant.jobs })
-  claim every other: Int {
-    plant.welded.has(other) == (other != id and (old plant).welded.has(other))
-  }
-
-  claim every trainee_id: Text {
-    plant.jobs.has(trainee_id) == (old plant).jobs.has(trainee_id)
-  }
-
-  claim every trainee_id, job in plant.jobs {
-    (old plant).jobs.get(trainee_id) is some(was)
-      and identical(job, Job { ..was, found_welds: job.found_welds })
-      and every other: Int {
-        job.found_welds.has(other) == (other != id and was.found_welds.has(other))
-      }
-  }
-
-  plant.welded.retain(other => other != id)
-  for _, edit job in plant.jobs { job.found_welds.retain(other => other != id) }
 }

@@ -6,6 +6,7 @@ import ./naming { as_read }
 import ./plant { Plant }
 import ./plant_rules { is_sound }
 import ./switching
+import ./welds
 
 // This is more than a diagram can show, and keeps every search short.
 const max_cables = 200
@@ -68,7 +69,7 @@ pub fn remove_part(edit plant: Plant, id: Int) {
   plant.circuit.off.swap_remove(id)
   _ = plant.stuck.swap_remove(id)
   plant.turned_off_by.retain((other, _) => other != id)
-  switching.free_weld(edit plant, id)
+  welds.free(edit plant, id)
 }
 
 pub fn join(edit plant: Plant, from: Int, to: Int) {
