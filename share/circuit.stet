@@ -22,6 +22,10 @@ pub fn Circuit.has_lock(self, switch_id: Int, owner_id: Str) -> Bool {
   @locks.any(lock => lock.switch_id == switch_id and lock.owner_id == owner_id)
 }
 
+pub fn Circuit.lock_count(self, owner_id: Str) -> Int {
+  @locks.count(lock => lock.owner_id == owner_id)
+}
+
 // The switches that are off and have this trainee's own lock on them.
 pub fn Circuit.locked_off_by(self, trainee_id: Str) -> List<Int> {
   claim every id: Int {

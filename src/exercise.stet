@@ -17,7 +17,7 @@ pub fn crew_of(db: State, plant: Plant, floor: Floor) -> List<CrewMember> {
     id,
     name: account.name_of(db, id),
     job,
-    lock_count: plant.circuit.locks.count(lock => lock.owner_id == id),
+    lock_count: plant.circuit.lock_count(id),
     can_be_isolated: floor.can_be_isolated(job.conveyor_id),
   })
 

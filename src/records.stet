@@ -3,6 +3,7 @@ import time
 import server/private_rows { Private }
 import server/store
 import ../share/circuit { Circuit }
+import ../share/refusal
 import ./plant { Reason }
 
 // Records are never removed, so these keep one account from filling the server. Nobody who works by
@@ -37,8 +38,8 @@ pub data Request {
 // Why she was refused, which is nothing if she was cleared.
 pub fn Request.reasons(self) -> List<Text> {
   var reasons = List<Text>()
-  if not @live_sources.is_empty() { reasons.push("A path is live") }
-  if @is_untested { reasons.push("Not tested dead") }
+  if not @live_sources.is_empty() { reasons.push(refusal.path_is_live) }
+  if @is_untested { reasons.push(refusal.not_tested_dead) }
   reasons
 }
 

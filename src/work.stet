@@ -39,7 +39,7 @@ export query my_jobs(user: User, db: State) -> List<JobSummary> {
       plant_name: plant.name,
       conveyor: plant.circuit.layout.name_of(job.conveyor_id),
       job,
-      lock_count: plant.circuit.locked_off_by(user.id).size,
+      lock_count: plant.circuit.lock_count(user.id),
     }
   })
 }

@@ -1,6 +1,7 @@
 // Where a trainee isolates her conveyor.
 import icons { Icon }
 import widgets/toasts
+import ../../share/refusal
 import ../../src/history
 import ../../src/work { Colleague, JobView }
 import ./badges { OwnBadge }
@@ -18,6 +19,7 @@ view JobScreen(plant_id: Text) at "/jobs/{plant_id}" in Shell {
   live conveyor = @mine.floor.circuit.layout.name_of(@mine.job.conveyor_id)
   live readable = await Server.history.requests(plant_id)
   live own_requests = @readable.filter(row => row.trainee_id == @mine.trainee_id)
+  live reasons = @own_requests.last()?.reasons else []
   live clearance = confirmation(plant_id, @mine.job)
   var picked: Int? = none
 
@@ -35,7 +37,7 @@ view JobScreen(plant_id: Text) at "/jobs/{plant_id}" in Shell {
 
   // Little else on the screen would change for a second refusal.
   fn say_refused_again() {
-    is_live = @own_requests.last() is some(request) and not request.live_sources.is_empty()
+    is_live = @reasons.has(refusal.path_is_live)
     why = if is_live { "A path is still live." } else { "Test for dead first." }
     toasts.show("Refused again. {why}", kind: :error)
   }
@@ -56,7 +58,7 @@ view JobScreen(plant_id: Text) at "/jobs/{plant_id}" in Shell {
     <ClearanceCard
       mine={@mine}
       certainty={@clearance.certainty}
-      reasons={@own_requests.last()?.reasons else []}
+      reasons={@reasons}
       on.refused_again={say_refused_again()}
     />
     <Board floor={@mine.floor} focus={@focus} selected={@picked} on.pick={await pick(value)}/>
