@@ -1,6 +1,8 @@
 // Joining, signing in, and a user's own account.
 import calls
 import server/backend { Password, Session, User }
+import server/members
+import server/saved_state
 import ../share/joining { anyone_may_join }
 import ./account_mail
 import ./roles { Role }
@@ -49,4 +51,15 @@ export mutation change_password(
   new_password: Password,
 ) {
   backend.change_password(edit session, user, old_password, new_password, database, (_, _) => {})
+}
+
+// Users sign in with an email address that they've shown is theirs. Their session is in a cookie.
+pub const store_options: saved_state.Options = saved_state.Options {
+  members: members.Options {
+    token_transport: :cookie,
+    names: :confirmed_emails,
+    // So that an admin who leaves can be removed by another. Any admin can then demote or disable
+    // the rest.
+    top_role: Role.admin.rank(),
+  },
 }

@@ -4,7 +4,7 @@ import ../share/circuit { Circuit }
 import ../share/tracing
 import ./plant { Job, Plant, Reading, Repair, Stage }
 import ./plant_rules { is_sound }
-import ./saving
+import ./proof_steps
 import ./welds
 
 pub fn job_of(plant: Plant, trainee_id: Str) -> Job {
@@ -55,7 +55,7 @@ pub fn take_back(edit plant: Plant, trainee_id: Str) {
 pub fn test_for_dead(edit plant: Plant, trainee_id: Str) -> Reading {
   claim if is_sound(old plant) { is_sound(plant) }
   claim if succeeds {
-    saving.is_own_deed(
+    proof_steps.is_own_deed(
       old plant,
       plant,
       trainee_id,
@@ -128,7 +128,7 @@ fn end_clearance(edit job: Job, stage: Stage) {
 pub fn hand_back(edit plant: Plant, trainee_id: Str, is_repaired: Bool) {
   claim if is_sound(old plant) { is_sound(plant) }
   claim if succeeds {
-    saving.is_own_deed(
+    proof_steps.is_own_deed(
       old plant,
       plant,
       trainee_id,

@@ -8,8 +8,8 @@ import ./allowance
 import ./clearance
 import ./plant { Job, Plant, Reading }
 import ./plant_rules
+import ./proof_steps
 import ./records { Deed, Request }
-import ./saving
 import ./state { State }
 
 const reassigned = "You've been given a different conveyor. Look at it before you go on."
@@ -136,7 +136,7 @@ export mutation ask(edit db: State, edit tx: Tx, plant_id: Text, conveyor: Seen<
 fn answer(edit plant: Plant, trainee_id: Str, now: Moment) -> Request {
   claim if succeeds { plant_rules.is_true_record(old plant, trainee_id, result) }
   claim if succeeds {
-    saving.is_own_deed(
+    proof_steps.is_own_deed(
       old plant,
       plant,
       trainee_id,

@@ -3,7 +3,7 @@ import calls
 import ../share/circuit { Lock }
 import ./plant { Plant }
 import ./plant_rules { is_sound }
-import ./saving
+import ./proof_steps
 import ./welds
 
 pub type Turned = moved | already_there | stuck
@@ -40,7 +40,7 @@ pub fn turn(edit plant: Plant, id: Int, is_on: Bool) -> Turned {
 pub fn try_turning(edit plant: Plant, id: Int, is_on: Bool, trainee_id: Str) -> Turned {
   claim if is_sound(old plant) { is_sound(plant) }
   claim if succeeds {
-    saving.is_own_deed(
+    proof_steps.is_own_deed(
       old plant,
       plant,
       trainee_id,
@@ -63,7 +63,7 @@ pub spec fn can_hang_lock(plant: Plant, id: Int, owner_id: Str) -> Bool {
 pub fn hang_lock(edit plant: Plant, id: Int, owner_id: Str, now: Moment) {
   spec was = old plant.circuit
   claim if is_sound(old plant) and plant.jobs.has(owner_id) { is_sound(plant) }
-  claim if succeeds { saving.is_own_deed(old plant, plant, owner_id, :locked) }
+  claim if succeeds { proof_steps.is_own_deed(old plant, plant, owner_id, :locked) }
   claim succeeds == can_hang_lock(old plant, id, owner_id)
   claim if succeeds { plant.circuit.locked_off_by(owner_id).has(id) }
   claim if succeeds {
@@ -88,7 +88,10 @@ pub spec fn can_remove_lock(plant: Plant, id: Int, owner_id: Str) -> Bool {
 
 pub fn remove_lock(edit plant: Plant, id: Int, owner_id: Str) {
   claim if is_sound(old plant) { is_sound(plant) }
-  claim if succeeds { saving.is_own_deed(old plant, plant, owner_id, :unlocked) }
+  claim if succeeds {
+    proof_steps.is_own_deed(old plant, plant, owner_id, :unlocked)
+  }
+
   claim succeeds == can_remove_lock(old plant, id, owner_id)
   claim if succeeds { not plant.circuit.has_lock(id, owner_id) }
   claim every lock in old plant.circuit.locks {
