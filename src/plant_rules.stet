@@ -1,10 +1,30 @@
-// How a plant may change. `State.rules` holds every save to these. Apart from the functions in
+// How a plant may change. store_rules.stet holds every save to these. Apart from the functions in
 // share/, which have claims, they share no helpers with the code that makes the changes, so that
 // one slip can't be in both.
 import ../share/circuit { Circuit }
 import ../share/layout { Kind }
 import ./plant { Job, Plant, Stage }
 import ./records { Deed, Entry, Request, Warning }
+
+// ## Who may change what
+
+// A trainee needs a job in the plant, which has to be open. She leaves alone its drawing, which
+// switches are stuck or welded, what she was given to repair, and everyone else's job.
+pub fn is_open_to_trainee(was: Plant, now: Plant, user_id: Str) -> Bool {
+  was.jobs.has(user_id)
+    and not (was.is_closed or now.is_closed)
+    and now.name == was.name
+    and now.circuit.layout == was.circuit.layout
+    and was.stuck.all((id, _) => now.stuck.has(id))
+    and now.stuck.all((id, _) => was.stuck.has(id))
+    and now.welded == was.welded
+    and was.jobs.all((id, job) => now.jobs.get(id)?.conveyor_id == job.conveyor_id)
+    and now.jobs.all(
+      (id, job) => id == user_id or was.jobs.get(id) == job or is_rightly_withdrawn(now, id, job)
+    )
+}
+
+// ## Locks
 
 // A lock goes only on a switch that's off, and that part then stays a switch, and stays off.
 pub fn locked_switches_stay_off(was: Plant, now: Plant) -> Bool {
@@ -14,23 +34,61 @@ pub fn locked_switches_stay_off(was: Plant, now: Plant) -> Bool {
     )
 }
 
-fn is_off_switch(plant: Plant, id: Int) -> Bool {
-  kind_of(plant, id) == :switch and plant.circuit.off.has(id)
-}
-
-fn kind_of(plant: Plant, id: Int) -> Kind? { plant.circuit.layout.parts.get(id)?.kind }
-
-fn as_welded(plant: Plant) -> Circuit { plant.circuit.with_welds(plant.welded) }
-
 pub fn only_own_locks_change(was: Plant, now: Plant, user_id: Str) -> Bool {
   (was.circuit.locks.all(lock => lock.owner_id == user_id or now.circuit.locks.has(lock)))
     and (now.circuit.locks.all(lock => lock.owner_id == user_id or was.circuit.locks.has(lock)))
 }
 
+pub fn locks_stay_while_cleared(was: Plant, now: Plant) -> Bool {
+  was.circuit.locks.all(lock => {
+    was.jobs.get(lock.owner_id)?.stage != :cleared or now.circuit.locks.has(lock)
+  })
+}
+
+// Together, the rules mean that nothing another trainee does can make one of her paths live.
+pub proof fn others_cannot_undo_her_isolation(
+  was: Plant,
+  now: Plant,
+  other_id: Str,
+  her_id: Str,
+  conveyor_id: Int,
+  path: [Int],
+) {
+  require other_id != her_id and is_open_to_trainee(was, now, other_id)
+  require only_own_locks_change(was, now, other_id) and locked_switches_stay_off(was, now)
+  claim if as_welded(now).is_live_path(conveyor_id, her_id, path) {
+    as_welded(was).is_live_path(conveyor_id, her_id, path)
+  }
+}
+
+// ## Turning switches, and stuck ones
+
 pub fn stuck_switches_stay_put(was: Plant, now: Plant) -> Bool {
   was.stuck.all((id, _) => {
     not now.circuit.layout.parts.has(id) or now.circuit.off.has(id) == was.circuit.off.has(id)
   })
+}
+
+// Trainees are shown a stuck switch from the moment that it's marked as found.
+pub fn finds_a_stuck_switch(was: Plant, now: Plant) -> Bool {
+  now.stuck.any((id, discovery) => discovery is :found and was.stuck.get(id) != :found)
+}
+
+// A found switch is never hidden again. It stops being stuck only if it's taken out of the plant,
+// or by a change that's just for freeing it.
+pub fn found_stuck_switches_stay_shown(was: Plant, now: Plant) -> Bool {
+  was.stuck.all((id, discovery) => {
+    if discovery is :hidden or not now.circuit.layout.parts.has(id) { return true }
+    now.stuck.get(id) == :found or (not now.stuck.has(id) and changes_only_faults(was, now))
+  })
+}
+
+fn changes_only_faults(was: Plant, now: Plant) -> Bool {
+  now.name == was.name
+    and now.circuit == was.circuit
+    and now.is_closed == was.is_closed
+    and was.jobs.all((id, _) => now.jobs.has(id))
+    and now.jobs.all((id, job) => was.jobs.get(id) == job or is_rightly_withdrawn(now, id, job))
 }
 
 // At most one switch moves, and `entry` says which one, and which way.
@@ -66,27 +124,7 @@ fn has_moved(was: Plant, now: Plant, id: Int) -> Bool {
   now.circuit.off.has(id) != was.circuit.off.has(id)
 }
 
-// Trainees are shown a stuck switch from the moment that it's marked as found.
-pub fn finds_a_stuck_switch(was: Plant, now: Plant) -> Bool {
-  now.stuck.any((id, discovery) => discovery is :found and was.stuck.get(id) != :found)
-}
-
-// A found switch is never hidden again. It stops being stuck only if it's taken out of the plant,
-// or by a change that's just for freeing it.
-pub fn found_stuck_switches_stay_shown(was: Plant, now: Plant) -> Bool {
-  was.stuck.all((id, discovery) => {
-    if discovery is :hidden or not now.circuit.layout.parts.has(id) { return true }
-    now.stuck.get(id) == :found or (not now.stuck.has(id) and changes_only_faults(was, now))
-  })
-}
-
-fn changes_only_faults(was: Plant, now: Plant) -> Bool {
-  now.name == was.name
-    and now.circuit == was.circuit
-    and now.is_closed == was.is_closed
-    and was.jobs.all((id, _) => now.jobs.has(id))
-    and now.jobs.all((id, job) => was.jobs.get(id) == job or is_rightly_withdrawn(now, id, job))
-}
+// ## Clearances
 
 pub fn cleared_work_is_isolated(plant: Plant) -> Bool {
   // This is the harm that the app exists to prevent, said without the search that looks for it.
@@ -111,15 +149,15 @@ pub fn only_own_job_is_cleared(was: Plant, now: Plant, user_id: Str) -> Bool {
   )
 }
 
-// Her reading and the welds that she has found can change with no step in her job.
-fn stands_as_it_did(was: Plant, trainee_id: Str, job: Job) -> Bool {
-  was.jobs.get(trainee_id) is some(earlier)
-    and is_same_work(earlier, job)
-    and job.stage == earlier.stage
-}
-
-fn is_same_work(earlier: Job, job: Job) -> Bool {
-  job.conveyor_id == earlier.conveyor_id and job.repair == earlier.repair
+// Someone who has been cleared may be inside the conveyor. So the plant keeps her clearance until
+// she ends it herself, or it's withdrawn and she's told to stop.
+pub fn clearances_are_not_dropped(was: Plant, now: Plant, user_id: Str) -> Bool {
+  was.jobs.all((id, earlier) => {
+    if earlier.stage is not :cleared { return true }
+    job = now.jobs.get(id) else return false
+    job.conveyor_id == earlier.conveyor_id
+      and (job.stage is :cleared or id == user_id or is_rightly_withdrawn(now, id, job))
+  })
 }
 
 type Step = asking | handing_back | withdrawing | giving_out
@@ -157,17 +195,6 @@ pub fn jobs_go_in_order(was: Plant, now: Plant, user_id: Str, is_instructor: Boo
   })
 }
 
-// Someone who has been cleared may be inside the conveyor. So the plant keeps her clearance until
-// she ends it herself, or it's withdrawn and she's told to stop.
-pub fn clearances_are_not_dropped(was: Plant, now: Plant, user_id: Str) -> Bool {
-  was.jobs.all((id, earlier) => {
-    if earlier.stage is not :cleared { return true }
-    job = now.jobs.get(id) else return false
-    job.conveyor_id == earlier.conveyor_id
-      and (job.stage is :cleared or id == user_id or is_rightly_withdrawn(now, id, job))
-  })
-}
-
 // Nobody can hand back a clearance in a closed plant, so closing it ends them all. An earlier
 // release didn't, and a clearance that it left may stay.
 pub fn closing_ends_clearances(was: Plant, now: Plant) -> Bool {
@@ -177,53 +204,6 @@ pub fn closing_ends_clearances(was: Plant, now: Plant) -> Bool {
     }))
 }
 
-pub fn locks_stay_while_cleared(was: Plant, now: Plant) -> Bool {
-  was.circuit.locks.all(lock => {
-    was.jobs.get(lock.owner_id)?.stage != :cleared or now.circuit.locks.has(lock)
-  })
-}
-
-// A trainee needs a job in the plant, which has to be open. She leaves alone its drawing, which
-// switches are stuck or welded, what she was given to repair, and everyone else's job.
-pub fn is_open_to_trainee(was: Plant, now: Plant, user_id: Str) -> Bool {
-  was.jobs.has(user_id)
-    and not (was.is_closed or now.is_closed)
-    and now.name == was.name
-    and now.circuit.layout == was.circuit.layout
-    and was.stuck.all((id, _) => now.stuck.has(id))
-    and now.stuck.all((id, _) => was.stuck.has(id))
-    and now.welded == was.welded
-    and was.jobs.all((id, job) => now.jobs.get(id)?.conveyor_id == job.conveyor_id)
-    and now.jobs.all(
-      (id, job) => id == user_id or was.jobs.get(id) == job or is_rightly_withdrawn(now, id, job)
-    )
-}
-
-// Every save withdraws the clearances that aren't safe, whoever makes it. Her stage gives the true
-// reason.
-fn is_rightly_withdrawn(plant: Plant, trainee_id: Str, job: Job) -> Bool {
-  (job.stage is :withdrawn and not as_welded(plant).is_isolated(job.conveyor_id, trainee_id))
-    or (job.stage is :shut_out and plant.is_closed)
-}
-
-// Together, the rules mean that nothing another trainee does can make one of her paths live.
-pub proof fn others_cannot_undo_her_isolation(
-  was: Plant,
-  now: Plant,
-  other_id: Str,
-  her_id: Str,
-  conveyor_id: Int,
-  path: [Int],
-) {
-  require other_id != her_id and is_open_to_trainee(was, now, other_id)
-  require only_own_locks_change(was, now, other_id) and locked_switches_stay_off(was, now)
-  claim if as_welded(now).is_live_path(conveyor_id, her_id, path) {
-    as_welded(was).is_live_path(conveyor_id, her_id, path)
-  }
-}
-
-// ## Tests for dead
-
 pub fn only_tested_work_is_cleared(was: Plant, now: Plant) -> Bool {
   now.jobs.all((id, job) => {
     if job.stage is not :cleared { return true }
@@ -232,6 +212,60 @@ pub fn only_tested_work_is_cleared(was: Plant, now: Plant) -> Bool {
       and (earlier.stage is :cleared or (earlier.reading == :dead and job.reading == :dead))
   })
 }
+
+// ## Records
+
+// A second refusal leaves her job as it was, so only the claim on `requests.ask` covers that.
+pub fn has_new_answer(was: Plant, now: Plant, trainee_id: Str) -> Bool {
+  job = now.jobs.get(trainee_id) else return false
+  job.stage is :cleared | :refused and not stands_as_it_did(was, trainee_id, job)
+}
+
+// Whether this is what she asked, what the answer had to be, and the plant as she saw it.
+pub fn is_true_record(was: Plant, trainee_id: Str, request: Request) -> Bool {
+  asked = was.jobs.get(trainee_id) else return false
+  asked.stage is :isolating | :refused | :withdrawn | :shut_out
+    and request.conveyor_id == asked.conveyor_id
+    and request.circuit == was.circuit
+    and request.is_untested == (asked.reading != :dead)
+    and request.live_sources.is_empty() == as_welded(was).is_isolated(asked.conveyor_id, trainee_id)
+    and request.is_granted == (request.live_sources.is_empty() and not request.is_untested)
+    and request.known_stuck.all(id => was.stuck.get(id) == :found)
+    and has_just_her_turns(was, trainee_id, request)
+    and has_just_the_work_under_way(was, request)
+}
+
+fn has_just_her_turns(was: Plant, trainee_id: Str, request: Request) -> Bool {
+  request.turned_off_by.all((id, turner_id) => {
+    turner_id == trainee_id and was.turned_off_by.get(id) == trainee_id
+  })
+    and was.turned_off_by.all(
+      (id, turner_id) => turner_id != trainee_id or request.turned_off_by.has(id)
+    )
+}
+
+fn has_just_the_work_under_way(was: Plant, request: Request) -> Bool {
+  request.under_repair.all(
+    id => was.jobs.any((_, job) => job.stage is :cleared and job.conveyor_id == id)
+  )
+    and was.jobs.all(
+      (_, job) => job.stage is not :cleared or request.under_repair.has(job.conveyor_id)
+    )
+}
+
+// ## Warnings
+
+// The warning that this change owes her, if it ends her clearance and she didn't hand that back.
+pub fn warning_owed(was: Plant, now: Plant, trainee_id: Str, user_id: Str) -> Warning? {
+  earlier = try was.jobs.get(trainee_id)
+  stage = now.jobs.get(trainee_id)?.stage
+  is_handed_back = trainee_id == user_id and stage is some(:isolating | :repaired)
+  if earlier.stage is not :cleared or stage == :cleared or is_handed_back { return none }
+  conveyor = now.circuit.layout.name_of(earlier.conveyor_id)
+  Warning { plant: now.name, conveyor, reason: if stage == :shut_out { :closed } else { :rewired } }
+}
+
+// ## Tests for dead
 
 // A job has a reading only from its trainee's own test, which is `logged`, and only until that
 // lapses.
@@ -325,58 +359,6 @@ pub fn found_welds_stay_shown(was: Plant, now: Plant, is_instructor: Bool) -> Bo
   })
 }
 
-// ## Warnings
-
-// The warning that this change owes her, if it ends her clearance and she didn't hand that back.
-pub fn warning_owed(was: Plant, now: Plant, trainee_id: Str, user_id: Str) -> Warning? {
-  earlier = try was.jobs.get(trainee_id)
-  stage = now.jobs.get(trainee_id)?.stage
-  is_handed_back = trainee_id == user_id and stage is some(:isolating | :repaired)
-  if earlier.stage is not :cleared or stage == :cleared or is_handed_back { return none }
-  conveyor = now.circuit.layout.name_of(earlier.conveyor_id)
-  Warning { plant: now.name, conveyor, reason: if stage == :shut_out { :closed } else { :rewired } }
-}
-
-// ## Requests for clearance
-
-// A second refusal leaves her job as it was, so only the claim on `requests.ask` covers that.
-pub fn has_new_answer(was: Plant, now: Plant, trainee_id: Str) -> Bool {
-  job = now.jobs.get(trainee_id) else return false
-  job.stage is :cleared | :refused and not stands_as_it_did(was, trainee_id, job)
-}
-
-// Whether this is what she asked, what the answer had to be, and the plant as she saw it.
-pub fn is_true_record(was: Plant, trainee_id: Str, request: Request) -> Bool {
-  asked = was.jobs.get(trainee_id) else return false
-  asked.stage is :isolating | :refused | :withdrawn | :shut_out
-    and request.conveyor_id == asked.conveyor_id
-    and request.circuit == was.circuit
-    and request.is_untested == (asked.reading != :dead)
-    and request.live_sources.is_empty() == as_welded(was).is_isolated(asked.conveyor_id, trainee_id)
-    and request.is_granted == (request.live_sources.is_empty() and not request.is_untested)
-    and request.known_stuck.all(id => was.stuck.get(id) == :found)
-    and has_just_her_turns(was, trainee_id, request)
-    and has_just_the_work_under_way(was, request)
-}
-
-fn has_just_her_turns(was: Plant, trainee_id: Str, request: Request) -> Bool {
-  request.turned_off_by.all((id, turner_id) => {
-    turner_id == trainee_id and was.turned_off_by.get(id) == trainee_id
-  })
-    and was.turned_off_by.all(
-      (id, turner_id) => turner_id != trainee_id or request.turned_off_by.has(id)
-    )
-}
-
-fn has_just_the_work_under_way(was: Plant, request: Request) -> Bool {
-  request.under_repair.all(
-    id => was.jobs.any((_, job) => job.stage is :cleared and job.conveyor_id == id)
-  )
-    and was.jobs.all(
-      (_, job) => job.stage is not :cleared or request.under_repair.has(job.conveyor_id)
-    )
-}
-
 // ## What's true of every saved plant
 
 pub spec fn is_sound(plant: Plant) -> Bool {
@@ -410,4 +392,32 @@ pub fn lock_owners_have_jobs(plant: Plant) -> Bool {
 pub fn welds_are_real(plant: Plant) -> Bool {
   plant.welded.all(id => kind_of(plant, id) == :switch and not plant.stuck.has(id))
     and plant.jobs.all((_, job) => job.found_welds.all(id => plant.welded.has(id)))
+}
+
+// ## What several rules go by
+
+fn kind_of(plant: Plant, id: Int) -> Kind? { plant.circuit.layout.parts.get(id)?.kind }
+
+fn is_off_switch(plant: Plant, id: Int) -> Bool {
+  kind_of(plant, id) == :switch and plant.circuit.off.has(id)
+}
+
+fn as_welded(plant: Plant) -> Circuit { plant.circuit.with_welds(plant.welded) }
+
+// Her reading and the welds that she has found can change with no step in her job.
+fn stands_as_it_did(was: Plant, trainee_id: Str, job: Job) -> Bool {
+  was.jobs.get(trainee_id) is some(earlier)
+    and is_same_work(earlier, job)
+    and job.stage == earlier.stage
+}
+
+fn is_same_work(earlier: Job, job: Job) -> Bool {
+  job.conveyor_id == earlier.conveyor_id and job.repair == earlier.repair
+}
+
+// Every save withdraws the clearances that aren't safe, whoever makes it. Her stage gives the true
+// reason.
+fn is_rightly_withdrawn(plant: Plant, trainee_id: Str, job: Job) -> Bool {
+  (job.stage is :withdrawn and not as_welded(plant).is_isolated(job.conveyor_id, trainee_id))
+    or (job.stage is :shut_out and plant.is_closed)
 }

@@ -11,6 +11,7 @@ import ./plant_rules
 import ./proof_steps
 import ./records { Deed, Request }
 import ./state { State }
+import ./store_rules
 
 const reassigned = "You've been given a different conveyor. Look at it before you go on."
 const unanswered = `You have a "Stop work" warning here. Press "I've stopped work" before you ask.`
@@ -97,7 +98,7 @@ export mutation ask(edit db: State, edit tx: Tx, plant_id: Text, conveyor: Seen<
 
   // The store's rules ask for these too. They're quicker to prove here.
   claim if succeeds and db.requests.row(key) is some(stored) {
-    state.is_callers_request(old db, tx, key, stored)
+    store_rules.is_callers_request(old db, tx, key, stored)
   }
 
   claim if succeeds {

@@ -19,7 +19,7 @@ pub fn State.save_deed(
   part_id: Int,
 ) {
   spec was = (old @plants).row(id) else no_plant
-  spec is_instructor = tx.role >= Role.instructor.rank()
+  spec is_instructor = is_by_instructor(tx)
   proved require @plants.row(id) is some(saved)
     and proof_steps.is_own_deed(saved, plant, tx.user_id, deed)
 

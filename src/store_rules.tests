@@ -1,4 +1,4 @@
-// These tests break each rule in `State.rules` on purpose. The mutations never do, so nothing else
+// These tests break each of the store's rules on purpose. The mutations never do, so nothing else
 // would notice if a rule were weakened or removed.
 import ../share/circuit { Lock, lock_off }
 import ../share/layout { Part, Spot }
@@ -6,7 +6,7 @@ import ../share/paths { Cable }
 import ../share/tracing
 import ./clearance { with_ann_cleared }
 import ./plant { Discovery, Job, Reading, Reason, Stage }
-import ./records { Deed }
+import ./records { Deed, Warning }
 import ./switching { small_plant }
 import ./wiring
 
@@ -31,6 +31,7 @@ fn sample_state() -> State { state_with(sample_mill()) }
 
 const saved = "saved"
 const unrecorded = "every answer is recorded"
+const untested = "nobody is cleared unless she has tested dead"
 const untrue = "a record says what was asked and decided"
 
 // Returns `saved`, or the name of the first rule that refuses `user_id` this edit. The tests
@@ -266,8 +267,11 @@ test "a trainee neither works in a closed plant nor opens it" {
 
 test "nobody is cleared while a path is live, or stays cleared once one is" {
   rule = "nobody is cleared while a path is live"
-  expect mill_verdict("ann", mill => mill.jobs["ann"].stage = :cleared) == unrecorded
-  expect verdict("ann", it => move_job(edit it, "ann", :cleared)) == untrue
+  var fed = sample_mill()
+  fed.jobs["ann"].reading = :dead
+  expect mill_verdict("ann", 0, state_with(fed), mill => mill.jobs["ann"].stage = :cleared)
+    == unrecorded
+  expect verdict("ann", 0, state_with(fed), it => move_job(edit it, "ann", :cleared)) == untrue
 
   var ready = with_ann_cleared()
   ready.jobs["ann"].stage = :isolating
@@ -603,7 +607,11 @@ test "she's refused only when a path is live, or she hasn't tested dead" {
   }
 
   expect verdict("ann", 0, state_with(mill), it => move_job(edit it, "ann", :refused)) == saved
-  expect verdict("ann", 0, state_with(mill), it => move_job(edit it, "ann", :cleared)) == untrue
+  granted = Private("ann", request_in(mill, true))
+  expect verdict("ann", 0, state_with(mill), it => it.requests.put(("mill", "ann", 1), granted))
+    == untrue
+  expect verdict("ann", 0, state_with(mill), it => move_job(edit it, "ann", :cleared))
+    == if mill.jobs["ann"].reading == :dead { untrue } else { untested }
 }
 
 test "no record is changed or removed" {
@@ -658,13 +666,13 @@ test "nobody is cleared unless she has tested dead, but an earlier release's cle
   expect verdict("ann", 0, state_with(tested_mill()), it => {
     move_job(edit it, "ann", :cleared)
     _ = it.plants.update("mill", mill => mill.jobs["ann"].reading = none)
-  }) == "nobody is cleared unless she has tested dead"
+  }) == untested
 
-  var untested = tested_mill()
-  untested.jobs["ann"].reading = each(none, some(Reading.live))
-  var cleared = copy untested
+  var unready = tested_mill()
+  unready.jobs["ann"].reading = each(none, some(Reading.live))
+  var cleared = copy unready
   cleared.jobs["ann"].stage = :cleared
-  expect not plant_rules.only_tested_work_is_cleared(untested, cleared)
+  expect not plant_rules.only_tested_work_is_cleared(unready, cleared)
   expect mill_verdict("ida", instructor, state_with(cleared), it => it.name = "Old mill") == saved
 }
 
