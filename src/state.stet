@@ -42,12 +42,32 @@ pub State is saved_state.Stored {
   keeps_jobs = true
   staff_role = Role.instructor.rank()  // The lowest rank for an export that takes `Staff`.
 
+  // This runs after every change. Only the first rule that's broken is named, and the tests go by
+  // that name.
   fn rules(before: State, after: State, edit tx: saved_state.Tx) {
-    store_rules.check_change(before, after, edit tx)
+    // A new table won't compile until it's listed here, so that its rules aren't forgotten.
+    State { names: _, plants: _, requests: _, log: _, warnings: _ } = after
+
+    store_rules.check_roles(before, after, edit tx)
+    store_rules.check_locks(before, after, edit tx)
+    store_rules.check_switches(before, after, edit tx)
+    store_rules.check_clearances(before, after, edit tx)
+    store_rules.check_records(before, after, edit tx)
+    store_rules.check_warnings(before, after, edit tx)
+    store_rules.check_readings(before, after, edit tx)
+    store_rules.check_welds(before, after, edit tx)
+    store_rules.check_daily_limits(before, after, edit tx)
+
+    if not tx.skips_proof {
+      proved require if before.is_valid() { after.is_valid() }
+    }
   }
 
   fn invariants(before: State, after: State, edit checks: saved_state.Checks) {
     store_rules.check_rows(before, after, edit checks)
+
+    // So a release starts only on valid rows. `rules` proves that no change makes them invalid.
+    proved require if before.is_valid() and checks.have_passed() { after.is_valid() }
   }
 }
 

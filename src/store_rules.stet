@@ -1,7 +1,8 @@
 // The rules that every change has to pass, whichever mutation, job or sign-up makes it. If one is
 // broken, nothing is saved. `keeps_rule` and the `proved require` after it have a rule both checked
 // and proved, while `guard_rule` only has it checked. What a rule says of one plant is in
-// plant_rules.stet, under the same heading.
+// plant_rules.stet, under the same heading. `State.rules` calls each group, and has to do so
+// directly, or its `proved require` lines would be asked of any change at all.
 import server/private_rows { Private }
 import server/saved_state { Checks, Tx }
 import ./access
@@ -11,29 +12,9 @@ import ./records { Deed, Entry, Request, RequestKey }
 import ./roles { Role }
 import ./state { State }
 
-// Only the first rule that's broken is named, and the tests go by that name.
-pub fn check_change(before: State, after: State, edit tx: Tx) {
-  // A new table won't compile until it's listed here, so that its rules aren't forgotten.
-  State { names: _, plants: _, requests: _, log: _, warnings: _ } = after
-
-  check_roles(before, after, edit tx)
-  check_locks(before, after, edit tx)
-  check_switches(before, after, edit tx)
-  check_clearances(before, after, edit tx)
-  check_records(before, after, edit tx)
-  check_warnings(before, after, edit tx)
-  check_readings(before, after, edit tx)
-  check_welds(before, after, edit tx)
-  check_daily_limits(before, after, edit tx)
-
-  if not tx.skips_proof {
-    proved require if before.is_valid() { after.is_valid() }
-  }
-}
-
 // ## Who may change what
 
-fn check_roles(before: State, after: State, edit tx: Tx) {
+pub fn check_roles(before: State, after: State, edit tx: Tx) {
   tx.guard_rule(
     "only an instructor can set someone else's name",
     after.names.all_changes(before.names, (member_id, _, _) => member_id == tx.user_id)
@@ -51,7 +32,7 @@ fn check_roles(before: State, after: State, edit tx: Tx) {
 
 // ## Locks
 
-fn check_locks(before: State, after: State, edit tx: Tx) {
+pub fn check_locks(before: State, after: State, edit tx: Tx) {
   kept_off = tx.keeps_rule(
     "a switch isn't turned on while anyone's lock is on it",
     all_plant_changes(before, after, plant_rules.locked_switches_stay_off),
@@ -75,7 +56,7 @@ fn check_locks(before: State, after: State, edit tx: Tx) {
 
 // ## Turning switches, and stuck ones
 
-fn check_switches(before: State, after: State, edit tx: Tx) {
+pub fn check_switches(before: State, after: State, edit tx: Tx) {
   kept_stuck = tx.keeps_rule(
     "a stuck switch doesn't move",
     all_plant_changes(before, after, plant_rules.stuck_switches_stay_put),
@@ -117,7 +98,7 @@ fn check_switches(before: State, after: State, edit tx: Tx) {
 // ## Clearances
 
 // The chief rule, that nobody is cleared while a path is live, is in `check_rows`.
-fn check_clearances(before: State, after: State, edit tx: Tx) {
+pub fn check_clearances(before: State, after: State, edit tx: Tx) {
   kept_asking = tx.keeps_rule(
     "nobody is cleared unless she asked herself",
     all_plant_changes(before, after, (was, now) => {
@@ -157,7 +138,7 @@ fn check_clearances(before: State, after: State, edit tx: Tx) {
 
 // ## Records
 
-fn check_records(before: State, after: State, edit tx: Tx) {
+pub fn check_records(before: State, after: State, edit tx: Tx) {
   State { plants, requests, log, .. } = after
 
   kept_plants = tx.keeps_rule(
@@ -220,7 +201,7 @@ pub fn is_callers_request(
 
 // ## Warnings
 
-fn check_warnings(before: State, after: State, edit tx: Tx) {
+pub fn check_warnings(before: State, after: State, edit tx: Tx) {
   State { requests, warnings, .. } = after
 
   kept_warned = tx.keeps_rule(
@@ -266,7 +247,7 @@ fn check_warnings(before: State, after: State, edit tx: Tx) {
 
 // ## Tests for dead
 
-fn check_readings(before: State, after: State, edit tx: Tx) {
+pub fn check_readings(before: State, after: State, edit tx: Tx) {
   kept_readings = tx.keeps_rule(
     "a reading is of her own test, and goes when that lapses",
     all_changes_with_deed(before, after, tx, (was, now, deed) => {
@@ -286,7 +267,7 @@ fn check_readings(before: State, after: State, edit tx: Tx) {
 
 // ## Welded switches
 
-fn check_welds(before: State, after: State, edit tx: Tx) {
+pub fn check_welds(before: State, after: State, edit tx: Tx) {
   kept_welding = tx.keeps_rule(
     "a locked switch isn't marked as welded",
     all_plant_changes(before, after, plant_rules.locked_switches_are_not_welded),
@@ -313,7 +294,7 @@ fn check_welds(before: State, after: State, edit tx: Tx) {
 // ## Daily limits
 
 // An earlier release may have saved more than these limits.
-fn check_daily_limits(before: State, after: State, edit tx: Tx) {
+pub fn check_daily_limits(before: State, after: State, edit tx: Tx) {
   today = records.trainee_day(tx.user_id, tx.now)
   kept_few = tx.keeps_rule(
     "nobody goes over her requests for the day",
@@ -331,7 +312,7 @@ fn check_daily_limits(before: State, after: State, edit tx: Tx) {
 
 // ## What's true of every saved plant
 
-// This runs after `check_change`, and a new release also tests it on the rows that it starts with.
+// This runs after the rules above, and a new release also tests it on the rows that it starts with.
 pub fn check_rows(before: State, after: State, edit checks: Checks) {
   is_safe = all_changed_plants(before, after, plant_rules.cleared_work_is_isolated)
   kept_safe = checks.keeps_rule("nobody is cleared while a path is live", is_safe)
@@ -359,9 +340,6 @@ pub fn check_rows(before: State, after: State, edit checks: Checks) {
   prove if before.plants.size() == 0 and checks.have_passed() {
     locks_hold and are_switches and have_conveyors and have_jobs and are_real
   }
-
-  // So a release starts only on valid rows. `rules` proves that no change makes them invalid.
-  proved require if before.is_valid() and checks.have_passed() { after.is_valid() }
 }
 
 // ## Reading a change
