@@ -149,6 +149,7 @@ pub fn hand_back(edit plant: Plant, trainee_id: Str, is_repaired: Bool) {
 pub fn close(edit plant: Plant) {
   claim identical(plant, Plant { ..old plant, jobs: plant.jobs, is_closed: true })
   claim if is_sound(old plant) { is_sound(plant) }
+  claim proof_steps.is_setup(old plant, plant)
   claim every id: Text { plant.jobs.has(id) == (old plant).jobs.has(id) }
   claim every id, job in plant.jobs {
     (old plant).jobs.get(id) is some(was)
@@ -169,11 +170,19 @@ pub fn withdraw_unsafe(edit plant: Plant) {
   claim identical(plant, Plant { ..old plant, jobs: plant.jobs })
   claim plant_rules.cleared_work_is_isolated(plant)
   claim if is_sound(old plant) { is_sound(plant) }
-  claim every id: Text { plant.jobs.has(id) == (old plant).jobs.has(id) }
   claim only_withdraws(old plant, plant)
 
   circuit = plant.true_circuit()
   for trainee_id, edit job in plant.jobs {
+    invariant every id, other in plant.jobs {
+      (old plant).jobs.get(id) is some(was)
+        and if _rest.has(id) {
+          identical(other, was)
+        } else {
+          is_withdrawn_if_unsafe(old plant, id, was, other)
+        }
+    }
+
     if is_unsafe(circuit, trainee_id, job) {
       job.found_welds = welds.found_by(plant.circuit, plant.welded, trainee_id, job)
       end_clearance(edit job, :withdrawn)
@@ -182,18 +191,17 @@ pub fn withdraw_unsafe(edit plant: Plant) {
 }
 
 pub spec fn only_withdraws(before: Plant, after: Plant) -> Bool {
-  identical(after, Plant { ..before, jobs: after.jobs }) and every id, job in after.jobs {
-    before.jobs.get(id) is some(was)
-      and job.conveyor_id == was.conveyor_id
-      and job.repair == was.repair
-      and if is_unsafe(after.true_circuit(), id, was) {
-        job.stage is :withdrawn
-          and job.reading is none
-          and welds.adds_locked_welds(after.circuit, id, was.found_welds, job.found_welds)
-      } else {
-        identical(job, was)
-      }
-  }
+  identical(after, Plant { ..before, jobs: after.jobs })
+    and (every id: Text { after.jobs.has(id) == before.jobs.has(id) })
+    and every id, job in after.jobs {
+      before.jobs.get(id) is some(was) and is_withdrawn_if_unsafe(before, id, was, job)
+    }
+}
+
+spec fn is_withdrawn_if_unsafe(plant: Plant, trainee_id: Str, was: Job, job: Job) -> Bool {
+  if not is_unsafe(plant.true_circuit(), trainee_id, was) { return identical(job, was) }
+  identical(job, Job { ..was, stage: :withdrawn, reading: none, found_welds: job.found_welds })
+    and welds.adds_locked_welds(plant.circuit, trainee_id, was.found_welds, job.found_welds)
 }
 
 pub fn is_unsafe(circuit: Circuit, trainee_id: Str, job: Job) -> Bool {

@@ -3,8 +3,6 @@ import calls { Edit, Seen }
 import server/backend { Now, Staff }
 import ../share/layout { Kind, Part, PartName, Spot }
 import ./access
-import ./plant_rules
-import ./records { Deed }
 import ./state { State }
 import ./wiring
 
@@ -62,25 +60,6 @@ export mutation remove_part(
   id: Int,
   seen: Seen<Part>,
 ) {
-  // The store's rules ask for these too. They're quicker to prove here.
-  claim if succeeds
-      and (old db).plants.row(plant_id) is some(before)
-      and db.plants.row(plant_id) is some(after) {
-    every user_id: Text {
-      every deed: Deed? {
-        plant_rules.welds_are_found_fairly(before, after, user_id, deed)
-      }
-    }
-  }
-
-  claim if succeeds
-      and (old db).plants.row(plant_id) is some(before)
-      and db.plants.row(plant_id) is some(after) {
-    db.plants.differs_only_at(old db.plants, plant_id) and every is_instructor: Bool {
-      plant_rules.found_welds_stay_shown(before, after, is_instructor)
-    }
-  }
-
   var plant = access.plant_to_run(db, staff, plant_id)
   seen.check_unchanged(wiring.part_of(plant, id))
   wiring.remove_part(edit plant, id)

@@ -94,39 +94,7 @@ export mutation set_welded(
   switch_id: Int,
   is_welded: Bool,
 ) {
-  // The store's rules ask for these too. They're quicker to prove here.
-  claim if succeeds
-      and (old db).plants.row(plant_id) is some(before)
-      and db.plants.row(plant_id) is some(after) {
-    every user_id: Text {
-      every is_instructor: Bool {
-        plant_rules.jobs_go_in_order(before, after, user_id, is_instructor)
-      }
-    }
-  }
-
-  claim if succeeds
-      and (old db).plants.row(plant_id) is some(before)
-      and db.plants.row(plant_id) is some(after) {
-    db.plants.differs_only_at(old db.plants, plant_id) and every is_instructor: Bool {
-      plant_rules.found_welds_stay_shown(before, after, is_instructor)
-    }
-  }
-
   var plant = access.plant_to_run(db, staff, plant_id)
-  spec was = plant
   switching.set_welded(edit plant, switch_id, is_welded)
-  prove every id, job in plant.jobs {
-    was.jobs.get(id) is some(earlier)
-      and earlier.found_welds.all(weld => job.found_welds.has(weld) or not plant.welded.has(weld))
-  }
-
-  spec marked = plant
   db.save(plant_id, plant, now)
-  prove db.plants.row(plant_id) is some(saved)
-    and identical(saved.welded, marked.welded)
-    and every id, job in saved.jobs {
-      marked.jobs.get(id) is some(earlier)
-        and earlier.found_welds.all(weld => job.found_welds.has(weld))
-    }
 }

@@ -303,7 +303,7 @@ pub fn tests_last_until_they_lapse(
   })
 }
 
-fn adds_a_cable(was: Plant, now: Plant) -> Bool {
+pub fn adds_a_cable(was: Plant, now: Plant) -> Bool {
   now.circuit.layout.cables.any(cable => not was.circuit.layout.cables.has(cable))
 }
 

@@ -132,17 +132,6 @@ export mutation set_closed(
       and every _, job in closed.jobs { job.stage is not :cleared }
   }
 
-  // The store's rules ask for this too. It's quicker to prove here.
-  claim if succeeds
-      and (old db).plants.row(id) is some(before)
-      and db.plants.row(id) is some(after) {
-    db.plants.differs_only_at(old db.plants, id) and every user_id: Text {
-      every is_instructor: Bool {
-        plant_rules.jobs_go_in_order(before, after, user_id, is_instructor)
-      }
-    }
-  }
-
   var plant = access.plant_to_run(db, staff, id)
   if named_ids is some(named)
       and plant.jobs.any((trainee_id, job) => job.stage is :cleared and not named.has(trainee_id)) {

@@ -96,21 +96,18 @@ export mutation ask(edit db: State, edit tx: Tx, plant_id: Text, conveyor: Seen<
       and identical(record.found_welds, job.found_welds)
   }
 
-  // The store's rules ask for these too. They're quicker to prove here.
+  // It's filed as her next, and has the plant as she found it.
+  claim if succeeds { db.requests.count_under((plant_id, her_id)) == key.2 }
   claim if succeeds and db.requests.row(key) is some(stored) {
     store_rules.is_callers_request(old db, tx, key, stored)
   }
 
+  // Asking changes only jobs, and only in that plant.
   claim if succeeds {
     db.plants.differs_only_at(old db.plants, plant_id)
-      and db.requests.count_under((plant_id, her_id))
-        > (old db).requests.count_under((plant_id, her_id))
-  }
-
-  claim if succeeds
       and (old db).plants.row(plant_id) is some(was)
-      and db.plants.row(plant_id) is some(now) {
-    plant_rules.is_open_to_trainee(was, now, her_id)
+      and db.plants.row(plant_id) is some(now)
+      and identical(now, Plant { ..was, jobs: now.jobs })
   }
 
   if db.warnings.has((plant_id, tx.user_id)) { fail calls.invalid(unanswered) }
@@ -120,21 +117,18 @@ export mutation ask(edit db: State, edit tx: Tx, plant_id: Text, conveyor: Seen<
   allowance.check_request_left(db, tx)
   request = answer(edit plant, tx.user_id, tx.now)
   is_granted = request.is_granted
-  prove request.conveyor_id == conveyor.value
 
   number = db.requests.count_under((plant_id, tx.user_id)) + 1
   db.requests.insert((plant_id, tx.user_id, number), Private(tx.user_id, request))
   deed: Deed = if is_granted { :cleared } else { :refused }
-  spec answered = plant.jobs.get(her_id)
   db.save_deed(tx, plant_id, plant, deed, conveyor_id)
-
-  // Saving withdraws only the clearances that aren't safe, so her answer stands.
-  prove db.plants.row(plant_id) is some(now) and identical(now.jobs.get(her_id), answered)
   is_granted
 }
 
 // Decides her request, and returns its record.
 fn answer(edit plant: Plant, trainee_id: Str, now: Moment) -> Request {
+  claim identical(plant, Plant { ..old plant, jobs: plant.jobs })
+  claim if plant_rules.is_sound(old plant) { plant_rules.is_sound(plant) }
   claim if succeeds { plant_rules.is_true_record(old plant, trainee_id, result) }
   claim if succeeds {
     proof_steps.is_own_deed(

@@ -145,13 +145,17 @@ pub fn ask_hides_stuck_switches(
   claim result
 
   other = with_stuck_only(db, faults) else return proof_only(true)
-  prove if db.plants.row(plant_id) is some(plant) {
-    other.plants.row(plant_id) is some(twin)
-      and identical(twin, Plant { ..plant, stuck: twin.stuck })
-      and identical(twin.true_circuit(), plant.true_circuit())
+  first = outcome(db, it => requests.ask(edit it, edit tx, plant_id, conveyor))
+  second = outcome(other, it => requests.ask(edit it, edit tx, plant_id, conveyor))
+
+  // Without these cases, only the longer search finds the proof.
+  spec stage = db.plants.row(plant_id)?.jobs.get(tx.user_id)?.stage
+  prove (first is :replied(_)) == (second is :replied(_))
+  prove identical(first, second) by {
+    cases plant_id == faults.plant_id, first is :replied(_), stage is some(:cleared | :repaired)
   }
 
-  agree(db, other, it => requests.ask(edit it, edit tx, plant_id, conveyor))
+  proof_only(identical(first, second))
 }
 
 pub fn test_hides_stuck_switches(

@@ -12,7 +12,7 @@ import ./records {
   Deed, Entry, LogIndexes, Request, RequestIndexes, RequestKey, Warning, WarningIndexes, WarningKey,
 }
 import ./roles { Role }
-import ./store_rules { first_logged, is_by_instructor, no_plant }
+import ./store_rules { first_logged, no_plant }
 
 part saving
 

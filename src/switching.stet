@@ -131,6 +131,7 @@ pub fn set_stuck(edit plant: Plant, id: Int, is_stuck: Bool) {
 // Someone may be relying on a locked switch, so that isn't welded under her.
 pub fn set_welded(edit plant: Plant, id: Int, is_welded: Bool) {
   claim if is_sound(old plant) { is_sound(plant) }
+  claim if succeeds { proof_steps.is_setup(old plant, plant) }
 
   name = switch_name(plant, id)
   if not is_welded {

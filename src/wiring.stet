@@ -5,7 +5,7 @@ import ../share/paths { Cable }
 import ./naming { as_read }
 import ./plant { Plant }
 import ./plant_rules { is_sound }
-import ./switching
+import ./proof_steps
 import ./welds
 
 // This is more than a diagram can show, and keeps every search short.
@@ -54,6 +54,7 @@ pub fn free_name(drawing: Layout, kind: Kind) -> PartName {
 // Its cables go with it.
 pub fn remove_part(edit plant: Plant, id: Int) {
   claim if is_sound(old plant) { is_sound(plant) }
+  claim if succeeds { proof_steps.is_setup(old plant, plant) }
 
   name = part_of(plant, id).name
   if plant.circuit.is_locked(id) {
@@ -74,6 +75,7 @@ pub fn remove_part(edit plant: Plant, id: Int) {
 
 pub fn join(edit plant: Plant, from: Int, to: Int) {
   claim if is_sound(old plant) { is_sound(plant) }
+  claim if succeeds { proof_steps.is_setup(old plant, plant) }
 
   _ = (part_of(plant, from), part_of(plant, to))
   edit cables = plant.circuit.layout.cables

@@ -9,6 +9,7 @@ import ./plant { Discovery, Job, Plant }
 import ./plant_rules
 import ./records { Deed }
 import ./state { State }
+import ./store_rules
 import ./switching { Turned }
 
 pub data JobSummary {
@@ -124,20 +125,14 @@ export mutation turn(
       }
   }
 
-  // The store's rules ask for these too. They're quicker to prove here.
+  // Each move is logged, and so is each try at a stuck switch.
   claim if succeeds
       and (old db).plants.row(plant_id) is some(was)
-      and was.circuit.off.has(switch_id) == is_on
-      and result is not :stuck {
-    db.log.row((plant_id, (old db).log.count_under(plant_id))) is some(stored)
-      and access.read_own_record(tx, stored) is some(entry)
-      and entry.deed == (if is_on { :turned_on } else { :turned_off })
+      and (result is :stuck or was.circuit.off.has(switch_id) == is_on) {
+    store_rules.first_logged(old db, db, tx, plant_id) is some(entry)
+      and entry.deed
+        == (if result is :stuck { :found_stuck } else if is_on { :turned_on } else { :turned_off })
       and entry.part == was.circuit.layout.name_of(switch_id)
-  }
-
-  claim if succeeds and result is :stuck {
-    db.log.row((plant_id, (old db).log.count_under(plant_id))) is some(stored)
-      and access.read_own_record(tx, stored)?.deed == :found_stuck
   }
 
   var plant = access.plant_to_work_in(db, tx.user_id, plant_id)
