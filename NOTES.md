@@ -1,10 +1,6 @@
 # Notes
 
-## Who may see and do what
-- **A visitor** can sign in, or join as a trainee.
-- **A trainee** sees only the plants where she has a job. There she sees the diagram, everyone's locks, and who is repairing what. She turns switches, hangs and removes her own locks, tests her conveyor for dead, asks for her own clearance and answers her own "Stop work" warnings.
-- **An instructor** sees every plant, lock, reading, request and warning. Instructors draw plants, turn switches, mark them as stuck or welded and give out jobs, to themselves too.
-- **An admin** is an instructor who also gives out roles.
+SPEC.md and README.md say what the app does, and who may do what. These are the rules that must always hold, and then the others that neither of those gives.
 
 ## Rules that always hold
 1. Nobody is cleared to work, or stays cleared, while any path connects her conveyor to a source without crossing an unwelded switch that she herself has locked off.

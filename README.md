@@ -1,109 +1,93 @@
 # Lockout Yard
 
-A training app where maintenance crews practice cutting every source of power to a conveyor, while other crews work on the same imaginary plant.
+Lockout Yard is a training app for maintenance crews. They practice cutting every source of power to a conveyor before they repair it, while other crews work on the same imaginary plant.
 
-An instructor draws the plant, marks switches as stuck or welded and gives out jobs. Each trainee turns off switches, hangs her own locks, tests for dead and asks for clearance. If she's refused, she's told why, and the diagram traces every path that's still live. Once she's cleared, she's told which conveyors she has stopped needlessly, and which switches would have done. The instructor follows everyone's locks as they're hung, and can replay any request on the plant as it stood then. If he rewires or closes the plant under someone who's cleared, she's told to stop work until she answers. NOTES.md has the rules, and who may do what.
+An instructor draws the plant and gives each trainee a conveyor. He can set traps, too. A *stuck* switch won't move, and a *welded* one turns and takes locks but always passes power. These are the *hidden faults*.
 
-## Starting it
+The trainee turns switches off, hangs her own locks on them, tests her conveyor for dead and asks for clearance. A path from a source to her conveyor is *live* unless it crosses an unwelded switch that she herself has locked off. She's cleared exactly when no path is live and her test read "Dead". If she's refused, the diagram traces the paths that she missed. If she's cleared, she's told which other conveyors she has stopped needlessly. If a new cable then opens a path, or the plant is closed, she's warned to stop work.
+
+Anyone can join as a trainee. She sees only the plants where she has a job, and there she sees the diagram, everyone's locks and who is repairing what. An instructor sees every plant, lock, reading, request and warning, and can replay any request on the plant as it stood then. He can also turn switches, and give himself a job. An admin is an instructor who also gives out roles, on the People screen, and admins can demote or disable each other.
+
+## Running it
+
+You need Stet, and Node 22.15 or later. Start the server from this folder:
 
     ADMIN_EMAIL=you@example.com ADMIN_PASSWORD=a-long-password stet run --watch
 
-Open http://127.0.0.1:8081, sign in, and press "Load the sample quarry". To try it alone, give yourself a job, which then appears under the plants. Anyone can join as a trainee with a mailed code, which `stet run` prints. An admin makes instructors on the People screen, and admins can demote or disable each other. This and `stet test` need Node 22.15 or later.
+Once it prints `Open http://127.0.0.1:8081`, open that address. You can play both parts yourself:
+
+1. Sign in as you@example.com, with the password a-long-password.
+2. Press "Load the sample quarry", and then "Give a job".
+3. Choose Loadout belt as the conveyor. Type "Admin" under "Trainees", pick yourself, and press "Give the job".
+4. Press "Plants". Under "Your own jobs", press "Loadout belt".
+5. Pick Feeder 4 on the diagram, and press "Turn off" and then "Hang my lock". The belt stops.
+6. Press "Test for dead", which reads "Dead", and then "Ask for clearance". You're refused, and the diagram traces a path from Battery bank. Battery switch is off, but anyone could turn it on.
+7. Pick Battery switch, and press "Hang my lock". A new lock calls for a new test, so press "Test for dead" and "Ask for clearance" again. Your card says "Cleared to work".
+8. Press "I've finished the repair", and then "All clear". Your card says "Repair finished".
+9. Press "Remove my lock". Then pick Feeder 4, and press "Remove my lock" and "Turn on". Your card says "Job complete", and the belt runs again.
+
+To add a trainee, open the address in a private window and press "Create an account". The code that would be mailed to her is printed by `stet run`.
+
+`stet prove` checks the proofs, and `stet test` runs the tests.
 
 ## What's proved
-**Every change that the server can save** follows these rules, and is checked again as it's saved (src/state.stet, src/plant_rules.stet):
-- Nobody is cleared, or stays cleared, while any path of any length connects her conveyor to a source without crossing an unwelded switch that she has locked off.
-- Nobody becomes cleared unless her job has a reading of "Dead". A job gets a reading only from its trainee's own logged test, and it's "Live" exactly when power really reaches her conveyor at that moment. A "Dead" stays even if someone then turns the power back on.
-- Her reading goes when she hangs or removes a lock, a cable is added, her clearance ends or she's given other work. Nothing else takes it away, except an instructor who starts her job afresh while giving out jobs or taking them back.
-- Only a switch is welded. It isn't marked as welded while it's locked, and is never both welded and stuck.
-- She finds a weld only when she's refused, or her clearance is withdrawn for a live path, and only if it's real and has her lock. It stays found until it's freed or removed, or her job is replaced or taken back.
-- Every lock is on a switch that's off. That switch isn't turned on, taken out or made into another kind of part while the lock is there.
-- Only its owner hangs a lock or removes it, and she can't remove it while she's cleared.
-- Only a switch is off or stuck, and a stuck one doesn't move. It's found only when someone's try at a stuck switch is logged, and then stays found until an instructor frees or removes it.
-- A trainee's change moves at most one switch in a plant, and logs which one and which way.
-- A switch is kept as one that she turned off only by her own logged turn, which moved it. It stays hers until it next moves or is removed, and no longer.
-- Every job is on a conveyor that's in its plant, and every lock's owner has a job there.
-- A job goes through its stages in order. Only a trainee's own call gets her cleared or refused, and she finishes a repair only under her clearance for it.
-- A clearance lasts until its trainee ends it, or it's withdrawn because a path is live or the plant is closed. Until then nobody can replace her job or take it back.
-- The change that closes a plant leaves nobody cleared in it, and every lock there. Nobody becomes cleared in a closed plant.
-- A change that ends her clearance, unless it's her own handing back or finishing, saves a warning for her with the plant, the conveyor and a true reason. Nothing else adds one.
-- A warning stays as it is until its own trainee answers it, which is logged. Until then no request of hers is recorded in that plant, so she isn't cleared there.
-- A trainee changes only an open plant where she has a job. She can't change its drawing, which switches are stuck or welded, or what anyone was given to repair.
-- A job never becomes cleared or refused without a new recorded request. Each is filed under the trainee who asked, with her conveyor, the drawing, switches and locks as they stood, the welds that she had found, her own turns, the conveyors that others were cleared on, and the right answer and reasons. That answer is the one that her job was given.
-- A recorded request or log entry is never changed or removed, and a plant is never deleted.
-- Nobody adds more than 500 requests to the records in a day.
 
-It's proved from these that nothing another trainee may do can make one of her paths live.
+These hold for every plant and every call, and not just the ones that someone has tried.
 
-**The server lets a trainee do her job** (src/work.stet, src/requests.stet), in any open plant where she has one. A daily limit can stop her turning, locking, testing or asking, but never unlocking or handing back. Apart from that:
-- She can turn any switch that isn't stuck, except to turn on one that's locked. If it's stuck she's told so, and only that one is marked as found.
-- She can hang a lock on any switch that's off and doesn't have hers, and can remove any of her own unless she's cleared.
-- She can test until her repair is finished, even with a warning. Her reply and the log have the true reading, which takes the place of her earlier one.
-- A request for her conveyor is answered unless she's already cleared, has finished or has a warning there. She's cleared exactly when no path is live and her reading is "Dead". The search for a path always ends.
-- Each answered request adds exactly one record, even for a second refusal. Her reply, her job and that record have the same answer.
-- Once she's cleared, she can finish or hand the clearance back.
-- She moves no switch but the one that she turns, and her job's view has exactly the stuck switches that have been found, and the welds that she has found on this job.
-- Each switch that she turns off is kept as hers. Her job's view has exactly her own turns, and the conveyors on which someone is cleared.
+**Clearances.** Nobody is cleared, or stays cleared, while a path of any length is live. She's cleared only by her own request, and only with a "Dead" from her own true test. That test lapses just when NOTES.md says, except that an instructor's change that touches only jobs could also start hers afresh. A clearance lasts until she ends it, a path opens or the plant is closed. In those last two cases she's warned, and can't be cleared there until she has answered. She finishes a repair only while she's cleared for it.
 
-**She can always see and answer her warnings** (src/warnings.stet), whatever has become of the plant or her job. Her list has one for each plant where she's warned, and no other. An answer is never refused, and changes no job, lock or switch. If it's for the warning that she has now, it ends that one and is logged once, and otherwise it does nothing.
+**Locks and switches.** A lock hangs only on a switch that's off, and that switch can't be turned on, removed or marked as welded while it's there. Only its owner hangs or removes it, and not even she can remove it while she's cleared. So nothing that another trainee does can make one of her paths live. A stuck switch never moves, and once it's found it stays shown until it's freed or removed. A trainee's call moves only the switch that she turns, and that move is logged. If she turned it off, it counts as hers until it next moves. She changes only an open plant where she has a job, and never its drawing, which switches are faulty or anyone's conveyor.
 
-**The trace and the advice go by the faults that their screen shows,** so the next two rules hold only as far as that screen knows. Her card and replays go by the faults that she knew of, and the crew list by them all, so they can name different conveyors. A weld that she hasn't found can leave her trace with no path to a conveyor that's running, so her job's screen says only that none "looks live". It can also make her advice name a switch that wouldn't have done, and so can a stuck switch that nobody has tried, so advice ends "barring a hidden fault". Her test and her clearance always go by the real welds.
+**Records.** Each answered request adds exactly one record, with the plant as it stood and the answer that she was given. No record or log entry is ever changed or removed, and no plant is deleted. Nobody adds more than 500 requests in a day.
 
-**The trace misses no live path** (share/tracing.stet).
-- It lists no route and marks no part exactly when no path is live. Each route that it lists is live.
-- It marks every live path that doesn't double back, as far as the first source that it meets.
-- A part has power just when a source reaches it without crossing a switch that's off.
+**She isn't turned away for nothing.** In an open plant where she has a job, she can turn, lock, unlock, test, ask and hand back whenever the rules allow it. A daily limit never stops her unlocking or handing back. She's always sent each of her warnings, and can always answer it.
 
-**The advice would have done** (share/advice.stet).
-- If her own locks isolate her conveyor, so would locking off just the switches that it names.
-- None of those is welded or stuck on, and none could be left out. Each is the first usable switch on some path from her conveyor.
-- It names just the conveyors that nobody is cleared on and that have no power, but would have with those switches off and the others that she has locked or turned off back on, while stuck switches stay put.
-- So it never names one that someone is cleared on, or her own while that's isolated. It names none if she has locked and turned off only those switches.
+**Secrets.** A stuck switch that nobody has tried makes no difference to her job's view, her requests, her warnings, a replay, the log or the reply to any of her actions, unless she tries that very switch. The same goes for a weld that she hasn't found, except when she tests or asks. She finds a weld only under her own lock, as she's refused or her clearance is withdrawn. Once that search is made, her diagram has just the paths that are really live. Her job's view doesn't show whether someone else has been refused, or what they read or found. A request, a log entry or a warning opens only for its own trainee or an instructor.
 
-**The search for welds finds those that explain a refusal or a withdrawal** (src/clearance.stet, src/secrecy.stet). It finds exactly the ones that have her lock and are on the real plant's trace. With those shown, her diagram has just the paths that are really live at that moment. That every refusal, and every withdrawal by rewiring, makes this search is only tested.
+**The trace and the advice,** as far as their screen knows of the hidden faults. The trace lists a route exactly when some path is live, and each route that it lists is live. It marks every live path that doesn't double back, as far as its first source. If her locks isolate her conveyor, so would the switches that the advice names, and none of those could be left out. The advice names just the conveyors that NOTES.md calls stopped needlessly.
 
-**A new job starts with no reading and no found welds** (src/clearance.stet), even if it's the same job again.
-
-**Secrets** (src/secrecy.stet, src/access.stet):
-- An untried stuck switch makes no difference to her job's view, her requests, her warnings, a replay or the log. Nor does it change the reply to any of her seven actions, or the words that turn one away, unless she tries to move that very switch.
-- A weld that she hasn't found makes no difference to those screens either, or to her reply for any action but testing and asking.
-- Her job's view is the same whether another trainee has been refused or is still isolating, and whatever that trainee's reading and found welds are.
-- A recorded request, log entry or warning opens only for the trainee it's filed under, or an instructor.
+src/store_rules.stet has each rule that a save must pass, and those are checked again as the server runs.
 
 ### Where the proofs stop
-- They trust Stet's store, and that sign-in gives the right user and role. They don't cover a call that panics, or how long one takes.
-- They end at the values that the server returns and that the trace works out. Sending and drawing those is only tested.
-- The first three secrets are proved of one reply at a time, and not of what a call saves for later. A new export isn't covered until it's added to src/secrecy.stet.
-- The store's rules can't tell which call made a change. So they would let a new call of a trainee's turn a switch, give her a true reading or end her warning, if it logged that, or show her a weld under her lock that's on no live path. They would also let an instructor's save a cable to a missing part. No call does that today, but it isn't proved.
-- They cover this build's changes, and not the rows that another release saved.
 
-## What's checked as it runs
-- A new release doesn't start if a saved plant has an unsafe clearance, a lock that's not on an off switch or whose owner has no job, a job that's not on a conveyor, something other than a switch that's off, stuck or welded, a switch that's both stuck and welded, or a found weld that isn't there.
-- Only an instructor sets someone else's name.
-- Nobody logs more than 5,000 turns, locks and tests in a day.
-- A new warning never takes the place of one that's there.
-- A new part never takes the id of one that's there. The proofs about locks and jobs rely on this check.
+- They trust Stet's store, and that sign-in gives the right user and role. They don't cover a call that panics, or how long one takes.
+- They end at the values that the server returns, and that the trace and the advice work out. Sending and drawing those is only tested.
+- The secrets about faults and other trainees are proved of one reply at a time, and not of what a call saves for later. A new export isn't covered until it's added to src/secrecy.stet.
+- The store's rules can't tell which call made a change. So they would let a new call of a trainee's turn a switch, give her a true reading or end her warning, if it logged that, or show her a weld under her lock that's on no live path. They would also let an instructor's call save a cable to a missing part. No call does that today, but it isn't proved.
+- They cover this build's changes, and not the rows that another release saved. A new release checks those as it starts, and won't start on an unsafe clearance, or on a lock, a job or a fault that's out of place.
+
+Four more rules aren't proved, but are checked on every call. Only an instructor sets someone else's name. Nobody logs more than 5,000 turns, locks and tests in a day. A new warning never takes the place of one that's there. A new part never takes the id of one that's there, and the proofs about locks and jobs rely on that check.
 
 ## What's only tested
-- The page, including that a warning is on every screen, the question before closing, and "Clearance can't be confirmed", which is tried with generated outages. Also that the trace marks nothing but live paths and lists the shortest routes, for which it's compared with a slow model that lists every path in generated plants. That she finds no weld off a live path rests on that comparison.
-- When advice is shown, which plant and faults each screen gives it, which turns and clearances the crew list and a replay give it, its words and their order. The page works it out from what it has already been sent, and makes no call for it. It's also compared with a slow model, in generated plants and generated classes.
-- That her job's screen says "looks live" and her advice "barring a hidden fault", whichever switch is welded.
-- That no text widens a screen, which is tried with the longest names at five widths from 320 px, and that a warning is in view wherever she has scrolled. These ran in Chromium, and not on a real phone.
-- That no key in "Cables to" removes a cable without a question, and that a new job stops at most her first test or request.
-- The warnings that a job can't be isolated, that a replay and a copy have the right welds, that a copy has nobody's turns, and that a replay has every stuck switch that had been found.
-- That cables have lanes of their own and hop where they cross, which is tried on generated drawings, what's in the first screenful, and that a phone scrolls to a picked switch's controls.
-- That an instructor's valid changes are accepted, and that she's shown every lock, weld, reading, request and unanswered warning, and each namesake's address.
-- That a request or a test which the network repeats is recorded once, which sources a refusal's record names, and the words for its reasons.
-- That each withdrawal is logged, what the log's other entries say, and whom they're filed under.
-- That the warning she's sent has the saved one's names and reason.
-- That each record counts toward the right trainee's day, and that she isn't stopped before her limit.
-- That a trainee's list of jobs has only her own plants and doesn't give away a stuck or welded switch, and that no other reply shows that someone else was refused or warned, or what she read or found.
-- That a trainee is never sent another's email address.
-- Accounts, roles and invitations, a drawing's limits, drawing on a slow network, crews acting at once, lost replies, crashes, and the largest plant.
+
+The whole page is only tested, by scenes that open it for each person. That includes its words, when it shows advice and which plant it gives that, the warning on every screen, "Clearance can't be confirmed" and the layout of the cables. Narrow screens were tried in Chromium, and not on a real phone.
+
+The trace and the advice are also compared with slow models, in generated plants. Only that comparison shows that the trace marks nothing but live paths and lists the shortest routes, and so that she finds no weld off a live path. That every refusal and every withdrawal by rewiring looks for welds is only tested too.
+
+On the server, it's only tested that an instructor's valid changes are accepted, and that he's shown everything. So is what goes into a copy of a plant, which faults a replay has, which sources and words a refusal gives, and the names and the reason in the warning that she's sent. The same goes for logging each withdrawal, for the log's entries other than turns, tests and answered warnings, and for counting each record toward the right trainee's day.
+
+Some secrets are only tested. A trainee is never sent another's email address. Her list of jobs has only her own plants, and gives away no hidden fault. No reply beyond those above shows that someone else was refused or warned, or what she read or found.
+
+Tests alone cover accounts, roles and invitations, a drawing's limits, crews who act at once, slow or repeated calls, crashes and the largest plant.
+
+## Known limits
+
+**The trace and the advice go by the faults that their screen shows.** Her card and replays go by the faults that she knew of, and the crew list by them all, so they can name different conveyors. A weld that she hasn't found can leave her trace with no path to a conveyor that's running, so her job's screen says only that none "looks live". It can also make her advice name a switch that wouldn't have done, and so can a stuck switch that nobody has tried, so advice ends "barring a hidden fault". Her test and her clearance always go by the real welds.
+
+There are also these smaller limits:
+- A "Dead" stays on her card even if someone then turns the power back on. She's still refused if she asks.
+- "Take back" needs a second press if the instructor has watched that job change.
+- On a slow network, a press of "Turn off" or "Hang my lock" on a second switch is dropped while the first is being saved.
+- On the drawing screen, "Done", or picking another part, doesn't save a name that was typed without "Rename".
+- A trainee may always read her own requests and log entries. But no screen shows her the log, or leads to her requests once the plant is closed or her job is taken back. A replay's address still opens.
+- Searching the requests for "Refused" finds nothing. The Answer filter does that.
 
 ## Finding your way
-- share/ has what both sides use. circuit.stet says when a conveyor is isolated, and paths.stet has the search behind that. advice.stet says what she has stopped needlessly.
-- src/ is the server. Start at plant.stet, state.stet and access.stet.
+
+NOTES.md has the exact rules, and AGENTS.md says how to change the code.
+
+- share/ has what both sides use. circuit.stet says when a conveyor is isolated, paths.stet has the search behind that, and advice.stet says what she has stopped needlessly.
+- src/ is the server. Start at plant.stet and state.stet, which say what's saved. store_rules.stet says how that may change, and access.stet who may see it.
 - site/src/ is the page, which starts at app.stet. lanes.stet and geometry.stet lay out the cables.
 
 The page uses Stet's look, data tables, zoomable frame, tabs, menus, dialogs, toasts and MultiSelect. It leaves out extra/sortable, which reorders lists, since a part is dragged to a free spot on a grid. The drawing screen scrolls and doesn't use extra/zoomable, where a drag would pan. It also leaves out extra/panes, since the side column has to drop below the diagram on a phone.

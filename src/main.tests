@@ -1,8 +1,8 @@
 // Scenes run the real main on a simulated network, disk and clock.
 import tasks
-import test_tabs
+import test_tabs { open_tab, role }
 import server/scenarios { kill, start, wait }
-import ./account { joined }  // so that stet eval has it
+import ./account { joined, sign_in_by_form }  // `joined` is so that stet eval has it
 import ./design
 import ./exercise
 import ./history
@@ -11,7 +11,8 @@ import ./plant { Reading, Stage }
 import ./plants
 import ./sample { QuarryPart }
 import ./scenes {
-  ann_at_work, asking, loaded_quarry, lock_off, logged, open_job, test_and_ask, testing,
+  ann_at_work, asking, click_each, loaded_quarry, lock_off, logged, open_job, readings_on,
+  test_and_ask, testing, traced_names,
 }
 import ./warnings
 import ./work
@@ -27,6 +28,31 @@ pub fn play(scene: fn()) {
   ]
 
   scenarios.run(main, settings: settings, scene)
+}
+
+test "the example in README.md runs as shown" with scenarios, test_tabs {
+  play(() => {
+    tab = open_tab("/")
+    sign_in_by_form(tab, "admin", "a-password")
+    click_each(tab, ["Load the sample quarry", "Give a job"])
+    tab.type("Conveyor", "Loadout belt")
+    tab.type("Trainees", "Admin")
+    click_each(tab, [role(:option, "Admin (admin@example.com)"), "Give the job", "Plants"])
+    expect tab.is_visible("Your own jobs")
+
+    click_each(tab, [role(:link, "Loadout belt"), "On Feeder 4", "Turn off", "Hang my lock"])
+    expect tab.is_visible("Stopped Loadout belt")
+    click_each(tab, ["Test for dead", "Ask for clearance"])
+    expect readings_on(tab) == ["Latest test: Dead"] and tab.is_visible("Clearance refused")
+    expect traced_names(tab) == ["Loadout belt", "Battery switch", "Battery bank"]
+
+    click_each(tab, ["Off Battery switch", "Hang my lock", "Test for dead", "Ask for clearance"])
+    expect tab.is_visible("Cleared to work")
+    click_each(tab, ["I've finished the repair", "All clear"])
+    expect tab.is_visible("Repair finished")
+    click_each(tab, ["Remove my lock", "Off Feeder 4", "Remove my lock", "Turn on"])
+    expect tab.is_visible("Job complete") and tab.is_visible("Running Loadout belt")
+  })
 }
 
 // ## Several crews at once
