@@ -1,7 +1,6 @@
 // A job's life: it's given out, tested, cleared or refused, and finished.
 import calls
 import ../share/circuit { Circuit }
-import ../share/tracing
 import ./plant { Job, Plant, Reading, Repair, Stage }
 import ./plant_rules { is_sound }
 import ./proof_steps

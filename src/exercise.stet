@@ -6,7 +6,6 @@ import ./access
 import ./account
 import ./clearance
 import ./plant { Job, Plant, Repair }
-import ./plant_rules
 import ./state { State }
 import ./switching
 

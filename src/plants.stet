@@ -8,7 +8,6 @@ import ./account
 import ./clearance
 import ./exercise { CrewMember }
 import ./plant { Discovery, Plant, PlantName }
-import ./plant_rules
 import ./sample
 import ./state { State }
 

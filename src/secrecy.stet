@@ -5,7 +5,6 @@ import server/backend { Tx, User }
 import ../share/circuit { Circuit }
 import ../share/paths
 import ../share/tracing
-import ./clearance
 import ./history
 import ./plant { Discovery, Job, Plant, Reading, Stage }
 import ./requests

@@ -3,7 +3,6 @@
 import server/private_rows { Private }
 import server/saved_state
 import server/store
-import ./access
 import ./clearance
 import ./plant { Plant }
 import ./plant_rules

@@ -6,7 +6,6 @@ import ./account
 import ./allowance
 import ./clearance
 import ./plant { Discovery, Job, Plant }
-import ./plant_rules
 import ./records { Deed }
 import ./state { State }
 import ./store_rules
