@@ -51,7 +51,7 @@ SPEC.md and README.md say what the app does, and who may do what. These are the 
 ### Warnings
 - An instructor may rewire a plant while someone is cleared. If that opens a path to her conveyor, the same change withdraws her clearance.
 - Each withdrawal is logged, and puts a warning at the top of her every screen, with the reason and the names that the plant and the conveyor had then. Her job's screen gives the reason too. The warning stays in view as she scrolls, and a new one is brought into view if others fill their box or she has zoomed in.
-- A warning stays until she presses "I've stopped work", whatever becomes of the plant or her job. That press is logged once. Until then her requests in that plant are turned away unrecorded, and the plant's page lists her, but no instructor is held up.
+- A warning stays until she presses "I've stopped work", whatever becomes of the plant or her job. That press is logged once, and changes no job, lock or switch. Until then her requests in that plant are turned away unrecorded, and the plant's page lists her, but no instructor is held up.
 
 ### Advice
 - While her card says that she's cleared, it has a line of advice that follows the plant: "Stopped needlessly: Loadout belt, Stacker belt. Locking off Crusher isolator would have done, barring a hidden fault." With no switch to name, the second sentence is "No lock was needed." With no conveyor to name, the whole line is "Nothing is stopped needlessly." Names are in the reader's alphabetical order, whatever their case, and Feeder 2 comes before Feeder 10.
